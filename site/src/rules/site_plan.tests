@@ -1,0 +1,22 @@
+import ./sites { bedroom, neighbor, new_home, patio, two_houses }
+
+test "removing a house removes its windows, and nothing of another house's" {
+  var plan = two_houses()
+  plan.remove(new_home)
+  expect plan.parts.keys() == [neighbor, patio]
+  expect plan.home_of(patio) == neighbor
+}
+
+test "a patio doesn't pass to the next house that takes its home's id" {
+  var plan = two_houses()
+  plan.remove(neighbor)
+  expect plan.add(Part { name: "Another", shape: sites.house(2000, is_new: true) }) == neighbor
+  expect plan.home_of(patio) is none
+  expect plan.full_name(patio) == "Patio"
+}
+
+expect two_houses().full_name(bedroom) == "New · Bedroom"
+
+test "a plan reads back as it was written" (plan: Plan) {
+  expect json.try_decode<Plan>(json.encode(plan)) == plan
+}

@@ -1,0 +1,57 @@
+// Small sites for the tests, with round numbers that can be worked out by hand.
+import ./parts {
+  Balcony, Fence, Foliage, Footprint, House, Id, Mount, Part, Patio, Peg, Shape, Tree, Wall, Window,
+}
+import ./site_plan { Plan }
+
+pub const new_home = 1
+pub const bedroom = 2
+pub const neighbor = 3
+pub const patio = 4
+
+// The new home's east wall is at x = 0, and its window runs from y = -60 to 60. So the eyes are at
+// x = -60. People on the patio are from x = 540 to 840, and from y = -100 to 100.
+pub fn two_houses(floor: Int = 280) -> Plan {
+  var plan = Plan.empty()
+  plan.add(Part { name: "New", shape: house(-300, is_new: true) })
+  plan.add(Part { name: "Bedroom", shape: window(new_home, :east, floor) })
+  plan.add(Part { name: "No. 9", shape: house(1200, is_new: false) })
+  footprint = Footprint { center: Peg { x: 690, y: 0 }, width: 350, depth: 250 }
+  plan.add(Part { name: "Patio", shape: :patio(Patio { footprint, home: neighbor }) })
+  plan
+}
+
+// It's 6 m from west to east, and 8 m from north to south.
+pub fn house(x: Int, is_new: Bool) -> Shape {
+  footprint = Footprint { center: Peg { x, y: 0 }, width: 600, depth: 800 }
+  :house(House { footprint, eaves: 560, roof: 200, is_new })
+}
+
+pub fn window(house: Id, wall: Wall, floor: Int, along: Int = 340) -> Shape {
+  :window(Window { mount: Mount { house, wall, along, width: 120, floor }, sill: 90, head: 210 })
+}
+
+// It runs from x = 0 to 150, and from y = -150 to 150.
+pub fn balcony() -> Shape {
+  mount = Mount { house: new_home, wall: :east, along: 250, width: 300, floor: 280 }
+  :balcony(Balcony { mount, depth: 150 })
+}
+
+pub fn fence(x: Int, height: Int) -> Shape {
+  :fence(Fence { from: Peg { x, y: -1000 }, to: Peg { x, y: 1000 }, height })
+}
+
+// It's large enough to hide all of the patio from the bedroom.
+pub fn tree(foliage: Foliage, y: Int = 0) -> Shape {
+  :tree(Tree { trunk: Peg { x: 260, y }, spread: 480, height: 600, clearance: 50, foliage })
+}
+
+pub fn plus(take plan: Plan, shape: Shape, name: Str = "Extra") -> Plan {
+  plan.add(Part { name, shape })
+  plan
+}
+
+pub fn replacing(take plan: Plan, id: Id, shape: Shape) -> Plan {
+  plan.reshape(id, shape)
+  plan
+}
