@@ -1,0 +1,68 @@
+// What each part of a plan puts in the way of a view, and in which seasons.
+import ./geometry { Bounds, raised }
+import ./parts { Balcony, House, Id, Shape, Side, Tree }
+import ./site_plan { Plan }
+import ./solids { Block, Crown, Panel, Solid }
+
+const deck_thickness = 20.0
+
+pub type Season = summer | winter
+
+pub data Obstacle { id: Id, solid: Solid, bounds: Bounds, loses_leaves: Bool }
+
+pub fn Obstacle.screens_in(self, season: Season) -> Bool { season == :summer or not @loses_leaves }
+
+pub spec fn is_deciduous(plan: Plan, id: Id) -> Bool {
+  plan.parts.get(id) is some(part) and part.shape is :tree(tree) and tree.foliage == :deciduous
+}
+
+pub fn obstacles_of(plan: Plan) -> List<Obstacle> {
+  claim every obstacle in result { obstacle.loses_leaves == is_deciduous(plan, obstacle.id) }
+
+  var obstacles = List<Obstacle>()
+  for id, part in plan.parts {
+    loses_leaves = part.shape is :tree(tree) and tree.foliage == :deciduous
+    for solid in solids_of(plan, part.shape) {
+      obstacles.push(Obstacle { id, solid, bounds: solid.bounds(), loses_leaves })
+    }
+  }
+
+  obstacles
+}
+
+fn solids_of(plan: Plan, shape: Shape) -> List<Solid> {
+  match shape {
+    :house(house) => [
+      :block(Block(house.footprint.rectangle(), 0.0, F64(house.eaves), F64(house.roof))),
+    ]
+    :balcony(balcony) => balcony_solids(plan.house(balcony.mount.house) else return [], balcony)
+    :fence(fence) => [:panel(Panel { run: fence.run(), bottom: 0.0, top: F64(fence.height) })]
+    :tree(tree) => [:crown(crown_of(tree))]
+    :window(_) | :patio(_) => []
+  }
+}
+
+// A railing hides nothing, so only the deck and its screens count.
+fn balcony_solids(house: House, balcony: Balcony) -> List<Solid> {
+  deck = house.apron(balcony.mount, F64(balcony.depth))
+  floor = F64(balcony.mount.floor)
+  var solids: List<Solid> = [:block(Block(deck, floor - deck_thickness, floor, 0.0))]
+  for side in Side.all {
+    height = F64(balcony.screens.on(side))
+    if height > 0.0 {
+      solids.push(:panel(Panel { run: side.run(deck), bottom: floor, top: floor + height }))
+    }
+  }
+
+  solids
+}
+
+// A trunk is too thin to hide anyone, so a tree is just its crown.
+fn crown_of(tree: Tree) -> Crown {
+  (bottom, top) = (F64(tree.clearance), F64(tree.height))
+  Crown {
+    center: raised(tree.trunk.point(), (bottom + top) / 2.0),
+    radius: F64(tree.spread) / 2.0,
+    half_height: (top - bottom) / 2.0,
+  }
+}

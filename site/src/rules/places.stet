@@ -1,0 +1,100 @@
+// The places where people stand: behind a window, on a balcony or on a patio.
+import ./geometry { Bounds, Frame, Line, Point, Point3, Rectangle, raised, spread, tolerance }
+import ./parts { Id, Window }
+import ./site_plan { Plan }
+
+// People are tried at spots this far apart, and outdoors they keep this far from the edge.
+const window_spacing = 30.0
+pub const outdoor_spacing = 50.0
+const elbow_room = 25.0
+
+// A person can be seen at the height of their lap or their head when seated, as well as standing.
+const seated_heights = [60.0, 115.0]
+
+// The hole that a window makes in its wall. Its heights are from the ground.
+pub data Opening { frame: Frame, width: F64, bottom: F64, top: F64 }
+
+// The fraction of a line at which it passes the wall, in either direction.
+pub fn Opening.passed_at(self, line: Line) -> F64? {
+  (start, end) = (@frame.locate(line.from.xy()).y, @frame.locate(line.to.xy()).y)
+  if (start < 0.0) == (end < 0.0) { return none }
+  start / (start - end)
+}
+
+// Whether a point on the wall is on the glass. One that's level with the sill or the head isn't.
+pub fn Opening.has(self, place: Point3) -> Bool {
+  along = @frame.locate(place.xy()).x
+  -tolerance <= along <= @width + tolerance and @bottom + tolerance < place.z < @top - tolerance
+}
+
+pub data Place {
+  id: Id,
+  home: Id?,
+  is_new: Bool,
+  is_lookout: Bool,
+  is_private: Bool,
+  floor: F64,
+  spots: List<Point>,
+  bounds: Bounds,
+  opening: Opening? = none,
+}
+
+pub fn place_of(plan: Plan, id: Id) -> Place? {
+  shape = try plan.shape(id)
+  home = plan.home_of(id)
+  house = if home is some(owner) { plan.house(owner) } else { none }
+  var opening: Opening? = none
+  (spots, floor, is_private) = match shape {
+    :window(window) => {
+      glass = opening_of((try house).apron(window.mount, 0.0).frame, window)
+      opening = glass
+      (spots_behind(glass, F64(plan.settings.stand_back)), window.mount.floor, window.is_private)
+    }
+    :balcony(balcony) => {
+      deck = (try house).apron(balcony.mount, F64(balcony.depth))
+      (spots_on(deck), balcony.mount.floor, balcony.is_private)
+    }
+    :patio(patio) => (spots_on(patio.footprint.rectangle()), patio.floor, true)
+    else => return none
+  }
+
+  is_new = house?.is_new else false
+  is_lookout = is_new and shape is not :patio(_)
+  bounds = Bounds.around(spots)
+  Place { id, home, is_new, is_lookout, is_private, floor: F64(floor), spots, bounds, opening }
+}
+
+fn opening_of(frame: Frame, window: Window) -> Opening {
+  floor = F64(window.mount.floor)
+  Opening {
+    frame,
+    width: F64(window.mount.width),
+    bottom: floor + F64(window.sill),
+    top: floor + F64(window.head),
+  }
+}
+
+fn spots_behind(opening: Opening, stand_back: F64) -> List<Point> {
+  spread(0.0, opening.width, window_spacing).map(along => opening.frame.at(along, -stand_back))
+}
+
+fn spots_on(area: Rectangle) -> List<Point> {
+  rows = spread(elbow_room, area.depth - elbow_room, outdoor_spacing)
+  columns = spread(elbow_room, area.width - elbow_room, outdoor_spacing)
+  rows.flat_map(out => columns.map(along => area.frame.at(along, out)))
+}
+
+// Where the eyes of someone who's standing here can be.
+pub fn Place.eyes(self, eye_height: Int) -> List<Point3> {
+  @spots.map(spot => raised(spot, @floor + F64(eye_height)))
+}
+
+// The points at which someone here can be seen, from the top down.
+pub fn Place.bodies(self, eye_height: Int) -> List<Point3> {
+  var points = @eyes(eye_height)
+  for height in reverse seated_heights {
+    points.extend(@spots.map(spot => raised(spot, @floor + height)))
+  }
+
+  points
+}

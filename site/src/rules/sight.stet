@@ -1,0 +1,104 @@
+// Traces lines of sight from one place to another.
+import ./geometry { Line }
+import ./obstacles { Obstacle, Season, is_deciduous, obstacles_of }
+import ./parts { Id }
+import ./places { Place, place_of }
+import ./site_plan { Plan, Settings }
+
+// All that tracing needs from a plan, which is worked out once for all of its pairs.
+pub data Scene { settings: Settings, places: Map<Id, Place>, obstacles: List<Obstacle> }
+
+pub fn Scene.of(plan: Plan) -> Scene {
+  claim every obstacle in result.obstacles {
+    obstacle.loses_leaves == is_deciduous(plan, obstacle.id)
+  }
+
+  var places = Map<Id, Place>()
+  for id, _ in plan.parts {
+    if place_of(plan, id) is some(place) { places[id] = place }
+  }
+
+  Scene { settings: plan.settings, places, obstacles: obstacles_of(plan) }
+}
+
+// What becomes of a line. `at` is the fraction of it at which it's stopped. A line that misses a
+// window's glass is `walled` by that window.
+pub type Verdict = seen | too_far | walled(window: Id, at: F64) | screened(obstacle: Id, at: F64)
+
+// The view from one place toward another in one season, with the obstacles that are near it.
+pub data Outlook { viewer: Place, target: Place, settings: Settings, obstacles: List<Obstacle> }
+
+pub fn Scene.outlook(self, viewer: Place, target: Place, season: Season) -> Outlook {
+  between = viewer.bounds.joined(target.bounds)
+  obstacles = @obstacles.filter(obstacle => {
+    obstacle.screens_in(season)
+      and obstacle.bounds.gap_to(between) < 1.0
+      and not is_window_of(viewer, obstacle.id)
+      and not is_window_of(target, obstacle.id)
+  })
+
+  Outlook { viewer, target, settings: @settings, obstacles }
+}
+
+// A house doesn't hide what's seen through its own window, where the opening decides instead.
+fn is_window_of(place: Place, house: Id) -> Bool {
+  place.opening is not none and place.home == house
+}
+
+// The length of a line, to the nearest centimeter.
+pub fn length_of(line: Line) -> Int { line.length().round().to_int_clamped() }
+
+pub fn Outlook.verdict(self, line: Line) -> Verdict {
+  claim if result is :screened(id, _) {
+    any obstacle in @obstacles { obstacle.id == id }
+  }
+
+  if length_of(line) > @settings.reach { return :too_far }
+
+  // Only the stretch between the two windows is outdoors, where an obstacle could be.
+  var leaves = 0.0, enters = 1.0
+  if @viewer.opening is some(opening) {
+    leaves = opening.passed_at(line) else return :walled(@viewer.id, 0.0)
+    if not opening.has(line.at(leaves)) { return :walled(@viewer.id, leaves) }
+  }
+
+  if @target.opening is some(opening) {
+    enters = opening.passed_at(line) else return :walled(@target.id, 1.0)
+    if not opening.has(line.at(enters)) { return :walled(@target.id, enters) }
+  }
+
+  outdoors = Line { from: line.at(leaves), to: line.at(enters) }
+  (id, fraction) = first_obstacle(@obstacles, outdoors) else return :seen
+  :screened(id, leaves + (enters - leaves) * fraction)
+}
+
+fn first_obstacle(obstacles: [Obstacle], line: Line) -> (Id, F64)? {
+  claim (result is none) == every obstacle in obstacles { obstacle.solid.entry(line) is none }
+  claim if result is some((id, _)) {
+    any obstacle in obstacles { obstacle.id == id }
+  }
+
+  var first: (Id, F64)? = none
+  for obstacle in obstacles {
+    fraction = obstacle.solid.entry(line) else continue
+    if first is some((_, nearest)) and nearest <= fraction { continue }
+    first = (obstacle.id, fraction)
+  }
+
+  first
+}
+
+// Every line that's tried, from each eye to each point at which someone could be seen.
+pub fn Outlook.lines(self) -> List<Line> {
+  bodies = @target.bodies(@settings.eye_height)
+  @viewer.eyes(@settings.eye_height).flat_map(from => bodies.map(to => Line { from, to }))
+}
+
+pub fn Outlook.sees(self, line: Line) -> Bool { @verdict(line) is :seen }
+
+// In winter, no line is ever stopped by a tree that loses its leaves.
+pub proof fn bare_trees_hide_nothing(plan: Plan, viewer: Place, target: Place, line: Line) {
+  claim if Scene.of(plan).outlook(viewer, target, :winter).verdict(line) is :screened(id, _) {
+    not is_deciduous(plan, id)
+  }
+}
