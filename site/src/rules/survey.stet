@@ -1,0 +1,150 @@
+// Finds each pair of places where one overlooks the other, and the worst view between them.
+import ./geometry { Line }
+import ./obstacles { Season }
+import ./parts { Id, Peg }
+import ./places { Place }
+import ./sight { Scene, length_of }
+import ./site_plan { Plan, Settings }
+
+// Two places, in the order of their ids. So two windows that face each other make just one pair.
+pub data Pair { first: Id, second: Id } where first < second
+
+pub fn Pair.has(self, id: Id) -> Bool { id == @first or id == @second }
+
+// A line that's open in winter. Summer only adds leaves, so these are all that are ever open.
+pub data Sight { viewer: Id, target: Id, line: Line, length: Int, is_open_in_summer: Bool }
+
+pub fn Sight.is_open_in(self, season: Season) -> Bool { season == :winter or @is_open_in_summer }
+
+// The worst view is the closest one, in either direction and either season. `spot_count` is the
+// number of spots that were tried in the place that it looks at.
+pub type Finding {
+  pub readonly pair: Pair,
+  pub readonly sights: List<Sight>,
+  pub readonly worst: Sight,
+  spot_count: Int,
+}
+  claim any sight in @sights { identical(sight, @worst) }
+  claim every sight in @sights { @worst.length <= sight.length }
+
+pub fn Finding.is_mutual(self) -> Bool { @sights.any(sight => sight.viewer != @worst.viewer) }
+
+// The percentage of the overlooked place where someone can be seen. It's 0 only if none of it can.
+pub fn Finding.percent_seen(self, season: Season) -> Int {
+  var spots = Set<Peg>()
+  for sight in @sights {
+    if sight.target == @worst.target and sight.is_open_in(season) {
+      spots.add(Peg.near(sight.line.to.xy()))
+    }
+  }
+
+  if spots.is_empty() { 0 } else { max(1, spots.size * 100 / @spot_count) }
+}
+
+// Whether it matters what the one place can see of the other.
+fn concerns(settings: Settings, viewer: Place, target: Place) -> Bool {
+  viewer.is_lookout
+    and target.is_private
+    and viewer.home != target.home
+    and (settings.protects_new_homes or not target.is_new)
+    and viewer.bounds.gap_to(target.bounds) < F64(settings.reach + 1)
+}
+
+fn sights_of(scene: Scene, viewer: Place, target: Place) -> List<Sight> {
+  spec outlook = scene.outlook(viewer, target, :winter)
+  claim if concerns(scene.settings, viewer, target) {
+    every line in outlook.lines() {
+      if outlook.sees(line) {
+        any sight in result { sight.length == length_of(line) }
+      }
+    }
+  }
+
+  claim every sight in result {
+    outlook.sees(sight.line) and sight.length == length_of(sight.line)
+  }
+
+  if not concerns(scene.settings, viewer, target) { return [] }
+
+  winter = scene.outlook(viewer, target, :winter)
+  summer = scene.outlook(viewer, target, :summer)
+  winter.lines().filter(line => winter.sees(line)).map(line => Sight {
+    viewer: viewer.id,
+    target: target.id,
+    line,
+    length: length_of(line),
+    is_open_in_summer: summer.sees(line),
+  })
+}
+
+// Whether every line that's open in winter from the one place to the other is at least this long.
+// With no length, it's whether there's no such line at all.
+pub spec fn sees_no_closer(scene: Scene, viewer: Place, target: Place, length: Int?) -> Bool {
+  outlook = scene.outlook(viewer, target, :winter)
+  not concerns(scene.settings, viewer, target) or every line in outlook.lines() {
+    not outlook.sees(line) or (length is some(least) and least <= length_of(line))
+  }
+}
+
+// Returns none if neither place overlooks the other.
+pub fn finding_for(scene: Scene, pair: Pair) -> Finding? {
+  claim if result is some(finding) {
+    finding.pair == pair and scene.places.has(pair.first) and scene.places.has(pair.second)
+  }
+
+  claim if scene.places.get(pair.first) is some(one)
+      and scene.places.get(pair.second) is some(other) {
+    sees_no_closer(scene, one, other, result?.worst.length)
+      and sees_no_closer(scene, other, one, result?.worst.length)
+  }
+
+  (first, second) = (try scene.places.get(pair.first), try scene.places.get(pair.second))
+  sights = sights_of(scene, first, second) + sights_of(scene, second, first)
+  worst = try sights.min_by(sight => sight.length)
+  spot_count = (if worst.target == first.id { first } else { second }).spots.size
+  Finding { pair, sights, worst, spot_count }
+}
+
+fn pairs_of(ids: [Id]) -> Set<Pair> {
+  claim every pair: Pair {
+    if ids.has(pair.first) and ids.has(pair.second) { result.has(pair) }
+  }
+
+  Set.of(ids.flat_map(first => ids.filter(id => id > first).map(second => Pair { first, second })))
+}
+
+// Lists each overlooking pair exactly once, the closest first.
+pub fn survey(plan: Plan) -> List<Finding> {
+  claim every pair: Pair {
+    if finding_for(Scene.of(plan), pair) returns found {
+      result.count(finding => finding.pair == pair) == if found is none { 0 } else { 1 }
+    }
+  }
+
+  claim every finding in result {
+    identical(finding_for(Scene.of(plan), finding.pair), some(finding))
+  }
+
+  claim every i in 1..result.size { result[i - 1].worst.length <= result[i].worst.length }
+
+  scene = Scene.of(plan)
+  pairs = pairs_of(scene.places.keys())
+  var findings = List<Finding>()
+  for pair in pairs {
+    invariant every finding in findings {
+      identical(finding_for(scene, finding.pair), some(finding))
+    }
+
+    invariant every other: Pair {
+      if finding_for(scene, other) returns found {
+        findings.count(finding => finding.pair == other)
+          == if found is none or _rest.has(other) { 0 } else { 1 }
+      }
+    }
+
+    if finding_for(scene, pair) is some(finding) { findings.push(finding) }
+  }
+
+  findings.sort_by(finding => finding.worst.length)
+  findings
+}

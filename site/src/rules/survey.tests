@@ -1,0 +1,80 @@
+import ./parts { Fence, Footprint, Foliage, House, Mount, Shape, Tree, Window }
+import ./sites { bedroom, neighbor, new_home, patio, plus, replacing, two_houses }
+
+fn pairs(plan: Plan) -> List<(Id, Id)> { survey(plan).map(it => (it.pair.first, it.pair.second)) }
+
+test "an upstairs window overlooks a patio, and the worst view is of its nearest spot" {
+  [finding] = survey(two_houses()) else panic("there should be one finding")
+  expect (finding.worst.viewer, finding.worst.target) == (bedroom, patio)
+
+  // That's 6 m across and 2.8 m down.
+  expect finding.worst.length == 662
+  expect finding.percent_seen(:summer) == 100 and not finding.is_mutual()
+}
+
+test "a tall fence hides the nearer part of the patio, which moves the worst view back" {
+  // A line to a head at x is 445 - 280 * 500 / (x + 60) high at the fence. That's 245 for x = 640,
+  // and 258 for x = 690, so four rows out of seven are seen.
+  [finding] = survey(plus(two_houses(), sites.fence(440, 250))) else panic("there should be one")
+  expect finding.worst.length == 801 and finding.percent_seen(:winter) == 57
+}
+
+test "a view that leaves hide in summer is still listed, once" {
+  [finding] = survey(plus(two_houses(), sites.tree(:deciduous))) else panic("there should be one")
+  expect finding.percent_seen(:summer) == 0 and finding.percent_seen(:winter) == 100
+  expect pairs(plus(two_houses(), sites.tree(:evergreen))) == []
+}
+
+fn facing_new_homes() -> Plan {
+  var plan = replacing(two_houses(), neighbor, sites.house(1200, is_new: true))
+  plan.remove(patio)
+  plus(plan, sites.window(neighbor, :west, 280))
+}
+
+test "two new windows that face each other are one pair" {
+  [finding] = survey(facing_new_homes()) else panic("there should be one finding")
+  expect finding.is_mutual() and finding.worst.length == 1020
+}
+
+test "the new homes can be left to overlook each other" {
+  var plan = facing_new_homes()
+  plan.settings.protects_new_homes = false
+  expect pairs(plan) == []
+}
+
+test "an existing window, a home's own patio and a room that isn't private make no findings" {
+  expect pairs(replacing(two_houses(), new_home, sites.house(-300, is_new: false))) == []
+
+  var own = two_houses()
+  if edit own.parts[patio].shape is :patio(area) { area.home = new_home }
+  expect pairs(own) == []
+
+  var hall = plus(two_houses(), sites.window(neighbor, :west, 280))
+  expect pairs(hall) == [(bedroom, patio), (bedroom, 5)]
+  if edit hall.parts[5].shape is :window(window) { window.is_private = false }
+  expect pairs(hall) == [(bedroom, patio)]
+}
+
+test "the closest pair comes first" {
+  expect pairs(plus(two_houses(), sites.balcony())) == [(patio, 5), (bedroom, patio)]
+}
+
+expect survey(Plan.empty()).is_empty()
+
+test "planting a deciduous tree changes nothing in winter" (x: u8, y: i8, spread: u8, height: u8) {
+  trunk = Peg { x: Int(x) * 4 - 100, y: Int(y) * 3 }
+  tree = Tree {
+    trunk,
+    spread: 100 + Int(spread) * 4,
+    height: 200 + Int(height) * 4,
+    clearance: 50,
+    foliage: :deciduous,
+  }
+
+  bare = plus(two_houses(), sites.fence(440, 250))
+  expect winter_lines(bare) == winter_lines(plus(bare, :tree(tree)))
+}
+
+fn winter_lines(plan: Plan) -> List<Line> {
+  survey(plan).flat_map(it => it.sights.map(s => s.line))
+}
