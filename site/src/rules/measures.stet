@@ -1,0 +1,166 @@
+// The lengths that a designer can enter for each part, and what makes a part impossible.
+import ./parts { Id, Length, Mount, Shape }
+import ./site_plan { Plan }
+
+// No sill is raised so far that there's less glass than this.
+pub const least_glass = 30
+
+// Two balconies on one wall need this much height between their floors.
+const headroom = 220
+
+pub table Measure | label: Str         | least: Length | most: Length {
+  house_width     | "Width"            | 200           | 4000
+  house_depth     | "Depth"            | 200           | 4000
+  eaves           | "Height to eaves"  | 200           | 2000
+  roof            | "Roof above eaves" | 0             | 800
+  along           | "From left corner" | 0             | 4000
+  window_width    | "Width"            | 30            | 800
+  floor           | "Floor level"      | 0             | 1800
+  sill            | "Sill above floor" | 0             | 400
+  head            | "Top above floor"  | 30            | 500
+  balcony_width   | "Width"            | 100           | 1200
+  balcony_depth   | "Depth"            | 60            | 500
+  left_screen     | "Left screen"      | 0             | 600
+  front_screen    | "Front screen"     | 0             | 600
+  right_screen    | "Right screen"     | 0             | 600
+  patio_width     | "Width"            | 100           | 2000
+  patio_depth     | "Depth"            | 100           | 2000
+  fence_height    | "Height"           | 30            | 600
+  tree_height     | "Height"           | 100           | 4000
+  spread          | "Crown width"      | 50            | 3000
+  clearance       | "Clear trunk"      | 0             | 2000
+}
+
+// Where a shape keeps a measure. It's none for a measure that such a shape doesn't have.
+pub fn length(shape: Shape, measure: Measure) -> edit Length? {
+  match edit shape {
+    :house(house) => match measure {
+      :house_width => house.footprint.width
+      :house_depth => house.footprint.depth
+      :eaves => house.eaves
+      :roof => house.roof
+      else => none
+    }
+    :window(window) => match measure {
+      :along => window.mount.along
+      :window_width => window.mount.width
+      :floor => window.mount.floor
+      :sill => window.sill
+      :head => window.head
+      else => none
+    }
+    :balcony(balcony) => match measure {
+      :along => balcony.mount.along
+      :floor => balcony.mount.floor
+      :balcony_width => balcony.mount.width
+      :balcony_depth => balcony.depth
+      :left_screen => balcony.screens.left
+      :front_screen => balcony.screens.front
+      :right_screen => balcony.screens.right
+      else => none
+    }
+    :patio(patio) => match measure {
+      :floor => patio.floor
+      :patio_width => patio.footprint.width
+      :patio_depth => patio.footprint.depth
+      else => none
+    }
+    :fence(fence) => match measure {
+      :fence_height => fence.height
+      else => none
+    }
+    :tree(tree) => match measure {
+      :tree_height => tree.height
+      :spread => tree.spread
+      :clearance => tree.clearance
+      else => none
+    }
+  }
+}
+
+// The nearest length to this one that the measure allows.
+pub fn Measure.nearest(self, length: Int) -> Length { length.clamp(@least, @most) }
+
+// Writes centimeters as meters, such as "1.05 m".
+pub fn meters(centimeters: Int) -> Text { "{(F64(centimeters) / 100.0).to_fixed(2)} m" }
+
+pub fn Measure.range_message(self) -> Text {
+  "{@label} has to be from {meters(@least)} to {meters(@most)}."
+}
+
+// Says what's wrong with the first part that couldn't be built, if there is one.
+pub fn flaw_in(plan: Plan) -> Text? {
+  for id, _ in plan.parts {
+    if flaw_in_part(plan, id) is some(flaw) { return flaw }
+  }
+
+  none
+}
+
+// A window or a balcony also has to keep `margin` from its wall's corners, and from its own kind.
+pub fn flaw_in_part(plan: Plan, id: Id, margin: Length = 0) -> Text? {
+  shape = try plan.shape(id)
+  for measure in Measure.all {
+    found = length(shape, measure) else continue
+    if found != measure.nearest(found) { return measure.range_message() }
+  }
+
+  name = plan.name_of(id)
+  match shape {
+    :window(window) if window.head < window.sill + least_glass => {
+      "{name} needs at least {meters(least_glass)} of glass above its sill."
+    }
+    :window(_) | :balcony(_) => flaw_in_mount(plan, id, shape, margin)
+    :tree(tree) if tree.height <= tree.clearance => "{name} has to be taller than its clear trunk."
+    :fence(fence) if fence.run().length() < 10.0 => "{name} is too short."
+    :patio(patio) if patio.home is some(home) and plan.house(home) is none => {
+      "{name} belongs to a house that isn't there."
+    }
+    else => none
+  }
+}
+
+fn flaw_in_mount(plan: Plan, id: Id, shape: Shape, margin: Length) -> Text? {
+  (name, patch) = (plan.name_of(id), try patch_of(shape))
+  house = plan.house(patch.mount.house) else return "{name} is on a house that isn't there."
+  if patch.mount.along < margin or patch.right() + margin > house.wall_length(patch.mount.wall) {
+    return "{name} would run past the end of its wall."
+  }
+
+  if patch.top > house.eaves { return "{name} would be above the eaves." }
+  for other, part in plan.parts {
+    if other != id and patch_of(part.shape) is some(beside) and patch.clashes(beside, margin) {
+      return "{name} would overlap {part.name}."
+    }
+  }
+
+  none
+}
+
+// The piece of a wall that a window or a balcony takes up.
+data Patch { mount: Mount, bottom: Int, top: Int, is_window: Bool }
+
+fn patch_of(shape: Shape) -> Patch? {
+  mount = try shape.mount()
+  if shape is :window(window) {
+    Patch {
+      mount,
+      bottom: mount.floor + window.sill,
+      top: mount.floor + window.head,
+      is_window: true,
+    }
+  } else {
+    Patch { mount, bottom: mount.floor - headroom, top: mount.floor, is_window: false }
+  }
+}
+
+fn Patch.right(self) -> Int { @mount.along + @mount.width }
+
+// A window may open onto a balcony, so only two of the same kind can clash.
+fn Patch.clashes(self, other: Patch, margin: Length) -> Bool {
+  (@is_window, @mount.house, @mount.wall) == (other.is_window, other.mount.house, other.mount.wall)
+    and @mount.along < other.right() + margin
+    and other.mount.along < @right() + margin
+    and @bottom < other.top
+    and other.bottom < @top
+}
