@@ -1,7 +1,7 @@
 // The places where people stand: behind a window, on a balcony or on a patio.
 import ./geometry { Bounds, Frame, Line, Point, Point3, Rectangle, raised, spread, tolerance }
 import ./parts { Id, Window }
-import ./site_plan { Plan }
+import ./site_plan { Plan, Settings }
 
 // People are tried at spots this far apart, and outdoors they keep this far from the edge.
 const window_spacing = 30.0
@@ -9,7 +9,8 @@ pub const outdoor_spacing = 50.0
 const elbow_room = 25.0
 
 // A person can be seen at the height of their lap or their head when seated, as well as standing.
-const seated_heights = [60.0, 115.0]
+const lap = 60.0
+const seated_head = 115.0
 
 // The hole that a window makes in its wall. Its heights are from the ground.
 pub data Opening { frame: Frame, width: F64, bottom: F64, top: F64 }
@@ -84,17 +85,32 @@ fn spots_on(area: Rectangle) -> List<Point> {
   rows.flat_map(out => columns.map(along => area.frame.at(along, out)))
 }
 
-// Where the eyes of someone who's standing here can be.
-pub fn Place.eyes(self, eye_height: Int) -> List<Point3> {
-  @spots.map(spot => raised(spot, @floor + F64(eye_height)))
+// Where someone here could have their eyes, to look at `body`.
+pub fn Place.eyes(self, body: Point3, settings: Settings) -> List<Point3> {
+  spots = if @opening is some(opening) {
+    spots_facing(opening, body.xy(), F64(settings.stand_back))
+  } else {
+    @spots
+  }
+
+  spots.map(spot => raised(spot, @floor + F64(settings.eye_height)))
+}
+
+// The spots behind a window from which `place` lines up with the glass. They include the last one
+// on each side, since a glance past the window's edge is what gets round the end of an obstacle.
+fn spots_facing(opening: Opening, place: Point, stand_back: F64) -> List<Point> {
+  local = opening.frame.locate(place)
+  if local.y <= 0.0 { return [] }
+
+  leverage = stand_back / local.y
+  first = max(0.0, -local.x * leverage)
+  last = min(opening.width, opening.width + (opening.width - local.x) * leverage)
+  if first > last { return [] }
+  spread(first, last, window_spacing).map(along => opening.frame.at(along, -stand_back))
 }
 
 // The points at which someone here can be seen, from the top down.
-pub fn Place.bodies(self, eye_height: Int) -> List<Point3> {
-  var points = @eyes(eye_height)
-  for height in reverse seated_heights {
-    points.extend(@spots.map(spot => raised(spot, @floor + height)))
-  }
-
-  points
+pub fn Place.bodies(self, settings: Settings) -> List<Point3> {
+  heights = [F64(settings.eye_height), seated_head, lap]
+  heights.flat_map(height => @spots.map(spot => raised(spot, @floor + height)))
 }

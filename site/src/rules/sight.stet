@@ -90,8 +90,8 @@ fn first_obstacle(obstacles: [Obstacle], line: Line) -> (Id, F64)? {
 
 // Every line that's tried, from each eye to each point at which someone could be seen.
 pub fn Outlook.lines(self) -> List<Line> {
-  bodies = @target.bodies(@settings.eye_height)
-  @viewer.eyes(@settings.eye_height).flat_map(from => bodies.map(to => Line { from, to }))
+  @target.bodies(@settings)
+    .flat_map(to => @viewer.eyes(to, @settings).map(from => Line { from, to }))
 }
 
 pub fn Outlook.sees(self, line: Line) -> Bool { @verdict(line) is :seen }

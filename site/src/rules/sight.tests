@@ -17,7 +17,14 @@ test "lines go from five eyes to three heights at each of 35 spots" {
   lines = outlook_of(two_houses(), bedroom, patio).lines()
   expect lines.size == 5 * 3 * 35
   expect lines.has(nearest())
-  expect lines.has(line(-60.0, 445.0, 840.0, 60.0, y1: 100.0))
+  expect lines.has(line(-60.0, 445.0, 840.0, 60.0))
+}
+
+test "a line is tried that just grazes the edge of the window" {
+  // From (540, 100), the line through the edge at (0, 60) reaches the eye at y = 55.6.
+  lines = outlook_of(two_houses(), bedroom, patio).lines()
+  to_corner = lines.filter(it => it.to == raised(point(540.0, 100.0), 165.0))
+  expect to_corner.map(it => it.from.y.to_fixed(1)) == ["55.6", "26.7", "-2.2", "-31.1", "-60.0"]
 }
 
 test "a fence stops a line only if it's as high as the line is there" {

@@ -110,7 +110,14 @@ fn pairs_of(ids: [Id]) -> Set<Pair> {
     if ids.has(pair.first) and ids.has(pair.second) { result.has(pair) }
   }
 
-  Set.of(ids.flat_map(first => ids.filter(id => id > first).map(second => Pair { first, second })))
+  var pairs = Set<Pair>()
+  for first in ids {
+    for second in ids {
+      if first < second { pairs.add(Pair { first, second }) }
+    }
+  }
+
+  pairs
 }
 
 // Lists each overlooking pair exactly once, the closest first.
