@@ -124,6 +124,14 @@ pub fn Screens.on(self, side: Side) -> Length {
   }
 }
 
+pub fn Screens.at_least(self, other: Screens) -> Screens {
+  Screens {
+    left: max(@left, other.left),
+    front: max(@front, other.front),
+    right: max(@right, other.right),
+  }
+}
+
 // This side of a balcony's deck.
 pub fn Side.run(self, deck: Rectangle) -> Run {
   match self {
