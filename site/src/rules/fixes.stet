@@ -12,13 +12,13 @@ pub type Change =
   | screen_balcony(balcony: Id, screens: Screens)
   | build_screens(panels: List<Fence>)
 
-// Whether no screen that it asks for is taller than the limit, above what it stands on.
-pub fn Change.keeps_under(self, limit: Int) -> Bool {
+// The height of the tallest screen that it asks for, above the ground or the balcony that it stands
+// on.
+pub fn Change.screen_height(self) -> Int {
   match self {
-    :screen_balcony(_, screens) =>
-      screens.left <= limit and screens.front <= limit and screens.right <= limit
-    :build_screens(panels) => panels.all(panel => panel.height <= limit)
-    else => true
+    :screen_balcony(_, screens) => max(screens.left, max(screens.front, screens.right))
+    :build_screens(panels) => panels.map(panel => panel.height).max() else 0
+    else => 0
   }
 }
 
@@ -40,7 +40,7 @@ pub spec fn adds_nothing_taller(before: Plan, after: Plan, limit: Int) -> Bool {
 fn changed(plan: Plan, change: Change) -> Plan {
   claim result.settings == plan.settings
   claim every id, _ in plan.parts { result.parts.has(id) }
-  claim if change.keeps_under(plan.settings.screen_limit) {
+  claim if change.screen_height() <= plan.settings.screen_limit {
     adds_nothing_taller(plan, result, plan.settings.screen_limit)
   }
 
@@ -74,7 +74,7 @@ pub type Fix {
   pub readonly also_closes: Int,
 }
   claim finding_for(Scene.of(@after), @pair) is none
-  claim @change.keeps_under(@after.settings.screen_limit)
+  claim @change.screen_height() <= @after.settings.screen_limit
 
 // Whether `fix` does its job on this plan by fair means. It can't loosen the settings, take away a
 // place, build above the limit, or leave any overlooking pair that isn't among those `listed`.
@@ -92,7 +92,7 @@ pub fn check(plan: Plan, listed: [Pair], pair: Pair, change: Change) -> Fix? {
     fix.pair == pair and fix.change == change and is_sound(fix, plan, listed)
   }
 
-  if not change.keeps_under(plan.settings.screen_limit) { return none }
+  if change.screen_height() > plan.settings.screen_limit { return none }
   after = changed(plan, change)
   if finding_for(Scene.of(after), pair) is not none or flaw_in(after) is not none { return none }
 

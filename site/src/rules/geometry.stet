@@ -45,6 +45,11 @@ pub fn Rectangle.corners(self) -> List<Point> {
   [@frame.origin, @frame.at(@width, 0.0), @frame.at(@width, @depth), @frame.at(0.0, @depth)]
 }
 
+pub fn Rectangle.edges(self) -> List<Run> {
+  corners = @corners()
+  List.filled_by(4, i => Run { from: corners[i], to: corners[(i + 1) % 4] })
+}
+
 // How far a point is from the rectangle, which is 0 for one that's inside.
 pub fn Rectangle.distance_to(self, place: Point) -> F64 {
   local = @frame.locate(place)

@@ -32,14 +32,16 @@ pub fn obstacles_of(plan: Plan) -> List<Obstacle> {
 
 fn solids_of(plan: Plan, shape: Shape) -> List<Solid> {
   match shape {
-    :house(house) => [
-      :block(Block(house.footprint.rectangle(), 0.0, F64(house.eaves), F64(house.roof))),
-    ]
+    :house(house) => [house_solid(house)]
     :balcony(balcony) => balcony_solids(plan.house(balcony.mount.house) else return [], balcony)
     :fence(fence) => [:panel(Panel { run: fence.run(), bottom: 0.0, top: F64(fence.height) })]
     :tree(tree) => [:crown(crown_of(tree))]
     :window(_) | :patio(_) => []
   }
+}
+
+pub fn house_solid(house: House) -> Solid {
+  :block(Block(house.footprint.rectangle(), 0.0, F64(house.eaves), F64(house.roof)))
 }
 
 // A railing hides nothing, so only the deck and its screens count.

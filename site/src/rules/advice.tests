@@ -1,0 +1,101 @@
+import ./parts { Fence, Peg, Screens }
+import ./sites { bedroom, neighbor, new_home, patio, plus, replacing, two_houses }
+
+fn advice_for(plan: Plan, first: Id = bedroom, second: Id = patio) -> Advice {
+  findings = survey(plan)
+  finding = findings.first_where(it => it.pair == Pair { first, second }) else panic("not listed")
+  advise(plan, findings.map(it => it.pair), finding)
+}
+
+fn change_for(advice: Advice, remedy: Remedy) -> Change? {
+  advice.offers.first_where(offer => offer.remedy == remedy)?.fix.change
+}
+
+fn limited(take plan: Plan, limit: Int) -> Plan {
+  plan.settings.screen_limit = limit
+  plan
+}
+
+fn panel(x: Int, from: Int, to: Int, height: Int) -> Change {
+  :build_screens([
+    Fence { from: Peg { x, y: from }, to: Peg { x, y: to }, height, is_screen: true },
+  ])
+}
+
+test "a screen beside a patio is as tall as the line to its far side" {
+  // At x = 515, that line is 445 - 280 * 575 / 900 = 266 high.
+  advice = advice_for(limited(two_houses(), 270))
+  expect change_for(advice, :screen(:beside_patio(patio))) == panel(515, 123, -123, 270)
+  expect advice.height_needed is none
+}
+
+test "a screen that would be over the limit isn't offered, and its height is given" {
+  advice = advice_for(limited(two_houses(), 269))
+  expect advice.offers.map(offer => offer.remedy) == [:sill]
+  expect advice.height_needed == 270
+}
+
+test "a screen on a fence is only as long as it has to be, and is sized by what it adds" {
+  // At x = 450, the highest line is 286, and the widest are at y = 60 + 40 * 450 / 540 = 93.
+  advice = advice_for(limited(plus(two_houses(), sites.fence(450, 180)), 300))
+  expect change_for(advice, :screen(:on_fence)) == panel(450, -118, 118, 290)
+  expect advice.offers.map(offer => offer.remedy)
+    == [:sill, :screen(:on_fence), :screen(:beside_patio(patio))]
+  expect advice.offers[1].size == 236 * 110
+}
+
+test "a view between ground floors is closed at eye height" {
+  advice = advice_for(two_houses(floor: 0))
+  expect change_for(advice, :sill) == :raise_sill(bedroom, 165)
+  expect change_for(advice, :screen(:outside_window(bedroom)))?.screen_height() == 165
+}
+
+test "a balcony is screened on just the sides that look at the patio" {
+  // From x = 125 to x = 840, a line drops 280 * 25 / 715 = 10 cm before the railing.
+  advice = advice_for(plus(two_houses(), sites.balcony()), patio, 5)
+  expect change_for(advice, :screen(:on_balcony(5))) == :screen_balcony(5, Screens { front: 160 })
+
+  // That screen is in front of the bedroom too.
+  expect advice.offers[0].fix.also_closes == 1
+}
+
+test "leaves don't make a screen any smaller" {
+  bare = limited(two_houses(), 300)
+  maple = plus(bare, sites.tree(:deciduous))
+  expect advice_for(maple).offers.map(it => it.fix.change)
+    == advice_for(bare).offers.map(it => it.fix.change)
+}
+
+test "no screen is put through a house" {
+  // The annex takes in the south end of the patio's west edge.
+  var annex = plus(limited(two_houses(), 300), sites.house(500, is_new: false))
+  if edit annex.parts[5].shape is :house(house) { house.footprint.center.y = 500 }
+  expect change_for(advice_for(annex), :screen(:beside_patio(patio))) is none
+}
+
+test "fixing everything leaves only what can't be fixed" {
+  plan = plus(plus(two_houses(), sites.balcony()), sites.window(neighbor, :west, 280))
+  expect survey(plan).size == 4 and survey(fix_all(plan)).is_empty()
+  expect survey(fix_all(limited(plan, 50))).map(it => it.worst.viewer) == [5, 5]
+}
+
+test "a balcony can be screened however its house is turned" (angle: u8, shift: i8) {
+  var plan = plus(two_houses(), sites.balcony())
+  plan.remove(bedroom)
+  if edit plan.parts[new_home].shape is :house(house) {
+    house.footprint.angle = (Int(angle) / 2 + 296) % 360
+    house.footprint.center.y = Int(shift) * 3
+  }
+
+  expect survey(fix_all(plan)).is_empty()
+}
+
+test "a patio can be screened however it's turned, if the limit allows" (angle: u8, shift: i8) {
+  var plan = limited(two_houses(), 600)
+  if edit plan.parts[patio].shape is :patio(area) {
+    area.footprint.angle = Int(angle)
+    area.footprint.center = Peg { x: 600, y: Int(shift) * 3 }
+  }
+
+  expect change_for(advice_for(plan), :screen(:beside_patio(patio))) is not none
+}

@@ -1,0 +1,152 @@
+// Works out how tall and how long a screen has to be, in each position where one could stand.
+import ./fixes { Change, Proposal }
+import ./geometry { Crossing, Line, Rectangle, Run, raised, tolerance }
+import ./obstacles { house_solid }
+import ./parts { Balcony, Fence, Id, Length, Peg, Screens, Side, Window, extent }
+import ./places { outdoor_spacing }
+import ./site_plan { Plan }
+import ./survey { Finding }
+
+const height_step = 5
+
+// A screen runs on past the last line that it stops, for the lines between those that were tried.
+const overrun = outdoor_spacing / 2.0
+
+// A screen outside a window leaves this much room to walk by, and may run this far to each side.
+const walkway = 100.0
+const widest_wing = 400.0
+
+pub type Siting = on_balcony(Id) | on_fence | beside_patio(Id) | outside_window(Id)
+
+// The screens that would stop every open line of a finding, by where they'd stand. They aren't yet
+// checked, and may be over the limit. Each one's size is its area in square centimeters.
+pub fn screen_proposals(plan: Plan, finding: Finding) -> Map<Siting, List<Proposal>> {
+  lines = finding.sights.map(sight => sight.line)
+  var proposals = Map<Siting, List<Proposal>>()
+  proposals[:on_fence] = on_fences(plan, lines)
+  for id in [finding.pair.first, finding.pair.second] {
+    match plan.shape(id) else continue {
+      :balcony(balcony) => proposals[:on_balcony(id)] = listed(on_balcony(plan, id, balcony, lines))
+      :window(window) => proposals[:outside_window(id)] = listed(outside(plan, window, lines))
+      :patio(patio) => {
+        edges = patio.footprint.rectangle().edges().map(edge => Base { run: edge })
+        proposals[:beside_patio(id)] = listed(on_ground(plan, edges, lines))
+      }
+      else => {}
+    }
+  }
+
+  proposals
+}
+
+fn listed(proposal: Proposal?) -> List<Proposal> {
+  if proposal is some(it) { [it] } else { [] }
+}
+
+// Somewhere for a screen to stand, and the height of any fence that's already there.
+data Base { run: Run, height: Int = 0 }
+
+// One fence may do the job alone, or it may take several, as at a corner of the lot.
+fn on_fences(plan: Plan, lines: [Line]) -> List<Proposal> {
+  fences = plan.parts.values().filter_map(part => {
+    if part.shape is :fence(fence) { Base { run: fence.run(), height: fence.height } } else { none }
+  })
+
+  fences.filter_map(fence => on_ground(plan, [fence], lines))
+    + listed(on_ground(plan, fences, lines))
+}
+
+fn outside(plan: Plan, window: Window, lines: [Line]) -> Proposal? {
+  Rectangle { frame, width, .. } = (try plan.house(window.mount.house)).apron(window.mount, walkway)
+  run = Run { from: frame.at(-widest_wing, walkway), to: frame.at(width + widest_wing, walkway) }
+  on_ground(plan, [Base { run }], lines)
+}
+
+fn on_balcony(plan: Plan, id: Id, balcony: Balcony, lines: [Line]) -> Proposal? {
+  deck = (try plan.house(balcony.mount.house)).apron(balcony.mount, F64(balcony.depth))
+  crossings = try crossings_of(Side.all.map(side => side.run(deck)), lines)
+  heights = crossings.map(crossed => height_over(crossed, F64(balcony.mount.floor)))
+  screens = Screens { left: heights[0], front: heights[1], right: heights[2] }
+  size = Side.all.sum(side => {
+    max(0, screens.on(side) - balcony.screens.on(side))
+      * side.run(deck).length().round().to_int_clamped(0, extent)
+  })
+
+  Proposal { change: :screen_balcony(id, screens), size }
+}
+
+// The ends of a screen are rounded to pegs, which moves it a little. So it's cut to length first,
+// and its height is then found where it really stands.
+fn on_ground(plan: Plan, bases: [Base], lines: [Line]) -> Proposal? {
+  pegged = bases.map(base => Base { ..base, run: on_pegs(base.run) })
+  var stretches = List<Base>()
+  for i, crossed in try crossings_of(pegged.map(base => base.run), lines) {
+    if not crossed.is_empty() {
+      stretches.push(Base { ..pegged[i], run: stretch(pegged[i].run, crossed) })
+    }
+  }
+
+  var panels = List<Fence>(), size = 0
+  for i, crossed in try crossings_of(stretches.map(base => base.run), lines) {
+    (run, height) = (stretches[i].run, height_over(crossed, 0.0))
+    if crossed.is_empty() { continue }
+    if enters_a_house(plan, run) { return none }
+    panels.push(Fence { from: Peg.near(run.from), to: Peg.near(run.to), height, is_screen: true })
+    size += run.length().round().to_int_clamped(0, 3 * extent) * (height - stretches[i].height)
+  }
+
+  Proposal { change: :build_screens(panels), size }
+}
+
+// Shares out the lines among the runs, each to the one that it crosses lowest. Returns none if
+// there's a line that crosses none of them.
+fn crossings_of(runs: [Run], lines: [Line]) -> List<List<Crossing>>? {
+  var crossings = List.filled(runs.size, List<Crossing>())
+  for line in lines {
+    var lowest: (Size, Crossing)? = none
+    for i, run in runs {
+      crossing = run.crossing(line) else continue
+      if lowest is some((_, other)) and other.height <= crossing.height { continue }
+      lowest = (i, crossing)
+    }
+
+    (i, crossing) = try lowest
+    crossings[i].push(crossing)
+  }
+
+  crossings
+}
+
+// The piece of a run that takes in all of the crossings.
+fn stretch(run: Run, crossings: [Crossing]) -> Run {
+  margin = overrun / run.length()
+  var first = 1.0, last = 0.0
+  for crossing in crossings {
+    (first, last) = (min(first, crossing.on_run - margin), max(last, crossing.on_run + margin))
+  }
+
+  on_pegs(Run { from: run.at(max(first, 0.0)), to: run.at(min(last, 1.0)) })
+}
+
+fn on_pegs(run: Run) -> Run {
+  Run { from: Peg.near(run.from).point(), to: Peg.near(run.to).point() }
+}
+
+// The height above `floor` that reaches the highest crossing, which is 0 if there are none.
+fn height_over(crossings: [Crossing], floor: F64) -> Length {
+  var needed = 0.0
+  for crossing in crossings {
+    needed = max(needed, crossing.height - floor - tolerance / 2.0)
+  }
+
+  ((needed / F64(height_step)).ceil() * F64(height_step)).to_int_clamped(0, extent)
+}
+
+// A screen may end against a wall, so its last few centimeters don't count.
+fn enters_a_house(plan: Plan, run: Run) -> Bool {
+  slack = 5.0 / run.length()
+  foot = Line { from: raised(run.at(slack), 1.0), to: raised(run.at(1.0 - slack), 1.0) }
+  plan.parts.any(
+    (_, part) => part.shape is :house(house) and house_solid(house).entry(foot) is not none
+  )
+}
