@@ -1,0 +1,14 @@
+// Helpers for the tests that open the page.
+import json
+import test_tabs { BrowserTab, css, open_blank_tab }
+import ./rules/site_plan { Plan }
+
+pub fn open_with(plan: Plan) -> BrowserTab {
+  tab = open_blank_tab()
+  tab.store(:local, "plan", json.encode(plan))
+  tab.visit("/")
+  tab
+}
+
+// Something in the drawing of the part that has this full name.
+pub fn drawn(name: Str, inner: Str = "") -> Text { css("[data-part='{name}'] {inner}") }

@@ -1,0 +1,44 @@
+// The names and heights that are written on the plan.
+import ../rules/camera { Camera }
+import ../rules/geometry { Bounds, Point, point }
+import ../rules/measures { meters }
+import ../rules/parts { Part }
+import ./stage { Pin }
+
+pub view PartLabel(camera: Camera, part: Part) {
+  match part.shape {
+    :house(house) => <Pin camera={camera} at={house.footprint.center.point()}>
+      <text class="house-name" y="-2">{part.name}</text>
+      <text class="house-note" y="12">
+        if house.is_new { "new" } else { "neighbor" }
+      </text>
+    </Pin>
+    :patio(patio) => <Note
+      camera={camera}
+      at={below(patio.footprint.rectangle().corners())}
+      text={part.name}
+    />
+    :tree(tree) => <Note
+      camera={camera}
+      at={tree.trunk.point() + point(0.0, F64(tree.spread) / 2.0)}
+      text={part.name}
+    />
+    :fence(fence) => <Pin
+      camera={camera}
+      at={fence.run().at(if fence.is_screen { 0.5 } else { 0.88 })}
+    >
+      <text class="note" class.screen={fence.is_screen} y="4">{meters(fence.height)}</text>
+    </Pin>
+    else => {}
+  }
+}
+
+view Note(camera: Camera, at: Point, text: Str) {
+  <Pin camera={camera} at={at}><text class="note" y="13">{text}</text></Pin>
+}
+
+// The point that's under the middle of a shape's corners, and level with the lowest.
+fn below(corners: [Point]) -> Point {
+  bounds = Bounds.around(corners)
+  point((bounds.low.x + bounds.high.x) / 2.0, bounds.high.y)
+}

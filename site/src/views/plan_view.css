@@ -1,0 +1,9 @@
+.plan {
+  position: absolute;
+  inset: 0;
+  container-type: size;
+  overflow: clip;
+  background: var(--ground);
+  transition: background-color 0.4s;
+  user-select: none;
+}

@@ -1,0 +1,30 @@
+// The site as it's seen from above.
+import ../rules/camera { Camera }
+import ../rules/parts { extent }
+import ../state/document
+import ../state/focus
+import ./plan_labels { PartLabel }
+import ./plan_parts { PartDrawing, Patterns, layer_of }
+import ./stage { Stage }
+
+pub view PlanView() {
+  live plan = document.plan
+  live camera = Camera.fitting(@plan)
+  live ids = @plan.parts.keys().sorted_by(id => layer_of(@plan.parts[id].shape))
+
+  <div id="plan" class="plan">
+    <Stage camera={@camera}>
+      <Patterns/>
+      <rect fill="url(#meters)" x={-extent} y={-extent} width={2 * extent} height={2 * extent}/>
+      for id in @ids {
+        shape = @plan.shape(id) else continue
+        <g class="part" data-part={@plan.full_name(id)}>
+          <PartDrawing plan={@plan} shape={shape} season={focus.season}/>
+        </g>
+      }
+      view labels() {
+        for id, part in @plan.parts key id { <PartLabel camera={@camera} part={part}/> }
+      }
+    </Stage>
+  </div>
+}

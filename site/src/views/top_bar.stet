@@ -1,0 +1,24 @@
+// The bar across the top of the page.
+import icons { Icon }
+import ../rules/obstacles { Season }
+import ../state/document
+import ../state/focus
+
+pub view TopBar() {
+  <header class="top-bar">
+    <hgroup>
+      <h1><Icon name={icons.blinds}/>"Windows and Privacy Screens"</h1>
+      <p>{document.plan.title}</p>
+    </hgroup>
+    <div class="segmented" role="group" aria-label="Season">
+      <SeasonButton season={:summer}><Icon name={icons.sun}/>"Summer"</SeasonButton>
+      <SeasonButton season={:winter}><Icon name={icons.snowflake}/>"Winter"</SeasonButton>
+    </div>
+  </header>
+}
+
+view SeasonButton(season: Season, children: view()) {
+  <button aria-pressed={focus.season == season} on.click={focus.show_season(season)}>
+    children()
+  </button>
+}
