@@ -36,3 +36,4 @@
 }
 
 .drawings { grid-area: drawings; position: relative }
+.list-panel { grid-area: list; overflow-y: auto; border-right: 1px solid var(--border) }

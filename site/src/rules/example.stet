@@ -9,6 +9,7 @@ const upstairs = 280
 
 pub fn example() -> Plan {
   var plan = Plan { ..Plan.empty(), title: "Orchard Lane" }
+  plan.settings.screen_limit = 250
   add_new_homes(edit plan)
   add_neighbors(edit plan)
   add_fences_and_trees(edit plan)
@@ -20,26 +21,26 @@ fn add_new_homes(edit plan: Plan) {
   plan.add(window("Bedroom", alder, :west, 220, 120, upstairs))
   plan.add(window("Study", alder, :north, 300, 90, upstairs))
   plan.add(window("Kitchen", alder, :east, 160, 120, 0))
-  plan.add(window("Living room", alder, :south, 80, 200, 0))
+  plan.add(window("Living room", alder, :south, 100, 160, 0))
 
   birch = plan.add(house("Birch", area(430, -380, 600, 640), 540, is_new: true))
-  plan.add(window("Bedroom", birch, :west, 320, 120, 0))
+  plan.add(window("Kitchen", birch, :south, 240, 120, 0))
   mount = Mount { house: birch, wall: :east, along: 280, width: 300, floor: upstairs }
   plan.add(Part { name: "Balcony", shape: :balcony(Balcony { mount, depth: 150 }) })
 
   hazel = plan.add(house("Hazel", area(420, 560, 800, 500), 300, is_new: true))
-  plan.add(window("Living room", hazel, :east, 160, 180, 0))
-  plan.add(window("Bedroom", hazel, :south, 120, 140, 0))
+  plan.add(window("Living room", hazel, :east, 100, 140, 0))
+  plan.add(window("Bedroom", hazel, :west, 80, 120, 0))
 }
 
 fn add_neighbors(edit plan: Plan) {
-  west = plan.add(house("No. 12", area(-1780, 430, 700, 800), 560, is_new: false))
-  plan.add(window("Kitchen", west, :north, 300, 160, 0))
-  plan.add(patio("Patio", west, area(-1680, -420, 350, 300)))
+  west = plan.add(house("No. 12", area(-1700, 430, 700, 800), 560, is_new: false))
+  plan.add(window("Kitchen", west, :north, 440, 160, 0))
+  plan.add(patio("Patio", west, area(-1500, -420, 260, 340)))
 
-  east = plan.add(house("No. 16", area(1820, 480, 700, 760), 320, is_new: false))
-  plan.add(window("Bedroom", east, :west, 380, 150, 0))
-  plan.add(patio("Patio", east, area(1650, -420, 450, 400)))
+  east = plan.add(house("No. 16", area(1820, 440, 700, 900), 320, is_new: false))
+  plan.add(window("Bedroom", east, :west, 480, 150, 0))
+  plan.add(patio("Patio", east, area(1720, -560, 420, 400)))
 
   north =
     plan.add(house("Mill Cottage", area(-300, -1640, 1000, 520, angle: 354), 540, is_new: false))
@@ -51,9 +52,9 @@ fn add_fences_and_trees(edit plan: Plan) {
   plan.add(fence("West fence", Peg { x: -1100, y: 950 }, Peg { x: -1100, y: -950 }, 180))
   plan.add(fence("North fence", Peg { x: -1100, y: -950 }, Peg { x: 1100, y: -950 }, 180))
   plan.add(fence("East fence", Peg { x: 1100, y: -950 }, Peg { x: 1100, y: 950 }, 120))
-  plan.add(tree("Maple", Peg { x: -1200, y: -420 }, 520, 700, 120, :deciduous))
+  plan.add(tree("Maple", Peg { x: -1110, y: -440 }, 500, 680, 100, :deciduous))
   plan.add(tree("Cypress", Peg { x: -400, y: -1060 }, 260, 800, 60, :evergreen))
-  plan.add(tree("Apple", Peg { x: -560, y: 560 }, 400, 450, 140, :deciduous))
+  plan.add(tree("Apple", Peg { x: -720, y: 640 }, 380, 450, 140, :deciduous))
 }
 
 fn area(x: Int, y: Int, width: Length, depth: Length, angle: Degrees = 0) -> Footprint {

@@ -100,7 +100,9 @@ pub fn finding_for(scene: Scene, pair: Pair) -> Finding? {
 
   (first, second) = (try scene.places.get(pair.first), try scene.places.get(pair.second))
   sights = sights_of(scene, first, second) + sights_of(scene, second, first)
-  worst = try sights.min_by(sight => sight.length)
+
+  // Many lines round to the same centimeter, and their exact lengths settle the tie.
+  worst = try sights.min_by(sight => (sight.length, sight.line.length().ordered_bits()))
   spot_count = (if worst.target == first.id { first } else { second }).spots.size
   Finding { pair, sights, worst, spot_count }
 }

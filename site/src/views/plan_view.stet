@@ -5,6 +5,7 @@ import ../state/document
 import ../state/focus
 import ./plan_labels { PartLabel }
 import ./plan_parts { PartDrawing, Patterns, layer_of }
+import ./plan_sights { SightBadge, SightDrawing }
 import ./stage { Stage }
 
 pub view PlanView() {
@@ -22,8 +23,24 @@ pub view PlanView() {
           <PartDrawing plan={@plan} shape={shape} season={focus.season}/>
         </g>
       }
+      for finding in document.findings key finding.pair {
+        <SightDrawing
+          finding={finding}
+          season={focus.season}
+          is_current={finding.pair == focus.finding?.pair}
+        />
+      }
       view labels() {
         for id, part in @plan.parts key id { <PartLabel camera={@camera} part={part}/> }
+        for i, finding in document.findings key finding.pair {
+          <SightBadge
+            camera={@camera}
+            number={i + 1}
+            finding={finding}
+            is_current={finding.pair == focus.finding?.pair}
+            on.press={focus.choose(finding.pair)}
+          />
+        }
       }
     </Stage>
   </div>

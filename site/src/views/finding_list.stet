@@ -1,0 +1,71 @@
+// The overlooking pairs, the closest first.
+import icons { Icon }
+import ../rules/measures { meters }
+import ../rules/obstacles { Season }
+import ../rules/survey { Finding }
+import ../state/document
+import ../state/focus
+
+pub view FindingList() {
+  live findings = document.findings
+  live winter_only = @findings.count(it => it.percent_seen(:summer) == 0)
+
+  if @findings.is_empty() {
+    <div class="all-clear" role="status">
+      <Icon name={icons.shield_check}/>
+      <h2>"Nobody is overlooked"</h2>
+      <p>
+        "No new window or balcony sees a private room or patio within {meters(document.plan.settings.reach)}, in summer or winter."
+      </p>
+    </div>
+  } else {
+    <div class="summary" role="status">
+      <h2>{@findings.size.with_noun("overlooking view", "overlooking views")}</h2>
+      <p>
+        if @winter_only > 0 { "{@winter_only} only in winter. " } "The closest comes first."
+      </p>
+    </div>
+    <ol class="findings">
+      for i, finding in @findings key finding.pair {
+        <FindingRow number={i + 1} finding={finding}/>
+      }
+    </ol>
+  }
+}
+
+view FindingRow(number: Int, finding: Finding) {
+  <li>
+    <button
+      class="plain finding"
+      aria-current={focus.finding?.pair == finding.pair}
+      on.click={focus.choose(finding.pair)}
+    >
+      <span class="rank">{number}</span>
+      <span class="places">
+        <strong>{document.plan.full_name(finding.worst.viewer)}</strong>
+        <span>{relation(finding)}</span>
+      </span>
+      <span class="distance">{meters(finding.worst.length)}</span>
+      <span class="shares">
+        <Share finding={finding} season={:summer}/>
+        <Share finding={finding} season={:winter}/>
+      </span>
+    </button>
+  </li>
+}
+
+fn relation(finding: Finding) -> Text {
+  target = document.plan.full_name(finding.worst.target)
+  if finding.is_mutual() { "faces {target}" } else { "overlooks {target}" }
+}
+
+// How much of the overlooked place can be seen in one season.
+view Share(finding: Finding, season: Season) {
+  live percent = finding.percent_seen(season)
+
+  <span class="share" class.hidden={@percent == 0} class.other-season={season != focus.season}>
+    <Icon name={if season == :summer { icons.sun } else { icons.snowflake }}/>
+    <span class="sr-only">"In {season.name}: "</span>
+    if @percent == 0 { "Behind leaves" } else { "{@percent}% seen" }
+  </span>
+}
