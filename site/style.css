@@ -35,5 +35,5 @@
   height: 100dvh;
 }
 
-.drawings { grid-area: drawings; position: relative }
+.drawings { grid-area: drawings; min-height: 0 }
 .list-panel { grid-area: list; overflow-y: auto; border-right: 1px solid var(--border) }

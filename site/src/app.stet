@@ -1,13 +1,26 @@
 // A site plan that finds where new windows overlook the neighbors, and what would stop them.
+import extra/panes { Pane, Panes }
 import ./state/focus
 import ./views/finding_list { FindingList }
 import ./views/plan_view { PlanView }
+import ./views/section_view { SectionView }
 import ./views/top_bar { TopBar }
+
+const drawings = [
+  Pane { label: "Plan", least: 220 },
+  Pane { label: "Section", size: 280, least: 140, collapses: true },
+]
 
 view Page() {
   <div class="app {focus.season.name}">
     <TopBar/>
     <aside class="list-panel" aria-label="Views"><FindingList/></aside>
-    <main class="drawings"><PlanView/></main>
+    <main class="drawings">
+      <Panes panes={drawings} is_stacked={true}>
+        view pane(index) {
+          if index == 0 { <PlanView/> } else { <SectionView/> }
+        }
+      </Panes>
+    </main>
   </div>
 }

@@ -17,11 +17,12 @@ pub fn example() -> Plan {
 }
 
 fn add_new_homes(edit plan: Plan) {
-  alder = plan.add(house("Alder", area(-520, -380, 600, 640), 540, is_new: true))
-  plan.add(window("Bedroom", alder, :west, 220, 120, upstairs))
-  plan.add(window("Study", alder, :north, 300, 90, upstairs))
-  plan.add(window("Kitchen", alder, :east, 160, 120, 0))
-  plan.add(window("Living room", alder, :south, 100, 160, 0))
+  // Alder is turned, so that its south wall faces west.
+  alder = plan.add(house("Alder", area(-520, -380, 640, 600, angle: 90), 540, is_new: true))
+  plan.add(window("Bedroom", alder, :south, 220, 120, upstairs))
+  plan.add(window("Study", alder, :west, 300, 90, upstairs))
+  plan.add(window("Kitchen", alder, :north, 160, 120, 0))
+  plan.add(window("Living room", alder, :east, 100, 160, 0))
 
   birch = plan.add(house("Birch", area(430, -380, 600, 640), 540, is_new: true))
   plan.add(window("Kitchen", birch, :south, 240, 120, 0))
@@ -52,7 +53,7 @@ fn add_fences_and_trees(edit plan: Plan) {
   plan.add(fence("West fence", Peg { x: -1100, y: 950 }, Peg { x: -1100, y: -950 }, 180))
   plan.add(fence("North fence", Peg { x: -1100, y: -950 }, Peg { x: 1100, y: -950 }, 180))
   plan.add(fence("East fence", Peg { x: 1100, y: -950 }, Peg { x: 1100, y: 950 }, 120))
-  plan.add(tree("Maple", Peg { x: -1110, y: -440 }, 500, 680, 100, :deciduous))
+  plan.add(tree("Maple", Peg { x: -1190, y: -440 }, 460, 660, 110, :deciduous))
   plan.add(tree("Cypress", Peg { x: -400, y: -1060 }, 260, 800, 60, :evergreen))
   plan.add(tree("Apple", Peg { x: -720, y: 640 }, 380, 450, 140, :deciduous))
 }

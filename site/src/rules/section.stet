@@ -1,6 +1,6 @@
 // A cross section: the upright slice through a site that a line of sight lies in. A point in it has
 // the distance along the ground from the eye as its x, and the height as its y.
-import ./geometry { Frame, Line, Point, Point3, Run, point, raised }
+import ./geometry { Bounds, Frame, Line, Point, Point3, Run, point, raised }
 import ./obstacles { Season, obstacles_of }
 import ./parts { Id }
 import ./places { Place }
@@ -59,6 +59,13 @@ pub fn Section.stop(self) -> Point? {
     :walled(_, at) | :screened(_, at) => @viewer.at.mix(@target.at, at)
     :seen | :too_far => none
   }
+}
+
+// Where a house's slice begins and ends along the ground.
+pub fn Section.span_of(self, house: Id) -> (F64, F64)? {
+  :polygon(corners) = (try @slices.first_where(slice => slice.id == house)).cut else return none
+  bounds = Bounds.around(corners)
+  (bounds.low.x, bounds.high.x)
 }
 
 fn pavings(plan: Plan) -> List<(Id, Solid)> {

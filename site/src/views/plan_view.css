@@ -1,6 +1,6 @@
 .plan {
-  position: absolute;
-  inset: 0;
+  position: relative;
+  height: 100%;
   container-type: size;
   overflow: clip;
   background: var(--ground);

@@ -1,0 +1,30 @@
+// The cross section under the plan.
+import test_tabs { css }
+import ./pages { open_with }
+import ./rules/sites { plus, two_houses }
+
+with test_tabs
+
+test "the section shows the worst view, with the sill and the fence that it passes" {
+  tab = open_with(plus(two_houses(), sites.fence(240, 180)))
+  expect tab.texts(css("figcaption p"))
+    == ["The worst view is 6.62 m long. In winter, nothing stops it."]
+  expect tab.attribute(css(".sight-line .reach"), "d") == "M0,-445 L600,-165"
+  expect tab.attribute(css(".cut-fence"), "d") == "M300,0 L300,-180"
+  expect tab.texts(css(".section-drawing text"))
+    == ["New · Bedroom", "sill 0.90 m", "No. 9 · Patio", "1.80 m"]
+}
+
+test "in summer the line ends in the leaves" {
+  tab = open_with(plus(two_houses(), sites.tree(:deciduous), "Maple"))
+  expect tab.count(css(".sight-line.closed")) == 0 and tab.count(css(".cut-tree.bare")) == 1
+  tab.click("Summer")
+  expect tab.texts(css("figcaption p"))
+    == ["The worst view is 6.62 m long. In summer, it's stopped by Maple."]
+  expect tab.count(css(".sight-line.closed")) == 1 and tab.count(css(".cut-tree.bare")) == 0
+}
+
+test "there's no section when nothing is overlooked" {
+  tab = open_with(plus(two_houses(), sites.tree(:evergreen)))
+  expect tab.is_visible("When something is overlooked, a cross section of the view is drawn here.")
+}
