@@ -1,7 +1,11 @@
 // A site plan that finds where new windows overlook the neighbors, and what would stop them.
 import extra/panes { Pane, Panes }
+import widgets/toasts
+import widgets/tooltips
+import ./state/fixing
 import ./state/focus
 import ./views/finding_list { FindingList }
+import ./views/fix_panel { FixPanel }
 import ./views/plan_view { PlanView }
 import ./views/section_view { SectionView }
 import ./views/top_bar { TopBar }
@@ -22,5 +26,12 @@ view Page() {
         }
       </Panes>
     </main>
+    <aside class="details-panel" aria-label="Details">
+      if focus.finding is some(finding) and fixing.advice is some(advice) {
+        <FixPanel finding={finding} advice={advice}/>
+      }
+    </aside>
+    <toasts.ToastList/>
+    <tooltips.Tooltips/>
   </div>
 }

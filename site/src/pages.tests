@@ -12,3 +12,7 @@ pub fn open_with(plan: Plan) -> BrowserTab {
 
 // Something in the drawing of the part that has this full name.
 pub fn drawn(name: Str, inner: Str = "") -> Text { css("[data-part='{name}'] {inner}") }
+
+pub fn saved_plan(tab: BrowserTab) -> Plan {
+  json.try_decode<Plan>(tab.stored(:local, "plan") else "") else panic("no plan is saved")
+}

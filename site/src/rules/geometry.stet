@@ -103,3 +103,13 @@ pub fn spread(from: F64, to: F64, spacing: F64) -> List<F64> {
   if gaps == 0 { return [(from + to) / 2.0] }
   List.filled_by(gaps + 1, i => from + (to - from) * F64(i) / F64(gaps))
 }
+
+const compass_points = [
+  "east", "southeast", "south", "southwest", "west", "northwest", "north", "northeast",
+]
+
+// The nearest of the eight points of the compass.
+pub fn compass(heading: Point) -> Str {
+  eighths = (heading.y.atan2(heading.x).to_degrees() / 45.0).round().to_int_clamped(-4, 4)
+  compass_points[eighths.floor_mod(8)]
+}

@@ -21,3 +21,6 @@ test "the gap between bounds is measured from their nearest corners" {
 
 expect spread(0.0, 120.0, 50.0) == [0.0, 40.0, 80.0, 120.0]
 expect spread(25.0, 25.0, 50.0) == [25.0]
+
+expect [point(0.0, -1.0), point(-3.0, 0.1), point(2.0, 2.0)].map(it => "{compass(it)}")
+  == ["north", "west", "southeast"]

@@ -1,18 +1,52 @@
-// The plan that's being worked on, which is kept in the browser.
+// The plan that's being worked on, which is kept in the browser, and its history.
 import json
 import storage
+import extra/undo
+import widgets/toasts
 import ../rules/example { example }
 import ../rules/measures { flaw_in }
 import ../rules/site_plan { Plan }
 import ../rules/survey { survey }
 
-live saved = storage.slot("plan", example(), from_text: read_plan)
+// Undo would erase what another tab has done, so a change from there ends the history.
+live saved =
+  storage.slot("plan", example(), from_text: read_plan, on.outside_change: @history.clear())
+
+var history = undo.History<Plan>.new(200)
 
 pub live plan = @saved.value
 pub live findings = survey(@plan)
+pub live listed = @findings.map(finding => finding.pair)
+pub live can_undo = @history.can_undo()
+pub live can_redo = @history.can_redo()
 
 // Returns none for text that isn't a plan, or that has a part which couldn't be built.
 pub fn read_plan(text: Str) -> Plan? {
   found = try json.try_decode<Plan>(text)
   if flaw_in(found) is none { found } else { none }
+}
+
+// Makes this the plan, as one step to undo. If it has a flaw, it says so and returns false.
+pub fn commit(next: Plan) -> ignorable Bool {
+  if flaw_in(next) is some(flaw) {
+    toasts.show("Not changed. {flaw}")
+    return false
+  }
+
+  if next != @saved.value {
+    @history.record(@saved.value)
+    @saved.set(next)
+  }
+
+  true
+}
+
+pub fn undo() {
+  var current = copy @saved.value
+  if @history.undo(edit current) { @saved.set(current) }
+}
+
+pub fn redo() {
+  var current = copy @saved.value
+  if @history.redo(edit current) { @saved.set(current) }
 }

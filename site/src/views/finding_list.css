@@ -41,3 +41,5 @@ p { margin: 0.15rem 0 0; color: var(--muted-foreground) }
 .share { display: inline-flex; align-items: center; gap: 0.3rem; color: var(--sight); font-weight: 600 }
 .share.hidden { color: var(--remedy) }
 .share.other-season { color: var(--muted-foreground); font-weight: 400 }
+
+.fix-all { position: sticky; bottom: 0; display: grid; padding: 0.75rem 1rem; border-top: 1px solid var(--border); background: var(--background) }

@@ -4,6 +4,7 @@ import ../rules/measures { meters }
 import ../rules/obstacles { Season }
 import ../rules/survey { Finding }
 import ../state/document
+import ../state/fixing
 import ../state/focus
 
 pub view FindingList() {
@@ -30,6 +31,11 @@ pub view FindingList() {
         <FindingRow number={i + 1} finding={finding}/>
       }
     </ol>
+    <div class="fix-all">
+      <button class="primary" on.click={fixing.apply_all()}>
+        <Icon name={icons.wand_sparkles}/>"Fix them all"
+      </button>
+    </div>
   }
 }
 

@@ -14,6 +14,26 @@ pub view TopBar() {
       <SeasonButton season={:summer}><Icon name={icons.sun}/>"Summer"</SeasonButton>
       <SeasonButton season={:winter}><Icon name={icons.snowflake}/>"Winter"</SeasonButton>
     </div>
+    <div class="history">
+      <button
+        class="ghost icon"
+        aria-label="Undo"
+        data-tip="Undo"
+        disabled={not document.can_undo}
+        on.click={document.undo()}
+      >
+        <Icon name={icons.undo_2}/>
+      </button>
+      <button
+        class="ghost icon"
+        aria-label="Redo"
+        data-tip="Redo"
+        disabled={not document.can_redo}
+        on.click={document.redo()}
+      >
+        <Icon name={icons.redo_2}/>
+      </button>
+    </div>
   </header>
 }
 

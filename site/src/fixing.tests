@@ -1,0 +1,98 @@
+// Offering and applying fixes.
+import test_tabs { css, open_tab }
+import ./pages { drawn, open_with, saved_plan }
+import ./rules/parts { Fence, Peg }
+import ./rules/site_plan { Plan }
+import ./rules/sites { neighbor, plus, two_houses }
+
+with test_tabs
+
+fn limited(take plan: Plan, limit: Int) -> Plan {
+  plan.settings.screen_limit = limit
+  plan
+}
+
+test "each fix gives its height, and the smallest screen comes first" {
+  tab = open_with(limited(plus(two_houses(), sites.fence(450, 180)), 300))
+  expect tab.texts(css(".offer h3"))
+    == ["Raise the sill", "Screen along the fence", "Screen beside No. 9 · Patio"]
+  expect tab.texts(css(".figure")) == ["1.50 m", "2.90 m", "2.70 m"]
+  expect tab.texts(css(".detail")) == [
+    "New · Bedroom, above its floor. That's 0.60 m higher than now.",
+    "2.90 m high and 2.36 m long. It adds 2.6 m².",
+    "2.70 m high and 2.46 m long. It adds 6.6 m².",
+  ]
+  expect tab.texts(css(".caution"))
+    == ["It may be too high for a fire escape.", "No. 9 would have to agree."]
+}
+
+test "a screen that's over the limit is explained, and can't be applied" {
+  tab = open_with(two_houses())
+  expect tab.texts(css(".offer h3")) == ["Raise the sill"]
+  expect tab.is_visible("A screen would have to be 2.70 m high, which is over the 2.40 m limit.")
+}
+
+test "a shift says how far and which way" {
+  wall = Fence { from: Peg { x: 240, y: 10 }, to: Peg { x: 240, y: 300 }, height: 600 }
+  tab = open_with(plus(two_houses(), :fence(wall)))
+  expect tab.texts(css(".figure"))[0] == "1.60 m"
+  expect tab.is_visible("New · Bedroom moves south along its wall, at the same height.")
+  tab.click("Apply: Shift the window")
+  expect tab.attribute(drawn("New · Bedroom", ".window"), "transform")
+    == "translate(-49,220) rotate(-90)"
+  expect tab.is_visible("Nobody is overlooked")
+}
+
+test "an applied screen is drawn and saved, and can be undone and redone" {
+  tab = open_with(limited(two_houses(), 300))
+  tab.click("Apply: Screen beside No. 9 · Patio")
+  expect tab.is_visible("Closed 1 view. Nobody is overlooked now.")
+  expect tab.attribute(drawn("Privacy screen", ".screen"), "d") == "M515,123 L515,-123"
+  tab.click("Undo")
+  expect tab.is_visible("1 overlooking view") and saved_plan(tab) == limited(two_houses(), 300)
+  tab.click("Redo")
+  tab.reload()
+  expect tab.is_visible("Nobody is overlooked") and tab.is_visible("2.70 m")
+}
+
+test "a fix says which other views it closes" {
+  tab = open_with(plus(two_houses(), sites.balcony(), "Balcony"))
+  expect tab.is_visible("Above the deck: 1.60 m on the front. It adds 4.8 m².")
+  expect tab.texts(css(".bonus"))[0] == "It also closes 1 other view."
+  tab.click("Apply: Screen on New · Balcony")
+  expect tab.is_visible("Closed 2 views. Nobody is overlooked now.")
+}
+
+test "a double click applies one fix" {
+  var plan = plus(two_houses(), sites.window(sites.new_home, :east, 280, along: 100), "Study")
+  tab = open_with(plan)
+  tab.double_click("Apply: Raise the sill")
+  expect tab.is_visible("1 overlooking view")
+}
+
+test "fixing them all is one step to undo" {
+  tab = open_tab("/")
+  tab.click("Fix them all")
+  expect tab.is_visible("Closed 7 views. Nobody is overlooked now.")
+  tab.click("Undo")
+  expect tab.is_visible("7 overlooking views") and tab.is_disabled("Undo")
+}
+
+test "a view that nothing can close says so" {
+  var plan = limited(plus(two_houses(), sites.balcony()), 50)
+  plan.remove(sites.bedroom)
+  tab = open_with(plan)
+  expect tab.count(css(".offer")) == 0
+  expect tab.is_visible("A screen would have to be 1.60 m high, which is over the 0.50 m limit.")
+  tab.click("Fix them all")
+  expect tab.is_visible("No sill, shift or screen within the limit closes these views.")
+  expect tab.is_disabled("Undo")
+}
+
+test "a fix in one tab shows in another, whose Undo can't erase it" {
+  first = open_tab("/")
+  first.click("Apply: Raise the sill")
+  second = open_tab("/")
+  second.click("Fix them all")
+  expect first.is_visible("Nobody is overlooked") and first.is_disabled("Undo")
+}

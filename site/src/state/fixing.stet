@@ -1,0 +1,36 @@
+// The fixes for the chosen finding, and making them.
+import widgets/toasts
+import ../rules/advice { Advice, advise, fix_all }
+import ../rules/fixes { Fix, check }
+import ./document
+import ./focus
+
+pub live advice: Advice? = if focus.finding is some(finding) {
+  advise(document.plan, document.listed, finding)
+} else {
+  none
+}
+
+// The plan may have changed since the fix was drawn, as when a field is left by the same click. So
+// it's checked once more, against the plan as it is now.
+pub fn apply(offered: Fix) {
+  fix = check(document.plan, document.listed, offered.pair, offered.change)
+    else return toasts.show("The plan has changed, and that fix no longer works.")
+
+  if document.commit(fix.after) { report_closed(1 + fix.also_closes) }
+}
+
+pub fn apply_all() {
+  before = document.findings.size
+  if document.commit(fix_all(document.plan)) { report_closed(before - document.findings.size) }
+}
+
+fn report_closed(count: Int) {
+  left = document.findings.size
+  if count == 0 {
+    return toasts.show("No sill, shift or screen within the limit closes these views.")
+  }
+
+  rest = if left == 0 { "Nobody is overlooked now." } else { "{left} still open." }
+  toasts.show("Closed {count.with_noun("view", "views")}. {rest}", kind: :success)
+}

@@ -1,0 +1,87 @@
+// The ways to close the chosen finding's view.
+import icons { Icon }
+import ../rules/advice { Advice, Offer }
+import ../rules/measures { meters }
+import ../rules/survey { Finding }
+import ../rules/window_proposals { is_new_window }
+import ../state/document
+import ../state/fixing
+import ./offer_words { wording }
+
+pub view FixPanel(finding: Finding, advice: Advice) {
+  <div class="fix-panel">
+    <hgroup>
+      <h2>"Ways to close this view"</h2>
+      <p>
+        "{document.plan.full_name(finding.worst.viewer)} → {document.plan.full_name(finding.worst.target)}"
+      </p>
+    </hgroup>
+    if advice.offers.is_empty() {
+      <p class="alert warning">
+        "No single fix closes this view. Try moving the house, or planting an evergreen."
+      </p>
+    }
+    <ul class="offers">
+      for offer in advice.offers key offer.remedy { <OfferCard offer={offer}/> }
+    </ul>
+    <ul class="setbacks">
+      for setback in setbacks(finding, advice) { <li>{setback}</li> }
+    </ul>
+    if not advice.offers.is_empty() {
+      <p class="checked">
+        <Icon name={icons.circle_check}/>
+        "Each was tried on a copy of the plan, with the trees bare. It closes this view and opens no other."
+      </p>
+    }
+  </div>
+}
+
+view OfferCard(offer: Offer) {
+  live words = wording(document.plan, offer)
+
+  <li class="offer">
+    <h3>{@words.title}</h3>
+    <strong class="figure">{@words.figure}</strong>
+    <p class="detail">{@words.detail}</p>
+    if offer.fix.also_closes > 0 {
+      <p class="bonus">
+        "It also closes {offer.fix.also_closes.with_noun("other view", "other views")}."
+      </p>
+    }
+    if @words.caution is some(caution) { <p class="caution">{caution}</p> }
+    <div class="row">
+      // The next finding's fixes take this one's place, and a double click mustn't apply one of
+      // those.
+      <button
+        class="small"
+        aria-label="Apply: {@words.title}"
+        on.click={if event.click_count < 2 { fixing.apply(offer.fix) }}
+      >
+        "Apply"
+      </button>
+    </div>
+  </li>
+}
+
+// Says why a kind of fix that someone would expect is missing.
+fn setbacks(finding: Finding, advice: Advice) -> List<Text> {
+  var reasons = List<Text>()
+  remedies = advice.offers.map(offer => offer.remedy)
+  if is_new_window(document.plan, finding.pair.first)
+      or is_new_window(document.plan, finding.pair.second) {
+    if not remedies.has(:shift) {
+      reasons.push("No shift along the wall closes it without opening another view.")
+    }
+
+    if not remedies.has(:sill) { reasons.push("No sill that leaves enough glass closes it.") }
+  }
+
+  if advice.height_needed is some(height) {
+    limit = meters(document.plan.settings.screen_limit)
+    reasons.push(
+      "A screen would have to be {meters(height)} high, which is over the {limit} limit."
+    )
+  }
+
+  reasons
+}

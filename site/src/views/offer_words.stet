@@ -1,0 +1,87 @@
+// Puts an offer into words, as a builder would need it.
+import ../rules/advice { Offer }
+import ../rules/geometry { compass }
+import ../rules/measures { meters }
+import ../rules/parts { Fence, Id, Screens, Side }
+import ../rules/screen_proposals { Siting }
+import ../rules/site_plan { Plan }
+
+// Building codes commonly want an escape window's sill to be no higher than this.
+const highest_escape_sill = 110
+
+// `figure` is the one measurement that matters most.
+pub data Wording { title: Text, figure: Text, detail: Text, caution: Text? = none }
+
+pub fn wording(plan: Plan, offer: Offer) -> Wording {
+  match offer.fix.change {
+    :raise_sill(id, sill) => Wording {
+      title: "Raise the sill",
+      figure: meters(sill),
+      detail: "{plan.full_name(id)}, above its floor. That's {meters(offer.size)} higher than now.",
+      caution: if sill > highest_escape_sill {
+        "It may be too high for a fire escape."
+      } else {
+        none
+      },
+    }
+    :shift(id, along) => Wording {
+      title: "Shift the window",
+      figure: meters(offer.size),
+      detail: "{plan.full_name(id)} moves {direction(plan, id, along)} along its wall, at the same height.",
+    }
+    :screen_balcony(_, screens) => screen_wording(plan, offer, sides(screens))
+    :build_screens(panels) => screen_wording(plan, offer, lengths(panels))
+  }
+}
+
+fn screen_wording(plan: Plan, offer: Offer, extent: Str) -> Wording {
+  siting = if offer.remedy is :screen(found) { found } else { panic("a screen has a siting") }
+  area = (F64(offer.size) / 10_000.0).to_fixed(1)
+  Wording {
+    title: title_of(plan, siting),
+    figure: meters(offer.fix.change.screen_height()),
+    detail: "{extent}. It adds {area} m².",
+    caution: if neighbor_at(plan, siting) is some(name) {
+      "{name} would have to agree."
+    } else {
+      none
+    },
+  }
+}
+
+fn title_of(plan: Plan, siting: Siting) -> Text {
+  match siting {
+    :on_fence => "Screen along the fence"
+    :on_balcony(id) => "Screen on {plan.full_name(id)}"
+    :beside_patio(id) => "Screen beside {plan.full_name(id)}"
+    :outside_window(id) => "Screen outside {plan.full_name(id)}"
+  }
+}
+
+// The existing house on whose property a screen would be.
+fn neighbor_at(plan: Plan, siting: Siting) -> Text? {
+  (:on_balcony(id) | :beside_patio(id) | :outside_window(id)) = siting else return none
+  home = plan.home_of(id) else return "The owner"
+  if (try plan.house(home)).is_new { none } else { plan.name_of(home) }
+}
+
+fn sides(screens: Screens) -> Text {
+  raised = Side.all.filter(side => screens.on(side) > 0)
+  "Above the deck: "
+    + raised.map(side => "{meters(screens.on(side))} on the {side.name}").join(", ")
+}
+
+fn lengths(panels: [Fence]) -> Text {
+  panels
+    .map(panel => {
+      length = panel.run().length().round().to_int_clamped()
+      "{meters(panel.height)} high and {meters(length)} long"
+    })
+    .join(", then ")
+}
+
+fn direction(plan: Plan, id: Id, along: Int) -> Str {
+  mount = plan.shape(id)?.mount() else panic("a shift is of a window")
+  house = plan.house(mount.house) else panic("a window has a house")
+  compass(house.wall_frame(mount.wall).along * F64(along - mount.along))
+}
