@@ -96,3 +96,19 @@ test "a fix in one tab shows in another, whose Undo can't erase it" {
   second.click("Fix them all")
   expect first.is_visible("Nobody is overlooked") and first.is_disabled("Undo")
 }
+
+test "a preview draws the fix and the line that sets its height, and changes nothing" {
+  plan = limited(two_houses(), 300)
+  tab = open_with(plan)
+  tab.click("Preview: Screen beside No. 9 · Patio")
+  expect tab.attribute(drawn("Privacy screen", ".screen"), "d") == "M515,123 L515,-123"
+  expect tab.is_visible("This line sets the height. In winter, it's stopped by Privacy screen.")
+  expect tab.attribute(css(".sight-line .reach"), "d") == "M0,-445 L575,-266.1"
+  expect tab.is_visible("1 overlooking view") and saved_plan(tab) == plan
+
+  tab.click("Preview: Raise the sill")
+  expect tab.count(drawn("Privacy screen")) == 0 and tab.is_visible("sill 1.50 m")
+  expect tab.is_visible("This line sets the height. It's stopped by the sill of New · Bedroom.")
+  tab.click("Preview: Raise the sill")
+  expect tab.is_visible("sill 0.90 m") and tab.is_disabled("Undo")
+}

@@ -7,6 +7,7 @@ import ./places { Place }
 import ./sight { Scene, Verdict }
 import ./site_plan { Plan }
 import ./solids { Block, Crown, Panel, Solid }
+import ./survey { Sight }
 
 // The slice goes on this far past each end of the line.
 const overshoot = 3000.0
@@ -27,15 +28,10 @@ pub data End { id: Id, at: Point, floor: F64, glass: (Point, Point)? }
 pub data Section { viewer: End, target: End, slices: List<Slice>, verdict: Verdict }
 
 // Returns none if either place has gone.
-pub fn Section.along(
-  plan: Plan,
-  viewer_id: Id,
-  target_id: Id,
-  line: Line,
-  season: Season,
-) -> Section? {
+pub fn Section.along(plan: Plan, sight: Sight, season: Season) -> Section? {
+  line = sight.line
   scene = Scene.of(plan)
-  (viewer, target) = (try scene.places.get(viewer_id), try scene.places.get(target_id))
+  (viewer, target) = (try scene.places.get(sight.viewer), try scene.places.get(sight.target))
 
   // A line that goes straight down has no heading, and any slice will do for it.
   along = (line.to.xy() - line.from.xy()).normalize() else point(1.0, 0.0)
@@ -54,12 +50,7 @@ pub fn Section.along(
 }
 
 // Where the line is stopped, if something stops it.
-pub fn Section.stop(self) -> Point? {
-  match @verdict {
-    :walled(_, at) | :screened(_, at) => @viewer.at.mix(@target.at, at)
-    :seen | :too_far => none
-  }
-}
+pub fn Section.stop(self) -> Point? { @viewer.at.mix(@target.at, try @verdict.stopped_at()) }
 
 // Where a house's slice begins and ends along the ground.
 pub fn Section.span_of(self, house: Id) -> (F64, F64)? {

@@ -2,7 +2,8 @@ import ./sites { bedroom, neighbor, new_home, patio, plus, two_houses }
 
 fn section_of(plan: Plan, season: Season = :winter) -> Section {
   line = Line { from: raised(point(-60.0, 0.0), 445.0), to: raised(point(540.0, 0.0), 165.0) }
-  Section.along(plan, bedroom, patio, line, season) else panic("a place is missing")
+  sight = Sight { viewer: bedroom, target: patio, line, length: 662, is_open_in_summer: true }
+  Section.along(plan, sight, season) else panic("a place is missing")
 }
 
 fn cut_for(section: Section, id: Id) -> Cut? { section.slices.first_where(it => it.id == id)?.cut }

@@ -25,6 +25,13 @@ pub fn Scene.of(plan: Plan) -> Scene {
 // window's glass is `walled` by that window.
 pub type Verdict = seen | too_far | walled(window: Id, at: F64) | screened(obstacle: Id, at: F64)
 
+pub fn Verdict.stopped_at(self) -> F64? {
+  match self {
+    :walled(_, at) | :screened(_, at) => at
+    :seen | :too_far => none
+  }
+}
+
 // The view from one place toward another in one season, with the obstacles that are near it.
 pub data Outlook { viewer: Place, target: Place, settings: Settings, obstacles: List<Obstacle> }
 

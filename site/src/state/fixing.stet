@@ -1,7 +1,9 @@
 // The fixes for the chosen finding, and making them.
 import widgets/toasts
-import ../rules/advice { Advice, advise, fix_all }
+import ../rules/advice { Advice, Offer, Remedy, advise, fix_all }
 import ../rules/fixes { Fix, check }
+import ../rules/replay { Replay, replay }
+import ../rules/survey { Pair, survey }
 import ./document
 import ./focus
 
@@ -11,9 +13,40 @@ pub live advice: Advice? = if focus.finding is some(finding) {
   none
 }
 
+var previewed: (Pair, Remedy)? = none
+
+// The offer that's being tried on. The drawings show it, though the plan hasn't changed.
+pub live preview: Offer? = if @advice is some(advice) {
+  advice.offers.first_where(offer => @previewed == some((offer.fix.pair, offer.remedy)))
+} else {
+  none
+}
+
+pub live shown_plan = @preview?.fix.after else document.plan
+
+pub live shown_findings = if @preview is some(offer) {
+  survey(offer.fix.after)
+} else {
+  document.findings
+}
+
+pub live closed_lines: Replay? = if @preview is some(offer) and focus.finding is some(finding) {
+  replay(document.plan, finding, offer.fix)
+} else {
+  none
+}
+
+pub fn toggle_preview(offer: Offer) {
+  chosen = some((offer.fix.pair, offer.remedy))
+  @previewed = if @previewed == chosen { none } else { chosen }
+}
+
+pub fn end_preview() { @previewed = none }
+
 // The plan may have changed since the fix was drawn, as when a field is left by the same click. So
 // it's checked once more, against the plan as it is now.
 pub fn apply(offered: Fix) {
+  end_preview()
   fix = check(document.plan, document.listed, offered.pair, offered.change)
     else return toasts.show("The plan has changed, and that fix no longer works.")
 
@@ -21,6 +54,7 @@ pub fn apply(offered: Fix) {
 }
 
 pub fn apply_all() {
+  end_preview()
   before = document.findings.size
   if document.commit(fix_all(document.plan)) { report_closed(before - document.findings.size) }
 }

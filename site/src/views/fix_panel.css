@@ -17,6 +17,7 @@ ul:empty { display: none }
   background: var(--card);
 }
 
+.offer.previewed { border-color: var(--remedy); box-shadow: 0 0 0 1px var(--remedy) }
 .offer p, .offer .row { grid-column: 1 / -1; font-size: 0.87rem }
 .offer .row { margin-top: 0.3rem; --gap: 0.4rem }
 .figure { color: var(--remedy); font-size: 1.3rem; font-variant-numeric: tabular-nums; white-space: nowrap }

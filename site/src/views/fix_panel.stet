@@ -38,8 +38,9 @@ pub view FixPanel(finding: Finding, advice: Advice) {
 
 view OfferCard(offer: Offer) {
   live words = wording(document.plan, offer)
+  live is_previewed = fixing.preview?.remedy == offer.remedy
 
-  <li class="offer">
+  <li class="offer" class.previewed={@is_previewed}>
     <h3>{@words.title}</h3>
     <strong class="figure">{@words.figure}</strong>
     <p class="detail">{@words.detail}</p>
@@ -50,10 +51,19 @@ view OfferCard(offer: Offer) {
     }
     if @words.caution is some(caution) { <p class="caution">{caution}</p> }
     <div class="row">
+      <button
+        class="small"
+        aria-label="Preview: {@words.title}"
+        aria-pressed={@is_previewed}
+        on.click={fixing.toggle_preview(offer)}
+      >
+        <Icon name={icons.eye}/>"Preview"
+      </button>
       // The next finding's fixes take this one's place, and a double click mustn't apply one of
       // those.
       <button
         class="small"
+        class.primary={@is_previewed}
         aria-label="Apply: {@words.title}"
         on.click={if event.click_count < 2 { fixing.apply(offer.fix) }}
       >

@@ -1,4 +1,5 @@
 .sights { fill: none; stroke: var(--sight); stroke-linecap: round; pointer-events: none }
+.sights.closed { stroke: var(--remedy) }
 .fan { stroke-width: 16; opacity: 0.08 }
 .current .fan { opacity: 0.24 }
 .spots { stroke-width: 18 }

@@ -2,6 +2,7 @@
 import ../rules/camera { Camera }
 import ../rules/obstacles { Season }
 import ../rules/parts { Peg }
+import ../rules/replay { Replay }
 import ../rules/survey { Finding }
 import ./stage { Pin, coordinates, polyline }
 
@@ -23,6 +24,21 @@ pub view SightDrawing(finding: Finding, season: Season, is_current: Bool) {
       class="worst"
       class.behind-leaves={not worst.is_open_in(season)}
       d={polyline([worst.line.from.xy(), worst.line.to.xy()])}
+    />
+  </g>
+}
+
+// The lines that a previewed fix closes, each as far as it now gets.
+pub view ClosedDrawing(replay: Replay) {
+  live fan = thinned(
+    Set.of(replay.lines.map(it => (Peg.near(it.sight.line.from.xy()), Peg.near(it.end.xy()))))
+  )
+
+  <g class="sights current closed">
+    <path class="fan" d={@fan}/>
+    <path
+      class="worst"
+      d={polyline([replay.deciding.sight.line.from.xy(), replay.deciding.end.xy()])}
     />
   </g>
 }

@@ -1,8 +1,9 @@
 // A cross section, with its line of sight and the heights that matter to it.
 import ../rules/camera { Camera }
-import ../rules/geometry { Point, point }
+import ../rules/geometry { Point, point, tolerance }
 import ../rules/measures { meters }
 import ../rules/obstacles { Season }
+import ../rules/parts { Id }
 import ../rules/section { End, Section }
 import ../rules/site_plan { Plan }
 import ./plan_parts { layer_of }
@@ -118,7 +119,14 @@ pub fn outcome(plan: Plan, section: Section, season: Season) -> Text {
   match section.verdict {
     :seen => "In {season.name}, nothing stops it."
     :too_far => "It's longer than {meters(plan.settings.reach)}, so it doesn't count."
+    :walled(window, _) if is_under_sill(section, window) =>
+      "It's stopped by the sill of {plan.full_name(window)}."
     :walled(window, _) => "It misses the glass of {plan.full_name(window)}."
     :screened(id, _) => "In {season.name}, it's stopped by {plan.full_name(id)}."
   }
+}
+
+fn is_under_sill(section: Section, window: Id) -> Bool {
+  end = if window == section.viewer.id { section.viewer } else { section.target }
+  end.glass is some((sill, _)) and section.stop() is some(stop) and stop.y <= sill.y + tolerance
 }

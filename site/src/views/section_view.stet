@@ -1,31 +1,37 @@
-// The pane under the plan, with a cross section along the chosen finding's worst view.
+// The pane under the plan, with a cross section along the chosen finding's worst view. While a fix
+// is previewed, it's along the line that decides that fix.
 import ../rules/measures { meters }
 import ../rules/section { Section }
-import ../state/document
+import ../rules/survey { Sight }
+import ../state/fixing
 import ../state/focus
 import ./section_drawing { SectionDrawing, outcome }
 
 pub view SectionView() {
-  live worst = focus.finding?.worst
-  live section = if @worst is some(sight) {
-    Section.along(document.plan, sight.viewer, sight.target, sight.line, focus.season)
-  } else {
-    none
-  }
+  live sight = fixing.closed_lines?.deciding.sight else focus.finding?.worst
 
   <figure class="section-view">
-    if @section is some(section) and @worst is some(worst) {
+    if @sight is some(sight)
+        and Section.along(fixing.shown_plan, sight, focus.season) is some(section) {
       <figcaption>
-        <h2>"Section"</h2>
-        <p>
-          "The worst view is {meters(worst.length)} long. {outcome(document.plan, section, focus.season)}"
-        </p>
+        <h2>
+          if fixing.preview is none { "Section" } else { "Preview" }
+        </h2>
+        <p>"{introduction(sight)} {outcome(fixing.shown_plan, section, focus.season)}"</p>
       </figcaption>
-      <SectionDrawing plan={document.plan} section={section} season={focus.season}/>
+      <SectionDrawing plan={fixing.shown_plan} section={section} season={focus.season}/>
     } else {
       <p class="nothing">
         "When something is overlooked, a cross section of the view is drawn here."
       </p>
     }
   </figure>
+}
+
+fn introduction(sight: Sight) -> Text {
+  match fixing.preview?.remedy {
+    none => "The worst view is {meters(sight.length)} long."
+    some(:shift) => "This is the worst view, from the window's new place."
+    else => "This line sets the height."
+  }
 }
