@@ -36,5 +36,4 @@
 }
 
 .drawings { grid-area: drawings; min-height: 0 }
-.list-panel { grid-area: list; overflow-y: auto; border-right: 1px solid var(--border) }
 .details-panel { grid-area: details; overflow-y: auto; border-left: 1px solid var(--border) }

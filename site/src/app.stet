@@ -4,10 +4,10 @@ import widgets/toasts
 import widgets/tooltips
 import ./state/fixing
 import ./state/focus
-import ./views/finding_list { FindingList }
 import ./views/fix_panel { FixPanel }
 import ./views/plan_view { PlanView }
 import ./views/section_view { SectionView }
+import ./views/side_panel { SidePanel }
 import ./views/top_bar { TopBar }
 
 const drawings = [
@@ -18,7 +18,7 @@ const drawings = [
 view Page() {
   <div class="app {focus.season.name}">
     <TopBar/>
-    <aside class="list-panel" aria-label="Views"><FindingList/></aside>
+    <SidePanel/>
     <main class="drawings">
       <Panes panes={drawings} is_stacked={true}>
         view pane(index) {

@@ -16,3 +16,8 @@ pub fn drawn(name: Str, inner: Str = "") -> Text { css("[data-part='{name}'] {in
 pub fn saved_plan(tab: BrowserTab) -> Plan {
   json.try_decode<Plan>(tab.stored(:local, "plan") else "") else panic("no plan is saved")
 }
+
+pub fn enter(tab: BrowserTab, label: Str, text: Str) {
+  tab.type(label, text)
+  tab.press("enter")
+}

@@ -84,8 +84,8 @@ pub fn Measure.nearest(self, length: Int) -> Length { length.clamp(@least, @most
 // Writes centimeters as meters, such as "1.05 m".
 pub fn meters(centimeters: Int) -> Text { "{(F64(centimeters) / 100.0).to_fixed(2)} m" }
 
-pub fn Measure.range_message(self) -> Text {
-  "{@label} has to be from {meters(@least)} to {meters(@most)}."
+pub fn range_message(label: Str, least: Int, most: Int) -> Text {
+  "{label} has to be from {meters(least)} to {meters(most)}."
 }
 
 // Says what's wrong with the first part that couldn't be built, if there is one.
@@ -102,7 +102,9 @@ pub fn flaw_in_part(plan: Plan, id: Id, margin: Length = 0) -> Text? {
   shape = try plan.shape(id)
   for measure in Measure.all {
     found = length(shape, measure) else continue
-    if found != measure.nearest(found) { return measure.range_message() }
+    if found != measure.nearest(found) {
+      return range_message(measure.label, measure.least, measure.most)
+    }
   }
 
   name = plan.name_of(id)

@@ -1,0 +1,1 @@
+.settings { padding: 1rem }

@@ -1,0 +1,55 @@
+// The height limit for screens, and what counts as overlooking.
+import ../rules/site_plan { Plan, Settings }
+import ../state/document
+import ./fields { LengthField, NameField, Switch }
+
+fn set(settings: Settings) { document.commit(Plan { ..document.plan, settings }) }
+
+pub view SettingsPanel() {
+  live settings = document.plan.settings
+
+  <div class="settings stack">
+    <NameField
+      label="Site name"
+      name={document.plan.title}
+      on.set={document.commit(Plan { ..document.plan, title: value })}
+    />
+    <LengthField
+      label="Screen height limit"
+      length={@settings.screen_limit}
+      least={50}
+      most={600}
+      hint="No screen is proposed that stands taller than this above the ground, or above its balcony's deck."
+      on.set={set(Settings { ..@settings, screen_limit: value })}
+    />
+    <LengthField
+      label="Privacy distance"
+      length={@settings.reach}
+      least={300}
+      most={3000}
+      hint="A view that's longer than this, from eye to person, doesn't count."
+      on.set={set(Settings { ..@settings, reach: value })}
+    />
+    <LengthField
+      label="Eye height"
+      length={@settings.eye_height}
+      least={120}
+      most={200}
+      hint="People look out standing. They can be seen standing or seated."
+      on.set={set(Settings { ..@settings, eye_height: value })}
+    />
+    <LengthField
+      label="Distance from the glass"
+      length={@settings.stand_back}
+      least={10}
+      most={150}
+      hint="Someone who stands closer to a window sees more, and needs a higher sill."
+      on.set={set(Settings { ..@settings, stand_back: value })}
+    />
+    <Switch
+      label="Protect the new homes from each other"
+      is_on={@settings.protects_new_homes}
+      on.set={set(Settings { ..@settings, protects_new_homes: value })}
+    />
+  </div>
+}

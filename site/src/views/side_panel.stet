@@ -1,0 +1,38 @@
+// The panel on the left, with a tab for each list.
+import widgets/tabs
+import ../state/document
+import ./finding_list { FindingList }
+import ./settings_panel { SettingsPanel }
+
+table Tab | label: Str {
+  views   | "Views"
+  rules   | "Rules"
+}
+
+pub view SidePanel() {
+  var tab = Tab.views
+
+  <aside class="list-panel" aria-label="Views, parts and rules">
+    <tabs.Tabs
+      id="lists"
+      class="lists"
+      aria-label="Lists"
+      items={Tab.all}
+      selected={@tab}
+      on.select={@tab = value}
+    >
+      view label(tab) {
+        {tab.label}
+        if tab == :views and not document.findings.is_empty() {
+          <span class="badge danger" aria-hidden="true">{document.findings.size}</span>
+        }
+      }
+    </tabs.Tabs>
+    <tabs.Panel id="lists" class="list-body">
+      match @tab {
+        :views => <FindingList/>
+        :rules => <SettingsPanel/>
+      }
+    </tabs.Panel>
+  </aside>
+}
