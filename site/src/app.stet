@@ -2,9 +2,11 @@
 import extra/panes { Pane, Panes }
 import widgets/toasts
 import widgets/tooltips
+import ./state/document
 import ./state/fixing
 import ./state/focus
 import ./views/fix_panel { FixPanel }
+import ./views/inspector { Inspector }
 import ./views/plan_view { PlanView }
 import ./views/section_view { SectionView }
 import ./views/side_panel { SidePanel }
@@ -27,7 +29,9 @@ view Page() {
       </Panes>
     </main>
     <aside class="details-panel" aria-label="Details">
-      if focus.finding is some(finding) and fixing.advice is some(advice) {
+      if focus.selected is some(id) and document.plan.parts.get(id) is some(part) {
+        <Inspector key={id} id={id} part={part}/>
+      } else if focus.finding is some(finding) and fixing.advice is some(advice) {
         <FixPanel finding={finding} advice={advice}/>
       }
     </aside>

@@ -16,7 +16,7 @@ pub type Change =
 // on.
 pub fn Change.screen_height(self) -> Int {
   match self {
-    :screen_balcony(_, screens) => max(screens.left, max(screens.front, screens.right))
+    :screen_balcony(_, screens) => screens.tallest()
     :build_screens(panels) => panels.map(panel => panel.height).max() else 0
     else => 0
   }

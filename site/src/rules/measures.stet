@@ -1,5 +1,5 @@
 // The lengths that a designer can enter for each part, and what makes a part impossible.
-import ./parts { Id, Length, Mount, Shape }
+import ./parts { Footprint, Id, Length, Mount, Peg, Shape }
 import ./site_plan { Plan }
 
 // No sill is raised so far that there's less glass than this.
@@ -75,6 +75,32 @@ pub fn length(shape: Shape, measure: Measure) -> edit Length? {
       :clearance => tree.clearance
       else => none
     }
+  }
+}
+
+pub table Anchor | label: Str {
+  center         | "Center"
+  start          | "Start"
+  end            | "End"
+}
+
+// Where a shape keeps a position. A window or a balcony has none, since it goes with its house.
+pub fn peg(shape: Shape, anchor: Anchor) -> edit Peg? {
+  match edit shape {
+    :house(house) if anchor == :center => house.footprint.center
+    :patio(patio) if anchor == :center => patio.footprint.center
+    :tree(tree) if anchor == :center => tree.trunk
+    :fence(fence) if anchor == :start => fence.from
+    :fence(fence) if anchor == :end => fence.to
+    else => none
+  }
+}
+
+pub fn footprint(shape: Shape) -> edit Footprint? {
+  match edit shape {
+    :house(house) => house.footprint
+    :patio(patio) => patio.footprint
+    else => none
   }
 }
 

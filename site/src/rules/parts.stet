@@ -71,6 +71,15 @@ pub fn Shape.mount(self) -> Mount? {
   }
 }
 
+// The height of its tallest privacy screen, or 0 if it has none.
+pub fn Shape.screen_height(self) -> Length {
+  match self {
+    :fence(fence) if fence.is_screen => fence.height
+    :balcony(balcony) => balcony.screens.tallest()
+    else => 0
+  }
+}
+
 pub fn Peg.point(self) -> Point { point(F64(@x), F64(@y)) }
 
 // The nearest peg on a grid whose lines are `step` apart.
@@ -123,6 +132,8 @@ pub fn Screens.on(self, side: Side) -> Length {
     :right => @right
   }
 }
+
+pub fn Screens.tallest(self) -> Length { max(@left, max(@front, @right)) }
 
 pub fn Screens.at_least(self, other: Screens) -> Screens {
   Screens {

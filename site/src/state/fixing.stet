@@ -7,7 +7,8 @@ import ../rules/survey { Pair, survey }
 import ./document
 import ./focus
 
-pub live advice: Advice? = if focus.finding is some(finding) {
+// Finding fixes takes a while, so it waits until no part is being edited.
+pub live advice: Advice? = if focus.selected is none and focus.finding is some(finding) {
   advise(document.plan, document.listed, finding)
 } else {
   none
@@ -16,7 +17,7 @@ pub live advice: Advice? = if focus.finding is some(finding) {
 var previewed: (Pair, Remedy)? = none
 
 // The offer that's being tried on. The drawings show it, though the plan hasn't changed.
-pub live preview: Offer? = if @advice is some(advice) {
+pub live preview: Offer? = if @previewed is not none and @advice is some(advice) {
   advice.offers.first_where(offer => @previewed == some((offer.fix.pair, offer.remedy)))
 } else {
   none

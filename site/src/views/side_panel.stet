@@ -2,10 +2,12 @@
 import widgets/tabs
 import ../state/document
 import ./finding_list { FindingList }
+import ./part_tree { PartTree }
 import ./settings_panel { SettingsPanel }
 
 table Tab | label: Str {
   views   | "Views"
+  parts   | "Parts"
   rules   | "Rules"
 }
 
@@ -31,6 +33,7 @@ pub view SidePanel() {
     <tabs.Panel id="lists" class="list-body">
       match @tab {
         :views => <FindingList/>
+        :parts => <PartTree/>
         :rules => <SettingsPanel/>
       }
     </tabs.Panel>
