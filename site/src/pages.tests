@@ -1,6 +1,7 @@
 // Helpers for the tests that open the page.
 import json
 import test_tabs { BrowserTab, css, open_blank_tab }
+import ./rules/camera { Camera }
 import ./rules/site_plan { Plan }
 
 pub fn open_with(plan: Plan) -> BrowserTab {
@@ -20,4 +21,24 @@ pub fn saved_plan(tab: BrowserTab) -> Plan {
 pub fn enter(tab: BrowserTab, label: Str, text: Str) {
   tab.type(label, text)
   tab.press("enter")
+}
+
+// The pixel of the plan's box at which a point is drawn, while all of `fitted` is in sight.
+pub fn pixel_of(tab: BrowserTab, fitted: Plan, x: F64, y: F64) -> (F64, F64) {
+  (camera, box) = (Camera.fitting(fitted), tab.bounding_box(css("#plan")))
+  scale = min(box.width / camera.width, box.height / camera.height())
+  (
+    box.width / 2.0 + (x - camera.center.x) * scale,
+    box.height / 2.0 + (y - camera.center.y) * scale,
+  )
+}
+
+pub fn point_at(tab: BrowserTab, fitted: Plan, x: F64, y: F64) {
+  (across, down) = pixel_of(tab, fitted, x, y)
+  tab.point_at(css("#plan"), across, down)
+}
+
+pub fn press_at(tab: BrowserTab, fitted: Plan, x: F64, y: F64) {
+  point_at(tab, fitted, x, y)
+  tab.pointer_down()
 }

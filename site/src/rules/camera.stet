@@ -1,6 +1,7 @@
 // Which part of a drawing is in sight.
 import ./geometry { Bounds, Point, point }
 import ./obstacles { obstacles_of }
+import ./parts { extent }
 import ./places { place_of }
 import ./site_plan { Plan }
 
@@ -30,3 +31,30 @@ pub fn Camera.fitting(plan: Plan) -> Camera {
   width = max(2000.0, max(size.x, size.y * plan_aspect) * 1.12)
   Camera { center: whole.low.mix(whole.high, 0.5), width }
 }
+
+// How many centimeters a pixel covers, when the stage is in a box of this size.
+fn Camera.pixel(self, box: Point) -> F64 {
+  max(@width / max(box.x, 1.0), @height() / max(box.y, 1.0))
+}
+
+// The point that's drawn at a pixel of the box.
+pub fn Camera.point_at(self, pixel: Point, box: Point) -> Point {
+  @center + (pixel - box / 2.0) * @pixel(box)
+}
+
+// Zooms in by `factor`, and moves so that what was at one pixel is at another.
+pub fn Camera.follow(edit self, from: Point, to: Point, factor: F64, box: Point) {
+  held = @point_at(from, box)
+  @zoom(factor)
+  limit = point(F64(extent), F64(extent))
+  @center = (@center + held - @point_at(to, box)).max(-limit).min(limit)
+}
+
+pub fn Camera.zoom(edit self, factor: F64) { @width = (@width / factor).clamp(narrowest, widest) }
+
+// A round number of meters that's no more than a sixth of the stage's width.
+pub fn Camera.scale_bar(self) -> Int {
+  [100, 50, 20, 10, 5, 2].first_where(it => F64(it) * 600.0 <= @width) else 1
+}
+
+pub fn Camera.can_zoom_in(self) -> Bool { @width > narrowest }

@@ -8,13 +8,16 @@ import ../rules/measures { flaw_in }
 import ../rules/site_plan { Plan }
 import ../rules/survey { survey }
 
-// Undo would erase what another tab has done, so a change from there ends the history.
-live saved =
-  storage.slot("plan", example(), from_text: read_plan, on.outside_change: @history.clear())
+// An undo or a drop would erase what another tab has done, so a change from there forgets both.
+live saved = storage.slot("plan", example(), from_text: read_plan, on.outside_change: forget())
 
 var history = undo.History<Plan>.new(200)
 
-pub live plan = @saved.value
+// The plan as it would be if a drag ended now.
+var draft: Plan? = none
+
+pub live committed = @saved.value
+pub live plan = @draft else @committed
 pub live findings = survey(@plan)
 pub live listed = @findings.map(finding => finding.pair)
 pub live can_undo = @history.can_undo()
@@ -28,6 +31,7 @@ pub fn read_plan(text: Str) -> Plan? {
 
 // Makes this the plan, as one step to undo. If it has a flaw, it says so and returns false.
 pub fn commit(next: Plan) -> ignorable Bool {
+  @draft = none
   if flaw_in(next) is some(flaw) {
     toasts.show("Not changed. {flaw}")
     return false
@@ -39,6 +43,14 @@ pub fn commit(next: Plan) -> ignorable Bool {
   }
 
   true
+}
+
+pub fn show_draft(next: Plan) { @draft = next }
+pub fn drop_draft() { @draft = none }
+
+fn forget() {
+  @history.clear()
+  @draft = none
 }
 
 pub fn undo() {

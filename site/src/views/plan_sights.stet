@@ -63,7 +63,14 @@ fn dots(spots: Set<Peg>) -> Text {
 // The finding's number in the list, halfway along its worst view.
 pub view SightBadge(camera: Camera, number: Int, finding: Finding, is_current: Bool, on.press) {
   <Pin camera={camera} at={finding.worst.line.at(0.5).xy()}>
-    <g class="sight-badge" class.current={is_current} on.pointerdown={on.press()}>
+    <g
+      class="sight-badge"
+      class.current={is_current}
+      on.pointerdown={
+        event.stop_propagation()
+        on.press()
+      }
+    >
       <circle r="10"/>
       <text y="4">{number}</text>
     </g>

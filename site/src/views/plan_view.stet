@@ -1,50 +1,116 @@
 // The site as it's seen from above.
-import ../rules/camera { Camera }
-import ../rules/parts { extent }
+import icons { Icon }
+import extra/zoomable/buttons
+import ../rules/dragging { handles }
+import ../rules/parts { Id, Shape, extent }
 import ../state/document
 import ../state/fixing
 import ../state/focus
+import ../state/pointer
 import ./plan_labels { PartLabel }
 import ./plan_parts { PartDrawing, Patterns, layer_of }
 import ./plan_sights { ClosedDrawing, SightBadge, SightDrawing }
-import ./stage { Stage }
+import ./stage { Pin, Stage }
 
 pub view PlanView() {
+  <div class="plan-pane">
+    <div
+      id="plan"
+      class="plan"
+      role="application"
+      aria-label="Site plan"
+      tabindex="0"
+      on.pointerdown={pointer.press(event)}
+      on.pointermove={pointer.move(event)}
+      on.pointerup={pointer.lift(event)}
+      on.pointercancel={pointer.cancel(event)}
+      on.wheel.prevent={pointer.wheel(event)}
+    >
+      <Stage camera={pointer.camera}>
+        <Parts/>
+        <Sights/>
+        view labels() { <Labels/> }
+      </Stage>
+      <ScaleBar/>
+    </div>
+    <buttons.Buttons
+      can_zoom_in={pointer.camera.can_zoom_in()}
+      can_zoom_out={true}
+      on.zoom={pointer.zoom(value)}
+    />
+  </div>
+}
+
+view Parts() {
   live plan = fixing.shown_plan
-  live camera = Camera.fitting(document.plan)
   live ids = @plan.parts.keys().sorted_by(id => layer_of(@plan.parts[id].shape))
 
-  <div id="plan" class="plan">
-    <Stage camera={@camera}>
-      <Patterns/>
-      <rect fill="url(#meters)" x={-extent} y={-extent} width={2 * extent} height={2 * extent}/>
-      for id in @ids {
-        shape = @plan.shape(id) else continue
-        <g class="part" data-part={@plan.full_name(id)}>
-          <PartDrawing plan={@plan} shape={shape} season={focus.season}/>
-        </g>
-      }
-      for finding in fixing.shown_findings key finding.pair {
-        <SightDrawing
-          finding={finding}
-          season={focus.season}
-          is_current={finding.pair == focus.finding?.pair}
-        />
-      }
-      if fixing.closed_lines is some(replay) { <ClosedDrawing replay={replay}/> }
-      view labels() {
-        for id, part in @plan.parts key id { <PartLabel camera={@camera} part={part}/> }
-        for finding in fixing.shown_findings key finding.pair {
-          position = document.listed.find(finding.pair) else continue
-          <SightBadge
-            camera={@camera}
-            number={position + 1}
-            finding={finding}
-            is_current={finding.pair == focus.finding?.pair}
-            on.press={focus.choose(finding.pair)}
-          />
-        }
-      }
-    </Stage>
+  <Patterns/>
+  <rect fill="url(#meters)" x={-extent} y={-extent} width={2 * extent} height={2 * extent}/>
+  for id in @ids {
+    shape = @plan.shape(id) else continue
+    <g
+      class="part"
+      class.selected={focus.selected == id}
+      data-part={@plan.full_name(id)}
+      on.pointerdown={pointer.grip(id, :body)}
+    >
+      <PartDrawing plan={@plan} shape={shape} season={focus.season}/>
+    </g>
+  }
+}
+
+view Sights() {
+  for finding in fixing.shown_findings key finding.pair {
+    <SightDrawing
+      finding={finding}
+      season={focus.season}
+      is_current={finding.pair == focus.finding?.pair}
+    />
+  }
+  if fixing.closed_lines is some(replay) { <ClosedDrawing replay={replay}/> }
+}
+
+view Labels() {
+  for id, part in fixing.shown_plan.parts key id {
+    <PartLabel camera={pointer.camera} part={part}/>
+  }
+  for finding in fixing.shown_findings key finding.pair {
+    position = document.listed.find(finding.pair) else continue
+    <SightBadge
+      camera={pointer.camera}
+      number={position + 1}
+      finding={finding}
+      is_current={finding.pair == focus.finding?.pair}
+      on.press={focus.choose(finding.pair)}
+    />
+  }
+  if focus.selected is some(id) and document.plan.shape(id) is some(shape) {
+    <Handles id={id} shape={shape}/>
+  }
+}
+
+view Handles(id: Id, shape: Shape) {
+  for (grip, at) in handles(shape) key grip {
+    <Pin camera={pointer.camera} at={at}>
+      <circle
+        class="handle"
+        class.turn={grip == :turn}
+        r="6"
+        on.pointerdown={pointer.grip(id, grip)}
+      />
+    </Pin>
+  }
+}
+
+view ScaleBar() {
+  live length = pointer.camera.scale_bar()
+
+  <div
+    class="scale"
+    style.--aspect={pointer.camera.aspect}
+    style.--share={F64(@length) * 100.0 / pointer.camera.width}
+  >
+    <Icon name={icons.navigation_2}/>"N"<span class="bar">"{@length} m"</span>
   </div>
 }
