@@ -9,7 +9,7 @@
   --ink: light-dark(#2c302b, #e9e7df);
   --sight: light-dark(#d3382b, #ff7d6e);
   --remedy: light-dark(#08806f, #45d6be);
-  --selected: light-dark(#2563eb, #7db0ff);
+  --handle: light-dark(#2563eb, #7db0ff);
   --new-house: light-dark(#fbe3ac, #75602f);
   --new-wall: light-dark(#7d5a1c, #e6c47c);
   --old-house: light-dark(#e0dcd5, #4a4a48);

@@ -10,11 +10,12 @@ import ./views/inspector { Inspector }
 import ./views/plan_view { PlanView }
 import ./views/section_view { SectionView }
 import ./views/side_panel { SidePanel }
+import ./views/toolbar { ToolHelp }
 import ./views/top_bar { TopBar }
 
 const drawings = [
   Pane { label: "Plan", least: 220 },
-  Pane { label: "Section", size: 280, least: 140, collapses: true },
+  Pane { label: "Section", size: 250, least: 140, collapses: true },
 ]
 
 view Page() {
@@ -29,7 +30,9 @@ view Page() {
       </Panes>
     </main>
     <aside class="details-panel" aria-label="Details">
-      if focus.selected is some(id) and document.plan.parts.get(id) is some(part) {
+      if focus.tool is some(tool) {
+        <ToolHelp tool={tool}/>
+      } else if focus.selected is some(id) and document.plan.parts.get(id) is some(part) {
         <Inspector key={id} id={id} part={part}/>
       } else if focus.finding is some(finding) and fixing.advice is some(advice) {
         <FixPanel finding={finding} advice={advice}/>

@@ -1,6 +1,6 @@
 // What dragging a part, or one of its handles, does to the plan.
 import ./geometry { Frame, Point, point }
-import ./measures { Anchor, Measure, flaw_in, footprint, peg }
+import ./measures { Anchor, Measure, flaw_in, footprint, mount_of, peg }
 import ./parts { Degrees, House, Id, Length, Mount, Peg, Shape, Wall, snapped }
 import ./site_plan { Plan }
 
@@ -49,7 +49,7 @@ pub fn dragged(plan: Plan, id: Id, grip: Grip, from: Point, to: Point) -> Plan? 
   if flaw_in(after) is none { after } else { none }
 }
 
-pub fn move(plan: Plan, edit shape: Shape, by: Point) {
+fn move(plan: Plan, edit shape: Shape, by: Point) {
   offset = Peg.near(by, step).point()
   for anchor in Anchor.all {
     if edit peg(edit shape, anchor) is some(at) { at = Peg.near(at.point() + offset) }
@@ -57,14 +57,6 @@ pub fn move(plan: Plan, edit shape: Shape, by: Point) {
 
   if edit mount_of(edit shape) is some(mount) and plan.house(mount.house) is some(house) {
     mount = mounted_near(house, mount, house.apron(mount, 0.0).center() + by)
-  }
-}
-
-fn mount_of(shape: Shape) -> edit Mount? {
-  match edit shape {
-    :window(window) => window.mount
-    :balcony(balcony) => balcony.mount
-    else => none
   }
 }
 
@@ -79,7 +71,7 @@ pub fn mounted_near(house: House, mount: Mount, place: Point) -> Mount {
   Mount { ..mount, wall, along: along.clamp(0, max(0, house.wall_length(wall) - mount.width)) }
 }
 
-pub fn distance_to_wall(house: House, wall: Wall, place: Point) -> F64 {
+fn distance_to_wall(house: House, wall: Wall, place: Point) -> F64 {
   whole = Mount { house: 0, wall, along: 0, width: house.wall_length(wall) }
   house.apron(whole, 0.0).distance_to(place)
 }

@@ -3,9 +3,8 @@ import ./parts {
   Balcony, Degrees, Fence, Foliage, Footprint, House, Id, Length, Mount, Part, Patio, Peg, Tree,
   Wall, Window,
 }
+import ./placing { upstairs }
 import ./site_plan { Plan }
-
-const upstairs = 280
 
 pub fn example() -> Plan {
   var plan = Plan { ..Plan.empty(), title: "Orchard Lane" }

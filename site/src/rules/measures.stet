@@ -104,6 +104,14 @@ pub fn footprint(shape: Shape) -> edit Footprint? {
   }
 }
 
+pub fn mount_of(shape: Shape) -> edit Mount? {
+  match edit shape {
+    :window(window) => window.mount
+    :balcony(balcony) => balcony.mount
+    else => none
+  }
+}
+
 // The nearest length to this one that the measure allows.
 pub fn Measure.nearest(self, length: Int) -> Length { length.clamp(@least, @most) }
 

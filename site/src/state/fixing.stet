@@ -7,8 +7,10 @@ import ../rules/survey { Pair, survey }
 import ./document
 import ./focus
 
-// Finding fixes takes a while, so it waits until no part is being edited.
-pub live advice: Advice? = if focus.selected is none and focus.finding is some(finding) {
+// Finding fixes takes a while, so it waits until no part is being added or edited.
+pub live advice: Advice? = if focus.selected is none
+    and focus.tool is none
+    and focus.finding is some(finding) {
   advise(document.plan, document.listed, finding)
 } else {
   none
@@ -56,8 +58,9 @@ pub fn apply(offered: Fix) {
 
 pub fn apply_all() {
   end_preview()
+  document.drop_draft()
   before = document.findings.size
-  if document.commit(fix_all(document.plan)) { report_closed(before - document.findings.size) }
+  if document.commit(fix_all(document.committed)) { report_closed(before - document.findings.size) }
 }
 
 fn report_closed(count: Int) {

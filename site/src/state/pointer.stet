@@ -1,15 +1,17 @@
-// Gestures on the plan: panning and zooming it, and dragging its parts.
+// Gestures on the plan: panning and zooming it, and dragging and adding parts.
 import extra/gestures
+import widgets/toasts
 import ../rules/camera { Camera }
 import ../rules/dragging { Grip, dragged }
 import ../rules/geometry { Point, point }
 import ../rules/parts { Id }
+import ../rules/placing { Tool, placed }
 import ./document
 import ./fixing
 import ./focus
 
 // A gesture is `idle` if it has been called off, though its pointer may still be down.
-type Gesture = idle | pan | drag(id: Id, grip: Grip, from: Point)
+type Gesture = idle | pan | drag(id: Id, grip: Grip, from: Point) | draw(tool: Tool, from: Point)
 
 pub var camera = Camera.fitting(document.plan)
 var pointers = gestures.Pointers.new()
@@ -26,7 +28,10 @@ pub fn press(event: PointerEvent) {
   @pointers.press(event)
   call_off()
   @gesture = :pan
-  if event.button == 0 and @pointers.count() == 1 and held is some((id, handle)) {
+  if event.button != 0 or @pointers.count() > 1 { return }
+  if focus.tool is some(tool) {
+    @gesture = :draw(tool, place_of(event))
+  } else if held is some((id, handle)) {
     fixing.end_preview()
     focus.select(id)
     @gesture = :drag(id, handle, place_of(event))
@@ -34,10 +39,15 @@ pub fn press(event: PointerEvent) {
 }
 
 pub fn move(event: PointerEvent) {
+  if @pointers.count() == 0 and focus.tool is some(tool) {
+    sketch(tool, place_of(event), place_of(event))
+  }
+
   motion = @pointers.move(event) else return
   match @gesture {
     :idle => {}
     :pan => follow(motion, event)
+    :draw(tool, from) => sketch(tool, from, place_of(event))
 
     // Where the part couldn't be built, it stays at the last place where it could.
     :drag(id, handle, from) => if dragged(document.committed, id, handle, from, place_of(event))
@@ -49,8 +59,13 @@ pub fn move(event: PointerEvent) {
 
 pub fn lift(event: PointerEvent) {
   is_tap = @pointers.lift(event)
-  if @gesture is :drag(..) { document.commit(document.plan) }
-  if @gesture == :pan and is_tap { focus.deselect() }
+  match @gesture {
+    :idle => {}
+    :pan => if is_tap { focus.deselect() }
+    :drag(..) => document.commit(document.plan)
+    :draw(tool, from) => place(tool, from, if is_tap { from } else { place_of(event) })
+  }
+
   if @pointers.count() == 0 { call_off() }
 }
 
@@ -63,6 +78,36 @@ pub fn cancel(event: PointerEvent) {
 pub fn call_off() {
   @gesture = :idle
   document.drop_draft()
+}
+
+// A part that was only being tried under the pointer goes when the pointer does.
+pub fn leave() {
+  if @pointers.count() == 0 { call_off() }
+}
+
+pub fn take_tool(tool: Tool?) {
+  call_off()
+  fixing.end_preview()
+  focus.set_tool(tool)
+  if tool is not none { Window.focus("plan") }
+}
+
+pub fn place_in_middle() {
+  if focus.tool is some(tool) { place(tool, @camera.center, @camera.center) }
+}
+
+// Shows the part that a tool would make, and the views that it would open or close.
+fn sketch(tool: Tool, from: Point, to: Point) {
+  (plan, _) = placed(document.committed, tool, from, to) catch _ { return document.drop_draft() }
+  document.show_draft(plan)
+}
+
+fn place(tool: Tool, from: Point, to: Point) {
+  (plan, id) = placed(document.committed, tool, from, to) catch refusal {
+    return toasts.show("Not added. {refusal.reason}")
+  }
+
+  if document.commit(plan) { focus.select(id) }
 }
 
 pub fn wheel(event: PointerEvent) { follow(gestures.wheel(event, always_zooms: true), event) }

@@ -25,7 +25,7 @@ pub view LengthField(label: Str, length: Int, least: Int, most: Int, hint: Str =
         value={Meters.units(length)}
         on.change={enter(value)}
       />
-      "m"
+      <span>"m"</span>
     </span>
     if hint != "" { <small>{hint}</small> }
   </label>

@@ -35,6 +35,9 @@ pub view Inspector(id: Id, part: Part) {
       </p>
     }
     <div class="row">
+      if part.shape is :house(_) {
+        <button on.click={editing.repeat(id)}><Icon name={icons.copy_plus}/>"Repeat"</button>
+      }
       <button on.click={editing.remove(id)}><Icon name={icons.trash_2}/>"Delete"</button>
     </div>
   </div>
@@ -111,7 +114,7 @@ view Position(id: Id, shape: Shape) {
           value={Int(area.angle)}
           on.change={turn(value)}
         />
-        "°"
+        <span>"°"</span>
       </span>
     </label>
   }

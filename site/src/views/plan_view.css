@@ -1,8 +1,7 @@
-.plan-pane { position: relative; height: 100% }
+.plan-pane { position: relative; display: grid; grid-template: auto minmax(0, 1fr) / minmax(0, 1fr); height: 100% }
 
 .plan {
-  position: absolute;
-  inset: 0;
+  position: relative;
   container-type: size;
   overflow: clip;
   background: var(--ground);
@@ -14,10 +13,12 @@
 }
 
 .part { cursor: move }
-.plan .part.selected :global(.outline) { stroke: var(--selected); stroke-width: 3px }
+.placing { cursor: crosshair }
+.placing :global(*) { pointer-events: none }
+.plan .part.selected :global(.outline) { stroke: var(--handle); stroke-width: 3px }
 
-.handle { fill: var(--background); stroke: var(--selected); stroke-width: 2px; cursor: crosshair }
-.handle.turn { fill: var(--selected); cursor: alias }
+.handle { fill: var(--background); stroke: var(--handle); stroke-width: 2px; cursor: crosshair }
+.handle.turn { fill: var(--handle); cursor: alias }
 @media (pointer: coarse) { .handle { r: 10px } }
 
 .scale { position: absolute; bottom: 0.75rem; left: 0.75rem; display: flex; align-items: end; gap: 0.15rem; color: var(--ink); font-size: 11px; pointer-events: none }

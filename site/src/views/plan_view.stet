@@ -11,12 +11,15 @@ import ./plan_labels { PartLabel }
 import ./plan_parts { PartDrawing, Patterns, layer_of }
 import ./plan_sights { ClosedDrawing, SightBadge, SightDrawing }
 import ./stage { Pin, Stage }
+import ./toolbar { Toolbar }
 
 pub view PlanView() {
   <div class="plan-pane">
+    <Toolbar/>
     <div
       id="plan"
       class="plan"
+      class.placing={focus.tool is not none}
       role="application"
       aria-label="Site plan"
       tabindex="0"
@@ -24,6 +27,8 @@ pub view PlanView() {
       on.pointermove={pointer.move(event)}
       on.pointerup={pointer.lift(event)}
       on.pointercancel={pointer.cancel(event)}
+      on.pointerleave={pointer.leave()}
+      on.keydown.enter={pointer.place_in_middle()}
       on.wheel.prevent={pointer.wheel(event)}
     >
       <Stage camera={pointer.camera}>

@@ -3,7 +3,7 @@ import ../rules/site_plan { Plan, Settings }
 import ../state/document
 import ./fields { LengthField, NameField, Switch }
 
-fn set(settings: Settings) { document.commit(Plan { ..document.plan, settings }) }
+fn set(settings: Settings) { document.commit(Plan { ..document.committed, settings }) }
 
 pub view SettingsPanel() {
   live settings = document.plan.settings
@@ -12,7 +12,7 @@ pub view SettingsPanel() {
     <NameField
       label="Site name"
       name={document.plan.title}
-      on.set={document.commit(Plan { ..document.plan, title: value })}
+      on.set={document.commit(Plan { ..document.committed, title: value })}
     />
     <LengthField
       label="Screen height limit"
