@@ -37,4 +37,3 @@
 }
 
 .drawings { grid-area: drawings; min-height: 0 }
-.details-panel { grid-area: details; overflow-y: auto; border-left: 1px solid var(--border) }

@@ -2,15 +2,12 @@
 import extra/panes { Pane, Panes }
 import widgets/toasts
 import widgets/tooltips
-import ./state/document
-import ./state/fixing
+import ./state/commands
 import ./state/focus
-import ./views/fix_panel { FixPanel }
-import ./views/inspector { Inspector }
+import ./views/details_panel { DetailsPanel }
 import ./views/plan_view { PlanView }
 import ./views/section_view { SectionView }
 import ./views/side_panel { SidePanel }
-import ./views/toolbar { ToolHelp }
 import ./views/top_bar { TopBar }
 
 const drawings = [
@@ -19,7 +16,7 @@ const drawings = [
 ]
 
 view Page() {
-  <div class="app {focus.season.name}">
+  <div class="app {focus.season.name}" on.keydown={commands.press(event)}>
     <TopBar/>
     <SidePanel/>
     <main class="drawings">
@@ -29,15 +26,7 @@ view Page() {
         }
       </Panes>
     </main>
-    <aside class="details-panel" aria-label="Details">
-      if focus.tool is some(tool) {
-        <ToolHelp tool={tool}/>
-      } else if focus.selected is some(id) and document.plan.parts.get(id) is some(part) {
-        <Inspector key={id} id={id} part={part}/>
-      } else if focus.finding is some(finding) and fixing.advice is some(advice) {
-        <FixPanel finding={finding} advice={advice}/>
-      }
-    </aside>
+    <DetailsPanel/>
     <toasts.ToastList/>
     <tooltips.Tooltips/>
   </div>

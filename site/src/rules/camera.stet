@@ -46,8 +46,12 @@ pub fn Camera.point_at(self, pixel: Point, box: Point) -> Point {
 pub fn Camera.follow(edit self, from: Point, to: Point, factor: F64, box: Point) {
   held = @point_at(from, box)
   @zoom(factor)
+  @pan(held - @point_at(to, box))
+}
+
+pub fn Camera.pan(edit self, by: Point) {
   limit = point(F64(extent), F64(extent))
-  @center = (@center + held - @point_at(to, box)).max(-limit).min(limit)
+  @center = (@center + by).max(-limit).min(limit)
 }
 
 pub fn Camera.zoom(edit self, factor: F64) { @width = (@width / factor).clamp(narrowest, widest) }

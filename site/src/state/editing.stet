@@ -1,5 +1,7 @@
 // Changes to one part, each of which is a step to undo.
 import widgets/toasts
+import ../rules/dragging { dragged }
+import ../rules/geometry { Point, point }
 import ../rules/parts { Id, Shape }
 import ../rules/placing { repeated }
 import ./document
@@ -28,4 +30,10 @@ pub fn remove(id: Id) {
 pub fn repeat(house: Id) {
   (plan, twin) = repeated(document.committed, house) else return
   if document.commit(plan) { focus.select(twin) }
+}
+
+pub fn nudge(id: Id, by: Point) {
+  if dragged(document.committed, id, :body, point(0.0, 0.0), by) is some(plan) {
+    document.commit(plan)
+  }
 }

@@ -117,6 +117,8 @@ pub fn zoom(factor: F64) {
   if factor == 0.0 { @camera = Camera.fitting(document.plan) } else { @camera.zoom(factor) }
 }
 
+pub fn pan(heading: Point) { @camera.pan(heading * @camera.width / 10.0) }
+
 fn follow(motion: gestures.Motion, event: PointerEvent) {
   to = point(motion.x, motion.y)
   @camera.follow(

@@ -12,6 +12,7 @@
   user-select: none;
 }
 
+.plan:focus-visible::after { content: ""; position: absolute; inset: 0; box-shadow: inset 0 0 0 2px var(--ring); pointer-events: none }
 .part { cursor: move }
 .placing { cursor: crosshair }
 .placing :global(*) { pointer-events: none }

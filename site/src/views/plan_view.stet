@@ -3,6 +3,7 @@ import icons { Icon }
 import extra/zoomable/buttons
 import ../rules/dragging { handles }
 import ../rules/parts { Id, Shape, extent }
+import ../state/commands
 import ../state/document
 import ../state/fixing
 import ../state/focus
@@ -28,6 +29,7 @@ pub view PlanView() {
       on.pointerup={pointer.lift(event)}
       on.pointercancel={pointer.cancel(event)}
       on.pointerleave={pointer.leave()}
+      on.keydown={commands.press_on_plan(event)}
       on.keydown.enter={pointer.place_in_middle()}
       on.wheel.prevent={pointer.wheel(event)}
     >

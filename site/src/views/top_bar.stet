@@ -1,6 +1,7 @@
 // The bar across the top of the page.
 import icons { Icon }
 import ../rules/obstacles { Season }
+import ../state/commands
 import ../state/document
 import ../state/focus
 
@@ -20,7 +21,7 @@ pub view TopBar() {
         aria-label="Undo"
         data-tip="Undo"
         disabled={not document.can_undo}
-        on.click={document.undo()}
+        on.click={commands.run(:undo)}
       >
         <Icon name={icons.undo_2}/>
       </button>
@@ -29,7 +30,7 @@ pub view TopBar() {
         aria-label="Redo"
         data-tip="Redo"
         disabled={not document.can_redo}
-        on.click={document.redo()}
+        on.click={commands.run(:redo)}
       >
         <Icon name={icons.redo_2}/>
       </button>

@@ -1,0 +1,41 @@
+// A key to the plan, and a dialog that explains how views are traced.
+import widgets/dialog
+import widgets/shortcuts
+import ../state/commands
+
+pub view Legend() {
+  var shows_help = false
+
+  <footer class="legend">
+    <ul>
+      <li><i class="open"></i>"Open view"</li>
+      <li><i class="screen"></i>"Screen"</li>
+      <li><i class="private"></i>"Private area"</li>
+      <li><i class="glass"></i>"Window"</li>
+    </ul>
+    <p>
+      "Drag anything on the plan and the views follow, or click it to enter its heights. "
+      <button class="link" on.click={@shows_help = true}>"How it works"</button>
+    </p>
+    if @shows_help { <Help on.close={@shows_help = false}/> }
+  </footer>
+}
+
+view Help(on.close) {
+  <dialog.Dialog class="help" aria-label="How it works" on.close={on.close()}>
+    <h2 tabindex="-1" autofocus>"How it works"</h2>
+    <p>
+      "Straight lines are traced from someone standing at each new window or balcony to someone in each private room or patio of another home. A line is open if it's within the privacy distance, passes through the glass, and meets no house, fence, screen or tree."
+    </p>
+    <p>
+      "Each pair is listed once, with its worst view, which is its shortest open line. Trees that lose their leaves hide nothing in winter, so every fix has to work without them."
+    </p>
+    <p>
+      "People are tried at spots up to 50 cm apart outdoors and 30 cm apart at a window, so a glimpse through a narrower gap can be missed. The ground is taken to be level. An upstairs window is drawn a little inside its wall."
+    </p>
+    <h3>"Keys"</h3>
+    <shortcuts.Sheet commands={commands.commands}/>
+    <p>"On the plan, the arrow keys move the selected part by 10 cm, or by 1 m with Shift."</p>
+    <button on.click={on.close()}>"Close"</button>
+  </dialog.Dialog>
+}
