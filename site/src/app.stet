@@ -1,5 +1,6 @@
 // A site plan that finds where new windows overlook the neighbors, and what would stop them.
 import extra/panes { Pane, Panes }
+import widgets/dialog
 import widgets/toasts
 import widgets/tooltips
 import ./state/commands
@@ -27,6 +28,7 @@ view Page() {
       </Panes>
     </main>
     <DetailsPanel/>
+    <dialog.ConfirmDialog/>
     <toasts.ToastList/>
     <tooltips.Tooltips/>
   </div>

@@ -23,6 +23,16 @@ pub live listed = @findings.map(finding => finding.pair)
 pub live can_undo = @history.can_undo()
 pub live can_redo = @history.can_redo()
 
+task warn_of_unreadable_plan {
+  run while @saved.is_unreadable
+
+  toasts.show(
+    "The plan that this browser saved couldn't be read, so this is the example.",
+    kind: :error,
+    duration: 0s,
+  )
+}
+
 // Returns none for text that isn't a plan, or that has a part which couldn't be built.
 pub fn read_plan(text: Str) -> Plan? {
   found = try json.try_decode<Plan>(text)

@@ -12,4 +12,4 @@ hgroup { display: flex; flex: 1; align-items: baseline; gap: 0.75rem; min-width:
 h1 { margin: 0; font-size: 1.15rem; white-space: nowrap }
 h1 :global(svg) { display: inline; margin-right: 0.45rem; color: var(--primary-text); vertical-align: -0.15em }
 hgroup p { margin: 0; overflow: hidden; color: var(--muted-foreground); text-overflow: ellipsis; white-space: nowrap }
-.history { display: flex }
+.group { display: flex }

@@ -1,8 +1,13 @@
 // The bar across the top of the page.
 import icons { Icon }
+import uploads
+import widgets/menus
+import ../rules/example { example }
 import ../rules/obstacles { Season }
+import ../rules/site_plan { Plan }
 import ../state/commands
 import ../state/document
+import ../state/files
 import ../state/focus
 
 pub view TopBar() {
@@ -15,7 +20,7 @@ pub view TopBar() {
       <SeasonButton season={:summer}><Icon name={icons.sun}/>"Summer"</SeasonButton>
       <SeasonButton season={:winter}><Icon name={icons.snowflake}/>"Winter"</SeasonButton>
     </div>
-    <div class="history">
+    <div class="group">
       <button
         class="ghost icon"
         aria-label="Undo"
@@ -35,7 +40,36 @@ pub view TopBar() {
         <Icon name={icons.redo_2}/>
       </button>
     </div>
+    <FileButtons/>
   </header>
+}
+
+view FileButtons() {
+  <div class="group">
+    <menus.Menu class="ghost icon" aria-label="New site" data-tip="New site">
+      view label() { <Icon name={icons.file_plus}/> }
+      <menus.MenuItem on.click={files.start(Plan.empty())}>"Empty site"</menus.MenuItem>
+      <menus.MenuItem on.click={files.start(example())}>"Example site"</menus.MenuItem>
+    </menus.Menu>
+    <uploads.FileButton
+      class="ghost icon"
+      aria-label="Open a plan"
+      data-tip="Open a plan"
+      accept=".json"
+      multiple={false}
+      on.files={for file in value { files.open(file) }}
+    >
+      <Icon name={icons.folder_open}/>
+    </uploads.FileButton>
+    <button
+      class="ghost icon"
+      aria-label="Download the plan"
+      data-tip="Download the plan"
+      on.click={files.download()}
+    >
+      <Icon name={icons.download}/>
+    </button>
+  </div>
 }
 
 view SeasonButton(season: Season, children: view()) {
