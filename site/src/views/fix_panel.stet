@@ -1,12 +1,10 @@
 // The ways to close the chosen finding's view.
 import icons { Icon }
 import ../rules/advice { Advice, Offer }
-import ../rules/measures { meters }
 import ../rules/survey { Finding }
-import ../rules/window_proposals { is_new_window }
 import ../state/document
 import ../state/fixing
-import ./offer_words { wording }
+import ./offer_words { setbacks, wording }
 
 pub view FixPanel(finding: Finding, advice: Advice) {
   <div class="fix-panel">
@@ -25,7 +23,7 @@ pub view FixPanel(finding: Finding, advice: Advice) {
       for offer in advice.offers key offer.remedy { <OfferCard offer={offer}/> }
     </ul>
     <ul class="setbacks">
-      for setback in setbacks(finding, advice) { <li>{setback}</li> }
+      for setback in setbacks(document.plan, finding, advice) { <li>{setback}</li> }
     </ul>
     if not advice.offers.is_empty() {
       <p class="checked">
@@ -71,27 +69,4 @@ view OfferCard(offer: Offer) {
       </button>
     </div>
   </li>
-}
-
-// Says why a kind of fix that someone would expect is missing.
-fn setbacks(finding: Finding, advice: Advice) -> List<Text> {
-  var reasons = List<Text>()
-  remedies = advice.offers.map(offer => offer.remedy)
-  if is_new_window(document.plan, finding.pair.first)
-      or is_new_window(document.plan, finding.pair.second) {
-    if not remedies.has(:shift) {
-      reasons.push("No shift along the wall closes it without opening another view.")
-    }
-
-    if not remedies.has(:sill) { reasons.push("No sill that leaves enough glass closes it.") }
-  }
-
-  if advice.height_needed is some(height) {
-    limit = meters(document.plan.settings.screen_limit)
-    reasons.push(
-      "A screen would have to be {meters(height)} high, which is over the {limit} limit."
-    )
-  }
-
-  reasons
 }

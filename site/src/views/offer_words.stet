@@ -1,10 +1,12 @@
 // Puts an offer into words, as a builder would need it.
-import ../rules/advice { Offer }
+import ../rules/advice { Advice, Offer }
 import ../rules/geometry { compass }
 import ../rules/measures { meters }
 import ../rules/parts { Fence, Id, Screens, Side }
 import ../rules/screen_proposals { Siting }
 import ../rules/site_plan { Plan }
+import ../rules/survey { Finding }
+import ../rules/window_proposals { is_new_window }
 
 // Building codes commonly want an escape window's sill to be no higher than this.
 const highest_escape_sill = 110
@@ -84,4 +86,26 @@ fn direction(plan: Plan, id: Id, along: Int) -> Str {
   mount = plan.shape(id)?.mount() else panic("a shift is of a window")
   house = plan.house(mount.house) else panic("a window has a house")
   compass(house.wall_frame(mount.wall).along * F64(along - mount.along))
+}
+
+// Says why a kind of fix that someone would expect is missing.
+pub fn setbacks(plan: Plan, finding: Finding, advice: Advice) -> List<Text> {
+  var reasons = List<Text>()
+  remedies = advice.offers.map(offer => offer.remedy)
+  if is_new_window(plan, finding.pair.first) or is_new_window(plan, finding.pair.second) {
+    if not remedies.has(:shift) {
+      reasons.push("No shift along the wall closes it without opening another view.")
+    }
+
+    if not remedies.has(:sill) { reasons.push("No sill that leaves enough glass closes it.") }
+  }
+
+  if advice.height_needed is some(height) {
+    limit = meters(plan.settings.screen_limit)
+    reasons.push(
+      "A screen would have to be {meters(height)} high, which is over the {limit} limit."
+    )
+  }
+
+  reasons
 }

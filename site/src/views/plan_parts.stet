@@ -3,7 +3,7 @@ import math { tau }
 import ../rules/geometry { Point, Rectangle, point }
 import ../rules/obstacles { Season }
 import ../rules/parts
-import ../rules/parts { Balcony, Fence, House, Patio, Shape, Side, Tree }
+import ../rules/parts { Balcony, Fence, House, Id, Shape, Side, Tree }
 import ../rules/site_plan { Plan }
 import ./stage { coordinates, placement, polygon, polyline }
 
@@ -20,6 +20,10 @@ pub fn layer_of(shape: Shape) -> Int {
     :balcony(_) => 5
     :window(_) => 6
   }
+}
+
+pub fn in_layers(plan: Plan) -> List<Id> {
+  plan.parts.keys().sorted_by(id => layer_of(plan.parts[id].shape))
 }
 
 pub view PartDrawing(plan: Plan, shape: Shape, season: Season) {

@@ -9,7 +9,7 @@ import ../state/fixing
 import ../state/focus
 import ../state/pointer
 import ./plan_labels { PartLabel }
-import ./plan_parts { PartDrawing, Patterns, layer_of }
+import ./plan_parts { PartDrawing, Patterns, in_layers }
 import ./plan_sights { ClosedDrawing, SightBadge, SightDrawing }
 import ./stage { Pin, Stage }
 import ./toolbar { Toolbar }
@@ -50,11 +50,10 @@ pub view PlanView() {
 
 view Parts() {
   live plan = fixing.shown_plan
-  live ids = @plan.parts.keys().sorted_by(id => layer_of(@plan.parts[id].shape))
 
   <Patterns/>
   <rect fill="url(#meters)" x={-extent} y={-extent} width={2 * extent} height={2 * extent}/>
-  for id in @ids {
+  for id in in_layers(@plan) {
     shape = @plan.shape(id) else continue
     <g
       class="part"

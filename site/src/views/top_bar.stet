@@ -9,8 +9,11 @@ import ../state/commands
 import ../state/document
 import ../state/files
 import ../state/focus
+import ./report { Report }
 
 pub view TopBar() {
+  var shows_report = false
+
   <header class="top-bar">
     <hgroup>
       <h1><Icon name={icons.blinds}/>"Windows and Privacy Screens"</h1>
@@ -41,6 +44,10 @@ pub view TopBar() {
       </button>
     </div>
     <FileButtons/>
+    <button on.click={@shows_report = true}><Icon name={icons.file_text}/>"Report"</button>
+    if @shows_report {
+      <Report plan={document.plan} findings={document.findings} on.close={@shows_report = false}/>
+    }
   </header>
 }
 

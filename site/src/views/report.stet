@@ -1,0 +1,121 @@
+// A report to print and take to the neighbors, with the plan and a section through each view.
+import fields
+import icons { Icon }
+import extra/data_table
+import widgets/dialog
+import ../rules/advice { advise }
+import ../rules/camera { Camera }
+import ../rules/measures { meters }
+import ../rules/section { Section }
+import ../rules/site_plan { Plan }
+import ../rules/survey { Finding, Pair }
+import ./offer_words { setbacks, wording }
+import ./plan_labels { PartLabel }
+import ./plan_parts { PartDrawing, in_layers }
+import ./plan_sights { SightBadge, SightDrawing }
+import ./section_drawing { SectionDrawing }
+import ./stage { Stage }
+
+pub view Report(plan: Plan, findings: List<Finding>, on.close) {
+  <dialog.Dialog class="report winter light" aria-label="Report" on.close={on.close()}>
+    <header>
+      <h2 tabindex="-1" autofocus>"{plan.title}: who can see what"</h2>
+      <button class="primary" on.click={Window.print()}><Icon name={icons.printer}/>"Print"</button>
+      <button on.click={on.close()}>"Close"</button>
+    </header>
+    <p>
+      "A view counts if it's no longer than {meters(plan.settings.reach)}, from an eye {meters(plan.settings.eye_height)} above the floor. "
+      "No proposed screen is taller than {meters(plan.settings.screen_limit)}. The drawings show winter, when the trees that lose their leaves hide nothing."
+      if not plan.settings.protects_new_homes { " Views between the new homes weren't checked." }
+    </p>
+    <PlanFigure plan={plan} findings={findings}/>
+    <Summary plan={plan} findings={findings}/>
+    for i, finding in findings key finding.pair {
+      <Entry plan={plan} listed={findings.map(it => it.pair)} number={i + 1} finding={finding}/>
+    }
+  </dialog.Dialog>
+}
+
+view PlanFigure(plan: Plan, findings: [Finding]) {
+  live camera = Camera.fitting(plan)
+
+  <div class="plan-figure" role="img" aria-label="Site plan">
+    <Stage camera={@camera}>
+      for id in in_layers(plan) {
+        <PartDrawing plan={plan} shape={plan.parts[id].shape} season={:winter}/>
+      }
+      for finding in findings key finding.pair {
+        <SightDrawing finding={finding} season={:winter} is_current={true}/>
+      }
+      view labels() {
+        for id, part in plan.parts key id { <PartLabel camera={@camera} part={part}/> }
+        for i, finding in findings key finding.pair {
+          <SightBadge camera={@camera} number={i + 1} finding={finding} is_current={true}/>
+        }
+      }
+    </Stage>
+  </div>
+}
+
+data Row { number: Int, from: Text, into: Text, length: Int, summer: Int, winter: Int }
+Row is fields.Fields
+
+const columns = [
+  data_table.column("number", "No.", width: 64),
+  data_table.column("from", "From", width: 220, cell_class: "wrap"),
+  data_table.column("into", "Into", width: 220, cell_class: "wrap"),
+  data_table.column("length", "Closest", width: 100),
+  data_table.column("summer", "Summer", width: 100),
+  data_table.column("winter", "Winter", width: 100),
+]
+
+fn row_for(plan: Plan, number: Int, finding: Finding) -> Row {
+  Row {
+    number,
+    from: plan.full_name(finding.worst.viewer),
+    into: plan.full_name(finding.worst.target),
+    length: finding.worst.length,
+    summer: finding.percent_seen(:summer),
+    winter: finding.percent_seen(:winter),
+  }
+}
+
+view Summary(plan: Plan, findings: [Finding]) {
+  live rows = List.filled_by(findings.size, i => row_for(plan, i + 1, findings[i]))
+  live table = data_table.table(@rows, row => "{row.number}", columns, is_paged: false)
+
+  <data_table.Table table={@table} label="Overlooking views" empty="Nobody is overlooked.">
+    view cell(row, field) {
+      match field {
+        "length" => "{meters(row.length)}"
+        "summer" | "winter" => "{@table.cell_text(row, field)}% seen"
+        else => "{@table.cell_text(row, field)}"
+      }
+    }
+  </data_table.Table>
+}
+
+view Entry(plan: Plan, listed: [Pair], number: Int, finding: Finding) {
+  live advice = advise(plan, listed, finding)
+
+  <section class="entry">
+    <h3>
+      "{number}. {plan.full_name(finding.worst.viewer)} → {plan.full_name(finding.worst.target)}"
+    </h3>
+    if Section.along(plan, finding.worst, :winter) is some(section) {
+      <div class="section-figure">
+        <SectionDrawing plan={plan} section={section} season={:winter}/>
+      </div>
+    }
+    <ul>
+      for offer in @advice.offers key offer.remedy {
+        words = wording(plan, offer)
+        <li>
+          <strong>"{words.title}: {words.figure}."</strong>" {words.detail}"
+          if words.caution is some(caution) { " {caution}" }
+        </li>
+      }
+      for setback in setbacks(plan, finding, @advice) { <li class="muted">{setback}</li> }
+    </ul>
+  </section>
+}
