@@ -37,3 +37,12 @@
 }
 
 .drawings { grid-area: drawings; min-height: 0 }
+
+/* On a tablet the details go under the list, and on a phone everything is in one column. */
+@media (max-width: 75rem) {
+  .app { grid-template: "top top" auto "list drawings" minmax(0, 1fr) "details drawings" minmax(0, 1.2fr) / 22rem minmax(0, 1fr) }
+}
+
+@media (max-width: 52rem) {
+  .app { grid-template: "top" "drawings" 40rem "details" "list" / minmax(0, 1fr); height: auto }
+}

@@ -25,3 +25,15 @@ test "only the deciduous trees are bare, and only in winter" {
   tab.click("Summer")
   expect tab.count(css(".tree.bare")) == 0
 }
+
+test "the page fits a phone" {
+  tab = open_tab("/")
+  tab.resize(360, 740)
+  expect not tab.overflows_horizontally(css("html"))
+  expect not tab.bounding_box(css("h1")).overlaps(tab.bounding_box("Summer"))
+}
+
+test "nothing panics, whatever is clicked and typed" {
+  set_time_limit(120s)
+  open_with(plus(two_houses(), sites.balcony())).run_random_steps(80)
+}

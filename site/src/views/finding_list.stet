@@ -44,7 +44,7 @@ view FindingRow(number: Int, finding: Finding) {
     <button
       class="plain finding"
       aria-current={focus.finding?.pair == finding.pair}
-      on.click={focus.choose(finding.pair)}
+      on.click={show(finding)}
     >
       <span class="rank">{number}</span>
       <span class="places">
@@ -58,6 +58,12 @@ view FindingRow(number: Int, finding: Finding) {
       </span>
     </button>
   </li>
+}
+
+// On a phone the drawings are above the list, and out of sight.
+fn show(finding: Finding) {
+  focus.choose(finding.pair)
+  Window.scroll_into_view("plan")
 }
 
 fn relation(finding: Finding) -> Text {
