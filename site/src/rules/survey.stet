@@ -16,29 +16,37 @@ pub data Sight { viewer: Id, target: Id, line: Line, length: Int, is_open_in_sum
 
 pub fn Sight.is_open_in(self, season: Season) -> Bool { season == :winter or @is_open_in_summer }
 
-// The worst view is the closest one, in either direction and either season. `spot_count` is the
-// number of spots that were tried in the place that it looks at.
+// The worst view is the closest one, in either direction and either season. `spot_counts` has
+// the number of spots that were tried in each of the two places.
 pub type Finding {
   pub readonly pair: Pair,
   pub readonly sights: List<Sight>,
   pub readonly worst: Sight,
-  spot_count: Int,
+  spot_counts: (Int, Int),
 }
   claim any sight in @sights { identical(sight, @worst) }
   claim every sight in @sights { @worst.length <= sight.length }
 
 pub fn Finding.is_mutual(self) -> Bool { @sights.any(sight => sight.viewer != @worst.viewer) }
 
-// The percentage of the overlooked place where someone can be seen. It's 0 only if none of it can.
+// The percentage of the overlooked place where someone can be seen. If each overlooks the other,
+// it's that of the more exposed. It's 0 only if nobody can be seen at all.
 pub fn Finding.percent_seen(self, season: Season) -> Int {
+  max(
+    @percent_of(@pair.first, @spot_counts.0, season),
+    @percent_of(@pair.second, @spot_counts.1, season),
+  )
+}
+
+fn Finding.percent_of(self, target: Id, spot_count: Int, season: Season) -> Int {
   var spots = Set<Peg>()
   for sight in @sights {
-    if sight.target == @worst.target and sight.is_open_in(season) {
+    if sight.target == target and sight.is_open_in(season) {
       spots.add(Peg.near(sight.line.to.xy()))
     }
   }
 
-  if spots.is_empty() { 0 } else { max(1, spots.size * 100 / @spot_count) }
+  if spots.is_empty() { 0 } else { max(1, spots.size * 100 / spot_count) }
 }
 
 // Whether it matters what the one place can see of the other.
@@ -103,8 +111,7 @@ pub fn finding_for(scene: Scene, pair: Pair) -> Finding? {
 
   // Many lines round to the same centimeter, and their exact lengths settle the tie.
   worst = try sights.min_by(sight => (sight.length, sight.line.length().ordered_bits()))
-  spot_count = (if worst.target == first.id { first } else { second }).spots.size
-  Finding { pair, sights, worst, spot_count }
+  Finding { pair, sights, worst, spot_counts: (first.spots.size, second.spots.size) }
 }
 
 fn pairs_of(ids: [Id]) -> Set<Pair> {

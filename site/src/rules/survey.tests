@@ -78,3 +78,20 @@ test "planting a deciduous tree changes nothing in winter" (x: u8, y: i8, spread
 fn winter_lines(plan: Plan) -> List<Line> {
   survey(plan).flat_map(it => it.sights.map(s => s.line))
 }
+
+test "a pair isn't hidden in summer while either window still sees the other" {
+  // The worst view is from the ground floor upward, and a low bough hides just that direction.
+  plan = replacing(facing_new_homes(), bedroom, sites.window(new_home, :east, 0))
+  bough = Tree {
+    trunk: Peg { x: 60, y: 0 },
+    spread: 200,
+    height: 220,
+    clearance: 180,
+    foliage: :deciduous,
+  }
+
+  [finding] = survey(plus(plan, :tree(bough))) else panic("there should be one finding")
+  expect finding.worst.viewer == bedroom
+  expect not finding.sights.any(sight => sight.viewer == bedroom and sight.is_open_in_summer)
+  expect finding.percent_seen(:summer) == 100
+}

@@ -44,7 +44,9 @@ pub view TopBar() {
       </button>
     </div>
     <FileButtons/>
-    <button class="report-button" on.click={@shows_report = true}><Icon name={icons.file_text}/>"Report"</button>
+    <button class="report-button" on.click={@shows_report = true}>
+      <Icon name={icons.file_text}/>"Report"
+    </button>
     if @shows_report {
       <Report plan={document.plan} findings={document.findings} on.close={@shows_report = false}/>
     }
