@@ -1,0 +1,136 @@
+// Compares the tracing with a slow model that shares none of its geometry. The model walks along a
+// line a centimeter at a time, and asks of each point what it's inside.
+import ./example { example }
+import ./geometry { Line, Point3 }
+import ./obstacles { Season }
+import ./parts { Balcony, Fence, House, Id, Mount, Shape, Tree }
+import ./sight { Scene }
+import ./site_plan { Plan }
+
+// Where a point is from the middle of a house, before that was turned.
+fn unturned(house: House, at: Point3) -> (F64, F64) {
+  (x, y) = (at.x - F64(house.footprint.center.x), at.y - F64(house.footprint.center.y))
+  angle = F64(house.footprint.angle).to_radians()
+  (x * angle.cos() + y * angle.sin(), y * angle.cos() - x * angle.sin())
+}
+
+// How far a point is from the left edge of a window or a balcony, and out from its wall.
+fn from_mount(house: House, mount: Mount, at: Point3) -> (F64, F64) {
+  (x, y) = unturned(house, at)
+  (east, south) = (F64(house.footprint.width) / 2.0, F64(house.footprint.depth) / 2.0)
+  (along, out) = match mount.wall {
+    :north => (east - x, -y - south)
+    :east => (south - y, x - east)
+    :south => (x + east, y - south)
+    :west => (y + south, -x - east)
+  }
+
+  (along - F64(mount.along), out)
+}
+
+// In each of these, the shape is grown by `slack`, or shrunk if that's negative.
+fn is_in_house(house: House, at: Point3, slack: F64) -> Bool {
+  (x, y) = unturned(house, at)
+  south = F64(house.footprint.depth) / 2.0
+  roof = F64(house.eaves) + F64(house.roof) * (1.0 - y.abs() / south)
+  x.abs() < F64(house.footprint.width) / 2.0 + slack
+    and y.abs() < south + slack
+    and at.z < roof + slack
+}
+
+fn is_in_deck(house: House, balcony: Balcony, at: Point3, slack: F64) -> Bool {
+  (along, out) = from_mount(house, balcony.mount, at)
+  -slack < along < F64(balcony.mount.width) + slack
+    and -slack < out < F64(balcony.depth) + slack
+    and -slack < F64(balcony.mount.floor) - at.z < 20.0 + slack
+}
+
+// A fence is taken to be just thick enough that no step can pass through it.
+fn is_in_fence(fence: Fence, at: Point3, slack: F64) -> Bool {
+  (dx, dy) = (F64(fence.to.x - fence.from.x), F64(fence.to.y - fence.from.y))
+  (x, y, length) = (at.x - F64(fence.from.x), at.y - F64(fence.from.y), dx.hypot(dy))
+  ((x * dy - y * dx) / length).abs() < 0.6
+    and -slack < (x * dx + y * dy) / length < length + slack
+    and at.z < F64(fence.height) + slack
+}
+
+fn is_in_crown(tree: Tree, at: Point3, slack: F64) -> Bool {
+  aside =
+    (at.x - F64(tree.trunk.x)).hypot(at.y - F64(tree.trunk.y)) / (F64(tree.spread) / 2.0 + slack)
+  above = (at.z - F64(tree.height + tree.clearance) / 2.0)
+    / (F64(tree.height - tree.clearance) / 2.0 + slack)
+  aside.hypot(above) < 1.0
+}
+
+fn is_inside(plan: Plan, shape: Shape, at: Point3, season: Season, slack: F64) -> Bool {
+  match shape {
+    :house(house) => is_in_house(house, at, slack)
+    :balcony(balcony) =>
+      plan.house(balcony.mount.house) is some(house) and is_in_deck(house, balcony, at, slack)
+    :fence(fence) => is_in_fence(fence, at, slack)
+    :tree(tree) =>
+      (season == :summer or tree.foliage == :evergreen) and is_in_crown(tree, at, slack)
+    else => false
+  }
+}
+
+// If this place is a window, whether a point is in its room or in the wall beside its glass.
+fn room_test(plan: Plan, id: Id, at: Point3, slack: F64) -> (Bool, Bool) {
+  some(:window(window)) = plan.shape(id) else return (false, false)
+  (along, out) = from_mount(plan.house(window.mount.house) else panic("no house"), window.mount, at)
+  height = at.z - F64(window.mount.floor)
+  is_glass = slack < along < F64(window.mount.width) - slack
+    and F64(window.sill) + slack < height < F64(window.head) - slack
+  (out < 0.0, out.abs() < 0.6 and not is_glass)
+}
+
+fn is_blocked(plan: Plan, ends: [Id], line: Line, season: Season, slack: F64) -> Bool {
+  steps = line.length().ceil().to_int_clamped(1, 5000)
+  homes = ends.filter(id => plan.shape(id) is some(:window(_))).map(id => plan.home_of(id))
+  for step in 0..=steps {
+    at = line.at(F64(step) / F64(steps))
+    tests = ends.map(id => room_test(plan, id, at, slack))
+    if tests.any(((_, is_wall)) => is_wall) { return true }
+    if tests.any(((is_indoors, _)) => is_indoors) { continue }
+    if plan.parts.any(
+      (id, part) => not homes.has(id) and is_inside(plan, part.shape, at, season, slack)
+    ) {
+      return true
+    }
+  }
+
+  false
+}
+
+test "a line is open just when the model finds nothing on it" (
+  turns: (u8, u8, u8),
+  season: Season,
+  pick: u16,
+) {
+  var plan = example()
+  plan.settings.reach = 3000
+  for i, id in plan.parts.keys().filter(it => plan.house(it)?.is_new == true) {
+    if edit plan.parts[id].shape is :house(house) {
+      house.footprint.angle = [turns.0, turns.1, turns.2][i]
+    }
+  }
+
+  scene = Scene.of(plan)
+  viewers = scene.places.values().filter(place => place.is_lookout)
+  viewer = viewers[Int(pick) % viewers.size]
+  for _, target in scene.places {
+    outlook = scene.outlook(viewer, target, season)
+    lines =
+      outlook.lines().filter(line => line.length() < 3000.0 and faces(plan, target.id, line.from))
+    if target.home == viewer.home or lines.is_empty() { continue }
+
+    // A line that passes within a few centimeters of an edge may go either way.
+    line = lines[Int(pick) * 31 % lines.size]
+    is_open = outlook.sees(line)
+    expect is_blocked(plan, [viewer.id, target.id], line, season, if is_open { -8.0 } else { 8.0 })
+      != is_open
+  }
+}
+
+// The model only knows the wall that a window is in, so it leaves out eyes that are behind that.
+fn faces(plan: Plan, target: Id, eye: Point3) -> Bool { not room_test(plan, target, eye, 0.0).0 }
