@@ -45,7 +45,7 @@ fn add_neighbors(edit plan: Plan) {
   north =
     plan.add(house("Mill Cottage", area(-300, -1640, 1000, 520, angle: 354), 540, is_new: false))
   plan.add(window("Bedroom", north, :south, 140, 120, upstairs))
-  plan.add(patio("Terrace", north, area(520, -1560, 450, 350, angle: 354)))
+  plan.add(patio("Terrace", north, area(580, -1570, 450, 350, angle: 354)))
 }
 
 fn add_fences_and_trees(edit plan: Plan) {
@@ -53,7 +53,7 @@ fn add_fences_and_trees(edit plan: Plan) {
   plan.add(fence("North fence", Peg { x: -1100, y: -950 }, Peg { x: 1100, y: -950 }, 180))
   plan.add(fence("East fence", Peg { x: 1100, y: -950 }, Peg { x: 1100, y: 950 }, 120))
   plan.add(tree("Maple", Peg { x: -1190, y: -440 }, 460, 660, 110, :deciduous))
-  plan.add(tree("Cypress", Peg { x: -400, y: -1060 }, 260, 800, 60, :evergreen))
+  plan.add(tree("Cypress", Peg { x: -730, y: -1100 }, 260, 800, 60, :evergreen))
   plan.add(tree("Apple", Peg { x: -720, y: 640 }, 380, 450, 140, :deciduous))
 }
 

@@ -1,5 +1,7 @@
-import ./advice { fix_all }
+import ./advice { advise, fix_all }
 import ./measures { flaw_in }
+import ./places { Place }
+import ./sight { Scene }
 import ./survey { survey }
 
 expect flaw_in(example()) is none
@@ -7,4 +9,42 @@ expect flaw_in(example()) is none
 test "every problem in the example can be fixed" {
   expect not survey(example()).is_empty()
   expect survey(fix_all(example())).is_empty()
+}
+
+// Adds a spot a third of the way between each two that are neighbors, from either end.
+fn crowded(take place: Place) -> Place {
+  spots = copy place.spots
+  for one in spots {
+    for other in spots {
+      if 0.0 < (one - other).length() < 71.0 { place.spots.push(one.mix(other, 1.0 / 3.0)) }
+    }
+  }
+
+  place
+}
+
+test "each fix in the example also holds between the spots that were tried" {
+  plan = example()
+  findings = survey(plan)
+  for finding in findings {
+    for offer in advise(plan, findings.map(it => it.pair), finding).offers {
+      scene = Scene.of(offer.fix.after)
+      (viewer, target) = (scene.places[finding.worst.viewer], scene.places[finding.worst.target])
+      outlook = scene.outlook(crowded(viewer), crowded(target), :winter)
+
+      // A sliver can be missed where the last spot that was tried is just inside the privacy
+      // distance, and the next is outside it. The balcony's view of No. 16's bedroom has one.
+      open = outlook.lines().filter(line => outlook.sees(line))
+      expect open.all(line => line.length() > F64(plan.settings.reach - 25))
+    }
+  }
+}
+
+test "the example shows off each kind of fix" {
+  findings = survey(example())
+  remedies = findings.flat_map(
+    finding => advise(example(), findings.map(it => it.pair), finding).offers
+      .map(offer => offer.remedy)
+  )
+  expect remedies.has(:shift) and remedies.has(:sill) and remedies.has(:screen(:on_fence))
 }

@@ -25,7 +25,7 @@ pub view PartLabel(camera: Camera, part: Part) {
     />
     :fence(fence) => <Pin
       camera={camera}
-      at={fence.run().at(if fence.is_screen { 0.5 } else { 0.1 })}
+      at={fence.run().at(if fence.is_screen { 0.5 } else { 0.35 })}
     >
       <text class="note" class.screen={fence.is_screen} y="4">{meters(fence.height)}</text>
     </Pin>
