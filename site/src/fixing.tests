@@ -112,3 +112,10 @@ test "a preview draws the fix and the line that sets its height, and changes not
   tab.click("Preview: Raise the sill")
   expect tab.is_visible("sill 0.90 m") and tab.is_disabled("Undo")
 }
+
+test "a balcony's screen is measured from its deck in the section" {
+  tab = open_with(plus(two_houses(), sites.balcony(), "Balcony"))
+  tab.click("Preview: Screen on New · Balcony")
+  expect tab.texts(css(".section-drawing .height")) == ["1.60 m"]
+  expect tab.is_visible("This line sets the height. It's stopped by the screen of New · Balcony.")
+}

@@ -2,6 +2,7 @@
 .cut-old { fill: var(--old-house); stroke: var(--old-wall); stroke-width: 10 }
 .cut-patio { fill: var(--patio-edge); stroke: var(--patio-edge); stroke-width: 6 }
 .cut-deck { fill: var(--new-wall) }
+.railing { fill: none; stroke: var(--new-wall); stroke-width: 3; opacity: 0.6 }
 .cut-fence { stroke: var(--fence); stroke-width: 10 }
 .cut-screen { stroke: var(--remedy); stroke-width: 14 }
 

@@ -1,5 +1,5 @@
 // How parts and people look in a cross section.
-import ../rules/geometry { Point, point }
+import ../rules/geometry { Bounds, Point, point, spread }
 import ../rules/obstacles { Season }
 import ../rules/parts { Id, Shape, Tree }
 import ../rules/section { Cut, End, Section }
@@ -10,7 +10,10 @@ pub fn drawn(place: Point) -> Point { point(place.x, -place.y) }
 
 pub view SliceDrawing(shape: Shape, cut: Cut, season: Season) {
   match cut {
-    :polygon(corners) => <path class={material_of(shape)} d={polygon(corners.map(drawn))}/>
+    :polygon(corners) => {
+      if shape is :balcony(_) { <path class="railing" d={railing(Bounds.around(corners))}/> }
+      <path class={material_of(shape)} d={polygon(corners.map(drawn))}/>
+    }
     :upright(x, bottom, top) => <path
       class={
         if shape is :fence(fence) and not fence.is_screen { "cut-fence" } else { "cut-screen" }
@@ -34,6 +37,12 @@ fn material_of(shape: Shape) -> Literal {
     :patio(_) => "cut-patio"
     else => "cut-deck"
   }
+}
+
+fn railing(deck: Bounds) -> Text {
+  (floor, rail) = (-deck.high.y, -deck.high.y - 100.0)
+  balusters = spread(deck.low.x, deck.high.x, 25.0).map(x => polyline([point(x, floor), point(x, rail)]))
+  polyline([point(deck.low.x, rail), point(deck.high.x, rail)]) + balusters.join("")
 }
 
 view TreeSlice(tree: Tree, center: Point, radii: Point, season: Season) {
