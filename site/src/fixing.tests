@@ -37,6 +37,11 @@ test "a shift says how far and which way" {
   tab = open_with(plus(two_houses(), :fence(wall)))
   expect tab.texts(css(".figure"))[0] == "1.60 m"
   expect tab.is_visible("New · Bedroom moves south along its wall, at the same height.")
+  tab.click("Preview: Shift the window")
+  expect tab.is_visible(
+    "This line is from the window's new place. In winter, it's stopped by Extra."
+  )
+  expect tab.attribute(css(".former"), "d") == "M-49,60 L-49,-60 L-19,-60 L-19,60 Z"
   tab.click("Apply: Shift the window")
   expect tab.attribute(drawn("New · Bedroom", ".window"), "transform")
     == "translate(-49,220) rotate(-90)"

@@ -7,9 +7,9 @@ import ./site_plan { Plan }
 import ./survey { Finding, Sight }
 
 // `end` is where the line is stopped, or its own end if it's now too long to count.
-pub data Closed { sight: Sight, end: Point3 }
+pub data Closed { sight: Sight, end: Point3, is_walled: Bool }
 
-// `deciding` is the line that set the fix's height, or for a shift, the worst view.
+// `deciding` is the line that set the fix's height, or for a shift, the closest that's left.
 pub data Replay { lines: List<Closed>, deciding: Closed }
 
 pub fn replay(plan: Plan, finding: Finding, fix: Fix) -> Replay {
@@ -23,13 +23,23 @@ pub fn replay(plan: Plan, finding: Finding, fix: Fix) -> Replay {
     }
 
     verdict = if sight.viewer == first.id { outward.verdict(line) } else { back.verdict(line) }
-    Closed { sight: Sight { ..sight, line }, end: line.at(verdict.stopped_at() else 1.0) }
+    Closed {
+      sight: Sight { ..sight, line },
+      end: line.at(verdict.stopped_at() else 1.0),
+      is_walled: verdict is :walled(..),
+    }
   })
 
-  // The highest line is the last that a rising sill or screen would stop.
+  // The highest line is the last that a rising sill or screen would stop. After a shift, some lines
+  // miss the glass only because they're now at a slant, and those show nothing about the fix.
   deciding = lines.min_by(it => {
-    height = if fix.change is :shift(_, _) { 0 } else { it.end.z.round().to_int_clamped(0, extent) }
-    (-height, it.sight.line.length().ordered_bits())
+    rank = if fix.change is :shift(_, _) {
+      if it.is_walled { 1 } else { 0 }
+    } else {
+      -it.end.z.round().to_int_clamped(0, extent)
+    }
+
+    (rank, it.sight.line.length().ordered_bits())
   })
 
   Replay { deciding: deciding else panic("a finding has a line"), lines }

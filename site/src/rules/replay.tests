@@ -19,5 +19,6 @@ test "a raised sill stops every line at the wall, and the one to the patio's far
 test "a shifted window's lines start from its new place" {
   wall = Fence { from: Peg { x: 240, y: 10 }, to: Peg { x: 240, y: 300 }, height: 600 }
   found = replay_of(plus(two_houses(), :fence(wall)), :shift(bedroom, 180))
+  expect found.deciding.end.x.is_near(240.0, 1e-6)
   expect found.lines.all(it => 100.0 <= it.sight.line.from.y <= 220.0 and it.end.x < 241.0)
 }

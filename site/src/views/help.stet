@@ -10,7 +10,7 @@ pub view Legend() {
     <ul>
       <li><i class="open"></i>"Open view"</li>
       <li><i class="screen"></i>"Screen"</li>
-      <li><i class="private"></i>"Private area"</li>
+      <li><i class="private"></i>"Private"</li>
       <li><i class="glass"></i>"Window"</li>
     </ul>
     <p>

@@ -23,11 +23,16 @@ pub view PartLabel(camera: Camera, part: Part) {
       at={tree.trunk.point() + point(0.0, F64(tree.spread) / 2.0)}
       text={part.name}
     />
-    :fence(fence) => <Pin
+
+    // A screen may be shorter than its label, so that goes under it.
+    :fence(fence) if fence.is_screen => <Pin
       camera={camera}
-      at={fence.run().at(if fence.is_screen { 0.5 } else { 0.35 })}
+      at={below([fence.from.point(), fence.to.point()])}
     >
-      <text class="note" class.screen={fence.is_screen} y="4">{meters(fence.height)}</text>
+      <text class="note screen" y="15">{meters(fence.height)}</text>
+    </Pin>
+    :fence(fence) => <Pin camera={camera} at={fence.run().at(0.4)}>
+      <text class="note" y="4">{meters(fence.height)}</text>
     </Pin>
     else => {}
   }

@@ -65,7 +65,7 @@ view HouseDrawing(house: House) {
 }
 
 // An upstairs window is drawn further in, so that it doesn't cover the one below it.
-pub fn glass_of(house: House, window: parts.Window) -> Rectangle {
+fn glass_of(house: House, window: parts.Window) -> Rectangle {
   var glass = house.apron(window.mount, 30.0)
   glass.frame.origin = glass.frame.at(0.0, -15.0 - F64((window.mount.floor + 100) / 280) * 34.0)
   glass
@@ -76,6 +76,14 @@ view WindowDrawing(glass: Rectangle) {
     <path class="grip" d="M0,{glass.depth / 2.0} h{glass.width}"/>
     <rect class="outline" width={glass.width} height={glass.depth}/>
   </g>
+}
+
+// The outline of where a window is now, while a shift is previewed.
+pub view FormerWindow(plan: Plan, id: Id) {
+  some(:window(window)) = plan.shape(id) else return
+  house = plan.house(window.mount.house) else return
+
+  <path class="former outline" d={polygon(glass_of(house, window).corners())}/>
 }
 
 view BalconyDrawing(deck: Rectangle, balcony: Balcony) {

@@ -9,7 +9,7 @@ import ../state/fixing
 import ../state/focus
 import ../state/pointer
 import ./plan_labels { PartLabel }
-import ./plan_parts { PartDrawing, Patterns, in_layers }
+import ./plan_parts { FormerWindow, PartDrawing, Patterns, in_layers }
 import ./plan_sights { ClosedDrawing, SightBadge, SightDrawing }
 import ./stage { Pin, Stage }
 import ./toolbar { Toolbar }
@@ -73,6 +73,9 @@ view Sights() {
       season={focus.season}
       is_current={finding.pair == focus.finding?.pair}
     />
+  }
+  if fixing.preview?.fix.change is some(:shift(id, _)) {
+    <FormerWindow plan={document.plan} id={id}/>
   }
   if fixing.closed_lines is some(replay) { <ClosedDrawing replay={replay}/> }
 }

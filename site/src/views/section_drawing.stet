@@ -122,7 +122,8 @@ pub fn outcome(plan: Plan, section: Section, season: Season) -> Text {
     :walled(window, _) if is_under_sill(section, window) =>
       "It's stopped by the sill of {plan.full_name(window)}."
     :walled(window, _) => "It misses the glass of {plan.full_name(window)}."
-    :screened(id, _) if plan.shape(id) is some(:balcony(balcony)) and section.stop() is some(stop) => {
+    :screened(id, _)
+        if plan.shape(id) is some(:balcony(balcony)) and section.stop() is some(stop) => {
       piece = if stop.y > F64(balcony.mount.floor) + 1.0 { "screen" } else { "deck" }
       "It's stopped by the {piece} of {plan.full_name(id)}."
     }

@@ -11,7 +11,9 @@ pub fn drawn(place: Point) -> Point { point(place.x, -place.y) }
 pub view SliceDrawing(shape: Shape, cut: Cut, season: Season) {
   match cut {
     :polygon(corners) => {
-      if shape is :balcony(_) { <path class="railing" d={railing(Bounds.around(corners))}/> }
+      if shape is :balcony(_) {
+        <path class="railing" d={railing(Bounds.around(corners))}/>
+      }
       <path class={material_of(shape)} d={polygon(corners.map(drawn))}/>
     }
     :upright(x, bottom, top) => <path
@@ -41,7 +43,8 @@ fn material_of(shape: Shape) -> Literal {
 
 fn railing(deck: Bounds) -> Text {
   (floor, rail) = (-deck.high.y, -deck.high.y - 100.0)
-  balusters = spread(deck.low.x, deck.high.x, 25.0).map(x => polyline([point(x, floor), point(x, rail)]))
+  balusters =
+    spread(deck.low.x, deck.high.x, 25.0).map(x => polyline([point(x, floor), point(x, rail)]))
   polyline([point(deck.low.x, rail), point(deck.high.x, rail)]) + balusters.join("")
 }
 

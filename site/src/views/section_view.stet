@@ -31,7 +31,7 @@ pub view SectionView() {
 fn introduction(sight: Sight) -> Text {
   match fixing.preview?.remedy {
     none => "The worst view is {meters(sight.length)} long."
-    some(:shift) => "This is the worst view, from the window's new place."
+    some(:shift) => "This line is from the window's new place."
     else => "This line sets the height."
   }
 }
