@@ -124,3 +124,14 @@ test "a balcony's screen is measured from its deck in the section" {
   expect tab.texts(css(".section-drawing .height")) == ["1.60 m"]
   expect tab.is_visible("This line sets the height. It's stopped by the screen of New · Balcony.")
 }
+
+test "the fixes that were made are listed, as far as they're still in the plan" {
+  tab = open_with(plus(two_houses(), sites.window(sites.new_home, :east, 0), "Kitchen"))
+  tab.click("Apply: Raise the sill")
+  tab.click("Fix them all")
+  expect tab.texts(css(".fixes-made .size")) == ["1.65 m", "1.50 m"]
+  tab.click("Undo")
+  expect tab.texts(css(".fixes-made .size")) == ["1.65 m"]
+  tab.click("Undo")
+  expect tab.count(css(".fixes-made")) == 0
+}

@@ -11,6 +11,8 @@ fn change_for(advice: Advice, remedy: Remedy) -> Change? {
   advice.offers.first_where(offer => offer.remedy == remedy)?.fix.change
 }
 
+fn fix_all(plan: Plan) -> Plan { fix_each(plan).last()?.fix.after else plan }
+
 fn limited(take plan: Plan, limit: Int) -> Plan {
   plan.settings.screen_limit = limit
   plan
@@ -98,4 +100,13 @@ test "a patio can be screened however it's turned, if the limit allows" (angle: 
   }
 
   expect change_for(advice_for(plan), :screen(:beside_patio(patio))) is not none
+}
+
+test "a fix on the trust's own land is chosen over a smaller one on a neighbor's" {
+  // The balcony's whole front is 4.8 m², and a screen outside the window would be less.
+  var plan = plus(limited(two_houses(), 300), sites.balcony())
+  plan = plus(plan, sites.window(neighbor, :west, 0))
+  for id in [bedroom, patio] { plan.remove(id) }
+  expect advice_for(plan, 5, 6).offers[0].remedy == :screen(:outside_window(6))
+  expect fix_each(plan).map(offer => offer.remedy) == [:screen(:on_balcony(5))]
 }

@@ -1,4 +1,4 @@
-import ./advice { advise, fix_all }
+import ./advice { advise, fix_each }
 import ./measures { flaw_in }
 import ./places { Place }
 import ./sight { Scene }
@@ -8,7 +8,7 @@ expect flaw_in(example()) is none
 
 test "every problem in the example can be fixed" {
   expect not survey(example()).is_empty()
-  expect survey(fix_all(example())).is_empty()
+  expect fix_each(example()).last() is some(offer) and survey(offer.fix.after).is_empty()
 }
 
 // Adds a spot a third of the way between each two that are neighbors, from either end.

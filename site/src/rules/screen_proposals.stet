@@ -18,6 +18,11 @@ const widest_wing = 400.0
 
 pub type Siting = on_balcony(Id) | on_fence | beside_patio(Id) | outside_window(Id)
 
+// The balcony, patio or window that a screen would be built at.
+pub fn Siting.place(self) -> Id? {
+  if self is :on_balcony(id) | :beside_patio(id) | :outside_window(id) { id } else { none }
+}
+
 // The screens that would stop every open line of a finding, by where they'd stand. They aren't yet
 // checked, and may be over the limit. Each one's size is its area in square centimeters.
 pub fn screen_proposals(plan: Plan, finding: Finding) -> Map<Siting, List<Proposal>> {

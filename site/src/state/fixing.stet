@@ -1,8 +1,9 @@
 // The fixes for the chosen finding, and making them.
 import widgets/toasts
-import ../rules/advice { Advice, Offer, Remedy, advise, fix_all }
-import ../rules/fixes { Fix, check }
+import ../rules/advice { Advice, Offer, Remedy, advise, fix_each }
+import ../rules/fixes { check }
 import ../rules/replay { Replay, replay }
+import ../rules/site_plan { Plan }
 import ../rules/survey { Pair, survey }
 import ./document
 import ./focus
@@ -46,29 +47,50 @@ pub fn toggle_preview(offer: Offer) {
 
 pub fn end_preview() { @previewed = none }
 
+// A fix that has been made, and the plan that it was made on.
+pub data Made { before: Plan, offer: Offer }
+
+var history: List<Made> = []
+
+// The fixes that led to the plan as it is. An undo shortens the list, and another edit empties it.
+pub live made: List<Made> = if @history.find_last_where(
+  it => it.offer.fix.after == document.committed
+) is some(last) {
+  @history[..last + 1]
+} else {
+  []
+}
+
 // The plan may have changed since the fix was drawn, as when a field is left by the same click. So
 // it's checked once more, against the plan as it is now.
-pub fn apply(offered: Fix) {
+pub fn apply(offer: Offer) {
   end_preview()
-  fix = check(document.plan, document.listed, offered.pair, offered.change)
+  fix = check(document.plan, document.listed, offer.fix.pair, offer.fix.change)
     else return toasts.show("The plan has changed, and that fix no longer works.")
 
-  if document.commit(fix.after) { report_closed(1 + fix.also_closes) }
+  make([Offer { ..offer, fix }])
 }
 
 pub fn apply_all() {
   end_preview()
   document.drop_draft()
-  before = document.findings.size
-  if document.commit(fix_all(document.committed)) { report_closed(before - document.findings.size) }
+  make(fix_each(document.committed))
 }
 
-fn report_closed(count: Int) {
-  left = document.findings.size
-  if count == 0 {
-    return toasts.show("No sill, shift or screen within the limit closes these views.")
+// However many fixes there are, they're one step to undo.
+fn make(offers: [Offer]) {
+  last = offers.last()
+    else return toasts.show("No sill, shift or screen within the limit closes these views.")
+  var steps = @made, before = document.committed
+  for offer in offers {
+    steps.push(Made { before, offer })
+    before = offer.fix.after
   }
 
+  if not document.commit(last.fix.after) { return }
+
+  @history = steps
+  (closed, left) = (offers.sum(offer => 1 + offer.fix.also_closes), document.findings.size)
   rest = if left == 0 { "Nobody is overlooked now." } else { "{left} still open." }
-  toasts.show("Closed {count.with_noun("view", "views")}. {rest}", kind: :success)
+  toasts.show("Closed {closed.with_noun("view", "views")}. {rest}", kind: :success)
 }

@@ -2,7 +2,7 @@ h2 { margin: 0; font-size: 1.25rem }
 p { margin: 0.15rem 0 0; color: var(--muted-foreground) }
 .summary { padding: 0.9rem 1rem 0.7rem }
 
-.all-clear { padding: 2.5rem 1.5rem; text-align: center }
+.all-clear { padding: 1.5rem 1.5rem 1rem; text-align: center }
 .all-clear :global(svg) { width: 3rem; height: 3rem; margin: 0 auto 0.75rem; color: var(--remedy); stroke-width: 1.5 }
 
 .findings { margin: 0; padding: 0; list-style: none }

@@ -17,6 +17,9 @@ pub view FindingList() {
       <h2>"Nobody is overlooked"</h2>
       <p>
         "No new window or balcony sees a private room or patio within {meters(document.plan.settings.reach)}, in summer or winter."
+        if not document.plan.settings.protects_new_homes {
+          " Views between the new homes weren't checked."
+        }
       </p>
     </div>
   } else {

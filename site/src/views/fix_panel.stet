@@ -63,7 +63,7 @@ view OfferCard(offer: Offer) {
         class="small"
         class.primary={@is_previewed}
         aria-label="Apply: {@words.title}"
-        on.click={if event.click_count < 2 { fixing.apply(offer.fix) }}
+        on.click={if event.click_count < 2 { fixing.apply(offer) }}
       >
         "Apply"
       </button>

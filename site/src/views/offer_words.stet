@@ -43,8 +43,8 @@ fn screen_wording(plan: Plan, offer: Offer, extent: Str) -> Wording {
     title: title_of(plan, siting),
     figure: meters(offer.fix.change.screen_height()),
     detail: "{extent}. It adds {area} m².",
-    caution: if neighbor_at(plan, siting) is some(name) {
-      "{name} would have to agree."
+    caution: if offer.remedy.needs_consent(plan) {
+      "{owner_at(plan, siting)} would have to agree."
     } else {
       none
     },
@@ -60,11 +60,12 @@ fn title_of(plan: Plan, siting: Siting) -> Text {
   }
 }
 
-// The existing house on whose property a screen would be.
-fn neighbor_at(plan: Plan, siting: Siting) -> Text? {
-  (:on_balcony(id) | :beside_patio(id) | :outside_window(id)) = siting else return none
-  home = plan.home_of(id) else return "The owner"
-  if (try plan.house(home)).is_new { none } else { plan.name_of(home) }
+fn owner_at(plan: Plan, siting: Siting) -> Text {
+  if siting.place() is some(id) and plan.home_of(id) is some(home) {
+    plan.name_of(home)
+  } else {
+    "The owner"
+  }
 }
 
 fn sides(screens: Screens) -> Text {

@@ -2,6 +2,7 @@
 import widgets/tabs
 import ../state/document
 import ./finding_list { FindingList }
+import ./fixes_made { FixesMade }
 import ./part_tree { PartTree }
 import ./settings_panel { SettingsPanel }
 
@@ -32,7 +33,10 @@ pub view SidePanel() {
     </tabs.Tabs>
     <tabs.Panel id="lists" class="list-body">
       match @tab {
-        :views => <FindingList/>
+        :views => {
+          <FindingList/>
+          <FixesMade/>
+        }
         :parts => <PartTree/>
         :rules => <SettingsPanel/>
       }
