@@ -68,9 +68,7 @@ fn sights_of(scene: Scene, viewer: Place, target: Place) -> List<Sight> {
     }
   }
 
-  claim every sight in result {
-    outlook.sees(sight.line) and sight.length == length_of(sight.line)
-  }
+  claim every sight in result { is_real(scene, viewer, target, sight) }
 
   if not concerns(scene.settings, viewer, target) { return [] }
 
@@ -94,6 +92,11 @@ pub spec fn sees_no_closer(scene: Scene, viewer: Place, target: Place, length: I
   }
 }
 
+// Whether a sight's line is open in winter, and is as long as it says.
+spec fn is_real(scene: Scene, viewer: Place, target: Place, sight: Sight) -> Bool {
+  scene.outlook(viewer, target, :winter).sees(sight.line) and sight.length == length_of(sight.line)
+}
+
 // Returns none if neither place overlooks the other.
 pub fn finding_for(scene: Scene, pair: Pair) -> Finding? {
   claim if result is some(finding) {
@@ -104,6 +107,9 @@ pub fn finding_for(scene: Scene, pair: Pair) -> Finding? {
       and scene.places.get(pair.second) is some(other) {
     sees_no_closer(scene, one, other, result?.worst.length)
       and sees_no_closer(scene, other, one, result?.worst.length)
+      and if result is some(found) {
+        is_real(scene, one, other, found.worst) or is_real(scene, other, one, found.worst)
+      }
   }
 
   (first, second) = (try scene.places.get(pair.first), try scene.places.get(pair.second))
