@@ -19,7 +19,7 @@ test "raising a sill by hand closes the view" {
   enter(tab, "Sill above floor", "1.46")
   expect tab.is_visible("1. Overlooks No. 9 · Patio") and tab.is_visible("sill 1.46 m")
   enter(tab, "Sill above floor", "1.47")
-  expect tab.count(css(".own-view")) == 0
+  expect tab.count(css(".own-view")) == 0 and tab.is_visible("sill 1.47 m")
 }
 
 test "a part's view leads to its fixes" {

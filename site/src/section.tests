@@ -24,7 +24,17 @@ test "in summer the line ends in the leaves" {
   expect tab.count(css(".sight-line.closed")) == 1 and tab.count(css(".cut-tree.bare")) == 0
 }
 
-test "there's no section when nothing is overlooked" {
-  tab = open_with(plus(two_houses(), sites.tree(:evergreen)))
+test "when nothing is overlooked, the section shows what's in the way" {
+  tab = open_with(plus(two_houses(), sites.tree(:evergreen), "Cedar"))
+  expect tab.is_visible(
+    "No view is open. This is the closest call. In winter, it's stopped by Cedar."
+  )
+  expect tab.attribute(css(".sight-line .rest"), "d") is some(path) and path.ends_with("L600,-165")
+}
+
+test "there's no section when nobody is in range" {
+  var plan = two_houses()
+  plan.settings.reach = 650
+  tab = open_with(plan)
   expect tab.is_visible("When something is overlooked, a cross section of the view is drawn here.")
 }

@@ -50,7 +50,7 @@ fn Finding.percent_of(self, target: Id, spot_count: Int, season: Season) -> Int 
 }
 
 // Whether it matters what the one place can see of the other.
-fn concerns(settings: Settings, viewer: Place, target: Place) -> Bool {
+pub fn concerns(settings: Settings, viewer: Place, target: Place) -> Bool {
   viewer.is_lookout
     and target.is_private
     and viewer.home != target.home

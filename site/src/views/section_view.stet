@@ -1,14 +1,20 @@
 // The pane under the plan, with a cross section along the chosen finding's worst view. While a fix
-// is previewed, it's along the line that decides that fix.
+// is previewed, it's along the line that decides that fix. If nothing is overlooked, it shows why not.
 import ../rules/measures { meters }
+import ../rules/misses { closest_miss }
 import ../rules/section { Section }
 import ../rules/survey { Sight }
+import ../state/document
 import ../state/fixing
 import ../state/focus
 import ./section_drawing { SectionDrawing, outcome }
 
 pub view SectionView() {
-  live sight = fixing.closed_lines?.deciding.sight else focus.finding?.worst
+  live sight: Sight? = if focus.finding is some(finding) {
+    fixing.closed_lines?.deciding.sight else finding.worst
+  } else {
+    closest_miss(document.plan)
+  }
 
   <figure class="section-view">
     if @sight is some(sight)
@@ -30,6 +36,7 @@ pub view SectionView() {
 
 fn introduction(sight: Sight) -> Text {
   match fixing.preview?.remedy {
+    none if focus.finding is none => "No view is open. This is the closest call."
     none => "The worst view is {meters(sight.length)} long."
     some(:shift) => "This line is from the window's new place."
     else => "This line sets the height."
