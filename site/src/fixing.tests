@@ -1,16 +1,10 @@
 // Offering and applying fixes.
-import test_tabs { css, open_tab }
+import test_tabs { css, open_tab, wait }
 import ./pages { drawn, open_with, saved_plan }
 import ./rules/parts { Fence, Peg }
-import ./rules/site_plan { Plan }
-import ./rules/sites { neighbor, plus, two_houses }
+import ./rules/sites { limited, plus, two_houses }
 
 with test_tabs
-
-fn limited(take plan: Plan, limit: Int) -> Plan {
-  plan.settings.screen_limit = limit
-  plan
-}
 
 test "each fix gives its height, and the smallest screen comes first" {
   tab = open_with(limited(plus(two_houses(), sites.fence(450, 180)), 300))
@@ -78,6 +72,7 @@ test "a double click applies one fix" {
 test "fixing them all is one step to undo" {
   tab = open_tab("/")
   tab.click("Fix them all")
+  wait(1s)
   expect tab.is_visible("Closed 7 views. Nobody is overlooked now.")
   tab.click("Undo")
   expect tab.is_visible("7 overlooking views") and tab.is_disabled("Undo")
@@ -90,6 +85,7 @@ test "a view that nothing can close says so" {
   expect tab.count(css(".offer")) == 0
   expect tab.is_visible("A screen would have to be 1.60 m high, which is over the 0.50 m limit.")
   tab.click("Fix them all")
+  wait(1s)
   expect tab.is_visible("No sill, shift or screen within the limit closes these views.")
   expect tab.is_disabled("Undo")
 }
@@ -99,6 +95,7 @@ test "a fix in one tab shows in another, whose Undo can't erase it" {
   first.click("Apply: Raise the sill")
   second = open_tab("/")
   second.click("Fix them all")
+  wait(1s)
   expect first.is_visible("Nobody is overlooked") and first.is_disabled("Undo")
 }
 
@@ -129,9 +126,23 @@ test "the fixes that were made are listed, as far as they're still in the plan" 
   tab = open_with(plus(two_houses(), sites.window(sites.new_home, :east, 0), "Kitchen"))
   tab.click("Apply: Raise the sill")
   tab.click("Fix them all")
+  wait(1s)
   expect tab.texts(css(".fixes-made .size")) == ["1.65 m", "1.50 m"]
   tab.click("Undo")
   expect tab.texts(css(".fixes-made .size")) == ["1.65 m"]
   tab.click("Undo")
   expect tab.count(css(".fixes-made")) == 0
+}
+
+test "fixing them all gives way to an edit that's made meanwhile, or to Escape" {
+  tab = open_tab("/")
+  tab.click("Fix them all")
+  expect tab.is_disabled("Fixing, with 7 to go")
+  tab.click("Apply: Raise the sill")
+  wait(1s)
+  expect tab.is_visible("The plan changed meanwhile, so nothing was fixed.")
+  tab.click("Fix them all")
+  tab.press("escape")
+  wait(1s)
+  expect tab.is_visible("6 overlooking views") and not tab.is_disabled("Fix them all")
 }

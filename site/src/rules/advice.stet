@@ -1,9 +1,8 @@
 // Gathers the fixes for one finding: the smallest of each kind that passes the check.
-import ./fixes { Change, Fix, Proposal, adds_nothing_taller, is_sound, smallest }
-import ./parts { Id }
+import ./fixes { Fix, Proposal, is_sound, smallest }
 import ./screen_proposals { Siting, screen_proposals }
 import ./site_plan { Plan }
-import ./survey { Finding, Pair, survey }
+import ./survey { Finding, Pair }
 import ./window_proposals { raised_sills, shifts }
 
 pub type Remedy = sill | shift | screen(Siting)
@@ -56,31 +55,4 @@ pub fn Remedy.needs_consent(self, plan: Plan) -> Bool {
   :screen(siting) = self else return false
   id = siting.place() else return false
   not (plan.home_of(id) is some(home) and plan.house(home)?.is_new == true)
-}
-
-spec fn keeps_limit(before: Plan, after: Plan) -> Bool {
-  after.settings == before.settings
-    and adds_nothing_taller(before, after, before.settings.screen_limit)
-}
-
-// Takes the findings in turn, the closest first. Each gets the fix that closes the most views, and
-// one on a neighbor's land only if there's no other. Each is made on the plan that the last left.
-pub fn fix_each(plan: Plan) -> List<Offer> {
-  claim every offer in result { keeps_limit(plan, offer.fix.after) }
-
-  var current = copy plan, chosen = List<Offer>()
-  for first_seen in survey(plan) {
-    invariant keeps_limit(plan, current)
-    invariant every offer in chosen { keeps_limit(plan, offer.fix.after) }
-
-    findings = survey(current)
-    finding = findings.first_where(it => it.pair == first_seen.pair) else continue
-    offers = advise(current, findings.map(it => it.pair), finding).offers
-    best = offers.min_by(offer => (offer.remedy.needs_consent(current), -offer.fix.also_closes))
-      else continue
-    current = best.fix.after
-    chosen.push(best)
-  }
-
-  chosen
 }

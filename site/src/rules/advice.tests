@@ -1,5 +1,7 @@
-import ./parts { Fence, Peg, Screens }
-import ./sites { bedroom, neighbor, new_home, patio, plus, replacing, two_houses }
+import ./fixes { Change }
+import ./parts { Fence, Id, Peg, Screens }
+import ./sites { bedroom, limited, neighbor, new_home, patio, plus, swept, two_houses }
+import ./survey { survey }
 
 fn advice_for(plan: Plan, first: Id = bedroom, second: Id = patio) -> Advice {
   findings = survey(plan)
@@ -9,13 +11,6 @@ fn advice_for(plan: Plan, first: Id = bedroom, second: Id = patio) -> Advice {
 
 fn change_for(advice: Advice, remedy: Remedy) -> Change? {
   advice.offers.first_where(offer => offer.remedy == remedy)?.fix.change
-}
-
-fn fix_all(plan: Plan) -> Plan { fix_each(plan).last()?.fix.after else plan }
-
-fn limited(take plan: Plan, limit: Int) -> Plan {
-  plan.settings.screen_limit = limit
-  plan
 }
 
 fn panel(x: Int, from: Int, to: Int, height: Int) -> Change {
@@ -77,8 +72,8 @@ test "no screen is put through a house" {
 
 test "fixing everything leaves only what can't be fixed" {
   plan = plus(plus(two_houses(), sites.balcony()), sites.window(neighbor, :west, 280))
-  expect survey(plan).size == 4 and survey(fix_all(plan)).is_empty()
-  expect survey(fix_all(limited(plan, 50))).map(it => it.worst.viewer) == [5, 5]
+  expect survey(plan).size == 4 and survey(swept(plan).current).is_empty()
+  expect survey(swept(limited(plan, 50)).current).map(it => it.worst.viewer) == [5, 5]
 }
 
 test "a balcony can be screened however its house is turned" (angle: u8, shift: i8) {
@@ -89,7 +84,7 @@ test "a balcony can be screened however its house is turned" (angle: u8, shift: 
     house.footprint.center.y = Int(shift) * 3
   }
 
-  expect survey(fix_all(plan)).is_empty()
+  expect survey(swept(plan).current).is_empty()
 }
 
 test "a patio can be screened however it's turned, if the limit allows" (angle: u8, shift: i8) {
@@ -108,5 +103,5 @@ test "a fix on the trust's own land is chosen over a smaller one on a neighbor's
   plan = plus(plan, sites.window(neighbor, :west, 0))
   for id in [bedroom, patio] { plan.remove(id) }
   expect advice_for(plan, 5, 6).offers[0].remedy == :screen(:outside_window(6))
-  expect fix_each(plan).map(offer => offer.remedy) == [:screen(:on_balcony(5))]
+  expect swept(plan).chosen.map(offer => offer.remedy) == [:screen(:on_balcony(5))]
 }

@@ -1,14 +1,15 @@
-import ./advice { advise, fix_each }
+import ./advice { advise }
 import ./measures { flaw_in }
 import ./places { Place }
 import ./sight { Scene }
+import ./sites { swept }
 import ./survey { survey }
 
 expect flaw_in(example()) is none
 
 test "every problem in the example can be fixed" {
   expect not survey(example()).is_empty()
-  expect fix_each(example()).last() is some(offer) and survey(offer.fix.after).is_empty()
+  expect survey(swept(example()).current).is_empty()
 }
 
 // Adds a spot a third of the way between each two that are neighbors, from either end.

@@ -19,7 +19,13 @@ pub fn closest_miss(plan: Plan) -> Sight? {
           else => continue
         }
 
-        closest = Sight { viewer: viewer.id, target: target.id, line, length: length_of(line), is_open_in_summer: false }
+        closest = Sight {
+          viewer: viewer.id,
+          target: target.id,
+          line,
+          length: length_of(line),
+          is_open_in_summer: false,
+        }
       }
     }
   }

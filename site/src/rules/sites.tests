@@ -3,6 +3,7 @@ import ./parts {
   Balcony, Fence, Foliage, Footprint, House, Id, Mount, Part, Patio, Peg, Shape, Tree, Wall, Window,
 }
 import ./site_plan { Plan }
+import ./sweep { Sweep }
 
 pub const new_home = 1
 pub const bedroom = 2
@@ -54,4 +55,15 @@ pub fn plus(take plan: Plan, shape: Shape, name: Str = "Extra") -> Plan {
 pub fn replacing(take plan: Plan, id: Id, shape: Shape) -> Plan {
   plan.reshape(id, shape)
   plan
+}
+
+pub fn limited(take plan: Plan, limit: Int) -> Plan {
+  plan.settings.screen_limit = limit
+  plan
+}
+
+pub fn swept(plan: Plan) -> Sweep {
+  var sweep = Sweep(plan)
+  while not sweep.waiting.is_empty() { sweep.step() }
+  sweep
 }

@@ -13,7 +13,7 @@ pub type Action = undo | redo | cancel | delete | season | next_view | fit
 pub const commands: List<Command<Action>> = [
   Command { id: :undo, label: "Undo", keys: "mod+z" },
   Command { id: :redo, label: "Redo", keys: "mod+shift+z" },
-  Command { id: :cancel, label: "Cancel a drag, a tool or a preview", keys: "escape" },
+  Command { id: :cancel, label: "Cancel what's under way", keys: "escape" },
   Command { id: :delete, label: "Delete the selected part", keys: "delete" },
   Command { id: :season, label: "Switch the season", keys: "s" },
   Command { id: :next_view, label: "Go to the next view", keys: "n" },
@@ -36,6 +36,7 @@ pub fn run(action: Action) {
     :redo => document.redo()
     :cancel => {
       fixing.end_preview()
+      fixing.apply_all.stop()
       focus.set_tool(none)
     }
     :delete => if focus.selected is some(id) { editing.remove(id) }

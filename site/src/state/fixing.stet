@@ -1,10 +1,11 @@
 // The fixes for the chosen finding, and making them.
 import widgets/toasts
-import ../rules/advice { Advice, Offer, Remedy, advise, fix_each }
+import ../rules/advice { Advice, Offer, Remedy, advise }
 import ../rules/fixes { check }
 import ../rules/replay { Replay, replay }
 import ../rules/site_plan { Plan }
 import ../rules/survey { Pair, survey }
+import ../rules/sweep { Sweep }
 import ./document
 import ./focus
 
@@ -71,10 +72,25 @@ pub fn apply(offer: Offer) {
   make([Offer { ..offer, fix }])
 }
 
-pub fn apply_all() {
+// How many pairs are still to be fixed, while `apply_all` is running.
+pub var left_to_fix = 0
+
+pub action apply_all() {
+  skip if running
+
   end_preview()
-  document.drop_draft()
-  make(fix_each(document.committed))
+  var sweep = Sweep(document.committed)
+  while not sweep.waiting.is_empty() {
+    @left_to_fix = sweep.waiting.size
+    await sleep(1ms)
+    if document.committed != sweep.start {
+      return toasts.show("The plan changed meanwhile, so nothing was fixed.")
+    }
+
+    sweep.step()
+  }
+
+  make(sweep.chosen)
 }
 
 // However many fixes there are, they're one step to undo.

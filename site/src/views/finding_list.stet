@@ -35,8 +35,13 @@ pub view FindingList() {
       }
     </ol>
     <div class="fix-all">
-      <button class="primary" on.click={fixing.apply_all()}>
-        <Icon name={icons.wand_sparkles}/>"Fix them all"
+      <button class="primary" disabled={fixing.apply_all.running} on.click={fixing.apply_all()}>
+        <Icon name={icons.wand_sparkles}/>
+        if fixing.apply_all.running {
+          "Fixing, with {fixing.left_to_fix} to go"
+        } else {
+          "Fix them all"
+        }
       </button>
     </div>
   }
