@@ -37,3 +37,18 @@ test "nothing panics, whatever is clicked and typed" {
   set_time_limit(120s)
   open_with(plus(two_houses(), sites.balcony())).run_random_steps(80)
 }
+
+test "a tree and a balcony are drawn to scale" {
+  tab = open_with(
+    plus(plus(two_houses(), sites.tree(:evergreen), "Cedar"), sites.balcony(), "Deck")
+  )
+
+  // The points of an evergreen's outline stand 3% proud of its crown, which is 4.8 m across.
+  expect tab.attribute(drawn("Cedar", ".crown"), "d") is some(path)
+    and path.starts_with("M247.2,0 ")
+  expect tab.attribute(drawn("Cedar", ".tree"), "transform") == "translate(260,0)"
+  expect tab.attribute(drawn("New · Deck", ".balcony"), "transform")
+    == "translate(0,150) rotate(-90)"
+  expect ["width", "height"].map(it => tab.attribute(drawn("New · Deck", ".outline"), it) else "")
+    == ["300", "150"]
+}

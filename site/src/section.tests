@@ -38,3 +38,14 @@ test "there's no section when nobody is in range" {
   tab = open_with(plan)
   expect tab.is_visible("When something is overlooked, a cross section of the view is drawn here.")
 }
+
+test "the glass, the floor, the people and a crown are at their heights" {
+  tab = open_with(plus(two_houses(), sites.tree(:deciduous)))
+  expect ["x", "y", "height"].map(it => tab.attribute(css("rect.glass"), it) else "")
+    == ["51", "-490", "120"]
+  expect tab.attribute(css(".floor"), "d") == "M-540,-280 H60"
+  expect tab.count(css(".person[transform^='translate(0 -280)']")) == 1
+  expect tab.attribute(css(".cut-tree"), "transform") == "translate(320,-325)"
+  expect ["rx", "ry"].map(it => tab.attribute(css(".cut-tree ellipse"), it) else "")
+    == ["240", "275"]
+}

@@ -105,3 +105,27 @@ test "a fix on the trust's own land is chosen over a smaller one on a neighbor's
   expect advice_for(plan, 5, 6).offers[0].remedy == :screen(:outside_window(6))
   expect swept(plan).chosen.map(offer => offer.remedy) == [:screen(:on_balcony(5))]
 }
+
+test "a balcony's low screen is raised, and only what's added counts" {
+  var plan = plus(two_houses(), sites.balcony())
+  if edit plan.parts[5].shape is :balcony(it) { it.screens = Screens { left: 50, front: 100 } }
+  offer = advice_for(plan, patio, 5).offers[0]
+  expect offer.size == 60 * 300
+  expect offer.fix.after.shape(5) is some(:balcony(it))
+    and it.screens == Screens { left: 50, front: 160 }
+}
+
+test "a screen can run on from one fence to the next" {
+  var plan = limited(two_houses(), 300)
+  for end in [-1000, 1000] {
+    plan = plus(plan, :fence(Fence {
+      from: Peg { x: 450, y: 0 },
+      to: Peg { x: 450, y: end },
+      height: 180,
+    }))
+  }
+
+  expect change_for(advice_for(plan), :screen(:on_fence)) is some(:build_screens(panels))
+    and panels.map(panel => (panel.from.y, panel.to.y, panel.height))
+      == [(0, -118, 290), (0, 118, 290)]
+}

@@ -71,3 +71,11 @@ test "a balcony can't see through its own house" {
   expect outlook_of(plan, 5, 7).verdict(line(25.0, 445.0, -960.0, 445.0)) is :screened(id, _)
     and id == new_home
 }
+
+test "a balcony's deck hides what's above it from the window below" {
+  // At the deck's edge the first line is 2.49 m high, and the second is 2.67 m, which is in the
+  // deck.
+  outlook = outlook_of(plus(two_houses(floor: 0), sites.balcony()), bedroom, patio)
+  expect outlook.sees(line(-60.0, 165.0, 540.0, 405.0))
+  expect outlook.verdict(line(-60.0, 165.0, 540.0, 455.0)) is :screened(5, _)
+}

@@ -95,3 +95,11 @@ test "a pair isn't hidden in summer while either window still sees the other" {
   expect not finding.sights.any(sight => sight.viewer == bedroom and sight.is_open_in_summer)
   expect finding.percent_seen(:summer) == 100
 }
+
+test "people on a raised patio are that much higher" {
+  var plan = two_houses()
+  if edit plan.parts[patio].shape is :patio(area) { area.floor = 100 }
+
+  // That's 6 m across and 1.8 m down.
+  expect survey(plan).map(finding => finding.worst.length) == [626]
+}
