@@ -12,7 +12,7 @@ test "each fix gives its height, and the smallest screen comes first" {
     == ["Raise the sill", "Screen along the fence", "Screen beside No. 9 · Patio"]
   expect tab.texts(css(".figure")) == ["1.50 m", "2.90 m", "2.70 m"]
   expect tab.texts(css(".detail")) == [
-    "New · Bedroom, above its floor. That's 0.60 m higher than now.",
+    "That's 0.60 m higher than now, from the floor of New · Bedroom.",
     "2.90 m high and 2.36 m long. It adds 2.6 m².",
     "2.70 m high and 2.46 m long. It adds 6.6 m².",
   ]

@@ -27,7 +27,7 @@ test "in summer the line ends in the leaves" {
 test "when nothing is overlooked, the section shows what's in the way" {
   tab = open_with(plus(two_houses(), sites.tree(:evergreen), "Cedar"))
   expect tab.is_visible(
-    "No view is open. This is the closest call. In winter, it's stopped by Cedar."
+    "No view is open. Here's one that's closed. In winter, it's stopped by Cedar."
   )
   expect tab.attribute(css(".sight-line .rest"), "d") is some(path) and path.ends_with("L600,-165")
 }

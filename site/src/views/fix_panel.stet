@@ -28,7 +28,7 @@ pub view FixPanel(finding: Finding, advice: Advice) {
     if not advice.offers.is_empty() {
       <p class="checked">
         <Icon name={icons.circle_check}/>
-        "Each was tried on a copy of the plan, with the trees bare. It closes this view and opens no other."
+        "Each was tried on a copy of the plan, in winter. It closes this view and opens no other."
       </p>
     }
   </div>

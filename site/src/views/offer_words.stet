@@ -19,7 +19,7 @@ pub fn wording(plan: Plan, offer: Offer) -> Wording {
     :raise_sill(id, sill) => Wording {
       title: "Raise the sill",
       figure: meters(sill),
-      detail: "{plan.full_name(id)}, above its floor. That's {meters(offer.size)} higher than now.",
+      detail: "That's {meters(offer.size)} higher than now, from the floor of {plan.full_name(id)}.",
       caution: if sill > highest_escape_sill {
         "It may be too high for a fire escape."
       } else {

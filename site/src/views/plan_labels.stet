@@ -32,7 +32,7 @@ pub view PartLabel(camera: Camera, part: Part) {
       <text class="note screen" y="15">{meters(fence.height)}</text>
     </Pin>
     :fence(fence) => <Pin camera={camera} at={fence.run().at(0.4)}>
-      <text class="note" y="4">{meters(fence.height)}</text>
+      <text class="note" y="-6">{meters(fence.height)}</text>
     </Pin>
     else => {}
   }
