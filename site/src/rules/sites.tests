@@ -22,6 +22,25 @@ pub fn two_houses(floor: Int = 280) -> Plan {
   plan
 }
 
+// A new home that's 6 m square, with the same bedroom as in `two_houses`, and a limit of 3 m.
+pub fn lone_home() -> Plan {
+  var plan = limited(Plan.empty(), 300)
+  footprint = Footprint { center: Peg { x: -300, y: 0 }, width: 600, depth: 600 }
+  plan.add(Part { name: "Home", shape: :house(House { footprint, eaves: 540, roof: 180, is_new: true }) })
+  plus(plan, window(new_home, :east, 280, along: 240), "Bedroom")
+}
+
+// The bedroom looks over a fence into a patio.
+pub fn fence_site() -> Plan {
+  boundary = Fence { from: Peg { x: 450, y: -600 }, to: Peg { x: 450, y: 600 }, height: 180 }
+  plus(plus(lone_home(), :fence(boundary), "Fence"), square_patio(700, 0, 300), "Patio")
+}
+
+// It belongs to no house.
+pub fn square_patio(x: Int, y: Int, side: Int, angle: Int = 0) -> Shape {
+  :patio(Patio { footprint: Footprint { center: Peg { x, y }, width: side, depth: side, angle } })
+}
+
 // It's 6 m from west to east, and 8 m from north to south.
 pub fn house(x: Int, is_new: Bool) -> Shape {
   footprint = Footprint { center: Peg { x, y: 0 }, width: 600, depth: 800 }
