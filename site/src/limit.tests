@@ -1,7 +1,10 @@
 // The warning about screens on the plan that are taller than the limit.
 import test_tabs { BrowserTab, css, open_tab, wait }
 import ./pages { enter, open_with, saved_plan }
-import ./rules/sites { fence_site }
+import ./rules/measures { meters }
+import ./rules/parts { Balcony, Fence, Mount, Peg, Screens }
+import ./rules/site_plan { Plan }
+import ./rules/sites { fence_site, limited, new_home, plus, two_houses }
 
 with test_tabs
 
@@ -77,4 +80,63 @@ test "choosing a screen in the warning selects it" {
   tab.click("Privacy screen: 2.85 m")
   expect tab.attribute(css(".part.selected"), "data-part") == "Privacy screen"
   expect tab.value("Height") == "2.85"
+}
+
+// Heights are drawn around the limit, so that many are exactly at it or just past it.
+type Excess = Int where -2 <= it <= 2
+type Extra = fence(Excess) | screen(Excess) | balcony(Excess?, Excess?, Excess?)
+type Extras = List<Extra> where it.size <= 3
+type Limit = Int where 50 <= it <= 598
+
+// Adds the extras west of the new home, where they hide nothing. Returns the plan, and what a
+// warning has to say of each one that's too tall.
+fn with_extras(limit: Limit, extras: Extras) -> (Plan, List<Text>) {
+  var plan = limited(two_houses(), limit), too_tall = List<Text>()
+  for i, extra in extras {
+    match extra {
+      :fence(excess) | :screen(excess) => {
+        (from, to) = (Peg { x: -900 - i * 100, y: 0 }, Peg { x: -900 - i * 100, y: 300 })
+        is_screen = extra is :screen(_)
+        plan = plus(plan, :fence(Fence { from, to, height: limit + excess, is_screen }), "Part {i}")
+        if is_screen and excess > 0 { too_tall.push("Part {i}: {meters(limit + excess)}") }
+      }
+      :balcony(left, front, right) => {
+        sides = [left, front, right].map(side => side.map(excess => limit + excess) else 0)
+        mount = Mount { house: new_home, wall: :west, along: i * 200, width: 100, floor: 280 }
+        screens = Screens { left: sides[0], front: sides[1], right: sides[2] }
+        plan = plus(plan, :balcony(Balcony { mount, depth: 100, screens }), "Part {i}")
+        if sides.max() is some(tallest) and tallest > limit {
+          too_tall.push("New · Part {i}: {meters(tallest)}")
+        }
+      }
+    }
+  }
+
+  (plan, too_tall)
+}
+
+test "every screen over the limit is named, wherever all seems well" (
+  limit: Limit,
+  extras: Extras,
+) {
+  set_time_limit(120s)
+  (plan, too_tall) = with_extras(limit, extras)
+  over = "over the {meters(limit)} limit."
+  heading = "{too_tall.size.with_noun("screen is", "screens are")} {over}"
+  expected: List<Text> = if too_tall.is_empty() { [] } else { [heading] + too_tall }
+
+  tab = open_with(plan)
+  expect tab.is_visible("1 overlooking view") and warning(tab) == expected
+  tab.click("Apply: Raise the sill")
+  expect tab.is_visible("Nobody is overlooked") and warning(tab) == expected
+
+  // The notice and the section both say that every view is closed, and Rules speaks of the limit.
+  tab.click("Rules")
+  expect tab.has_text(css(".toast"), "Nobody is overlooked now.")
+  expect tab.has_text(css(".section-view figcaption"), "No view is open.")
+  for place in [".toast", ".section-view figcaption", ".list-panel"] {
+    expect tab.has_text(css(place), heading) == not too_tall.is_empty()
+  }
+
+  expect too_tall.all(screen => tab.has_text(css(".toast"), screen))
 }
