@@ -19,6 +19,13 @@ Add parts with the toolbar and drag them about, or click one to enter its height
 and the privacy distance are under **Rules**. **Report** is for printing. The browser keeps one
 plan, which can be downloaded and opened again.
 
+A screen on the plan can come to be taller than the limit, if the limit is lowered or the screen is
+raised. It stays as it's drawn, and goes on stopping views. A warning then names it, with its height
+and the limit, in the list of views, under Rules and in the report. Choosing it in the list selects
+it. A balcony is named once, with its tallest side, and each panel on the ground is a screen of its
+own. A screen that's exactly at the limit is within it, and an ordinary fence is never named.
+Wherever the page or the report says that nobody is overlooked, it warns of these screens too.
+
 ## What it takes a view to be
 
 - A view is a straight line from the eye of someone standing at a new home's window or balcony, to
@@ -42,6 +49,7 @@ These are proved, in site/src/rules, for calls that return.
 |-|-|
 | Trees that lose their leaves never count as winter screening | No line that's traced in winter is stopped by such a tree, and pairs are found from the winter lines (sight.stet, survey.stet). |
 | A proposed screen never exceeds the height limit | A fix leaves the settings alone. In the plan that it gives, every fence and balcony screen is within the limit or was already there at that height. That holds for Fix them all too (fixes.stet, sweep.stet). |
+| A screen that's over the limit is never passed over | The warning that's worked out for a plan has each screen and balcony that's over the limit exactly once, and no other part. There's no warning just when there's no such screen (limit.stet). |
 | A fix is offered only after the view has been checked again | The check runs on every call, and nothing else can make a `Fix`. In the plan that a fix gives, the pair has no open line, no part has gone, and no pair overlooks that wasn't listed before (fixes.stet, advice.stet). |
 | Each overlooking pair is listed once, with its worst view | A pair with an open line is listed exactly once, whichever way it looks, and the closest comes first. Its worst view is an open line, and no line that was tried is open and shorter, to the centimeter (survey.stet). |
 
@@ -55,6 +63,7 @@ The rest is only tested:
 - Which pairs matter: new onto private, between different homes, and near enough to be traced.
 - That the proposals include the smallest sill, shift and screen, that a good one passes the check,
   and the height that's given for a screen that would be over the limit.
+- The names and heights in the warning about the limit, and that the page and the report show it.
 - The percentages, the summer results, the drawings, and all of the editing and saving.
 
 Every change traces the whole site again. With 12 houses and 96 windows, a step of a drag took about

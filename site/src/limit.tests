@@ -20,10 +20,14 @@ fn screened_fence() -> BrowserTab {
   tab
 }
 
-// The warning's heading and then its screens, which the list and the report have to agree on. The
-// report may vouch for the screens only if there's no warning.
+// The warning's heading and then its screens.
+fn listed_warning(tab: BrowserTab) -> List<Text> {
+  tab.texts(css(".list-panel .over-limit :is(h2, li)"))
+}
+
+// The report has to agree with the list, and may vouch for the screens only if there's no warning.
 fn warning(tab: BrowserTab) -> List<Text> {
-  listed = tab.texts(css(".list-panel .over-limit :is(h2, li)"))
+  listed = listed_warning(tab)
   tab.click("Report")
   expect tab.has_text(css(".report"), "No proposed screen is taller") == listed.is_empty()
   expect tab.texts(css(".report .over-limit :is(h3, li)")) == listed
@@ -119,16 +123,15 @@ test "every screen over the limit is named, wherever all seems well" (
   limit: Limit,
   extras: Extras,
 ) {
-  set_time_limit(120s)
   (plan, too_tall) = with_extras(limit, extras)
   over = "over the {meters(limit)} limit."
   heading = "{too_tall.size.with_noun("screen is", "screens are")} {over}"
   expected: List<Text> = if too_tall.is_empty() { [] } else { [heading] + too_tall }
 
   tab = open_with(plan)
-  expect tab.is_visible("1 overlooking view") and warning(tab) == expected
+  expect tab.is_visible("1 overlooking view") and listed_warning(tab) == expected
   tab.click("Apply: Raise the sill")
-  expect tab.is_visible("Nobody is overlooked") and warning(tab) == expected
+  expect tab.is_visible("Nobody is overlooked") and listed_warning(tab) == expected
 
   // The notice and the section both say that every view is closed, and Rules speaks of the limit.
   tab.click("Rules")
@@ -139,4 +142,14 @@ test "every screen over the limit is named, wherever all seems well" (
   }
 
   expect too_tall.all(screen => tab.has_text(css(".toast"), screen))
+}
+
+// The report needs Chromium, which is too slow for drawn plans, so it gets one with every kind.
+test "the report names each kind of screen, whether or not a view is open" {
+  (plan, _) = with_extras(200, [:fence(2), :screen(each(0, 1)), :balcony(1, none, 2)])
+  tab = open_with(plan)
+  named = warning(tab)
+  expect named.last() == "New · Part 2: 2.02 m"
+  tab.click("Apply: Raise the sill")
+  expect tab.is_visible("Nobody is overlooked") and warning(tab) == named
 }

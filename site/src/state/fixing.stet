@@ -2,6 +2,7 @@
 import widgets/toasts
 import ../rules/advice { Advice, Offer, Remedy, advise }
 import ../rules/fixes { check }
+import ../rules/limit { limit_warning }
 import ../rules/replay { Replay, replay }
 import ../rules/site_plan { Plan }
 import ../rules/survey { Pair, survey }
@@ -108,5 +109,11 @@ fn make(offers: [Offer]) {
   @history = steps
   (closed, left) = (offers.sum(offer => 1 + offer.fix.also_closes), document.findings.size)
   rest = if left == 0 { "Nobody is overlooked now." } else { "{left} still open." }
-  toasts.show("Closed {closed.with_noun("view", "views")}. {rest}", kind: :success)
+  notice = "Closed {closed.with_noun("view", "views")}. {rest}"
+  if left == 0 and limit_warning(document.plan) is some(warning) {
+    screens = warning.screens.map(screen => screen.label).join(", ")
+    toasts.show("{notice} {warning.heading} {screens}.", kind: :warning)
+  } else {
+    toasts.show(notice, kind: :success)
+  }
 }

@@ -5,6 +5,7 @@ import extra/data_table
 import widgets/dialog
 import ../rules/advice { advise }
 import ../rules/camera { Camera }
+import ../rules/limit { Warning, limit_warning }
 import ../rules/measures { meters }
 import ../rules/section { Section }
 import ../rules/site_plan { Plan }
@@ -17,6 +18,8 @@ import ./section_drawing { SectionDrawing }
 import ./stage { Stage }
 
 pub view Report(plan: Plan, findings: List<Finding>, on.close) {
+  live warning = limit_warning(plan)
+
   <dialog.Dialog class="report winter light" aria-label="Report" on.close={on.close()}>
     <header>
       <h2 tabindex="-1" autofocus>"{plan.title}: who can see what"</h2>
@@ -25,10 +28,16 @@ pub view Report(plan: Plan, findings: List<Finding>, on.close) {
     </header>
     <p>
       "A view counts if it's no longer than {meters(plan.settings.reach)}, from an eye {meters(plan.settings.eye_height)} above the floor. "
-      "No proposed screen is taller than {meters(plan.settings.screen_limit)}. The drawings show winter, when the trees that lose their leaves hide nothing."
+      if @warning is some(warning) {
+        <strong>{warning.heading}</strong>
+      } else {
+        "No proposed screen is taller than {meters(plan.settings.screen_limit)}."
+      }
+      " The drawings show winter, when the trees that lose their leaves hide nothing."
       if not plan.settings.protects_new_homes { " Views between the new homes weren't checked." }
     </p>
     <PlanFigure plan={plan} findings={findings}/>
+    if @warning is some(warning) { <TallScreens warning={warning}/> }
     <Summary plan={plan} findings={findings}/>
     for i, finding in findings key finding.pair {
       <Entry plan={plan} listed={findings.map(it => it.pair)} number={i + 1} finding={finding}/>
@@ -55,6 +64,16 @@ view PlanFigure(plan: Plan, findings: [Finding]) {
       }
     </Stage>
   </div>
+}
+
+// It stands over the summary, which may say that nobody is overlooked.
+view TallScreens(warning: Warning) {
+  <section class="over-limit alert warning">
+    <h3>{warning.heading}</h3>
+    <ul>
+      for screen in warning.screens { <li>{screen.label}</li> }
+    </ul>
+  </section>
 }
 
 data Row { number: Int, from: Text, into: Text, length: Int, summer: Int, winter: Int }

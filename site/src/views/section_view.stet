@@ -1,6 +1,7 @@
 // The pane under the plan, with a cross section along the chosen finding's worst view. While a fix
 // is previewed, it's along the line that decides that fix. If nothing is overlooked, it shows why
 // not.
+import ../rules/limit { limit_warning }
 import ../rules/measures { meters }
 import ../rules/misses { closest_miss }
 import ../rules/section { Section }
@@ -24,7 +25,12 @@ pub view SectionView() {
         <h2>
           if fixing.preview is none { "Section" } else { "Preview" }
         </h2>
-        <p>"{introduction(sight)} {outcome(fixing.shown_plan, section, focus.season)}"</p>
+        <p>
+          "{introduction(sight)} {outcome(fixing.shown_plan, section, focus.season)}"
+          if focus.finding is none and limit_warning(document.plan) is some(warning) {
+            " "<strong class="warning">{warning.heading}</strong>
+          }
+        </p>
       </figcaption>
       <SectionDrawing plan={fixing.shown_plan} section={section} season={focus.season}/>
     } else {

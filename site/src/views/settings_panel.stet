@@ -19,7 +19,7 @@ pub view SettingsPanel() {
       length={@settings.screen_limit}
       least={50}
       most={600}
-      hint="No screen is proposed that stands taller than this above the ground, or above its balcony's deck."
+      hint="A fix is offered only if its screen is no taller than this, above the ground or its balcony's deck. Screens that are already on the plan aren't lowered."
       on.set={set(Settings { ..@settings, screen_limit: value })}
     />
     <LengthField

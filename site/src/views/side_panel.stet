@@ -3,6 +3,7 @@ import widgets/tabs
 import ../state/document
 import ./finding_list { FindingList }
 import ./fixes_made { FixesMade }
+import ./limit_warning { LimitWarning }
 import ./part_tree { PartTree }
 import ./settings_panel { SettingsPanel }
 
@@ -34,11 +35,15 @@ pub view SidePanel() {
     <tabs.Panel id="lists" class="list-body">
       match @tab {
         :views => {
+          <LimitWarning/>
           <FindingList/>
           <FixesMade/>
         }
         :parts => <PartTree/>
-        :rules => <SettingsPanel/>
+        :rules => {
+          <SettingsPanel/>
+          <LimitWarning/>
+        }
       }
     </tabs.Panel>
   </aside>
