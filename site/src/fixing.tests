@@ -54,6 +54,26 @@ test "an applied screen is drawn and saved, and can be undone and redone" {
   expect tab.is_visible("Nobody is overlooked") and tab.is_visible("2.70 m")
 }
 
+test "a screen that turns a corner runs right to it, and is sized as it would be built" {
+  tab = open_with(sites.corner_site())
+  expect tab.is_visible(
+    "2.40 m high and 1.43 m long, then 2.65 m high and 2.87 m long. It adds 11.0 m²."
+  )
+  tab.click("Apply: Screen beside Patio")
+  panels = saved_plan(tab).parts
+    .values()
+    .filter_map(part => if part.shape is :fence(it) { (it.from, it.to) } else { none })
+  corner = Peg { x: 450, y: 40 }
+  expect panels == [(corner, Peg { x: 593, y: 40 }), (Peg { x: 450, y: 327 }, corner)]
+}
+
+test "nobody is seen through the corner of a screen" {
+  tab = open_with(sites.corner_site())
+  tab.click("Apply: Screen beside Patio")
+  inner = open_with(plus(saved_plan(tab), sites.square_patio(610, 90, 100)))
+  expect inner.texts(css(".distance")) == [] and inner.is_visible("Nobody is overlooked")
+}
+
 test "a fix says which other views it closes" {
   tab = open_with(plus(two_houses(), sites.balcony(), "Balcony"))
   expect tab.is_visible("Above the deck: 1.60 m on the front. It adds 4.8 m².")

@@ -36,6 +36,9 @@ pub fn fence_site() -> Plan {
   plus(plus(lone_home(), :fence(boundary), "Fence"), square_patio(700, 0, 300), "Patio")
 }
 
+// The bedroom sees into a patio over both its north edge and its west.
+pub fn corner_site() -> Plan { plus(lone_home(), square_patio(600, 190, 300), "Patio") }
+
 // It belongs to no house.
 pub fn square_patio(x: Int, y: Int, side: Int, angle: Int = 0) -> Shape {
   :patio(Patio { footprint: Footprint { center: Peg { x, y }, width: side, depth: side, angle } })
