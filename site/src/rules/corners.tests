@@ -1,0 +1,76 @@
+// Looks for slits in the screens that are offered on drawn lots.
+import random
+import ./advice { Remedy, advise }
+import ./parts { Fence, Peg }
+import ./site_plan { Plan }
+import ./sites { limited, lone_home, plus, square_patio }
+import ./survey { survey }
+
+// Each two panels that are in the same offer of this kind.
+fn offered_pairs(plan: Plan, remedy: Remedy) -> List<(Fence, Fence)> {
+  findings = survey(plan)
+  var pairs = List<(Fence, Fence)>()
+  for offer in findings.flat_map(it => advise(plan, findings.map(f => f.pair), it).offers) {
+    if offer.remedy != remedy { continue }
+    :build_screens(panels) = offer.fix.change else continue
+    for i, panel in panels { pairs.extend(panels[..i].map(other => (other, panel))) }
+  }
+
+  pairs
+}
+
+fn leaves_slit(ends: [Peg], others: [Peg]) -> Bool {
+  squares = ends.flat_map(a => others.map(b => (a.x - b.x).pow(2) + (a.y - b.y).pow(2)))
+  not squares.has(0) and squares.any(square => square < 50 * 50)
+}
+
+test "no screen beside a patio has a slit, however the patio lies" (seed: u32) {
+  var rng = random.new(seed)
+  patio = square_patio(
+    450 + rng.below(300),
+    rng.below(800) - 400,
+    100 + rng.below(200),
+    angle: rng.below(360),
+  )
+  for (one, other) in offered_pairs(
+    plus(limited(lone_home(), 600), patio),
+    :screen(:beside_patio(3)),
+  ) {
+    expect not leaves_slit([one.from, one.to], [other.from, other.to])
+  }
+}
+
+// A panel that runs on past the place where the fences meet has no gap there either.
+fn stops(panel: Fence, hub: Peg) -> List<Peg> {
+  (from, to) = (panel.from, panel.to)
+  passes = (from.x - hub.x) * (to.x - hub.x) + (from.y - hub.y) * (to.y - hub.y) < 0
+  if passes { [from, hub, to] } else { [from, to] }
+}
+
+// Two or three fences meet off the patio's northwest corner. They head roughly east, south and
+// northwest, and each ends at the hub or runs through it, which makes every kind of junction.
+fn fenced_lot(seed: Int) -> (Plan, Peg) {
+  var rng = random.new(seed)
+  hub = Peg { x: 300 + rng.below(200), y: rng.below(250) - 50 }
+  patio = square_patio(hub.x + 150 + rng.below(20), hub.y + 150 + rng.below(20), 300)
+  var plan = plus(limited(lone_home(), 600), patio)
+  for (x, y) in [(400, 0), (0, 400), (-100, -100)][..2 + rng.below(2)] {
+    (east, south) = (x + rng.below(3) * 20 - 20, y + rng.below(3) * 20 - 20)
+    far = Peg { x: hub.x + east, y: hub.y + south }
+    near = if rng.below(3) == 0 { Peg { x: hub.x - east / 4, y: hub.y - south / 4 } } else { hub }
+    (from, to) = if rng.below(2) == 0 { (near, far) } else { (far, near) }
+    plan = plus(plan, :fence(Fence { from, to, height: 100 }))
+  }
+
+  (plan, hub)
+}
+
+// Only about one lot in a hundred has panels that come close without touching.
+test "no screen along fences that meet has a slit" (seed: u32) {
+  for lot in 0..10 {
+    (plan, hub) = fenced_lot(Int(seed) * 10 + lot)
+    for (one, other) in offered_pairs(plan, :screen(:on_fence)) {
+      expect not leaves_slit(stops(one, hub), stops(other, hub))
+    }
+  }
+}
