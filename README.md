@@ -37,6 +37,11 @@ Wherever the page or the report says that nobody is overlooked, it warns of thes
 - A screen's height is from what it stands on, which is the ground or a balcony's deck. It's tried
   on the balcony, along the fences, at the patio's edge and 1 m outside each window. Heights go in
   steps of 5 cm, and shifts in steps of 10 cm. An existing house's windows are never changed.
+- **A screen has no slit at a corner.** Where it has panels on two patio edges or two fences that
+  meet, and the panels' nearer ends are less than 50 cm apart, both run to the meeting point. Its
+  lengths, its area and its check are those of the joined screen. Fences meet where they cross, or
+  where one ends on the other, to the centimeter. A panel that runs past that point counts as having
+  an end there. Panels on fences that don't touch aren't joined.
 - **Lines are sampled,** at spots up to 50 cm apart outdoors and 30 cm apart at a window. A glimpse
   that falls between them can be missed, before a fix or after it. The ground is level, and lengths
   are in meters. This is an aid to design, and doesn't check any building code.
@@ -63,6 +68,7 @@ The rest is only tested:
 - Which pairs matter: new onto private, between different homes, and near enough to be traced.
 - That the proposals include the smallest sill, shift and screen, that a good one passes the check,
   and the height that's given for a screen that would be over the limit.
+- That a screen's panels are joined at a corner. Tests look for slits on drawn patios and fences.
 - The names and heights in the warning about the limit, and that the page and the report show it.
 - The percentages, the summer results, the drawings, and all of the editing and saving.
 

@@ -1,7 +1,6 @@
-// Looks for slits in the screens that are offered on drawn lots.
 import random
 import ./advice { Remedy, advise }
-import ./parts { Fence, Peg }
+import ./parts { Fence }
 import ./site_plan { Plan }
 import ./sites { limited, lone_home, plus, square_patio }
 import ./survey { survey }
@@ -73,4 +72,69 @@ test "no screen along fences that meet has a slit" (seed: u32) {
       expect not leaves_slit(stops(one, hub), stops(other, hub))
     }
   }
+}
+
+fn run(x: Int, y: Int, to_x: Int, to_y: Int) -> Run {
+  Run { from: Peg { x, y }.point(), to: Peg { x: to_x, y: to_y }.point() }
+}
+
+// Takes each panel's base, and then its run.
+fn closed(panels: [(Run, Run)]) -> List<Run> {
+  var stretches = panels.map(((base, on)) => Stretch { base, run: on })
+  close_corners(edit stretches)
+  stretches.map(it => it.run)
+}
+
+const eastward = run(0, 0, 500, 0)
+const southward = run(0, 0, 0, 500)
+
+test "ends that are under 50 cm apart are joined, and those that are just 50 cm apart aren't" {
+  expect closed([(eastward, run(30, 0, 200, 0)), (southward, run(0, 39, 0, 300))])
+    == [run(0, 0, 200, 0), run(0, 0, 0, 300)]
+  expect closed([(eastward, run(30, 0, 200, 0)), (southward, run(0, 40, 0, 300))])
+    == [run(30, 0, 200, 0), run(0, 40, 0, 300)]
+}
+
+test "panels on fences that don't meet are left alone" {
+  panels = [(eastward, run(10, 0, 200, 0)), (run(0, 1, 0, 500), run(0, 10, 0, 300))]
+  expect closed(panels) == panels.map(it => it.1)
+}
+
+test "a panel runs up to one that passes its fence's end, which is left as it is" {
+  bar = (run(-500, 0, 500, 0), run(-200, 0, 200, 0))
+  expect closed([bar, (southward, run(0, 49, 0, 300))]) == [bar.1, run(0, 0, 0, 300)]
+  expect closed([bar, (southward, run(0, 50, 0, 300))]) == [bar.1, run(0, 50, 0, 300)]
+}
+
+test "panels on fences that cross are joined at the crossing" {
+  expect closed([
+    (run(-500, 0, 500, 0), run(-200, 0, -10, 0)),
+    (run(0, 500, 0, -500), run(0, 300, 0, 20)),
+  ]) == [run(-200, 0, 0, 0), run(0, 300, 0, 0)]
+}
+
+test "panels on fences in a row are joined, even if those overlap" {
+  westward = run(each(0, 300), 0, -500, 0)
+  expect closed([(westward, run(-20, 0, -200, 0)), (eastward, run(20, 0, 400, 0))])
+    == [run(0, 0, -200, 0), run(0, 0, 400, 0)]
+}
+
+test "panels that already overlap, on a slanted fence and its earlier screen, are left alone" {
+  fence = (run(336, -600, 372, 600), run(349, -154, 353, -21))
+  screen = (run(350, -117, 357, 110), run(352, -69, 355, 14))
+  expect closed([fence, screen]) == [fence.1, screen.1]
+}
+
+test "at a sharp corner, both panels run all the way to it" {
+  expect closed([(eastward, run(200, 0, 400, 0)), (run(0, 0, 500, 100), run(200, 40, 400, 80))])
+    == [run(0, 0, 400, 0), run(0, 0, 400, 80)]
+}
+
+test "joining two panels leaves no slit beside a third" {
+  // The first is 54 cm from the second and 65 cm from the third, until they reach the corner.
+  expect closed([
+    (run(0, 0, -500, 0), run(-45, 0, -200, 0)),
+    (southward, run(0, 30, 0, 300)),
+    (eastward, run(20, 0, 200, 0)),
+  ]) == [run(0, 0, -200, 0), run(0, 0, 0, 300), run(0, 0, 200, 0)]
 }

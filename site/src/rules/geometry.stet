@@ -62,6 +62,15 @@ pub data Run { from: Point, to: Point }
 pub fn Run.length(self) -> F64 { (@to - @from).length() }
 pub fn Run.at(self, fraction: F64) -> Point { @from.mix(@to, fraction) }
 
+// How far along the run a point is level with. It's outside 0 to 1 for one that's past an end.
+pub fn Run.fraction_of(self, place: Point) -> F64 {
+  (place - @from).dot(@to - @from) / (@to - @from).length_squared()
+}
+
+pub fn Run.distance_to(self, place: Point) -> F64 {
+  (place - @at(@fraction_of(place).clamp(0.0, 1.0))).length()
+}
+
 // Where a line passes over a run, as a fraction of each, and how high the line is there.
 pub data Crossing { on_line: F64, on_run: F64, height: F64 }
 

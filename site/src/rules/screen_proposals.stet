@@ -1,4 +1,5 @@
 // Works out how tall and how long a screen has to be, in each position where one could stand.
+import ./corners { Stretch, close_corners }
 import ./fixes { Change, Proposal }
 import ./geometry { Crossing, Line, Rectangle, Run, raised, tolerance }
 import ./obstacles { house_solid }
@@ -80,24 +81,27 @@ fn on_balcony(plan: Plan, id: Id, balcony: Balcony, lines: [Line]) -> Proposal? 
   Proposal { change: :screen_balcony(id, screens), size }
 }
 
-// The ends of a screen are rounded to pegs, which moves it a little. So it's cut to length first,
-// and its height is then found where it really stands.
+// The ends of a screen are rounded to pegs, which moves it a little. So it's cut to length and
+// joined at its corners first, and its height is then found where it really stands.
 fn on_ground(plan: Plan, bases: [Base], lines: [Line]) -> Proposal? {
   pegged = bases.map(base => Base { ..base, run: on_pegs(base.run) })
-  var stretches = List<Base>()
+  var stretches = List<Stretch>(), standing_heights = List<Int>()
   for i, crossed in try crossings_of(pegged.map(base => base.run), lines) {
     if not crossed.is_empty() {
-      stretches.push(Base { ..pegged[i], run: stretch(pegged[i].run, crossed) })
+      stretches.push(Stretch { base: pegged[i].run, run: stretch(pegged[i].run, crossed) })
+      standing_heights.push(pegged[i].height)
     }
   }
 
+  close_corners(edit stretches)
+
   var panels = List<Fence>(), size = 0
-  for i, crossed in try crossings_of(stretches.map(base => base.run), lines) {
+  for i, crossed in try crossings_of(stretches.map(it => it.run), lines) {
     (run, height) = (stretches[i].run, height_over(crossed, 0.0))
     if crossed.is_empty() { continue }
     if enters_a_house(plan, run) { return none }
     panels.push(Fence { from: Peg.near(run.from), to: Peg.near(run.to), height, is_screen: true })
-    size += run.length().round().to_int_clamped(0, 3 * extent) * (height - stretches[i].height)
+    size += run.length().round().to_int_clamped(0, 3 * extent) * (height - standing_heights[i])
   }
 
   Proposal { change: :build_screens(panels), size }
