@@ -1,5 +1,5 @@
-// Finds the screens on a plan that are taller than its limit. No fix builds one, but the limit can be
-// lowered afterward, and a screen can be raised by hand.
+// Finds the screens on a plan that are taller than its limit. No fix builds one, but the limit can
+// be lowered afterward, and a screen can be raised by hand.
 import ./measures { meters }
 import ./parts { Id, Shape, Side }
 import ./site_plan { Plan }
@@ -20,11 +20,16 @@ spec fn breaks_limit(shape: Shape, limit: Int) -> Bool {
 
 // Returns none if every screen is within the limit, and only then may the page say so.
 pub fn limit_warning(plan: Plan) -> Warning? {
-  claim (result is none) == every _, part in plan.parts { not breaks_limit(part.shape, plan.settings.screen_limit) }
+  claim (result is none)
+    == every _, part in plan.parts { not breaks_limit(part.shape, plan.settings.screen_limit) }
   claim if result is some(warning) {
     every id: Id {
       warning.screens.count(screen => screen.id == id)
-        == if plan.shape(id) is some(shape) and breaks_limit(shape, plan.settings.screen_limit) { 1 } else { 0 }
+        == if plan.shape(id) is some(shape) and breaks_limit(shape, plan.settings.screen_limit) {
+          1
+        } else {
+          0
+        }
     }
   }
 

@@ -26,7 +26,11 @@ pub fn two_houses(floor: Int = 280) -> Plan {
 pub fn lone_home() -> Plan {
   var plan = limited(Plan.empty(), 300)
   footprint = Footprint { center: Peg { x: -300, y: 0 }, width: 600, depth: 600 }
-  plan.add(Part { name: "Home", shape: :house(House { footprint, eaves: 540, roof: 180, is_new: true }) })
+  plan.add(Part {
+    name: "Home",
+    shape: :house(House { footprint, eaves: 540, roof: 180, is_new: true }),
+  })
+
   plus(plan, window(new_home, :east, 280, along: 240), "Bedroom")
 }
 
