@@ -2,10 +2,12 @@
 // line a centimeter at a time, and asks of each point what it's inside.
 import ./example { example }
 import ./geometry { Line, Point3 }
+import ./lots { drawn_lot }
 import ./obstacles { Season }
-import ./parts { Balcony, Fence, House, Id, Mount, Shape, Tree }
-import ./sight { Scene }
+import ./parts { Balcony, Fence, House, Id, Mount, Screens, Shape, Tree }
+import ./sight { Outlook, Scene }
 import ./site_plan { Plan }
+import ./sites { patio, plus, two_houses }
 
 // Where a point is from the middle of a house, before that was turned.
 fn unturned(house: House, at: Point3) -> (F64, F64) {
@@ -45,7 +47,20 @@ fn is_in_deck(house: House, balcony: Balcony, at: Point3, slack: F64) -> Bool {
     and -slack < F64(balcony.mount.floor) - at.z < 20.0 + slack
 }
 
-// A fence is taken to be just thick enough that no step can pass through it.
+// A screen or a fence is taken to be just thick enough that no step can pass through it.
+fn is_in_screen(house: House, balcony: Balcony, at: Point3, slack: F64) -> Bool {
+  (along, out) = from_mount(house, balcony.mount, at)
+  (width, depth, above) =
+    (F64(balcony.mount.width), F64(balcony.depth), at.z - F64(balcony.mount.floor))
+  on_right = (along - width).abs() < 0.6 and -slack < out < depth + slack
+  on_front = (out - depth).abs() < 0.6 and -slack < along < width + slack
+  on_left = along.abs() < 0.6 and -slack < out < depth + slack
+  Screens { left, front, right } = balcony.screens
+  [(on_left, left), (on_front, front), (on_right, right)].any(
+    ((is_on, height)) => is_on and height > 0 and -slack < above < F64(height) + slack
+  )
+}
+
 fn is_in_fence(fence: Fence, at: Point3, slack: F64) -> Bool {
   (dx, dy) = (F64(fence.to.x - fence.from.x), F64(fence.to.y - fence.from.y))
   (x, y, length) = (at.x - F64(fence.from.x), at.y - F64(fence.from.y), dx.hypot(dy))
@@ -65,8 +80,8 @@ fn is_in_crown(tree: Tree, at: Point3, slack: F64) -> Bool {
 fn is_inside(plan: Plan, shape: Shape, at: Point3, season: Season, slack: F64) -> Bool {
   match shape {
     :house(house) => is_in_house(house, at, slack)
-    :balcony(balcony) =>
-      plan.house(balcony.mount.house) is some(house) and is_in_deck(house, balcony, at, slack)
+    :balcony(balcony) => plan.house(balcony.mount.house) is some(house)
+      and (is_in_deck(house, balcony, at, slack) or is_in_screen(house, balcony, at, slack))
     :fence(fence) => is_in_fence(fence, at, slack)
     :tree(tree) =>
       (season == :summer or tree.foliage == :evergreen) and is_in_crown(tree, at, slack)
@@ -123,13 +138,44 @@ test "a line is open just when the model finds nothing on it" (
     lines =
       outlook.lines().filter(line => line.length() < 3000.0 and faces(plan, target.id, line.from))
     if target.home == viewer.home or lines.is_empty() { continue }
-
-    // A line that passes within a few centimeters of an edge may go either way.
-    line = lines[Int(pick) * 31 % lines.size]
-    is_open = outlook.sees(line)
-    expect is_blocked(plan, [viewer.id, target.id], line, season, if is_open { -8.0 } else { 8.0 })
-      != is_open
+    expect agrees(plan, outlook, lines[Int(pick) * 31 % lines.size], season)
   }
+}
+
+test "the model agrees on drawn lots, whose balconies have screens" (seed: u32, season: Season) {
+  var plan = drawn_lot(seed)
+  plan.settings.reach = 3000
+  scene = Scene.of(plan)
+  for _, viewer in scene.places {
+    for _, target in scene.places {
+      if not viewer.is_lookout or target.home == viewer.home { continue }
+      outlook = scene.outlook(viewer, target, season)
+      lines = outlook.lines().filter(line => faces(plan, target.id, line.from))
+      if lines.is_empty() { continue }
+      expect agrees(plan, outlook, lines[Int(seed) % lines.size], season)
+    }
+  }
+}
+
+test "the model agrees on each side of a balcony, and at the top of its screen" {
+  // Each patio is seen across just one side, and some lines to it clear 1.4 m there.
+  (x, y) = each((75, 700), (700, 0), (75, -700))
+  screens = each(Screens { left: 140 }, Screens { front: 140 }, Screens { right: 140 })
+  var plan = plus(two_houses(), sites.balcony())
+  if edit plan.parts[5].shape is :balcony(balcony) { balcony.screens = screens }
+  plan.reshape(patio, sites.square_patio(x, y, 100))
+  scene = Scene.of(plan)
+  outlook = scene.outlook(scene.places[5], scene.places[patio], :winter)
+  expect outlook.lines().all(line => agrees(plan, outlook, line, :winter))
+
+  across = if y > 0 { screens.left } else if y < 0 { screens.right } else { screens.front }
+  expect outlook.lines().all(line => outlook.sees(line)) == (across == 0)
+}
+
+// A line that passes within a few centimeters of an edge may go either way.
+fn agrees(plan: Plan, outlook: Outlook, line: Line, season: Season) -> Bool {
+  (ends, is_open) = ([outlook.viewer.id, outlook.target.id], outlook.sees(line))
+  is_blocked(plan, ends, line, season, if is_open { -8.0 } else { 8.0 }) != is_open
 }
 
 // The model only knows the wall that a window is in, so it leaves out eyes that are behind that.

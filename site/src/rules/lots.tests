@@ -1,0 +1,117 @@
+// Lots that are drawn at random, with a new home to the west and its neighbor to the east.
+import random { Rng }
+import ./measures { flaw_in }
+import ./parts {
+  Balcony, Fence, Foliage, Footprint, House, Id, Mount, Part, Patio, Peg, Screens, Shape, Tree,
+  Wall, Window,
+}
+import ./site_plan { Plan, Settings }
+import ./sites { plus }
+
+// Every such lot is a plan that the page would accept.
+pub fn drawn_lot(seed: Int) -> Plan {
+  var rng = random.new(seed)
+  var plan = Plan { ..Plan.empty(), settings: draw_settings(edit rng) }
+
+  // A tree comes first as well as last, so that taking one away frees a low id.
+  offer(edit plan, draw_tree(edit rng))
+  home = plan.add(Part { name: "Home", shape: draw_house(edit rng, 0, is_new: true) })
+  next_door = draw_house(edit rng, 1300, is_new: rng.below(5) == 0)
+  neighbor = plan.add(Part { name: "Neighbor", shape: next_door })
+
+  offer(edit plan, draw_window(edit rng, home, [Wall.east, :east, :north, :south][rng.below(4)]))
+  offer(
+    edit plan,
+    draw_window(edit rng, neighbor, [Wall.west, :west, :north, :south][rng.below(4)]),
+  )
+  if rng.below(2) == 0 { offer(edit plan, draw_balcony(edit rng, home, :east)) }
+  if rng.below(5) == 0 { offer(edit plan, draw_balcony(edit rng, neighbor, :west)) }
+  if rng.below(2) == 0 { offer(edit plan, draw_patio(edit rng, neighbor)) }
+  for _ in 0..rng.below(3) { offer(edit plan, draw_fence(edit rng)) }
+  if rng.below(2) == 0 { offer(edit plan, draw_tree(edit rng)) }
+  plan
+}
+
+// Adds a part, unless it couldn't be built there.
+fn offer(edit plan: Plan, shape: Shape) {
+  larger = plus(plan, shape, "Part {plan.parts.size + 1}")
+  if flaw_in(larger) is none { plan = larger }
+}
+
+// A multiple of ten, so that edges often line up.
+fn tens(edit rng: Rng, least: Int, most: Int) -> Int {
+  least + rng.below((most - least) / 10 + 1) * 10
+}
+
+fn draw_angle(edit rng: Rng) -> Int {
+  if rng.below(3) == 0 { 0 } else { (330 + rng.below(61)) % 360 }
+}
+
+fn draw_settings(edit rng: Rng) -> Settings {
+  Settings {
+    screen_limit: tens(edit rng, 180, 450),
+    reach: tens(edit rng, 800, 1800),
+    eye_height: tens(edit rng, 145, 185),
+    stand_back: tens(edit rng, 30, 90),
+    protects_new_homes: rng.below(4) > 0,
+  }
+}
+
+fn draw_house(edit rng: Rng, x: Int, is_new: Bool) -> Shape {
+  footprint = Footprint {
+    center: Peg { x: x + tens(edit rng, -100, 100), y: tens(edit rng, -550, 550) },
+    width: tens(edit rng, 550, 650),
+    depth: tens(edit rng, 550, 750),
+    angle: draw_angle(edit rng),
+  }
+
+  :house(House { footprint, eaves: 540, roof: tens(edit rng, 0, 200), is_new })
+}
+
+fn draw_window(edit rng: Rng, house: Id, wall: Wall) -> Shape {
+  (along, width) = (tens(edit rng, 20, 400), tens(edit rng, 60, 150))
+  mount = Mount { house, wall, along, width, floor: rng.below(2) * 280 }
+  sill = tens(edit rng, 30, 120)
+  :window(Window { mount, sill, head: tens(edit rng, 190, 230), is_private: rng.below(8) > 0 })
+}
+
+fn draw_balcony(edit rng: Rng, house: Id, wall: Wall) -> Shape {
+  (along, width) = (tens(edit rng, 0, 300), tens(edit rng, 100, 250))
+  heights = List.filled_by(3, _ => if rng.below(3) == 0 { tens(edit rng, 90, 200) } else { 0 })
+  :balcony(Balcony {
+    mount: Mount { house, wall, along, width, floor: 280 },
+    depth: tens(edit rng, 60, 160),
+    screens: Screens { left: heights[0], front: heights[1], right: heights[2] },
+    is_private: rng.below(4) > 0,
+  })
+}
+
+fn draw_patio(edit rng: Rng, home: Id) -> Shape {
+  footprint = Footprint {
+    center: Peg { x: tens(edit rng, 750, 1000), y: tens(edit rng, -900, 900) },
+    width: tens(edit rng, 100, 250),
+    depth: tens(edit rng, 100, 250),
+    angle: draw_angle(edit rng),
+  }
+
+  floor = if rng.below(4) == 0 { tens(edit rng, 10, 100) } else { 0 }
+  :patio(Patio { footprint, floor, home: if rng.below(4) == 0 { none } else { home } })
+}
+
+// It may run the whole length of the lot, or stop partway.
+fn draw_fence(edit rng: Rng) -> Shape {
+  x = tens(edit rng, 560, 700)
+  from = Peg { x, y: if rng.below(3) == 0 { tens(edit rng, -500, 400) } else { -1200 } }
+  to = Peg { x: x + rng.below(2) * tens(edit rng, -60, 60), y: 1200 }
+  :fence(Fence { from, to, height: tens(edit rng, 100, 260) })
+}
+
+fn draw_tree(edit rng: Rng) -> Shape {
+  :tree(Tree {
+    trunk: Peg { x: tens(edit rng, 350, 950), y: tens(edit rng, -600, 600) },
+    spread: tens(edit rng, 100, 450),
+    height: tens(edit rng, 300, 800),
+    clearance: tens(edit rng, 0, 250),
+    foliage: Foliage.all[rng.below(2)],
+  })
+}
