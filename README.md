@@ -42,9 +42,16 @@ Wherever the page or the report says that nobody is overlooked, it warns of thes
   lengths, its area and its check are those of the joined screen. Fences meet where they cross, or
   where one ends on the other, to the centimeter. A panel that runs past that point counts as having
   an end there. Panels on fences that don't touch aren't joined.
-- **Lines are sampled,** at spots up to 50 cm apart outdoors and 30 cm apart at a window. A glimpse
-  that falls between them can be missed, before a fix or after it. The ground is level, and lengths
-  are in meters. This is an aid to design, and doesn't check any building code.
+- **People are tried at spots,** up to 50 cm apart outdoors and 30 cm apart at a window. Outdoors
+  they keep 25 cm from the edge. They're seen at three heights: standing, seated and at the lap. A
+  worst view, a percentage and what's open in summer come from those spots.
+- **A view is closed only once the ground between the spots has been searched too,** down to half a
+  centimeter. A pair that's seen only there is listed, and counts as seen at one spot. A screen is
+  made taller or longer until the search finds nothing. The search can still miss a gap that's
+  narrower than that, or a short one where two obstacles barely overlap, since it follows only a
+  sample of the lines there.
+- The ground is level, and lengths are in meters. This is an aid to design, and doesn't check any
+  building code.
 
 ## The rules that it keeps
 

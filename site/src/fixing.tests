@@ -57,7 +57,7 @@ test "an applied screen is drawn and saved, and can be undone and redone" {
 test "a screen that turns a corner runs right to it, and is sized as it would be built" {
   tab = open_with(sites.corner_site())
   expect tab.is_visible(
-    "2.40 m high and 1.43 m long, then 2.65 m high and 2.87 m long. It adds 11.0 m²."
+    "2.65 m high and 1.43 m long, then 2.65 m high and 2.87 m long. It adds 11.4 m²."
   )
   tab.click("Apply: Screen beside Patio")
   panels = saved_plan(tab).parts

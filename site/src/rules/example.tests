@@ -32,11 +32,7 @@ test "each fix in the example also holds between the spots that were tried" {
       scene = Scene.of(offer.fix.after)
       (viewer, target) = (scene.places[finding.worst.viewer], scene.places[finding.worst.target])
       outlook = scene.outlook(crowded(viewer), crowded(target), :winter)
-
-      // A sliver can be missed where the last spot that was tried is just inside the privacy
-      // distance, and the next is outside it. The balcony's view of No. 16's bedroom has one.
-      open = outlook.lines().filter(line => outlook.sees(line))
-      expect open.all(line => line.length() > F64(plan.settings.reach - 25))
+      expect not outlook.lines().any(line => outlook.sees(line))
     }
   }
 }

@@ -3,7 +3,7 @@ import ./measures { flaw_in }
 import ./parts { Fence, Id, Length, Part, Screens, Side }
 import ./sight { Scene }
 import ./site_plan { Plan }
-import ./survey { Pair, finding_for, survey }
+import ./survey { Pair, finding_for, is_plainly_open, survey }
 
 // A balcony's screens are only ever raised, so a side that's 0 in `screen_balcony` is left alone.
 pub type Change =
@@ -37,7 +37,7 @@ pub spec fn adds_nothing_taller(before: Plan, after: Plan, limit: Int) -> Bool {
   }
 }
 
-fn changed(plan: Plan, change: Change) -> Plan {
+pub fn changed(plan: Plan, change: Change) -> Plan {
   claim result.settings == plan.settings
   claim every id, _ in plan.parts { result.parts.has(id) }
   claim if change.screen_height() <= plan.settings.screen_limit {
@@ -94,10 +94,10 @@ pub fn check(plan: Plan, listed: [Pair], pair: Pair, change: Change) -> Fix? {
 
   if change.screen_height() > plan.settings.screen_limit { return none }
   after = changed(plan, change)
-  if finding_for(Scene.of(after), pair) is not none or flaw_in(after) is not none { return none }
+  if is_plainly_open(Scene.of(after), pair) or flaw_in(after) is not none { return none }
 
   remaining = survey(after)
-  if not remaining.all(finding => listed.has(finding.pair)) { return none }
+  if not remaining.all(finding => finding.pair != pair and listed.has(finding.pair)) { return none }
   Fix { pair, change, after, also_closes: listed.size - remaining.size - 1 }
 }
 

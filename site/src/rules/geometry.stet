@@ -38,6 +38,11 @@ pub fn Frame.locate(self, place: Point) -> Point {
 // It reaches `width` along its frame from the origin, and `depth` out.
 pub data Rectangle { frame: Frame, width: F64, depth: F64 }
 
+// A rectangle that's square to this frame, and begins at the point `along` and `out`.
+pub fn Frame.rectangle_at(self, along: F64, out: F64, width: F64, depth: F64) -> Rectangle {
+  Rectangle { frame: Frame { ..self, origin: @at(along, out) }, width, depth }
+}
+
 pub fn Rectangle.center(self) -> Point { @frame.at(@width / 2.0, @depth / 2.0) }
 
 // The corners go clockwise from the origin.

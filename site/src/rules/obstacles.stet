@@ -4,7 +4,7 @@ import ./parts { Balcony, House, Id, Shape, Side, Tree }
 import ./site_plan { Plan }
 import ./solids { Block, Crown, Panel, Solid }
 
-const deck_thickness = 20.0
+pub const deck_thickness = 20.0
 
 pub type Season = summer | winter
 

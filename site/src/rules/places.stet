@@ -28,6 +28,7 @@ pub fn Opening.has(self, place: Point3) -> Bool {
   -tolerance <= along <= @width + tolerance and @bottom + tolerance < place.z < @top - tolerance
 }
 
+// `standing` is the ground that the spots are spread over. Behind a window it has no depth.
 pub data Place {
   id: Id,
   home: Id?,
@@ -35,6 +36,7 @@ pub data Place {
   is_lookout: Bool,
   is_private: Bool,
   floor: F64,
+  standing: Rectangle,
   spots: List<Point>,
   bounds: Bounds,
   opening: Opening? = none,
@@ -45,24 +47,36 @@ pub fn place_of(plan: Plan, id: Id) -> Place? {
   home = plan.home_of(id)
   house = if home is some(owner) { plan.house(owner) } else { none }
   var opening: Opening? = none
-  (spots, floor, is_private) = match shape {
+  (standing, floor, is_private) = match shape {
     :window(window) => {
       glass = opening_of((try house).apron(window.mount, 0.0).frame, window)
       opening = glass
-      (spots_behind(glass, F64(plan.settings.stand_back)), window.mount.floor, window.is_private)
+      (strip_behind(glass, F64(plan.settings.stand_back)), window.mount.floor, window.is_private)
     }
     :balcony(balcony) => {
       deck = (try house).apron(balcony.mount, F64(balcony.depth))
-      (spots_on(deck), balcony.mount.floor, balcony.is_private)
+      (within_edges(deck), balcony.mount.floor, balcony.is_private)
     }
-    :patio(patio) => (spots_on(patio.footprint.rectangle()), patio.floor, true)
+    :patio(patio) => (within_edges(patio.footprint.rectangle()), patio.floor, true)
     else => return none
   }
 
   is_new = house?.is_new else false
   is_lookout = is_new and shape is not :patio(_)
+  spots = spots_on(standing, if opening is none { outdoor_spacing } else { window_spacing })
   bounds = Bounds.around(spots)
-  Place { id, home, is_new, is_lookout, is_private, floor: F64(floor), spots, bounds, opening }
+  Place {
+    id,
+    home,
+    is_new,
+    is_lookout,
+    is_private,
+    floor: F64(floor),
+    standing,
+    spots,
+    bounds,
+    opening,
+  }
 }
 
 fn opening_of(frame: Frame, window: Window) -> Opening {
@@ -75,15 +89,21 @@ fn opening_of(frame: Frame, window: Window) -> Opening {
   }
 }
 
-fn spots_behind(opening: Opening, stand_back: F64) -> List<Point> {
-  spread(0.0, opening.width, window_spacing).map(along => opening.frame.at(along, -stand_back))
+fn strip_behind(opening: Opening, stand_back: F64) -> Rectangle {
+  opening.frame.rectangle_at(0.0, -stand_back, opening.width, 0.0)
 }
 
-fn spots_on(area: Rectangle) -> List<Point> {
-  rows = spread(elbow_room, area.depth - elbow_room, outdoor_spacing)
-  columns = spread(elbow_room, area.width - elbow_room, outdoor_spacing)
+fn within_edges(area: Rectangle) -> Rectangle {
+  (width, depth) = (area.width - 2.0 * elbow_room, area.depth - 2.0 * elbow_room)
+  area.frame.rectangle_at(elbow_room, elbow_room, width, depth)
+}
+
+fn spots_on(area: Rectangle, spacing: F64) -> List<Point> {
+  (rows, columns) = (spread(0.0, area.depth, spacing), spread(0.0, area.width, spacing))
   rows.flat_map(out => columns.map(along => area.frame.at(along, out)))
 }
+
+pub fn Place.eye_level(self, settings: Settings) -> F64 { @floor + F64(settings.eye_height) }
 
 // Where someone here could have their eyes, to look at `body`.
 pub fn Place.eyes(self, body: Point3, settings: Settings) -> List<Point3> {
@@ -93,7 +113,7 @@ pub fn Place.eyes(self, body: Point3, settings: Settings) -> List<Point3> {
     @spots
   }
 
-  spots.map(spot => raised(spot, @floor + F64(settings.eye_height)))
+  spots.map(spot => raised(spot, @eye_level(settings)))
 }
 
 // The spots behind a window from which `place` lines up with the glass. They include the last one
@@ -109,8 +129,12 @@ fn spots_facing(opening: Opening, place: Point, stand_back: F64) -> List<Point> 
   spread(first, last, window_spacing).map(along => opening.frame.at(along, -stand_back))
 }
 
-// The points at which someone here can be seen, from the top down.
+// How far above the ground someone here can be seen, from the top down.
+pub fn Place.body_heights(self, settings: Settings) -> List<F64> {
+  [@eye_level(settings), @floor + seated_head, @floor + lap]
+}
+
+// The points at which someone here can be seen.
 pub fn Place.bodies(self, settings: Settings) -> List<Point3> {
-  heights = [F64(settings.eye_height), seated_head, lap]
-  heights.flat_map(height => @spots.map(spot => raised(spot, @floor + height)))
+  @body_heights(settings).flat_map(height => @spots.map(spot => raised(spot, height)))
 }

@@ -1,14 +1,18 @@
 // Works out how tall and how long a screen has to be, in each position where one could stand.
 import ./corners { Stretch, close_corners }
-import ./fixes { Change, Proposal }
+import ./fixes { Change, Proposal, changed }
 import ./geometry { Crossing, Line, Rectangle, Run, raised, tolerance }
 import ./obstacles { house_solid }
 import ./parts { Balcony, Fence, Id, Length, Peg, Screens, Side, Window, extent }
 import ./places { outdoor_spacing }
+import ./sight { Scene }
 import ./site_plan { Plan }
-import ./survey { Finding }
+import ./survey { Finding, Pair, glimpses_for }
 
 const height_step = 5
+
+// How many times a screen is drawn again, to take in the glimpses that it left.
+const most_redraws = 20
 
 // A screen runs on past the last line that it stops, for the lines between those that were tried.
 const overrun = outdoor_spacing / 2.0
@@ -27,16 +31,19 @@ pub fn Siting.place(self) -> Id? {
 // The screens that would stop every open line of a finding, by where they'd stand. They aren't yet
 // checked, and may be over the limit. Each one's size is its area in square centimeters.
 pub fn screen_proposals(plan: Plan, finding: Finding) -> Map<Siting, List<Proposal>> {
-  lines = finding.sights.map(sight => sight.line)
+  exposure = Exposure { pair: finding.pair, lines: finding.sights.map(sight => sight.line) }
   var proposals = Map<Siting, List<Proposal>>()
-  proposals[:on_fence] = on_fences(plan, lines)
-  for id in [finding.pair.first, finding.pair.second] {
+  proposals[:on_fence] = on_fences(plan, exposure)
+  for id in [exposure.pair.first, exposure.pair.second] {
     match plan.shape(id) else continue {
-      :balcony(balcony) => proposals[:on_balcony(id)] = listed(on_balcony(plan, id, balcony, lines))
-      :window(window) => proposals[:outside_window(id)] = listed(outside(plan, window, lines))
+      :balcony(balcony) => proposals[:on_balcony(id)] =
+        fitted(plan, exposure, lines => on_balcony(plan, id, balcony, lines))
+      :window(window) => proposals[:outside_window(id)] =
+        fitted(plan, exposure, lines => outside(plan, window, lines))
       :patio(patio) => {
         edges = patio.footprint.rectangle().edges().map(edge => Base { run: edge })
-        proposals[:beside_patio(id)] = listed(on_ground(plan, edges, lines))
+        proposals[:beside_patio(id)] =
+          fitted(plan, exposure, lines => on_ground(plan, edges, lines))
       }
       else => {}
     }
@@ -45,21 +52,37 @@ pub fn screen_proposals(plan: Plan, finding: Finding) -> Map<Siting, List<Propos
   proposals
 }
 
-fn listed(proposal: Proposal?) -> List<Proposal> {
-  if proposal is some(it) { [it] } else { [] }
+// The lines that are known to be open between two places.
+data Exposure { pair: Pair, lines: List<Line> }
+
+// Draws a screen for the known lines, and again with any that still get past it between the spots.
+// So it only grows for a line that's really open. Returns one screen, or none if none stops them.
+fn fitted(plan: Plan, exposure: Exposure, draw: fn([Line]) -> Proposal?) -> List<Proposal> {
+  var proposal = draw(exposure.lines) else return []
+  var lines = copy exposure.lines
+  for _ in 0..most_redraws {
+    missed = glimpses_for(Scene.of(changed(plan, proposal.change)), exposure.pair)
+    if missed.is_empty() { break }
+    lines.extend(missed)
+    redrawn = draw(lines) else return []
+    if redrawn == proposal { break }
+    proposal = redrawn
+  }
+
+  [proposal]
 }
 
 // Somewhere for a screen to stand, and the height of any fence that's already there.
 data Base { run: Run, height: Int = 0 }
 
 // One fence may do the job alone, or it may take several, as at a corner of the lot.
-fn on_fences(plan: Plan, lines: [Line]) -> List<Proposal> {
+fn on_fences(plan: Plan, exposure: Exposure) -> List<Proposal> {
   fences = plan.parts.values().filter_map(part => {
     if part.shape is :fence(fence) { Base { run: fence.run(), height: fence.height } } else { none }
   })
 
-  fences.filter_map(fence => on_ground(plan, [fence], lines))
-    + listed(on_ground(plan, fences, lines))
+  fences.flat_map(fence => fitted(plan, exposure, lines => on_ground(plan, [fence], lines)))
+    + fitted(plan, exposure, lines => on_ground(plan, fences, lines))
 }
 
 fn outside(plan: Plan, window: Window, lines: [Line]) -> Proposal? {

@@ -103,6 +103,12 @@ pub fn Outlook.lines(self) -> List<Line> {
 
 pub fn Outlook.sees(self, line: Line) -> Bool { @verdict(line) is :seen }
 
+// Whether any of those lines is open. It makes no more of them than it has to.
+pub fn Outlook.has_open_line(self) -> Bool {
+  @target.bodies(@settings)
+    .any(to => @viewer.eyes(to, @settings).any(from => @sees(Line { from, to })))
+}
+
 // In winter, no line is ever stopped by a tree that loses its leaves.
 pub proof fn bare_trees_hide_nothing(plan: Plan, viewer: Place, target: Place, line: Line) {
   claim if Scene.of(plan).outlook(viewer, target, :winter).verdict(line) is :screened(id, _) {

@@ -8,7 +8,7 @@ pub data Face { through: Point3, normal: Point3 }
 pub fn Face.clearance(self, place: Point3) -> F64 { (place - @through).dot(@normal) }
 
 // A house or a balcony's floor, which is the space inside all of its faces.
-pub data Block { outline: Rectangle, faces: List<Face> }
+pub data Block { outline: Rectangle, bottom: F64, eaves: F64, faces: List<Face> }
 
 // A fence or a screen, which has no thickness.
 pub data Panel { run: Run, bottom: F64, top: F64 }
@@ -26,6 +26,8 @@ pub fn Block.new(outline: Rectangle, bottom: F64, eaves: F64, rise: F64) -> Bloc
   slope = rise / (outline.depth / 2.0)
   Block {
     outline,
+    bottom,
+    eaves,
     faces: [
       Face { through: near, normal: raised(-along, 0.0) },
       Face { through: near, normal: raised(-out, 0.0) },
@@ -77,6 +79,16 @@ fn Crown.entry(self, line: Line) -> F64? {
   if half_b >= 0.0 or discriminant < 0.0 { return none }
   fraction = (-half_b - discriminant.sqrt()) / a
   if fraction <= 1.0 { fraction } else { none }
+}
+
+// Its upright sides.
+pub fn Solid.walls(self) -> List<Panel> {
+  match self {
+    :block(block) =>
+      block.outline.edges().map(run => Panel { run, bottom: block.bottom, top: block.eaves })
+    :panel(panel) => [panel]
+    :crown(_) => []
+  }
 }
 
 pub fn Solid.bounds(self) -> Bounds {

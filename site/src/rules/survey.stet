@@ -1,9 +1,10 @@
 // Finds each pair of places where one overlooks the other, and the worst view between them.
 import ./geometry { Line }
+import ./glimpses { glimpses }
 import ./obstacles { Season }
 import ./parts { Id, Peg }
 import ./places { Place }
-import ./sight { Scene, length_of }
+import ./sight { Outlook, Scene, length_of }
 import ./site_plan { Plan, Settings }
 
 // Two places, in the order of their ids. So two windows that face each other make just one pair.
@@ -58,6 +59,14 @@ pub fn concerns(settings: Settings, viewer: Place, target: Place) -> Bool {
     and viewer.bounds.gap_to(target.bounds) < F64(settings.reach + 1)
 }
 
+// The lines that are open from spot to spot. If there are none, the closest glimpse stands for
+// them.
+fn open_lines(outlook: Outlook) -> List<Line> {
+  lines = outlook.lines().filter(line => outlook.sees(line))
+  if not lines.is_empty() { return lines }
+  [glimpses(outlook).min_by(line => line.length().ordered_bits()) else return []]
+}
+
 fn sights_of(scene: Scene, viewer: Place, target: Place) -> List<Sight> {
   spec outlook = scene.outlook(viewer, target, :winter)
   claim if concerns(scene.settings, viewer, target) {
@@ -73,8 +82,11 @@ fn sights_of(scene: Scene, viewer: Place, target: Place) -> List<Sight> {
   if not concerns(scene.settings, viewer, target) { return [] }
 
   winter = scene.outlook(viewer, target, :winter)
+  lines = open_lines(winter)
+  if lines.is_empty() { return [] }
+
   summer = scene.outlook(viewer, target, :summer)
-  winter.lines().filter(line => winter.sees(line)).map(line => Sight {
+  lines.map(line => Sight {
     viewer: viewer.id,
     target: target.id,
     line,
@@ -118,6 +130,31 @@ pub fn finding_for(scene: Scene, pair: Pair) -> Finding? {
   // Many lines round to the same centimeter, and their exact lengths settle the tie.
   worst = try sights.min_by(sight => (sight.length, sight.line.length().ordered_bits()))
   Finding { pair, sights, worst, spot_counts: (first.spots.size, second.spots.size) }
+}
+
+// A quick way to tell that a pair overlooks, which stops at the first open line from spot to spot.
+pub fn is_plainly_open(scene: Scene, pair: Pair) -> Bool {
+  outlooks_for(scene, pair).any(outlook => outlook.has_open_line())
+}
+
+fn outlooks_for(scene: Scene, pair: Pair) -> List<Outlook> {
+  first = scene.places.get(pair.first) else return []
+  second = scene.places.get(pair.second) else return []
+  var outlooks = List<Outlook>()
+  if concerns(scene.settings, first, second) {
+    outlooks.push(scene.outlook(first, second, :winter))
+  }
+
+  if concerns(scene.settings, second, first) {
+    outlooks.push(scene.outlook(second, first, :winter))
+  }
+
+  outlooks
+}
+
+// Some lines that are open in winter between the two places, wherever people stand in them.
+pub fn glimpses_for(scene: Scene, pair: Pair) -> List<Line> {
+  outlooks_for(scene, pair).flat_map(glimpses)
 }
 
 fn pairs_of(ids: [Id]) -> Set<Pair> {

@@ -31,7 +31,7 @@ view Help(on.close) {
       "Each pair is listed once, with its worst view, which is its shortest open line. Trees that lose their leaves hide nothing in winter, so every fix has to work without them."
     </p>
     <p>
-      "People are tried at spots up to 50 cm apart outdoors and 30 cm apart at a window, so a glimpse through a narrower gap can be missed. The ground is taken to be level. An upstairs window is drawn a little inside its wall."
+      "People are tried at spots up to 50 cm apart outdoors and 30 cm apart at a window. Before a view counts as closed, the ground between those spots is searched too, though a very narrow gap can still be missed. The ground is taken to be level. An upstairs window is drawn a little inside its wall."
     </p>
     <h3>"Keys"</h3>
     <shortcuts.Sheet commands={commands.commands}/>

@@ -1,0 +1,142 @@
+import ./advice { Offer, Remedy, advise }
+import ./crowds { crowded_view }
+import ./fixes { Change, changed, check }
+import ./geometry { point, raised }
+import ./lots { drawn_lot }
+import ./parts { Balcony, Fence, Footprint, House, Mount, Peg, Screens, Shape, Window }
+import ./sight { Scene }
+import ./site_plan { Plan }
+import ./sites { bedroom, limited, patio, plus, two_houses }
+import ./survey { Pair, survey }
+
+fn offers_on(plan: Plan) -> List<Offer> {
+  findings = survey(plan)
+  findings.flat_map(finding => advise(plan, findings.map(it => it.pair), finding).offers)
+}
+
+fn change_for(plan: Plan, remedy: Remedy) -> Change? {
+  offers_on(plan).first_where(offer => offer.remedy == remedy)?.fix.change
+}
+
+fn all_hold(plan: Plan, spacing: F64) -> Bool {
+  offers_on(plan).all(it => crowded_view(it.fix.after, it.fix.pair, spacing: spacing) is none)
+}
+
+fn house(x: Int, y: Int, size: (Int, Int), angle: Int, eaves: Int, is_new: Bool) -> Shape {
+  footprint = Footprint { center: Peg { x, y }, width: size.0, depth: size.1, angle }
+  :house(House { footprint, eaves, roof: 180, is_new })
+}
+
+// In both of these, part 2 looks along the neighbor's north wall into part 4.
+const glancing = Pair { first: 2, second: 4 }
+
+fn glancing_balcony() -> Plan {
+  deck = Mount { house: 1, wall: :east, along: 200, width: 200, floor: 280 }
+  glass = Mount { house: 3, wall: :north, along: 410, width: 90 }
+  var plan = plus(Plan.empty(), house(-60, -550, (610, 560), 347, 540, is_new: true))
+  plan = plus(plan, :balcony(Balcony { mount: deck, depth: 150 }))
+  plan = plus(plan, house(1210, 310, (560, 730), 5, 540, is_new: false))
+  plus(plan, :window(Window { mount: glass, sill: 90, head: 210 }))
+}
+
+fn glancing_window() -> Plan {
+  lookout = Mount { house: 1, wall: :east, along: 120, width: 100 }
+  glass = Mount { house: 3, wall: :north, along: 290, width: 120, floor: 280 }
+  fence = Fence { from: Peg { x: 680, y: -1200 }, to: Peg { x: 680, y: 1200 }, height: 120 }
+  var plan = plus(limited(Plan.empty(), 300), house(80, -550, (610, 600), 349, 300, is_new: true))
+  plan.settings.reach = 1500
+  plan = plus(plan, :window(Window { mount: lookout, sill: 60, head: 210 }))
+  plan = plus(plan, house(1400, 450, (600, 720), 0, 540, is_new: false))
+  plus(plus(plan, :window(Window { mount: glass, sill: 90, head: 210 })), :fence(fence))
+}
+
+test "a balcony that glances into a window is screened for the lines between the spots" {
+  plan = glancing_balcony()
+  expect survey(plan).map(it => it.worst.length) == [1021]
+
+  // That stops every line from one spot to another, but some others leave by the left side.
+  too_little = Change.screen_balcony(2, Screens { front: 155 })
+  expect crowded_view(changed(plan, too_little), glancing) is not none
+  expect check(plan, [glancing], glancing, too_little) is none
+  expect change_for(plan, :screen(:on_balcony(2)))
+    == :screen_balcony(2, Screens { left: 155, front: 155 })
+  expect all_hold(plan, 3.0)
+}
+
+test "a screen along a fence is tall enough for a glance between the spots" {
+  plan = glancing_window()
+  expect survey(plan).map(it => it.worst.length) == [1255]
+  some(:build_screens([panel])) = change_for(plan, :screen(:on_fence)) else panic("not offered")
+  expect panel.height == 260 and all_hold(plan, 1.0)
+
+  too_low = Change.build_screens([Fence { ..panel, height: 255 }])
+  expect crowded_view(changed(plan, too_low), glancing) is not none
+  expect check(plan, [glancing], glancing, too_low) is none
+}
+
+test "the height that's given for a screen over the limit is just enough for one to be offered" {
+  plan = limited(drawn_lot(each(0..100)), 50)
+  listed = survey(plan).map(it => it.pair)
+  for finding in survey(plan) {
+    height = advise(plan, listed, finding).height_needed else continue
+    if height > 600 { continue }
+    for limit in [height - 1, height] {
+      offers = advise(limited(plan, limit), listed, finding).offers
+      expect offers.any(offer => offer.remedy is :screen(_)) == (limit == height)
+    }
+  }
+}
+
+test "a screen that turns a corner can't be seen over beside that corner" {
+  // At x = 451, this line comes over the north panel at 445 - 280 * 511 / 785 = 263 cm.
+  line = Line { from: raised(point(-60.0, -6.5), 445.0), to: raised(point(725.0, 65.0), 165.0) }
+  plan = sites.corner_site()
+  some(:build_screens([north, west])) =
+    change_for(plan, :screen(:beside_patio(3))) else panic("not offered")
+  for height in [240, 260, north.height] {
+    scene = Scene.of(changed(plan, :build_screens([Fence { ..north, height }, west])))
+    expect scene.outlook(scene.places[bedroom], scene.places[3], :winter).sees(line)
+      == (height < 265)
+  }
+}
+
+// A wall with a gap in it stands halfway between the bedroom and the patio.
+fn behind_a_gap(from: Int, to: Int) -> Plan {
+  var plan = two_houses()
+  for (start, end) in [(-1000, from), (to, 1000)] {
+    ends = (Peg { x: 240, y: start }, Peg { x: 240, y: end })
+    plan = plus(plan, :fence(Fence { from: ends.0, to: ends.1, height: 600 }))
+  }
+
+  plan
+}
+
+test "a pair that's only seen between the spots is listed, and can be fixed" {
+  plan = behind_a_gap(10, 12)
+  scene = Scene.of(plan)
+  expect not scene.outlook(scene.places[bedroom], scene.places[patio], :winter).has_open_line()
+  expect survey(plan).map(it => it.pair) == [Pair { first: bedroom, second: patio }]
+  expect not offers_on(plan).is_empty() and all_hold(plan, 3.0)
+  expect survey(behind_a_gap(10, 10)).is_empty()
+}
+
+// These lots are fixed, since the search may miss a gap that's under a centimeter wide, and once in
+// some thousands of lots two of the people here line up with one.
+test "on drawn lots, no offer leaves a line open with people 12 cm apart" {
+  set_time_limit(120s)
+  expect all_hold(drawn_lot(each(0..300)), 12.0)
+}
+
+test "on drawn lots, each pair that overlooks with people 12 cm apart is listed" {
+  set_time_limit(120s)
+
+  // The last five have a pair that's open only between the spots.
+  plan = drawn_lot(each(List.filled_by(100, i => i) + [247, 666, 710, 827, 957]))
+  (ids, listed) = (Scene.of(plan).places.keys(), survey(plan).map(it => it.pair))
+  for first in ids {
+    for second in ids.filter(id => id > first) {
+      pair = Pair { first, second }
+      if crowded_view(plan, pair) is not none { expect listed.has(pair) }
+    }
+  }
+}
