@@ -16,8 +16,32 @@ pub spec fn is_deciduous(plan: Plan, id: Id) -> Bool {
   plan.parts.get(id) is some(part) and part.shape is :tree(tree) and tree.foliage == :deciduous
 }
 
+// The obstacle that one of a part's solids makes.
+pub spec fn obstacle_for(plan: Plan, id: Id, solid: Solid) -> Obstacle {
+  Obstacle { id, solid, bounds: solid.bounds(), loses_leaves: is_deciduous(plan, id) }
+}
+
+pub spec fn has_obstacle(obstacles: [Obstacle], wanted: Obstacle) -> Bool {
+  any obstacle in obstacles { identical(obstacle, wanted) }
+}
+
+// Whether these are the solids of all of the plan's parts, and nothing else.
+pub spec fn are_obstacles_of(plan: Plan, obstacles: [Obstacle]) -> Bool {
+  (every id, part in plan.parts {
+    every solid in solids_of(plan, part.shape) {
+      has_obstacle(obstacles, obstacle_for(plan, id, solid))
+    }
+  })
+    and every obstacle in obstacles {
+      plan.shape(obstacle.id) is some(shape) and any solid in solids_of(plan, shape) {
+        identical(obstacle, obstacle_for(plan, obstacle.id, solid))
+      }
+    }
+}
+
 pub fn obstacles_of(plan: Plan) -> List<Obstacle> {
   claim every obstacle in result { obstacle.loses_leaves == is_deciduous(plan, obstacle.id) }
+  claim are_obstacles_of(plan, result)
 
   var obstacles = List<Obstacle>()
   for id, part in plan.parts {
@@ -30,7 +54,14 @@ pub fn obstacles_of(plan: Plan) -> List<Obstacle> {
   obstacles
 }
 
-fn solids_of(plan: Plan, shape: Shape) -> List<Solid> {
+pub fn solids_of(plan: Plan, shape: Shape) -> List<Solid> {
+  claim result.size == match shape {
+    :house(_) | :fence(_) | :tree(_) => 1
+    :balcony(balcony) if plan.house(balcony.mount.house) is not none =>
+      1 + Side.all.count(side => balcony.screens.on(side) > 0)
+    else => 0
+  }
+
   match shape {
     :house(house) => [house_solid(house)]
     :balcony(balcony) => balcony_solids(plan.house(balcony.mount.house) else return [], balcony)

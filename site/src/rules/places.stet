@@ -42,7 +42,42 @@ pub data Place {
   opening: Opening? = none,
 }
 
+// Whether it's a patio, or a window or a balcony whose house is on the plan.
+pub spec fn is_place(plan: Plan, id: Id) -> Bool {
+  plan.shape(id) is some(shape)
+    and (shape is :patio(_)
+      or (shape.mount() is some(mount) and plan.house(mount.house) is not none))
+}
+
+pub spec fn is_of_new_home(plan: Plan, id: Id) -> Bool {
+  plan.home_of(id) is some(home) and plan.house(home) is some(house) and house.is_new
+}
+
+pub spec fn looks_from_new_home(plan: Plan, id: Id) -> Bool {
+  plan.shape(id) is some(:window(_) | :balcony(_)) and is_of_new_home(plan, id)
+}
+
+pub spec fn is_marked_private(plan: Plan, id: Id) -> Bool {
+  match plan.shape(id) {
+    some(:window(window)) => window.is_private
+    some(:balcony(balcony)) => balcony.is_private
+    some(:patio(_)) => true
+    else => false
+  }
+}
+
 pub fn place_of(plan: Plan, id: Id) -> Place? {
+  claim (result is not none) == is_place(plan, id)
+  claim if result is some(place) {
+    place.id == id
+      and place.home == plan.home_of(id)
+      and place.is_new == is_of_new_home(plan, id)
+      and place.is_lookout == looks_from_new_home(plan, id)
+      and place.is_private == is_marked_private(plan, id)
+      and (place.opening is not none) == (plan.shape(id) is some(:window(_)))
+      and place.spots.size > 0
+  }
+
   shape = try plan.shape(id)
   home = plan.home_of(id)
   house = if home is some(owner) { plan.house(owner) } else { none }
@@ -136,5 +171,7 @@ pub fn Place.body_heights(self, settings: Settings) -> List<F64> {
 
 // The points at which someone here can be seen.
 pub fn Place.bodies(self, settings: Settings) -> List<Point3> {
+  claim result.size == 3 * @spots.size
+
   @body_heights(settings).flat_map(height => @spots.map(spot => raised(spot, height)))
 }

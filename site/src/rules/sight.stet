@@ -1,6 +1,6 @@
 // Traces lines of sight from one place to another.
-import ./geometry { Line }
-import ./obstacles { Obstacle, Season, is_deciduous, obstacles_of }
+import ./geometry { Bounds, Line }
+import ./obstacles { Obstacle, Season, are_obstacles_of, has_obstacle, is_deciduous, obstacles_of }
 import ./parts { Id }
 import ./places { Place, place_of }
 import ./site_plan { Plan, Settings }
@@ -12,6 +12,11 @@ pub fn Scene.of(plan: Plan) -> Scene {
   claim every obstacle in result.obstacles {
     obstacle.loses_leaves == is_deciduous(plan, obstacle.id)
   }
+
+  // Nothing on the plan is left out, and nothing is made up.
+  claim identical(result.settings, plan.settings)
+  claim every id: Id { identical(result.places.get(id), place_of(plan, id)) }
+  claim are_obstacles_of(plan, result.obstacles)
 
   var places = Map<Id, Place>()
   for id, _ in plan.parts {
@@ -35,7 +40,38 @@ pub fn Verdict.stopped_at(self) -> F64? {
 // The view from one place toward another in one season, with the obstacles that are near it.
 pub data Outlook { viewer: Place, target: Place, settings: Settings, obstacles: List<Obstacle> }
 
+// Whether an obstacle counts in this season, and isn't the house of a window at either end.
+spec fn could_hide(obstacle: Obstacle, viewer: Place, target: Place, season: Season) -> Bool {
+  not (season == :winter and obstacle.loses_leaves)
+    and (viewer.opening is none or viewer.home != obstacle.id)
+    and (target.opening is none or target.home != obstacle.id)
+}
+
+// Whether a box on the plan touches the one that's around both places. The limit of 10 km is far
+// outside any site, and is only there to rule out infinities.
+spec fn is_among(box: Bounds, viewer: Place, target: Place) -> Bool {
+  both = viewer.bounds.joined(target.bounds)
+  -1e6 <= box.low.x <= both.high.x <= 1e6
+    and -1e6 <= box.low.y <= both.high.y <= 1e6
+    and -1e6 <= both.low.x <= box.high.x <= 1e6
+    and -1e6 <= both.low.y <= box.high.y <= 1e6
+}
+
 pub fn Scene.outlook(self, viewer: Place, target: Place, season: Season) -> Outlook {
+  claim identical(result.viewer, viewer) and identical(result.target, target)
+  claim identical(result.settings, @settings)
+
+  // It keeps each obstacle that could come between the two, and none that mustn't count.
+  claim every obstacle in @obstacles {
+    if could_hide(obstacle, viewer, target, season) and is_among(obstacle.bounds, viewer, target) {
+      has_obstacle(result.obstacles, obstacle)
+    }
+  }
+
+  claim every obstacle in result.obstacles {
+    has_obstacle(@obstacles, obstacle) and could_hide(obstacle, viewer, target, season)
+  }
+
   between = viewer.bounds.joined(target.bounds)
   obstacles = @obstacles.filter(obstacle => {
     obstacle.screens_in(season)
@@ -97,6 +133,12 @@ fn first_obstacle(obstacles: [Obstacle], line: Line) -> (Id, F64)? {
 
 // Every line that's tried, from each eye to each point at which someone could be seen.
 pub fn Outlook.lines(self) -> List<Line> {
+  claim every to in @target.bodies(@settings) {
+    every from in @viewer.eyes(to, @settings) {
+      any line in result { identical(line, Line { from, to }) }
+    }
+  }
+
   @target.bodies(@settings)
     .flat_map(to => @viewer.eyes(to, @settings).map(from => Line { from, to }))
 }
@@ -105,6 +147,8 @@ pub fn Outlook.sees(self, line: Line) -> Bool { @verdict(line) is :seen }
 
 // Whether any of those lines is open. It makes no more of them than it has to.
 pub fn Outlook.has_open_line(self) -> Bool {
+  claim result == any line in @lines() { @sees(line) }
+
   @target.bodies(@settings)
     .any(to => @viewer.eyes(to, @settings).any(from => @sees(Line { from, to })))
 }

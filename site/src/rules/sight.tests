@@ -1,4 +1,5 @@
 import ./geometry { point, raised }
+import ./lots { drawn_lot }
 import ./sites { bedroom, neighbor, new_home, patio, plus, two_houses }
 
 fn outlook_of(plan: Plan, viewer: Id, target: Id, season: Season = :winter) -> Outlook {
@@ -78,4 +79,14 @@ test "a balcony's deck hides what's above it from the window below" {
   outlook = outlook_of(plus(two_houses(floor: 0), sites.balcony()), bedroom, patio)
   expect outlook.sees(line(-60.0, 165.0, 540.0, 405.0))
   expect outlook.verdict(line(-60.0, 165.0, 540.0, 455.0)) is :screened(5, _)
+}
+
+test "an obstacle that's left out for being far off would have stopped no line" (seed: u32) {
+  scene = Scene.of(drawn_lot(seed))
+  places = scene.places.values()
+  (viewer, target) = (places[Int(seed) % places.size], places[Int(seed) / 8 % places.size])
+  outlook = scene.outlook(viewer, target, :summer)
+  homes = [viewer, target].filter(place => place.opening is not none).map(place => place.home)
+  whole = Outlook { ..outlook, obstacles: scene.obstacles.filter(it => not homes.has(it.id)) }
+  expect outlook.lines().all(line => outlook.verdict(line) == whole.verdict(line))
 }

@@ -3,7 +3,7 @@ import ./geometry { Line }
 import ./glimpses { glimpses }
 import ./obstacles { Season }
 import ./parts { Id, Peg }
-import ./places { Place }
+import ./places { Place, is_marked_private, is_of_new_home, looks_from_new_home, place_of }
 import ./sight { Outlook, Scene, length_of }
 import ./site_plan { Plan, Settings }
 
@@ -77,6 +77,7 @@ fn sights_of(scene: Scene, viewer: Place, target: Place) -> List<Sight> {
     }
   }
 
+  claim if result.is_empty() { sees_no_closer(scene, viewer, target, none) }
   claim every sight in result { is_real(scene, viewer, target, sight) }
 
   if not concerns(scene.settings, viewer, target) { return [] }
@@ -95,18 +96,29 @@ fn sights_of(scene: Scene, viewer: Place, target: Place) -> List<Sight> {
   })
 }
 
-// Whether every line that's open in winter from the one place to the other is at least this long.
-// With no length, it's whether there's no such line at all.
+// Whether every line from spot to spot that's open in winter is at least this long. With no length,
+// it's whether there's no such line at all, and the search between the spots finds none either.
 pub spec fn sees_no_closer(scene: Scene, viewer: Place, target: Place, length: Int?) -> Bool {
   outlook = scene.outlook(viewer, target, :winter)
-  not concerns(scene.settings, viewer, target) or every line in outlook.lines() {
-    not outlook.sees(line) or (length is some(least) and least <= length_of(line))
-  }
+  not concerns(scene.settings, viewer, target)
+    or ((length is not none or glimpses(outlook).is_empty()) and every line in outlook.lines() {
+      not outlook.sees(line) or (length is some(least) and least <= length_of(line))
+    })
 }
 
-// Whether a sight's line is open in winter, and is as long as it says.
+// Whether a sight is of a view that matters, along a line between those two places that's open in
+// winter, and is as long as it says.
 spec fn is_real(scene: Scene, viewer: Place, target: Place, sight: Sight) -> Bool {
-  scene.outlook(viewer, target, :winter).sees(sight.line) and sight.length == length_of(sight.line)
+  outlook = scene.outlook(viewer, target, :winter)
+  concerns(scene.settings, viewer, target)
+    and (sight.viewer, sight.target) == (viewer.id, target.id)
+    and (has_line(outlook.lines(), sight.line) or has_line(glimpses(outlook), sight.line))
+    and outlook.sees(sight.line)
+    and sight.length == length_of(sight.line)
+}
+
+spec fn has_line(lines: [Line], wanted: Line) -> Bool {
+  any line in lines { identical(line, wanted) }
 }
 
 // Returns none if neither place overlooks the other.
@@ -206,4 +218,52 @@ pub fn survey(plan: Plan) -> List<Finding> {
 
   findings.sort_by(finding => finding.worst.length)
   findings
+}
+
+// Whether the owner's rules protect the one part from the other. It's worded from the plan alone.
+spec fn is_protected_from(plan: Plan, viewer: Id, target: Id) -> Bool {
+  looks_from_new_home(plan, viewer)
+    and is_marked_private(plan, target)
+    and plan.home_of(viewer) != plan.home_of(target)
+    and (plan.settings.protects_new_homes or not is_of_new_home(plan, target))
+}
+
+// If a new window or balcony has an open line to another home's private place, then the two are
+// listed, with a view that's at least as close. It leaves out places whose boxes are out of reach.
+pub proof fn no_view_is_passed_over(plan: Plan, pair: Pair, from: Id, to: Id, line: Line) {
+  require Scene.of(plan) returns _,
+    survey(plan) returns _,
+    finding_for(Scene.of(plan), pair) returns _
+  require pair.has(from), pair.has(to), is_protected_from(plan, from, to)
+
+  claim if place_of(plan, from) is some(viewer)
+      and place_of(plan, to) is some(target)
+      and viewer.bounds.gap_to(target.bounds) < F64(plan.settings.reach + 1)
+      and has_line(Scene.of(plan).outlook(viewer, target, :winter).lines(), line)
+      and Scene.of(plan).outlook(viewer, target, :winter).sees(line) {
+    any finding in survey(plan) {
+      finding.pair == pair and finding.worst.length <= length_of(line)
+    }
+  }
+
+  scene = Scene.of(plan)
+  if scene.places.get(from) is some(viewer) and scene.places.get(to) is some(target) {
+    prove sees_no_closer(scene, viewer, target, finding_for(scene, pair)?.worst.length)
+    prove if finding_for(scene, pair) is some(found) {
+      any finding in survey(plan) {
+        finding.pair == pair and finding.worst.length == found.worst.length
+      }
+    }
+  }
+}
+
+// Nobody is named for a view that the rules allow.
+pub proof fn only_protected_places_are_listed(plan: Plan, finding: Finding) {
+  require Scene.of(plan) returns _, survey(plan) returns _
+  require any listed in survey(plan) { identical(listed, finding) }
+
+  claim is_protected_from(plan, finding.worst.viewer, finding.worst.target)
+  claim finding.pair.has(finding.worst.viewer) and finding.pair.has(finding.worst.target)
+
+  prove identical(finding_for(Scene.of(plan), finding.pair), some(finding))
 }

@@ -103,3 +103,12 @@ test "people on a raised patio are that much higher" {
   // That's 6 m across and 1.8 m down.
   expect survey(plan).map(finding => finding.worst.length) == [626]
 }
+
+test "a pair is listed when its nearest spots are at the privacy distance, and not beyond it" {
+  // The eye and the patio's nearest spot are level, and 6 m apart.
+  var plan = two_houses(floor: 0)
+  plan.settings.reach = 600
+  expect survey(plan).map(finding => finding.worst.length) == [600]
+  plan.settings.reach = 599
+  expect pairs(plan) == []
+}
