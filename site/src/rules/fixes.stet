@@ -1,9 +1,11 @@
 // The changes that can close a view, and the check that each has to pass before it's offered.
 import ./measures { flaw_in }
-import ./parts { Fence, Id, Length, Part, Screens, Side }
+import ./parts { Balcony, Fence, Id, Length, Mount, Part, Screens, Shape, Side, Window }
+import ./places { is_of_new_home }
 import ./sight { Scene }
 import ./site_plan { Plan }
 import ./survey { Pair, finding_for, is_plainly_open, survey }
+import ./window_proposals { is_new_window, new_window }
 
 // A balcony's screens are only ever raised, so a side that's 0 in `screen_balcony` is left alone.
 pub type Change =
@@ -37,9 +39,60 @@ pub spec fn adds_nothing_taller(before: Plan, after: Plan, limit: Int) -> Bool {
   }
 }
 
+// Whether a part is as it was, but for a new window's higher sill or its place along the wall, or a
+// balcony's higher screens.
+spec fn is_fairly_altered(was: Shape, now: Shape, is_new: Bool) -> Bool {
+  match (was, now) {
+    (:window(before), :window(after)) if is_new => after.sill >= before.sill
+      and after == Window {
+        ..before,
+        sill: after.sill,
+        mount: Mount { ..before.mount, along: after.mount.along },
+      }
+    (:balcony(before), :balcony(after)) => after == Balcony { ..before, screens: after.screens }
+      and every side: Side { after.screens.on(side) >= before.screens.on(side) }
+    else => now == was
+  }
+}
+
+// Whether every part is still there, altered only by fair means, and all that's added is screens.
+// So no room stops being private, no tree turns evergreen and no neighbor's window is touched.
+pub spec fn keeps_the_site(before: Plan, after: Plan) -> Bool {
+  (every id, part in before.parts {
+    after.parts.get(id) is some(now)
+      and now.name == part.name
+      and is_fairly_altered(part.shape, now.shape, is_of_new_home(before, id))
+  })
+    and every id, part in after.parts {
+      before.parts.has(id) or (part.shape is :fence(fence) and fence.is_screen)
+    }
+}
+
+// One fair change after another is still fair.
+pub proof fn site_stays_kept(first: Plan, second: Plan, third: Plan) {
+  require keeps_the_site(first, second), keeps_the_site(second, third)
+
+  claim keeps_the_site(first, third)
+
+  prove every id: Id { first.house(id) == second.house(id) }
+  prove every id, _ in first.parts { first.home_of(id) == second.home_of(id) }
+  prove every id, _ in first.parts { is_of_new_home(first, id) == is_of_new_home(second, id) }
+}
+
+// Only a new window may be changed, a sill only goes up, and what's built is held to the limit.
+fn Change.is_allowed(self, plan: Plan) -> Bool {
+  match self {
+    :raise_sill(id, sill) => new_window(plan, id) is some((window, _)) and sill >= window.sill
+    :shift(id, _) => is_new_window(plan, id)
+    :screen_balcony(..) => true
+    :build_screens(panels) => panels.all(panel => panel.is_screen)
+  }
+}
+
 pub fn changed(plan: Plan, change: Change) -> Plan {
   claim result.settings == plan.settings
   claim every id, _ in plan.parts { result.parts.has(id) }
+  claim if change.is_allowed(plan) { keeps_the_site(plan, result) }
   claim if change.screen_height() <= plan.settings.screen_limit {
     adds_nothing_taller(plan, result, plan.settings.screen_limit)
   }
@@ -76,13 +129,14 @@ pub type Fix {
   claim finding_for(Scene.of(@after), @pair) is none
   claim @change.screen_height() <= @after.settings.screen_limit
 
-// Whether `fix` does its job on this plan by fair means. It can't loosen the settings, take away a
-// place, build above the limit, or leave any overlooking pair that isn't among those `listed`.
+// Whether `fix` does its job on this plan by fair means. It can't loosen the settings, alter the
+// rest of the site, build above the limit, or leave an overlooking pair that isn't another of those
+// `listed`.
 pub spec fn is_sound(fix: Fix, plan: Plan, listed: [Pair]) -> Bool {
   fix.after.settings == plan.settings
-    and (every id, _ in plan.parts { fix.after.parts.has(id) })
+    and keeps_the_site(plan, fix.after)
     and adds_nothing_taller(plan, fix.after, plan.settings.screen_limit)
-    and every finding in survey(fix.after) { listed.has(finding.pair) }
+    and every finding in survey(fix.after) { finding.pair != fix.pair and listed.has(finding.pair) }
 }
 
 // Makes the change on a copy of the plan, and traces every view again. `listed` has the pairs that
@@ -93,6 +147,7 @@ pub fn check(plan: Plan, listed: [Pair], pair: Pair, change: Change) -> Fix? {
   }
 
   if change.screen_height() > plan.settings.screen_limit { return none }
+  if not change.is_allowed(plan) { return none }
   after = changed(plan, change)
   if is_plainly_open(Scene.of(after), pair) or flaw_in(after) is not none { return none }
 

@@ -77,6 +77,18 @@ test "a window isn't shifted behind a tree that's bare in winter" {
 test "a neighbor's window is never changed" {
   plan = plus(two_houses(), sites.window(neighbor, :west, 280))
   expect raised_sills(plan, 5).is_empty() and shifts(plan, 5).is_empty()
+
+  // Both windows are at eye level, so either sill would close the view.
+  (facing, listed) = (Pair { first: bedroom, second: 5 }, survey(plan).map(it => it.pair))
+  expect check(plan, listed, facing, :raise_sill(bedroom, 165)) is not none
+  expect check(plan, listed, facing, :raise_sill(5, 165)) is none
+}
+
+test "a panel that isn't marked as a screen is refused, since the limit wouldn't follow it" {
+  wall = Fence { from: Peg { x: 515, y: -300 }, to: Peg { x: 515, y: 300 }, height: 270 }
+  plan = sites.limited(two_houses(), 300)
+  expect check(plan, [overlooked], overlooked, screen(515, 270)) is not none
+  expect check(plan, [overlooked], overlooked, :build_screens([wall])) is none
 }
 
 test "a shifted window keeps clear of the corners and the next window" {

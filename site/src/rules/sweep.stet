@@ -1,6 +1,6 @@
 // Fixes every finding of a plan. It goes a step at a time, so that the page can keep responding.
 import ./advice { Offer, advise }
-import ./fixes { adds_nothing_taller }
+import ./fixes { adds_nothing_taller, keeps_the_site, site_stays_kept }
 import ./site_plan { Plan }
 import ./survey { Pair, survey }
 
@@ -13,8 +13,24 @@ pub type Sweep {
 }
   claim @current.settings == @start.settings
   claim adds_nothing_taller(@start, @current, @start.settings.screen_limit)
+  claim keeps_the_site(@start, @current)
+
+  // The page saves the last fix's plan, so all of this is true of that.
+  claim identical(@current, @chosen.last()?.fix.after else @start)
+
+  // No pair overlooks that didn't at the start, and none that was fixed has been opened again.
+  claim every finding in survey(@current) {
+    any before in survey(@start) { before.pair == finding.pair }
+  }
+
+  claim every finding in survey(@current) {
+    every offer in @chosen { offer.fix.pair != finding.pair }
+  }
 
 pub fn Sweep.new(plan: Plan) -> Sweep {
+  claim identical(result.start, plan) and result.chosen.is_empty()
+  claim every finding in survey(plan) { result.waiting.has(finding.pair) }
+
   Sweep {
     start: plan,
     current: plan,
@@ -26,12 +42,16 @@ pub fn Sweep.new(plan: Plan) -> Sweep {
 // Gives the closest pair that's waiting the fix that closes the most views. That's one on a
 // neighbor's land only if there's no other.
 pub fn Sweep.step(edit self) {
+  claim identical(@start, old @start)
+  claim @waiting == (old @waiting)[..max(0, (old @waiting).size - 1)]
+
   pair = @waiting.pop() else return
   findings = survey(@current)
   finding = findings.first_where(it => it.pair == pair) else return
   offers = advise(@current, findings.map(it => it.pair), finding).offers
   best = offers.min_by(offer => (offer.remedy.needs_consent(@current), -offer.fix.also_closes))
     else return
+  proof site_stays_kept(@start, @current, best.fix.after)
   @current = best.fix.after
   @chosen.push(best)
 }

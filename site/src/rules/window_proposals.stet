@@ -10,7 +10,7 @@ const shift_step = 10
 // A shifted window keeps this much wall between it and a corner or another window.
 const pier = 20
 
-fn new_window(plan: Plan, id: Id) -> (Window, House)? {
+pub fn new_window(plan: Plan, id: Id) -> (Window, House)? {
   :window(window) = (try plan.shape(id)) else return none
   house = try plan.house(window.mount.house)
   if house.is_new { (window, house) } else { none }
