@@ -1,8 +1,11 @@
 // Looks between the spots where people are tried, for a view that slips past all of them.
 import ./bundles { Bundle, Patch, shuts }
 import ./geometry { Line }
-import ./joints { joints_of }
-import ./sight { Outlook }
+import ./joints { Joint, has_joint, joints_between, joints_of }
+import ./obstacles { Obstacle }
+import ./sight { Outlook, has_solids_of, look_alike, same_open_among }
+
+part lemmas/glimpses
 
 // The search stops at patches that are this small.
 const finest_span = 0.5
@@ -17,17 +20,19 @@ pub fn glimpses(outlook: Outlook) -> List<Line> {
   claim every line in result { outlook.sees(line) }
 
   joints = joints_of(outlook.obstacles)
-  var bundles = whole_bundles(outlook).filter(bundle => not shuts(outlook, joints, bundle))
-  var open = bundles.flat_map(it => it.edges()).filter(line => outlook.sees(line))
+  var bundles = in_doubt(outlook, joints, whole_bundles(outlook))
+  var open = outlook.open_among(bundles.flat_map(it => it.edges()))
   while open.is_empty() and not bundles.is_empty() {
-    bundles = thinned(bundles)
-    open = bundles.flat_map(it => it.middle_edges()).filter(line => outlook.sees(line))
-    bundles = bundles
-      .flat_map(it => it.halves())
-      .filter(bundle => bundle.span() > finest_span and not shuts(outlook, joints, bundle))
+    sample = thinned(bundles)
+    open = outlook.open_among(sample.flat_map(it => it.middle_edges()))
+    bundles = in_doubt(outlook, joints, sample.flat_map(it => it.halves()))
   }
 
   open
+}
+
+fn in_doubt(outlook: Outlook, joints: [Joint], bundles: [Bundle]) -> List<Bundle> {
+  bundles.filter(bundle => bundle.span() > finest_span and not shuts(outlook, joints, bundle))
 }
 
 // There's one for each height at which someone can be seen.
@@ -38,7 +43,7 @@ pub fn whole_bundles(outlook: Outlook) -> List<Bundle> {
     .map(height => Bundle { eyes, bodies: Patch { area: target.standing, height } })
 }
 
-fn thinned(take bundles: List<Bundle>) -> List<Bundle> {
+fn thinned(bundles: [Bundle]) -> List<Bundle> {
   if bundles.size <= most_bundles { return bundles }
   List.filled_by(most_bundles, i => bundles[i * bundles.size / most_bundles])
 }

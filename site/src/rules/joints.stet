@@ -9,7 +9,28 @@ import ./solids { Panel, Solid }
 pub data Joint { corner: Point, first: Point, second: Point, bottom: F64, top: F64 }
 
 pub fn joints_of(obstacles: [Obstacle]) -> List<Joint> {
-  obstacles.flat_map(one => obstacles.flat_map(other => joints_between(one.solid, other.solid)))
+  claim every one in obstacles {
+    every other in obstacles {
+      every joint in joints_between(one.solid, other.solid) { has_joint(result, joint) }
+    }
+  }
+
+  claim every joint in result {
+    any one in obstacles {
+      any other in obstacles { has_joint(joints_between(one.solid, other.solid), joint) }
+    }
+  }
+
+  var joints = List<Joint>()
+  for one in obstacles {
+    for other in obstacles { joints.extend(joints_between(one.solid, other.solid)) }
+  }
+
+  joints
+}
+
+pub spec fn has_joint(joints: [Joint], wanted: Joint) -> Bool {
+  any joint in joints { identical(joint, wanted) }
 }
 
 pub fn joints_between(one: Solid, other: Solid) -> List<Joint> {

@@ -122,8 +122,42 @@ pub fn range_message(label: Str, least: Int, most: Int) -> Text {
   "{label} has to be from {meters(least)} to {meters(most)}."
 }
 
+spec fn is_in_range(shape: Shape, measure: Measure) -> Bool {
+  if length(shape, measure) is some(found) { measure.least <= found <= measure.most }
+}
+
+// Whether a part's own lengths make sense, wherever it is.
+pub spec fn is_well_sized(shape: Shape) -> Bool {
+  (every measure in Measure.all { is_in_range(shape, measure) }) and match shape {
+    :window(window) => window.head - window.sill >= least_glass
+    :tree(tree) => tree.height > tree.clearance
+    :fence(fence) => not (fence.run().length() < 10.0)
+    else => true
+  }
+}
+
+// Whether a window or a balcony is on its house's wall, and clear of the others there.
+spec fn fits_its_wall(plan: Plan, id: Id, patch: Patch, margin: Length) -> Bool {
+  plan.house(patch.mount.house) is some(house)
+    and margin <= patch.mount.along
+    and patch.right() + margin <= house.wall_length(patch.mount.wall)
+    and patch.top <= house.eaves
+    and every other, part in plan.parts {
+      if other != id and patch_of(part.shape) is some(beside) { not patch.clashes(beside, margin) }
+    }
+}
+
+pub spec fn is_buildable(plan: Plan, id: Id, margin: Length) -> Bool {
+  shape = plan.shape(id) else return true
+  is_well_sized(shape)
+    and (if patch_of(shape) is some(patch) { fits_its_wall(plan, id, patch, margin) })
+    and if shape is :patio(patio) and patio.home is some(home) { plan.house(home) is not none }
+}
+
 // Says what's wrong with the first part that couldn't be built, if there is one.
 pub fn flaw_in(plan: Plan) -> Text? {
+  claim (result is none) == every id, _ in plan.parts { is_buildable(plan, id, 0) }
+
   for id, _ in plan.parts {
     if flaw_in_part(plan, id) is some(flaw) { return flaw }
   }
@@ -133,12 +167,11 @@ pub fn flaw_in(plan: Plan) -> Text? {
 
 // A window or a balcony also has to keep `margin` from its wall's corners, and from its own kind.
 pub fn flaw_in_part(plan: Plan, id: Id, margin: Length = 0) -> Text? {
+  claim (result is none) == is_buildable(plan, id, margin)
+
   shape = try plan.shape(id)
-  for measure in Measure.all {
-    found = length(shape, measure) else continue
-    if found != measure.nearest(found) {
-      return range_message(measure.label, measure.least, measure.most)
-    }
+  if out_of_range(shape) is some(measure) {
+    return range_message(measure.label, measure.least, measure.most)
   }
 
   name = plan.name_of(id)
@@ -156,7 +189,22 @@ pub fn flaw_in_part(plan: Plan, id: Id, margin: Length = 0) -> Text? {
   }
 }
 
+fn out_of_range(shape: Shape) -> Measure? {
+  claim (result is none) == every measure in Measure.all { is_in_range(shape, measure) }
+
+  for measure in Measure.all {
+    found = length(shape, measure) else continue
+    if found != measure.nearest(found) { return measure }
+  }
+
+  none
+}
+
 fn flaw_in_mount(plan: Plan, id: Id, shape: Shape, margin: Length) -> Text? {
+  claim if patch_of(shape) is some(patch) {
+    (result is none) == fits_its_wall(plan, id, patch, margin)
+  }
+
   (name, patch) = (plan.name_of(id), try patch_of(shape))
   house = plan.house(patch.mount.house) else return "{name} is on a house that isn't there."
   if patch.mount.along < margin or patch.right() + margin > house.wall_length(patch.mount.wall) {

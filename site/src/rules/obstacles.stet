@@ -45,7 +45,7 @@ pub fn obstacles_of(plan: Plan) -> List<Obstacle> {
 
   var obstacles = List<Obstacle>()
   for id, part in plan.parts {
-    loses_leaves = part.shape is :tree(tree) and tree.foliage == :deciduous
+    loses_leaves = part.shape.loses_leaves()
     for solid in solids_of(plan, part.shape) {
       obstacles.push(Obstacle { id, solid, bounds: solid.bounds(), loses_leaves })
     }

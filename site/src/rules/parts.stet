@@ -71,6 +71,8 @@ pub fn Shape.mount(self) -> Mount? {
   }
 }
 
+pub fn Shape.loses_leaves(self) -> Bool { self is :tree(tree) and tree.foliage == :deciduous }
+
 // The height of its tallest privacy screen, or 0 if it has none.
 pub fn Shape.screen_height(self) -> Length {
   match self {

@@ -1,9 +1,14 @@
 // Traces lines of sight from one place to another.
 import ./geometry { Bounds, Line }
-import ./obstacles { Obstacle, Season, are_obstacles_of, has_obstacle, is_deciduous, obstacles_of }
-import ./parts { Id }
-import ./places { Place, place_of }
+import ./obstacles {
+  Obstacle, Season, are_obstacles_of, has_obstacle, is_deciduous, obstacle_for, obstacles_of,
+  solids_of,
+}
+import ./parts { Id, Shape }
+import ./places { Place, is_place, place_of }
 import ./site_plan { Plan, Settings }
+
+part lemmas/sight
 
 // All that tracing needs from a plan, which is worked out once for all of its pairs.
 pub data Scene { settings: Settings, places: Map<Id, Place>, obstacles: List<Obstacle> }
@@ -145,7 +150,9 @@ pub fn Outlook.lines(self) -> List<Line> {
 
 pub fn Outlook.sees(self, line: Line) -> Bool { @verdict(line) is :seen }
 
-// Whether any of those lines is open. It makes no more of them than it has to.
+pub fn Outlook.open_among(self, lines: [Line]) -> List<Line> { lines.filter(line => @sees(line)) }
+
+// Whether any of its lines is open. It makes no more of them than it has to.
 pub fn Outlook.has_open_line(self) -> Bool {
   claim result == any line in @lines() { @sees(line) }
 

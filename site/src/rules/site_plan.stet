@@ -47,6 +47,15 @@ pub fn Plan.full_name(self, id: Id) -> Text {
   "{@name_of(home)} · {@name_of(id)}"
 }
 
+// The plan without the trees that lose their leaves.
+pub fn Plan.in_winter(self) -> Plan {
+  Plan {
+    title: @title,
+    settings: @settings,
+    parts: @parts.filter((_, part) => not part.shape.loses_leaves()),
+  }
+}
+
 pub fn Plan.add(edit self, take part: Part) -> ignorable Id {
   claim not (old @parts).has(result)
 
@@ -62,8 +71,34 @@ pub fn Plan.reshape(edit self, id: Id, shape: Shape) {
 
 // A house takes its windows and balconies with it. Its patios stay, and belong to nobody.
 pub fn Plan.remove(edit self, id: Id) {
+  // If nothing belongs to the part, all the others stay just as they were.
+  claim (@title, @settings) == old (@title, @settings)
+  claim if every other, _ in old @parts { (old self).home_of(other) != id } {
+    identical(@parts.entry_list(), (old @parts).entry_list().filter(entry => entry.key != id))
+  }
+
   @parts.retain((other, part) => other != id and part.shape.mount()?.house != id)
+  spec kept = @parts.entry_list()
+  spec is_alone = every other, _ in old @parts { (old self).home_of(other) != id }
+  prove if is_alone {
+    identical(kept, (old @parts).entry_list().filter(entry => entry.key != id))
+  } by {
+    filter_same(
+      (old @parts).entry_list(),
+      entry => entry.key != id and entry.value.shape.mount()?.house != id,
+      entry => entry.key != id,
+    )
+  }
+
+  prove if is_alone {
+    every entry in kept {
+      not (entry.value.shape is :patio(patio) and patio.home == id)
+    }
+  }
+
   for _, edit part in @parts {
+    invariant if is_alone { identical(@parts.entry_list(), kept) }
+
     if edit part.shape is :patio(patio) and patio.home == id { patio.home = none }
   }
 }

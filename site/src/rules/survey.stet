@@ -1,11 +1,15 @@
 // Finds each pair of places where one overlooks the other, and the worst view between them.
 import ./geometry { Line }
-import ./glimpses { glimpses }
+import ./glimpses { glimpses, same_glimpses }
 import ./obstacles { Season }
 import ./parts { Id, Peg }
 import ./places { Place, is_marked_private, is_of_new_home, looks_from_new_home, place_of }
-import ./sight { Outlook, Scene, length_of }
+import ./sight {
+  Outlook, Scene, length_of, look_alike, same_open_among, same_scenes, stand_alike, winter_alike,
+}
 import ./site_plan { Plan, Settings }
+
+part lemmas/survey
 
 // Two places, in the order of their ids. So two windows that face each other make just one pair.
 pub data Pair { first: Id, second: Id } where first < second
@@ -62,7 +66,7 @@ pub fn concerns(settings: Settings, viewer: Place, target: Place) -> Bool {
 // The lines that are open from spot to spot. If there are none, the closest glimpse stands for
 // them.
 fn open_lines(outlook: Outlook) -> List<Line> {
-  lines = outlook.lines().filter(line => outlook.sees(line))
+  lines = outlook.open_among(outlook.lines())
   if not lines.is_empty() { return lines }
   [glimpses(outlook).min_by(line => line.length().ordered_bits()) else return []]
 }
@@ -138,10 +142,13 @@ pub fn finding_for(scene: Scene, pair: Pair) -> Finding? {
 
   (first, second) = (try scene.places.get(pair.first), try scene.places.get(pair.second))
   sights = sights_of(scene, first, second) + sights_of(scene, second, first)
-
-  // Many lines round to the same centimeter, and their exact lengths settle the tie.
-  worst = try sights.min_by(sight => (sight.length, sight.line.length().ordered_bits()))
+  worst = try closest(sights)
   Finding { pair, sights, worst, spot_counts: (first.spots.size, second.spots.size) }
+}
+
+// Many lines round to the same centimeter, and their exact lengths settle the tie.
+fn closest(sights: [Sight]) -> Sight? {
+  sights.min_by(sight => (sight.length, sight.line.length().ordered_bits()))
 }
 
 // A quick way to tell that a pair overlooks, which stops at the first open line from spot to spot.
@@ -220,6 +227,13 @@ pub fn survey(plan: Plan) -> List<Finding> {
   findings
 }
 
+// Whether the survey, and the calls that it makes, return without a panic.
+pub spec fn is_traced(plan: Plan) -> Bool {
+  survey(plan) returns _
+    and Scene.of(plan) returns _
+    and every pair: Pair { finding_for(Scene.of(plan), pair) returns _ }
+}
+
 // Whether the owner's rules protect the one part from the other. It's worded from the plan alone.
 spec fn is_protected_from(plan: Plan, viewer: Id, target: Id) -> Bool {
   looks_from_new_home(plan, viewer)
@@ -231,9 +245,7 @@ spec fn is_protected_from(plan: Plan, viewer: Id, target: Id) -> Bool {
 // If a new window or balcony has an open line to another home's private place, then the two are
 // listed, with a view that's at least as close. It leaves out places whose boxes are out of reach.
 pub proof fn no_view_is_passed_over(plan: Plan, pair: Pair, from: Id, to: Id, line: Line) {
-  require Scene.of(plan) returns _,
-    survey(plan) returns _,
-    finding_for(Scene.of(plan), pair) returns _
+  require is_traced(plan)
   require pair.has(from), pair.has(to), is_protected_from(plan, from, to)
 
   claim if place_of(plan, from) is some(viewer)
@@ -259,7 +271,7 @@ pub proof fn no_view_is_passed_over(plan: Plan, pair: Pair, from: Id, to: Id, li
 
 // Nobody is named for a view that the rules allow.
 pub proof fn only_protected_places_are_listed(plan: Plan, finding: Finding) {
-  require Scene.of(plan) returns _, survey(plan) returns _
+  require is_traced(plan)
   require any listed in survey(plan) { identical(listed, finding) }
 
   claim is_protected_from(plan, finding.worst.viewer, finding.worst.target)
