@@ -1,9 +1,14 @@
 // Gathers the fixes for one finding: the smallest of each kind that passes the check.
-import ./fixes { Fix, Proposal, is_sound, smallest }
-import ./screen_proposals { Siting, screen_proposals }
+import ./fixes {
+  Fix, Proposal, has_same_pairs, has_sound_trees, is_checked, is_sound, same_smallest, smallest,
+}
+import ./screen_proposals { Exposure, Siting, screen_proposals }
+import ./sight { stand_alike }
 import ./site_plan { Plan }
-import ./survey { Finding, Pair }
+import ./survey { Finding, Pair, is_same_finding }
 import ./window_proposals { raised_sills, shifts }
+
+part lemmas/advice
 
 pub type Remedy = sill | shift | screen(Siting)
 
@@ -23,31 +28,44 @@ pub fn advise(plan: Plan, listed: [Pair], finding: Finding) -> Advice {
     offer.fix.pair == finding.pair and is_sound(offer.fix, plan, listed)
   }
 
-  pair = finding.pair
-  screens = screen_proposals(plan, finding)
-  var kinds: List<(Remedy, List<Proposal>)> = [
-    (:shift, shifts(plan, pair.first) + shifts(plan, pair.second)),
-    (:sill, raised_sills(plan, pair.first) + raised_sills(plan, pair.second)),
-  ]
-  for siting, proposals in screens { kinds.push((:screen(siting), proposals)) }
-
-  var offers = List<Offer>()
-  for (remedy, proposals) in kinds {
-    if smallest(plan, listed, pair, proposals) is some((fix, size)) {
-      offers.push(Offer { remedy, fix, size })
-    }
-  }
-
+  Options { kinds, height_needed } = options_for(plan.in_winter(), exposure_of(finding))
+  var offers = kinds.filter_map(kind => offer_for(plan, listed, finding.pair, kind))
   offers.sort_by(offer => if offer.remedy is :screen(_) { offer.size } else { 0 })
+  Advice { offers, height_needed }
+}
+
+fn exposure_of(finding: Finding) -> Exposure {
+  Exposure { pair: finding.pair, lines: finding.sights.map(sight => sight.line) }
+}
+
+data Kind { remedy: Remedy, proposals: List<Proposal> }
+
+// All that's worth trying. It's worked out on the winter plan, so no leaves can come into it.
+data Options { kinds: List<Kind>, height_needed: Int? }
+
+fn options_for(plan: Plan, exposure: Exposure) -> Options {
+  Pair { first, second } = exposure.pair
+  screens = screen_proposals(plan, exposure)
+  var kinds: List<Kind> = [
+    Kind { remedy: :shift, proposals: shifts(plan, first) + shifts(plan, second) },
+    Kind { remedy: :sill, proposals: raised_sills(plan, first) + raised_sills(plan, second) },
+  ]
+  for siting, proposals in screens { kinds.push(Kind { remedy: :screen(siting), proposals }) }
+
   lowest = screens.values().flat_map(all => all.map(it => it.change.screen_height())).min()
-  Advice {
-    offers,
+  Options {
+    kinds,
     height_needed: if lowest is some(height) and height > plan.settings.screen_limit {
       height
     } else {
       none
     },
   }
+}
+
+fn offer_for(plan: Plan, listed: [Pair], pair: Pair, kind: Kind) -> Offer? {
+  (fix, size) = try smallest(plan, listed, pair, kind.proposals)
+  Offer { remedy: kind.remedy, fix, size }
 }
 
 // Whether it would be built on property that isn't one of the new homes'.

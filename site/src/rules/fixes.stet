@@ -1,11 +1,13 @@
 // The changes that can close a view, and the check that each has to pass before it's offered.
-import ./measures { flaw_in }
+import ./measures { flaw_in, is_buildable, is_well_sized }
 import ./parts { Balcony, Fence, Id, Length, Mount, Part, Screens, Shape, Side, Window }
 import ./places { is_of_new_home }
-import ./sight { Scene }
+import ./sight { Scene, has_all_in_winter, is_named, same_houses, same_scenes, stand_alike }
 import ./site_plan { Plan }
-import ./survey { Pair, finding_for, is_plainly_open, survey }
+import ./survey { Pair, finding_for, is_plainly_open, is_traced, same_survey, survey }
 import ./window_proposals { is_new_window, new_window }
+
+part lemmas/fixes
 
 // A balcony's screens are only ever raised, so a side that's 0 in `screen_balcony` is left alone.
 pub type Change =
@@ -89,10 +91,38 @@ fn Change.is_allowed(self, plan: Plan) -> Bool {
   }
 }
 
+// What a change makes of one part's shape.
+spec fn altered(id: Id, shape: Shape, change: Change) -> Shape {
+  match (shape, change) {
+    (:window(window), :raise_sill(chosen, sill)) if chosen == id =>
+      :window(Window { ..window, sill })
+    (:window(window), :shift(chosen, along)) if chosen == id =>
+      :window(Window { ..window, mount: Mount { ..window.mount, along } })
+    (:balcony(balcony), :screen_balcony(chosen, screens)) if chosen == id =>
+      :balcony(Balcony { ..balcony, screens: balcony.screens.at_least(screens) })
+    else => shape
+  }
+}
+
+// Whether `after` is the plan with just this change made.
+spec fn is_made(plan: Plan, change: Change, after: Plan) -> Bool {
+  (every id, part in plan.parts { after.shape(id) == altered(id, part.shape, change) })
+    and (every id, part in after.parts {
+      plan.parts.has(id)
+        or (change is :build_screens(panels) and part.shape is :fence(fence) and panels.has(fence))
+    })
+    and if change is :build_screens(panels) {
+      every panel in panels {
+        any _, part in after.parts { part.shape == :fence(panel) }
+      }
+    }
+}
+
 pub fn changed(plan: Plan, change: Change) -> Plan {
   claim result.settings == plan.settings
   claim every id, _ in plan.parts { result.parts.has(id) }
   claim if change.is_allowed(plan) { keeps_the_site(plan, result) }
+  claim is_made(plan, change, result)
   claim if change.screen_height() <= plan.settings.screen_limit {
     adds_nothing_taller(plan, result, plan.settings.screen_limit)
   }
@@ -139,11 +169,25 @@ pub spec fn is_sound(fix: Fix, plan: Plan, listed: [Pair]) -> Bool {
     and every finding in survey(fix.after) { finding.pair != fix.pair and listed.has(finding.pair) }
 }
 
+// Whether a change is fair, can be built, closes the pair's view and opens no other.
+pub spec fn passes(plan: Plan, listed: [Pair], pair: Pair, change: Change) -> Bool {
+  after = changed(plan, change)
+  change.screen_height() <= plan.settings.screen_limit
+    and change.is_allowed(plan)
+    and (every id, _ in after.parts { is_buildable(after, id, 0) })
+    and every finding in survey(after) { finding.pair != pair and listed.has(finding.pair) }
+}
+
 // Makes the change on a copy of the plan, and traces every view again. `listed` has the pairs that
 // overlook now.
 pub fn check(plan: Plan, listed: [Pair], pair: Pair, change: Change) -> Fix? {
   claim if result is some(fix) {
     fix.pair == pair and fix.change == change and is_sound(fix, plan, listed)
+  }
+
+  // It refuses nothing that's fair and works.
+  claim if is_traced(changed(plan, change)) {
+    (result is not none) == passes(plan, listed, pair, change)
   }
 
   if change.screen_height() > plan.settings.screen_limit { return none }
@@ -169,9 +213,24 @@ pub fn smallest(plan: Plan, listed: [Pair], pair: Pair, proposals: [Proposal]) -
     }
   }
 
-  for proposal in proposals.sorted_by(it => it.size) {
+  // Of those that tie, it's the first.
+  spec in_order = by_size(proposals)
+  claim if result is some((fix, size)) {
+    any i in 0..in_order.size {
+      in_order[i] == Proposal { change: fix.change, size }
+        and check(plan, listed, pair, in_order[i].change) is not none
+        and every j in 0..i { check(plan, listed, pair, in_order[j].change) is none }
+    }
+  }
+
+  sorted = by_size(proposals)
+  for at, proposal in sorted {
+    invariant every j in 0..at { check(plan, listed, pair, sorted[j].change) is none }
+
     if check(plan, listed, pair, proposal.change) is some(fix) { return (fix, proposal.size) }
   }
 
   none
 }
+
+fn by_size(proposals: [Proposal]) -> List<Proposal> { proposals.sorted_by(it => it.size) }

@@ -7,7 +7,7 @@ import ./parts { Balcony, Fence, Id, Length, Peg, Screens, Side, Window, extent 
 import ./places { outdoor_spacing }
 import ./sight { Scene }
 import ./site_plan { Plan }
-import ./survey { Finding, Pair, glimpses_for }
+import ./survey { Pair, glimpses_for }
 
 const height_step = 5
 
@@ -28,10 +28,9 @@ pub fn Siting.place(self) -> Id? {
   if self is :on_balcony(id) | :beside_patio(id) | :outside_window(id) { id } else { none }
 }
 
-// The screens that would stop every open line of a finding, by where they'd stand. They aren't yet
+// The screens that would stop every open line of a pair, by where they'd stand. They aren't yet
 // checked, and may be over the limit. Each one's size is its area in square centimeters.
-pub fn screen_proposals(plan: Plan, finding: Finding) -> Map<Siting, List<Proposal>> {
-  exposure = Exposure { pair: finding.pair, lines: finding.sights.map(sight => sight.line) }
+pub fn screen_proposals(plan: Plan, exposure: Exposure) -> Map<Siting, List<Proposal>> {
   var proposals = Map<Siting, List<Proposal>>()
   proposals[:on_fence] = on_fences(plan, exposure)
   for id in [exposure.pair.first, exposure.pair.second] {
@@ -53,7 +52,7 @@ pub fn screen_proposals(plan: Plan, finding: Finding) -> Map<Siting, List<Propos
 }
 
 // The lines that are known to be open between two places.
-data Exposure { pair: Pair, lines: List<Line> }
+pub data Exposure { pair: Pair, lines: List<Line> }
 
 // Draws a screen for the known lines, and again with any that still get past it between the spots.
 // So it only grows for a line that's really open. Returns one screen, or none if none stops them.

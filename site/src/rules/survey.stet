@@ -153,6 +153,8 @@ fn closest(sights: [Sight]) -> Sight? {
 
 // A quick way to tell that a pair overlooks, which stops at the first open line from spot to spot.
 pub fn is_plainly_open(scene: Scene, pair: Pair) -> Bool {
+  claim if result and finding_for(scene, pair) returns found { found is not none }
+
   outlooks_for(scene, pair).any(outlook => outlook.has_open_line())
 }
 

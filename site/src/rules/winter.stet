@@ -1,11 +1,13 @@
-// Proves that trees which lose their leaves make no difference to what's listed. Nothing
+// Proves that trees which lose their leaves make no difference to what's listed or offered. Nothing
 // here runs, and the steps are in lemmas/.
+import ./advice { advise, has_offers_of, is_advised, same_advice }
+import ./fixes { has_same_pairs, has_sound_trees }
 import ./measures { flaw_in }
 import ./obstacles { is_deciduous }
 import ./parts { Id, Part }
 import ./sight { stand_alike }
 import ./site_plan { Plan }
-import ./survey { has_findings_of, is_traced, same_survey, survey }
+import ./survey { Finding, Pair, has_findings_of, is_same_finding, is_traced, same_survey, survey }
 
 // Whether two plans are the same once all of their deciduous trees have been taken away.
 spec fn differ_only_in_leaves(a: Plan, b: Plan) -> Bool { identical(a.in_winter(), b.in_winter()) }
@@ -46,6 +48,36 @@ pub proof fn leaves_change_no_finding(a: Plan, b: Plan) {
   rest_stands_alike(a, b)
   same_survey(a, b)
   same_survey(b, a)
+}
+
+// Each of those findings gets the same offers, and the same height for a screen over the limit.
+pub proof fn leaves_change_no_offer(a: Plan, b: Plan, one: Finding, other: Finding) {
+  require differ_only_in_leaves(a, b), flaw_in(a) is none, flaw_in(b) is none
+  require is_traced(a), is_traced(b), is_same_finding(one, other)
+  require is_advised(a, listed_on(a), one), is_advised(b, listed_on(b), other)
+
+  claim advise(a, listed_on(a), one).height_needed == advise(b, listed_on(b), other).height_needed
+  claim has_offers_of(advise(a, listed_on(a), one), advise(b, listed_on(b), other))
+  claim has_offers_of(advise(b, listed_on(b), other), advise(a, listed_on(a), one))
+
+  rest_stands_alike(a, b)
+  leaves_change_no_finding(a, b)
+  lists_same_pairs(survey(a), survey(b))
+  prove has_sound_trees(a) and has_sound_trees(b)
+  same_advice(a, b, listed_on(a), listed_on(b), one, other)
+  same_advice(b, a, listed_on(b), listed_on(a), other, one)
+}
+
+fn listed_on(plan: Plan) -> List<Pair> { pairs_in(survey(plan)) }
+fn pairs_in(findings: [Finding]) -> List<Pair> { findings.map(finding => finding.pair) }
+
+proof fn lists_same_pairs(a: [Finding], b: [Finding]) {
+  require has_findings_of(a, b), has_findings_of(b, a)
+
+  claim has_same_pairs(pairs_in(a), pairs_in(b))
+
+  prove every finding in a { pairs_in(b).has(finding.pair) }
+  prove every finding in b { pairs_in(a).has(finding.pair) }
 }
 
 proof fn rest_stands_alike(a: Plan, b: Plan) {

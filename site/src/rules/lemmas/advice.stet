@@ -1,0 +1,51 @@
+part of advice
+
+// Whether giving advice returns, and so would checking each proposal that it could try.
+pub spec fn is_advised(plan: Plan, listed: [Pair], finding: Finding) -> Bool {
+  advise(plan, listed, finding) returns _
+    and every kind in options_for(plan.in_winter(), exposure_of(finding)).kinds {
+      every it in kind.proposals { is_checked(plan, listed, finding.pair, it.change) }
+    }
+}
+
+spec fn is_same_offer(a: Offer, b: Offer) -> Bool {
+  a.remedy == b.remedy and a.fix.change == b.fix.change and a.size == b.size
+}
+
+// Whether each of the other's offers is made here too.
+pub spec fn has_offers_of(advice: Advice, other: Advice) -> Bool {
+  every wanted in other.offers {
+    any offer in advice.offers { is_same_offer(offer, wanted) }
+  }
+}
+
+proof fn same_exposure(one: Finding, other: Finding) {
+  require is_same_finding(one, other)
+
+  claim identical(exposure_of(one), exposure_of(other))
+}
+
+pub proof fn same_advice(
+  a: Plan,
+  b: Plan,
+  in_a: [Pair],
+  in_b: [Pair],
+  one: Finding,
+  other: Finding,
+) {
+  require identical(a.in_winter(), b.in_winter()), stand_alike(a, b)
+  require has_sound_trees(a), has_sound_trees(b), has_same_pairs(in_a, in_b)
+  require is_same_finding(one, other), is_advised(a, in_a, one), is_advised(b, in_b, other)
+
+  claim advise(a, in_a, one).height_needed == advise(b, in_b, other).height_needed
+  claim has_offers_of(advise(b, in_b, other), advise(a, in_a, one))
+
+  same_exposure(one, other)
+  prove every kind in options_for(a.in_winter(), exposure_of(one)).kinds {
+    if offer_for(a, in_a, one.pair, kind) is some(offer) {
+      offer_for(b, in_b, one.pair, kind) is some(same) and is_same_offer(same, offer)
+    }
+  } by {
+    same_smallest(a, b, in_a, in_b, one.pair, kind.proposals)
+  }
+}
