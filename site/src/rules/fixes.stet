@@ -75,10 +75,6 @@ pub proof fn site_stays_kept(first: Plan, second: Plan, third: Plan) {
   require keeps_the_site(first, second), keeps_the_site(second, third)
 
   claim keeps_the_site(first, third)
-
-  prove every id: Id { first.house(id) == second.house(id) }
-  prove every id, _ in first.parts { first.home_of(id) == second.home_of(id) }
-  prove every id, _ in first.parts { is_of_new_home(first, id) == is_of_new_home(second, id) }
 }
 
 // Only a new window may be changed, a sill only goes up, and what's built is held to the limit.

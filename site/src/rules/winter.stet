@@ -24,7 +24,6 @@ pub proof fn felling_changes_only_leaves(plan: Plan, tree: Id) {
   claim differ_only_in_leaves(plan, without(plan, tree))
 
   maps_go_by_entries()
-  prove every id, _ in plan.parts { plan.home_of(id) != tree }
   leaves_out_twice(plan.parts.entry_list(), tree)
 }
 
@@ -47,7 +46,7 @@ pub proof fn leaves_change_no_finding(a: Plan, b: Plan) {
 
   rest_stands_alike(a, b)
   same_survey(a, b)
-  same_survey(b, a)
+  same_survey(b, a)  // It goes the same way with the two plans swapped.
 }
 
 // Each of those findings gets the same offers, and the same height for a screen over the limit.
@@ -63,7 +62,6 @@ pub proof fn leaves_change_no_offer(a: Plan, b: Plan, one: Finding, other: Findi
   rest_stands_alike(a, b)
   leaves_change_no_finding(a, b)
   lists_same_pairs(survey(a), survey(b))
-  prove has_sound_trees(a) and has_sound_trees(b)
   same_advice(a, b, listed_on(a), listed_on(b), one, other)
   same_advice(b, a, listed_on(b), listed_on(a), other, one)
 }
@@ -75,9 +73,6 @@ proof fn lists_same_pairs(a: [Finding], b: [Finding]) {
   require has_findings_of(a, b), has_findings_of(b, a)
 
   claim has_same_pairs(pairs_in(a), pairs_in(b))
-
-  prove every finding in a { pairs_in(b).has(finding.pair) }
-  prove every finding in b { pairs_in(a).has(finding.pair) }
 }
 
 proof fn rest_stands_alike(a: Plan, b: Plan) {

@@ -1,3 +1,4 @@
+// For winter.stet: two plans that differ only in deciduous trees get the same offers.
 part of advice
 
 // Whether giving advice returns, and so would checking each proposal that it could try.

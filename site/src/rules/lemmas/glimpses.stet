@@ -1,3 +1,4 @@
+// For winter.stet: the search between the spots goes the same way on two outlooks that look alike.
 part of glimpses
 
 spec fn has_joints_of(joints: [Joint], others: [Joint]) -> Bool {
@@ -8,18 +9,6 @@ proof fn same_joints(a: [Obstacle], b: [Obstacle]) {
   require has_solids_of(a, b), joints_of(a) returns _, joints_of(b) returns _
 
   claim has_joints_of(joints_of(a), joints_of(b))
-
-  prove every one in b {
-    every other in b {
-      has_joints_of(joints_of(a), joints_between(one.solid, other.solid))
-    }
-  }
-}
-
-proof fn same_shut(a: Outlook, b: Outlook, in_a: [Joint], in_b: [Joint], bundle: Bundle) {
-  require look_alike(a, b), has_joints_of(in_a, in_b), has_joints_of(in_b, in_a)
-
-  claim shuts(a, in_a, bundle) == shuts(b, in_b, bundle)
 }
 
 proof fn same_in_doubt(a: Outlook, b: Outlook, in_a: [Joint], in_b: [Joint], bundles: [Bundle]) {
@@ -27,10 +16,6 @@ proof fn same_in_doubt(a: Outlook, b: Outlook, in_a: [Joint], in_b: [Joint], bun
   require in_doubt(a, in_a, bundles) returns _, in_doubt(b, in_b, bundles) returns _
 
   claim identical(in_doubt(a, in_a, bundles), in_doubt(b, in_b, bundles))
-
-  prove every bundle in bundles { shuts(a, in_a, bundle) == shuts(b, in_b, bundle) } by {
-    same_shut(a, b, in_a, in_b, bundle)
-  }
 
   filter_same(
     bundles,

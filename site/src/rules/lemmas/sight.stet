@@ -1,3 +1,4 @@
+// For winter.stet: two plans with the same things standing in winter have the same lines open.
 part of sight
 
 // Whether each solid that's in the one list is in the other too, whichever part it belongs to.
@@ -16,7 +17,7 @@ pub spec fn look_alike(a: Outlook, b: Outlook) -> Bool {
     and has_solids_of(b.obstacles, a.obstacles)
 }
 
-pub proof fn same_lines_are_open(a: Outlook, b: Outlook) {
+proof fn same_lines_are_open(a: Outlook, b: Outlook) {
   require look_alike(a, b)
 
   claim every line: Line { a.sees(line) == b.sees(line) }
@@ -27,7 +28,7 @@ pub proof fn same_open_among(a: Outlook, b: Outlook, lines: [Line]) {
 
   claim identical(a.open_among(lines), b.open_among(lines))
 
-  same_lines_are_open(a, b)
+  same_lines_are_open(a, b)  // A line is open just if it meets no solid, whichever comes first.
   filter_same(lines, line => a.sees(line), line => b.sees(line))
 }
 
@@ -73,7 +74,6 @@ proof fn same_place(a: Plan, b: Plan, id: Id) {
   claim identical(place_of(a, id), place_of(b, id))
 
   same_houses(a, b)
-  if is_place(a, id) or is_place(b, id) { prove identical(a.shape(id), b.shape(id)) }
 }
 
 proof fn same_solids(a: Plan, b: Plan, viewer: Place, target: Place) {

@@ -1,3 +1,4 @@
+// For winter.stet: two plans with the same things standing in winter have the same findings.
 part of survey
 
 // Whether two sights are the same, but for whether they're open in summer.
@@ -18,8 +19,6 @@ proof fn same_open_lines(a: Outlook, b: Outlook) {
   require look_alike(a, b), open_lines(a) returns _, open_lines(b) returns _
 
   claim identical(open_lines(a), open_lines(b))
-
-  prove identical(a.lines(), b.lines())
 
   same_open_among(a, b, a.lines())
   if a.open_among(a.lines()).is_empty() { same_glimpses(a, b) }
