@@ -1,7 +1,7 @@
 // The list of overlooking pairs, and their lines on the plan.
 import test_tabs { css }
 import ./pages { open_with }
-import ./rules/sites { neighbor, plus, replacing, two_houses }
+import ./rules/sites { behind_a_gap, neighbor, plus, replacing, two_houses }
 
 with test_tabs
 
@@ -42,4 +42,16 @@ test "choosing a row picks out its worst view on the plan" {
 
 test "a site with no overlooking says so" {
   expect open_with(plus(two_houses(), sites.tree(:evergreen))).is_visible("Nobody is overlooked")
+}
+
+test "a view through a gap between the spots is listed and drawn, and a fix closes it" {
+  tab = open_with(behind_a_gap(10, 12))
+  expect tab.is_visible("1 overlooking view") and tab.count(css(".current .worst")) == 1
+
+  // It counts as one of the patio's 35 spots.
+  expect tab.texts(css(".share")) == ["In summer: 2% seen", "In winter: 2% seen"]
+  tab.click("Preview: Raise the sill")
+  expect tab.is_visible("This line sets the height. It's stopped by the sill of New · Bedroom.")
+  tab.click("Apply: Raise the sill")
+  expect tab.is_visible("Nobody is overlooked")
 }

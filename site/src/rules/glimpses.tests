@@ -6,7 +6,7 @@ import ./lots { drawn_lot }
 import ./parts { Balcony, Fence, Footprint, House, Mount, Peg, Screens, Shape, Window }
 import ./sight { Scene }
 import ./site_plan { Plan }
-import ./sites { bedroom, limited, patio, plus, two_houses }
+import ./sites { bedroom, behind_a_gap, limited, patio, plus }
 import ./survey { Pair, survey }
 
 fn offers_on(plan: Plan) -> List<Offer> {
@@ -100,17 +100,6 @@ test "a screen that turns a corner can't be seen over beside that corner" {
   }
 }
 
-// A wall with a gap in it stands halfway between the bedroom and the patio.
-fn behind_a_gap(from: Int, to: Int) -> Plan {
-  var plan = two_houses()
-  for (start, end) in [(-1000, from), (to, 1000)] {
-    ends = (Peg { x: 240, y: start }, Peg { x: 240, y: end })
-    plan = plus(plan, :fence(Fence { from: ends.0, to: ends.1, height: 600 }))
-  }
-
-  plan
-}
-
 test "a pair that's only seen between the spots is listed, and can be fixed" {
   plan = behind_a_gap(10, 12)
   scene = Scene.of(plan)
@@ -120,8 +109,8 @@ test "a pair that's only seen between the spots is listed, and can be fixed" {
   expect survey(behind_a_gap(10, 10)).is_empty()
 }
 
-// These lots are fixed, since the search may miss a gap that's under a centimeter wide, and once in
-// some thousands of lots two of the people here line up with one.
+// These lots are fixed, since the search can miss a hairline gap, as README.md says. In the first
+// 8,000 lots, the people here line up with just one, in lot 4888.
 test "on drawn lots, no offer leaves a line open with people 12 cm apart" {
   set_time_limit(120s)
   expect all_hold(drawn_lot(each(0..300)), 12.0)

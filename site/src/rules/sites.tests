@@ -43,6 +43,17 @@ pub fn fence_site() -> Plan {
 // The bedroom sees into a patio over both its north edge and its west.
 pub fn corner_site() -> Plan { plus(lone_home(), square_patio(600, 190, 300), "Patio") }
 
+// A wall with a gap in it stands halfway between the bedroom and the patio.
+pub fn behind_a_gap(from: Int, to: Int) -> Plan {
+  var plan = two_houses()
+  for (start, end) in [(-1000, from), (to, 1000)] {
+    ends = (Peg { x: 240, y: start }, Peg { x: 240, y: end })
+    plan = plus(plan, :fence(Fence { from: ends.0, to: ends.1, height: 600 }))
+  }
+
+  plan
+}
+
 // It belongs to no house.
 pub fn square_patio(x: Int, y: Int, side: Int, angle: Int = 0) -> Shape {
   :patio(Patio { footprint: Footprint { center: Peg { x, y }, width: side, depth: side, angle } })
