@@ -12,7 +12,7 @@ pages are experimental, and this one has been tried only in Chromium.
 ## A question for the owner
 
 An earlier ticket gave the corner site's "Screen beside Patio" a north panel of 2.40 m, and 11.0 m²
-in all. The bedroom sees over that panel beside the corner, by up to 23 cm, along lines that fall
+in all. The bedroom sees over that panel beside the corner, by over 20 cm, along lines that fall
 between the spots. The page now offers 2.65 m and 11.4 m², with the same lengths. Should it stay so?
 The lower panel can't be offered again without offering fixes that leave a view open.
 

@@ -25,18 +25,20 @@ pub spec fn has_obstacle(obstacles: [Obstacle], wanted: Obstacle) -> Bool {
   any obstacle in obstacles { identical(obstacle, wanted) }
 }
 
+spec fn has_part(obstacles: [Obstacle], plan: Plan, id: Id, shape: Shape) -> Bool {
+  every solid in solids_of(plan, shape) { has_obstacle(obstacles, obstacle_for(plan, id, solid)) }
+}
+
+spec fn is_on_plan(obstacle: Obstacle, plan: Plan) -> Bool {
+  plan.shape(obstacle.id) is some(shape) and any solid in solids_of(plan, shape) {
+    identical(obstacle, obstacle_for(plan, obstacle.id, solid))
+  }
+}
+
 // Whether these are the solids of all of the plan's parts, and nothing else.
 pub spec fn are_obstacles_of(plan: Plan, obstacles: [Obstacle]) -> Bool {
-  (every id, part in plan.parts {
-    every solid in solids_of(plan, part.shape) {
-      has_obstacle(obstacles, obstacle_for(plan, id, solid))
-    }
-  })
-    and every obstacle in obstacles {
-      plan.shape(obstacle.id) is some(shape) and any solid in solids_of(plan, shape) {
-        identical(obstacle, obstacle_for(plan, obstacle.id, solid))
-      }
-    }
+  (every id, part in plan.parts { has_part(obstacles, plan, id, part.shape) })
+    and every obstacle in obstacles { is_on_plan(obstacle, plan) }
 }
 
 pub fn obstacles_of(plan: Plan) -> List<Obstacle> {
@@ -45,10 +47,17 @@ pub fn obstacles_of(plan: Plan) -> List<Obstacle> {
 
   var obstacles = List<Obstacle>()
   for id, part in plan.parts {
-    loses_leaves = part.shape.loses_leaves()
-    for solid in solids_of(plan, part.shape) {
-      obstacles.push(Obstacle { id, solid, bounds: solid.bounds(), loses_leaves })
+    // The prover can find these by itself, but only by its longer search.
+    invariant every obstacle in obstacles { is_on_plan(obstacle, plan) }
+    invariant every done, it in plan.parts {
+      _rest.has(done) or has_part(obstacles, plan, done, it.shape)
     }
+
+    loses_leaves = part.shape.loses_leaves()
+    more = solids_of(plan, part.shape)
+      .map(solid => Obstacle { id, solid, bounds: solid.bounds(), loses_leaves })
+    prove has_part(more, plan, id, part.shape)
+    obstacles.extend(more)
   }
 
   obstacles
