@@ -112,3 +112,15 @@ test "a pair is listed when its nearest spots are at the privacy distance, and n
   plan.settings.reach = 599
   expect pairs(plan) == []
 }
+
+// It runs west from the new home's east wall, and stands `proud` in front of that wall.
+fn with_a_wing(proud: Int) -> Plan {
+  footprint = Footprint { center: Peg { x: proud - 500, y: 0 }, width: 1000, depth: 300 }
+  plus(two_houses(), :house(House { footprint, eaves: 560, roof: 100, is_new: true }))
+}
+
+test "a wing that's flush with a window's wall doesn't blind it" {
+  // Turned houses are dragged 10 cm at a time, so they're seldom quite flush.
+  expect survey(with_a_wing(each(-1, 0, 9))).map(it => it.worst.length) == [662]
+  expect pairs(with_a_wing(10)) == []
+}
