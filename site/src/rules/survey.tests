@@ -1,3 +1,4 @@
+import ./lots { drawn_lot }
 import ./parts { Fence, Footprint, Foliage, House, Mount, Shape, Tree, Window }
 import ./sites { bedroom, neighbor, new_home, patio, plus, replacing, two_houses }
 
@@ -123,4 +124,19 @@ test "a wing that's flush with a window's wall doesn't blind it" {
   // Turned houses are dragged 10 cm at a time, so they're seldom quite flush.
   expect survey(with_a_wing(each(-1, 0, 9))).map(it => it.worst.length) == [662]
   expect pairs(with_a_wing(10)) == []
+}
+
+fn views_on(plan: Plan) -> List<(Pair, Int, Int)> {
+  survey(plan).map(it => (it.pair, it.worst.length, it.percent_seen(:winter)))
+}
+
+test "a house that's drawn within another changes no view, whichever walls they share" (seed: u32) {
+  plan = drawn_lot(seed)
+  for id in plan.parts.keys() {
+    house = plan.house(id) else continue
+    whole = house.footprint
+    for footprint in [whole, Footprint { ..whole, width: 400 }, Footprint { ..whole, depth: 400 }] {
+      expect views_on(plus(plan, :house(House { ..house, footprint, roof: 0 }))) == views_on(plan)
+    }
+  }
 }
