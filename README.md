@@ -39,6 +39,8 @@ Wherever the page or the report says that nobody is overlooked, it warns of thes
   someone standing or seated in another home's private room, balcony or patio. It has to be within
   the privacy distance and pass through the glass. Houses, fences, screens, decks and tree crowns
   stop it, and railings and trunks don't.
+- Houses may overlap, as the wings of an L do. One that stands out less than 10 cm from a window's
+  wall counts as flush with it, and doesn't cover that window.
 - A pair's **worst view** is its shortest open line, in either direction and either season. "57%
   seen" is the share of the overlooked place where a person can be seen.
 - A screen's height is from what it stands on, which is the ground or a balcony's deck. It's tried
@@ -76,7 +78,7 @@ tracing tries and finds open, either from spot to spot or in the search between 
 | A fix leaves the rest of the site alone | It can raise a new window's sill, move that window along its wall, raise a balcony's screens or add screens. Every part is otherwise as it was, so an existing house's windows are never changed (fixes.stet, sweep.stet). |
 | Fix them all undoes none of its own work | After each step, no pair is listed that wasn't at the start, and none that it fixed is listed again. The plan that it ends with is that of its last fix, which is the one that the page saves (sweep.stet). |
 | Each overlooking pair is listed once, with its worst view | A pair with an open line is listed exactly once, whichever way it looks, and the closest comes first. Its worst view is an open line, and no line from spot to spot is open and shorter, to the centimeter (survey.stet). |
-| Nothing on the plan is left out | Every window, balcony and patio is a place with spots to try, and every house, deck, balcony screen, fence and crown is an obstacle. A line is traced against each obstacle whose box touches the box around both places, but for bare trees and the house of a window at either end (places.stet, obstacles.stet, sight.stet). |
+| Nothing on the plan is left out | Every window, balcony and patio is a place with spots to try, and every house, deck, balcony screen, fence and crown is an obstacle. A line is traced against each obstacle whose box touches the box around both places, but for bare trees, the house of a window at either end, and a house or deck that's behind that window's wall or flush with it (places.stet, obstacles.stet, sight.stet). |
 | Just the views that matter are listed | Those are from a new home's window or balcony, to a private place that isn't that home's. A new home's places count only if the Rules say so. Two places whose boxes are further apart than the privacy distance aren't traced (survey.stet). |
 
 It's also proved that the search for each kind of fix returns the smallest of its proposals that

@@ -1,5 +1,5 @@
 // Traces lines of sight from one place to another.
-import ./geometry { Bounds, Line }
+import ./geometry { Bounds, Line, tolerance }
 import ./obstacles {
   Obstacle, Season, are_obstacles_of, has_obstacle, is_deciduous, obstacle_for, obstacles_of,
   solids_of,
@@ -7,8 +7,13 @@ import ./obstacles {
 import ./parts { Id, Shape }
 import ./places { Place, is_place, place_of }
 import ./site_plan { Plan, Settings }
+import ./solids { Solid }
 
 part lemmas/sight
+
+// A house that stands out less than this from a window's wall counts as flush with it. Houses are
+// dragged by that much at a time, so two that are turned can seldom be lined up any better.
+const least_projection = 10.0
 
 // All that tracing needs from a plan, which is worked out once for all of its pairs.
 pub data Scene { settings: Settings, places: Map<Id, Place>, obstacles: List<Obstacle> }
@@ -45,11 +50,14 @@ pub fn Verdict.stopped_at(self) -> F64? {
 // The view from one place toward another in one season, with the obstacles that are near it.
 pub data Outlook { viewer: Place, target: Place, settings: Settings, obstacles: List<Obstacle> }
 
-// Whether an obstacle counts in this season, and isn't the house of a window at either end.
+// Whether an obstacle counts in this season, and isn't the house of a window at either end, or
+// behind that window's wall.
 spec fn could_hide(obstacle: Obstacle, viewer: Place, target: Place, season: Season) -> Bool {
   not (season == :winter and obstacle.loses_leaves)
     and (viewer.opening is none or viewer.home != obstacle.id)
     and (target.opening is none or target.home != obstacle.id)
+    and not is_behind(viewer, obstacle.solid)
+    and not is_behind(target, obstacle.solid)
 }
 
 // Whether a box on the plan touches the one that's around both places. The limit of 10 km is far
@@ -83,6 +91,8 @@ pub fn Scene.outlook(self, viewer: Place, target: Place, season: Season) -> Outl
       and obstacle.bounds.gap_to(between) < 1.0
       and not is_window_of(viewer, obstacle.id)
       and not is_window_of(target, obstacle.id)
+      and not is_behind(viewer, obstacle.solid)
+      and not is_behind(target, obstacle.solid)
   })
 
   Outlook { viewer, target, settings: @settings, obstacles }
@@ -91,6 +101,13 @@ pub fn Scene.outlook(self, viewer: Place, target: Place, season: Season) -> Outl
 // A house doesn't hide what's seen through its own window, where the opening decides instead.
 fn is_window_of(place: Place, house: Id) -> Bool {
   place.opening is not none and place.home == house
+}
+
+// Nor does a wing that's drawn over that house and shares the wall, though a line touches it.
+fn is_behind(place: Place, solid: Solid) -> Bool {
+  place.opening is some(opening)
+    and solid is :block(block)
+    and block.outline.corners().all(it => opening.frame.locate(it).y < least_projection - tolerance)
 }
 
 // The length of a line, to the nearest centimeter.
