@@ -1,5 +1,5 @@
 import ./fixes { Change }
-import ./parts { Fence, Id, Peg, Screens }
+import ./parts { Fence, Footprint, House, Id, Patio, Peg, Screens }
 import ./sites { bedroom, limited, neighbor, new_home, patio, plus, swept, two_houses }
 import ./survey { survey }
 
@@ -128,4 +128,29 @@ test "a screen can run on from one fence to the next" {
   expect change_for(advice_for(plan), :screen(:on_fence)) is some(:build_screens(panels))
     and panels.map(panel => (panel.from.y, panel.to.y, panel.height))
       == [(0, -118, 290), (0, 118, 290)]
+}
+
+// The neighbor's north wall is at y = 50. The patio and the fence run on `overlap` past it.
+fn against_a_wall(overlap: Int) -> Plan {
+  house = Footprint { center: Peg { x: 700, y: 350 }, width: 900, depth: 600 }
+  paving = Footprint {
+    center: Peg { x: 700, y: overlap / 2 - 100 },
+    width: 300,
+    depth: 300 + overlap,
+  }
+
+  fence = Fence { from: Peg { x: 450, y: -600 }, to: Peg { x: 450, y: 50 + overlap }, height: 180 }
+  var plan =
+    plus(sites.lone_home(), :house(House { footprint: house, eaves: 540, roof: 0, is_new: false }))
+  plan = plus(plan, :patio(Patio { footprint: paving, home: neighbor }))
+  plus(plan, :fence(fence))
+}
+
+test "a screen stops at the wall, though its fence or its patio is drawn into the house" {
+  advice = advice_for(against_a_wall(each(0, 10, 200)))
+  expect advice.height_needed is none
+  expect change_for(advice, :screen(:on_fence)) is some(:build_screens([along]))
+    and (along.to, along.height) == (Peg { x: 450, y: 50 }, 285)
+  expect change_for(advice, :screen(:beside_patio(patio))) is some(:build_screens([beside]))
+    and (beside.from, beside.height) == (Peg { x: 550, y: 50 }, 255)
 }
