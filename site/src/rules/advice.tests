@@ -1,3 +1,4 @@
+import random
 import ./fixes { Change }
 import ./parts { Fence, Footprint, House, Id, Patio, Peg, Screens }
 import ./sites { bedroom, limited, neighbor, new_home, patio, plus, swept, two_houses }
@@ -153,4 +154,43 @@ test "a screen stops at the wall, though its fence or its patio is drawn into th
     and (along.to, along.height) == (Peg { x: 450, y: 50 }, 285)
   expect change_for(advice, :screen(:beside_patio(patio))) is some(:build_screens([beside]))
     and (beside.from, beside.height) == (Peg { x: 550, y: 50 }, 255)
+}
+
+// The fence and the patio both run into the neighbor's house, and the fence may run right through.
+fn hemmed_in(seed: Int) -> Plan {
+  var rng = random.new(seed)
+  house = Footprint {
+    center: Peg { x: 700, y: 330 + rng.below(60) },
+    width: 900,
+    depth: 600,
+    angle: (350 + rng.below(21)) % 360,
+  }
+
+  from = Peg { x: 380 + rng.below(60), y: -900 }
+  to = Peg { x: 380 + rng.below(60), y: 200 + rng.below(700) }
+  var plan = limited(sites.lone_home(), 600)
+  plan = plus(plan, :house(House { footprint: house, eaves: 540, roof: 0, is_new: false }))
+  plan = plus(plan, sites.square_patio(700, rng.below(100) - 100, 300, angle: rng.below(90)))
+  plus(plan, :fence(Fence { from, to, height: 180 }))
+}
+
+// How far a panel's ends or its middle get inside a house.
+fn depth_inside(house: House, panel: Fence) -> F64 {
+  outline = house.footprint.rectangle()
+  var deepest = 0.0
+  for i in 0..=20 {
+    at = outline.frame.locate(panel.run().at(F64(i) / 20.0))
+    deepest = max(deepest, min(min(at.x, outline.width - at.x), min(at.y, outline.depth - at.y)))
+  }
+
+  deepest
+}
+
+test "a house in the way costs no screen its offer, and none is built through it" (seed: u32) {
+  plan = hemmed_in(seed)
+  (advice, house) = (advice_for(plan), plan.house(neighbor) else panic("it's a house"))
+  for siting in [Siting.on_fence, :beside_patio(patio)] {
+    expect change_for(advice, :screen(siting)) is some(:build_screens(panels))
+      and panels.all(panel => depth_inside(house, panel) < 3.0)
+  }
 }
