@@ -44,8 +44,9 @@ Wherever the page or the report says that nobody is overlooked, it warns of thes
 - A pair's **worst view** is its shortest open line, in either direction and either season. "57%
   seen" is the share of the overlooked place where a person can be seen.
 - A screen's height is from what it stands on, which is the ground or a balcony's deck. It's tried
-  on the balcony, along the fences, at the patio's edge and 1 m outside each window. Heights go in
-  steps of 5 cm, and shifts in steps of 10 cm. An existing house's windows are never changed.
+  on the balcony, along the fences, at the patio's edge and 1 m outside each window, and stops at
+  any house that's in its way. Heights go in steps of 5 cm, and shifts in steps of 10 cm. An
+  existing house's windows are never changed.
 - **A screen has no slit at a corner.** Where it has panels on two patio edges or two fences that
   meet, and the panels' nearer ends are less than 50 cm apart, both run to the meeting point. Its
   lengths, its area and its check are those of the joined screen. Fences meet where they cross, or

@@ -68,7 +68,7 @@ test "no screen is put through a house" {
   // The annex takes in the south end of the patio's west edge.
   var annex = plus(limited(two_houses(), 300), sites.house(500, is_new: false))
   if edit annex.parts[5].shape is :house(house) { house.footprint.center.y = 500 }
-  expect change_for(advice_for(annex), :screen(:beside_patio(patio))) is none
+  expect change_for(advice_for(annex), :screen(:beside_patio(patio))) == panel(515, 100, -123, 270)
 }
 
 test "fixing everything leaves only what can't be fixed" {
@@ -174,7 +174,7 @@ fn hemmed_in(seed: Int) -> Plan {
   plus(plan, :fence(Fence { from, to, height: 180 }))
 }
 
-// How far a panel's ends or its middle get inside a house.
+// How far a panel gets inside a house.
 fn depth_inside(house: House, panel: Fence) -> F64 {
   outline = house.footprint.rectangle()
   var deepest = 0.0
@@ -186,11 +186,19 @@ fn depth_inside(house: House, panel: Fence) -> F64 {
   deepest
 }
 
-test "a house in the way costs no screen its offer, and none is built through it" (seed: u32) {
-  plan = hemmed_in(seed)
+// No panel can be under 10 cm long, so one that's about that short may have to reach further in.
+fn is_screened_outdoors(plan: Plan) -> Bool {
   (advice, house) = (advice_for(plan), plan.house(neighbor) else panic("it's a house"))
-  for siting in [Siting.on_fence, :beside_patio(patio)] {
-    expect change_for(advice, :screen(siting)) is some(:build_screens(panels))
-      and panels.all(panel => depth_inside(house, panel) < 3.0)
-  }
+  [Siting.on_fence, :beside_patio(patio)].all(siting => {
+    change_for(advice, :screen(siting)) is some(:build_screens(panels))
+      and panels.all(panel => depth_inside(house, panel) < 3.0 or panel.run().length() < 13.0)
+  })
+}
+
+test "a house in the way costs no screen its offer, and none is built through it" (seed: u32) {
+  expect is_screened_outdoors(hemmed_in(seed))
+}
+
+test "a screen is offered where it turns a corner just short of a wall, or meets one at a glance" {
+  expect is_screened_outdoors(hemmed_in(each(320, 642, 2905586191, 2614, 2675)))
 }

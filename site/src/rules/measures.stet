@@ -4,6 +4,7 @@ import ./site_plan { Plan }
 
 // No sill is raised so far that there's less glass than this.
 pub const least_glass = 30
+pub const shortest_fence = 10.0
 
 // Two balconies on one wall need this much height between their floors.
 const headroom = 220
@@ -131,7 +132,7 @@ pub spec fn is_well_sized(shape: Shape) -> Bool {
   (every measure in Measure.all { is_in_range(shape, measure) }) and match shape {
     :window(window) => window.head - window.sill >= least_glass
     :tree(tree) => tree.height > tree.clearance
-    :fence(fence) => not (fence.run().length() < 10.0)
+    :fence(fence) => not (fence.run().length() < shortest_fence)
     else => true
   }
 }
@@ -181,7 +182,7 @@ pub fn flaw_in_part(plan: Plan, id: Id, margin: Length = 0) -> Text? {
     }
     :window(_) | :balcony(_) => flaw_in_mount(plan, id, shape, margin)
     :tree(tree) if tree.height <= tree.clearance => "{name} has to be taller than its clear trunk."
-    :fence(fence) if fence.run().length() < 10.0 => "{name} is too short."
+    :fence(fence) if fence.run().length() < shortest_fence => "{name} is too short."
     :patio(patio) if patio.home is some(home) and plan.house(home) is none => {
       "{name} belongs to a house that isn't there."
     }

@@ -1,8 +1,8 @@
 // Works out how tall and how long a screen has to be, in each position where one could stand.
 import ./corners { Stretch, close_corners }
 import ./fixes { Change, Proposal, changed }
-import ./geometry { Crossing, Line, Rectangle, Run, raised, tolerance }
-import ./obstacles { house_solid }
+import ./footings { outdoor_pieces }
+import ./geometry { Crossing, Line, Rectangle, Run, tolerance }
 import ./parts { Balcony, Fence, Id, Length, Peg, Screens, Side, Window, extent }
 import ./places { outdoor_spacing }
 import ./sight { Scene }
@@ -106,7 +106,8 @@ fn on_balcony(plan: Plan, id: Id, balcony: Balcony, lines: [Line]) -> Proposal? 
 // The ends of a screen are rounded to pegs, which moves it a little. So it's cut to length and
 // joined at its corners first, and its height is then found where it really stands.
 fn on_ground(plan: Plan, bases: [Base], lines: [Line]) -> Proposal? {
-  pegged = bases.map(base => Base { ..base, run: on_pegs(base.run) })
+  pegged =
+    bases.flat_map(base => outdoor_pieces(plan, on_pegs(base.run)).map(run => Base { ..base, run }))
   var stretches = List<Stretch>(), standing_heights = List<Int>()
   for i, crossed in try crossings_of(pegged.map(base => base.run), lines) {
     if not crossed.is_empty() {
@@ -121,7 +122,6 @@ fn on_ground(plan: Plan, bases: [Base], lines: [Line]) -> Proposal? {
   for i, crossed in try crossings_of(stretches.map(it => it.run), lines) {
     (run, height) = (stretches[i].run, height_over(crossed, 0.0))
     if crossed.is_empty() { continue }
-    if enters_a_house(plan, run) { return none }
     panels.push(Fence { from: Peg.near(run.from), to: Peg.near(run.to), height, is_screen: true })
     size += run.length().round().to_int_clamped(0, 3 * extent) * (height - standing_heights[i])
   }
@@ -171,13 +171,4 @@ fn height_over(crossings: [Crossing], floor: F64) -> Length {
   }
 
   ((needed / F64(height_step)).ceil() * F64(height_step)).to_int_clamped(0, extent)
-}
-
-// A screen may end against a wall, so its last few centimeters don't count.
-fn enters_a_house(plan: Plan, run: Run) -> Bool {
-  slack = 5.0 / run.length()
-  foot = Line { from: raised(run.at(slack), 1.0), to: raised(run.at(1.0 - slack), 1.0) }
-  plan.parts.any(
-    (_, part) => part.shape is :house(house) and house_solid(house).entry(foot) is not none
-  )
 }
