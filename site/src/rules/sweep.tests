@@ -16,3 +16,12 @@ test "what Fix them all counts as closed is closed at the end, between the spots
   listed = left.map(it => it.pair)
   expect left.all(finding => advise(sweep.current, listed, finding).offers.is_empty())
 }
+
+test "a view that has a fix only after a later one is made is fixed too" {
+  // Windows 4 and 5 see each other, and no one sill closes both ways. Then 4's is raised for 6.
+  var plan = drawn_lot(17)
+  plan.settings.eye_height = 190
+  sweep = swept(plan)
+  expect sweep.chosen.map(it => it.fix.change) == [:raise_sill(4, 155), :raise_sill(5, 125)]
+  expect survey(sweep.current).is_empty()
+}
