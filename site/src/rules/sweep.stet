@@ -2,7 +2,7 @@
 import ./advice { Offer, advise }
 import ./fixes { adds_nothing_taller, keeps_the_site, site_stays_kept }
 import ./site_plan { Plan }
-import ./survey { Pair, survey }
+import ./survey { Finding, Pair, survey }
 
 // Each of the `chosen` fixes is made on the plan that the one before left, which ends as `current`.
 pub type Sweep {
@@ -26,6 +26,15 @@ pub type Sweep {
   claim every finding in survey(@current) {
     every offer in @chosen { offer.fix.pair != finding.pair }
   }
+
+  // Once none is waiting, no view that's left has a fix on offer.
+  claim every finding in survey(@current) {
+    @waiting.has(finding.pair) or has_no_fix(@current, finding)
+  }
+
+spec fn has_no_fix(plan: Plan, finding: Finding) -> Bool {
+  advise(plan, survey(plan).map(it => it.pair), finding).offers.is_empty()
+}
 
 pub fn Sweep.new(plan: Plan) -> Sweep {
   claim identical(result.start, plan) and result.chosen.is_empty()
