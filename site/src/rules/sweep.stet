@@ -5,11 +5,13 @@ import ./site_plan { Plan }
 import ./survey { Finding, Pair, survey }
 
 // Each of the `chosen` fixes is made on the plan that the one before left, which ends as `current`.
+// The pairs that are `passed_over` have no fix on that plan.
 pub type Sweep {
   pub readonly start: Plan,
   pub readonly current: Plan,
   pub readonly chosen: List<Offer>,
   pub readonly waiting: List<Pair>,
+  passed_over: List<Pair> = [],
 }
   claim @current.settings == @start.settings
   claim adds_nothing_taller(@start, @current, @start.settings.screen_limit)
@@ -29,7 +31,7 @@ pub type Sweep {
 
   // Once none is waiting, no view that's left has a fix on offer.
   claim every finding in survey(@current) {
-    @waiting.has(finding.pair) or has_no_fix(@current, finding)
+    @waiting.has(finding.pair) or (@passed_over.has(finding.pair) and has_no_fix(@current, finding))
   }
 
 spec fn has_no_fix(plan: Plan, finding: Finding) -> Bool {
@@ -52,15 +54,20 @@ pub fn Sweep.new(plan: Plan) -> Sweep {
 // neighbor's land only if there's no other.
 pub fn Sweep.step(edit self) {
   claim identical(@start, old @start)
-  claim @waiting == (old @waiting)[..max(0, (old @waiting).size - 1)]
+  claim @chosen.size > (old @chosen).size
+    or @waiting == (old @waiting)[..max(0, (old @waiting).size - 1)]
 
   pair = @waiting.pop() else return
   findings = survey(@current)
   finding = findings.first_where(it => it.pair == pair) else return
   offers = advise(@current, findings.map(it => it.pair), finding).offers
   best = offers.min_by(offer => (offer.remedy.needs_consent(@current), -offer.fix.also_closes))
-    else return
+    else return @passed_over.push(pair)
   proof site_stays_kept(@start, @current, best.fix.after)
   @current = best.fix.after
   @chosen.push(best)
+
+  // This fix may have made one possible for them, so they get another turn after the rest.
+  @waiting = @passed_over.reversed() + @waiting
+  @passed_over.clear()
 }
