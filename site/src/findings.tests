@@ -55,3 +55,12 @@ test "a view through a gap between the spots is listed and drawn, and a fix clos
   tab.click("Apply: Raise the sill")
   expect tab.is_visible("Nobody is overlooked")
 }
+
+test "a view through a chink in the leaves isn't said to be behind them" {
+  tab = open_with(sites.behind_two_maples())
+  tab.click("Summer")
+
+  // It counts as one of the patio's 35 spots.
+  expect tab.texts(css(".share")) == ["In summer: 2% seen", "In winter: 100% seen"]
+  expect tab.is_visible("The closest comes first.") and tab.attribute(css(".fan"), "d") != ""
+}

@@ -104,3 +104,15 @@ pub fn swept(plan: Plan) -> Sweep {
   while not sweep.waiting.is_empty() { sweep.step() }
   sweep
 }
+
+// Two crowns stand halfway between the bedroom and the patio, with a chink between them at y = 10.
+pub fn behind_two_maples() -> Plan {
+  var plan = two_houses()
+  for y in [-230, 251] {
+    trunk = Peg { x: 240, y }
+    plan =
+      plus(plan, :tree(Tree { trunk, spread: 480, height: 600, clearance: 0, foliage: :deciduous }))
+  }
+
+  plan
+}
