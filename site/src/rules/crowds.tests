@@ -1,5 +1,6 @@
 // Tries people much closer together than the page does, by brute force.
 import ./geometry { Line, Point, raised, spread }
+import ./obstacles { Season }
 import ./parts { House, Id }
 import ./sight { Scene }
 import ./site_plan { Plan }
@@ -44,13 +45,13 @@ fn matters(plan: Plan, viewer: Id, target: Id) -> Bool {
     and not is_spared
 }
 
-// A line that's open in winter between the two places, in a direction that matters.
-pub fn crowded_view(plan: Plan, pair: Pair, spacing: F64 = 12.0) -> Line? {
+// A line that's open between the two places, in a direction that matters.
+pub fn crowded_view(plan: Plan, pair: Pair, spacing: F64 = 12.0, season: Season = :winter) -> Line? {
   (scene, eye_height) = (Scene.of(plan), F64(plan.settings.eye_height))
   for (from, to) in [(pair.first, pair.second), (pair.second, pair.first)] {
     (viewer, target) = (scene.places[from], scene.places[to])
     if not matters(plan, from, to) { continue }
-    outlook = scene.outlook(viewer, target, :winter)
+    outlook = scene.outlook(viewer, target, season)
     eyes = crowd(plan, from, spacing).map(spot => raised(spot, viewer.floor + eye_height))
     for spot in crowd(plan, to, spacing) {
       for height in [eye_height, 115.0, 60.0] {

@@ -2,7 +2,7 @@ import ./advice { Offer, Remedy, advise }
 import ./crowds { crowded_view }
 import ./fixes { Change, changed, check }
 import ./geometry { point, raised }
-import ./lots { drawn_lot }
+import ./lots { drawn_lot, hedged_lot }
 import ./parts { Balcony, Fence, Footprint, House, Mount, Peg, Screens, Shape, Window }
 import ./sight { Scene }
 import ./site_plan { Plan }
@@ -127,5 +127,15 @@ test "on drawn lots, each pair that overlooks with people 12 cm apart is listed"
       pair = Pair { first, second }
       if crowded_view(plan, pair) is not none { expect listed.has(pair) }
     }
+  }
+}
+
+test "on hedged lots, a view that's behind leaves has no line open with people 12 cm apart" {
+  set_time_limit(120s)
+
+  // In the last four, as in lot 1, a view gets past the leaves only between the spots.
+  plan = hedged_lot(each(List.filled_by(60, i => i) + [140, 235, 257, 432]))
+  for finding in survey(plan).filter(it => it.percent_seen(:summer) == 0) {
+    expect crowded_view(plan, finding.pair, season: :summer) is none
   }
 }

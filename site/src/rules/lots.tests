@@ -115,3 +115,15 @@ fn draw_tree(edit rng: Rng) -> Shape {
     foliage: Foliage.all[rng.below(2)],
   })
 }
+
+// A row of deciduous trees stands between the two houses, with chinks between their crowns.
+pub fn hedged_lot(seed: Int) -> Plan {
+  var rng = random.new(seed), plan = drawn_lot(seed)
+  spacing = tens(edit rng, 150, 250)
+  for i in -5..=5 {
+    (trunk, spread) = (Peg { x: 520, y: i * spacing }, spacing + tens(edit rng, 0, 60))
+    offer(edit plan, :tree(Tree { trunk, spread, height: 600, clearance: 0, foliage: :deciduous }))
+  }
+
+  plan
+}
