@@ -54,10 +54,11 @@ Wherever the page or the report says that nobody is overlooked, it warns of thes
   an end there. Panels on fences that don't touch aren't joined.
 - **People are tried at spots,** up to 50 cm apart outdoors and 30 cm apart at a window. Outdoors
   they keep 25 cm from the edge. They're seen at three heights: standing, seated and at the lap. A
-  worst view, a percentage and what's open in summer come from those spots, so someone who stands
-  between them may be a little closer, or be seen past the leaves.
+  worst view and a percentage come from those spots, so someone who stands between them may be a
+  little closer.
 - **A view is closed only once the ground between the spots has been searched too,** down to half a
-  centimeter. A pair that's seen only there is listed, and counts as seen at one spot. A screen is
+  centimeter. That goes for "Behind leaves" too. A pair that's seen only there is listed, and
+  counts as seen at one spot. A screen is
   made taller or longer until the search finds nothing. The search can still miss a gap that's
   narrower than that, or a short one where two obstacles barely overlap, since it follows only a
   sample of the lines there. On 8,000 drawn lots, with people tried 12 cm apart, one of 14,189

@@ -22,33 +22,37 @@ pub data Sight { viewer: Id, target: Id, line: Line, length: Int, is_open_in_sum
 pub fn Sight.is_open_in(self, season: Season) -> Bool { season == :winter or @is_open_in_summer }
 
 // The worst view is the closest one, in either direction and either season. `spot_counts` has
-// the number of spots that were tried in each of the two places.
+// the number of spots that were tried in each of the two places. If leaves stop all of the
+// `sights`, `summer_glimpse` is one that gets past them. It's kept apart, so that no leaves can
+// affect a fix.
 pub type Finding {
   pub readonly pair: Pair,
   pub readonly sights: List<Sight>,
   pub readonly worst: Sight,
   spot_counts: (Int, Int),
+  summer_glimpse: Sight?,
 }
   claim any sight in @sights { identical(sight, @worst) }
   claim every sight in @sights { @worst.length <= sight.length }
 
 pub fn Finding.is_mutual(self) -> Bool { @sights.any(sight => sight.viewer != @worst.viewer) }
 
+pub fn Finding.open_in(self, season: Season) -> List<Sight> {
+  if season == :summer and @summer_glimpse is some(sight) { return [sight] }
+  @sights.filter(sight => sight.is_open_in(season))
+}
+
 // The percentage of the overlooked place where someone can be seen. If each overlooks the other,
 // it's that of the more exposed. It's 0 only if nobody can be seen at all.
 pub fn Finding.percent_seen(self, season: Season) -> Int {
-  max(
-    @percent_of(@pair.first, @spot_counts.0, season),
-    @percent_of(@pair.second, @spot_counts.1, season),
-  )
+  open = @open_in(season)
+  max(percent_of(open, @pair.first, @spot_counts.0), percent_of(open, @pair.second, @spot_counts.1))
 }
 
-fn Finding.percent_of(self, target: Id, spot_count: Int, season: Season) -> Int {
+fn percent_of(open: [Sight], target: Id, spot_count: Int) -> Int {
   var spots = Set<Peg>()
-  for sight in @sights {
-    if sight.target == target and sight.is_open_in(season) {
-      spots.add(Peg.near(sight.line.to.xy()))
-    }
+  for sight in open {
+    if sight.target == target { spots.add(Peg.near(sight.line.to.xy())) }
   }
 
   if spots.is_empty() { 0 } else { max(1, spots.size * 100 / spot_count) }
@@ -143,7 +147,26 @@ pub fn finding_for(scene: Scene, pair: Pair) -> Finding? {
   (first, second) = (try scene.places.get(pair.first), try scene.places.get(pair.second))
   sights = sights_of(scene, first, second) + sights_of(scene, second, first)
   worst = try closest(sights)
-  Finding { pair, sights, worst, spot_counts: (first.spots.size, second.spots.size) }
+  summer_glimpse = if sights.any(sight => sight.is_open_in_summer) {
+    none
+  } else {
+    glimpse_past_leaves(scene, first, second) else glimpse_past_leaves(scene, second, first)
+  }
+
+  spot_counts = (first.spots.size, second.spots.size)
+  Finding { pair, sights, worst, spot_counts, summer_glimpse }
+}
+
+fn glimpse_past_leaves(scene: Scene, viewer: Place, target: Place) -> Sight? {
+  if not concerns(scene.settings, viewer, target) { return none }
+  line = try glimpses(scene.outlook(viewer, target, :summer)).first()
+  Sight {
+    viewer: viewer.id,
+    target: target.id,
+    line,
+    length: length_of(line),
+    is_open_in_summer: true,
+  }
 }
 
 // Many lines round to the same centimeter, and their exact lengths settle the tie.

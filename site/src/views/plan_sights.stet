@@ -11,7 +11,7 @@ const most_lines = 600
 
 // The fan has the lines that are open in this season, and a dot for each spot that they reach.
 pub view SightDrawing(finding: Finding, season: Season, is_current: Bool) {
-  live open = finding.sights.filter(sight => sight.is_open_in(season)).map(sight => sight.line)
+  live open = finding.open_in(season).map(sight => sight.line)
   live fan = thinned(Set.of(@open.map(line => (Peg.near(line.from.xy()), Peg.near(line.to.xy())))))
   live spots = Set.of(@open.map(line => Peg.near(line.to.xy())))
 
