@@ -139,3 +139,20 @@ test "on hedged lots, a view that's behind leaves has no line open with people 1
     expect crowded_view(plan, finding.pair, season: :summer) is none
   }
 }
+
+// It's 1 m from the patio's nearest spots.
+fn fence_with_a_gap(height: Int, from: Int, to: Int) -> Plan {
+  var plan = sites.two_houses()
+  for (start, end) in [(-1000, from), (to, 1000)] {
+    ends = (Peg { x: 440, y: start }, Peg { x: 440, y: end })
+    plan = plus(plan, :fence(Fence { from: ends.0, to: ends.1, height }))
+  }
+
+  plan
+}
+
+test "the worst view is the one through a gap, where that's much closer than those over the top" {
+  // Over the fence, only the far side of the patio is seen. The gap shows its near side, at 6.62 m.
+  [finding] = survey(fence_with_a_gap(275, 14, 16)) else panic("there should be one finding")
+  expect 662 <= finding.worst.length <= 662 + 50
+}
