@@ -1,3 +1,4 @@
+import random
 import ./advice { Offer, Remedy, advise }
 import ./crowds { crowded_view }
 import ./fixes { Change, changed, check }
@@ -5,9 +6,9 @@ import ./geometry { point, raised }
 import ./lots { drawn_lot, hedged_lot }
 import ./parts { Balcony, Fence, Footprint, House, Mount, Peg, Screens, Shape, Window }
 import ./sight { Scene }
-import ./site_plan { Plan }
+import ./site_plan { Plan, Reach }
 import ./sites { bedroom, behind_a_gap, limited, patio, plus }
-import ./survey { Pair, survey }
+import ./survey { Finding, Pair, survey }
 
 fn offers_on(plan: Plan) -> List<Offer> {
   findings = survey(plan)
@@ -155,4 +156,23 @@ test "the worst view is the one through a gap, where that's much closer than tho
   // Over the fence, only the far side of the patio is seen. The gap shows its near side, at 6.62 m.
   [finding] = survey(fence_with_a_gap(275, 14, 16)) else panic("there should be one finding")
   expect 662 <= finding.worst.length <= 662 + 50
+}
+
+fn has_view_far_closer(plan: Plan, finding: Finding) -> Bool {
+  var nearer = plan
+  nearer.settings.reach = Reach.of(finding.worst.length - 50) else return false
+  crowded_view(nearer, finding.pair) is not none
+}
+
+test "with people 12 cm apart, no view is half a meter closer than the worst that's listed" {
+  set_time_limit(120s)
+  seed = each(0..100)
+  var rng = random.new(seed)
+  gap = rng.below(160) - 80
+  for plan in [
+    drawn_lot(seed),
+    fence_with_a_gap(230 + rng.below(80), gap, gap + 1 + rng.below(5)),
+  ] {
+    expect not survey(plan).any(finding => has_view_far_closer(plan, finding))
+  }
 }
