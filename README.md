@@ -54,8 +54,8 @@ Wherever the page or the report says that nobody is overlooked, it warns of thes
   an end there. Panels on fences that don't touch aren't joined.
 - **People are tried at spots,** up to 50 cm apart outdoors and 30 cm apart at a window. Outdoors
   they keep 25 cm from the edge. They're seen at three heights: standing, seated and at the lap. A
-  worst view and a percentage come from those spots, so someone who stands between them may be a
-  little closer.
+  percentage comes from those spots. So does a worst view, unless the search between them finds a
+  line that's at least 50 cm shorter. The very shortest line can therefore be up to 50 cm less.
 - **A view is closed only once the ground between the spots has been searched too,** down to half a
   centimeter. That goes for "Behind leaves" too. A pair that's seen only there is listed, and
   counts as seen at one spot. A screen is

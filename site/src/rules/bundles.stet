@@ -63,9 +63,7 @@ pub fn Bundle.middle_edges(self) -> List<Line> { @piece(0.5, 0.5).edges() }
 pub fn shuts(outlook: Outlook, joints: [Joint], bundle: Bundle) -> Bool {
   edges = bundle.edges()
   (viewer, target) = (outlook.viewer.opening, outlook.target.opening)
-  if is_walled(viewer, target, edges) or is_out_of_reach(edges, outlook.settings.reach) {
-    return true
-  }
+  if is_walled(viewer, target, edges) or is_out_of_reach(edges, outlook.reach) { return true }
 
   lines = outdoor_parts(viewer, target, edges) else return false
   outlook.obstacles.any(obstacle => stops_all(obstacle.solid, lines))

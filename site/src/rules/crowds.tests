@@ -46,7 +46,12 @@ fn matters(plan: Plan, viewer: Id, target: Id) -> Bool {
 }
 
 // A line that's open between the two places, in a direction that matters.
-pub fn crowded_view(plan: Plan, pair: Pair, spacing: F64 = 12.0, season: Season = :winter) -> Line? {
+pub fn crowded_view(
+  plan: Plan,
+  pair: Pair,
+  spacing: F64 = 12.0,
+  season: Season = :winter,
+) -> Line? {
   (scene, eye_height) = (Scene.of(plan), F64(plan.settings.eye_height))
   for (from, to) in [(pair.first, pair.second), (pair.second, pair.first)] {
     (viewer, target) = (scene.places[from], scene.places[to])

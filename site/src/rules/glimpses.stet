@@ -3,7 +3,7 @@ import ./bundles { Bundle, Patch, shuts }
 import ./geometry { Line }
 import ./joints { Joint, has_joint, joints_between, joints_of }
 import ./obstacles { Obstacle }
-import ./sight { Outlook, has_solids_of, look_alike, same_open_among }
+import ./sight { Outlook, has_solids_of, length_of, look_alike, same_open_among }
 
 part lemmas/glimpses
 
@@ -13,6 +13,10 @@ const finest_span = 0.5
 // Where two obstacles barely overlap, all the bundles along their border stay in doubt. A gap there
 // would run along it too, so it's enough to follow an even sample of them.
 const most_bundles = 250
+
+// A line between the spots is the worst view if it's shorter by this much, which is how far apart
+// they are outdoors.
+pub const leeway = 50
 
 // It starts from all the lines between the two places, and halves each bundle that isn't surely
 // closed until it comes on some open lines. Those are seldom all that are open.
@@ -29,6 +33,24 @@ pub fn glimpses(outlook: Outlook) -> List<Line> {
   }
 
   open
+}
+
+pub spec fn has_line(lines: [Line], wanted: Line) -> Bool {
+  any line in lines { identical(line, wanted) }
+}
+
+// Whether the search finds this line, among all the lines or just the shorter ones.
+pub spec fn is_glimpse(outlook: Outlook, line: Line) -> Bool {
+  any reach: Int { has_line(glimpses(outlook.within(reach)), line) }
+}
+
+// Finds an open line that's within `reach`, and searches again until no other is `leeway` closer.
+pub fn closest_glimpse(outlook: Outlook, reach: Int) -> Line? {
+  claim (result is none) == glimpses(outlook.within(reach)).is_empty()
+  claim if result is some(line) { outlook.sees(line) and is_glimpse(outlook, line) }
+
+  line = try glimpses(outlook.within(reach)).min_by(it => it.length().ordered_bits())
+  closest_glimpse(outlook, length_of(line) - leeway) else line
 }
 
 fn in_doubt(outlook: Outlook, joints: [Joint], bundles: [Bundle]) -> List<Bundle> {

@@ -48,7 +48,17 @@ pub fn Verdict.stopped_at(self) -> F64? {
 }
 
 // The view from one place toward another in one season, with the obstacles that are near it.
-pub data Outlook { viewer: Place, target: Place, settings: Settings, obstacles: List<Obstacle> }
+// `reach` is the longest line that counts. It starts as the privacy distance.
+pub data Outlook {
+  viewer: Place,
+  target: Place,
+  settings: Settings,
+  reach: Int,
+  obstacles: List<Obstacle>,
+}
+
+// The same view, without the lines that are longer than this.
+pub fn Outlook.within(self, reach: Int) -> Outlook { Outlook { ..self, reach: min(@reach, reach) } }
 
 // Whether an obstacle counts in this season, and isn't the house of a window at either end, or
 // behind that window's wall.
@@ -72,7 +82,7 @@ spec fn is_among(box: Bounds, viewer: Place, target: Place) -> Bool {
 
 pub fn Scene.outlook(self, viewer: Place, target: Place, season: Season) -> Outlook {
   claim identical(result.viewer, viewer) and identical(result.target, target)
-  claim identical(result.settings, @settings)
+  claim identical(result.settings, @settings) and result.reach == @settings.reach
 
   // It keeps each obstacle that could come between the two, and none that mustn't count.
   claim every obstacle in @obstacles {
@@ -95,7 +105,7 @@ pub fn Scene.outlook(self, viewer: Place, target: Place, season: Season) -> Outl
       and not is_behind(target, obstacle.solid)
   })
 
-  Outlook { viewer, target, settings: @settings, obstacles }
+  Outlook { viewer, target, settings: @settings, reach: @settings.reach, obstacles }
 }
 
 // A house doesn't hide what's seen through its own window, where the opening decides instead.
@@ -111,14 +121,14 @@ fn is_behind(place: Place, solid: Solid) -> Bool {
 }
 
 // The length of a line, to the nearest centimeter.
-pub fn length_of(line: Line) -> Int { line.length().round().to_int_clamped() }
+pub fn length_of(line: Line) -> Int { line.length().round().to_int_clamped(0, Int.max_value()) }
 
 pub fn Outlook.verdict(self, line: Line) -> Verdict {
   claim if result is :screened(id, _) {
     any obstacle in @obstacles { obstacle.id == id }
   }
 
-  if length_of(line) > @settings.reach { return :too_far }
+  if length_of(line) > @reach { return :too_far }
 
   // Only the stretch between the two windows is outdoors, where an obstacle could be.
   var leaves = 0.0, enters = 1.0

@@ -1,6 +1,6 @@
 // Finds each pair of places where one overlooks the other, and the worst view between them.
 import ./geometry { Line }
-import ./glimpses { glimpses, same_glimpses }
+import ./glimpses { closest_glimpse, glimpses, has_line, is_glimpse, leeway, same_closest_glimpse }
 import ./obstacles { Season }
 import ./parts { Id, Peg }
 import ./places { Place, is_marked_private, is_of_new_home, looks_from_new_home, place_of }
@@ -55,7 +55,8 @@ fn percent_of(open: [Sight], target: Id, spot_count: Int) -> Int {
     if sight.target == target { spots.add(Peg.near(sight.line.to.xy())) }
   }
 
-  if spots.is_empty() { 0 } else { max(1, spots.size * 100 / spot_count) }
+  // A glimpse counts as one more spot, unless they're all seen already.
+  if spots.is_empty() { 0 } else { max(1, min(spots.size, spot_count) * 100 / spot_count) }
 }
 
 // Whether it matters what the one place can see of the other.
@@ -67,12 +68,22 @@ pub fn concerns(settings: Settings, viewer: Place, target: Place) -> Bool {
     and viewer.bounds.gap_to(target.bounds) < F64(settings.reach + 1)
 }
 
-// The lines that are open from spot to spot. If there are none, the closest glimpse stands for
-// them.
+// The lines that are open from spot to spot, and the closest glimpse if it's far closer than them
+// all.
 fn open_lines(outlook: Outlook) -> List<Line> {
-  lines = outlook.open_among(outlook.lines())
-  if not lines.is_empty() { return lines }
-  [glimpses(outlook).min_by(line => line.length().ordered_bits()) else return []]
+  claim every line in outlook.lines() { not outlook.sees(line) or has_line(result, line) }
+  claim if result.is_empty() { glimpses(outlook).is_empty() }
+  claim every line in result {
+    outlook.sees(line) and (has_line(outlook.lines(), line) or is_glimpse(outlook, line))
+  }
+
+  var lines = outlook.open_among(outlook.lines())
+  if closest_glimpse(outlook, reach_to_search(outlook, lines)) is some(line) { lines.push(line) }
+  lines
+}
+
+fn reach_to_search(outlook: Outlook, open: [Line]) -> Int {
+  if open.map(length_of).min() is some(shortest) { shortest - leeway } else { outlook.reach }
 }
 
 fn sights_of(scene: Scene, viewer: Place, target: Place) -> List<Sight> {
@@ -120,13 +131,9 @@ spec fn is_real(scene: Scene, viewer: Place, target: Place, sight: Sight) -> Boo
   outlook = scene.outlook(viewer, target, :winter)
   concerns(scene.settings, viewer, target)
     and (sight.viewer, sight.target) == (viewer.id, target.id)
-    and (has_line(outlook.lines(), sight.line) or has_line(glimpses(outlook), sight.line))
+    and (has_line(outlook.lines(), sight.line) or is_glimpse(outlook, sight.line))
     and outlook.sees(sight.line)
     and sight.length == length_of(sight.line)
-}
-
-spec fn has_line(lines: [Line], wanted: Line) -> Bool {
-  any line in lines { identical(line, wanted) }
 }
 
 // Returns none if neither place overlooks the other.
@@ -158,6 +165,8 @@ pub fn finding_for(scene: Scene, pair: Pair) -> Finding? {
 }
 
 fn glimpse_past_leaves(scene: Scene, viewer: Place, target: Place) -> Sight? {
+  claim if result is some(sight) { scene.outlook(viewer, target, :summer).sees(sight.line) }
+
   if not concerns(scene.settings, viewer, target) { return none }
   line = try glimpses(scene.outlook(viewer, target, :summer)).first()
   Sight {

@@ -46,10 +46,23 @@ proof fn same_passes(a: Outlook, b: Outlook, n: Int) {
   }
 }
 
-pub proof fn same_glimpses(a: Outlook, b: Outlook) {
+proof fn same_glimpses(a: Outlook, b: Outlook) {
   require look_alike(a, b), glimpses(a) returns _, glimpses(b) returns _
 
   claim identical(glimpses(a), glimpses(b))
 
   same_passes(a, b, min(glimpses.given(a).passes(), glimpses.given(b).passes()))
+}
+
+pub proof fn same_closest_glimpse(a: Outlook, b: Outlook, reach: Int) {
+  require look_alike(a, b)
+  require closest_glimpse(a, reach) returns _, closest_glimpse(b, reach) returns _
+  decreases max(0, reach + 1)
+
+  claim identical(closest_glimpse(a, reach), closest_glimpse(b, reach))
+
+  same_glimpses(a.within(reach), b.within(reach))
+  if glimpses(a.within(reach)).min_by(it => it.length().ordered_bits()) is some(line) {
+    same_closest_glimpse(a, b, length_of(line) - leeway)
+  }
 }

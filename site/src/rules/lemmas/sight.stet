@@ -13,6 +13,7 @@ pub spec fn look_alike(a: Outlook, b: Outlook) -> Bool {
   identical(a.viewer, b.viewer)
     and identical(a.target, b.target)
     and identical(a.settings, b.settings)
+    and a.reach == b.reach
     and has_solids_of(a.obstacles, b.obstacles)
     and has_solids_of(b.obstacles, a.obstacles)
 }

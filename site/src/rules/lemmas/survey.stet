@@ -21,7 +21,7 @@ proof fn same_open_lines(a: Outlook, b: Outlook) {
   claim identical(open_lines(a), open_lines(b))
 
   same_open_among(a, b, a.lines())
-  if a.open_among(a.lines()).is_empty() { same_glimpses(a, b) }
+  same_closest_glimpse(a, b, reach_to_search(a, a.open_among(a.lines())))
 }
 
 proof fn same_sights(a: Scene, b: Scene, viewer: Place, target: Place) {
