@@ -47,3 +47,9 @@ test "whatever isn't fixed to a wall can be placed anywhere" (
   )
   expect plan.parts.has(id) and plan.parts.size == 5
 }
+
+test "a house that's repeated twice has its copies side by side" {
+  (once, first) = repeated(two_houses(), neighbor) else panic("it's a house")
+  (twice, second) = repeated(once, neighbor) else panic("it's a house")
+  expect [first, second].map(id => twice.house(id)?.footprint.center.x else 0) == [2100, 3000]
+}
