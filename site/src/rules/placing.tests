@@ -1,3 +1,5 @@
+import ./geometry { Bounds }
+import ./lots { drawn_lot }
 import ./sites { bedroom, neighbor, new_home, two_houses }
 
 fn click(plan: Plan, tool: Tool, x: F64, y: F64) -> Shape {
@@ -52,4 +54,21 @@ test "a house that's repeated twice has its copies side by side" {
   (once, first) = repeated(two_houses(), neighbor) else panic("it's a house")
   (twice, second) = repeated(once, neighbor) else panic("it's a house")
   expect [first, second].map(id => twice.house(id)?.footprint.center.x else 0) == [2100, 3000]
+}
+
+test "a repeated house stands clear of every other, however they're turned" (
+  seed: u32,
+  picks: (u8, u8, u8),
+) {
+  var plan = drawn_lot(seed)
+  for pick in [picks.0, picks.1, picks.2] {
+    houses = plan.parts.keys().filter(id => plan.house(id) is not none)
+    (after, twin) = repeated(plan, houses[Int(pick) % houses.size]) else panic("there's room")
+    expect houses.all(id => box_of(after, id).gap_to(box_of(after, twin)) > 0.0)
+    plan = after
+  }
+}
+
+fn box_of(plan: Plan, id: Id) -> Bounds {
+  Bounds.around((plan.house(id) else panic("it's a house")).footprint.rectangle().corners())
 }
