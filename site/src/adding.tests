@@ -73,3 +73,11 @@ test "a home is added by the keyboard, and repeated" {
   expect tab.texts(css(".house-name")) == ["Home", "Home 2"]
     and tab.value("Center, east") == "10.00"
 }
+
+test "a house at the site's east edge isn't repeated" {
+  plan = sites.plus(Plan.empty(), sites.house(19_500, is_new: true), "Last")
+  tab = open_with(plan)
+  tab.click(drawn("Last", ".slope"))
+  tab.click("Repeat")
+  expect tab.is_visible("Not added. There's no room to the east of it.") and saved_plan(tab) == plan
+}

@@ -1,6 +1,6 @@
 // The things that a designer puts on a site. They're measured in whole centimeters, on level
 // ground.
-import ./geometry { Frame, Point, Rectangle, Run, point }
+import ./geometry { Bounds, Frame, Point, Rectangle, Run, point }
 
 // A site reaches 200 m each way from its middle.
 pub const extent = 20_000
@@ -104,6 +104,8 @@ pub fn Footprint.rectangle(self) -> Rectangle {
     depth,
   }
 }
+
+pub fn Footprint.bounds(self) -> Bounds { Bounds.around(@rectangle().corners()) }
 
 // The frame begins at the wall's left corner, and `out` points outdoors.
 pub fn House.wall_frame(self, wall: Wall) -> Frame {

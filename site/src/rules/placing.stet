@@ -1,10 +1,10 @@
 // Makes a new part from a click or a drag on the plan.
 import ./dragging { fence_peg, mounted_near, step }
 import ./geometry { Point, point }
-import ./measures { Measure, flaw_in, mount_of }
+import ./measures { Measure, flaw_in, footprint, mount_of }
 import ./parts {
-  Balcony, Fence, Footprint, House, Id, Length, Mount, Part, Patio, Peg, Shape, Tree, Window,
-  snapped,
+  Balcony, Coordinate, Fence, Footprint, House, Id, Length, Mount, Part, Patio, Peg, Shape, Tree,
+  Window, extent,
 }
 import ./site_plan { Plan }
 
@@ -12,6 +12,9 @@ pub const upstairs = 280
 
 // A drag that's shorter than this is a click, and makes a part of the usual size.
 const shortest_drag = 50.0
+
+// A repeated house stands this far from the last thing that was in its way.
+const side_yard = 300
 
 pub table Tool    | noun: Str {
   new_home        | "Home"
@@ -116,10 +119,11 @@ fn unused_name(plan: Plan, noun: Str) -> Text {
   name
 }
 
-// Copies a house, with its windows and balconies, to the east of itself.
+// Copies a house, with its windows and balconies, to the east of itself. Returns none if the site
+// has no room there.
 pub fn repeated(take plan: Plan, id: Id) -> (Plan, Id)? {
   var house = try plan.house(id)
-  house.footprint.center.x = snapped(F64(house.footprint.center.x + house.footprint.width + 300), 1)
+  house.footprint = try first_clear(plan, house.footprint)
   twin = plan.add(Part { name: unused_name(plan, plan.name_of(id)), shape: :house(house) })
   var others = plan.parts.values()
   for edit part in others {
@@ -130,4 +134,15 @@ pub fn repeated(take plan: Plan, id: Id) -> (Plan, Id)? {
   }
 
   (plan, twin)
+}
+
+// Moves a footprint east, past each house or patio that it would touch.
+fn first_clear(plan: Plan, take area: Footprint) -> Footprint? {
+  taken = plan.parts.values().filter_map(part => footprint(part.shape)?.bounds())
+  while taken.first_where(other => other.gap_to(area.bounds()) < 1.0) is some(other) {
+    overlap = (other.high.x - area.bounds().low.x).round().to_int_clamped(-extent, extent)
+    area.center.x = try Coordinate.of(area.center.x + overlap + side_yard)
+  }
+
+  area
 }

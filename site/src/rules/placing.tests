@@ -31,7 +31,9 @@ test "a dragged patio fills the drag, and belongs to the nearest house" {
 test "a repeated house has windows of its own" {
   (plan, twin) = repeated(two_houses(), new_home) else panic("it's a house")
   expect plan.parts.keys().map(id => plan.full_name(id))[4..] == ["New 2", "New 2 · Bedroom"]
-  expect plan.house(twin)?.footprint.center == Peg { x: 600, y: 0 }
+
+  // It goes past the neighbor's patio, and then 3 m past their house.
+  expect plan.house(twin)?.footprint.center == Peg { x: 2100, y: 0 }
     and plan.home_of(bedroom) == new_home
 }
 

@@ -28,7 +28,8 @@ pub fn remove(id: Id) {
 }
 
 pub fn repeat(house: Id) {
-  (plan, twin) = repeated(document.committed, house) else return
+  (plan, twin) = repeated(document.committed, house)
+    else return toasts.show("Not added. There's no room to the east of it.")
   if document.commit(plan) { focus.select(twin) }
 }
 
