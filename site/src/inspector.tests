@@ -71,6 +71,14 @@ test "a name that's left half typed goes to its own part" {
   expect tab.value("Name") == "No. 9" and saved_plan(tab).name_of(sites.new_home) == "Alder"
 }
 
+test "a height that's been typed is kept when a finger taps another part" {
+  tab = inspect(two_houses(), ["New", "Bedroom"])
+  tab.type("Sill above floor", "1.3")
+  tab.tap(drawn("No. 9", ".slope"))
+  expect tab.value("Name") == "No. 9"
+  expect saved_plan(tab).shape(sites.bedroom) is some(:window(window)) and window.sill == 130
+}
+
 test "deleting a house takes its window, and Undo brings both back" {
   tab = inspect(two_houses(), ["New"])
   tab.click("Delete")
