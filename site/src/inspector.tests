@@ -79,6 +79,25 @@ test "a height that's been typed is kept when a finger taps another part" {
   expect saved_plan(tab).shape(sites.bedroom) is some(:window(window)) and window.sill == 130
 }
 
+test "each kind of entry is kept, whatever is pressed next, by a mouse or a finger" {
+  set_time_limit(120s)
+  tab = inspect(two_houses(), ["No. 9", "Patio"])
+  ground = css("#plan")
+  for by_finger in [false, true] {
+    for target in [ground, drawn("New", ".slope"), css(".sight-badge"), "Done"] {
+      for (label, text) in [("Name", "Yard"), ("Floor level", "0.20"), ("Turned clockwise", "5")] {
+        tab.type(label, text)
+        if by_finger { tab.tap(target) } else { tab.click(target) }
+        expect tab.count(css(".part.selected .patio")) == 0
+        expect saved_plan(tab) != two_houses()
+
+        tab.click("Undo")
+        tab.click(drawn("No. 9 · Patio", ".patio"))
+      }
+    }
+  }
+}
+
 test "deleting a house takes its window, and Undo brings both back" {
   tab = inspect(two_houses(), ["New"])
   tab.click("Delete")
