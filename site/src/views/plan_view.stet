@@ -1,4 +1,5 @@
 // The site as it's seen from above.
+import browser
 import icons { Icon }
 import extra/zoomable/buttons
 import ../rules/dragging { handles }
@@ -24,6 +25,7 @@ pub view PlanView() {
       role="application"
       aria-label="Site plan"
       tabindex="0"
+      on.mount={finish_entries_at_press(element)}
       on.pointerdown={pointer.press(event)}
       on.pointermove={pointer.move(event)}
       on.pointerup={pointer.lift(event)}
@@ -46,6 +48,15 @@ pub view PlanView() {
       on.zoom={pointer.zoom(value)}
     />
   </div>
+}
+
+// A field reports its entry as it loses the focus. A finger doesn't move the focus until it has
+// lifted, and by then its press may have taken the field away.
+fn finish_entries_at_press(plan: HTMLElement) {
+  plan.on_pointerdown(
+    _ => if window.document.active_element is some(focused) { focused.blur() },
+    capture: true,
+  )
 }
 
 view Parts() {
