@@ -166,3 +166,12 @@ test "fixing them all gives way to an edit that's made meanwhile, or to Escape" 
   wait(1s)
   expect tab.is_visible("6 overlooking views") and not tab.is_disabled("Fix them all")
 }
+
+test "a screen that's applied doesn't take over the selection of a part that was undone" {
+  tab = open_with(limited(two_houses(), 300))
+  tab.click("Add a tree that loses its leaves")
+  tab.press("enter")
+  tab.click("Undo")
+  tab.click("Apply: Screen beside No. 9 · Patio")
+  expect tab.is_visible("Nobody is overlooked") and tab.count(css(".inspector")) == 0
+}
