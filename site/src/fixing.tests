@@ -1,4 +1,5 @@
 // Offering and applying fixes.
+import json
 import test_tabs { css, open_tab, wait }
 import ./pages { drawn, open_with, saved_plan }
 import ./rules/parts { Fence, Peg }
@@ -175,3 +176,27 @@ test "a screen that's applied doesn't take over the selection of a part that was
   tab.click("Apply: Screen beside No. 9 · Patio")
   expect tab.is_visible("Nobody is overlooked") and tab.count(css(".inspector")) == 0
 }
+
+test "once the selected part has gone, no later part is selected in its place" {
+  plan = limited(two_houses(), 300)
+  tab = open_with(plan)
+  tab.click("Add a tree that loses its leaves")
+  tab.press("enter")
+  expect tab.count(css(".inspector")) == 1
+
+  match each(Removal.all) {
+    :undo => tab.click("Undo")
+    :delete => tab.click("Delete")
+    :other_tab => tab.store(:local, "plan", json.encode(plan))
+  }
+
+  if each(false, true) {
+    tab.store(:local, "plan", json.encode(plus(plan, sites.fence(440, 180))))
+  } else {
+    tab.click("Apply: Screen beside No. 9 · Patio")
+  }
+
+  expect saved_plan(tab).parts.size == 5 and tab.count(css(".inspector")) == 0
+}
+
+type Removal = undo | delete | other_tab
