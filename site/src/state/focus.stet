@@ -21,6 +21,13 @@ pub live selected: Id? = if @chosen_part is some(id) and document.plan.parts.has
   none
 }
 
+// The next part that's added would get the same id.
+task forget_part_that_has_gone {
+  run while @chosen_part is not none and @selected is none
+
+  deselect()
+}
+
 pub fn show_season(chosen: Season) { @season = chosen }
 
 pub fn choose(pair: Pair) { (@chosen_pair, @chosen_part, @tool) = (pair, none, none) }
