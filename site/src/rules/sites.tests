@@ -116,3 +116,12 @@ pub fn behind_two_maples() -> Plan {
 
   plan
 }
+
+// The neighbor's west wall is `gap` from the bedroom, and has a ground-floor kitchen in its middle.
+pub fn facing_kitchen(sill: Int, head: Int, gap: Int = 400, width: Int = 600) -> Plan {
+  footprint = Footprint { center: Peg { x: gap + width / 2, y: 0 }, width, depth: 600 }
+  mount = Mount { house: neighbor, wall: :west, along: 240, width: 120 }
+  var plan = limited(lone_home(), 240)
+  plan = plus(plan, :house(House { footprint, eaves: 540, roof: 180, is_new: false }), "No. 9")
+  plus(plan, :window(Window { mount, sill, head }), "Kitchen")
+}
