@@ -1,18 +1,35 @@
 // Tries people much closer together than the page does, by brute force.
 import ./geometry { Line, Point, raised, spread }
 import ./obstacles { Season }
-import ./parts { House, Id }
+import ./parts { House, Id, Window }
 import ./sight { Scene }
 import ./site_plan { Plan }
 import ./survey { Pair }
 
-// Where people can stand: across a window's width, or 25 cm in from the edges of an outdoor area.
+const room_depth = 300
+
+// Where people look out from: one row across a window's width, or wherever they can be outdoors.
+fn watchers(plan: Plan, id: Id, spacing: F64) -> List<Point> {
+  :window(window) = plan.parts[id].shape else return crowd(plan, id, spacing)
+  row(plan, id, window, F64(plan.settings.stand_back), spacing)
+}
+
+fn row(plan: Plan, id: Id, window: Window, back: F64, spacing: F64) -> List<Point> {
+  wall = house_of(plan, id).apron(window.mount, 0.0)
+  spread(0.0, wall.width, spacing).map(along => wall.frame.at(along, -back))
+}
+
+// Where people can be seen: behind a window as far as the room's depth, or anywhere outdoors. They
+// keep 25 cm from a house's far wall, and from the edges of an outdoor area.
 fn crowd(plan: Plan, id: Id, spacing: F64) -> List<Point> {
   area = match plan.parts[id].shape {
     :window(window) => {
-      wall = house_of(plan, id).apron(window.mount, 0.0)
-      back = F64(plan.settings.stand_back)
-      return spread(0.0, wall.width, spacing).map(along => wall.frame.at(along, -back))
+      outline = house_of(plan, id).footprint
+      far_wall = if window.mount.wall is :east | :west { outline.width } else { outline.depth }
+      first = plan.settings.stand_back
+      last = max(first, min(room_depth, far_wall - 25))
+      return spread(F64(first), F64(last), spacing)
+        .flat_map(back => row(plan, id, window, back, spacing))
     }
     :balcony(balcony) => house_of(plan, id).apron(balcony.mount, F64(balcony.depth))
     :patio(patio) => patio.footprint.rectangle()
@@ -57,7 +74,7 @@ pub fn crowded_view(
     (viewer, target) = (scene.places[from], scene.places[to])
     if not matters(plan, from, to) { continue }
     outlook = scene.outlook(viewer, target, season)
-    eyes = crowd(plan, from, spacing).map(spot => raised(spot, viewer.floor + eye_height))
+    eyes = watchers(plan, from, spacing).map(spot => raised(spot, viewer.floor + eye_height))
     for spot in crowd(plan, to, spacing) {
       for height in [eye_height, 115.0, 60.0] {
         for eye in eyes {
