@@ -1,5 +1,6 @@
 // People who are further inside a room.
-import test_tabs { css }
+import json
+import test_tabs { css, open_blank_tab }
 import ./pages { open_with }
 import ./rules/sites { facing_kitchen }
 
@@ -10,4 +11,23 @@ test "someone who's a meter inside a kitchen with a high sill is overlooked" {
   expect tab.texts(css(".places span")) == ["overlooks No. 9 · Kitchen"]
   expect tab.texts(css(".offer h3"))[0] == "Raise the sill"
   expect tab.texts(css(".figure"))[0] == "1.40 m"
+}
+
+test "the section and the plan show the person where they stand, deep in the room" {
+  // The first row that's seen is 2.04 m inside, which is 8.64 m across from the eye and 2.8 m down.
+  tab = open_with(facing_kitchen(230, 260, gap: 600))
+  expect tab.texts(css(".distance")) == ["9.08 m"]
+  expect tab.count(css(".person[transform^='translate(864 ']")) == 1
+  expect tab.attribute(css(".current .worst"), "d") == "M-60,-60 L804,-60"
+}
+
+test "a plan that was saved before rooms had a depth opens with one of 3 m" {
+  plan = facing_kitchen(200, 240)
+  earlier = json.encode(plan).replace(`"room_depth":300,`, "")
+  expect not earlier.contains("room_depth")
+
+  tab = open_blank_tab()
+  tab.store(:local, "plan", earlier)
+  tab.visit("/")
+  expect tab.texts(css(".places span")) == ["overlooks No. 9 · Kitchen"]
 }

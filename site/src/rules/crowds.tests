@@ -6,8 +6,6 @@ import ./sight { Scene }
 import ./site_plan { Plan }
 import ./survey { Pair }
 
-const room_depth = 300
-
 // Where people look out from: one row across a window's width, or wherever they can be outdoors.
 fn watchers(plan: Plan, id: Id, spacing: F64) -> List<Point> {
   :window(window) = plan.parts[id].shape else return crowd(plan, id, spacing)
@@ -27,7 +25,7 @@ fn crowd(plan: Plan, id: Id, spacing: F64) -> List<Point> {
       outline = house_of(plan, id).footprint
       far_wall = if window.mount.wall is :east | :west { outline.width } else { outline.depth }
       first = plan.settings.stand_back
-      last = max(first, min(room_depth, far_wall - 25))
+      last = max(first, min(plan.settings.room_depth, far_wall - 25))
       return spread(F64(first), F64(last), spacing)
         .flat_map(back => row(plan, id, window, back, spacing))
     }

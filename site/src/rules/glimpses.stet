@@ -14,8 +14,8 @@ const finest_span = 0.5
 // would run along it too, so it's enough to follow an even sample of them.
 const most_bundles = 250
 
-// A line between the spots is the worst view if it's shorter by this much, which is how far apart
-// they are outdoors.
+// A line between the spots is the worst view if it's shorter by this much, which is as far apart
+// as they can be.
 pub const leeway = 50
 
 // It starts from all the lines between the two places, and halves each bundle that isn't surely
@@ -60,7 +60,7 @@ fn in_doubt(outlook: Outlook, joints: [Joint], bundles: [Bundle]) -> List<Bundle
 // There's one for each height at which someone can be seen.
 pub fn whole_bundles(outlook: Outlook) -> List<Bundle> {
   Outlook { viewer, target, settings, .. } = outlook
-  eyes = Patch { area: viewer.standing, height: viewer.eye_level(settings) }
+  eyes = Patch { area: viewer.watching, height: viewer.eye_level(settings) }
   target.body_heights(settings)
     .map(height => Bundle { eyes, bodies: Patch { area: target.standing, height } })
 }

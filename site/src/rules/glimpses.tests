@@ -117,11 +117,17 @@ test "on drawn lots, no offer leaves a line open with people 12 cm apart" {
   expect all_hold(drawn_lot(each(0..300)), 12.0)
 }
 
+test "on drawn lots, no offer leaves a line open, however deep the rooms are" {
+  set_time_limit(120s)
+  expect all_hold(sites.rooms_to(drawn_lot(each(300..340)), each(10, 100, 600)), 12.0)
+}
+
 test "on drawn lots, each pair that overlooks with people 12 cm apart is listed" {
   set_time_limit(120s)
 
-  // The last five have a pair that's open only between the spots.
-  plan = drawn_lot(each(List.filled_by(100, i => i) + [247, 666, 710, 827, 957]))
+  // With rooms of one row, the last five have a pair that's open only between the spots.
+  lot = drawn_lot(each(List.filled_by(100, i => i) + [247, 666, 710, 827, 957]))
+  plan = sites.rooms_to(lot, each(10, 300))
   (ids, listed) = (Scene.of(plan).places.keys(), survey(plan).map(it => it.pair))
   for first in ids {
     for second in ids.filter(id => id > first) {

@@ -122,6 +122,11 @@ pub fn House.wall_length(self, wall: Wall) -> Length {
   if wall is :north | :south { @footprint.width } else { @footprint.depth }
 }
 
+// How far it is from a wall to the one that's opposite.
+pub fn House.depth_behind(self, wall: Wall) -> Length {
+  if wall is :north | :south { @footprint.depth } else { @footprint.width }
+}
+
 // The ground in front of a window or under a balcony, reaching `depth` out from the wall.
 pub fn House.apron(self, mount: Mount, depth: F64) -> Rectangle {
   wall = @wall_frame(mount.wall)

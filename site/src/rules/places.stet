@@ -1,12 +1,14 @@
 // The places where people stand: behind a window, on a balcony or on a patio.
 import ./geometry { Bounds, Frame, Line, Point, Point3, Rectangle, raised, spread, tolerance }
-import ./parts { Id, Window }
+import ./parts { House, Id, Window }
 import ./site_plan { Plan, Settings }
 
-// People are tried at spots this far apart, and outdoors they keep this far from the edge.
+// People are tried at spots this far apart, and closer together across a window.
+pub const spot_spacing = 50.0
 const window_spacing = 30.0
-pub const outdoor_spacing = 50.0
-const elbow_room = 25.0
+
+// They keep this far from the edge of an outdoor area, and from a house's far wall.
+const elbow_room = 25
 
 // A person can be seen at the height of their lap or their head when seated, as well as standing.
 const lap = 60.0
@@ -28,7 +30,8 @@ pub fn Opening.has(self, place: Point3) -> Bool {
   -tolerance <= along <= @width + tolerance and @bottom + tolerance < place.z < @top - tolerance
 }
 
-// `standing` is the ground that the spots are spread over. Behind a window it has no depth.
+// `standing` is the ground where someone can be seen, which the spots are spread over. `watching`
+// is the part of it that they look out from. Behind a window, that's just the front row.
 pub data Place {
   id: Id,
   home: Id?,
@@ -37,6 +40,7 @@ pub data Place {
   is_private: Bool,
   floor: F64,
   standing: Rectangle,
+  watching: Rectangle,
   spots: List<Point>,
   bounds: Bounds,
   opening: Opening? = none,
@@ -82,23 +86,28 @@ pub fn place_of(plan: Plan, id: Id) -> Place? {
   home = plan.home_of(id)
   house = if home is some(owner) { plan.house(owner) } else { none }
   var opening: Opening? = none
-  (standing, floor, is_private) = match shape {
+  (standing, watching, floor, is_private) = match shape {
     :window(window) => {
       glass = opening_of((try house).apron(window.mount, 0.0).frame, window)
       opening = glass
-      (strip_behind(glass, F64(plan.settings.stand_back)), window.mount.floor, window.is_private)
+      (front, back) = (plan.settings.stand_back, last_row(plan.settings, try house, window))
+      (room, row) = (floor_behind(glass, front, back), floor_behind(glass, front, front))
+      (room, row, window.mount.floor, window.is_private)
     }
     :balcony(balcony) => {
-      deck = (try house).apron(balcony.mount, F64(balcony.depth))
-      (within_edges(deck), balcony.mount.floor, balcony.is_private)
+      deck = within_edges((try house).apron(balcony.mount, F64(balcony.depth)))
+      (deck, deck, balcony.mount.floor, balcony.is_private)
     }
-    :patio(patio) => (within_edges(patio.footprint.rectangle()), patio.floor, true)
+    :patio(patio) => {
+      paving = within_edges(patio.footprint.rectangle())
+      (paving, paving, patio.floor, true)
+    }
     else => return none
   }
 
   is_new = house?.is_new else false
   is_lookout = is_new and shape is not :patio(_)
-  spots = spots_on(standing, if opening is none { outdoor_spacing } else { window_spacing })
+  spots = spots_on(standing, if opening is none { spot_spacing } else { window_spacing })
   bounds = Bounds.around(spots)
   Place {
     id,
@@ -108,6 +117,7 @@ pub fn place_of(plan: Plan, id: Id) -> Place? {
     is_private,
     floor: F64(floor),
     standing,
+    watching,
     spots,
     bounds,
     opening,
@@ -124,17 +134,25 @@ fn opening_of(frame: Frame, window: Window) -> Opening {
   }
 }
 
-fn strip_behind(opening: Opening, stand_back: F64) -> Rectangle {
-  opening.frame.rectangle_at(0.0, -stand_back, opening.width, 0.0)
+// How far behind a window's glass someone can be seen.
+fn last_row(settings: Settings, house: House, window: Window) -> Int {
+  if not window.is_private { return settings.stand_back }
+  deepest = min(settings.room_depth, house.depth_behind(window.mount.wall) - elbow_room)
+  max(settings.stand_back, deepest)
+}
+
+// The floor across a window's width, between two distances from its glass.
+fn floor_behind(opening: Opening, front: Int, back: Int) -> Rectangle {
+  opening.frame.rectangle_at(0.0, -F64(back), opening.width, F64(back - front))
 }
 
 fn within_edges(area: Rectangle) -> Rectangle {
-  (width, depth) = (area.width - 2.0 * elbow_room, area.depth - 2.0 * elbow_room)
-  area.frame.rectangle_at(elbow_room, elbow_room, width, depth)
+  margin = F64(elbow_room)
+  area.frame.rectangle_at(margin, margin, area.width - 2.0 * margin, area.depth - 2.0 * margin)
 }
 
-fn spots_on(area: Rectangle, spacing: F64) -> List<Point> {
-  (rows, columns) = (spread(0.0, area.depth, spacing), spread(0.0, area.width, spacing))
+fn spots_on(area: Rectangle, across: F64) -> List<Point> {
+  (rows, columns) = (spread(0.0, area.depth, spot_spacing), spread(0.0, area.width, across))
   rows.flat_map(out => columns.map(along => area.frame.at(along, out)))
 }
 

@@ -4,7 +4,7 @@ import ./fixes { Change, Proposal, changed }
 import ./footings { outdoor_pieces }
 import ./geometry { Crossing, Line, Rectangle, Run, tolerance }
 import ./parts { Balcony, Fence, Id, Length, Peg, Screens, Side, Window, extent }
-import ./places { outdoor_spacing }
+import ./places { spot_spacing }
 import ./sight { Scene }
 import ./site_plan { Plan }
 import ./survey { Pair, glimpses_for }
@@ -15,7 +15,7 @@ const height_step = 5
 const most_redraws = 20
 
 // A screen runs on past the last line that it stops, for the lines between those that were tried.
-const overrun = outdoor_spacing / 2.0
+const overrun = spot_spacing / 2.0
 
 // A screen outside a window leaves this much room to walk by, and may run this far to each side.
 const walkway = 100.0

@@ -6,13 +6,15 @@ pub type ScreenLimit = Int where 50 <= it <= 600
 pub type Reach = Int where 300 <= it <= 3000
 pub type EyeHeight = Int where 120 <= it <= 200
 pub type StandBack = Int where 10 <= it <= 150
+pub type RoomDepth = Int where 10 <= it <= 600
 
 // What counts as overlooking, and what may be done about it.
 pub data Settings {
   screen_limit: ScreenLimit = 240,
   reach: Reach = 1200,  // A view that's longer than this does no harm.
   eye_height: EyeHeight = 165,
-  stand_back: StandBack = 60,  // How far from a window a person stands.
+  stand_back: StandBack = 60,   // How far from a window a person stands.
+  room_depth: RoomDepth = 300,  // How far from a private room's window a person can be seen.
   protects_new_homes: Bool = true,
 }
 

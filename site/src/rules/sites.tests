@@ -99,6 +99,11 @@ pub fn limited(take plan: Plan, limit: Int) -> Plan {
   plan
 }
 
+pub fn rooms_to(take plan: Plan, depth: Int) -> Plan {
+  plan.settings.room_depth = depth
+  plan
+}
+
 pub fn swept(plan: Plan) -> Sweep {
   var sweep = Sweep(plan)
   while not sweep.waiting.is_empty() { sweep.step() }

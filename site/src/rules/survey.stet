@@ -21,15 +21,15 @@ pub data Sight { viewer: Id, target: Id, line: Line, length: Int, is_open_in_sum
 
 pub fn Sight.is_open_in(self, season: Season) -> Bool { season == :winter or @is_open_in_summer }
 
-// The worst view is the closest one, in either direction and either season. `spot_counts` has
-// the number of spots that were tried in each of the two places. If leaves stop all of the
+// The worst view is the closest one, in either direction and either season. `spots` has those
+// that were tried in each of the two places. If leaves stop all of the
 // `sights`, `summer_glimpse` is one that gets past them. It's kept apart, so that no leaves can
 // affect a fix.
 pub type Finding {
   pub readonly pair: Pair,
   pub readonly sights: List<Sight>,
   pub readonly worst: Sight,
-  spot_counts: (Int, Int),
+  spots: (List<Peg>, List<Peg>),
   summer_glimpse: Sight?,
 }
   claim any sight in @sights { identical(sight, @worst) }
@@ -46,17 +46,23 @@ pub fn Finding.open_in(self, season: Season) -> List<Sight> {
 // it's that of the more exposed. It's 0 only if nobody can be seen at all.
 pub fn Finding.percent_seen(self, season: Season) -> Int {
   open = @open_in(season)
-  max(percent_of(open, @pair.first, @spot_counts.0), percent_of(open, @pair.second, @spot_counts.1))
+  max(percent_of(open, @pair.first, @spots.0), percent_of(open, @pair.second, @spots.1))
 }
 
-fn percent_of(open: [Sight], target: Id, spot_count: Int) -> Int {
-  var spots = Set<Peg>()
+fn percent_of(open: [Sight], target: Id, spots: [Peg]) -> Int {
+  var reached = Set<Peg>()
   for sight in open {
-    if sight.target == target { spots.add(Peg.near(sight.line.to.xy())) }
+    if sight.target == target { reached.add(Peg.near(sight.line.to.xy())) }
   }
 
+  if reached.is_empty() { return 0 }
+
+  // It's the spots that are counted, since in a very shallow room two of them can share a peg.
+  seen = spots.count(spot => reached.has(spot))
+  for spot in spots { _ = reached.swap_remove(spot) }
+
   // A glimpse counts as one more spot, unless they're all seen already.
-  if spots.is_empty() { 0 } else { max(1, min(spots.size, spot_count) * 100 / spot_count) }
+  max(1, min(seen + reached.size, spots.size) * 100 / spots.size)
 }
 
 // Whether it matters what the one place can see of the other.
@@ -160,8 +166,8 @@ pub fn finding_for(scene: Scene, pair: Pair) -> Finding? {
     glimpse_past_leaves(scene, first, second) else glimpse_past_leaves(scene, second, first)
   }
 
-  spot_counts = (first.spots.size, second.spots.size)
-  Finding { pair, sights, worst, spot_counts, summer_glimpse }
+  spots = (first.spots.map(it => Peg.near(it)), second.spots.map(it => Peg.near(it)))
+  Finding { pair, sights, worst, spots, summer_glimpse }
 }
 
 fn glimpse_past_leaves(scene: Scene, viewer: Place, target: Place) -> Sight? {

@@ -94,7 +94,9 @@ test "a pair isn't hidden in summer while either window still sees the other" {
   [finding] = survey(plus(plan, :tree(bough))) else panic("there should be one finding")
   expect finding.worst.viewer == bedroom
   expect not finding.sights.any(sight => sight.viewer == bedroom and sight.is_open_in_summer)
-  expect finding.percent_seen(:summer) == 100
+
+  // The back three rows of the bedroom are out of reach, or above the window's top.
+  expect finding.percent_seen(:summer) == 50
 }
 
 test "people on a raised patio are that much higher" {

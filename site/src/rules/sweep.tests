@@ -22,6 +22,6 @@ test "a view that has a fix only after a later one is made is fixed too" {
   var plan = drawn_lot(17)
   plan.settings.eye_height = 190
   sweep = swept(plan)
-  expect sweep.chosen.map(it => it.fix.change) == [:raise_sill(4, 155), :raise_sill(5, 125)]
+  expect sweep.chosen.map(it => it.fix.change) == [:raise_sill(4, 155), :raise_sill(5, 140)]
   expect survey(sweep.current).is_empty()
 }
