@@ -41,9 +41,9 @@ switch between summer and winter. **Preview** shows a fix with the line that set
 **Apply** makes it, and **Fix them all** works down the list until no view that's left has a fix.
 
 Add parts with the toolbar and drag them about, or click one to enter its heights. **Repeat** copies
-a house to the first clear place to its east. The height limit and the privacy distance are under
-**Rules**. **Report** is for printing. The browser keeps one plan, which can be downloaded and
-opened again.
+a house to the first clear place to its east. The height limit, the privacy distance and the room
+depth are under **Rules**. **Report** is for printing. The browser keeps one plan, which can be
+downloaded and opened again.
 
 A screen on the plan can come to be taller than the limit, if the limit is lowered or the screen is
 raised. It stays as it's drawn, and goes on stopping views. A warning then names it, with its height
@@ -73,17 +73,21 @@ Wherever the page or the report says that nobody is overlooked, it warns of thes
   lengths, its area and its check are those of the joined screen. Fences meet where they cross, or
   where one ends on the other, to the centimeter. A panel that runs past that point counts as having
   an end there. Panels on fences that don't touch aren't joined.
-- **People are tried at spots,** up to 50 cm apart outdoors and 30 cm apart at a window. Outdoors
-  they keep 25 cm from the edge, and indoors they stay in one row behind the glass. They're seen at
-  three heights: standing, seated and at the lap. A percentage comes from those spots. So does a
-  worst view, unless the search between them finds a line that's at least 50 cm shorter. The very
-  shortest line can therefore be up to 50 cm less.
+- **A private room has a depth.** Someone can be seen anywhere across the window's width, from the
+  distance from the glass back to the room depth, but no nearer than 25 cm to the house's opposite
+  wall. If that leaves no depth, there's one row at the distance from the glass. People who look out
+  always stand in that row. The depth starts at 3 m, also for a plan that was saved without one.
+- **People are tried at spots,** up to 50 cm apart, and 30 cm apart across a window. Outdoors they
+  keep 25 cm from the edge. They're seen at three heights: standing, seated and at the lap. A
+  percentage comes from those spots. So does a worst view, unless the search between them finds a
+  line that's at least 50 cm shorter. The very shortest line can therefore be up to 50 cm less.
 - **A view is closed only once the ground between the spots has been searched too,** down to half a
   centimeter. That goes for "Behind leaves" too. A pair that's seen only there is listed, and
   counts as seen at one spot. A screen is made taller or longer until the search finds nothing. The
   search can still miss a gap that's narrower than that, or a short one where two obstacles barely
   overlap, since it follows only a sample of the lines there. On 8,000 drawn lots, with people tried
-  12 cm apart, one of 14,213 offers left a hairline view, and no pair was missed.
+  12 cm apart in rooms from 1.5 to 6 m deep, one of 14,079 offers left a hairline view, and no pair
+  was missed.
 - The ground is level, and lengths are in meters. This is an aid to design, and doesn't check any
   building code.
 

@@ -1,7 +1,7 @@
 // People who are further inside a room.
 import json
 import test_tabs { css, open_blank_tab }
-import ./pages { open_with }
+import ./pages { enter, open_with }
 import ./rules/sites { facing_kitchen }
 
 with test_tabs
@@ -30,4 +30,27 @@ test "a plan that was saved before rooms had a depth opens with one of 3 m" {
   tab.store(:local, "plan", earlier)
   tab.visit("/")
   expect tab.texts(css(".places span")) == ["overlooks No. 9 · Kitchen"]
+  tab.click("Rules")
+  expect tab.value("Room depth") == "3.00"
+}
+
+test "the room depth decides the sill, and whether anyone is seen" {
+  tab = open_with(facing_kitchen(200, 240))
+  tab.click("Rules")
+  enter(tab, "Room depth", "0.9")
+  expect tab.texts(css(".figure"))[0] == "1.35 m"
+  enter(tab, "Room depth", "0.6")
+  tab.click("Views")
+  expect tab.is_visible("Nobody is overlooked")
+}
+
+test "the report says how deep the rooms were checked" {
+  (depth, words) = each(
+    (450, "Private rooms are checked to a depth of 4.50 m."),
+    (30, "The room depth is 0.30 m, so private rooms are checked only at 0.60 m from the glass."),
+  )
+
+  tab = open_with(sites.rooms_to(facing_kitchen(200, 240), depth))
+  tab.click("Report")
+  expect tab.has_text(css(".report > p"), words)
 }

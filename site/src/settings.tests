@@ -63,7 +63,7 @@ test "the new homes can be left out" {
 }
 
 test "each end of a rule's range is accepted, and what's past it is turned down" {
-  rule = each(Rule.limit, Rule.reach, Rule.eye, Rule.glass)
+  rule = each(Rule.limit, Rule.reach, Rule.eye, Rule.glass, Rule.room)
   tab = open_rules(two_houses())
   for end in [rule.least, rule.most] {
     enter(tab, rule.label, end)
@@ -80,6 +80,7 @@ table Rule | label: Str                | least: Str | most: Str {
   reach    | "Privacy distance"        | "3.00"     | "30.00"
   eye      | "Eye height"              | "1.20"     | "2.00"
   glass    | "Distance from the glass" | "0.10"     | "1.50"
+  room     | "Room depth"              | "0.10"     | "6.00"
 }
 
 test "a blank limit or a blank name changes nothing" {

@@ -31,10 +31,10 @@ view Help(on.close) {
       "Each pair is listed once, with its worst view, which is its shortest open line, to within half a meter. Trees that lose their leaves hide nothing in winter, so every fix has to work without them."
     </p>
     <p>
-      "People are tried at spots up to 50 cm apart outdoors and 30 cm apart at a window. Before a view counts as closed, the ground between those spots is searched too, though a very narrow gap can still be missed. The ground is taken to be level. An upstairs window is drawn a little inside its wall."
+      "People are tried at spots up to 50 cm apart, and 30 cm apart across a window. Before a view counts as closed, the ground between those spots is searched too, though a very narrow gap can still be missed. The ground is taken to be level. An upstairs window is drawn a little inside its wall."
     </p>
     <p>
-      "Indoors, people are tried only right behind the window, at the distance from the glass that's under Rules. Someone who's deeper in the room, or off to one side, may still be seen."
+      "In a private room, people are tried across the window's width, from the distance from the glass back to the room depth. Both are under Rules. Someone who's deeper than that, or off to one side, may still be seen."
     </p>
     <h3>"Keys"</h3>
     <shortcuts.Sheet commands={commands.commands}/>

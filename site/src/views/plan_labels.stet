@@ -8,8 +8,8 @@ import ./stage { Pin }
 pub view PartLabel(camera: Camera, part: Part) {
   match part.shape {
     :house(house) => <Pin camera={camera} at={house.footprint.center.point()}>
-      <text class="house-name" y="-2">{part.name}</text>
-      <text class="house-note" y="12">
+      <text class="house-name" class.new={house.is_new} y="-2">{part.name}</text>
+      <text class="house-note" class.new={house.is_new} y="12">
         if house.is_new { "new" } else { "neighbor" }
       </text>
     </Pin>

@@ -8,7 +8,7 @@ import ../rules/camera { Camera }
 import ../rules/limit { Warning, limit_warning }
 import ../rules/measures { meters }
 import ../rules/section { Section }
-import ../rules/site_plan { Plan }
+import ../rules/site_plan { Plan, Settings }
 import ../rules/survey { Finding, Pair }
 import ./offer_words { setbacks, wording }
 import ./plan_labels { PartLabel }
@@ -28,6 +28,7 @@ pub view Report(plan: Plan, findings: List<Finding>, on.close) {
     </header>
     <p>
       "A view counts if it's no longer than {meters(plan.settings.reach)}, from an eye {meters(plan.settings.eye_height)} above the floor. "
+      "{depth_words(plan.settings)} "
       if @warning is some(warning) {
         <strong>{warning.heading}</strong>
       } else {
@@ -43,6 +44,15 @@ pub view Report(plan: Plan, findings: List<Finding>, on.close) {
       <Entry plan={plan} listed={findings.map(it => it.pair)} number={i + 1} finding={finding}/>
     }
   </dialog.Dialog>
+}
+
+fn depth_words(settings: Settings) -> Text {
+  (depth, front) = (meters(settings.room_depth), meters(settings.stand_back))
+  if settings.room_depth > settings.stand_back {
+    "Private rooms are checked to a depth of {depth}."
+  } else {
+    "The room depth is {depth}, so private rooms are checked only at {front} from the glass."
+  }
 }
 
 view PlanFigure(plan: Plan, findings: [Finding]) {

@@ -46,6 +46,14 @@ pub view SettingsPanel() {
       hint="Someone who stands closer to a window sees more, and needs a higher sill."
       on.set={set(Settings { ..@settings, stand_back: value })}
     />
+    <LengthField
+      label="Room depth"
+      length={@settings.room_depth}
+      least={10}
+      most={600}
+      hint="People in a private room can be seen as far as this from its window."
+      on.set={set(Settings { ..@settings, room_depth: value })}
+    />
     <Switch
       label="Protect the new homes from each other"
       is_on={@settings.protects_new_homes}
