@@ -45,6 +45,9 @@ a house to the first clear place to its east. The height limit, the privacy dist
 depth are under **Rules**. **Report** is for printing. The browser keeps one plan, which can be
 downloaded and opened again.
 
+A house is free to look at its own patio. So a new patio goes to the nearest house only if that's an
+existing one, and otherwise starts as "No house on this plan". **Belongs to** changes that.
+
 A screen on the plan can come to be taller than the limit, if the limit is lowered or the screen is
 raised. It stays as it's drawn, and goes on stopping views. A warning then names it, with its height
 and the limit, in the list of views, under Rules and in the report. Choosing it in the list selects

@@ -25,6 +25,22 @@ test "a site is drawn from nothing, and its view is found" {
   expect tab.texts(css(".distance")) == ["6.49 m"]
 }
 
+test "a new patio is a neighbor's if their house is nearest, and else nobody's, and is protected" {
+  plan = sites.facing_kitchen(230, 260, gap: 1400)
+  (x, owner, name) = each((600.0, none, "Patio"), (800.0, some(sites.neighbor), "No. 9 · Patio"))
+  tab = open_with(plan)
+  add(tab, plan, "Add a private patio", x, 0.0)
+  expect saved_plan(tab).home_of(5) == owner
+  expect tab.texts(css(".places span")) == ["overlooks {name}"]
+}
+
+test "a saved patio stays a new home's" {
+  var plan = two_houses()
+  if edit plan.parts[sites.patio].shape is :patio(patio) { patio.home = sites.new_home }
+  tab = open_with(plan)
+  expect tab.is_visible("Nobody is overlooked") and tab.count(drawn("New · Patio")) > 0
+}
+
 test "a fence is drawn by a drag" {
   plan = two_houses()
   tab = open_with(plan)

@@ -39,6 +39,11 @@ pub fn placed(take plan: Plan, tool: Tool, from: Point, to: Point) -> (Plan, Id)
 }
 
 fn shape_for(plan: Plan, tool: Tool, from: Point, to: Point) -> Shape {
+  // A new patio is protected from every new home.
+  claim if succeeds and result is :patio(patio) and patio.home is some(home) {
+    plan.house(home) is some(house) and not house.is_new
+  }
+
   is_click = (to - from).length() < shortest_drag
   match tool {
     :new_home | :neighbor => {
@@ -61,7 +66,7 @@ fn shape_for(plan: Plan, tool: Tool, from: Point, to: Point) -> Shape {
         between(from, to, :patio_width, :patio_depth)
       }
 
-      :patio(Patio { footprint, home: nearest_house(plan, footprint.center.point())?.0 })
+      :patio(Patio { footprint, home: owner_near(plan, footprint.center.point()) })
     }
     :fence => {
       end = if is_click { from + point(400.0, 0.0) } else { to }
@@ -101,6 +106,12 @@ fn mount_near(plan: Plan, place: Point, width: Length, floor: Length) -> Mount {
   (id, house) = nearest_house(plan, place)
     else fail CannotPlace { reason: "It needs a wall, so add a house first." }
   mounted_near(house, Mount { house: id, wall: :north, along: 0, width, floor }, place)
+}
+
+// A house is free to look at its own patio, so a new home is never taken to be the owner.
+fn owner_near(plan: Plan, place: Point) -> Id? {
+  (id, house) = try nearest_house(plan, place)
+  if house.is_new { none } else { id }
 }
 
 fn nearest_house(plan: Plan, place: Point) -> (Id, House)? {

@@ -21,7 +21,7 @@ test "a window needs a free piece of wall" {
   }
 }
 
-test "a dragged patio fills the drag, and belongs to the nearest house" {
+test "a dragged patio fills the drag, and belongs to the neighbor whose house is nearest" {
   (plan, id) = placed(two_houses(), :patio, point(1400.0, 900.0), point(1100.0, 500.0))
   footprint = Footprint { center: Peg { x: 1250, y: 700 }, width: 300, depth: 400 }
   expect plan.parts[id]
