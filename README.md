@@ -71,6 +71,8 @@ Wherever the page or the report says that nobody is overlooked, it warns of thes
   any house that's in its way. It isn't kept clear of trees or decks. A balcony's left and right are
   as they're seen from outside. Heights go in steps of 5 cm, and shifts in steps of 10 cm. An
   existing house's windows are never changed.
+- **A screen says whose consent it needs,** if it's at a neighbor's patio, window or balcony. One
+  along a fence or outside a new home's window says "Check whose land this is on."
 - **A screen has no slit at a corner.** Where it has panels on two patio edges or two fences that
   meet, and the panels' nearer ends are less than 50 cm apart, both run to the meeting point. Its
   lengths, its area and its check are those of the joined screen. Fences meet where they cross, or

@@ -17,8 +17,11 @@ test "each fix gives its height, and the smallest screen comes first" {
     "2.90 m high and 2.36 m long. It adds 2.6 m².",
     "2.70 m high and 2.46 m long. It adds 6.6 m².",
   ]
-  expect tab.texts(css(".caution"))
-    == ["It may be too high for a fire escape.", "No. 9 would have to agree."]
+  expect tab.texts(css(".caution")) == [
+    "It may be too high for a fire escape.",
+    "Check whose land this is on.",
+    "No. 9 would have to agree.",
+  ]
 }
 
 test "a screen that's over the limit is explained, and can't be applied" {

@@ -43,8 +43,12 @@ fn screen_wording(plan: Plan, offer: Offer, extent: Str) -> Wording {
     title: title_of(plan, siting),
     figure: meters(offer.fix.change.screen_height()),
     detail: "{extent}. It adds {area} m².",
+
+    // The plan has no lot lines, so a fence or the ground outside a window could be anyone's.
     caution: if offer.remedy.needs_consent(plan) {
       "{owner_at(plan, siting)} would have to agree."
+    } else if siting is :on_fence | :outside_window(_) {
+      "Check whose land this is on."
     } else {
       none
     },

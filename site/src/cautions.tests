@@ -1,0 +1,56 @@
+// What an offer says that it would cost others.
+import test_tabs { css, open_tab }
+import ./pages { open_with }
+import ./rules/sites { facing_kitchen, fence_site, limited }
+
+with test_tabs
+
+const check_land = "Check whose land this is on."
+
+test "a screen outside a new window says to check whose land it's on, and a neighbor's who agrees" {
+  tab = open_with(limited(facing_kitchen(90, 210), 450))
+  expect tab.texts(css(".offer :is(h3, .caution)"))[2..] == [
+    "Screen outside No. 9 · Kitchen",
+    "No. 9 would have to agree.",
+    "Screen outside Home · Bedroom",
+    check_land,
+  ]
+}
+
+test "a screen along a fence still says so once it's made" {
+  tab = open_with(fence_site())
+  tab.click("Apply: Screen along the fence")
+  expect tab.has_text(css(".fixes-made"), check_land)
+}
+
+// Each offer's whole text is among `offers`.
+fn expect_cautions_of_example(offers: [Text]) {
+  for (title, ending) in [
+    ("Screen along the fence", check_land),
+    ("Screen on Birch · Balcony", "m²."),
+    ("Screen beside No. 12 · Patio", "m². No. 12 would have to agree."),
+  ] {
+    found = offers.filter(offer => offer.starts_with(title))
+    expect not found.is_empty() and found.all(offer => offer.ends_with(ending))
+  }
+}
+
+test "on the example, each offer along a fence says to check, and those on a balcony don't" {
+  tab = open_tab("/")
+  var offers = List<Text>()
+  for _ in 0..7 {
+    for i in 1..=tab.count(css(".offer")) {
+      offers.push(tab.texts(css(".offer:nth-child({i}) :is(h3, .detail, .caution)")).join(" "))
+    }
+
+    tab.press("n")
+  }
+
+  expect_cautions_of_example(offers)
+}
+
+test "the example's report says the same" {
+  tab = open_tab("/")
+  tab.click("Report")
+  expect_cautions_of_example(tab.texts(css(".entry li")))
+}
