@@ -1,7 +1,8 @@
 // What an offer says that it would cost others.
-import test_tabs { css, open_tab }
+import test_tabs { BrowserTab, css, open_tab }
 import ./pages { open_with }
-import ./rules/sites { facing_kitchen, fence_site, limited }
+import ./rules/site_plan { Plan }
+import ./rules/sites { facing_kitchen, fence_site, limited, north_patio, plus, two_patios }
 
 with test_tabs
 
@@ -53,4 +54,33 @@ test "the example's report says the same" {
   tab = open_tab("/")
   tab.click("Report")
   expect_cautions_of_example(tab.texts(css(".entry li")))
+}
+
+const south_warning = "The view from Home · Bedroom into South gets worse. "
+  + "In winter it goes from 10.51 m and 36% seen to 8.97 m and 91% seen."
+
+// Opens the page, and chooses the view into North.
+fn open_at_north(plan: Plan) -> BrowserTab {
+  tab = open_with(plan)
+  tab.click(css(".finding", showing: "overlooks North"))
+  expect tab.texts(css(".offer:first-child :is(h3, .figure)")) == ["Shift the window", "2.00 m"]
+  tab
+}
+
+test "a shift names the view that it makes worse, on the offer, in the report and once it's made" {
+  tab = open_at_north(two_patios())
+  expect tab.texts(css(".offer:first-child .caution")) == [south_warning]
+  tab.click("Report")
+  expect tab.count(css(".entry li"), showing: south_warning) == 1
+  tab.click("Close")
+  tab.click("Apply: Shift the window")
+  expect tab.has_text(css(".fixes-made"), south_warning)
+  expect tab.texts(css(".distance")) == ["8.97 m"]
+  expect tab.texts(css(".share"))[1] == "In winter: 91% seen"
+}
+
+test "a shift has a warning for each view that it makes worse, and none if there's none" {
+  expect open_at_north(north_patio()).count(css(".offer:first-child .caution")) == 0
+  both = plus(two_patios(), sites.square_patio(700, 850, 100), "Bench")
+  expect open_at_north(both).count(css(".offer:first-child .caution")) == 2
 }

@@ -6,6 +6,7 @@ import ./sight { Scene, has_all_in_winter, is_named, same_houses, same_scenes, s
 import ./site_plan { Plan }
 import ./survey { Pair, finding_for, is_plainly_open, is_traced, same_survey, survey }
 import ./window_proposals { is_new_window, new_window }
+import ./worsening { Worsened, names_worse_views, worse_views }
 
 part lemmas/fixes
 
@@ -146,23 +147,28 @@ pub fn changed(plan: Plan, change: Change) -> Plan {
 
 // A change that has been checked. Only this file can make one, and the page offers nothing else.
 // `after` is the plan with the change made, and `also_closes` counts the other pairs that it helps.
+// Only a shift `worsens` any, since a sill or a screen opens no line.
 pub type Fix {
   pub readonly pair: Pair,
   pub readonly change: Change,
   pub readonly after: Plan,
   pub readonly also_closes: Int,
+  pub readonly worsens: List<Worsened>,
 }
   claim finding_for(Scene.of(@after), @pair) is none
   claim @change.screen_height() <= @after.settings.screen_limit
 
 // Whether `fix` does its job on this plan by fair means. It can't loosen the settings, alter the
 // rest of the site, build above the limit, or leave an overlooking pair that isn't another of those
-// `listed`.
+// `listed`. A shift has to name each view that it makes worse.
 pub spec fn is_sound(fix: Fix, plan: Plan, listed: [Pair]) -> Bool {
   fix.after.settings == plan.settings
     and keeps_the_site(plan, fix.after)
     and adds_nothing_taller(plan, fix.after, plan.settings.screen_limit)
-    and every finding in survey(fix.after) { finding.pair != fix.pair and listed.has(finding.pair) }
+    and (every finding in survey(fix.after) { finding.pair != fix.pair and listed.has(finding.pair) })
+    and if fix.change is :shift(..) {
+      names_worse_views(fix.worsens, survey(plan), survey(fix.after))
+    }
 }
 
 // Whether a change is fair, can be built, closes the pair's view and opens no other.
@@ -193,7 +199,8 @@ pub fn check(plan: Plan, listed: [Pair], pair: Pair, change: Change) -> Fix? {
 
   remaining = survey(after)
   if not remaining.all(finding => finding.pair != pair and listed.has(finding.pair)) { return none }
-  Fix { pair, change, after, also_closes: listed.size - remaining.size - 1 }
+  worsens = if change is :shift(..) { worse_views(survey(plan), remaining) } else { [] }
+  Fix { pair, change, after, also_closes: listed.size - remaining.size - 1, worsens }
 }
 
 // A change that's worth trying. `size` is how far it moves something, or the area that it builds.

@@ -130,3 +130,13 @@ pub fn facing_kitchen(sill: Int, head: Int, gap: Int = 400, width: Int = 600) ->
   plan = plus(plan, :house(House { footprint, eaves: 540, roof: 180, is_new: false }), "No. 9")
   plus(plan, :window(Window { mount, sill, head }), "Kitchen")
 }
+
+// The bedroom sees a patio to the northeast, and can be shifted south until that's out of reach.
+pub fn north_patio() -> Plan {
+  var plan = plus(Plan.empty(), house(-300, is_new: true), "Home")
+  plan = plus(plan, window(new_home, :east, 280), "Bedroom")
+  plus(plan, square_patio(900, -750, 300), "North")
+}
+
+// That shift brings the bedroom closer to this patio.
+pub fn two_patios() -> Plan { plus(north_patio(), square_patio(700, 900, 300), "South") }

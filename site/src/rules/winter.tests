@@ -4,7 +4,7 @@ import ./geometry { Line }
 import ./lots { drawn_lot }
 import ./survey { Pair }
 
-// The proofs leave out the order of ties, and how many other views a fix closes.
+// The proofs leave out the order of ties, and which other views a fix closes or makes worse.
 test "felling a deciduous tree changes neither the list nor the offers" {
   plan = drawn_lot(each(0..120))
   for id, part in plan.parts {
@@ -18,6 +18,7 @@ test "felling a deciduous tree changes neither the list nor the offers" {
       expect after.height_needed == before.height_needed
       expect after.offers.map(it => (it.remedy, it.fix.change, it.size, it.fix.also_closes))
         == before.offers.map(it => (it.remedy, it.fix.change, it.size, it.fix.also_closes))
+      expect after.offers.map(it => it.fix.worsens) == before.offers.map(it => it.fix.worsens)
     }
   }
 }

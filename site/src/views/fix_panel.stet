@@ -47,7 +47,7 @@ view OfferCard(offer: Offer) {
         "It also closes {offer.fix.also_closes.with_noun("other view", "other views")}."
       </p>
     }
-    if @words.caution is some(caution) { <p class="caution">{caution}</p> }
+    for i, caution in @words.cautions key i { <p class="caution">{caution}</p> }
     <div class="row">
       <button
         class="small"

@@ -13,7 +13,7 @@ pub view FixesMade() {
           <strong>{words.title}</strong>
           <span class="size">{words.figure}</span>
           <p>
-            {words.detail} if words.caution is some(caution) { " {caution}" }
+            {words.detail} for at, caution in words.cautions key at { " {caution}" }
           </p>
         </li>
       }

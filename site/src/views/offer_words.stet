@@ -7,12 +7,13 @@ import ../rules/screen_proposals { Siting }
 import ../rules/site_plan { Plan }
 import ../rules/survey { Finding }
 import ../rules/window_proposals { is_new_window }
+import ../rules/worsening { Figures, Worsened }
 
 // Building codes commonly want an escape window's sill to be no higher than this.
 const highest_escape_sill = 110
 
 // `figure` is the one measurement that matters most.
-pub data Wording { title: Text, figure: Text, detail: Text, caution: Text? = none }
+pub data Wording { title: Text, figure: Text, detail: Text, cautions: List<Text> }
 
 pub fn wording(plan: Plan, offer: Offer) -> Wording {
   match offer.fix.change {
@@ -20,21 +21,29 @@ pub fn wording(plan: Plan, offer: Offer) -> Wording {
       title: "Raise the sill",
       figure: meters(sill),
       detail: "That's {meters(offer.size)} higher than now, from the floor of {plan.full_name(id)}.",
-      caution: if sill > highest_escape_sill {
-        "It may be too high for a fire escape."
+      cautions: if sill > highest_escape_sill {
+        ["It may be too high for a fire escape."]
       } else {
-        none
+        []
       },
     }
     :shift(id, along) => Wording {
       title: "Shift the window",
       figure: meters(offer.size),
       detail: "{plan.full_name(id)} moves {direction(plan, id, along)} along its wall, at the same height.",
+      cautions: offer.fix.worsens.map(view => warning_of(plan, view)),
     }
     :screen_balcony(_, screens) => screen_wording(plan, offer, sides(screens))
     :build_screens(panels) => screen_wording(plan, offer, lengths(panels))
   }
 }
+
+fn warning_of(plan: Plan, view: Worsened) -> Text {
+  "The view from {plan.full_name(view.viewer)} into {plan.full_name(view.target)} gets worse. "
+    + "In winter it goes from {in_words(view.before)} to {in_words(view.after)}."
+}
+
+fn in_words(figures: Figures) -> Text { "{meters(figures.length)} and {figures.percent}% seen" }
 
 fn screen_wording(plan: Plan, offer: Offer, extent: Str) -> Wording {
   siting = if offer.remedy is :screen(found) { found } else { panic("a screen has a siting") }
@@ -45,12 +54,12 @@ fn screen_wording(plan: Plan, offer: Offer, extent: Str) -> Wording {
     detail: "{extent}. It adds {area} m².",
 
     // The plan has no lot lines, so a fence or the ground outside a window could be anyone's.
-    caution: if offer.remedy.needs_consent(plan) {
-      "{owner_at(plan, siting)} would have to agree."
+    cautions: if offer.remedy.needs_consent(plan) {
+      ["{owner_at(plan, siting)} would have to agree."]
     } else if siting is :on_fence | :outside_window(_) {
-      "Check whose land this is on."
+      ["Check whose land this is on."]
     } else {
-      none
+      []
     },
   }
 }

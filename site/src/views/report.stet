@@ -141,7 +141,7 @@ view Entry(plan: Plan, listed: [Pair], number: Int, finding: Finding) {
         words = wording(plan, offer)
         <li>
           <strong>"{words.title}: {words.figure}."</strong>" {words.detail}"
-          if words.caution is some(caution) { " {caution}" }
+          for i, caution in words.cautions key i { " {caution}" }
         </li>
       }
       for setback in setbacks(plan, finding, @advice) { <li class="muted">{setback}</li> }
