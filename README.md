@@ -73,7 +73,9 @@ Wherever the page or the report says that nobody is overlooked, it warns of thes
   existing house's windows are never changed.
 - **A shift may make another listed view worse, and says so.** Worse means that its worst view comes
   at least 50 cm closer, or that its winter percentage rises by at least 10 points. The offer, the
-  report and "Fixes made" name each such view, with both figures before and after.
+  report and "Fixes made" name each such view, with both figures before and after. Fix them all
+  takes such a shift only when every other fix for that view needs someone's agreement, or there's
+  no other.
 - **A screen says whose consent it needs,** if it's at a neighbor's patio, window or balcony. One
   along a fence or outside a new home's window says "Check whose land this is on."
 - **A screen has no slit at a corner.** Where it has panels on two patio edges or two fences that

@@ -165,7 +165,9 @@ pub spec fn is_sound(fix: Fix, plan: Plan, listed: [Pair]) -> Bool {
   fix.after.settings == plan.settings
     and keeps_the_site(plan, fix.after)
     and adds_nothing_taller(plan, fix.after, plan.settings.screen_limit)
-    and (every finding in survey(fix.after) { finding.pair != fix.pair and listed.has(finding.pair) })
+    and (every finding in survey(fix.after) {
+      finding.pair != fix.pair and listed.has(finding.pair)
+    })
     and if fix.change is :shift(..) {
       names_worse_views(fix.worsens, survey(plan), survey(fix.after))
     }

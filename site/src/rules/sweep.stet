@@ -50,8 +50,7 @@ pub fn Sweep.new(plan: Plan) -> Sweep {
   }
 }
 
-// Gives the closest pair that's waiting the fix that closes the most views. That's one on a
-// neighbor's land only if there's no other.
+// Gives the closest pair that's waiting the best of its fixes.
 pub fn Sweep.step(edit self) {
   claim identical(@start, old @start)
   claim @chosen.size > (old @chosen).size
@@ -61,8 +60,8 @@ pub fn Sweep.step(edit self) {
   findings = survey(@current)
   finding = findings.first_where(it => it.pair == pair) else return
   offers = advise(@current, findings.map(it => it.pair), finding).offers
-  best = offers.min_by(offer => (offer.remedy.needs_consent(@current), -offer.fix.also_closes))
-    else return @passed_over.push(pair)
+  best = best_of(@current, offers) else return @passed_over.push(pair)
+  prove every it in survey(best.fix.after) { @waiting.has(it.pair) or @passed_over.has(it.pair) }
   proof site_stays_kept(@start, @current, best.fix.after)
   @current = best.fix.after
   @chosen.push(best)
@@ -70,4 +69,28 @@ pub fn Sweep.step(edit self) {
   // This fix may have made one possible for them, so they get another turn after the rest.
   @waiting = @passed_over.reversed() + @waiting
   @passed_over.clear()
+}
+
+// The fix that closes the most views, of those that cost others the least.
+fn best_of(plan: Plan, offers: [Offer]) -> Offer? {
+  claim (result is none) == offers.is_empty()
+  claim if result is some(best) {
+    any offer in offers { identical(offer, best) }
+  }
+
+  // It needs someone's agreement only if they all do.
+  claim if result is some(best) and best.remedy.needs_consent(plan) {
+    every offer in offers { offer.remedy.needs_consent(plan) }
+  }
+
+  // It makes another view worse only if each that doesn't would need someone's agreement.
+  claim if result is some(best) and not best.fix.worsens.is_empty() {
+    every offer in offers {
+      not offer.fix.worsens.is_empty() or offer.remedy.needs_consent(plan)
+    }
+  }
+
+  offers.min_by(offer => {
+    (offer.remedy.needs_consent(plan), not offer.fix.worsens.is_empty(), -offer.fix.also_closes)
+  })
 }

@@ -1,7 +1,8 @@
 import ./crowds { crowded_view }
 import ./lots { drawn_lot }
 import ./measures { flaw_in }
-import ./sites { swept }
+import ./parts { Footprint, House, Peg }
+import ./sites { bedroom, north_patio, plus, swept }
 
 test "what Fix them all counts as closed is closed at the end, between the spots too" {
   plan = drawn_lot(each(0..150))
@@ -24,4 +25,44 @@ test "a view that has a fix only after a later one is made is fixed too" {
   sweep = swept(plan)
   expect sweep.chosen.map(it => it.fix.change) == [:raise_sill(4, 155), :raise_sill(5, 140)]
   expect survey(sweep.current).is_empty()
+}
+
+// The shift that hides North brings the bedroom closer to the neighbor's study.
+fn patio_and_study() -> Plan {
+  footprint = Footprint { center: Peg { x: 1100, y: 600 }, width: 600, depth: 600 }
+  house = House { footprint, eaves: 540, roof: 180, is_new: false }
+  plus(
+    plus(north_patio(), :house(house), "No. 9"),
+    sites.window(4, :west, 280, along: 240),
+    "Study",
+  )
+}
+
+fn offers_for_north(plan: Plan) -> List<Offer> {
+  findings = survey(plan)
+  north = findings.first_where(it => it.pair.has(3)) else panic("it isn't listed")
+  advise(plan, findings.map(it => it.pair), north).offers
+}
+
+test "a sill is chosen over a shift that would make another view worse" {
+  plan = patio_and_study()
+  shift = offers_for_north(plan)[0]
+  expect (shift.remedy, shift.size) == (:shift, 200)
+  expect shift.fix.worsens.map(it => (it.before.length, it.after.length)) == [(1086, 978)]
+  expect swept(plan).chosen[0].fix.change == :raise_sill(bedroom, 150)
+
+  // With nobody to harm, the shift comes first.
+  expect swept(north_patio()).chosen[0].remedy == :shift
+}
+
+test "such a shift is chosen if the other fixes need someone's agreement, or there are none" {
+  // There's too little glass for a higher sill.
+  (limit, others) = each((300, 1), (50, 0))
+  var plan = sites.limited(patio_and_study(), limit)
+  if edit plan.parts[bedroom].shape is :window(window) { window.head = 170 }
+  offers = offers_for_north(plan)
+  expect offers.size == 1 + others and offers.count(it => it.remedy.needs_consent(plan)) == others
+
+  first = swept(plan).chosen[0]
+  expect first.remedy == :shift and first.fix.worsens.size == 1
 }
