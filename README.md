@@ -45,6 +45,9 @@ a house to the first clear place to its east. The height limit, the privacy dist
 depth are under **Rules**. **Report** is for printing. The browser keeps one plan, which can be
 downloaded and opened again.
 
+The report opens at once, and each view's fixes are added as they're worked out. Until it's whole,
+it says that it's unfinished and doesn't offer Print.
+
 A house is free to look at its own patio. So a new patio goes to the nearest house only if that's an
 existing one, and otherwise starts as "No house on this plan". **Belongs to** changes that.
 

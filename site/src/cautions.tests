@@ -1,6 +1,6 @@
 // What an offer says that it would cost others.
 import test_tabs { BrowserTab, css, open_tab }
-import ./pages { open_with }
+import ./pages { open_whole_report, open_with }
 import ./rules/site_plan { Plan }
 import ./rules/sites { facing_kitchen, fence_site, limited, north_patio, plus, two_patios }
 
@@ -52,7 +52,7 @@ test "on the example, each offer along a fence says to check, and those on a bal
 
 test "the example's report says the same" {
   tab = open_tab("/")
-  tab.click("Report")
+  open_whole_report(tab)
   expect_cautions_of_example(tab.texts(css(".entry li")))
 }
 
@@ -70,7 +70,7 @@ fn open_at_north(plan: Plan) -> BrowserTab {
 test "a shift names the view that it makes worse, on the offer, in the report and once it's made" {
   tab = open_at_north(two_patios())
   expect tab.texts(css(".offer:first-child .caution")) == [south_warning]
-  tab.click("Report")
+  open_whole_report(tab)
   expect tab.count(css(".entry li"), showing: south_warning) == 1
   tab.click("Close")
   tab.click("Apply: Shift the window")

@@ -1,6 +1,6 @@
 // Helpers for the tests that open the page.
 import json
-import test_tabs { BrowserTab, css, open_blank_tab }
+import test_tabs { BrowserTab, becomes_true, css, open_blank_tab }
 import ./rules/camera { Camera }
 import ./rules/site_plan { Plan }
 
@@ -16,6 +16,11 @@ pub fn drawn(name: Str, inner: Str = "") -> Text { css("[data-part='{name}'] {in
 
 pub fn saved_plan(tab: BrowserTab) -> Plan {
   json.try_decode<Plan>(tab.stored(:local, "plan") else "") else panic("no plan is saved")
+}
+
+pub fn open_whole_report(tab: BrowserTab) {
+  tab.click("Report")
+  expect becomes_true(1s, () => tab.is_visible("Print"))
 }
 
 pub fn enter(tab: BrowserTab, label: Str, text: Str) {

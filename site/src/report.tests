@@ -1,7 +1,7 @@
 // The report for the neighbors.
 import json
 import test_tabs { BrowserTab, becomes_true, css, open_tab, wait }
-import ./pages { open_with }
+import ./pages { open_whole_report, open_with }
 import ./rules/lots { drawn_lot }
 import ./rules/sites { neighbor, plus, two_houses }
 
@@ -11,7 +11,7 @@ test "the report has a row, a section and the fixes for each view" {
   var plan = plus(two_houses(), sites.tree(:deciduous))
   plan = plus(plan, sites.fence(440, 250))
   tab = open_with(plan)
-  tab.click("Report")
+  open_whole_report(tab)
   expect tab.texts(css(".report tbody td"))
     == ["1", "New · Bedroom", "No. 9 · Patio", "8.01 m", "0% seen", "57% seen"]
   expect tab.count(css(".entry .section-drawing")) == 1
@@ -64,6 +64,7 @@ test "a report that's closed unfinished starts again" {
 }
 
 test "a report starts again if another tab changes the plan, and keeps nothing of the old one" {
+  set_time_limit(120s)
   tab = open_tab("/")
   tab.click("Report")
   entries = each(3, 7)

@@ -1,9 +1,10 @@
 // A report to print and take to the neighbors, with the plan and a section through each view.
 import fields
 import icons { Icon }
+import worker
 import extra/data_table
 import widgets/dialog
-import ../rules/advice { advise }
+import ../rules/advice { Advice, advise }
 import ../rules/camera { Camera }
 import ../rules/limit { Warning, limit_warning }
 import ../rules/measures { meters }
@@ -18,14 +19,36 @@ import ./section_drawing { SectionDrawing }
 import ./stage { Stage }
 
 pub view Report(plan: Plan, findings: List<Finding>, on.close) {
+  // The fixes for the first few views, and the plan that they're for. Another tab can change it.
+  var advised = plan
+  var gathered: List<Advice> = []
+
+  live ready: List<Advice> = if @advised == plan { @gathered } else { [] }
   live warning = limit_warning(plan)
+
+  task gather_advice {
+    restart on plan
+
+    (@advised, @gathered) = (plan, [])
+    for finding in findings {
+      advice = await advise_aside(plan, findings.map(it => it.pair), finding)
+      @gathered.push(advice)
+    }
+  }
 
   <dialog.Dialog class="report winter light" aria-label="Report" on.close={on.close()}>
     <header>
       <h2 tabindex="-1" autofocus>"{plan.title}: who can see what"</h2>
-      <button class="primary" on.click={Window.print()}><Icon name={icons.printer}/>"Print"</button>
+      if @ready.size == findings.size {
+        <button class="primary" on.click={Window.print()}><Icon name={icons.printer}/>"Print"</button>
+      }
       <button on.click={on.close()}>"Close"</button>
     </header>
+    if @ready.size < findings.size {
+      <p class="unfinished alert">
+        "This report is unfinished. It has {@ready.size} of {findings.size.with_noun("view", "views")} so far."
+      </p>
+    }
     <p>
       "A view counts if it's no longer than {meters(plan.settings.reach)}, from an eye {meters(plan.settings.eye_height)} above the floor. "
       "{depth_words(plan.settings)} "
@@ -41,9 +64,16 @@ pub view Report(plan: Plan, findings: List<Finding>, on.close) {
     if @warning is some(warning) { <TallScreens warning={warning}/> }
     <Summary plan={plan} findings={findings}/>
     for i, finding in findings key finding.pair {
-      <Entry plan={plan} listed={findings.map(it => it.pair)} number={i + 1} finding={finding}/>
+      advice = @ready.get(i) else continue
+      <Entry plan={plan} number={i + 1} finding={finding} advice={advice}/>
     }
   </dialog.Dialog>
+}
+
+// A large site's fixes take many seconds, so they're worked out off the page's thread. If no worker
+// can be loaded, as when the network has gone, the page at least gets a turn between two views.
+fn advise_aside(plan: Plan, listed: List<Pair>, finding: Finding) -> Advice {
+  (await worker.run(() => advise(plan, listed, finding))) else advise(plan, listed, finding)
 }
 
 fn depth_words(settings: Settings) -> Text {
@@ -124,9 +154,7 @@ view Summary(plan: Plan, findings: [Finding]) {
   </data_table.Table>
 }
 
-view Entry(plan: Plan, listed: [Pair], number: Int, finding: Finding) {
-  live advice = advise(plan, listed, finding)
-
+view Entry(plan: Plan, number: Int, finding: Finding, advice: Advice) {
   <section class="entry">
     <h3>
       "{number}. {plan.full_name(finding.worst.viewer)} → {plan.full_name(finding.worst.target)}"
@@ -137,14 +165,14 @@ view Entry(plan: Plan, listed: [Pair], number: Int, finding: Finding) {
       </div>
     }
     <ul>
-      for offer in @advice.offers key offer.remedy {
+      for offer in advice.offers key offer.remedy {
         words = wording(plan, offer)
         <li>
           <strong>"{words.title}: {words.figure}."</strong>" {words.detail}"
           for i, caution in words.cautions key i { " {caution}" }
         </li>
       }
-      for setback in setbacks(plan, finding, @advice) { <li class="muted">{setback}</li> }
+      for setback in setbacks(plan, finding, advice) { <li class="muted">{setback}</li> }
     </ul>
   </section>
 }
