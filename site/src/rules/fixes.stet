@@ -197,7 +197,11 @@ pub fn check(plan: Plan, listed: [Pair], pair: Pair, change: Change) -> Fix? {
   if change.screen_height() > plan.settings.screen_limit { return none }
   if not change.is_allowed(plan) { return none }
   after = changed(plan, change)
-  if is_plainly_open(Scene.of(after), pair) or flaw_in(after) is not none { return none }
+  scene = Scene.of(after)
+  if is_plainly_open(scene, pair) or flaw_in(after) is not none { return none }
+
+  // Many changes leave the pair open just between the spots, and those needn't cost a whole survey.
+  if finding_for(scene, pair) is not none { return none }
 
   remaining = survey(after)
   if not remaining.all(finding => finding.pair != pair and listed.has(finding.pair)) { return none }
