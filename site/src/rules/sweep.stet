@@ -1,8 +1,9 @@
 // Fixes every finding of a plan. It goes a step at a time, so that the page can keep responding.
 import ./advice { Offer, advise }
 import ./fixes { adds_nothing_taller, keeps_the_site, site_stays_kept }
+import ./sight { Scene }
 import ./site_plan { Plan }
-import ./survey { Finding, Pair, survey }
+import ./survey { Finding, Pair, finding_for, survey }
 
 // Each of the `chosen` fixes is made on the plan that the one before left, which ends as `current`.
 // The pairs that are `passed_over` have no fix on that plan.
@@ -57,6 +58,10 @@ pub fn Sweep.step(edit self) {
     or @waiting == (old @waiting)[..max(0, (old @waiting).size - 1)]
 
   pair = @waiting.pop() else return
+
+  // An earlier fix has often closed it, and that's much quicker to find out than by a survey.
+  if finding_for(Scene.of(@current), pair) is none { return }
+
   findings = survey(@current)
   finding = findings.first_where(it => it.pair == pair) else return
   offers = advise(@current, findings.map(it => it.pair), finding).offers
