@@ -74,8 +74,12 @@ class Tab:
         return self.run(f"document.querySelectorAll('{selector}').length")
 
     def click(self, label):
-        buttons = "[...document.querySelectorAll('button')]"
-        self.run(f"{buttons}.find(it => it.textContent.trim() == '{label}').click()")
+        self.run(click_on(label))
+
+
+def click_on(label):
+    buttons = "[...document.querySelectorAll('button')]"
+    return f"{buttons}.find(it => it.textContent.trim() == '{label}').click()"
 
 
 class QuietHandler(http.server.SimpleHTTPRequestHandler):
@@ -125,7 +129,7 @@ def main():
 
         start = time.monotonic()
         tab.click("Report")
-        tab.click("Close")
+        tab.call("Runtime.evaluate", expression=click_on("Close"))
         waits = [time.monotonic() - start]
         print(f"With {views} views, Report and then Close took {waits[0]:.2f} s.")
         assert tab.count(".report") == 0
