@@ -5,34 +5,9 @@ the smallest change that closes each view. It's a web page with no server, writt
 pages are experimental, and this one has been tried only in Chromium.
 
     stet run --watch    # serves it at http://127.0.0.1:8080
-    stet test
+    stet test           # --scripts also times a large report, in Chromium
     stet prove
     stet release        # writes the site to site/dist
-
-## Questions for the owner
-
-1. **How much of a room should be protected?** Rooms aren't drawn, so people indoors are tried only
-   across the window's width, 60 cm behind the glass unless the Rules say otherwise. Take an
-   upstairs bedroom that's 4 m from a neighbor's ground-floor window with a 2.00 m sill. The page
-   says "Nobody is overlooked", but someone standing 1 m inside that room is in plain view. Giving
-   each room a depth would find such views, and would make some sills and screens taller.
-2. **May a shift make another listed view worse?** It may open no new pair, but can bring the window
-   closer to one that's already listed, and the offer doesn't say so. That was true of about 1 offer
-   in 200 on drawn lots, and 1 in 50 with four houses. In one, a view went from 20% to 100% seen.
-   Such a shift could be refused, or carry a warning.
-3. **Whose land is a screen on?** The plan has no lot lines, and a fence has no owner. So "would
-   have to agree" is said only of a screen at a neighbor's own patio, window or balcony. It isn't
-   said of one on their fence, or of one that's 1 m outside a new window and beyond the boundary,
-   and Fix them all takes those to be on the trust's land. Lot lines would settle it.
-4. **Whose is a new patio?** It goes to the nearest house, which is free to look at it. So a
-   neighbor's patio that's nearer to a new home isn't protected from that home until "Belongs to"
-   is changed. It could start as nobody's, and then every home's view of it would be listed.
-5. **Is a hairline view acceptable?** About 1 offer in 14,000 on drawn lots leaves one, and about 1
-   in 3,000 on crowded ones. One cleared a screen's top by a millimeter, and another passed between
-   a screen's end and a hedge. A margin on every screen would close most, and raise its figures.
-6. **Should the corner site's screen stay as it is?** An earlier ticket gave "Screen beside Patio" a
-   north panel of 2.40 m, and 11.0 m² in all. The bedroom sees over that panel by more than 20 cm,
-   between the spots. The page offers 2.65 m and 11.4 m², with the same lengths.
 
 ## Using it
 
@@ -96,11 +71,22 @@ Wherever the page or the report says that nobody is overlooked, it warns of thes
   line that's at least 50 cm shorter. The very shortest line can therefore be up to 50 cm less.
 - **A view is closed only once the ground between the spots has been searched too,** down to half a
   centimeter. That goes for "Behind leaves" too. A pair that's seen only there is listed, and
-  counts as seen at one spot. A screen is made taller or longer until the search finds nothing. The
-  search can still miss a gap that's narrower than that, or a short one where two obstacles barely
-  overlap, since it follows only a sample of the lines there. On 8,000 drawn lots, with people tried
-  12 cm apart in rooms from 1.5 to 6 m deep, one of 14,079 offers left a hairline view, and no pair
-  was missed.
+  counts as seen at one spot. A screen is made taller or longer until the search finds nothing.
+
+## Limits
+
+- **People off to one side of a window aren't tried,** and nor is anyone beyond the room depth.
+  Rooms aren't drawn, so all have the same depth, and no inside wall hides anyone.
+- **There are no lot lines,** and a fence has no owner. Fix them all takes a screen along a fence,
+  or outside a new home's window, to need nobody's agreement.
+- **A hairline view can remain.** The search can miss a gap that's under half a centimeter, or a
+  short one where two obstacles barely overlap, since it follows only a sample of the lines there.
+  On 8,000 drawn lots, with people tried 12 cm apart in rooms from 1.5 to 6 m deep, one of 14,079
+  offers left such a view, and no pair was missed. It's more common on crowded lots.
+- **Large sites are slow,** since every change traces the whole site again. With 12 houses and 116
+  views, a step of a drag took about a quarter of a second, Fix them all took 10 seconds, and the
+  report took 30 to fill in. The largest balcony over the largest patio takes about 4 seconds.
+- A notice keeps its words while it shows, even if the plan changes meanwhile.
 - The ground is level, and lengths are in meters. This is an aid to design, and doesn't check any
   building code.
 
@@ -116,6 +102,8 @@ tracing tries and finds open, either from spot to spot or in the search between 
 | A screen that's over the limit is never passed over | The warning that's worked out for a plan has each screen and balcony that's over the limit exactly once, and no other part. There's no warning just when there's no such screen (limit.stet). |
 | A fix is offered only after the view has been checked again | The check runs on every call, and nothing else can make a `Fix`. In the plan that a fix gives, the pair has no open line, and no pair overlooks that wasn't listed before. The check passes any change that does that, and is allowed, within the limit and gives a plan that the page accepts (fixes.stet, advice.stet). |
 | A fix leaves the rest of the site alone | It can raise a new window's sill, move that window along its wall, raise a balcony's screens or add screens. Every part is otherwise as it was, so an existing house's windows are never changed (fixes.stet, sweep.stet). |
+| No shift makes another listed view worse without naming it | A shift that's offered carries each view that it makes worse, with the figures that the list has for it before and after, and no other view (worsening.stet, fixes.stet, advice.stet). |
+| Fix them all spares the neighbors where it can | Of a view's offers, it picks one that needs someone's agreement only if they all do. It picks one that makes another view worse only if each that doesn't needs someone's agreement (sweep.stet). |
 | Fix them all undoes none of its own work | After each step, no pair is listed that wasn't at the start, and none that it fixed is listed again. The plan that it ends with is that of its last fix, which is the one that the page saves (sweep.stet). |
 | Fix them all doesn't give up early | When it has finished, no view that's left has a fix on offer (sweep.stet). |
 | Each overlooking pair is listed once, with its worst view | A pair with an open line is listed exactly once, whichever way it looks, and the closest comes first. Its worst view is an open line, and no line from spot to spot is open and shorter, to the centimeter (survey.stet). |
@@ -123,31 +111,32 @@ tracing tries and finds open, either from spot to spot or in the search between 
 | Just the views that matter are listed | Those are from a new home's window or balcony, to a private place that isn't that home's. A new home's places count only if the Rules say so. Two places whose boxes are further apart than the privacy distance aren't traced (survey.stet). |
 
 It's also proved that the search for each kind of fix returns the smallest of its proposals that
-passes the check. The proof about deleting a tree relies on Stet's model of Maps.
+passes the check, and that the Patio tool gives a patio to no new home. The proof about deleting a
+tree relies on Stet's model of Maps.
 
 The rest is only tested:
 
 - The geometry: where the spots and solids are, which eyes can look through a window, which houses
   are flush, and whether a line is open. Tests compare it with answers worked out by hand, and with
   a slow model that walks along each line, on the example and on drawn lots with balcony screens.
+- That the spots reach a room's whole depth. So is that a room with no depth past its front row gets
+  the answers that one row always gave, on 200 drawn lots.
 - That the two shortcuts by boxes lose nothing: a far obstacle stops no line, and a far pair has no
   view.
 - That the search between the spots finds what's there, and so that a worst view is within 50 cm of
-  the shortest. Tests try people 12 cm apart on drawn lots, in both seasons and after each fix, and
-  try lines inside the bundles that it takes to be closed.
+  the shortest. Tests try people 12 cm apart on drawn lots, indoors and out, in both seasons and
+  after each fix, and try lines inside the bundles that it takes to be closed.
 - That the proposals include the smallest sill, shift and screen, or any at all, and that no screen
   goes through a house. So is the height that's given for a screen that would be over the limit.
 - That Fix them all comes to an end.
-- How many other views a fix closes, and that deciduous trees change neither that number nor the
-  order of the list and the offers.
+- How many other views a fix closes. So is that deciduous trees don't change that number, a shift's
+  warnings, or the order of the list and the offers.
+- Which screens need someone's agreement, and the words and places of each caution and warning.
+- That the page answers while the report fills in, and offers Print only once it's whole.
 - That a screen's panels are joined at a corner. Tests look for slits on drawn patios and fences.
 - The names and heights in the warning about the limit, and that the page and the report show it.
 - The percentages, the summer results, the drawings, and all of the editing and saving. That
   includes the page's handing the right plan and list to the rules.
-
-Every change traces the whole site again. With 12 houses and 96 windows, a step of a drag took about
-a quarter of a second. With 144 views on such a site, Fix them all took 6 seconds, and opening the
-report held up the page for 9. The largest balcony over the largest patio takes about 4 seconds.
 
 ## The code
 
