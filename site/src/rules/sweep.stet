@@ -1,6 +1,6 @@
 // Fixes every finding of a plan. It goes a step at a time, so that the page can keep responding.
 import ./advice { Offer, advise }
-import ./fixes { adds_nothing_taller, keeps_the_site, site_stays_kept }
+import ./fixes { adds_nothing_taller, is_sound, keeps_the_site, site_stays_kept }
 import ./sight { Scene }
 import ./site_plan { Plan }
 import ./survey { Finding, Pair, finding_for, survey }
@@ -66,6 +66,7 @@ pub fn Sweep.step(edit self) {
   finding = findings.first_where(it => it.pair == pair) else return
   offers = advise(@current, findings.map(it => it.pair), finding).offers
   best = best_of(@current, offers) else return @passed_over.push(pair)
+  prove is_sound(best.fix, @current, findings.map(it => it.pair)) and best.fix.pair == pair
   prove every it in survey(best.fix.after) { @waiting.has(it.pair) or @passed_over.has(it.pair) }
   proof site_stays_kept(@start, @current, best.fix.after)
   @current = best.fix.after

@@ -40,7 +40,9 @@ pub view Report(plan: Plan, findings: List<Finding>, on.close) {
     <header>
       <h2 tabindex="-1" autofocus>"{plan.title}: who can see what"</h2>
       if @ready.size == findings.size {
-        <button class="primary" on.click={Window.print()}><Icon name={icons.printer}/>"Print"</button>
+        <button class="primary" on.click={Window.print()}>
+          <Icon name={icons.printer}/>"Print"
+        </button>
       }
       <button on.click={on.close()}>"Close"</button>
     </header>
