@@ -73,6 +73,34 @@ Wherever the page or the report says that nobody is overlooked, it warns of thes
   centimeter. That goes for "Behind leaves" too. A pair that's seen only there is listed, and
   counts as seen at one spot. A screen is made taller or longer until the search finds nothing.
 
+## Obscured glass and escape windows
+
+- **Obscured up to** is a height from a window's floor, from 0 to its top. Glass up to there stops
+  views both ways, as a sill does. Lowering the top past it brings it down too. At or under the sill
+  it does nothing, and the plan, the section and the report show the window as clear.
+- **Obscure the glass** is the last fix on offer, and is for new homes' windows only. It gives the
+  lowest height that closes the view, in steps of 5 cm or at the window's top. Between two new
+  windows it takes the one with less to add, above its sill or what's already obscured. It needs
+  nobody's agreement, and the screen height limit doesn't apply. On an escape window it says "It
+  screens only while it's shut."
+- **Any window can be marked as an escape window.** Its *way out* is the space straight in front of
+  it: as wide as the window, 0.90 m deep, from sill to top. Another house, a fence or any screen in
+  that space blocks it. Touching its edge doesn't, and nor does a flush house, a deck or a tree.
+- **No fix spoils an escape window,** whichever view it's for. None raises its sill above the
+  **Escape sill height** under Rules, adds any screen to its way out, or shifts it to where it's
+  blocked. Raising a balcony's screen adds only the part above its old top. The offer of each kind
+  is the smallest that's left. If one that's no larger would have worked, the offers and the report
+  say why it's ruled out, and how high the sill would have had to be.
+- **An escape window that's drawn too high or blocked stays as it's drawn.** A warning names it once,
+  with each reason, wherever a screen over the limit would be named. Choosing it selects it.
+- **Fix them all picks no sill above the escape sill height,** marked or not, when obscured glass is
+  on offer. Otherwise glass loses ties. Such a sill can still be applied to an unmarked window by
+  hand, and says "It may be too high for a fire escape."
+- **The report** states the escape sill height, and has a table of the new homes' windows, even when
+  nobody is overlooked.
+- A plan that was saved before all this opens clear and unmarked, with an escape sill height of
+  1.10 m. Repeat copies both of a window's settings, and a shift keeps them.
+
 ## Limits
 
 - **People off to one side of a window aren't tried,** and nor is anyone beyond the room depth.
