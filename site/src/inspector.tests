@@ -1,18 +1,9 @@
 // Editing a part by its fields.
-import test_tabs { BrowserTab, css }
-import ./pages { drawn, enter, open_with, saved_plan }
-import ./rules/site_plan { Plan }
+import test_tabs { css }
+import ./pages { drawn, enter, inspect, saved_plan }
 import ./rules/sites { plus, two_houses }
 
 with test_tabs
-
-// Opens the page, and picks each of the names in turn from the tree of parts.
-fn inspect(plan: Plan, names: [Str]) -> BrowserTab {
-  tab = open_with(plan)
-  tab.click("Parts")
-  for name in names { tab.click(css("[role=tree] *", text: name)) }
-  tab
-}
 
 test "raising a sill by hand closes the view" {
   tab = inspect(two_houses(), ["New", "Bedroom"])

@@ -11,6 +11,14 @@ pub fn open_with(plan: Plan) -> BrowserTab {
   tab
 }
 
+// Opens the page, and picks each of the names in turn from the tree of parts.
+pub fn inspect(plan: Plan, names: [Str]) -> BrowserTab {
+  tab = open_with(plan)
+  tab.click("Parts")
+  for name in names { tab.click(css("[role=tree] *", text: name)) }
+  tab
+}
+
 // Something in the drawing of the part that has this full name.
 pub fn drawn(name: Str, inner: Str = "") -> Text { css("[data-part='{name}'] {inner}") }
 

@@ -78,8 +78,8 @@ fn is_out_of_reach(edges: [Line], reach: Int) -> Bool {
   edges.all(edge => (edge.to - edge.from).dot(heading) > F64(reach) + 0.5)
 }
 
-// The ways in which a line can miss a window's glass.
-type Miss = behind | left | right | under | over
+// The ways in which a line can miss a window's clear glass.
+type Miss = behind | left | right | under | over | none_is_clear
 
 fn is_walled(viewer: Opening?, target: Opening?, edges: [Line]) -> Bool {
   Miss.all.any(miss => {
@@ -98,8 +98,9 @@ fn misses(glass: Opening, miss: Miss, indoors: Point3, other: Point3) -> Bool {
     :behind => far.y < 0.0
     :left => along < -tolerance * span
     :right => along > (glass.width + tolerance) * span
-    :under => height <= (glass.bottom + tolerance) * span
+    :under => height <= (glass.clear_from + tolerance) * span
     :over => height >= (glass.top - tolerance) * span
+    :none_is_clear => glass.clear_from >= glass.top
   }
 }
 

@@ -1,7 +1,7 @@
 import random { Rng }
 import ./glimpses { whole_bundles }
 import ./joints { joints_of }
-import ./lots { drawn_lot }
+import ./lots { drawn_lot, glazed_lot }
 import ./parts { Screens }
 import ./sight { Scene }
 import ./site_plan { Plan }
@@ -30,8 +30,16 @@ fn hides_no_open_line(outlook: Outlook, take bundle: Bundle, edit rng: Rng) -> B
 }
 
 test "a bundle that's shut has no open line" (seed: u32) {
+  expect_no_open_line_hidden(drawn_lot(seed), seed)
+}
+
+test "a bundle that's shut has no open line, where windows are obscured" (seed: u32) {
+  expect_no_open_line_hidden(glazed_lot(seed), seed)
+}
+
+fn expect_no_open_line_hidden(plan: Plan, seed: Int) {
   var rng = random.new(seed)
-  scene = Scene.of(drawn_lot(seed))
+  scene = Scene.of(plan)
   for _, viewer in scene.places {
     for _, target in scene.places {
       if not concerns(scene.settings, viewer, target) { continue }
@@ -65,4 +73,12 @@ test "a fence, a sill, the privacy distance and a corner each shut a whole view 
   corner.reshape(patio, sites.square_patio(600, 600, 200))
   if edit corner.parts[5].shape is :balcony(it) { it.screens = Screens { left: 170, front: 170 } }
   expect shut_at_once(corner, 5) == [true, true, true]
+}
+
+test "obscured glass shuts a whole view at once, even where some lines pass over the window" {
+  expect shut_at_once(sites.obscured(two_houses(), bedroom, 150), bedroom) == [true, true, true]
+
+  // The lines to someone standing meet the glass from 1.37 to 1.46 m up.
+  low = sites.altering(two_houses(), bedroom, it => (it.head, it.obscured) = (140, 140))
+  expect shut_at_once(low, bedroom) == [true, true, true]
 }

@@ -127,3 +127,15 @@ pub fn hedged_lot(seed: Int) -> Plan {
 
   plan
 }
+
+// Most of its windows are obscured: some not past the sill, some partway and some to the top.
+pub fn glazed_lot(seed: Int) -> Plan {
+  var rng = random.new(seed + 1), plan = drawn_lot(seed)
+  for _, edit part in plan.parts {
+    if edit part.shape is :window(window) and rng.below(4) > 0 {
+      window.obscured = if rng.below(8) == 0 { window.head } else { tens(edit rng, 60, 180) }
+    }
+  }
+
+  plan
+}

@@ -19,6 +19,7 @@ pub table Measure | label: Str         | least: Length | most: Length {
   floor           | "Floor level"      | 0             | 1800
   sill            | "Sill above floor" | 0             | 400
   head            | "Top above floor"  | 30            | 500
+  obscured        | "Obscured up to"   | 0             | 500
   balcony_width   | "Width"            | 100           | 1200
   balcony_depth   | "Depth"            | 60            | 500
   left_screen     | "Left screen"      | 0             | 600
@@ -48,6 +49,7 @@ pub fn length(shape: Shape, measure: Measure) -> edit Length? {
       :floor => window.mount.floor
       :sill => window.sill
       :head => window.head
+      :obscured => window.obscured
       else => none
     }
     :balcony(balcony) => match measure {
@@ -77,6 +79,19 @@ pub fn length(shape: Shape, measure: Measure) -> edit Length? {
       else => none
     }
   }
+}
+
+// Lowering a window's top brings its obscured glass down with it.
+pub fn set_length(edit shape: Shape, measure: Measure, entered: Length) {
+  if edit length(edit shape, measure) is some(found) { found = entered }
+  if measure == :head and edit shape is :window(window) {
+    window.obscured = min(window.obscured, window.head)
+  }
+}
+
+// The most that can be entered for this shape.
+pub fn Measure.most_for(self, shape: Shape) -> Length {
+  if self == :obscured and shape is :window(window) { window.head } else { @most }
 }
 
 pub table Anchor | label: Str {
@@ -130,7 +145,7 @@ spec fn is_in_range(shape: Shape, measure: Measure) -> Bool {
 // Whether a part's own lengths make sense, wherever it is.
 pub spec fn is_well_sized(shape: Shape) -> Bool {
   (every measure in Measure.all { is_in_range(shape, measure) }) and match shape {
-    :window(window) => window.head - window.sill >= least_glass
+    :window(window) => window.head - window.sill >= least_glass and window.obscured <= window.head
     :tree(tree) => tree.height > tree.clearance
     :fence(fence) => not (fence.run().length() < shortest_fence)
     else => true
@@ -180,6 +195,7 @@ pub fn flaw_in_part(plan: Plan, id: Id, margin: Length = 0) -> Text? {
     :window(window) if window.head < window.sill + least_glass => {
       "{name} needs at least {meters(least_glass)} of glass above its sill."
     }
+    :window(window) if window.obscured > window.head => "{name} can't be obscured above its top."
     :window(_) | :balcony(_) => flaw_in_mount(plan, id, shape, margin)
     :tree(tree) if tree.height <= tree.clearance => "{name} has to be taller than its clear trunk."
     :fence(fence) if fence.run().length() < shortest_fence => "{name} is too short."

@@ -22,6 +22,11 @@ test "a window keeps some glass" {
   expect flaw_after(bedroom, :sill, 181) == "Bedroom needs at least 0.30 m of glass above its sill."
 }
 
+test "glass can be obscured up to its top, and no further" {
+  expect flaw_after(bedroom, :obscured, 210) is none
+  expect flaw_after(bedroom, :obscured, 211) == "Bedroom can't be obscured above its top."
+}
+
 test "windows may be side by side, one above another or behind a balcony, and may not overlap" {
   expect flaw_in(plus(two_houses(), sites.window(new_home, :east, 280, along: 460))) is none
   expect flaw_in(plus(two_houses(), sites.window(new_home, :east, 0))) is none

@@ -3,7 +3,8 @@ import ./sight { Scene, length_of }
 import ./site_plan { Plan }
 import ./survey { Sight, concerns }
 
-// The shortest line that's stopped all year by an obstacle, or by the window that it leaves from.
+// The shortest line that's stopped all year by an obstacle, by obscured glass, or by the window that
+// it leaves from.
 pub fn closest_miss(plan: Plan) -> Sight? {
   scene = Scene.of(plan)
   var closest: Sight? = none
@@ -14,7 +15,7 @@ pub fn closest_miss(plan: Plan) -> Sight? {
       for line in outlook.lines() {
         if closest is some(sight) and sight.line.length() <= line.length() { continue }
         match outlook.verdict(line) {
-          :screened(..) => {}
+          :screened(..) | :obscured(..) => {}
           :walled(window, _) if window == viewer.id => {}
           else => continue
         }

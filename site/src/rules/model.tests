@@ -2,7 +2,7 @@
 // line a centimeter at a time, and asks of each point what it's inside.
 import ./example { example }
 import ./geometry { Line, Point3 }
-import ./lots { drawn_lot }
+import ./lots { drawn_lot, glazed_lot }
 import ./obstacles { Season }
 import ./parts { Balcony, Fence, House, Id, Mount, Screens, Shape, Tree }
 import ./sight { Outlook, Scene }
@@ -89,13 +89,15 @@ fn is_inside(plan: Plan, shape: Shape, at: Point3, season: Season, slack: F64) -
   }
 }
 
-// If this place is a window, whether a point is in its room or in the wall beside its glass.
+// If this place is a window, whether a point is in its room, and whether it's in the wall or
+// the obscured glass.
 fn room_test(plan: Plan, id: Id, at: Point3, slack: F64) -> (Bool, Bool) {
   some(:window(window)) = plan.shape(id) else return (false, false)
   (along, out) = from_mount(plan.house(window.mount.house) else panic("no house"), window.mount, at)
   height = at.z - F64(window.mount.floor)
   is_glass = slack < along < F64(window.mount.width) - slack
     and F64(window.sill) + slack < height < F64(window.head) - slack
+    and height > F64(window.obscured) + slack
   (out < 0.0, out.abs() < 0.6 and not is_glass)
 }
 
@@ -143,7 +145,14 @@ test "a line is open just when the model finds nothing on it" (
 }
 
 test "the model agrees on drawn lots, whose balconies have screens" (seed: u32, season: Season) {
-  var plan = drawn_lot(seed)
+  expect_agreement(drawn_lot(seed), seed, season)
+}
+
+test "the model agrees on drawn lots with obscured glass" (seed: u32, season: Season) {
+  expect_agreement(glazed_lot(seed), seed, season)
+}
+
+fn expect_agreement(take plan: Plan, pick: Int, season: Season) {
   plan.settings.reach = 3000
   scene = Scene.of(plan)
   for _, viewer in scene.places {
@@ -152,7 +161,7 @@ test "the model agrees on drawn lots, whose balconies have screens" (seed: u32, 
       outlook = scene.outlook(viewer, target, season)
       lines = outlook.lines().filter(line => faces(plan, target.id, line.from))
       if lines.is_empty() { continue }
-      expect agrees(plan, outlook, lines[Int(seed) % lines.size], season)
+      expect agrees(plan, outlook, lines[pick % lines.size], season)
     }
   }
 }

@@ -26,8 +26,14 @@ pub type Wall = north | east | south | west
 // outside, and `floor` is the height of the floor that a person there stands on.
 pub data Mount { house: Id, wall: Wall, along: Length, width: Length, floor: Length = 0 }
 
-// The sill and the head are measured from the floor.
-pub data Window { mount: Mount, sill: Length, head: Length, is_private: Bool = true }
+// Its heights are measured from the floor. Nobody can see through the glass up to `obscured`.
+pub data Window {
+  mount: Mount,
+  sill: Length,
+  head: Length,
+  is_private: Bool = true,
+  obscured: Length = 0,
+}
 
 // The sides of a balcony, as they're seen from outside.
 pub type Side = left | front | right
@@ -81,6 +87,9 @@ pub fn Shape.screen_height(self) -> Length {
     else => 0
   }
 }
+
+// The height at which its clear glass begins.
+pub fn Window.clear_from(self) -> Length { max(@sill, @obscured) }
 
 pub fn Peg.point(self) -> Point { point(F64(@x), F64(@y)) }
 

@@ -14,8 +14,9 @@ const elbow_room = 25
 const lap = 60.0
 const seated_head = 115.0
 
-// The hole that a window makes in its wall. Its heights are from the ground.
-pub data Opening { frame: Frame, width: F64, bottom: F64, top: F64 }
+// The hole that a window makes in its wall. Its heights are from the ground, and its glass is
+// obscured from `bottom` up to `clear_from`.
+pub data Opening { frame: Frame, width: F64, bottom: F64, clear_from: F64, top: F64 }
 
 // The fraction of a line at which it passes the wall, in either direction.
 pub fn Opening.passed_at(self, line: Line) -> F64? {
@@ -29,6 +30,9 @@ pub fn Opening.has(self, place: Point3) -> Bool {
   along = @frame.locate(place.xy()).x
   -tolerance <= along <= @width + tolerance and @bottom + tolerance < place.z < @top - tolerance
 }
+
+// Whether a point on the glass is on the part that's obscured, or level with the top of that.
+pub fn Opening.obscures(self, place: Point3) -> Bool { place.z <= @clear_from + tolerance }
 
 // `standing` is the ground where someone can be seen, which the spots are spread over. `watching`
 // is the part of it that they look out from. Behind a window, that's just the front row.
@@ -130,6 +134,7 @@ fn opening_of(frame: Frame, window: Window) -> Opening {
     frame,
     width: F64(window.mount.width),
     bottom: floor + F64(window.sill),
+    clear_from: floor + F64(window.clear_from()),
     top: floor + F64(window.head),
   }
 }

@@ -2,10 +2,8 @@
 import ./advice { Remedy, advise }
 import ./fixes { Change }
 import ./lots { drawn_lot }
-import ./sites { bedroom, facing_kitchen, limited, rooms_to }
+import ./sites { bedroom, facing_kitchen, kitchen, limited, rooms_to }
 import ./survey { Finding, survey }
-
-const kitchen = 4
 
 fn only_finding(plan: Plan) -> Finding {
   [finding] = survey(plan) else panic("there should be one finding")

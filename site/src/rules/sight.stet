@@ -37,12 +37,17 @@ pub fn Scene.of(plan: Plan) -> Scene {
 }
 
 // What becomes of a line. `at` is the fraction of it at which it's stopped. A line that misses a
-// window's glass is `walled` by that window.
-pub type Verdict = seen | too_far | walled(window: Id, at: F64) | screened(obstacle: Id, at: F64)
+// window's glass is `walled` by that window, and one that meets its obscured glass is `obscured`.
+pub type Verdict =
+  | seen
+  | too_far
+  | walled(window: Id, at: F64)
+  | obscured(window: Id, at: F64)
+  | screened(obstacle: Id, at: F64)
 
 pub fn Verdict.stopped_at(self) -> F64? {
   match self {
-    :walled(_, at) | :screened(_, at) => at
+    :walled(_, at) | :obscured(_, at) | :screened(_, at) => at
     :seen | :too_far => none
   }
 }
@@ -135,6 +140,7 @@ pub fn Outlook.verdict(self, line: Line) -> Verdict {
   if @viewer.opening is some(opening) {
     leaves = opening.passed_at(line) else return :walled(@viewer.id, 0.0)
     if not opening.has(line.at(leaves)) { return :walled(@viewer.id, leaves) }
+    if opening.obscures(line.at(leaves)) { return :obscured(@viewer.id, leaves) }
   }
 
   if @target.opening is some(opening) {
@@ -143,8 +149,15 @@ pub fn Outlook.verdict(self, line: Line) -> Verdict {
   }
 
   outdoors = Line { from: line.at(leaves), to: line.at(enters) }
-  (id, fraction) = first_obstacle(@obstacles, outdoors) else return :seen
-  :screened(id, leaves + (enters - leaves) * fraction)
+  if first_obstacle(@obstacles, outdoors) is some((id, fraction)) {
+    return :screened(id, leaves + (enters - leaves) * fraction)
+  }
+
+  if @target.opening is some(opening) and opening.obscures(outdoors.to) {
+    return :obscured(@target.id, enters)
+  }
+
+  :seen
 }
 
 fn first_obstacle(obstacles: [Obstacle], line: Line) -> (Id, F64)? {

@@ -10,6 +10,9 @@ pub const bedroom = 2
 pub const neighbor = 3
 pub const patio = 4
 
+// On a site from `facing_kitchen`, it takes the patio's place.
+pub const kitchen = 4
+
 // The new home's east wall is at x = 0, and its window runs from y = -60 to 60. So the eyes are at
 // x = -60. People on the patio are from x = 540 to 840, and from y = -100 to 100.
 pub fn two_houses(floor: Int = 280) -> Plan {
@@ -140,3 +143,24 @@ pub fn north_patio() -> Plan {
 
 // That shift brings the bedroom closer to this patio.
 pub fn two_patios() -> Plan { plus(north_patio(), square_patio(700, 900, 300), "South") }
+
+// The bedroom and the kitchen are alike, and face each other from 4 m apart, on these floors.
+pub fn face_to_face(bedroom_floor: Int = 0, kitchen_floor: Int = 0) -> Plan {
+  plan = altering(facing_kitchen(90, 210), bedroom, it => it.mount.floor = bedroom_floor)
+  altering(plan, kitchen, it => it.mount.floor = kitchen_floor)
+}
+
+pub fn window_of(plan: Plan, id: Id) -> Window {
+  some(:window(found)) = plan.shape(id) else panic("it isn't a window")
+  found
+}
+
+pub fn altering(plan: Plan, id: Id, alter: fn(edit Window)) -> Plan {
+  var altered = window_of(plan, id)
+  alter(edit altered)
+  replacing(plan, id, :window(altered))
+}
+
+pub fn obscured(plan: Plan, id: Id, height: Int) -> Plan {
+  altering(plan, id, it => it.obscured = height)
+}

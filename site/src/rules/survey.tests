@@ -1,3 +1,4 @@
+import ./lots { glazed_lot }
 import ./lots { drawn_lot }
 import ./parts { Fence, Footprint, Foliage, House, Mount, Shape, Tree, Window }
 import ./sites { bedroom, neighbor, new_home, patio, plus, replacing, two_houses }
@@ -141,4 +142,14 @@ test "a house that's drawn within another changes no view, whichever walls they 
       expect views_on(plus(plan, :house(House { ..house, footprint, roof: 0 }))) == views_on(plan)
     }
   }
+}
+
+test "obscured glass hides just what a sill of that height would" {
+  plan = glazed_lot(each(0..100))
+  var walled = copy plan
+  for _, edit part in walled.parts {
+    if edit part.shape is :window(it) { (it.sill, it.obscured) = (max(it.sill, it.obscured), 0) }
+  }
+
+  expect survey(plan).map(it => it.sights) == survey(walled).map(it => it.sights)
 }

@@ -1,6 +1,6 @@
 // The fields of the selected part.
 import icons { Icon }
-import ../rules/measures { Anchor, Measure, footprint, length, meters, peg }
+import ../rules/measures { Anchor, Measure, footprint, length, meters, peg, set_length }
 import ../rules/parts { Id, Part, Peg, Shape, extent }
 import ../state/document
 import ../state/editing
@@ -61,7 +61,7 @@ view OwnViews(id: Id) {
 
 view Measures(id: Id, shape: Shape) {
   fn set(measure: Measure, entered: Int) {
-    editing.change(id, it => if edit length(edit it, measure) is some(found) { found = entered })
+    editing.change(id, it => set_length(edit it, measure, entered))
   }
 
   for measure in Measure.all {
@@ -70,7 +70,7 @@ view Measures(id: Id, shape: Shape) {
       label={measure.label}
       length={found}
       least={measure.least}
-      most={measure.most}
+      most={measure.most_for(shape)}
       on.set={set(measure, value)}
     />
   }

@@ -122,6 +122,7 @@ pub fn outcome(plan: Plan, section: Section, season: Season) -> Text {
     :walled(window, _) if is_under_sill(section, window) =>
       "It's stopped by the sill of {plan.full_name(window)}."
     :walled(window, _) => "It misses the glass of {plan.full_name(window)}."
+    :obscured(window, _) => "It's stopped by the obscured glass of {plan.full_name(window)}."
     :screened(id, _)
         if plan.shape(id) is some(:balcony(balcony)) and section.stop() is some(stop) => {
       piece = if stop.y > F64(balcony.mount.floor) + 1.0 { "screen" } else { "deck" }
