@@ -16,6 +16,7 @@
   --old-wall: light-dark(#837e76, #9c9992);
   --glass: light-dark(#9fdcf7, #5fb7df);
   --glass-edge: light-dark(#1b6a94, #c8ecfc);
+  --obscured: light-dark(#3d5a73, #eef4f8);
   --deck: light-dark(#e7c08b, #8d6c40);
   --patio: light-dark(#e9d9ee, #574566);
   --patio-edge: light-dark(#8c67a0, #b999cb);

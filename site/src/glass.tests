@@ -1,6 +1,6 @@
 // Obscured glass.
 import test_tabs { css }
-import ./pages { enter, inspect, open_with, saved_plan }
+import ./pages { drawn, enter, inspect, open_with, saved_plan }
 import ./rules/sites { bedroom, face_to_face, kitchen, obscured, plus, window_of }
 
 with test_tabs
@@ -46,4 +46,14 @@ test "the section names what a line meets first, and glass at or under the sill 
   expect fenced.has_text(css("figcaption"), "it's stopped by Wall.")
   high = sites.altering(face_to_face(), bedroom, it => (it.sill, it.obscured) = (170, 170))
   expect open_with(high).has_text(css("figcaption"), "It's stopped by the sill of Home · Bedroom.")
+}
+
+test "the plan and the section show obscured glass, once it's above the sill" {
+  tab = open_with(obscured(obscured(face_to_face(280), bedroom, 130), kitchen, 90))
+  expect tab.count(drawn("Home · Bedroom", ".obscured")) == 1
+  expect tab.count(drawn("No. 9 · Kitchen", ".obscured")) == 0
+  expect ["y", "height"].map(it => tab.attribute(css("rect.obscured"), it) else "")
+    == ["-410", "40"]
+  expect tab.texts(css(".section-drawing .sill"))
+    == ["sill 0.90 m", "obscured to 1.30 m", "sill 0.90 m"]
 }

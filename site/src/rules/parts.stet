@@ -91,6 +91,8 @@ pub fn Shape.screen_height(self) -> Length {
 // The height at which its clear glass begins.
 pub fn Window.clear_from(self) -> Length { max(@sill, @obscured) }
 
+pub fn Window.is_obscured(self) -> Bool { @obscured > @sill }
+
 pub fn Peg.point(self) -> Point { point(F64(@x), F64(@y)) }
 
 // The nearest peg on a grid whose lines are `step` apart.

@@ -22,8 +22,9 @@ pub type Cut =
 pub data Slice { id: Id, cut: Cut }
 
 // One of the two people: their eye or the point where they're seen, and the floor under them. If
-// they're indoors, `glass` is the sill and the head of their window.
-pub data End { id: Id, at: Point, floor: F64, glass: (Point, Point)? }
+// they're indoors, `glass` is the sill and the head of their window, and `obscured_to` is the
+// height that any obscured glass reaches.
+pub data End { id: Id, at: Point, floor: F64, glass: (Point, Point)?, obscured_to: F64? = none }
 
 pub data Section { viewer: End, target: End, slices: List<Slice>, verdict: Verdict }
 
@@ -72,13 +73,20 @@ fn pavings(plan: Plan) -> List<(Id, Solid)> {
 }
 
 fn end_at(frame: Frame, line: Line, place: Place, at: Point3) -> End {
-  var glass: (Point, Point)? = none
-  if place.opening is some(opening) and opening.passed_at(line) is some(fraction) {
-    x = frame.locate(line.at(fraction).xy()).x
-    glass = (point(x, opening.bottom), point(x, opening.top))
+  var end = End {
+    id: place.id,
+    at: point(frame.locate(at.xy()).x, at.z),
+    floor: place.floor,
+    glass: none,
   }
 
-  End { id: place.id, at: point(frame.locate(at.xy()).x, at.z), floor: place.floor, glass }
+  if place.opening is some(opening) and opening.passed_at(line) is some(fraction) {
+    x = frame.locate(line.at(fraction).xy()).x
+    end.glass = (point(x, opening.bottom), point(x, opening.top))
+    if opening.clear_from > opening.bottom { end.obscured_to = opening.clear_from }
+  }
+
+  end
 }
 
 fn cut_of(solid: Solid, frame: Frame, far_end: F64) -> Cut? {

@@ -12,6 +12,7 @@ pub view Legend() {
       <li><i class="screen"></i>"Screen"</li>
       <li><i class="private"></i>"Private"</li>
       <li><i class="glass"></i>"Window"</li>
+      <li><i class="glass obscured"></i>"Obscured"</li>
     </ul>
     <p>
       "Drag anything on the plan and the views follow, or click it to enter its heights. "

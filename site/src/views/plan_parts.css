@@ -10,6 +10,7 @@
 .house.new .outline { stroke: var(--new-wall); stroke-width: 2px }
 
 .window .outline { fill: var(--glass); stroke: var(--glass-edge); stroke-width: 1px }
+.obscured { stroke: var(--obscured); stroke-dasharray: 16 10 }
 .former { fill: none; stroke: var(--glass-edge); stroke-dasharray: 2 2; pointer-events: none }
 .balcony .outline { fill: var(--deck); stroke: var(--new-wall); stroke-width: 1px }
 .patio .outline { fill: var(--patio); stroke: var(--patio-edge); stroke-width: 1.25px }

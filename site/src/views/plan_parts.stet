@@ -30,7 +30,7 @@ pub view PartDrawing(plan: Plan, shape: Shape, season: Season) {
   match shape {
     :house(house) => <HouseDrawing house={house}/>
     :window(window) => if plan.house(window.mount.house) is some(house) {
-      <WindowDrawing glass={glass_of(house, window)}/>
+      <WindowDrawing glass={glass_of(house, window)} is_obscured={window.is_obscured()}/>
     }
     :balcony(balcony) => if plan.house(balcony.mount.house) is some(house) {
       <BalconyDrawing deck={house.apron(balcony.mount, F64(balcony.depth))} balcony={balcony}/>
@@ -71,10 +71,11 @@ fn glass_of(house: House, window: parts.Window) -> Rectangle {
   glass
 }
 
-view WindowDrawing(glass: Rectangle) {
+view WindowDrawing(glass: Rectangle, is_obscured: Bool) {
   <g class="window" transform={placement(glass.frame)}>
     <path class="grip" d="M0,{glass.depth / 2.0} h{glass.width}"/>
     <rect class="outline" width={glass.width} height={glass.depth}/>
+    if is_obscured { <path class="obscured" d="M0,{glass.depth / 2.0} h{glass.width}" stroke-width={glass.depth}/> }
   </g>
 }
 

@@ -95,6 +95,11 @@ view EndLabels(camera: Camera, end: End, name: Str, side: Literal) {
   if end.glass is some((sill, _)) {
     <Pin camera={camera} at={drawn(point(end.at.x, sill.y))}>
       <text class="sill {side}">"sill {meters(whole(sill.y - end.floor))}"</text>
+
+      // It's a line above the sill's label, since their heights may be too close for two labels.
+      if end.obscured_to is some(top) {
+        <text class="sill {side}" y="-13">"obscured to {meters(whole(top - end.floor))}"</text>
+      }
     </Pin>
   }
 }

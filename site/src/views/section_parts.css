@@ -14,6 +14,7 @@
 
 .floor { stroke: var(--old-wall); stroke-width: 8 }
 .glass { fill: var(--glass); stroke: var(--glass-edge); stroke-width: 3 }
+.obscured { fill: var(--obscured); stroke: var(--glass-edge); stroke-width: 3 }
 
 .person circle { fill: var(--ink) }
 .person path { fill: none; stroke: var(--ink); stroke-width: 12; stroke-linecap: round; stroke-linejoin: round }

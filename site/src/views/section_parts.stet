@@ -86,6 +86,9 @@ pub view Room(section: Section, end: End, home: Id?) {
     <path class="floor" d="M{from},{-end.floor} H{to}"/>
   }
   <rect class="glass" x={sill.x - 9.0} y={-head.y} width="18" height={head.y - sill.y}/>
+  if end.obscured_to is some(top) {
+    <rect class="obscured" x={sill.x - 9.0} y={-top} width="18" height={top - sill.y}/>
+  }
 }
 
 // Someone is drawn seated if the line meets them below a standing person's eyes.
