@@ -15,6 +15,7 @@ test "a screen outside a new window says to check whose land it's on, and a neig
     "No. 9 would have to agree.",
     "Screen outside Home · Bedroom",
     check_land,
+    "Obscure the glass",
   ]
 }
 

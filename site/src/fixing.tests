@@ -9,13 +9,18 @@ with test_tabs
 
 test "each fix gives its height, and the smallest screen comes first" {
   tab = open_with(limited(plus(two_houses(), sites.fence(450, 180)), 300))
-  expect tab.texts(css(".offer h3"))
-    == ["Raise the sill", "Screen along the fence", "Screen beside No. 9 · Patio"]
-  expect tab.texts(css(".figure")) == ["1.50 m", "2.90 m", "2.70 m"]
+  expect tab.texts(css(".offer h3")) == [
+    "Raise the sill",
+    "Screen along the fence",
+    "Screen beside No. 9 · Patio",
+    "Obscure the glass",
+  ]
+  expect tab.texts(css(".figure")) == ["1.50 m", "2.90 m", "2.70 m", "1.50 m"]
   expect tab.texts(css(".detail")) == [
     "That's 0.60 m higher than now, from the floor of New · Bedroom.",
     "2.90 m high and 2.36 m long. It adds 2.6 m².",
     "2.70 m high and 2.46 m long. It adds 6.6 m².",
+    "That's from the floor of New · Bedroom. 0.60 m of clear glass is left.",
   ]
   expect tab.texts(css(".caution")) == [
     "It may be too high for a fire escape.",
@@ -26,7 +31,7 @@ test "each fix gives its height, and the smallest screen comes first" {
 
 test "a screen that's over the limit is explained, and can't be applied" {
   tab = open_with(two_houses())
-  expect tab.texts(css(".offer h3")) == ["Raise the sill"]
+  expect tab.texts(css(".offer h3")) == ["Raise the sill", "Obscure the glass"]
   expect tab.is_visible("A screen would have to be 2.70 m high, which is over the 2.40 m limit.")
 }
 

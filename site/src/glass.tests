@@ -57,3 +57,27 @@ test "the plan and the section show obscured glass, once it's above the sill" {
   expect tab.texts(css(".section-drawing .sill"))
     == ["sill 0.90 m", "obscured to 1.30 m", "sill 0.90 m"]
 }
+
+test "glass is offered after the sill, and says how much is left clear" {
+  tab = open_with(face_to_face(280))
+  expect tab.texts(css(".offer :is(h3, .figure)"))
+    == ["Raise the sill", "1.35 m", "Obscure the glass", "1.35 m"]
+  expect tab.texts(css(".offer:last-child p"))
+    == ["That's from the floor of Home · Bedroom. 0.75 m of clear glass is left."]
+  tab.click("Preview: Obscure the glass")
+  expect tab.is_visible(
+    "This line sets the height. It's stopped by the obscured glass of Home · Bedroom."
+  )
+  expect tab.is_visible("obscured to 1.35 m") and tab.is_disabled("Undo")
+  tab.click("Apply: Obscure the glass")
+  expect saved_plan(tab) == obscured(face_to_face(280), bedroom, 135)
+  expect tab.texts(css(".fixes-made :is(strong, .size)")) == ["Obscure the glass", "1.35 m"]
+}
+
+test "glass that reaches the window's top says that none is left clear" {
+  (head, figure, left) =
+    each((210, "2.00 m", "0.10 m of clear glass"), (198, "1.98 m", "No clear glass"))
+  tab = open_with(sites.altering(face_to_face(0, 280), bedroom, it => it.head = head))
+  expect tab.texts(css(".offer :is(h3, .figure, p)"))
+    == ["Obscure the glass", figure, "That's from the floor of Home · Bedroom. {left} is left."]
+}

@@ -15,7 +15,8 @@ test "the report has a row, a section and the fixes for each view" {
   expect tab.texts(css(".report tbody td"))
     == ["1", "New · Bedroom", "No. 9 · Patio", "8.01 m", "0% seen", "57% seen"]
   expect tab.count(css(".entry .section-drawing")) == 1
-  expect tab.texts(css(".entry strong")) == ["Raise the sill: 1.50 m."]
+  expect tab.texts(css(".entry strong"))
+    == ["Raise the sill: 1.50 m.", "Obscure the glass: 1.50 m."]
   expect tab.texts(css(".entry .muted"))
     .has("A screen would have to be 2.70 m high, which is over the 2.40 m limit.")
 }
@@ -72,5 +73,5 @@ test "a report starts again if another tab changes the plan, and keeps nothing o
   tab.store(:local, "plan", json.encode(two_houses()))
   watch_it_fill(tab)
   expect tab.texts(css(".entry :is(h3, strong)"))
-    == ["1. New · Bedroom → No. 9 · Patio", "Raise the sill: 1.50 m."]
+    == ["1. New · Bedroom → No. 9 · Patio", "Raise the sill: 1.50 m.", "Obscure the glass: 1.50 m."]
 }

@@ -15,9 +15,9 @@ fn open_rules(plan: Plan) -> BrowserTab {
 test "a screen is offered as soon as the limit allows it" {
   tab = open_rules(two_houses())
   enter(tab, "Screen height limit", "2.69")
-  expect tab.texts(css(".figure")) == ["1.50 m"]
+  expect tab.texts(css(".figure")) == ["1.50 m", "1.50 m"]
   enter(tab, "Screen height limit", "2.7")
-  expect tab.texts(css(".figure")) == ["1.50 m", "2.70 m"]
+  expect tab.texts(css(".figure")) == ["1.50 m", "2.70 m", "1.50 m"]
 }
 
 test "lowering the limit takes a previewed screen away" {
@@ -48,11 +48,11 @@ test "the privacy distance decides whether a view counts" {
 test "a taller person, or one who's nearer the glass, needs a higher sill" {
   tab = open_rules(two_houses())
   enter(tab, "Eye height", "1.85")
-  expect tab.texts(css(".figure")) == ["1.70 m"]
+  expect tab.texts(css(".figure")) == ["1.70 m", "1.70 m"]
 
   // The flattest line now drops 2.8 m in 8.6 m, which is 6.5 cm before the glass.
   enter(tab, "Distance from the glass", "0.2")
-  expect tab.texts(css(".figure")) == ["1.80 m"]
+  expect tab.texts(css(".figure")) == ["1.80 m", "1.80 m"]
 }
 
 test "the new homes can be left out" {

@@ -6,13 +6,13 @@ import ./screen_proposals { Exposure, Siting, screen_proposals }
 import ./sight { stand_alike }
 import ./site_plan { Plan }
 import ./survey { Finding, Pair, is_same_finding }
-import ./window_proposals { raised_sills, shifts }
+import ./window_proposals { obscured_heights, raised_sills, shifts }
 
 part lemmas/advice
 
-pub type Remedy = sill | shift | screen(Siting)
+pub type Remedy = sill | shift | screen(Siting) | glass
 
-// `size` is in centimeters for a sill or a shift, and in square centimeters for a screen.
+// `size` is in centimeters for a sill, a shift or glass, and in square centimeters for a screen.
 pub data Offer { remedy: Remedy, fix: Fix, size: Int }
 
 pub data Advice {
@@ -22,7 +22,7 @@ pub data Advice {
   height_needed: Int?,
 }
 
-// The offers come in this order: a shift, a sill, and then the screens from the smallest up.
+// The offers come in this order: a shift, a sill, the screens from the smallest up, and glass.
 pub fn advise(plan: Plan, listed: [Pair], finding: Finding) -> Advice {
   claim every offer in result.offers {
     offer.fix.pair == finding.pair and is_sound(offer.fix, plan, listed)
@@ -30,7 +30,10 @@ pub fn advise(plan: Plan, listed: [Pair], finding: Finding) -> Advice {
 
   Options { kinds, height_needed } = options_for(plan.in_winter(), exposure_of(finding))
   var offers = kinds.filter_map(kind => offer_for(plan, listed, finding.pair, kind))
-  offers.sort_by(offer => if offer.remedy is :screen(_) { offer.size } else { 0 })
+  offers.sort_by(offer => {
+    (offer.remedy == :glass, if offer.remedy is :screen(_) { offer.size } else { 0 })
+  })
+
   Advice { offers, height_needed }
 }
 
@@ -49,6 +52,10 @@ fn options_for(plan: Plan, exposure: Exposure) -> Options {
   var kinds: List<Kind> = [
     Kind { remedy: :shift, proposals: shifts(plan, first) + shifts(plan, second) },
     Kind { remedy: :sill, proposals: raised_sills(plan, first) + raised_sills(plan, second) },
+    Kind {
+      remedy: :glass,
+      proposals: obscured_heights(plan, first) + obscured_heights(plan, second),
+    },
   ]
   for siting, proposals in screens { kinds.push(Kind { remedy: :screen(siting), proposals }) }
 

@@ -30,7 +30,7 @@ test "a screen beside a patio is as tall as the line to its far side" {
 
 test "a screen that would be over the limit isn't offered, and its height is given" {
   advice = advice_for(limited(two_houses(), 269))
-  expect advice.offers.map(offer => offer.remedy) == [:sill]
+  expect advice.offers.map(offer => offer.remedy) == [:sill, :glass]
   expect advice.height_needed == 270
 }
 
@@ -39,7 +39,7 @@ test "a screen on a fence is only as long as it has to be, and is sized by what 
   advice = advice_for(limited(plus(two_houses(), sites.fence(450, 180)), 300))
   expect change_for(advice, :screen(:on_fence)) == panel(450, -118, 118, 290)
   expect advice.offers.map(offer => offer.remedy)
-    == [:sill, :screen(:on_fence), :screen(:beside_patio(patio))]
+    == [:sill, :screen(:on_fence), :screen(:beside_patio(patio)), :glass]
   expect advice.offers[1].size == 236 * 110
 }
 
@@ -204,13 +204,15 @@ test "a screen is offered where it turns a corner just short of a wall, or meets
   expect is_screened_outdoors(hemmed_in(each(320, 642, 2905586191, 2614, 2675)))
 }
 
-// What's listed for a finding, and each of its offers, down to where a screen's panels stand.
+// What's listed for a finding, and each of its offers but glass, down to where a screen's panels
+// stand.
 fn numbers_for(finding: Finding, advice: Advice) -> List<Int> {
   var numbers: List<Int> = [finding.pair.first, finding.pair.second, finding.worst.length]
   numbers += [finding.percent_seen(:summer), finding.percent_seen(:winter)]
   numbers.push(advice.height_needed else 0)
   for Offer { fix, size, .. } in advice.offers {
     place: List<Int> = match fix.change {
+      :obscure(..) => continue
       :raise_sill(id, length) | :shift(id, length) => [id, length]
       :screen_balcony(id, screens) => [id, screens.left, screens.front, screens.right]
       :build_screens(panels) =>

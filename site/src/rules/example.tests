@@ -44,4 +44,5 @@ test "the example shows off each kind of fix" {
       .map(offer => offer.remedy)
   )
   expect remedies.has(:shift) and remedies.has(:sill) and remedies.has(:screen(:on_fence))
+  expect remedies.has(:glass)
 }

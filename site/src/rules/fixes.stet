@@ -14,6 +14,7 @@ part lemmas/fixes
 pub type Change =
   | raise_sill(window: Id, sill: Length)
   | shift(window: Id, along: Length)
+  | obscure(window: Id, height: Length)
   | screen_balcony(balcony: Id, screens: Screens)
   | build_screens(panels: List<Fence>)
 
@@ -42,14 +43,16 @@ pub spec fn adds_nothing_taller(before: Plan, after: Plan, limit: Int) -> Bool {
   }
 }
 
-// Whether a part is as it was, but for a new window's higher sill or its place along the wall, or a
-// balcony's higher screens.
+// Whether a part is as it was, but for a new window's higher sill, higher obscured glass or place
+// along the wall, or a balcony's higher screens.
 spec fn is_fairly_altered(was: Shape, now: Shape, is_new: Bool) -> Bool {
   match (was, now) {
     (:window(before), :window(after)) if is_new => after.sill >= before.sill
+      and after.obscured >= before.obscured
       and after == Window {
         ..before,
         sill: after.sill,
+        obscured: after.obscured,
         mount: Mount { ..before.mount, along: after.mount.along },
       }
     (:balcony(before), :balcony(after)) => after == Balcony { ..before, screens: after.screens }
@@ -78,11 +81,13 @@ pub proof fn site_stays_kept(first: Plan, second: Plan, third: Plan) {
   claim keeps_the_site(first, third)
 }
 
-// Only a new window may be changed, a sill only goes up, and what's built is held to the limit.
+// Only a new window may be changed, a sill or obscured glass only goes up, and what's built is held
+// to the limit.
 fn Change.is_allowed(self, plan: Plan) -> Bool {
   match self {
     :raise_sill(id, sill) => new_window(plan, id) is some((window, _)) and sill >= window.sill
     :shift(id, _) => is_new_window(plan, id)
+    :obscure(id, height) => new_window(plan, id) is some((window, _)) and height >= window.obscured
     :screen_balcony(..) => true
     :build_screens(panels) => panels.all(panel => panel.is_screen)
   }
@@ -95,6 +100,8 @@ spec fn altered(id: Id, shape: Shape, change: Change) -> Shape {
       :window(Window { ..window, sill })
     (:window(window), :shift(chosen, along)) if chosen == id =>
       :window(Window { ..window, mount: Mount { ..window.mount, along } })
+    (:window(window), :obscure(chosen, height)) if chosen == id =>
+      :window(Window { ..window, obscured: height })
     (:balcony(balcony), :screen_balcony(chosen, screens)) if chosen == id =>
       :balcony(Balcony { ..balcony, screens: balcony.screens.at_least(screens) })
     else => shape
@@ -133,6 +140,10 @@ pub fn changed(plan: Plan, change: Change) -> Plan {
     :shift(id, along) => if edit after.parts.get(id) is some(Part { shape: :window(window), .. }) {
       window.mount.along = along
     }
+    :obscure(id, height) => if edit after.parts.get(id)
+        is some(Part { shape: :window(window), .. }) {
+      window.obscured = height
+    }
     :screen_balcony(id, screens) => if edit after.parts.get(id)
         is some(Part { shape: :balcony(balcony), .. }) {
       balcony.screens = balcony.screens.at_least(screens)
@@ -147,7 +158,7 @@ pub fn changed(plan: Plan, change: Change) -> Plan {
 
 // A change that has been checked. Only this file can make one, and the page offers nothing else.
 // `after` is the plan with the change made, and `also_closes` counts the other pairs that it helps.
-// Only a shift `worsens` any, since a sill or a screen opens no line.
+// Only a shift `worsens` any, since no other change opens a line.
 pub type Fix {
   pub readonly pair: Pair,
   pub readonly change: Change,
@@ -209,7 +220,8 @@ pub fn check(plan: Plan, listed: [Pair], pair: Pair, change: Change) -> Fix? {
   Fix { pair, change, after, also_closes: listed.size - remaining.size - 1, worsens }
 }
 
-// A change that's worth trying. `size` is how far it moves something, or the area that it builds.
+// A change that's worth trying. `size` is how far it moves or raises something, or the area that it
+// builds.
 pub data Proposal { change: Change, size: Int }
 
 // Returns the smallest of the proposals that passes the check, and its size.

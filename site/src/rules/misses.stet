@@ -3,8 +3,8 @@ import ./sight { Scene, length_of }
 import ./site_plan { Plan }
 import ./survey { Sight, concerns }
 
-// The shortest line that's stopped all year by an obstacle, by obscured glass, or by the window that
-// it leaves from.
+// The shortest line that's stopped all year by an obstacle, by obscured glass, or by the window
+// that it leaves from.
 pub fn closest_miss(plan: Plan) -> Sight? {
   scene = Scene.of(plan)
   var closest: Sight? = none

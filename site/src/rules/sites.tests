@@ -161,6 +161,12 @@ pub fn altering(plan: Plan, id: Id, alter: fn(edit Window)) -> Plan {
   replacing(plan, id, :window(altered))
 }
 
+// The kitchen's house becomes a new home too.
+pub fn both_new(take plan: Plan) -> Plan {
+  if edit plan.parts[neighbor].shape is :house(it) { it.is_new = true }
+  plan
+}
+
 pub fn obscured(plan: Plan, id: Id, height: Int) -> Plan {
   altering(plan, id, it => it.obscured = height)
 }

@@ -18,12 +18,11 @@ test "what Fix them all counts as closed is closed at the end, between the spots
   expect left.all(finding => advise(sweep.current, listed, finding).offers.is_empty())
 }
 
-test "a view that has a fix only after a later one is made is fixed too" {
-  // Windows 4 and 5 see each other, and no one sill closes both ways. Then 4's is raised for 6.
+test "glass closes a view between two new windows that no one sill closes both ways" {
   var plan = drawn_lot(17)
   plan.settings.eye_height = 190
   sweep = swept(plan)
-  expect sweep.chosen.map(it => it.fix.change) == [:raise_sill(4, 155), :raise_sill(5, 140)]
+  expect sweep.chosen.map(it => it.fix.change) == [:obscure(5, 185), :raise_sill(4, 155)]
   expect survey(sweep.current).is_empty()
 }
 
@@ -55,14 +54,14 @@ test "a sill is chosen over a shift that would make another view worse" {
   expect swept(north_patio()).chosen[0].remedy == :shift
 }
 
-test "such a shift is chosen if the other fixes need someone's agreement, or there are none" {
+test "glass is chosen over such a shift, and over a screen that needs someone's agreement" {
   // There's too little glass for a higher sill.
   (limit, others) = each((300, 1), (50, 0))
   var plan = sites.limited(patio_and_study(), limit)
   if edit plan.parts[bedroom].shape is :window(window) { window.head = 170 }
   offers = offers_for_north(plan)
-  expect offers.size == 1 + others and offers.count(it => it.remedy.needs_consent(plan)) == others
+  expect offers.size == 2 + others and offers.count(it => it.remedy.needs_consent(plan)) == others
 
-  first = swept(plan).chosen[0]
-  expect first.remedy == :shift and first.fix.worsens.size == 1
+  expect offers[0].remedy == :shift and offers[0].fix.worsens.size == 1
+  expect swept(plan).chosen[0].fix.change == :obscure(bedroom, 150)
 }

@@ -4,7 +4,7 @@ import ./measures { flaw_in_part, least_glass }
 import ./parts { House, Id, Length, Window }
 import ./site_plan { Plan }
 
-const sill_step = 5
+const height_step = 5
 const shift_step = 10
 
 // A shifted window keeps this much wall between it and a corner or another window.
@@ -21,13 +21,28 @@ pub fn is_new_window(plan: Plan, id: Id) -> Bool { new_window(plan, id) is not n
 pub fn raised_sills(plan: Plan, id: Id) -> List<Proposal> {
   (window, _) = new_window(plan, id) else return []
   var proposals = List<Proposal>()
-  for sill in 0..=window.head - least_glass by sill_step {
+  for sill in 0..=window.head - least_glass by height_step {
     if sill > window.sill {
       proposals.push(Proposal { change: :raise_sill(id, sill), size: sill - window.sill })
     }
   }
 
   proposals
+}
+
+// The last is the window's top, which leaves nothing to see through.
+pub fn obscured_heights(plan: Plan, id: Id) -> List<Proposal> {
+  (window, _) = new_window(plan, id) else return []
+  var proposals = List<Proposal>()
+  for height in 0..window.head by height_step {
+    if height > window.clear_from() { proposals.push(obscuring(id, window, height)) }
+  }
+
+  proposals + [obscuring(id, window, window.head)]
+}
+
+fn obscuring(id: Id, window: Window, height: Length) -> Proposal {
+  Proposal { change: :obscure(id, height), size: height - window.clear_from() }
 }
 
 pub fn shifts(plan: Plan, id: Id) -> List<Proposal> {

@@ -33,8 +33,20 @@ pub fn wording(plan: Plan, offer: Offer) -> Wording {
       detail: "{plan.full_name(id)} moves {direction(plan, id, along)} along its wall, at the same height.",
       cautions: offer.fix.worsens.map(view => warning_of(plan, view)),
     }
+    :obscure(id, height) => glass_wording(plan, id, height)
     :screen_balcony(_, screens) => screen_wording(plan, offer, sides(screens))
     :build_screens(panels) => screen_wording(plan, offer, lengths(panels))
+  }
+}
+
+fn glass_wording(plan: Plan, id: Id, height: Int) -> Wording {
+  some(:window(window)) = plan.shape(id) else panic("only a window has glass")
+  left = if height < window.head { "{meters(window.head - height)} of clear glass" } else { "No clear glass" }
+  Wording {
+    title: "Obscure the glass",
+    figure: meters(height),
+    detail: "That's from the floor of {plan.full_name(id)}. {left} is left.",
+    cautions: [],
   }
 }
 
