@@ -1,5 +1,5 @@
 // Obscured glass.
-import test_tabs { css }
+import test_tabs { css, wait }
 import ./pages { drawn, enter, inspect, open_with, saved_plan }
 import ./rules/sites { bedroom, face_to_face, kitchen, obscured, plus, window_of }
 
@@ -80,4 +80,14 @@ test "glass that reaches the window's top says that none is left clear" {
   tab = open_with(sites.altering(face_to_face(0, 280), bedroom, it => it.head = head))
   expect tab.texts(css(".offer :is(h3, .figure, p)"))
     == ["Obscure the glass", figure, "That's from the floor of Home · Bedroom. {left} is left."]
+}
+
+test "Fix them all obscures the glass and leaves the sill, unless the sill would be low enough" {
+  (escape_sill, sill, height) = each((110, 90, 135), (135, 135, 0))
+  tab = open_with(sites.escape_sill_at(face_to_face(280), escape_sill))
+  tab.click("Fix them all")
+  wait(1s)
+  tab.reload()
+  window = window_of(saved_plan(tab), bedroom)
+  expect tab.is_visible("Nobody is overlooked") and (window.sill, window.obscured) == (sill, height)
 }

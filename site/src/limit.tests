@@ -75,7 +75,12 @@ test "the example's balcony is named once, and its fences aren't" {
   tab.click("Fix them all")
   wait(1s)
   set_limit(tab, "1.50")
-  expect warning(tab) == ["1 screen is over the 1.50 m limit.", "Birch · Balcony: 1.60 m"]
+  expect warning(tab) == [
+    "3 screens are over the 1.50 m limit.",
+    "Birch · Balcony: 1.60 m",
+    "Privacy screen: 1.65 m",
+    "Privacy screen: 1.65 m",
+  ]
 }
 
 test "choosing a screen in the warning selects it" {

@@ -63,7 +63,7 @@ test "the new homes can be left out" {
 }
 
 test "each end of a rule's range is accepted, and what's past it is turned down" {
-  rule = each(Rule.limit, Rule.reach, Rule.eye, Rule.glass, Rule.room)
+  rule = each(Rule.limit, Rule.escape, Rule.reach, Rule.eye, Rule.glass, Rule.room)
   tab = open_rules(two_houses())
   for end in [rule.least, rule.most] {
     enter(tab, rule.label, end)
@@ -77,6 +77,7 @@ test "each end of a rule's range is accepted, and what's past it is turned down"
 
 table Rule | label: Str                | least: Str | most: Str {
   limit    | "Screen height limit"     | "0.50"     | "6.00"
+  escape   | "Escape sill height"      | "0.50"     | "1.50"
   reach    | "Privacy distance"        | "3.00"     | "30.00"
   eye      | "Eye height"              | "1.20"     | "2.00"
   glass    | "Distance from the glass" | "0.10"     | "1.50"
@@ -89,4 +90,13 @@ test "a blank limit or a blank name changes nothing" {
   enter(tab, "Site name", "  ")
   expect saved_plan(tab) == two_houses()
   expect tab.value("Screen height limit") == "2.40" and tab.value("Site name") == "Untitled site"
+}
+
+test "the caution about a fire escape goes by the escape sill height" {
+  tab = open_rules(sites.face_to_face(280))
+  expect tab.value("Escape sill height") == "1.10"
+  enter(tab, "Escape sill height", "1.34")
+  expect tab.texts(css(".caution")) == ["It may be too high for a fire escape."]
+  enter(tab, "Escape sill height", "1.35")
+  expect tab.count(css(".caution")) == 0
 }

@@ -5,7 +5,7 @@ import ./lots { drawn_lot, glazed_lot }
 import ./parts { Screens }
 import ./sight { Scene }
 import ./site_plan { Plan }
-import ./sites { bedroom, patio, plus, swept, two_houses }
+import ./sites { bedroom, patio, plus, two_houses }
 import ./survey { concerns }
 
 fn somewhere_in(patch: Patch, edit rng: Rng) -> Point3 {
@@ -63,7 +63,8 @@ test "a fence, a sill, the privacy distance and a corner each shut a whole view 
   // At x = 450, the highest lines to the three heights are at 286, 258 and 227 cm.
   expect shut_at_once(two_houses(), bedroom) == [false, false, false]
   expect shut_at_once(plus(two_houses(), sites.fence(450, 260)), bedroom) == [false, true, true]
-  expect shut_at_once(swept(two_houses()).current, bedroom) == [true, true, true]
+  expect shut_at_once(sites.altering(two_houses(), bedroom, it => it.sill = 150), bedroom)
+    == [true, true, true]
 
   var near = two_houses()
   near.settings.reach = 600

@@ -7,6 +7,7 @@ pub type Reach = Int where 300 <= it <= 3000
 pub type EyeHeight = Int where 120 <= it <= 200
 pub type StandBack = Int where 10 <= it <= 150
 pub type RoomDepth = Int where 10 <= it <= 600
+pub type EscapeSill = Int where 50 <= it <= 150
 
 // What counts as overlooking, and what may be done about it.
 pub data Settings {
@@ -15,6 +16,7 @@ pub data Settings {
   eye_height: EyeHeight = 165,
   stand_back: StandBack = 60,   // How far from a window a person stands.
   room_depth: RoomDepth = 300,  // How far from a private room's window a person can be seen.
+  escape_sill: EscapeSill = 110,  // The highest sill that someone can climb out over in a fire.
   protects_new_homes: Bool = true,
 }
 

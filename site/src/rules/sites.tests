@@ -102,6 +102,11 @@ pub fn limited(take plan: Plan, limit: Int) -> Plan {
   plan
 }
 
+pub fn escape_sill_at(take plan: Plan, height: Int) -> Plan {
+  plan.settings.escape_sill = height
+  plan
+}
+
 pub fn rooms_to(take plan: Plan, depth: Int) -> Plan {
   plan.settings.room_depth = depth
   plan

@@ -77,7 +77,7 @@ pub fn Sweep.step(edit self) {
   @passed_over.clear()
 }
 
-// The fix that closes the most views, of those that cost others the least.
+// The fix that closes the most views, of those that cost others the least. Ties go to the first.
 fn best_of(plan: Plan, offers: [Offer]) -> Offer? {
   claim (result is none) == offers.is_empty()
   claim if result is some(best) {
@@ -96,7 +96,19 @@ fn best_of(plan: Plan, offers: [Offer]) -> Offer? {
     }
   }
 
+  // It leaves no sill too high to climb out over, if it can obscure the glass.
+  claim if result is some(best) and best.fix.change is :raise_sill(_, sill) {
+    sill <= plan.settings.escape_sill or every offer in offers { offer.remedy != :glass }
+  }
+
+  has_glass = offers.any(offer => offer.remedy == :glass)
   offers.min_by(offer => {
-    (offer.remedy.needs_consent(plan), not offer.fix.worsens.is_empty(), -offer.fix.also_closes)
+    is_too_high = offer.fix.change is :raise_sill(_, sill) and sill > plan.settings.escape_sill
+    (
+      has_glass and is_too_high,
+      offer.remedy.needs_consent(plan),
+      not offer.fix.worsens.is_empty(),
+      -offer.fix.also_closes,
+    )
   })
 }

@@ -1,8 +1,9 @@
 import ./crowds { crowded_view }
+import ./fixes { Change }
 import ./lots { drawn_lot }
 import ./measures { flaw_in }
 import ./parts { Footprint, House, Peg }
-import ./sites { bedroom, north_patio, plus, swept }
+import ./sites { bedroom, escape_sill_at, face_to_face, north_patio, plus, swept }
 
 test "what Fix them all counts as closed is closed at the end, between the spots too" {
   plan = drawn_lot(each(0..150))
@@ -22,7 +23,8 @@ test "glass closes a view between two new windows that no one sill closes both w
   var plan = drawn_lot(17)
   plan.settings.eye_height = 190
   sweep = swept(plan)
-  expect sweep.chosen.map(it => it.fix.change) == [:obscure(5, 185), :raise_sill(4, 155)]
+  expect sweep.chosen[0].fix.change == :obscure(5, 185)
+  expect sweep.chosen.map(it => it.remedy) == [:glass, :screen(:on_fence)]
   expect survey(sweep.current).is_empty()
 }
 
@@ -44,7 +46,7 @@ fn offers_for_north(plan: Plan) -> List<Offer> {
 }
 
 test "a sill is chosen over a shift that would make another view worse" {
-  plan = patio_and_study()
+  plan = escape_sill_at(patio_and_study(), 150)
   shift = offers_for_north(plan)[0]
   expect (shift.remedy, shift.size) == (:shift, 200)
   expect shift.fix.worsens.map(it => (it.before.length, it.after.length)) == [(1086, 978)]
@@ -64,4 +66,23 @@ test "glass is chosen over such a shift, and over a screen that needs someone's 
 
   expect offers[0].remedy == :shift and offers[0].fix.worsens.size == 1
   expect swept(plan).chosen[0].fix.change == :obscure(bedroom, 150)
+}
+
+test "glass takes the place of a sill over the escape sill height, and loses a tie with any other" {
+  for (height, change) in [(134, Change.obscure(bedroom, 135)), (135, :raise_sill(bedroom, 135))] {
+    expect swept(escape_sill_at(face_to_face(280), height)).chosen.map(it => it.fix.change)
+      == [change]
+  }
+
+  expect swept(face_to_face()).chosen.map(it => it.remedy) == [:screen(:outside_window(bedroom))]
+}
+
+test "on drawn lots, Fix them all raises no sill above the escape sill height" {
+  set_time_limit(120s)
+  seed = each(0..100)
+  plan = escape_sill_at(drawn_lot(seed), 110 + seed % 5 * 10)
+  for id, part in swept(plan).current.parts {
+    :window(window) = part.shape else continue
+    expect window.sill <= max(sites.window_of(plan, id).sill, plan.settings.escape_sill)
+  }
 }

@@ -9,9 +9,6 @@ import ../rules/survey { Finding }
 import ../rules/window_proposals { is_new_window }
 import ../rules/worsening { Figures, Worsened }
 
-// Building codes commonly want an escape window's sill to be no higher than this.
-const highest_escape_sill = 110
-
 // `figure` is the one measurement that matters most.
 pub data Wording { title: Text, figure: Text, detail: Text, cautions: List<Text> }
 
@@ -21,7 +18,7 @@ pub fn wording(plan: Plan, offer: Offer) -> Wording {
       title: "Raise the sill",
       figure: meters(sill),
       detail: "That's {meters(offer.size)} higher than now, from the floor of {plan.full_name(id)}.",
-      cautions: if sill > highest_escape_sill {
+      cautions: if sill > plan.settings.escape_sill {
         ["It may be too high for a fire escape."]
       } else {
         []

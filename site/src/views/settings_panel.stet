@@ -1,4 +1,4 @@
-// The height limit for screens, and what counts as overlooking.
+// The height limits for screens and escape sills, and what counts as overlooking.
 import ../rules/site_plan { Plan, Settings }
 import ../state/document
 import ./fields { LengthField, NameField, Switch }
@@ -21,6 +21,14 @@ pub view SettingsPanel() {
       most={600}
       hint="A fix is offered only if its screen is no taller than this, above the ground or its balcony's deck. Screens that are already on the plan aren't lowered."
       on.set={set(Settings { ..@settings, screen_limit: value })}
+    />
+    <LengthField
+      label="Escape sill height"
+      length={@settings.escape_sill}
+      least={50}
+      most={150}
+      hint="The highest sill that someone can climb out over in a fire. Fix them all obscures the glass in place of a higher one."
+      on.set={set(Settings { ..@settings, escape_sill: value })}
     />
     <LengthField
       label="Privacy distance"
