@@ -139,3 +139,39 @@ pub fn glazed_lot(seed: Int) -> Plan {
 
   plan
 }
+
+// Most of its windows are escape windows, and each has a fence, a wing or a balcony close by.
+pub fn cramped_lot(seed: Int) -> Plan {
+  var rng = random.new(seed + 2), plan = glazed_lot(seed)
+  plan.settings.escape_sill = tens(edit rng, 50, 150)
+  for id, part in copy plan.parts {
+    :window(window) = part.shape else continue
+    plan.reshape(id, :window(Window { ..window, is_escape: rng.below(4) > 0 }))
+    offer(edit plan, draw_beside(edit rng, plan, window.mount))
+  }
+
+  plan
+}
+
+fn draw_beside(edit rng: Rng, plan: Plan, mount: Mount) -> Shape {
+  wall = (plan.house(mount.house) else panic("it has no house")).apron(mount, 0.0).frame
+  (along, out) = (tens(edit rng, -300, 150), tens(edit rng, 30, 110))
+  match rng.below(4) {
+    0 => {
+      center = Peg.near(wall.at(F64(along), F64(out + tens(edit rng, -120, 120))))
+      footprint = Footprint { center, width: 200, depth: 200, angle: draw_angle(edit rng) }
+      (eaves, roof) = (tens(edit rng, 200, 400), tens(edit rng, 0, 200))
+      :house(House { footprint, eaves, roof, is_new: false })
+    }
+    1 => :balcony(Balcony {
+      mount: Mount { ..mount, along: max(0, mount.along + along / 3), width: 150 },
+      depth: max(60, out),
+      screens: Screens { left: rng.below(3) * 70, front: rng.below(3) * 70 },
+    })
+    else => :fence(Fence {
+      from: Peg.near(wall.at(F64(along), F64(out))),
+      to: Peg.near(wall.at(F64(along + tens(edit rng, 100, 700)), F64(out + tens(edit rng, -20, 20)))),
+      height: mount.floor + tens(edit rng, 30, 200),
+    })
+  }
+}

@@ -1,10 +1,11 @@
 // Compares the tracing with a slow model that shares none of its geometry. The model walks along a
 // line a centimeter at a time, and asks of each point what it's inside.
+import ./escape { blocks }
 import ./example { example }
-import ./geometry { Line, Point3 }
-import ./lots { drawn_lot, glazed_lot }
+import ./geometry { Line, Point3, Run, raised, spread }
+import ./lots { cramped_lot, drawn_lot, glazed_lot }
 import ./obstacles { Season }
-import ./parts { Balcony, Fence, House, Id, Mount, Screens, Shape, Tree }
+import ./parts { Balcony, Fence, House, Id, Mount, Screens, Shape, Side, Tree, Window }
 import ./sight { Outlook, Scene }
 import ./site_plan { Plan }
 import ./sites { patio, plus, two_houses }
@@ -189,3 +190,61 @@ fn agrees(plan: Plan, outlook: Outlook, line: Line, season: Season) -> Bool {
 
 // The model only knows the wall that a window is in, so it leaves out eyes that are behind that.
 fn faces(plan: Plan, target: Id, eye: Point3) -> Bool { not room_test(plan, target, eye, 0.0).0 }
+
+// Some points all through the part, if it's one that can block a way out. A house is tried at each
+// of the points `near` instead, since it's too large to fill.
+fn points_of(plan: Plan, shape: Shape, near: [Point3]) -> List<Point3> {
+  match shape {
+    :house(house) => near.filter(at => is_in_house(house, at, 0.0))
+    :fence(fence) => points_on(fence.run(), 0, fence.height)
+    :balcony(balcony) => {
+      house = plan.house(balcony.mount.house) else panic("no house")
+      deck = house.apron(balcony.mount, F64(balcony.depth))
+      Side.all
+        .filter(side => balcony.screens.on(side) > 0)
+        .flat_map(side => points_on(side.run(deck), balcony.mount.floor, balcony.screens.on(side)))
+    }
+    else => []
+  }
+}
+
+fn points_on(run: Run, floor: Int, height: Int) -> List<Point3> {
+  spread(0.0, 1.0, 4.0 / run.length()).flat_map(
+    part => spread(F64(floor), F64(floor + height), 20.0).map(z => raised(run.at(part), z))
+  )
+}
+
+// Whether a part is in the space in front of a window, once that's been grown by `slack`.
+pub fn is_in_way_out(plan: Plan, shape: Shape, window: Window, slack: F64) -> Bool {
+  (mount, home) = (window.mount, plan.house(window.mount.house) else panic("no house"))
+  if shape is :house(house)
+      and house.footprint.rectangle()
+        .corners()
+        .all(corner => from_mount(home, mount, raised(corner, 0.0)).1 < 9.999) {
+    return false
+  }
+
+  (bottom, top) = (F64(mount.floor + window.sill) - slack, F64(mount.floor + window.head) + slack)
+  (width, wall) = (F64(mount.width), home.apron(mount, 0.0).frame)
+  near = spread(-slack, width + slack, 4.0).flat_map(along => {
+    spread(-slack, 90.0 + slack, 4.0)
+      .flat_map(out => [bottom, top].map(z => raised(wall.at(along, out), z)))
+  })
+
+  points_of(plan, shape, near).any(at => {
+    (along, out) = from_mount(home, mount, at)
+    -slack <= along <= width + slack and -slack <= out <= 90.0 + slack and bottom <= at.z <= top
+  })
+}
+
+test "a part blocks a way out just when the model finds it there" (seed: u32) {
+  plan = cramped_lot(seed)
+  for _, opening in plan.parts {
+    :window(window) = opening.shape else continue
+    for _, part in plan.parts {
+      is_in_the_way = blocks(plan, part.shape, window)
+      expect is_in_way_out(plan, part.shape, window, if is_in_the_way { 8.0 } else { -0.1 })
+        == is_in_the_way
+    }
+  }
+}

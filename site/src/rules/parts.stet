@@ -33,6 +33,7 @@ pub data Window {
   head: Length,
   is_private: Bool = true,
   obscured: Length = 0,
+  is_escape: Bool = false,
 }
 
 // The sides of a balcony, as they're seen from outside.

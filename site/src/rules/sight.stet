@@ -1,5 +1,5 @@
 // Traces lines of sight from one place to another.
-import ./geometry { Bounds, Line, tolerance }
+import ./geometry { Bounds, Frame, Line, tolerance }
 import ./obstacles {
   Obstacle, Season, are_obstacles_of, has_obstacle, is_deciduous, obstacle_for, obstacles_of,
   solids_of,
@@ -7,7 +7,7 @@ import ./obstacles {
 import ./parts { Id, Shape }
 import ./places { Place, is_place, place_of }
 import ./site_plan { Plan, Settings }
-import ./solids { Solid }
+import ./solids { Block, Solid }
 
 part lemmas/sight
 
@@ -120,9 +120,12 @@ fn is_window_of(place: Place, house: Id) -> Bool {
 
 // Nor does a wing that's drawn over that house and shares the wall, though a line touches it.
 fn is_behind(place: Place, solid: Solid) -> Bool {
-  place.opening is some(opening)
-    and solid is :block(block)
-    and block.outline.corners().all(it => opening.frame.locate(it).y < least_projection - tolerance)
+  place.opening is some(opening) and solid is :block(block) and is_flush(block, opening.frame)
+}
+
+// Whether a block is behind a wall, or stands out too little from it to count.
+pub fn is_flush(block: Block, wall: Frame) -> Bool {
+  block.outline.corners().all(it => wall.locate(it).y < least_projection - tolerance)
 }
 
 // The length of a line, to the nearest centimeter.

@@ -172,6 +172,13 @@ pub fn both_new(take plan: Plan) -> Plan {
   plan
 }
 
+pub fn marked(plan: Plan, id: Id) -> Plan { altering(plan, id, it => it.is_escape = true) }
+
+// It's `x` from the bedroom's wall, and runs the whole length of that unless it's told not to.
+pub fn fence_by_wall(x: Int, height: Int, from: Int = -300, to: Int = 300) -> Shape {
+  :fence(Fence { from: Peg { x, y: from }, to: Peg { x, y: to }, height })
+}
+
 pub fn obscured(plan: Plan, id: Id, height: Int) -> Plan {
   altering(plan, id, it => it.obscured = height)
 }

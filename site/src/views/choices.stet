@@ -18,6 +18,11 @@ pub view Choices(shape: Shape, on.set: Shape) {
         is_on={window.is_private}
         on.set={on.set(:window(parts.Window { ..window, is_private: value }))}
       />
+      <Switch
+        label="Escape window"
+        is_on={window.is_escape}
+        on.set={on.set(:window(parts.Window { ..window, is_escape: value }))}
+      />
       <WallField
         mount={window.mount}
         on.set={on.set(:window(parts.Window { ..window, mount: value }))}

@@ -10,6 +10,7 @@ i { width: 0.9rem; height: 0.6rem; border: 1px solid }
 .private { border-color: var(--patio-edge); background: var(--patio) }
 .glass { height: 0.4rem; border-color: var(--glass-edge); background: var(--glass) }
 .obscured { background: repeating-linear-gradient(90deg, var(--obscured) 0 3px, var(--glass) 3px 5px) }
+.escape { height: 0.9rem; border-style: dashed; color: var(--glass-edge); font: 700 0.7rem / 1 sans-serif; text-align: center }
 
 .help { width: 36rem; color: var(--foreground); font-size: 1rem }
 h2 { outline: none }

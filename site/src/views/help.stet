@@ -13,6 +13,7 @@ pub view Legend() {
       <li><i class="private"></i>"Private"</li>
       <li><i class="glass"></i>"Window"</li>
       <li><i class="glass obscured"></i>"Obscured"</li>
+      <li><i class="escape" aria-hidden="true">"↑"</i>"Escape window"</li>
     </ul>
     <p>
       "Drag anything on the plan and the views follow, or click it to enter its heights. "

@@ -11,6 +11,9 @@
 
 .window .outline { fill: var(--glass); stroke: var(--glass-edge); stroke-width: 1px }
 .obscured { stroke: var(--obscured); stroke-dasharray: 16 10 }
+.escape { fill: none; stroke: var(--glass-edge); pointer-events: none }
+.escape rect { stroke-dasharray: 3 2; vector-effect: non-scaling-stroke }
+.escape path { stroke-width: 2px; stroke-linecap: round; stroke-linejoin: round; vector-effect: non-scaling-stroke }
 .former { fill: none; stroke: var(--glass-edge); stroke-dasharray: 2 2; pointer-events: none }
 .balcony .outline { fill: var(--deck); stroke: var(--new-wall); stroke-width: 1px }
 .patio .outline { fill: var(--patio); stroke: var(--patio-edge); stroke-width: 1.25px }

@@ -1,5 +1,6 @@
 // How each part looks from above.
 import math { tau }
+import ../rules/escape { way_out_depth }
 import ../rules/geometry { Point, Rectangle, point }
 import ../rules/obstacles { Season }
 import ../rules/parts
@@ -31,6 +32,7 @@ pub view PartDrawing(plan: Plan, shape: Shape, season: Season) {
     :house(house) => <HouseDrawing house={house}/>
     :window(window) => if plan.house(window.mount.house) is some(house) {
       <WindowDrawing glass={glass_of(house, window)} is_obscured={window.is_obscured()}/>
+      if window.is_escape { <EscapeMark ground={house.apron(window.mount, way_out_depth)}/> }
     }
     :balcony(balcony) => if plan.house(balcony.mount.house) is some(house) {
       <BalconyDrawing deck={house.apron(balcony.mount, F64(balcony.depth))} balcony={balcony}/>
@@ -76,6 +78,14 @@ view WindowDrawing(glass: Rectangle, is_obscured: Bool) {
     <path class="grip" d="M0,{glass.depth / 2.0} h{glass.width}"/>
     <rect class="outline" width={glass.width} height={glass.depth}/>
     if is_obscured { <path class="obscured" d="M0,{glass.depth / 2.0} h{glass.width}" stroke-width={glass.depth}/> }
+  </g>
+}
+
+// The ground under an escape window's way out, with an arrow that points outdoors.
+view EscapeMark(ground: Rectangle) {
+  <g class="escape" transform={placement(ground.frame)}>
+    <rect width={ground.width} height={ground.depth}/>
+    <path d="M{ground.width / 2.0},24 v50 m-22,-22 l22,22 l22,-22"/>
   </g>
 }
 
