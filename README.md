@@ -127,7 +127,7 @@ tracing tries and finds open, either from spot to spot or in the search between 
 |-|-|
 | Trees that lose their leaves never count as winter screening | No line that's traced in winter is stopped by such a tree (sight.stet). Two plans that differ only in such trees list the same pairs, with the same worst views. If both could be built, they also get the same offers, and the same height for a screen that's over the limit. Deleting a tree from such a plan is a difference of that kind (winter.stet). |
 | A proposed screen never exceeds the height limit | A fix leaves the settings alone. In the plan that it gives, every fence and balcony screen is within the limit or was already there at that height. That holds for Fix them all too (fixes.stet, sweep.stet). |
-| A screen that's over the limit is never passed over | The warning that's worked out for a plan has each screen and balcony that's over the limit exactly once, and no other part. There's no warning just when there's no such screen (limit.stet). |
+| A screen that's over the limit is never passed over | The warning that's worked out for a plan has each screen and balcony that's over the limit exactly once, and no other part. There's no warning just when there's no such screen (warnings.stet). |
 | A fix is offered only after the view has been checked again | The check runs on every call, and nothing else can make a `Fix`. In the plan that a fix gives, the pair has no open line, and no pair overlooks that wasn't listed before. The check passes any change that does that, and is allowed, within the limit and gives a plan that the page accepts (fixes.stet, advice.stet). |
 | A fix leaves the rest of the site alone | It can raise a new window's sill, move that window along its wall, raise a balcony's screens or add screens. Every part is otherwise as it was, so an existing house's windows are never changed (fixes.stet, sweep.stet). |
 | No shift makes another listed view worse without naming it | A shift that's offered carries each view that it makes worse, with the figures that the list has for it before and after, and no other view (worsening.stet, fixes.stet, advice.stet). |

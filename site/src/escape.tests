@@ -1,8 +1,10 @@
 // Escape windows.
 import json
-import test_tabs { css, open_blank_tab }
-import ./pages { drawn, inspect, saved_plan }
-import ./rules/sites { bedroom, face_to_face, kitchen, marked, obscured, window_of }
+import test_tabs { BrowserTab, css, open_blank_tab }
+import ./pages { drawn, enter, inspect, open_with, saved_plan }
+import ./rules/sites {
+  bedroom, escape_sill_at, face_to_face, fence_by_wall, kitchen, marked, obscured, plus, window_of,
+}
 
 with test_tabs
 
@@ -37,4 +39,62 @@ test "an earlier plan opens clear and unmarked, with an escape sill height of 1.
     and tab.count(css(".plan :is(.escape, .obscured)")) == 0
   tab.click("Rules")
   expect tab.value("Escape sill height") == "1.10"
+}
+
+// The warnings' headings and parts, on which the list, Rules and the report have to agree.
+fn warnings(tab: BrowserTab) -> List<Text> {
+  in_panel = css(".list-panel .plan-warning :is(h2, li)")
+  tab.click("Rules")
+  listed = tab.texts(in_panel)
+  tab.click("Views")
+  expect tab.texts(in_panel) == listed
+  tab.click("Report")
+  expect tab.texts(css(".report .plan-warning :is(h3, li)")) == listed
+  tab.click("Close")
+  listed
+}
+
+const one_window = "1 escape window is too high or blocked."
+
+test "a sill stays when the escape sill height is lowered past it, and is warned of" {
+  tab = open_with(escape_sill_at(marked(face_to_face(280), bedroom), 135))
+  tab.click("Apply: Raise the sill")
+  expect warnings(tab).is_empty()
+  tab.click("Rules")
+  enter(tab, "Escape sill height", "1.30")
+  fault = "its 1.35 m sill is over the 1.30 m escape sill height"
+  expect warnings(tab) == [one_window, "Home · Bedroom: {fault}"]
+  expect tab.is_visible("Nobody is overlooked") and window_of(saved_plan(tab), bedroom).sill == 135
+  expect tab.has_text(css(".section-view figcaption"), one_window)
+
+  tab.click("Home · Bedroom: {fault}")
+  expect tab.attribute(css(".part.selected"), "data-part") == "Home · Bedroom"
+  expect tab.is_visible("This is an escape window, but {fault}.")
+}
+
+test "a fence in an escape window's way out is warned of, if it's higher than the sill" {
+  plan = marked(face_to_face(), bedroom)
+  expect warnings(open_with(plus(plan, fence_by_wall(80, 90), "Fence"))).is_empty()
+  expect warnings(open_with(plus(plan, fence_by_wall(80, 120), "Fence")))
+    == [one_window, "Home · Bedroom: its way out is blocked by Fence"]
+  expect warnings(open_with(plus(face_to_face(), fence_by_wall(80, 120)))).is_empty()
+}
+
+test "each escape window is named once with every reason, beside the screens over the limit" {
+  var plan = escape_sill_at(marked(marked(face_to_face(), bedroom), kitchen), 80)
+  plan = plus(plus(plan, fence_by_wall(80, 120), "Fence"), fence_by_wall(40, 100), "Gate")
+  plan = plus(plan, fence_by_wall(-900, 250), "Trellis")
+  if edit plan.parts[7].shape is :fence(fence) { fence.is_screen = true }
+  tab = open_with(plan)
+  tab.click("Apply: Obscure the glass")
+  too_high = "its 0.90 m sill is over the 0.80 m escape sill height"
+  expected: List<Text> = [
+    "1 screen is over the 2.40 m limit.",
+    "Trellis: 2.50 m",
+    "2 escape windows are too high or blocked.",
+    "Home · Bedroom: {too_high} and its way out is blocked by Fence and Gate",
+    "No. 9 · Kitchen: {too_high}",
+  ]
+  expect expected.all(words => tab.has_text(css(".toast"), words))
+  expect warnings(tab) == expected
 }

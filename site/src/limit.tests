@@ -22,7 +22,7 @@ fn screened_fence() -> BrowserTab {
 
 // The warning's heading and then its screens.
 fn listed_warning(tab: BrowserTab) -> List<Text> {
-  tab.texts(css(".list-panel .over-limit :is(h2, li)"))
+  tab.texts(css(".list-panel .plan-warning :is(h2, li)"))
 }
 
 // The report has to agree with the list, and may vouch for the screens only if there's no warning.
@@ -30,7 +30,7 @@ fn warning(tab: BrowserTab) -> List<Text> {
   listed = listed_warning(tab)
   tab.click("Report")
   expect tab.has_text(css(".report"), "No proposed screen is taller") == listed.is_empty()
-  expect tab.texts(css(".report .over-limit :is(h3, li)")) == listed
+  expect tab.texts(css(".report .plan-warning :is(h3, li)")) == listed
   tab.click("Close")
   listed
 }

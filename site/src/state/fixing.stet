@@ -2,11 +2,11 @@
 import widgets/toasts
 import ../rules/advice { Advice, Offer, Remedy, advise }
 import ../rules/fixes { check }
-import ../rules/limit { limit_warning }
 import ../rules/replay { Replay, replay }
 import ../rules/site_plan { Plan }
 import ../rules/survey { Pair, survey }
 import ../rules/sweep { Sweep }
+import ../rules/warnings { Warning, warnings }
 import ./document
 import ./focus
 
@@ -110,10 +110,14 @@ fn make(offers: [Offer]) {
   (closed, left) = (offers.sum(offer => 1 + offer.fix.also_closes), document.findings.size)
   rest = if left == 0 { "Nobody is overlooked now." } else { "{left} still open." }
   notice = "Closed {closed.with_noun("view", "views")}. {rest}"
-  if left == 0 and limit_warning(document.plan) is some(warning) {
-    screens = warning.screens.map(screen => screen.label).join(", ")
-    toasts.show("{notice} {warning.heading} {screens}.", kind: :warning)
+  found = warnings(document.plan)
+  if left == 0 and not found.is_empty() {
+    toasts.show("{notice} {found.map(in_full).join(" ")}", kind: :warning)
   } else {
     toasts.show(notice, kind: :success)
   }
+}
+
+fn in_full(warning: Warning) -> Text {
+  "{warning.heading} {warning.parts.map(part => part.label).join(", ")}."
 }

@@ -2,6 +2,7 @@
 import icons { Icon }
 import ../rules/measures { Anchor, Measure, footprint, length, meters, peg, set_length }
 import ../rules/parts { Id, Part, Peg, Shape, extent }
+import ../rules/warnings { escape_faults }
 import ../state/document
 import ../state/editing
 import ../state/focus
@@ -33,6 +34,9 @@ pub view Inspector(id: Id, part: Part) {
       <p class="alert warning">
         "This screen is over the {meters(document.plan.settings.screen_limit)} limit."
       </p>
+    }
+    if escape_faults(document.plan, part.shape) is some(faults) {
+      <p class="alert warning">"This is an escape window, but {faults}."</p>
     }
     <div class="row">
       if part.shape is :house(_) {

@@ -7,7 +7,7 @@ ul { margin: 0.5rem 0 0 }
 .plan-figure, .section-figure { position: relative; overflow: clip; border: 1px solid var(--border); border-radius: var(--radius) }
 .plan-figure { container-type: size; aspect-ratio: 3 / 2; background: var(--ground); pointer-events: none }
 .section-figure { height: 14rem }
-.over-limit { display: block; break-inside: avoid; break-after: avoid }
+.plan-warning { display: block; break-inside: avoid; break-after: avoid }
 .entry { margin-top: 1.75rem; break-inside: avoid }
 
 @media print { button { display: none } }

@@ -6,11 +6,11 @@ import extra/data_table
 import widgets/dialog
 import ../rules/advice { Advice, advise }
 import ../rules/camera { Camera }
-import ../rules/limit { Warning, limit_warning }
 import ../rules/measures { meters }
 import ../rules/section { Section }
 import ../rules/site_plan { Plan, Settings }
 import ../rules/survey { Finding, Pair }
+import ../rules/warnings { Warning, limit_warning, warnings }
 import ./offer_words { setbacks, wording }
 import ./plan_labels { PartLabel }
 import ./plan_parts { PartDrawing, in_layers }
@@ -24,7 +24,6 @@ pub view Report(plan: Plan, findings: List<Finding>, on.close) {
   var gathered: List<Advice> = []
 
   live ready: List<Advice> = if @advised == plan { @gathered } else { [] }
-  live warning = limit_warning(plan)
 
   task gather_advice {
     restart on plan
@@ -54,7 +53,7 @@ pub view Report(plan: Plan, findings: List<Finding>, on.close) {
     <p>
       "A view counts if it's no longer than {meters(plan.settings.reach)}, from an eye {meters(plan.settings.eye_height)} above the floor. "
       "{depth_words(plan.settings)} "
-      if @warning is some(warning) {
+      if limit_warning(plan) is some(warning) {
         <strong>{warning.heading}</strong>
       } else {
         "No proposed screen is taller than {meters(plan.settings.screen_limit)}."
@@ -63,7 +62,7 @@ pub view Report(plan: Plan, findings: List<Finding>, on.close) {
       if not plan.settings.protects_new_homes { " Views between the new homes weren't checked." }
     </p>
     <PlanFigure plan={plan} findings={findings}/>
-    if @warning is some(warning) { <TallScreens warning={warning}/> }
+    for i, warning in warnings(plan) key i { <WarningBox warning={warning}/> }
     <Summary plan={plan} findings={findings}/>
     for i, finding in findings key finding.pair {
       advice = @ready.get(i) else continue
@@ -109,11 +108,11 @@ view PlanFigure(plan: Plan, findings: [Finding]) {
 }
 
 // It stands over the summary, which may say that nobody is overlooked.
-view TallScreens(warning: Warning) {
-  <section class="over-limit alert warning">
+view WarningBox(warning: Warning) {
+  <section class="plan-warning alert warning">
     <h3>{warning.heading}</h3>
     <ul>
-      for screen in warning.screens { <li>{screen.label}</li> }
+      for part in warning.parts { <li>{part.label}</li> }
     </ul>
   </section>
 }

@@ -1,11 +1,11 @@
 // The pane under the plan, with a cross section along the chosen finding's worst view. While a fix
 // is previewed, it's along the line that decides that fix. If nothing is overlooked, it shows why
 // not.
-import ../rules/limit { limit_warning }
 import ../rules/measures { meters }
 import ../rules/misses { closest_miss }
 import ../rules/section { Section }
 import ../rules/survey { Sight }
+import ../rules/warnings { warnings }
 import ../state/document
 import ../state/fixing
 import ../state/focus
@@ -27,8 +27,10 @@ pub view SectionView() {
         </h2>
         <p>
           "{introduction(sight)} {outcome(fixing.shown_plan, section, focus.season)}"
-          if focus.finding is none and limit_warning(document.plan) is some(warning) {
-            " "<strong class="warning">{warning.heading}</strong>
+          if focus.finding is none {
+            for i, warning in warnings(document.plan) key i {
+              " "<strong class="warning">{warning.heading}</strong>
+            }
           }
         </p>
       </figcaption>

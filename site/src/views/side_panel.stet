@@ -3,9 +3,9 @@ import widgets/tabs
 import ../state/document
 import ./finding_list { FindingList }
 import ./fixes_made { FixesMade }
-import ./limit_warning { LimitWarning }
 import ./part_tree { PartTree }
 import ./settings_panel { SettingsPanel }
+import ./warning_list { WarningList }
 
 table Tab | label: Str {
   views   | "Views"
@@ -35,14 +35,14 @@ pub view SidePanel() {
     <tabs.Panel id="lists" class="list-body">
       match @tab {
         :views => {
-          <LimitWarning/>
+          <WarningList/>
           <FindingList/>
           <FixesMade/>
         }
         :parts => <PartTree/>
         :rules => {
           <SettingsPanel/>
-          <LimitWarning/>
+          <WarningList/>
         }
       }
     </tabs.Panel>
