@@ -1,10 +1,12 @@
 // Gathers the fixes for one finding: the smallest of each kind that passes the check.
 import ./fixes {
-  Fix, Proposal, has_same_pairs, has_sound_trees, is_checked, is_sound, same_smallest, smallest,
+  Change, Fix, Proposal, has_same_pairs, has_sound_trees, is_checked, is_sound, same_smallest,
+  smallest,
 }
 import ./screen_proposals { Exposure, Siting, screen_proposals }
 import ./sight { stand_alike }
 import ./site_plan { Plan }
+import ./spoiling { spoiled_by }
 import ./survey { Finding, Pair, is_same_finding }
 import ./window_proposals { obscured_heights, raised_sills, shifts }
 
@@ -59,7 +61,7 @@ fn options_for(plan: Plan, exposure: Exposure) -> Options {
   ]
   for siting, proposals in screens { kinds.push(Kind { remedy: :screen(siting), proposals }) }
 
-  lowest = screens.values().flat_map(all => all.map(it => it.change.screen_height())).min()
+  lowest = lowest_screen(plan, screens.values().flat_map(all => all.map(it => it.change)))
   Options {
     kinds,
     height_needed: if lowest is some(height) and height > plan.settings.screen_limit {
@@ -68,6 +70,12 @@ fn options_for(plan: Plan, exposure: Exposure) -> Options {
       none
     },
   }
+}
+
+// A higher limit wouldn't allow a screen that's in a way out, so those count only if they all are.
+fn lowest_screen(plan: Plan, screens: [Change]) -> Int? {
+  usable = screens.filter(it => spoiled_by(plan, it) is none)
+  usable.map(it => it.screen_height()).min() else screens.map(it => it.screen_height()).min()
 }
 
 fn offer_for(plan: Plan, listed: [Pair], pair: Pair, kind: Kind) -> Offer? {

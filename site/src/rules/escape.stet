@@ -1,7 +1,7 @@
 // The way out of an escape window, and what blocks it.
 import ./geometry { Frame, Rectangle, tolerance }
 import ./obstacles { solids_of }
-import ./parts { Id, Shape, Window }
+import ./parts { Balcony, Id, Length, Shape, Side, Window }
 import ./sight { is_flush }
 import ./site_plan { Plan }
 import ./solids { Block, Panel }
@@ -10,10 +10,10 @@ pub const way_out_depth = 90.0
 
 // The space straight in front of a window, from its sill to its top. It's a hair smaller on every
 // side, so that what only touches its edge isn't in it.
-pub data WayOut { wall: Frame, ground: Rectangle, bottom: F64, top: F64 }
+data WayOut { wall: Frame, ground: Rectangle, bottom: F64, top: F64 }
 
 // Returns none if the window's house isn't on the plan.
-pub fn way_out(plan: Plan, window: Window) -> WayOut? {
+fn way_out(plan: Plan, window: Window) -> WayOut? {
   house = try plan.house(window.mount.house)
   Rectangle { frame, width, depth } = house.apron(window.mount, way_out_depth)
   WayOut {
@@ -29,7 +29,7 @@ pub fn way_out(plan: Plan, window: Window) -> WayOut? {
   }
 }
 
-pub fn WayOut.has_panel(self, panel: Panel) -> Bool {
+fn WayOut.has_panel(self, panel: Panel) -> Bool {
   space = Block(@ground, @bottom, @top, 0.0)
   panel.top >= @bottom and space.meets([panel.run.from, panel.run.to], max(panel.bottom, @bottom))
 }
@@ -48,6 +48,14 @@ pub fn blocks(plan: Plan, shape: Shape, window: Window) -> Bool {
     :block(block) => shape is :house(_) and way.has_house(block)
     :crown(_) => false
   })
+}
+
+// Whether raising one of a balcony's screens to this height adds any to the window's way out.
+pub fn raises_into(plan: Plan, balcony: Balcony, side: Side, height: Length, window: Window) -> Bool {
+  (some(way), some(house)) = (way_out(plan, window), plan.house(balcony.mount.house)) else return false
+  (floor, was) = (balcony.mount.floor, balcony.screens.on(side))
+  run = side.run(house.apron(balcony.mount, F64(balcony.depth)))
+  height > was and way.has_panel(Panel { run, bottom: F64(floor + was), top: F64(floor + height) })
 }
 
 pub fn blockers(plan: Plan, window: Window) -> List<Id> {

@@ -4,6 +4,7 @@ import ./parts { Balcony, Fence, Id, Length, Mount, Part, Screens, Shape, Side, 
 import ./places { is_of_new_home }
 import ./sight { Scene, has_all_in_winter, is_named, same_houses, same_scenes, stand_alike }
 import ./site_plan { Plan }
+import ./spoiling { spoiled_by }
 import ./survey { Pair, finding_for, is_plainly_open, is_traced, same_survey, survey }
 import ./window_proposals { is_new_window, new_window }
 import ./worsening { Worsened, names_worse_views, worse_views }
@@ -184,11 +185,13 @@ pub spec fn is_sound(fix: Fix, plan: Plan, listed: [Pair]) -> Bool {
     }
 }
 
-// Whether a change is fair, can be built, closes the pair's view and opens no other.
+// Whether a change is fair, spoils no escape window, can be built, closes the pair's view and opens
+// no other.
 pub spec fn passes(plan: Plan, listed: [Pair], pair: Pair, change: Change) -> Bool {
   after = changed(plan, change)
   change.screen_height() <= plan.settings.screen_limit
     and change.is_allowed(plan)
+    and spoiled_by(plan, change) is none
     and (every id, _ in after.parts { is_buildable(after, id, 0) })
     and every finding in survey(after) { finding.pair != pair and listed.has(finding.pair) }
 }
@@ -206,7 +209,7 @@ pub fn check(plan: Plan, listed: [Pair], pair: Pair, change: Change) -> Fix? {
   }
 
   if change.screen_height() > plan.settings.screen_limit { return none }
-  if not change.is_allowed(plan) { return none }
+  if not change.is_allowed(plan) or spoiled_by(plan, change) is not none { return none }
   after = changed(plan, change)
   scene = Scene.of(after)
   if is_plainly_open(scene, pair) or flaw_in(after) is not none { return none }

@@ -7,6 +7,7 @@ import ./parts { Balcony, Fence, Id, Length, Peg, Screens, Side, Window, extent 
 import ./places { spot_spacing }
 import ./sight { Scene }
 import ./site_plan { Plan }
+import ./spoiling { spoiled_by }
 import ./survey { Pair, glimpses_for }
 
 const height_step = 5
@@ -74,14 +75,23 @@ fn fitted(plan: Plan, exposure: Exposure, draw: fn([Line]) -> Proposal?) -> List
 // Somewhere for a screen to stand, and the height of any fence that's already there.
 data Base { run: Run, height: Int = 0 }
 
-// One fence may do the job alone, or it may take several, as at a corner of the lot.
+// One fence may do the job alone, or it may take several, as at a corner of the lot. Those may
+// have to leave out the fences that pass an escape window.
 fn on_fences(plan: Plan, exposure: Exposure) -> List<Proposal> {
   fences = plan.parts.values().filter_map(part => {
     if part.shape is :fence(fence) { Base { run: fence.run(), height: fence.height } } else { none }
   })
 
+  clear = fences.filter(fence => is_clear_of_escapes(plan, fence.run))
   fences.flat_map(fence => fitted(plan, exposure, lines => on_ground(plan, [fence], lines)))
     + fitted(plan, exposure, lines => on_ground(plan, fences, lines))
+    + if clear == fences { [] } else { fitted(plan, exposure, lines => on_ground(plan, clear, lines)) }
+}
+
+// Whether a screen of any height could stand all along the run.
+fn is_clear_of_escapes(plan: Plan, run: Run) -> Bool {
+  tallest = Fence { from: Peg.near(run.from), to: Peg.near(run.to), height: extent }
+  spoiled_by(plan, :build_screens([tallest])) is none
 }
 
 fn outside(plan: Plan, window: Window, lines: [Line]) -> Proposal? {
