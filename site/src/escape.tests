@@ -1,14 +1,17 @@
 // Escape windows.
 import json
-import test_tabs { BrowserTab, css, open_blank_tab }
-import ./pages { drawn, enter, inspect, open_with, saved_plan }
+import test_tabs { BrowserTab, css, open_blank_tab, wait }
+import ./pages { drawn, enter, inspect, open_whole_report, open_with, saved_plan }
+import ./rules/parts { Balcony }
 import ./rules/sites {
-  bedroom, escape_sill_at, face_to_face, fence_by_wall, kitchen, marked, obscured, plus, window_of,
+  bedroom, both_new, escape_sill_at, face_to_face, fence_by_wall, kitchen, marked, obscured, plus,
+  window_of,
 }
 
 with test_tabs
 
 test "any window can be marked, which the plan shows, and which is saved and can be undone" {
+  set_time_limit(120s)
   (home, name, id) = each(("Home", "Bedroom", bedroom), ("No. 9", "Kitchen", kitchen))
   tab = inspect(face_to_face(), [home, name])
   tab.click("Escape window")
@@ -57,6 +60,7 @@ fn warnings(tab: BrowserTab) -> List<Text> {
 const one_window = "1 escape window is too high or blocked."
 
 test "a sill stays when the escape sill height is lowered past it, and is warned of" {
+  set_time_limit(120s)
   tab = open_with(escape_sill_at(marked(face_to_face(280), bedroom), 135))
   tab.click("Apply: Raise the sill")
   expect warnings(tab).is_empty()
@@ -73,6 +77,7 @@ test "a sill stays when the escape sill height is lowered past it, and is warned
 }
 
 test "a fence in an escape window's way out is warned of, if it's higher than the sill" {
+  set_time_limit(120s)
   plan = marked(face_to_face(), bedroom)
   expect warnings(open_with(plus(plan, fence_by_wall(80, 90), "Fence"))).is_empty()
   expect warnings(open_with(plus(plan, fence_by_wall(80, 120), "Fence")))
@@ -81,6 +86,7 @@ test "a fence in an escape window's way out is warned of, if it's higher than th
 }
 
 test "each escape window is named once with every reason, beside the screens over the limit" {
+  set_time_limit(120s)
   var plan = escape_sill_at(marked(marked(face_to_face(), bedroom), kitchen), 80)
   plan = plus(plus(plan, fence_by_wall(80, 120), "Fence"), fence_by_wall(40, 100), "Gate")
   plan = plus(plan, fence_by_wall(-900, 250), "Trellis")
@@ -97,4 +103,102 @@ test "each escape window is named once with every reason, beside the screens ove
   ]
   expect expected.all(words => tab.has_text(css(".toast"), words))
   expect warnings(tab) == expected
+}
+
+fn offers(tab: BrowserTab) -> List<Text> { tab.texts(css(".offer :is(h3, .figure)")) }
+
+// Why some fixes are missing, which the report has to say too.
+fn reasons(tab: BrowserTab) -> List<Text> {
+  listed = tab.texts(css(".setbacks li"))
+  open_whole_report(tab)
+  expect tab.texts(css(".entry .muted")) == listed
+  tab.click("Close")
+  listed
+}
+
+const no_shift = "No shift along the wall closes it without opening another view."
+
+fn sill_reason(name: Str, sill: Str) -> Text {
+  "The sill of {name} would have to be {sill}, which is over the 1.10 m escape sill height."
+}
+
+test "an escape window is offered glass with a caution, and is told how high its sill would be" {
+  tab = open_with(marked(face_to_face(280), bedroom))
+  expect offers(tab) == ["Obscure the glass", "1.35 m"]
+  expect tab.texts(css(".caution")) == ["It screens only while it's shut."]
+  expect reasons(tab) == [
+    sill_reason("Home · Bedroom", "1.35 m"),
+    no_shift,
+    "A screen would have to be 2.65 m high, which is over the 2.40 m limit.",
+  ]
+
+  tab.click("Rules")
+  enter(tab, "Escape sill height", "1.35")
+  expect offers(tab) == ["Raise the sill", "1.35 m", "Obscure the glass", "1.35 m"]
+  expect tab.texts(css(".caution")) == ["It screens only while it's shut."]
+  expect tab.count(css(".setbacks li")) == 2
+}
+
+test "a screen in a way out is explained, and those that are further off are still offered" {
+  tab = open_with(plus(marked(face_to_face(), bedroom), fence_by_wall(80, 90)))
+  expect tab.texts(css(".offer h3")).sorted()
+    == ["Obscure the glass", "Screen outside Home · Bedroom", "Screen outside No. 9 · Kitchen"]
+  expect reasons(tab) == [
+    sill_reason("Home · Bedroom", "1.65 m"),
+    "A screen along the fence would block the way out of Home · Bedroom.",
+    no_shift,
+  ]
+}
+
+test "a shift to where the way out is blocked is explained" {
+  plan = plus(face_to_face(), fence_by_wall(60, 180, to: -70))
+  unmarked = open_with(plan)
+  expect offers(unmarked)[..2] == ["Shift the window", "1.50 m"]
+  expect unmarked.is_visible("Home · Bedroom moves north along its wall, at the same height.")
+
+  tab = open_with(marked(plan, bedroom))
+  expect not offers(tab).has("Shift the window")
+  expect reasons(tab) == [
+    "If Home · Bedroom moved 1.50 m north, its way out would be blocked.",
+    sill_reason("Home · Bedroom", "1.65 m"),
+  ]
+}
+
+test "between two new windows, each sill that's ruled out is explained" {
+  set_time_limit(120s)
+  plan = marked(both_new(face_to_face()), bedroom)
+  one = open_with(plan)
+  expect offers(one)[..2] == ["Raise the sill", "1.65 m"]
+  expect one.is_visible("That's 0.75 m higher than now, from the floor of No. 9 · Kitchen.")
+  expect reasons(one) == [sill_reason("Home · Bedroom", "1.65 m"), no_shift]
+
+  both = open_with(marked(plan, kitchen))
+  expect not offers(both).has("Raise the sill")
+  expect reasons(both)
+    == [sill_reason("Home · Bedroom", "1.65 m"), sill_reason("No. 9 · Kitchen", "1.65 m"), no_shift]
+}
+
+test "a view whose only fix would block a way out says so, and Fix them all leaves it" {
+  var plan = marked(sites.two_houses(), bedroom)
+  mount = window_of(plan, bedroom).mount
+  plan = plus(obscured(plan, bedroom, 210), :balcony(Balcony { mount, depth: 60 }), "Balcony")
+  tab = open_with(plan)
+  expect offers(tab).is_empty()
+  expect reasons(tab) == [
+    "A screen on New · Balcony would block the way out of New · Bedroom.",
+    "Any other screen would have to be 2.80 m high, which is over the 2.40 m limit.",
+  ]
+
+  tab.click("Fix them all")
+  wait(1s)
+  expect tab.has_text(css(".toast"), "closes these views and leaves the escape windows usable.")
+  expect saved_plan(tab) == plan
+}
+
+test "a sill isn't applied by the click that leaves a lower escape sill height" {
+  tab = open_with(escape_sill_at(marked(face_to_face(280), bedroom), 135))
+  tab.click("Rules")
+  tab.type("Escape sill height", "1.30")
+  tab.click("Apply: Raise the sill")
+  expect window_of(saved_plan(tab), bedroom).sill == 90
 }

@@ -3,6 +3,7 @@ import ./fixes {
   Change, Fix, Proposal, has_same_pairs, has_sound_trees, is_checked, is_sound, same_smallest,
   smallest,
 }
+import ./parts { Id }
 import ./screen_proposals { Exposure, Siting, screen_proposals }
 import ./sight { stand_alike }
 import ./site_plan { Plan }
@@ -17,8 +18,12 @@ pub type Remedy = sill | shift | screen(Siting) | glass
 // `size` is in centimeters for a sill, a shift or glass, and in square centimeters for a screen.
 pub data Offer { remedy: Remedy, fix: Fix, size: Int }
 
+// A change that would have been offered, if it didn't spoil this escape window.
+pub data RuledOut { remedy: Remedy, change: Change, size: Int, window: Id }
+
 pub data Advice {
   offers: List<Offer>,
+  ruled_out: List<RuledOut>,
 
   // The lowest that a screen could be, if that's what ruled them all out.
   height_needed: Int?,
@@ -36,7 +41,12 @@ pub fn advise(plan: Plan, listed: [Pair], finding: Finding) -> Advice {
     (offer.remedy == :glass, if offer.remedy is :screen(_) { offer.size } else { 0 })
   })
 
-  Advice { offers, height_needed }
+  ruled_out = kinds.flat_map(kind => {
+    offered = offers.first_where(offer => offer.remedy == kind.remedy)
+    ruled_out_for(plan, listed, finding.pair, kind, offered?.size)
+  })
+
+  Advice { offers, ruled_out, height_needed }
 }
 
 fn exposure_of(finding: Finding) -> Exposure {
@@ -81,6 +91,22 @@ fn lowest_screen(plan: Plan, screens: [Change]) -> Int? {
 fn offer_for(plan: Plan, listed: [Pair], pair: Pair, kind: Kind) -> Offer? {
   (fix, size) = try smallest(plan, listed, pair, kind.proposals)
   Offer { remedy: kind.remedy, fix, size }
+}
+
+// For each escape window, the smallest change of this kind that only its mark stands in the way of.
+// One that's larger than what's `offered` wouldn't have been offered anyway.
+fn ruled_out_for(plan: Plan, listed: [Pair], pair: Pair, kind: Kind, offered: Int?) -> List<RuledOut> {
+  var spoiling = Map<Id, List<Proposal>>()
+  for proposal in kind.proposals {
+    if offered is some(size) and proposal.size > size { continue }
+    window = spoiled_by(plan, proposal.change) else continue
+    spoiling.get_or_insert(window, []).push(proposal)
+  }
+
+  spoiling.keys().filter_map(window => {
+    (fix, size) = try smallest(plan.unmarked(), listed, pair, spoiling[window])
+    RuledOut { remedy: kind.remedy, change: fix.change, size, window }
+  })
 }
 
 // Whether it would be built on property that isn't one of the new homes'.

@@ -60,6 +60,16 @@ pub fn Plan.in_winter(self) -> Plan {
   }
 }
 
+// The plan as it would be if no window were marked as an escape window.
+pub fn Plan.unmarked(self) -> Plan {
+  var plan = self
+  for _, edit part in plan.parts {
+    if edit part.shape is :window(window) { window.is_escape = false }
+  }
+
+  plan
+}
+
 pub fn Plan.add(edit self, take part: Part) -> ignorable Id {
   claim not (old @parts).has(result)
 

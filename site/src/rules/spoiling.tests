@@ -1,4 +1,5 @@
 import ./advice { Advice, Remedy, advise }
+import ./fixes { changed }
 import ./lots { cramped_lot }
 import ./model { is_in_way_out }
 import ./parts { Balcony, Screens, Shape }
@@ -129,4 +130,22 @@ test "on cramped lots, neither an offer nor Fix them all spoils an escape window
   }
 
   expect_escapes_kept(plan, swept(plan).current)
+}
+
+test "a fix that's gone because of a mark is explained, and one that's explained would have worked" {
+  set_time_limit(120s)
+  plan = cramped_lot(each(0..100))
+  for finding in survey(plan) {
+    (advice, free) =
+      (advice_on(plan, pair: finding.pair), advice_on(plan.unmarked(), pair: finding.pair))
+    for offer in free.offers {
+      changes = advice.offers.map(it => it.fix.change) + advice.ruled_out.map(it => it.change)
+      expect changes.has(offer.fix.change)
+    }
+
+    for it in advice.ruled_out {
+      expect window_of(plan, it.window).is_escape
+      expect not survey(changed(plan, it.change)).any(left => left.pair == finding.pair)
+    }
+  }
 }

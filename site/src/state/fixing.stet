@@ -96,8 +96,7 @@ pub action apply_all() {
 
 // However many fixes there are, they're one step to undo.
 fn make(offers: [Offer]) {
-  last = offers.last()
-    else return toasts.show("No sill, shift or screen within the limit closes these views.")
+  last = offers.last() else return toasts.show(no_fix_notice(document.committed))
   var steps = @made, before = document.committed
   for offer in offers {
     steps.push(Made { before, offer })
@@ -116,6 +115,11 @@ fn make(offers: [Offer]) {
   } else {
     toasts.show(notice, kind: :success)
   }
+}
+
+fn no_fix_notice(plan: Plan) -> Text {
+  proviso = if plan == plan.unmarked() { "" } else { " and leaves the escape windows usable" }
+  "No sill, shift or screen within the limit closes these views{proviso}."
 }
 
 fn in_full(warning: Warning) -> Text {

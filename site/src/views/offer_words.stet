@@ -1,5 +1,5 @@
 // Puts an offer into words, as a builder would need it.
-import ../rules/advice { Advice, Offer }
+import ../rules/advice { Advice, Offer, RuledOut }
 import ../rules/geometry { compass }
 import ../rules/measures { meters }
 import ../rules/parts { Fence, Id, Screens, Side }
@@ -43,7 +43,7 @@ fn glass_wording(plan: Plan, id: Id, height: Int) -> Wording {
     title: "Obscure the glass",
     figure: meters(height),
     detail: "That's from the floor of {plan.full_name(id)}. {left} is left.",
-    cautions: [],
+    cautions: if window.is_escape { ["It screens only while it's shut."] } else { [] },
   }
 }
 
@@ -58,7 +58,7 @@ fn screen_wording(plan: Plan, offer: Offer, extent: Str) -> Wording {
   siting = if offer.remedy is :screen(found) { found } else { panic("a screen has a siting") }
   area = (F64(offer.size) / 10_000.0).to_fixed(1)
   Wording {
-    title: title_of(plan, siting),
+    title: "Screen {whereabouts(plan, siting)}",
     figure: meters(offer.fix.change.screen_height()),
     detail: "{extent}. It adds {area} m².",
 
@@ -73,12 +73,12 @@ fn screen_wording(plan: Plan, offer: Offer, extent: Str) -> Wording {
   }
 }
 
-fn title_of(plan: Plan, siting: Siting) -> Text {
+fn whereabouts(plan: Plan, siting: Siting) -> Text {
   match siting {
-    :on_fence => "Screen along the fence"
-    :on_balcony(id) => "Screen on {plan.full_name(id)}"
-    :beside_patio(id) => "Screen beside {plan.full_name(id)}"
-    :outside_window(id) => "Screen outside {plan.full_name(id)}"
+    :on_fence => "along the fence"
+    :on_balcony(id) => "on {plan.full_name(id)}"
+    :beside_patio(id) => "beside {plan.full_name(id)}"
+    :outside_window(id) => "outside {plan.full_name(id)}"
   }
 }
 
@@ -113,8 +113,8 @@ fn direction(plan: Plan, id: Id, along: Int) -> Str {
 
 // Says why a kind of fix that someone would expect is missing.
 pub fn setbacks(plan: Plan, finding: Finding, advice: Advice) -> List<Text> {
-  var reasons = List<Text>()
-  remedies = advice.offers.map(offer => offer.remedy)
+  var reasons = advice.ruled_out.map(it => escape_reason(plan, advice, it))
+  remedies = advice.offers.map(offer => offer.remedy) + advice.ruled_out.map(it => it.remedy)
   if is_new_window(plan, finding.pair.first) or is_new_window(plan, finding.pair.second) {
     if not remedies.has(:shift) {
       reasons.push("No shift along the wall closes it without opening another view.")
@@ -125,10 +125,25 @@ pub fn setbacks(plan: Plan, finding: Finding, advice: Advice) -> List<Text> {
 
   if advice.height_needed is some(height) {
     limit = meters(plan.settings.screen_limit)
+    subject = if remedies.any(it => it is :screen(_)) { "Any other screen" } else { "A screen" }
     reasons.push(
-      "A screen would have to be {meters(height)} high, which is over the {limit} limit."
+      "{subject} would have to be {meters(height)} high, which is over the {limit} limit."
     )
   }
 
   reasons
+}
+
+fn escape_reason(plan: Plan, advice: Advice, ruled_out: RuledOut) -> Text {
+  RuledOut { remedy, change, size, window } = ruled_out
+  (name, limit) = (plan.full_name(window), meters(plan.settings.escape_sill))
+  article = if advice.offers.any(offer => offer.remedy == remedy) { "Another" } else { "A" }
+  match (remedy, change) {
+    (_, :raise_sill(_, sill)) =>
+      "The sill of {name} would have to be {meters(sill)}, which is over the {limit} escape sill height."
+    (_, :shift(_, along)) =>
+      "If {name} moved {meters(size)} {direction(plan, window, along)}, its way out would be blocked."
+    (:screen(siting), _) => "{article} screen {whereabouts(plan, siting)} would block the way out of {name}."
+    else => panic("glass spoils no escape window")
+  }
 }
