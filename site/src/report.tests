@@ -3,7 +3,9 @@ import json
 import test_tabs { BrowserTab, becomes_true, css, open_tab, wait }
 import ./pages { open_whole_report, open_with }
 import ./rules/lots { drawn_lot }
-import ./rules/sites { neighbor, plus, two_houses }
+import ./rules/parts { Part }
+import ./rules/site_plan { Plan }
+import ./rules/sites { bedroom, face_to_face, marked, neighbor, obscured, plus, two_houses }
 
 with test_tabs
 
@@ -12,7 +14,7 @@ test "the report has a row, a section and the fixes for each view" {
   plan = plus(plan, sites.fence(440, 250))
   tab = open_with(plan)
   open_whole_report(tab)
-  expect tab.texts(css(".report tbody td"))
+  expect tab.texts(css("[aria-label='Overlooking views'] tbody td"))
     == ["1", "New · Bedroom", "No. 9 · Patio", "8.01 m", "0% seen", "57% seen"]
   expect tab.count(css(".entry .section-drawing")) == 1
   expect tab.texts(css(".entry strong"))
@@ -28,6 +30,46 @@ test "a report with nothing in it says so, and says what wasn't checked" {
   tab.click("Report")
   expect tab.is_visible("Nobody is overlooked.")
   expect tab.has_text(css(".report > p"), "Views between the new homes weren't checked.")
+}
+
+fn schedule(tab: BrowserTab) -> List<Text> { tab.texts(css(".schedule tbody td")) }
+
+test "once nobody is overlooked, the report has the table of windows and none of views" {
+  tab = open_with(face_to_face(280))
+  tab.click("Fix them all")
+  wait(1s)
+  tab.reload()
+  open_whole_report(tab)
+  expect tab.is_visible("Nobody is overlooked.") and tab.count(css(".report table")) == 1
+  expect schedule(tab) == ["Home · Bedroom", "0.90 m", "2.10 m", "1.35 m", "No"]
+  expect tab.has_text(css(".report > p"), "The escape sill height is 1.10 m.")
+}
+
+test "the table has each new home's windows together, and those obscured just to the sill are clear" {
+  var plan = sites.escape_sill_at(sites.both_new(marked(face_to_face(), bedroom)), 95)
+  plan = obscured(plus(plan, sites.window(sites.new_home, :west, 280), "Study"), bedroom, 90)
+  tab = open_with(obscured(plan, sites.kitchen, 91))
+  tab.click("Report")
+  expect schedule(tab).chunks(5).map(row => row.join(" | ")) == [
+    "Home · Bedroom | 0.90 m | 2.10 m | Clear | Yes",
+    "Home · Study | 0.90 m | 2.10 m | Clear | No",
+    "No. 9 · Kitchen | 0.90 m | 2.10 m | 0.91 m | No",
+  ]
+  expect tab.has_text(css(".report > p"), "The escape sill height is 0.95 m.")
+}
+
+test "the table draws every window, since what's out of sight has to be printed too" {
+  var plan = Plan.empty()
+  for i in 0..20 {
+    home = plan.add(Part { name: "Home {i}", shape: sites.house(i * 1900 - 19_000, is_new: true) })
+    for along in [0, 150, 300, 450, 600] {
+      plan = plus(plan, sites.window(home, :east, 0, along: along))
+    }
+  }
+
+  tab = open_with(plan)
+  open_whole_report(tab)
+  expect schedule(tab).size == 100 * 5
 }
 
 // Either it has an entry for each view and offers Print, or it says that it's unfinished.

@@ -17,6 +17,7 @@ import ./plan_parts { PartDrawing, in_layers }
 import ./plan_sights { SightBadge, SightDrawing }
 import ./section_drawing { SectionDrawing }
 import ./stage { Stage }
+import ./window_schedule { WindowSchedule }
 
 pub view Report(plan: Plan, findings: List<Finding>, on.close) {
   // The fixes for the first few views, and the plan that they're for. Another tab can change it.
@@ -58,12 +59,18 @@ pub view Report(plan: Plan, findings: List<Finding>, on.close) {
       } else {
         "No proposed screen is taller than {meters(plan.settings.screen_limit)}."
       }
+      " The escape sill height is {meters(plan.settings.escape_sill)}."
       " The drawings show winter, when the trees that lose their leaves hide nothing."
       if not plan.settings.protects_new_homes { " Views between the new homes weren't checked." }
     </p>
     <PlanFigure plan={plan} findings={findings}/>
     for i, warning in warnings(plan) key i { <WarningBox warning={warning}/> }
-    <Summary plan={plan} findings={findings}/>
+    if findings.is_empty() {
+      <p><strong>"Nobody is overlooked."</strong></p>
+    } else {
+      <Summary plan={plan} findings={findings}/>
+    }
+    <WindowSchedule plan={plan}/>
     for i, finding in findings key finding.pair {
       advice = @ready.get(i) else continue
       <Entry plan={plan} number={i + 1} finding={finding} advice={advice}/>
@@ -144,7 +151,7 @@ view Summary(plan: Plan, findings: [Finding]) {
   live rows = List.filled_by(findings.size, i => row_for(plan, i + 1, findings[i]))
   live table = data_table.table(@rows, row => "{row.number}", columns, is_paged: false)
 
-  <data_table.Table table={@table} label="Overlooking views" empty="Nobody is overlooked.">
+  <data_table.Table table={@table} label="Overlooking views">
     view cell(row, field) {
       match field {
         "length" => "{meters(row.length)}"
