@@ -1,7 +1,8 @@
 // Escape windows.
 import json
-import test_tabs { BrowserTab, css, open_blank_tab, wait }
+import test_tabs { BrowserTab, css, open_blank_tab, open_tab, wait }
 import ./pages { drawn, enter, inspect, open_whole_report, open_with, saved_plan }
+import ./rules/example { example }
 import ./rules/parts { Balcony }
 import ./rules/sites {
   bedroom, both_new, escape_sill_at, face_to_face, fence_by_wall, kitchen, marked, obscured, plus,
@@ -201,4 +202,24 @@ test "a sill isn't applied by the click that leaves a lower escape sill height" 
   tab.type("Escape sill height", "1.30")
   tab.click("Apply: Raise the sill")
   expect window_of(saved_plan(tab), bedroom).sill == 90
+}
+
+test "Fix them all closes the example's views without raising a sill, and is one step to undo" {
+  tab = open_tab("/")
+  expect tab.is_visible("7 overlooking views") and tab.count(css(".plan-warning")) == 0
+  expect tab.count(css(".plan .escape")) == 2
+  expect ["Alder", "Hazel"].all(home => tab.count(drawn("{home} · Bedroom", ".escape")) == 1)
+  tab.click("Fix them all")
+  wait(1s)
+  expect tab.is_visible("Nobody is overlooked") and tab.count(css(".plan-warning")) == 0
+  expect saved_plan(tab).parts
+    .all((_, part) => if part.shape is :window(window) { window.sill == 90 } else { true })
+  tab.click("Undo")
+  expect saved_plan(tab) == example() and tab.is_disabled("Undo")
+}
+
+test "the help explains obscured glass and escape windows" {
+  tab = open_tab("/")
+  tab.click("How it works")
+  expect tab.texts(css(".help h3")) == ["Obscured glass", "Escape windows", "Keys"]
 }

@@ -121,7 +121,7 @@ test "a view that nothing can close says so" {
 
 test "a fix in one tab shows in another, whose Undo can't erase it" {
   first = open_tab("/")
-  first.click("Apply: Raise the sill")
+  first.click("Apply: Obscure the glass")
   second = open_tab("/")
   second.click("Fix them all")
   wait(1s)
@@ -167,7 +167,7 @@ test "fixing them all gives way to an edit that's made meanwhile, or to Escape" 
   tab = open_tab("/")
   tab.click("Fix them all")
   expect tab.is_disabled("Fixing, with 7 to go")
-  tab.click("Apply: Raise the sill")
+  tab.click("Apply: Obscure the glass")
   wait(1s)
   expect tab.is_visible("The plan changed meanwhile, so nothing was fixed.")
   tab.click("Fix them all")

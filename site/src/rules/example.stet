@@ -18,7 +18,7 @@ pub fn example() -> Plan {
 fn add_new_homes(edit plan: Plan) {
   // Alder is turned, so that its south wall faces west.
   alder = plan.add(house("Alder", area(-520, -380, 640, 600, angle: 90), 540, is_new: true))
-  plan.add(window("Bedroom", alder, :south, 220, 120, upstairs))
+  plan.add(window("Bedroom", alder, :south, 220, 120, upstairs, is_escape: true))
   plan.add(window("Study", alder, :west, 300, 90, upstairs))
   plan.add(window("Kitchen", alder, :north, 160, 120, 0))
   plan.add(window("Living room", alder, :east, 100, 160, 0))
@@ -30,7 +30,7 @@ fn add_new_homes(edit plan: Plan) {
 
   hazel = plan.add(house("Hazel", area(420, 560, 800, 500), 300, is_new: true))
   plan.add(window("Living room", hazel, :east, 100, 140, 0))
-  plan.add(window("Bedroom", hazel, :west, 80, 120, 0))
+  plan.add(window("Bedroom", hazel, :west, 80, 120, 0, is_escape: true))
 }
 
 fn add_neighbors(edit plan: Plan) {
@@ -65,9 +65,17 @@ fn house(name: Str, footprint: Footprint, eaves: Length, is_new: Bool) -> Part {
   Part { name, shape: :house(House { footprint, eaves, roof: 180, is_new }) }
 }
 
-fn window(name: Str, house: Id, wall: Wall, along: Length, width: Length, floor: Length) -> Part {
+fn window(
+  name: Str,
+  house: Id,
+  wall: Wall,
+  along: Length,
+  width: Length,
+  floor: Length,
+  is_escape: Bool = false,
+) -> Part {
   mount = Mount { house, wall, along, width, floor }
-  Part { name, shape: :window(Window { mount, sill: 90, head: 210 }) }
+  Part { name, shape: :window(Window { mount, sill: 90, head: 210, is_escape }) }
 }
 
 fn patio(name: Str, home: Id, footprint: Footprint) -> Part {

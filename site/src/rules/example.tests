@@ -46,3 +46,11 @@ test "the example shows off each kind of fix" {
   expect remedies.has(:shift) and remedies.has(:sill) and remedies.has(:screen(:on_fence))
   expect remedies.has(:glass)
 }
+
+test "Fix them all obscures Alder's bedroom, and screens the fence for Hazel's living room" {
+  plan = example()
+  fixes = Map.of(swept(plan).chosen, it => (plan.full_name(it.fix.pair.first), it))
+  expect fixes["Alder · Bedroom"].fix.change is :obscure(_, 150)
+  expect fixes["Hazel · Living room"].remedy == :screen(:on_fence)
+  expect fixes["Hazel · Living room"].fix.change.screen_height() == 165
+}

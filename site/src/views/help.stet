@@ -38,6 +38,20 @@ view Help(on.close) {
     <p>
       "In a private room, people are tried across the window's width, from the distance from the glass back to the room depth. Both are under Rules. Someone who's deeper than that, or off to one side, may still be seen."
     </p>
+    <h3>"Obscured glass"</h3>
+    <p>
+      "Any window can be obscured up to a height from its floor. That glass stops views both ways, as a sill does. It's striped on the plan, and solid in the section. Obscure the glass is the last fix on offer for a new home's window, and gives the lowest height that closes the view. It needs nobody's agreement, and the screen height limit doesn't apply."
+    </p>
+    <h3>"Escape windows"</h3>
+    <p>
+      "Mark any window that someone would climb out of in a fire, and the plan shows its way out with an arrow. That's the space straight in front of it: as wide as the window, 0.90 m deep, from sill to top. Another house, a fence or a screen in that space blocks it."
+    </p>
+    <p>
+      "No fix raises an escape window's sill above the escape sill height under Rules, puts a screen in its way out, or shifts it to where it's blocked. One that's drawn too high or blocked stays as it is, with a warning. It can be obscured, but then screens only while it's shut."
+    </p>
+    <p>
+      "Marked or not, Fix them all picks no sill above that height when it can obscure the glass. The report lists each new window's heights for the builder."
+    </p>
     <h3>"Keys"</h3>
     <shortcuts.Sheet commands={commands.commands}/>
     <p>"On the plan, the arrow keys move the selected part by 10 cm, or by 1 m with Shift."</p>
