@@ -55,7 +55,7 @@ test "the plan and the section show obscured glass, once it's above the sill" {
   expect ["y", "height"].map(it => tab.attribute(css("rect.obscured"), it) else "")
     == ["-410", "40"]
   expect tab.texts(css(".section-drawing .sill"))
-    == ["sill 0.90 m", "obscured to 1.30 m", "sill 0.90 m"]
+    == ["sill 0.90 m", "obscured", "to 1.30 m", "sill 0.90 m"]
 }
 
 test "glass is offered after the sill, and says how much is left clear" {
@@ -68,7 +68,7 @@ test "glass is offered after the sill, and says how much is left clear" {
   expect tab.is_visible(
     "This line sets the height. It's stopped by the obscured glass of Home · Bedroom."
   )
-  expect tab.is_visible("obscured to 1.35 m") and tab.is_disabled("Undo")
+  expect tab.is_visible("to 1.35 m") and tab.is_disabled("Undo")
   tab.click("Apply: Obscure the glass")
   expect saved_plan(tab) == obscured(face_to_face(280), bedroom, 135)
   expect tab.texts(css(".fixes-made :is(strong, .size)")) == ["Obscure the glass", "1.35 m"]

@@ -96,9 +96,10 @@ view EndLabels(camera: Camera, end: End, name: Str, side: Literal) {
     <Pin camera={camera} at={drawn(point(end.at.x, sill.y))}>
       <text class="sill {side}">"sill {meters(whole(sill.y - end.floor))}"</text>
 
-      // It's a line above the sill's label, since their heights may be too close for two labels.
+      // The two heights may be too close for a label at each, and a phone has room for few words.
       if end.obscured_to is some(top) {
-        <text class="sill {side}" y="-13">"obscured to {meters(whole(top - end.floor))}"</text>
+        <text class="sill {side}" y="-26">"obscured"</text>
+        <text class="sill {side}" y="-13">"to {meters(whole(top - end.floor))}"</text>
       }
     </Pin>
   }
