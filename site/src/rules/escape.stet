@@ -51,8 +51,15 @@ pub fn blocks(plan: Plan, shape: Shape, window: Window) -> Bool {
 }
 
 // Whether raising one of a balcony's screens to this height adds any to the window's way out.
-pub fn raises_into(plan: Plan, balcony: Balcony, side: Side, height: Length, window: Window) -> Bool {
-  (some(way), some(house)) = (way_out(plan, window), plan.house(balcony.mount.house)) else return false
+pub fn raises_into(
+  plan: Plan,
+  balcony: Balcony,
+  side: Side,
+  height: Length,
+  window: Window,
+) -> Bool {
+  (some(way), some(house)) =
+    (way_out(plan, window), plan.house(balcony.mount.house)) else return false
   (floor, was) = (balcony.mount.floor, balcony.screens.on(side))
   run = side.run(house.apron(balcony.mount, F64(balcony.depth)))
   height > was and way.has_panel(Panel { run, bottom: F64(floor + was), top: F64(floor + height) })

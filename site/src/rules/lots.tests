@@ -170,7 +170,9 @@ fn draw_beside(edit rng: Rng, plan: Plan, mount: Mount) -> Shape {
     })
     else => :fence(Fence {
       from: Peg.near(wall.at(F64(along), F64(out))),
-      to: Peg.near(wall.at(F64(along + tens(edit rng, 100, 700)), F64(out + tens(edit rng, -20, 20)))),
+      to: Peg.near(
+        wall.at(F64(along + tens(edit rng, 100, 700)), F64(out + tens(edit rng, -20, 20)))
+      ),
       height: mount.floor + tens(edit rng, 30, 200),
     })
   }

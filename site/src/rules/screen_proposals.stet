@@ -85,7 +85,11 @@ fn on_fences(plan: Plan, exposure: Exposure) -> List<Proposal> {
   clear = fences.filter(fence => is_clear_of_escapes(plan, fence.run))
   fences.flat_map(fence => fitted(plan, exposure, lines => on_ground(plan, [fence], lines)))
     + fitted(plan, exposure, lines => on_ground(plan, fences, lines))
-    + if clear == fences { [] } else { fitted(plan, exposure, lines => on_ground(plan, clear, lines)) }
+    + if clear == fences {
+      []
+    } else {
+      fitted(plan, exposure, lines => on_ground(plan, clear, lines))
+    }
 }
 
 // Whether a screen of any height could stand all along the run.

@@ -14,8 +14,8 @@ pub data Settings {
   screen_limit: ScreenLimit = 240,
   reach: Reach = 1200,  // A view that's longer than this does no harm.
   eye_height: EyeHeight = 165,
-  stand_back: StandBack = 60,   // How far from a window a person stands.
-  room_depth: RoomDepth = 300,  // How far from a private room's window a person can be seen.
+  stand_back: StandBack = 60,     // How far from a window a person stands.
+  room_depth: RoomDepth = 300,    // How far from a private room's window a person can be seen.
   escape_sill: EscapeSill = 110,  // The highest sill that someone can climb out over in a fire.
   protects_new_homes: Bool = true,
 }

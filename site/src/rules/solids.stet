@@ -64,7 +64,10 @@ fn Block.entry(self, line: Line) -> F64? {
 
 // Whether any of a convex outline is inside the block, when it's held level at this height.
 pub fn Block.meets(self, take outline: List<Point>, height: F64) -> Bool {
-  for face in @faces { outline = trimmed(outline, place => face.clearance(raised(place, height))) }
+  for face in @faces {
+    outline = trimmed(outline, place => face.clearance(raised(place, height)))
+  }
+
   not outline.is_empty()
 }
 

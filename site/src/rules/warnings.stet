@@ -56,8 +56,10 @@ pub fn limit_warning(plan: Plan) -> Warning? {
 }
 
 spec fn is_unusable(plan: Plan, shape: Shape) -> Bool {
-  shape is :window(window) and window.is_escape and (window.sill > plan.settings.escape_sill
-    or any _, part in plan.parts { blocks(plan, part.shape, window) })
+  shape is :window(window)
+    and window.is_escape
+    and (window.sill > plan.settings.escape_sill
+      or any _, part in plan.parts { blocks(plan, part.shape, window) })
 }
 
 fn escape_warning(plan: Plan) -> Warning? {
@@ -94,6 +96,9 @@ pub fn escape_faults(plan: Plan, shape: Shape) -> Text? {
   }
 
   names = blockers(plan, window).map(id => plan.full_name(id))
-  if not names.is_empty() { faults.push("its way out is blocked by {names.join(" and ")}") }
+  if not names.is_empty() {
+    faults.push("its way out is blocked by {names.join(" and ")}")
+  }
+
   if faults.is_empty() { none } else { faults.join(" and ") }
 }

@@ -38,7 +38,12 @@ pub fn wording(plan: Plan, offer: Offer) -> Wording {
 
 fn glass_wording(plan: Plan, id: Id, height: Int) -> Wording {
   some(:window(window)) = plan.shape(id) else panic("only a window has glass")
-  left = if height < window.head { "{meters(window.head - height)} of clear glass" } else { "No clear glass" }
+  left = if height < window.head {
+    "{meters(window.head - height)} of clear glass"
+  } else {
+    "No clear glass"
+  }
+
   Wording {
     title: "Obscure the glass",
     figure: meters(height),
@@ -139,11 +144,10 @@ fn escape_reason(plan: Plan, advice: Advice, ruled_out: RuledOut) -> Text {
   (name, limit) = (plan.full_name(window), meters(plan.settings.escape_sill))
   article = if advice.offers.any(offer => offer.remedy == remedy) { "Another" } else { "A" }
   match (remedy, change) {
-    (_, :raise_sill(_, sill)) =>
-      "The sill of {name} would have to be {meters(sill)}, which is over the {limit} escape sill height."
-    (_, :shift(_, along)) =>
-      "If {name} moved {meters(size)} {direction(plan, window, along)}, its way out would be blocked."
-    (:screen(siting), _) => "{article} screen {whereabouts(plan, siting)} would block the way out of {name}."
+    (_, :raise_sill(_, sill)) => "The sill of {name} would have to be {meters(sill)}, which is over the {limit} escape sill height."
+    (_, :shift(_, along)) => "If {name} moved {meters(size)} {direction(plan, window, along)}, its way out would be blocked."
+    (:screen(siting), _) =>
+      "{article} screen {whereabouts(plan, siting)} would block the way out of {name}."
     else => panic("glass spoils no escape window")
   }
 }

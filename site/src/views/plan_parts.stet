@@ -32,7 +32,9 @@ pub view PartDrawing(plan: Plan, shape: Shape, season: Season) {
     :house(house) => <HouseDrawing house={house}/>
     :window(window) => if plan.house(window.mount.house) is some(house) {
       <WindowDrawing glass={glass_of(house, window)} is_obscured={window.is_obscured()}/>
-      if window.is_escape { <EscapeMark ground={house.apron(window.mount, way_out_depth)}/> }
+      if window.is_escape {
+        <EscapeMark ground={house.apron(window.mount, way_out_depth)}/>
+      }
     }
     :balcony(balcony) => if plan.house(balcony.mount.house) is some(house) {
       <BalconyDrawing deck={house.apron(balcony.mount, F64(balcony.depth))} balcony={balcony}/>
@@ -77,7 +79,9 @@ view WindowDrawing(glass: Rectangle, is_obscured: Bool) {
   <g class="window" transform={placement(glass.frame)}>
     <path class="grip" d="M0,{glass.depth / 2.0} h{glass.width}"/>
     <rect class="outline" width={glass.width} height={glass.depth}/>
-    if is_obscured { <path class="obscured" d="M0,{glass.depth / 2.0} h{glass.width}" stroke-width={glass.depth}/> }
+    if is_obscured {
+      <path class="obscured" d="M0,{glass.depth / 2.0} h{glass.width}" stroke-width={glass.depth}/>
+    }
   </g>
 }
 

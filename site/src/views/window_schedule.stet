@@ -31,7 +31,8 @@ fn row_for(plan: Plan, id: Id) -> Row? {
 }
 
 pub view WindowSchedule(plan: Plan) {
-  live rows = plan.parts.keys().sorted_by(id => plan.home_of(id) else id).filter_map(id => row_for(plan, id))
+  live rows =
+    plan.parts.keys().sorted_by(id => plan.home_of(id) else id).filter_map(id => row_for(plan, id))
   live table = data_table.table(@rows, row => "{row.id}", columns, is_paged: false)
 
   if @rows.is_empty() { return }
