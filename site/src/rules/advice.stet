@@ -18,6 +18,8 @@ pub type Remedy = sill | shift | screen(Siting) | glass
 // `size` is in centimeters for a sill, a shift or glass, and in square centimeters for a screen.
 pub data Offer { remedy: Remedy, fix: Fix, size: Int }
 
+pub fn Offer.is_glass(self) -> Bool { @remedy == :glass and @fix.change is :obscure(..) }
+
 // A change that would have been offered, if it didn't spoil this escape window.
 pub data RuledOut { remedy: Remedy, change: Change, size: Int, window: Id }
 
@@ -42,8 +44,8 @@ pub fn advise(plan: Plan, listed: [Pair], finding: Finding) -> Advice {
   })
 
   ruled_out = kinds.flat_map(kind => {
-    offered = offers.first_where(offer => offer.remedy == kind.remedy)
-    ruled_out_for(plan, listed, finding.pair, kind, offered?.size)
+    offered = offers.find_where(offer => offer.remedy == kind.remedy).map(at => offers[at].size)
+    ruled_out_for(plan, listed, finding.pair, kind, offered)
   })
 
   Advice { offers, ruled_out, height_needed }
@@ -95,7 +97,13 @@ fn offer_for(plan: Plan, listed: [Pair], pair: Pair, kind: Kind) -> Offer? {
 
 // For each escape window, the smallest change of this kind that only its mark stands in the way of.
 // One that's larger than what's `offered` wouldn't have been offered anyway.
-fn ruled_out_for(plan: Plan, listed: [Pair], pair: Pair, kind: Kind, offered: Int?) -> List<RuledOut> {
+fn ruled_out_for(
+  plan: Plan,
+  listed: [Pair],
+  pair: Pair,
+  kind: Kind,
+  offered: Int?,
+) -> List<RuledOut> {
   var spoiling = Map<Id, List<Proposal>>()
   for proposal in kind.proposals {
     if offered is some(size) and proposal.size > size { continue }

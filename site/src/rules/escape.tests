@@ -47,6 +47,17 @@ test "a roof blocks it only where that rises past the sill" {
   expect is_blocked_by(shed(200, y: 89, roof: 100), floor: 280)
 }
 
+test "a ridge that's wholly inside a wide window's way out blocks it" {
+  // The shed's ridge runs from north to south at x = 45, and rises 10 cm past the sill.
+  footprint = Footprint { center: Peg { x: 45, y: 0 }, width: 200, depth: 200, angle: 90 }
+  wide =
+    sites.altering(face_to_face(280), bedroom, it => (it.mount.along, it.mount.width) = (0, 600))
+  for (roof, expected) in [(80, true), (70, false)] {
+    low = Shape.house(House { footprint, eaves: 300, roof, is_new: false })
+    expect blocks(wide, low, window_of(wide, bedroom)) == expected
+  }
+}
+
 fn balcony(along: Int, depth: Int, screens: Screens, floor: Int = 280) -> Shape {
   mount = Mount { house: new_home, wall: :east, along, width: 120, floor }
   :balcony(Balcony { mount, depth, screens })

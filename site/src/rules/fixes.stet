@@ -4,7 +4,7 @@ import ./parts { Balcony, Fence, Id, Length, Mount, Part, Screens, Shape, Side, 
 import ./places { is_of_new_home }
 import ./sight { Scene, has_all_in_winter, is_named, same_houses, same_scenes, stand_alike }
 import ./site_plan { Plan }
-import ./spoiling { spoiled_by }
+import ./spoiling { escapes_are_kept, keeps_escapes, same_spoiling, spoiled_by }
 import ./survey { Pair, finding_for, is_plainly_open, is_traced, same_survey, survey }
 import ./window_proposals { is_new_window, new_window }
 import ./worsening { Worsened, names_worse_views, worse_views }
@@ -110,7 +110,7 @@ spec fn altered(id: Id, shape: Shape, change: Change) -> Shape {
 }
 
 // Whether `after` is the plan with just this change made.
-spec fn is_made(plan: Plan, change: Change, after: Plan) -> Bool {
+pub spec fn is_made(plan: Plan, change: Change, after: Plan) -> Bool {
   (every id, part in plan.parts { after.shape(id) == altered(id, part.shape, change) })
     and (every id, part in after.parts {
       plan.parts.has(id)
@@ -169,14 +169,16 @@ pub type Fix {
 }
   claim finding_for(Scene.of(@after), @pair) is none
   claim @change.screen_height() <= @after.settings.screen_limit
+  claim @change is :shift(..) or @worsens.is_empty()
 
 // Whether `fix` does its job on this plan by fair means. It can't loosen the settings, alter the
-// rest of the site, build above the limit, or leave an overlooking pair that isn't another of those
-// `listed`. A shift has to name each view that it makes worse.
+// rest of the site, build above the limit, spoil an escape window, or leave an overlooking pair
+// that isn't another of those `listed`. A shift has to name each view that it makes worse.
 pub spec fn is_sound(fix: Fix, plan: Plan, listed: [Pair]) -> Bool {
   fix.after.settings == plan.settings
     and keeps_the_site(plan, fix.after)
     and adds_nothing_taller(plan, fix.after, plan.settings.screen_limit)
+    and keeps_escapes(plan, fix.after)
     and (every finding in survey(fix.after) {
       finding.pair != fix.pair and listed.has(finding.pair)
     })
@@ -211,6 +213,7 @@ pub fn check(plan: Plan, listed: [Pair], pair: Pair, change: Change) -> Fix? {
   if change.screen_height() > plan.settings.screen_limit { return none }
   if not change.is_allowed(plan) or spoiled_by(plan, change) is not none { return none }
   after = changed(plan, change)
+  proof escapes_are_kept(plan, change, after)
   scene = Scene.of(after)
   if is_plainly_open(scene, pair) or flaw_in(after) is not none { return none }
 

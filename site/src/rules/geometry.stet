@@ -111,19 +111,6 @@ pub fn Bounds.gap_to(self, other: Bounds) -> F64 {
   (@low - other.high).max(other.low - @high).max(point(0.0, 0.0)).length()
 }
 
-// Keeps the part of a convex outline where `clearance` isn't positive.
-pub fn trimmed(outline: [Point], clearance: fn(Point) -> F64) -> List<Point> {
-  var kept = List<Point>()
-  for i, corner in outline {
-    next = outline[(i + 1) % outline.size]
-    (here, there) = (clearance(corner), clearance(next))
-    if here <= 0.0 { kept.push(corner) }
-    if here * there < 0.0 { kept.push(corner.mix(next, here / (here - there))) }
-  }
-
-  kept
-}
-
 // Returns evenly spaced numbers that include both ends, and are no more than `spacing` apart.
 pub fn spread(from: F64, to: F64, spacing: F64) -> List<F64> {
   gaps = ((to - from) / spacing).ceil().to_int_clamped(0, 1000)

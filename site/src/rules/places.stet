@@ -74,6 +74,20 @@ pub spec fn is_marked_private(plan: Plan, id: Id) -> Bool {
   }
 }
 
+pub spec fn has_heights_of(opening: Opening, window: Window) -> Bool {
+  identical(opening.clear_from, F64(window.mount.floor + max(window.sill, window.obscured)))
+    and identical(opening.top, F64(window.mount.floor + window.head))
+}
+
+// A point that can be seen through is higher than the obscured glass, and lower than the top.
+pub proof fn above_the_obscured(opening: Opening, window: Window, place: Point3) {
+  require has_heights_of(opening, window)
+
+  claim if opening.has(place) and not opening.obscures(place) {
+    place.z > F64(window.mount.floor + window.obscured) and window.obscured < window.head
+  }
+}
+
 pub fn place_of(plan: Plan, id: Id) -> Place? {
   claim (result is not none) == is_place(plan, id)
   claim if result is some(place) {
@@ -84,6 +98,10 @@ pub fn place_of(plan: Plan, id: Id) -> Place? {
       and place.is_private == is_marked_private(plan, id)
       and (place.opening is not none) == (plan.shape(id) is some(:window(_)))
       and place.spots.size > 0
+  }
+
+  claim if result?.opening is some(opening) and plan.shape(id) is some(:window(window)) {
+    has_heights_of(opening, window)
   }
 
   shape = try plan.shape(id)
@@ -129,13 +147,13 @@ pub fn place_of(plan: Plan, id: Id) -> Place? {
 }
 
 fn opening_of(frame: Frame, window: Window) -> Opening {
-  floor = F64(window.mount.floor)
+  floor = window.mount.floor
   Opening {
     frame,
     width: F64(window.mount.width),
-    bottom: floor + F64(window.sill),
-    clear_from: floor + F64(window.clear_from()),
-    top: floor + F64(window.head),
+    bottom: F64(floor + window.sill),
+    clear_from: F64(floor + window.clear_from()),
+    top: F64(floor + window.head),
   }
 }
 

@@ -1,6 +1,6 @@
 // A cross section: the upright slice through a site that a line of sight lies in. A point in it has
 // the distance along the ground from the eye as its x, and the height as its y.
-import ./geometry { Bounds, Frame, Line, Point, Point3, Run, point, raised, trimmed }
+import ./geometry { Bounds, Frame, Line, Point, Point3, Run, point, raised }
 import ./obstacles { Season, obstacles_of }
 import ./parts { Id }
 import ./places { Place }
@@ -110,6 +110,19 @@ fn cut_block(block: Block, frame: Frame, far_end: F64) -> Cut? {
   }
 
   if outline.size < 3 { none } else { :polygon(outline) }
+}
+
+// Keeps the part of a convex outline where `clearance` isn't positive.
+fn trimmed(outline: [Point], clearance: fn(Point) -> F64) -> List<Point> {
+  var kept = List<Point>()
+  for i, corner in outline {
+    next = outline[(i + 1) % outline.size]
+    (here, there) = (clearance(corner), clearance(next))
+    if here <= 0.0 { kept.push(corner) }
+    if here * there < 0.0 { kept.push(corner.mix(next, here / (here - there))) }
+  }
+
+  kept
 }
 
 fn cut_panel(panel: Panel, frame: Frame, far_end: F64) -> Cut? {

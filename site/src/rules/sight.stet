@@ -5,7 +5,7 @@ import ./obstacles {
   solids_of,
 }
 import ./parts { Id, Shape }
-import ./places { Place, is_place, place_of }
+import ./places { Place, above_the_obscured, is_place, place_of }
 import ./site_plan { Plan, Settings }
 import ./solids { Block, Solid }
 
@@ -131,9 +131,21 @@ pub fn is_flush(block: Block, wall: Frame) -> Bool {
 // The length of a line, to the nearest centimeter.
 pub fn length_of(line: Line) -> Int { line.length().round().to_int_clamped(0, Int.max_value()) }
 
+pub spec fn is_through_clear_glass(place: Place, line: Line) -> Bool {
+  if place.opening is some(opening) {
+    opening.passed_at(line) is some(fraction)
+      and opening.has(line.at(fraction))
+      and not opening.obscures(line.at(fraction))
+  }
+}
+
 pub fn Outlook.verdict(self, line: Line) -> Verdict {
   claim if result is :screened(id, _) {
     any obstacle in @obstacles { obstacle.id == id }
+  }
+
+  claim if result is :seen {
+    is_through_clear_glass(@viewer, line) and is_through_clear_glass(@target, line)
   }
 
   if length_of(line) > @reach { return :too_far }
@@ -208,4 +220,25 @@ pub proof fn bare_trees_hide_nothing(plan: Plan, viewer: Place, target: Place, l
   claim if Scene.of(plan).outlook(viewer, target, :winter).verdict(line) is :screened(id, _) {
     not is_deciduous(plan, id)
   }
+}
+
+// If this place is a window, whether a line passes its wall higher up than its obscured glass.
+spec fn clears_obscured_glass(plan: Plan, place: Place, line: Line) -> Bool {
+  if plan.shape(place.id) is some(:window(window)) {
+    place.opening is some(opening)
+      and opening.passed_at(line) is some(fraction)
+      and line.at(fraction).z > F64(window.mount.floor + window.obscured)
+  }
+}
+
+// Nobody sees out through obscured glass, or is seen through it, along any line in any season.
+pub proof fn obscured_glass_hides(plan: Plan, from: Id, to: Id, season: Season, line: Line) {
+  claim if place_of(plan, from) is some(viewer)
+      and place_of(plan, to) is some(target)
+      and Scene.of(plan).outlook(viewer, target, season).sees(line) {
+    clears_obscured_glass(plan, viewer, line) and clears_obscured_glass(plan, target, line)
+  }
+
+  clear_glass_is_higher(plan, from, line)
+  clear_glass_is_higher(plan, to, line)
 }

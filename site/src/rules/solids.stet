@@ -1,5 +1,5 @@
 // The shapes that can get in the way of a view, and where a line first meets each.
-import ./geometry { Bounds, Line, Point, Point3, Rectangle, Run, point, raised, tolerance, trimmed }
+import ./geometry { Bounds, Line, Point, Point3, Rectangle, Run, point, raised, tolerance }
 
 // One flat side of a block. The block is on the side that `normal` points away from.
 pub data Face { through: Point3, normal: Point3 }
@@ -60,15 +60,6 @@ fn Block.entry(self, line: Line) -> F64? {
   }
 
   if enters <= leaves { enters } else { none }
-}
-
-// Whether any of a convex outline is inside the block, when it's held level at this height.
-pub fn Block.meets(self, take outline: List<Point>, height: F64) -> Bool {
-  for face in @faces {
-    outline = trimmed(outline, place => face.clearance(raised(place, height)))
-  }
-
-  not outline.is_empty()
 }
 
 fn Panel.entry(self, line: Line) -> F64? {

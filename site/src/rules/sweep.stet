@@ -3,6 +3,7 @@ import ./advice { Offer, advise }
 import ./fixes { adds_nothing_taller, is_sound, keeps_the_site, site_stays_kept }
 import ./sight { Scene }
 import ./site_plan { Plan }
+import ./spoiling { keeps_escapes }
 import ./survey { Finding, Pair, finding_for, survey }
 
 // Each of the `chosen` fixes is made on the plan that the one before left, which ends as `current`.
@@ -20,6 +21,11 @@ pub type Sweep {
 
   // The page saves the last fix's plan, so all of this is true of that.
   claim identical(@current, @chosen.last()?.fix.after else @start)
+
+  // None of them spoils an escape window, on the plan that it's made on.
+  claim every i in 0..@chosen.size {
+    keeps_escapes(if i == 0 { @start } else { @chosen[i - 1].fix.after }, @chosen[i].fix.after)
+  }
 
   // No pair overlooks that didn't at the start, and none that was fixed has been opened again.
   claim every finding in survey(@current) {
@@ -98,16 +104,17 @@ fn best_of(plan: Plan, offers: [Offer]) -> Offer? {
 
   // It leaves no sill too high to climb out over, if it can obscure the glass.
   claim if result is some(best) and best.fix.change is :raise_sill(_, sill) {
-    sill <= plan.settings.escape_sill or every offer in offers { offer.remedy != :glass }
+    sill <= plan.settings.escape_sill or not any offer in offers { offer.is_glass() }
   }
 
-  has_glass = offers.any(offer => offer.remedy == :glass)
+  // Glass needs nobody's agreement and makes no view worse, so it beats every sill that's too high.
+  has_glass = offers.any(offer => offer.is_glass())
   offers.min_by(offer => {
     is_too_high = offer.fix.change is :raise_sill(_, sill) and sill > plan.settings.escape_sill
     (
-      has_glass and is_too_high,
       offer.remedy.needs_consent(plan),
       not offer.fix.worsens.is_empty(),
+      has_glass and is_too_high,
       -offer.fix.also_closes,
     )
   })

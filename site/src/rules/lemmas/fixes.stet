@@ -47,6 +47,7 @@ proof fn passes_on_both(a: Plan, b: Plan, in_a: [Pair], in_b: [Pair], pair: Pair
     still_has_all(b, a, change, new_b, new_a)
     same_houses(a, b)
     prove change.is_allowed(b)
+    same_spoiling(a, b, change)
     same_buildable(new_a, new_b)
     same_survey(new_a, new_b)
     prove passes(b, in_b, pair, change)

@@ -127,3 +127,16 @@ pub proof fn same_scenes(a: Plan, b: Plan) {
     same_solids(b, a, viewer, target)
   }
 }
+
+proof fn clear_glass_is_higher(plan: Plan, id: Id, line: Line) {
+  claim if place_of(plan, id) is some(place) and is_through_clear_glass(place, line) {
+    clears_obscured_glass(plan, place, line)
+  }
+
+  if place_of(plan, id) is some(place)
+      and plan.shape(id) is some(:window(window))
+      and place.opening is some(opening)
+      and opening.passed_at(line) is some(fraction) {
+    above_the_obscured(opening, window, line.at(fraction))
+  }
+}
