@@ -1,15 +1,15 @@
 // Gathers the fixes for one finding: the smallest of each kind that passes the check.
 import ./fixes {
-  Change, Fix, Proposal, has_same_pairs, has_sound_trees, is_checked, is_sound, same_smallest,
-  smallest,
+  Change, Fix, Proposal, check, has_same_pairs, has_sound_trees, is_checked, is_sound,
+  same_smallest, smallest,
 }
-import ./parts { Id }
+import ./parts { Id, Window }
 import ./screen_proposals { Exposure, Siting, screen_proposals }
 import ./sight { stand_alike }
 import ./site_plan { Plan }
 import ./spoiling { spoiled_by }
 import ./survey { Finding, Pair, is_same_finding }
-import ./window_proposals { obscured_heights, raised_sills, shifts }
+import ./window_proposals { is_new_window, new_window, obscured_heights, raised_sills, shifts }
 
 part lemmas/advice
 

@@ -50,3 +50,22 @@ pub proof fn same_advice(
     same_smallest(a, b, in_a, in_b, one.pair, kind.proposals)
   }
 }
+
+// For last_resort.stet: obscuring a new window to its top is tried, and glass is offered if it
+// passes.
+pub proof fn tries_the_top(plan: Plan, listed: [Pair], finding: Finding, id: Id, window: Window) {
+  require is_advised(plan, listed, finding), finding.pair.has(id)
+  require is_new_window(plan, id), plan.shape(id) == :window(window)
+
+  claim is_checked(plan, listed, finding.pair, :obscure(id, window.head))
+  claim if check(plan, listed, finding.pair, :obscure(id, window.head)) is not none {
+    any offer in advise(plan, listed, finding).offers { offer.remedy == :glass }
+  }
+
+  winter = plan.in_winter()
+  prove identical(new_window(winter, id), new_window(plan, id))
+  prove any it in obscured_heights(winter, id) { it.change == :obscure(id, window.head) }
+  kind = options_for(winter, exposure_of(finding)).kinds[2]
+  prove kind.remedy == :glass
+    and any it in kind.proposals { it.change == :obscure(id, window.head) }
+}

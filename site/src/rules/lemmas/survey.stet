@@ -89,3 +89,21 @@ pub proof fn same_survey(a: Plan, b: Plan) {
     prove survey(a).count(finding => finding.pair == other.pair) == 1
   }
 }
+
+// For last_resort.stet, where only some of the places are the same in both scenes.
+pub proof fn same_overlooking(a: Scene, b: Scene, pair: Pair, first: Place, second: Place) {
+  require identical(a.settings, b.settings),
+    finding_for(a, pair) returns _,
+    finding_for(b, pair) returns _
+  require identical(a.places.get(pair.first), some(first)),
+    identical(a.places.get(pair.second), some(second))
+  require identical(b.places.get(pair.first), some(first)),
+    identical(b.places.get(pair.second), some(second))
+  require look_alike(a.outlook(first, second, :winter), b.outlook(first, second, :winter))
+  require look_alike(a.outlook(second, first, :winter), b.outlook(second, first, :winter))
+
+  claim (finding_for(a, pair) is none) == (finding_for(b, pair) is none)
+
+  same_sights(a, b, first, second)
+  same_sights(a, b, second, first)
+}
