@@ -9,7 +9,7 @@ import ./sight { stand_alike }
 import ./site_plan { Plan }
 import ./spoiling { spoiled_by }
 import ./survey { Finding, Pair, is_same_finding }
-import ./window_proposals { is_new_window, new_window, obscured_heights, raised_sills, shifts }
+import ./window_proposals { is_new_window, obscured_heights, raised_sills, shifts }
 
 part lemmas/advice
 

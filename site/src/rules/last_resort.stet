@@ -25,8 +25,6 @@ proof fn keeps_places(plan: Plan, id: Id, after: Plan, other: Id) {
   require is_blinded(plan, id, after), other != id
 
   claim identical(place_of(after, other), place_of(plan, other))
-
-  prove every house: Id { identical(after.house(house), plan.house(house)) }
 }
 
 proof fn keeps_obstacles(a: Plan, id: Id, b: Plan) {
@@ -34,12 +32,10 @@ proof fn keeps_obstacles(a: Plan, id: Id, b: Plan) {
 
   claim every obstacle in Scene.of(b).obstacles { has_obstacle(Scene.of(a).obstacles, obstacle) }
 
-  prove every house: Id { identical(a.house(house), b.house(house)) }
   prove every obstacle in Scene.of(b).obstacles {
     has_obstacle(Scene.of(a).obstacles, obstacle)
   } by {
     shape = b.parts[obstacle.id].shape
-    prove obstacle.id != id and identical(a.parts[obstacle.id].shape, shape)
     prove identical(solids_of(a, shape), solids_of(b, shape))
     prove identical(obstacle, obstacle_for(a, obstacle.id, obstacle.solid))
   }

@@ -240,5 +240,5 @@ pub proof fn obscured_glass_hides(plan: Plan, from: Id, to: Id, season: Season, 
   }
 
   clear_glass_is_higher(plan, from, line)
-  clear_glass_is_higher(plan, to, line)
+  clear_glass_is_higher(plan, to, line)  // It goes the same way at the other end.
 }

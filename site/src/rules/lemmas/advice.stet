@@ -63,7 +63,6 @@ pub proof fn tries_the_top(plan: Plan, listed: [Pair], finding: Finding, id: Id,
   }
 
   winter = plan.in_winter()
-  prove identical(new_window(winter, id), new_window(plan, id))
   prove any it in obscured_heights(winter, id) { it.change == :obscure(id, window.head) }
   kind = options_for(winter, exposure_of(finding)).kinds[2]
   prove kind.remedy == :glass
