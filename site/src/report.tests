@@ -58,7 +58,7 @@ test "the table has each new home's windows together, and those obscured just to
   expect tab.has_text(css(".report > p"), "The escape sill height is 0.95 m.")
 }
 
-test "the table draws every window, since what's out of sight has to be printed too" {
+test "the table has every window, even those that are out of sight" {
   var plan = Plan.empty()
   for i in 0..20 {
     home = plan.add(Part { name: "Home {i}", shape: sites.house(i * 1900 - 19_000, is_new: true) })

@@ -27,7 +27,7 @@ pub view SettingsPanel() {
       length={@settings.escape_sill}
       least={50}
       most={150}
-      hint="The highest sill that someone can climb out over in a fire. Fix them all obscures the glass in place of a higher one."
+      hint="No fix raises an escape window's sill above this, and Fix them all picks no higher sill for any window."
       on.set={set(Settings { ..@settings, escape_sill: value })}
     />
     <LengthField

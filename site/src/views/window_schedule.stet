@@ -10,12 +10,13 @@ import ../rules/window_proposals { new_window }
 data Row { id: Id, name: Text, sill: Int, top: Int, obscured: Int, is_escape: Bool }
 Row is fields.Fields
 
+// Together they fit across a printed page.
 const columns = [
-  data_table.column("name", "Window", width: 300, cell_class: "wrap"),
-  data_table.column("sill", "Sill", width: 110),
-  data_table.column("top", "Top", width: 110),
+  data_table.column("name", "Window", width: 200, cell_class: "wrap"),
+  data_table.column("sill", "Sill", width: 80),
+  data_table.column("top", "Top", width: 80),
   data_table.column("obscured", "Obscured up to", width: 144),
-  data_table.column("is_escape", "Escape window", width: 140),
+  data_table.column("is_escape", "Escape window", width: 136),
 ]
 
 fn row_for(plan: Plan, id: Id) -> Row? {
@@ -40,7 +41,8 @@ pub view WindowSchedule(plan: Plan) {
     <h3>"The new homes' windows"</h3>
     <p>"Each height is from the window's own floor."</p>
     <data_table.Table table={@table} label="The new homes' windows">
-      // The table would draw only the rows that are in sight, and all of them have to be printed.
+      // The table would draw only the rows that are in sight, and a search of the page would miss
+      // the rest.
       view body() {
         for index, position in @table.positions key position {
           row = @table.row_at(position) else continue
