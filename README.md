@@ -16,9 +16,9 @@ switch between summer and winter. **Preview** shows a fix with the line that set
 **Apply** makes it, and **Fix them all** works down the list until no view that's left has a fix.
 
 Add parts with the toolbar and drag them about, or click one to enter its heights. **Repeat** copies
-a house to the first clear place to its east. The height limit, the privacy distance and the room
-depth are under **Rules**. **Report** is for printing. The browser keeps one plan, which can be
-downloaded and opened again.
+a house to the first clear place to its east. The height limit, the escape sill height, the privacy
+distance and the room depth are under **Rules**. **Report** is for printing. The browser keeps one
+plan, which can be downloaded and opened again.
 
 The report opens at once, and each view's fixes are added as they're worked out. Until it's whole,
 it says that it's unfinished and doesn't offer Print.
@@ -37,7 +37,7 @@ Wherever the page or the report says that nobody is overlooked, it warns of thes
 
 - A view is a straight line from the eye of someone standing at a new home's window or balcony, to
   someone standing or seated in another home's private room, balcony or patio. It has to be within
-  the privacy distance and pass through the glass. Houses, fences, screens, decks and tree crowns
+  the privacy distance and pass through clear glass. Houses, fences, screens, decks and tree crowns
   stop it, and railings and trunks don't.
 - Houses may overlap, as the wings of an L do. One that stands out less than 10 cm from a window's
   wall counts as flush with it, and doesn't cover that window.
@@ -52,8 +52,7 @@ Wherever the page or the report says that nobody is overlooked, it warns of thes
 - **A shift may make another listed view worse, and says so.** Worse means that its worst view comes
   at least 50 cm closer, or that its winter percentage rises by at least 10 points. The offer, the
   report and "Fixes made" name each such view, with both figures before and after. Fix them all
-  takes such a shift only when every other fix for that view needs someone's agreement, or there's
-  no other.
+  doesn't take such a shift, since it can obscure the glass instead.
 - **A screen says whose consent it needs,** if it's at a neighbor's patio, window or balcony. One
   along a fence or outside a new home's window says "Check whose land this is on."
 - **A screen has no slit at a corner.** Where it has panels on two patio edges or two fences that
@@ -77,7 +76,8 @@ Wherever the page or the report says that nobody is overlooked, it warns of thes
 
 - **Obscured up to** is a height from a window's floor, from 0 to its top. Glass up to there stops
   views both ways, as a sill does. Lowering the top past it brings it down too. At or under the sill
-  it does nothing, and the plan, the section and the report show the window as clear.
+  it does nothing, and the plan, the section and the report show the window as clear. Otherwise it's
+  striped on the plan, and solid in the section.
 - **Obscure the glass** is the last fix on offer, and is for new homes' windows only. It gives the
   lowest height that closes the view, in steps of 5 cm or at the window's top. Between two new
   windows it takes the one with less to add, above its sill or what's already obscured. It needs
@@ -85,14 +85,16 @@ Wherever the page or the report says that nobody is overlooked, it warns of thes
   screens only while it's shut."
 - **Any window can be marked as an escape window.** Its *way out* is the space straight in front of
   it: as wide as the window, 0.90 m deep, from sill to top. Another house, a fence or any screen in
-  that space blocks it. Touching its edge doesn't, and nor does a flush house, a deck or a tree.
+  that space blocks it. Touching its edge doesn't, and nor does a flush house, a deck or a tree. The
+  plan shows it as a dashed box with an arrow.
 - **No fix spoils an escape window,** whichever view it's for. None raises its sill above the
   **Escape sill height** under Rules, adds any screen to its way out, or shifts it to where it's
   blocked. Raising a balcony's screen adds only the part above its old top. The offer of each kind
   is the smallest that's left. If one that's no larger would have worked, the offers and the report
-  say why it's ruled out, and how high the sill would have had to be.
-- **An escape window that's drawn too high or blocked stays as it's drawn.** A warning names it once,
-  with each reason, wherever a screen over the limit would be named. Choosing it selects it.
+  say why it's ruled out, and how high the sill would have had to be. The height that's given for a
+  screen over the limit is that of one outside every way out, if there is one.
+- **An escape window that's drawn too high or blocked stays as it's drawn.** A warning names it
+  once, with each reason, wherever a screen over the limit would be named. Choosing it selects it.
 - **Fix them all picks no sill above the escape sill height,** marked or not, when obscured glass is
   on offer. Otherwise glass loses ties. Such a sill can still be applied to an unmarked window by
   hand, and says "It may be too high for a fire escape."
@@ -111,9 +113,10 @@ Wherever the page or the report says that nobody is overlooked, it warns of thes
   short one where two obstacles barely overlap, since it follows only a sample of the lines there.
   On 8,000 drawn lots, with people tried 12 cm apart in rooms from 1.5 to 6 m deep, one of 14,079
   offers left such a view, and no pair was missed. It's more common on crowded lots.
+- **A screen isn't cut short to miss a way out.** If any of it would be in one, it's ruled out.
 - **Large sites are slow,** since every change traces the whole site again. With 12 houses and 116
-  views, a step of a drag took about a quarter of a second, Fix them all took 10 seconds, and the
-  report took 30 to fill in. The largest balcony over the largest patio takes about 4 seconds.
+  views, a step of a drag took about a quarter of a second, Fix them all took 25 seconds, and the
+  report took 50 to 60 to fill in. The largest balcony over the largest patio takes about 4 seconds.
 - A notice keeps its words while it shows, even if the plan changes meanwhile.
 - The ground is level, and lengths are in meters. This is an aid to design, and doesn't check any
   building code.
@@ -128,10 +131,15 @@ tracing tries and finds open, either from spot to spot or in the search between 
 | Trees that lose their leaves never count as winter screening | No line that's traced in winter is stopped by such a tree (sight.stet). Two plans that differ only in such trees list the same pairs, with the same worst views. If both could be built, they also get the same offers, and the same height for a screen that's over the limit. Deleting a tree from such a plan is a difference of that kind (winter.stet). |
 | A proposed screen never exceeds the height limit | A fix leaves the settings alone. In the plan that it gives, every fence and balcony screen is within the limit or was already there at that height. That holds for Fix them all too (fixes.stet, sweep.stet). |
 | A screen that's over the limit is never passed over | The warning that's worked out for a plan has each screen and balcony that's over the limit exactly once, and no other part. There's no warning just when there's no such screen (warnings.stet). |
-| A fix is offered only after the view has been checked again | The check runs on every call, and nothing else can make a `Fix`. In the plan that a fix gives, the pair has no open line, and no pair overlooks that wasn't listed before. The check passes any change that does that, and is allowed, within the limit and gives a plan that the page accepts (fixes.stet, advice.stet). |
-| A fix leaves the rest of the site alone | It can raise a new window's sill, move that window along its wall, raise a balcony's screens or add screens. Every part is otherwise as it was, so an existing house's windows are never changed (fixes.stet, sweep.stet). |
+| No fix spoils an escape window | In the plan that a fix gives, no escape window's sill has been raised above the escape sill height. One that has moved is blocked by nothing, and one that hasn't has no new screen, or newly raised part of one, in its way out. That holds for each step of Fix them all too (spoiling.stet, fixes.stet, sweep.stet). What's in a way out is only tested. |
+| An escape window that's too high or blocked is never passed over | The warning that's worked out for a plan has each such window exactly once, and no other part. There's no warning just when there's no such window (warnings.stet). |
+| Nobody is seen through obscured glass | A line that's open, in either season, passes the wall of a window at either end higher up than that window's obscured glass (sight.stet). |
+| A view with a new window always has a fix | On any plan that the page accepts, glass is among the offers for a listed pair with a new home's window at either end (last_resort.stet). |
+| A fix is offered only after the view has been checked again | The check runs on every call, and nothing else can make a `Fix`. In the plan that a fix gives, the pair has no open line, and no pair overlooks that wasn't listed before. The check passes any change that does that, and is allowed, within the limit, spoils no escape window and gives a plan that the page accepts (fixes.stet, advice.stet). |
+| A fix leaves the rest of the site alone | It can raise a new window's sill or obscured glass, move that window along its wall, raise a balcony's screens or add screens. Every part is otherwise as it was, so an existing house's windows are never changed, and no window loses its escape mark (fixes.stet, sweep.stet). |
 | No shift makes another listed view worse without naming it | A shift that's offered carries each view that it makes worse, with the figures that the list has for it before and after, and no other view (worsening.stet, fixes.stet, advice.stet). |
 | Fix them all spares the neighbors where it can | Of a view's offers, it picks one that needs someone's agreement only if they all do. It picks one that makes another view worse only if each that doesn't needs someone's agreement (sweep.stet). |
+| Fix them all leaves sills low enough to climb out over | Of a view's offers, it picks no sill above the escape sill height if one of them obscures the glass (sweep.stet). |
 | Fix them all undoes none of its own work | After each step, no pair is listed that wasn't at the start, and none that it fixed is listed again. The plan that it ends with is that of its last fix, which is the one that the page saves (sweep.stet). |
 | Fix them all doesn't give up early | When it has finished, no view that's left has a fix on offer (sweep.stet). |
 | Each overlooking pair is listed once, with its worst view | A pair with an open line is listed exactly once, whichever way it looks, and the closest comes first. Its worst view is an open line, and no line from spot to spot is open and shorter, to the centimeter (survey.stet). |
@@ -147,6 +155,11 @@ The rest is only tested:
 - The geometry: where the spots and solids are, which eyes can look through a window, which houses
   are flush, and whether a line is open. Tests compare it with answers worked out by hand, and with
   a slow model that walks along each line, on the example and on drawn lots with balcony screens.
+- What's in a way out. Tests try each edge by hand, and compare it with the slow model on cramped
+  lots, before and after each fix.
+- That plans with no obscured glass and no escape window get the list and the offers that they got
+  before, with glass added, on 200 drawn lots.
+- That glass comes last and loses ties, and the reasons that are given for what's ruled out.
 - That the spots reach a room's whole depth. So is that a room with no depth past its front row gets
   the answers that one row always gave, on 200 drawn lots.
 - That the two shortcuts by boxes lose nothing: a far obstacle stops no line, and a far pair has no
@@ -154,25 +167,28 @@ The rest is only tested:
 - That the search between the spots finds what's there, and so that a worst view is within 50 cm of
   the shortest. Tests try people 12 cm apart on drawn lots, indoors and out, in both seasons and
   after each fix, and try lines inside the bundles that it takes to be closed.
-- That the proposals include the smallest sill, shift and screen, or any at all, and that no screen
-  goes through a house. So is the height that's given for a screen that would be over the limit.
+- That the proposals include the smallest sill, shift, screen and glass, or any at all of the first
+  three, and that no screen goes through a house. So is the height that's given for a screen that
+  would be over the limit.
 - That Fix them all comes to an end.
 - How many other views a fix closes. So is that deciduous trees don't change that number, a shift's
   warnings, or the order of the list and the offers.
 - Which screens need someone's agreement, and the words and places of each caution and warning.
 - That the page answers while the report fills in, and offers Print only once it's whole.
 - That a screen's panels are joined at a corner. Tests look for slits on drawn patios and fences.
-- The names and heights in the warning about the limit, and that the page and the report show it.
+- The names, heights and reasons in the warnings, and that the page and the report show them.
+- The report's table of windows.
 - The percentages, the summer results, the drawings, and all of the editing and saving. That
   includes the page's handing the right plan and list to the rules.
 
 ## The code
 
 site/src/rules has the model and the geometry, with no page in them. The search between the spots
-is in glimpses.stet, and the steps of the winter proof are in lemmas/. site/src/state has what the
-page remembers, and site/src/views draws it. The page tests are at the top of site/src.
+is in glimpses.stet, ways out are in escape.stet, and the steps of the longer proofs are in lemmas/.
+site/src/state has what the page remembers, and site/src/views draws it. The page tests are at the
+top of site/src.
 
 It uses Stet's look, data_table, panes, tree_view, gestures, undo, uploads, icons, dialog, toasts,
 tabs, menus, tooltips and shortcuts. From extra/zoomable it takes only the buttons, since that frame
 is for a picture with edges, and here a drag has to move a part or draw a new one. The list of views
-is a list of buttons, and only the report's summary is a table.
+is a list of buttons, and only the report has tables.
