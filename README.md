@@ -16,9 +16,9 @@ switch between summer and winter. **Preview** shows a fix with the line that set
 **Apply** makes it, and **Fix them all** works down the list until no view that's left has a fix.
 
 Add parts with the toolbar and drag them about, or click one to enter its heights. **Repeat** copies
-a house to the first clear place to its east. The height limit, the escape sill height, the privacy
-distance and the room depth are under **Rules**. **Report** is for printing. The browser keeps one
-plan, which can be downloaded and opened again.
+a house to the first clear place to its east. The height limit, the escape sill height, the safety
+margin, the privacy distance and the room depth are under **Rules**, below any warnings. **Report**
+is for printing. The browser keeps one plan, which can be downloaded and opened again.
 
 The report opens at once, and each view's fixes are added as they're worked out. Until it's whole,
 it says that it's unfinished and doesn't offer Print.
@@ -102,6 +102,29 @@ Wherever the page or the report says that nobody is overlooked, it warns of thes
   nobody is overlooked.
 - A plan that was saved before all this opens clear and unmarked, with an escape sill height of
   1.10 m. Repeat copies both of a window's settings, and a shift keeps them.
+
+## The safety margin
+
+Nothing is built to the exact centimeter, so **Safety margin** under Rules adds up to 0.30 m to the
+height of each fix. It starts at 0, also for a plan that was saved without one.
+
+- **The same fixes are offered,** in the same places and at the same lengths, only higher. The
+  margin is added to a sill, to obscured glass, to each panel on the ground and to each side of a
+  balcony that the fix raises. The sum isn't rounded. A shift gets none.
+- **Glass stops at its window's top, and a sill 0.30 m under that.**
+- **The margin never breaks another rule.** A screen stops at the height limit, and under any escape
+  window's way out. An escape window's sill stops at the escape sill height. The fix is still
+  offered, with as much margin as fits, which may be none. Each panel or side stops by itself, so
+  the others keep their whole margin.
+- **An offer says how much of its height is margin,** if any, and so do the report and "Fixes made".
+  If its panels or sides differ in that, it names each one that has some. The report states the
+  margin when it's above 0.
+- **An offer's figures go by its full height:** its area, its clear glass, the other views that it
+  closes, the order of the screens and the caution about a fire escape. So do Preview, Apply and Fix
+  them all, which passes over a sill that the margin takes above the escape sill height. Where the
+  page says how high a missing sill or screen would have to be, that's without the margin.
+- **Changing the margin changes no listed view and no part.** A view that's already closed gets
+  nothing added, however narrowly it's closed, and even if another view's fix closed it.
 
 ## Limits
 
