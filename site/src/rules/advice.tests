@@ -1,6 +1,6 @@
 import random
 import ./fixes { Change }
-import ./lots { drawn_lot }
+import ./lots { cramped_lot, drawn_lot }
 import ./parts { Fence, Footprint, House, Id, Patio, Peg, Screens }
 import ./sites { bedroom, limited, neighbor, new_home, patio, plus, swept, two_houses }
 import ./survey { survey }
@@ -240,4 +240,31 @@ test "with no obscured glass and no escape window, drawn lots get the list and o
 
   // This came from the last version that had neither.
   expect sum == 663_638_063
+}
+
+// The glass that's on offer, and what's ruled out.
+fn other_numbers(advice: Advice) -> List<Int> {
+  advice.offers.flat_map(it => if it.fix.change is :obscure(id, height) {
+    [id, height, it.size, it.fix.also_closes]
+  } else {
+    []
+  }) + advice.ruled_out.flat_map(it => [it.window, it.size, it.change.screen_height()])
+}
+
+test "with no safety margin, lots with glass and escape windows get the list and offers they had" {
+  set_time_limit(120s)
+  var sum = 0
+  for seed in 0..200 {
+    plan = cramped_lot(seed)
+    findings = survey(plan)
+    for finding in findings {
+      advice = advise(plan, findings.map(it => it.pair), finding)
+      for number in numbers_for(finding, advice) + other_numbers(advice) {
+        sum = (sum * 31 + number).floor_mod(1_000_000_007)
+      }
+    }
+  }
+
+  // This came from the last version that had no margin.
+  expect sum == 561_836_344
 }
