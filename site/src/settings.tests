@@ -1,6 +1,7 @@
 // The rules that the designer enters.
-import test_tabs { BrowserTab, css }
+import test_tabs { BrowserTab, css, wait }
 import ./pages { enter, open_with, saved_plan }
+import ./rules/example { example }
 import ./rules/site_plan { Plan }
 import ./rules/sites { neighbor, replacing, two_houses }
 
@@ -99,4 +100,16 @@ test "the caution about a fire escape goes by the escape sill height" {
   expect tab.texts(css(".caution")) == ["It may be too high for a fire escape."]
   enter(tab, "Escape sill height", "1.35")
   expect tab.count(css(".caution")) == 0
+}
+
+test "the warnings are above the fields, and in sight even if the list of views was scrolled" {
+  tab = open_with(sites.escape_sill_at(example(), 80))
+  tab.resize(1280, 720)
+  tab.scroll_by(css(".list-body"), 0.0, 400.0)
+  wait(1s)
+  expect tab.bounding_box(css(".plan-warning")).y < 0.0
+  tab.click("Rules")
+  (panel, warning) = (tab.bounding_box(css(".list-body")), tab.bounding_box(css(".plan-warning")))
+  expect panel.y <= warning.y and warning.y + warning.height <= panel.y + panel.height
+  expect warning.y + warning.height <= tab.bounding_box(css(".settings")).y
 }

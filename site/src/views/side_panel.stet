@@ -32,7 +32,8 @@ pub view SidePanel() {
         }
       }
     </tabs.Tabs>
-    <tabs.Panel id="lists" class="list-body">
+    // The key makes each tab open at its top, where the warnings are.
+    <tabs.Panel id="lists" class="list-body" key={@tab}>
       match @tab {
         :views => {
           <WarningList/>
@@ -41,8 +42,8 @@ pub view SidePanel() {
         }
         :parts => <PartTree/>
         :rules => {
-          <SettingsPanel/>
           <WarningList/>
+          <SettingsPanel/>
         }
       }
     </tabs.Panel>
