@@ -64,7 +64,7 @@ test "the new homes can be left out" {
 }
 
 test "each end of a rule's range is accepted, and what's past it is turned down" {
-  rule = each(Rule.limit, Rule.escape, Rule.reach, Rule.eye, Rule.glass, Rule.room)
+  rule = each(Rule.limit, Rule.escape, Rule.margin, Rule.reach, Rule.eye, Rule.glass, Rule.room)
   tab = open_rules(two_houses())
   for end in [rule.least, rule.most] {
     enter(tab, rule.label, end)
@@ -79,6 +79,7 @@ test "each end of a rule's range is accepted, and what's past it is turned down"
 table Rule | label: Str                | least: Str | most: Str {
   limit    | "Screen height limit"     | "0.50"     | "6.00"
   escape   | "Escape sill height"      | "0.50"     | "1.50"
+  margin   | "Safety margin"           | "0.00"     | "0.30"
   reach    | "Privacy distance"        | "3.00"     | "30.00"
   eye      | "Eye height"              | "1.20"     | "2.00"
   glass    | "Distance from the glass" | "0.10"     | "1.50"

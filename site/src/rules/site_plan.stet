@@ -8,6 +8,7 @@ pub type EyeHeight = Int where 120 <= it <= 200
 pub type StandBack = Int where 10 <= it <= 150
 pub type RoomDepth = Int where 10 <= it <= 600
 pub type EscapeSill = Int where 50 <= it <= 150
+pub type SafetyMargin = Int where 0 <= it <= 30
 
 // What counts as overlooking, and what may be done about it.
 pub data Settings {
@@ -17,6 +18,7 @@ pub data Settings {
   stand_back: StandBack = 60,     // How far from a window a person stands.
   room_depth: RoomDepth = 300,    // How far from a private room's window a person can be seen.
   escape_sill: EscapeSill = 110,  // The highest sill that someone can climb out over in a fire.
+  safety_margin: SafetyMargin = 0,
   protects_new_homes: Bool = true,
 }
 

@@ -107,6 +107,11 @@ pub fn escape_sill_at(take plan: Plan, height: Int) -> Plan {
   plan
 }
 
+pub fn margin_at(take plan: Plan, margin: Int) -> Plan {
+  plan.settings.safety_margin = margin
+  plan
+}
+
 pub fn rooms_to(take plan: Plan, depth: Int) -> Plan {
   plan.settings.room_depth = depth
   plan

@@ -31,6 +31,14 @@ pub view SettingsPanel() {
       on.set={set(Settings { ..@settings, escape_sill: value })}
     />
     <LengthField
+      label="Safety margin"
+      length={@settings.safety_margin}
+      least={0}
+      most={30}
+      hint="It's added to the height of each fix, as far as the window and the limits allow. What's already on the plan isn't raised."
+      on.set={set(Settings { ..@settings, safety_margin: value })}
+    />
+    <LengthField
       label="Privacy distance"
       length={@settings.reach}
       least={300}
