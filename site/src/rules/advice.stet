@@ -3,6 +3,7 @@ import ./fixes {
   Change, Fix, Proposal, check, has_same_pairs, has_sound_trees, is_checked, is_sound,
   same_smallest, smallest,
 }
+import ./margin { with_margin }
 import ./parts { Id, Window }
 import ./screen_proposals { Exposure, Siting, screen_proposals }
 import ./sight { stand_alike }
@@ -16,7 +17,8 @@ part lemmas/advice
 pub type Remedy = sill | shift | screen(Siting) | glass
 
 // `size` is in centimeters for a sill, a shift or glass, and in square centimeters for a screen.
-pub data Offer { remedy: Remedy, fix: Fix, size: Int }
+// `bare` is what would be offered with no safety margin.
+pub data Offer { remedy: Remedy, fix: Fix, size: Int, bare: Proposal }
 
 pub fn Offer.is_glass(self) -> Bool { @remedy == :glass and @fix.change is :obscure(..) }
 
@@ -44,7 +46,8 @@ pub fn advise(plan: Plan, listed: [Pair], finding: Finding) -> Advice {
   })
 
   ruled_out = kinds.flat_map(kind => {
-    offered = offers.find_where(offer => offer.remedy == kind.remedy).map(at => offers[at].size)
+    offered =
+      offers.find_where(offer => offer.remedy == kind.remedy).map(at => offers[at].bare.size)
     ruled_out_for(plan, listed, finding.pair, kind, offered)
   })
 
@@ -90,9 +93,22 @@ fn lowest_screen(plan: Plan, screens: [Change]) -> Int? {
   usable.map(it => it.screen_height()).min() else screens.map(it => it.screen_height()).min()
 }
 
+// The fix is chosen without the margin, so that the margin can't move it, and is then checked again
+// at its full height.
 fn offer_for(plan: Plan, listed: [Pair], pair: Pair, kind: Kind) -> Offer? {
   (fix, size) = try smallest(plan, listed, pair, kind.proposals)
-  Offer { remedy: kind.remedy, fix, size }
+  bare = Proposal { change: fix.change, size }
+
+  // The search between the spots goes differently at each height, and very rarely finds a hairline
+  // at just one of them. Then the margin is a centimeter less.
+  for margin in reverse 1..=plan.settings.safety_margin {
+    full = with_margin(plan.in_winter(), bare, margin)
+    if full.change != bare.change and check(plan, listed, pair, full.change) is some(higher) {
+      return Offer { remedy: kind.remedy, fix: higher, size: full.size, bare }
+    }
+  }
+
+  Offer { remedy: kind.remedy, fix, size, bare }
 }
 
 // For each escape window, the smallest change of this kind that only its mark stands in the way of.

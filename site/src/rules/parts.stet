@@ -107,6 +107,9 @@ pub fn snapped(length: F64, step: Int) -> Coordinate {
 
 pub fn Fence.run(self) -> Run { Run { from: @from.point(), to: @to.point() } }
 
+// It's to the nearest centimeter.
+pub fn Fence.length(self) -> Int { @run().length().round().to_int_clamped(0, 3 * extent) }
+
 pub fn Footprint.rectangle(self) -> Rectangle {
   (width, depth) = (F64(@width), F64(@depth))
   middle = Frame.turned(@center.point(), F64(@angle))
@@ -144,6 +147,18 @@ pub fn House.apron(self, mount: Mount, depth: F64) -> Rectangle {
   wall = @wall_frame(mount.wall)
   frame = Frame { ..wall, origin: wall.at(F64(mount.along), 0.0) }
   Rectangle { frame, width: F64(mount.width), depth }
+}
+
+pub fn Balcony.length_of(self, side: Side) -> Length {
+  if side == :front { @mount.width } else { @depth }
+}
+
+pub fn Screens.only(side: Side, height: Length) -> Screens {
+  match side {
+    :left => Screens { left: height }
+    :front => Screens { front: height }
+    :right => Screens { right: height }
+  }
 }
 
 pub fn Screens.on(self, side: Side) -> Length {

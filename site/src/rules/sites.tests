@@ -46,6 +46,12 @@ pub fn fence_site() -> Plan {
 // The bedroom sees into a patio over both its north edge and its west.
 pub fn corner_site() -> Plan { plus(lone_home(), square_patio(600, 190, 300), "Patio") }
 
+// A screen takes a panel on each of two fences, and the nearer has to be the taller.
+pub fn staggered_fences() -> Plan {
+  plan = plus(two_houses(), fence_by_wall(450, 180, from: -1000, to: 30))
+  plus(plan, fence_by_wall(500, 180, from: -30, to: 1000))
+}
+
 // A wall with a gap in it stands halfway between the bedroom and the patio.
 pub fn behind_a_gap(from: Int, to: Int) -> Plan {
   var plan = two_houses()

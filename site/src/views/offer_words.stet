@@ -102,12 +102,7 @@ fn sides(screens: Screens) -> Text {
 }
 
 fn lengths(panels: [Fence]) -> Text {
-  panels
-    .map(panel => {
-      length = panel.run().length().round().to_int_clamped()
-      "{meters(panel.height)} high and {meters(length)} long"
-    })
-    .join(", then ")
+  panels.map(it => "{meters(it.height)} high and {meters(it.length())} long").join(", then ")
 }
 
 fn direction(plan: Plan, id: Id, along: Int) -> Str {

@@ -1,0 +1,97 @@
+import ./advice { Advice, Offer, Remedy, advise }
+import ./lots { cramped_lot }
+import ./parts { Balcony }
+import ./sites {
+  altering, bedroom, escape_sill_at, face_to_face, fence_by_wall, limited, margin_at, marked, plus,
+  swept,
+}
+import ./survey { survey }
+
+fn advice_on(plan: Plan, view: Int = 0) -> Advice {
+  findings = survey(plan)
+  advise(plan, findings.map(it => it.pair), findings[view])
+}
+
+fn offered(plan: Plan, remedy: Remedy) -> Offer {
+  advice_on(plan).offers.first_where(it => it.remedy == remedy) else panic("it isn't offered")
+}
+
+// Each height that a change sets.
+fn heights_of(change: Change) -> List<Int> {
+  match change {
+    :shift(..) => []
+    :raise_sill(_, height) | :obscure(_, height) => [height]
+    :screen_balcony(_, screens) => [screens.left, screens.front, screens.right]
+    :build_screens(panels) => panels.map(it => it.height)
+  }
+}
+
+fn heights(plan: Plan, remedy: Remedy) -> List<Int> { heights_of(offered(plan, remedy).fix.change) }
+
+test "the margin isn't rounded, and a sill stops 30 cm under the window's top" {
+  (margin, sill, others) = each((0, 165, 165), (1, 166, 166), (15, 180, 180), (16, 180, 181))
+  offers = advice_on(margin_at(face_to_face(), margin)).offers
+  expect offers.flat_map(it => heights_of(it.fix.change)) == [sill, others, others, others]
+  expect offers.map(it => it.size) == [sill - 90, others * 170, others * 170, others - 90]
+}
+
+test "a screen stops at the height limit, and is still offered" {
+  (limit, height) = each((165, 165), (169, 169), (175, 175), (176, 175))
+  plan = limited(margin_at(face_to_face(), 10), limit)
+  expect heights(plan, :screen(:outside_window(bedroom))) == [height]
+  expect heights(plan, :glass) == [175] and advice_on(plan).height_needed is none
+}
+
+test "an escape window's sill stops at the escape sill height, and is still offered" {
+  (limit, sill) = each((135, 135), (139, 139), (150, 145))
+  plan = escape_sill_at(margin_at(face_to_face(280), 10), limit)
+  expect heights(marked(plan, bedroom), :sill) == [sill] and heights(plan, :sill) == [145]
+}
+
+test "Fix them all passes over a sill that the margin takes above the escape sill height" {
+  (limit, change) = each((144, Change.obscure(bedroom, 145)), (145, :raise_sill(bedroom, 145)))
+  plan = escape_sill_at(margin_at(face_to_face(280), 10), limit)
+  expect swept(plan).chosen.map(it => it.fix.change) == [change]
+}
+
+// A high window beside the bedroom has the fence in front of it, and looks at nothing private.
+fn under_a_way_out() -> Plan {
+  plan = plus(face_to_face(), fence_by_wall(80, 90))
+  transom = sites.window(sites.new_home, :east, 0, along: 360)
+  altering(plus(plan, transom), 6, it => (it.sill, it.is_escape) = (171, true))
+}
+
+test "a screen stops under a way out, and is still offered" {
+  plan = margin_at(under_a_way_out(), 10)
+  expect heights(plan, :screen(:on_fence)) == [171]
+  expect heights(plan.unmarked(), :screen(:on_fence)) == [175]
+  expect advice_on(plan).ruled_out.is_empty()
+}
+
+// The balcony is seen from the patio across its front and its left.
+fn corner_balcony(screens: Screens) -> Plan {
+  var plan = sites.replacing(sites.two_houses(), bedroom, sites.balcony())
+  if edit plan.parts[bedroom].shape is :balcony(it) { it.screens = screens }
+  sites.replacing(plan, sites.patio, sites.square_patio(500, 500, 200))
+}
+
+test "a balcony's side gets the margin only if the fix raises it" {
+  offer = offered(margin_at(corner_balcony(Screens { left: 170 }), 12), :screen(:on_balcony(2)))
+  expect heights_of(offer.bare.change) == [0, 150, 0] and offer.size == 162 * 300
+  expect offer.fix.after.shape(2) is some(:balcony(it))
+    and it.screens == Screens { left: 170, front: 162 }
+}
+
+test "a panel that stops at the limit doesn't hold the others down" {
+  // The highest line is 286 at the one fence, and 271 at the other.
+  plan = margin_at(sites.staggered_fences(), 10)
+  expect heights(limited(plan, 300), :screen(:on_fence)) == [300, 285]
+  expect heights(limited(plan, 294), :screen(:on_fence)) == [294, 285]
+}
+
+test "where the check finds a hairline at just the full height, the margin is a centimeter less" {
+  plan = cramped_lot(24317)
+  for (margin, added) in [(8, 8), (9, 8), (10, 10)] {
+    expect heights(margin_at(plan, margin), :screen(:beside_patio(7))) == [225 + added, 235 + added]
+  }
+}
