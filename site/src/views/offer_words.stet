@@ -13,7 +13,7 @@ import ../rules/worsening { Figures, Worsened }
 pub data Wording { title: Text, figure: Text, detail: Text, cautions: List<Text> }
 
 pub fn wording(plan: Plan, offer: Offer) -> Wording {
-  match offer.fix.change {
+  var words = match offer.fix.change {
     :raise_sill(id, sill) => Wording {
       title: "Raise the sill",
       figure: meters(sill),
@@ -33,6 +33,32 @@ pub fn wording(plan: Plan, offer: Offer) -> Wording {
     :obscure(id, height) => glass_wording(plan, id, height)
     :screen_balcony(_, screens) => screen_wording(plan, offer, sides(screens))
     :build_screens(panels) => screen_wording(plan, offer, lengths(panels))
+  }
+
+  if margin_words(offer) is some(margin) { words.detail += " That includes {margin}." }
+  words
+}
+
+// A limit may have stopped just one of a screen's panels or sides, and then they're told apart.
+fn margin_words(offer: Offer) -> Text? {
+  margins = margins_in(offer)
+  included = margins.filter(((_, margin)) => margin > 0)
+  (_, first) = try included.first()
+  if margins.all(((_, margin)) => margin == first) { return "a {meters(first)} margin" }
+  included.map(((piece, margin)) => "a {meters(margin)} margin on {piece}").join(" and ")
+}
+
+// Each thing that an offer raises, and how much of its height is margin.
+fn margins_in(offer: Offer) -> List<(Text, Int)> {
+  match (offer.bare.change, offer.fix.change) {
+    (:raise_sill(_, bare), :raise_sill(_, full)) => [("the sill", full - bare)]
+    (:obscure(_, bare), :obscure(_, full)) => [("the glass", full - bare)]
+    (:screen_balcony(_, bare), :screen_balcony(_, full)) => Side.all
+      .filter(side => full.on(side) > 0)
+      .map(side => ("the {side.name}", full.on(side) - bare.on(side)))
+    (:build_screens(bare), :build_screens(full)) =>
+      List.filled_by(full.size, i => ("panel {i + 1}", full[i].height - bare[i].height))
+    else => []
   }
 }
 
