@@ -218,8 +218,8 @@ test "Fix them all closes the example's views without raising a sill, and is one
   expect saved_plan(tab) == example() and tab.is_disabled("Undo")
 }
 
-test "the help explains obscured glass and escape windows" {
+test "the help explains obscured glass, escape windows and the safety margin" {
   tab = open_tab("/")
   tab.click("How it works")
-  expect tab.texts(css(".help h3")) == ["Obscured glass", "Escape windows", "Keys"]
+  expect tab.texts(css(".help h3")) == ["Obscured glass", "Escape windows", "Safety margin", "Keys"]
 }

@@ -1,7 +1,7 @@
 // The safety margin.
 import json
 import test_tabs { BrowserTab, css, open_tab, wait }
-import ./pages { enter, open_with, saved_plan }
+import ./pages { enter, open_whole_report, open_with, saved_plan }
 import ./rules/parts { Balcony, Mount, Screens }
 import ./rules/sites {
   altering, bedroom, face_to_face, fence_by_wall, limited, margin_at, new_home, obscured, plus,
@@ -160,4 +160,40 @@ test "Preview and Apply use the height that's shown, even as the margin's field 
   expect saved_plan(tab) == margin_at(obscured(face_to_face(280), bedroom, 155), 20)
   expect tab.texts(css(".fixes-made .size")) == ["1.55 m"]
   expect tab.has_text(css(".fixes-made"), "That includes a 0.20 m margin.")
+}
+
+test "the report states the margin if there is one, and so does each of its fixes" {
+  set_time_limit(120s)
+  tab = open_with(face_to_face(280))
+  open_whole_report(tab)
+  expect not tab.has_text(css(".report"), "margin")
+  tab.click("Close")
+  set_margin(tab, "0.10")
+  open_whole_report(tab)
+  expect tab.has_text(css(".report > p"), "The safety margin is 0.10 m.")
+  expect tab.texts(css(".entry strong"))
+    == ["Raise the sill: 1.45 m.", "Obscure the glass: 1.45 m."]
+  expect tab.texts(css(".entry li:not(.muted)"))
+    .all(it => it.contains("That includes a 0.10 m margin."))
+
+  // A limit of 2.65 m would allow the screen, so that's still the height that's given.
+  expect tab.texts(css(".entry .muted"))
+    .has("A screen would have to be 2.65 m high, which is over the 2.40 m limit.")
+}
+
+test "a fix that's been made stays as it is when the margin changes" {
+  set_time_limit(120s)
+  tab = open_with(margin_at(face_to_face(280), 10))
+  tab.click("Fix them all")
+  wait(1s)
+  expect tab.texts(css(".fixes-made :is(strong, .size)")) == ["Obscure the glass", "1.45 m"]
+  expect tab.has_text(css(".fixes-made"), "That includes a 0.10 m margin.")
+  set_margin(tab, "0.20")
+  tab.reload()
+  tab.click("Rules")
+  expect tab.value("Safety margin") == "0.20"
+  open_whole_report(tab)
+  expect tab.has_text(css(".report > p"), "The safety margin is 0.20 m.")
+  expect tab.texts(css(".schedule tbody td"))
+    == ["Home · Bedroom", "0.90 m", "2.10 m", "1.45 m", "No"]
 }

@@ -52,6 +52,16 @@ view Help(on.close) {
     <p>
       "Marked or not, Fix them all picks no sill above that height when it can obscure the glass. The report lists each new window's heights for the builder."
     </p>
+    <h3>"Safety margin"</h3>
+    <p>
+      "A fix is only just high enough, so one that's built a little short can leave the view open. The safety margin under Rules is added to each sill, each height of obscured glass and each screen that's offered. The fixes stay in the same places and at the same lengths, and a shift gets no margin."
+    </p>
+    <p>
+      "Glass stops at its window's top, and a sill 0.30 m under that. A screen stops at the height limit or under a way out, and an escape window's sill at the escape sill height. So a fix may have less than the whole margin, or none, and each says how much it includes."
+    </p>
+    <p>
+      "Changing the margin changes nothing that's already on the plan. A view that's closed gets nothing added, however narrowly it's closed."
+    </p>
     <h3>"Keys"</h3>
     <shortcuts.Sheet commands={commands.commands}/>
     <p>"On the plan, the arrow keys move the selected part by 10 cm, or by 1 m with Shift."</p>

@@ -60,6 +60,9 @@ pub view Report(plan: Plan, findings: List<Finding>, on.close) {
         "No proposed screen is taller than {meters(plan.settings.screen_limit)}."
       }
       " The escape sill height is {meters(plan.settings.escape_sill)}."
+      if plan.settings.safety_margin > 0 {
+        " The safety margin is {meters(plan.settings.safety_margin)}."
+      }
       " The drawings show winter, when the trees that lose their leaves hide nothing."
       if not plan.settings.protects_new_homes { " Views between the new homes weren't checked." }
     </p>
