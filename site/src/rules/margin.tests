@@ -1,9 +1,11 @@
 import ./advice { Advice, Offer, Remedy, advise }
+import ./fixes { changed }
 import ./lots { cramped_lot }
-import ./parts { Balcony }
+import ./model { is_in_way_out }
+import ./parts { Balcony, Shape }
 import ./sites {
   altering, bedroom, escape_sill_at, face_to_face, fence_by_wall, limited, margin_at, marked, plus,
-  swept,
+  swept, window_of,
 }
 import ./survey { survey }
 
@@ -94,4 +96,100 @@ test "where the check finds a hairline at just the full height, the margin is a 
   for (margin, added) in [(8, 8), (9, 8), (10, 10)] {
     expect heights(margin_at(plan, margin), :screen(:beside_patio(7))) == [225 + added, 235 + added]
   }
+}
+
+// The same change, with these heights in place of its own.
+fn at_heights(change: Change, new: [Int]) -> Change {
+  match change {
+    :shift(..) => change
+    :raise_sill(id, _) => :raise_sill(id, new[0])
+    :obscure(id, _) => :obscure(id, new[0])
+    :screen_balcony(id, _) =>
+      :screen_balcony(id, Screens { left: new[0], front: new[1], right: new[2] })
+    :build_screens(panels) =>
+      :build_screens(List.filled_by(panels.size, i => Fence { ..panels[i], height: new[i] }))
+  }
+}
+
+// Whether one of a change's heights is as high as it may go. A way out is the slow model's.
+fn is_at_its_most(plan: Plan, change: Change, piece: Int) -> Bool {
+  height = heights_of(change)[piece]
+  higher: Shape = match change {
+    :shift(..) => panic("a shift has no height")
+    :obscure(id, _) => return height == window_of(plan, id).head
+    :raise_sill(id, _) => return height == window_of(plan, id).head - 30
+      or (window_of(plan, id).is_escape and height == plan.settings.escape_sill)
+    :screen_balcony(id, _) => {
+      some(:balcony(balcony)) = plan.shape(id) else panic("it isn't a balcony")
+      :balcony(Balcony { ..balcony, screens: Screens.only(Side.all[piece], height + 1) })
+    }
+    :build_screens(panels) => :fence(Fence { ..panels[piece], height: height + 1 })
+  }
+
+  height == plan.settings.screen_limit or plan.parts.any((_, part) => {
+    part.shape is :window(it) and it.is_escape and is_in_way_out(plan, higher, it, 0.0)
+  })
+}
+
+// How much is raised, along each of a change's heights.
+fn widths_of(plan: Plan, change: Change) -> List<F64> {
+  match change {
+    :screen_balcony(id, _) if plan.shape(id) is some(:balcony(it)) => [
+      F64(it.depth),
+      F64(it.mount.width),
+      F64(it.depth),
+    ]
+    :build_screens(panels) => panels.map(it => it.run().length().round())
+    else => [1.0]
+  }
+}
+
+fn expect_only_higher(plan: Plan, low: Offer, high: Offer) {
+  (bare, full) = (heights_of(low.fix.change), heights_of(high.fix.change))
+  expect high.fix.change == at_heights(low.fix.change, full)
+  expect high.fix.after == changed(plan, high.fix.change)
+
+  var size = F64(low.size)
+  for i, height in bare {
+    most = if height == 0 { 0 } else { height + plan.settings.safety_margin }
+    expect height <= full[i] <= most
+    expect full[i] == most or is_at_its_most(plan, high.fix.change, i)
+    size += F64(full[i] - height) * widths_of(plan, low.fix.change)[i]
+  }
+
+  expect F64(high.size) == size
+
+  // No side of a balcony is already higher than the offer says.
+  if high.fix.change is :screen_balcony(id, screens)
+      and high.fix.after.shape(id) is some(:balcony(built)) {
+    expect Side.all.all(side => screens.on(side) == 0 or screens.on(side) == built.screens.on(side))
+  }
+}
+
+test "on cramped lots, a margin gives the same list, the same reasons and the same fixes, only higher" {
+  set_time_limit(120s)
+  seed = each(0..200)
+  (bare, plan) = (cramped_lot(seed), margin_at(cramped_lot(seed), 30 - seed % 30))
+  expect survey(plan) == survey(bare)
+  for view in 0..survey(plan).size {
+    (without, advice) = (advice_on(bare, view: view), advice_on(plan, view: view))
+    expect (advice.ruled_out, advice.height_needed) == (without.ruled_out, without.height_needed)
+    expect advice.offers.size == without.offers.size
+    for low in without.offers {
+      high = advice.offers.first_where(it => it.remedy == low.remedy) else panic("it's gone")
+      expect_only_higher(plan, low, high)
+    }
+
+    areas = advice.offers.filter(it => it.remedy is :screen(_)).map(it => it.size)
+    expect areas == areas.sorted()
+  }
+}
+
+test "a margin can close another view, which then gets nothing added" {
+  // The kitchen needs glass to 1.35 m. The line to the patio's far side is 1.375 m at the glass.
+  plan = plus(face_to_face(280), sites.square_patio(500, 500, 150))
+  expect swept(plan).chosen.map(it => it.fix.change)
+    == [Change.obscure(bedroom, 135), :obscure(bedroom, 140)]
+  expect swept(margin_at(plan, 3)).chosen.map(it => (it.fix.change, it.fix.also_closes))
+    == [(Change.obscure(bedroom, 138), 1)]
 }

@@ -122,7 +122,7 @@ fn expect_escapes_kept(before: Plan, after: Plan) {
 
 test "on cramped lots, neither an offer nor Fix them all spoils an escape window" {
   set_time_limit(120s)
-  plan = cramped_lot(each(0..150))
+  plan = sites.margin_at(cramped_lot(each(0..150)), each(0, 30))
   for finding in survey(plan) {
     for offer in advice_on(plan, pair: finding.pair).offers {
       expect_escapes_kept(plan, offer.fix.after)
