@@ -1,13 +1,13 @@
 // Gathers the fixes for one finding: the smallest of each kind that passes the check.
 import ./fixes {
   Change, Fix, Proposal, check, has_same_pairs, has_sound_trees, is_checked, is_sound,
-  same_smallest, smallest,
+  passes_on_both, same_smallest, smallest,
 }
-import ./margin { with_margin }
+import ./margin { is_only_higher, with_margin }
 import ./parts { Id, Window }
 import ./screen_proposals { Exposure, Siting, screen_proposals }
 import ./sight { stand_alike }
-import ./site_plan { Plan }
+import ./site_plan { Plan, SafetyMargin }
 import ./spoiling { spoiled_by }
 import ./survey { Finding, Pair, is_same_finding }
 import ./window_proposals { is_new_window, obscured_heights, raised_sills, shifts }
@@ -37,6 +37,10 @@ pub data Advice {
 pub fn advise(plan: Plan, listed: [Pair], finding: Finding) -> Advice {
   claim every offer in result.offers {
     offer.fix.pair == finding.pair and is_sound(offer.fix, plan, listed)
+  }
+
+  claim every offer in result.offers {
+    is_only_higher(offer.bare.change, offer.fix.change, plan.settings.safety_margin)
   }
 
   Options { kinds, height_needed } = options_for(plan.in_winter(), exposure_of(finding))
@@ -93,22 +97,48 @@ fn lowest_screen(plan: Plan, screens: [Change]) -> Int? {
   usable.map(it => it.screen_height()).min() else screens.map(it => it.screen_height()).min()
 }
 
-// The fix is chosen without the margin, so that the margin can't move it, and is then checked again
-// at its full height.
+// The fix is chosen without the margin, so that the margin can't move it or cost it its offer.
 fn offer_for(plan: Plan, listed: [Pair], pair: Pair, kind: Kind) -> Offer? {
-  (fix, size) = try smallest(plan, listed, pair, kind.proposals)
-  bare = Proposal { change: fix.change, size }
-
-  // The search between the spots goes differently at each height, and very rarely finds a hairline
-  // at just one of them. Then the margin is a centimeter less.
-  for margin in reverse 1..=plan.settings.safety_margin {
-    full = with_margin(plan.in_winter(), bare, margin)
-    if full.change != bare.change and check(plan, listed, pair, full.change) is some(higher) {
-      return Offer { remedy: kind.remedy, fix: higher, size: full.size, bare }
-    }
+  claim if smallest(plan, listed, pair, kind.proposals) returns found {
+    result?.bare == found.map(((fix, size)) => Proposal { change: fix.change, size })
   }
 
-  Offer { remedy: kind.remedy, fix, size, bare }
+  claim if result is some(offer) {
+    offer.remedy == kind.remedy
+      and offer.fix.pair == pair
+      and is_sound(offer.fix, plan, listed)
+      and is_only_higher(offer.bare.change, offer.fix.change, plan.settings.safety_margin)
+  }
+
+  (fix, size) = try smallest(plan, listed, pair, kind.proposals)
+  offer = Offer { remedy: kind.remedy, fix, size, bare: Proposal { change: fix.change, size } }
+  heightened(plan, listed, offer, plan.settings.safety_margin)
+}
+
+// Adds the margin to an offer that has none, and checks it again at its full height.
+fn heightened(plan: Plan, listed: [Pair], take offer: Offer, margin: SafetyMargin) -> Offer {
+  claim (result.remedy, result.bare, result.fix.pair) == (offer.remedy, offer.bare, offer.fix.pair)
+  claim if margin == 0 { identical(result, offer) }
+  claim identical(result, offer)
+    or (is_sound(result.fix, plan, listed)
+      and is_only_higher(offer.bare.change, result.fix.change, margin))
+
+  // It has all of the margin that fits, unless the check refuses it at that height.
+  claim if margin > 0
+      and with_margin(plan.in_winter(), offer.bare, margin) returns full
+      and check(plan, listed, offer.fix.pair, full.change) returns some(_) {
+    result.fix.change == full.change
+  }
+
+  if margin == 0 { return offer }
+  full = with_margin(plan.in_winter(), offer.bare, margin)
+  if full.change == offer.fix.change { return offer }
+
+  // The search between the spots goes differently at each height, and very rarely finds a hairline
+  // at just one of them.
+  fix = check(plan, listed, offer.fix.pair, full.change)
+    else return heightened(plan, listed, offer, margin - 1)
+  Offer { ..offer, fix, size: full.size }
 }
 
 // For each escape window, the smallest change of this kind that only its mark stands in the way of.

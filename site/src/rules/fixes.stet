@@ -171,11 +171,13 @@ pub type Fix {
   claim @change.screen_height() <= @after.settings.screen_limit
   claim @change is :shift(..) or @worsens.is_empty()
 
-// Whether `fix` does its job on this plan by fair means. It can't loosen the settings, alter the
-// rest of the site, build above the limit, spoil an escape window, or leave an overlooking pair
-// that isn't another of those `listed`. A shift has to name each view that it makes worse.
+// Whether `fix` does just what its change says on this plan, and does its job by fair means. It
+// can't loosen the settings, alter the rest of the site, build above the limit, spoil an escape
+// window, or leave an overlooking pair that isn't another of those `listed`. A shift has to name
+// each view that it makes worse.
 pub spec fn is_sound(fix: Fix, plan: Plan, listed: [Pair]) -> Bool {
   fix.after.settings == plan.settings
+    and is_made(plan, fix.change, fix.after)
     and keeps_the_site(plan, fix.after)
     and adds_nothing_taller(plan, fix.after, plan.settings.screen_limit)
     and keeps_escapes(plan, fix.after)

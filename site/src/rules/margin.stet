@@ -2,11 +2,59 @@
 import ./fixes { Change, Proposal }
 import ./measures { least_glass }
 import ./parts { Fence, Id, Length, Screens, Side }
-import ./site_plan { Plan, SafetyMargin }
+import ./site_plan { Plan, SafetyMargin, Settings }
 import ./spoiling { spoiled_by }
+
+// Whether `full` is the same change in the same place, with no height lower, and none higher by
+// more than the margin. A balcony's side that's left open stays open.
+pub spec fn is_only_higher(bare: Change, full: Change, margin: Int) -> Bool {
+  match (bare, full) {
+    (:raise_sill(id, low), :raise_sill(same, high)) | (:obscure(id, low), :obscure(same, high)) =>
+      same == id and low <= high <= low + margin
+    (:screen_balcony(id, low), :screen_balcony(same, high)) => same == id and every side: Side {
+      low.on(side) <= high.on(side) <= if low.on(side) == 0 { 0 } else { low.on(side) + margin }
+    }
+    (:build_screens(low), :build_screens(high)) => high.size == low.size
+      and every i in 0..low.size {
+        high[i] == Fence { ..low[i], height: high[i].height }
+          and low[i].height <= high[i].height <= low[i].height + margin
+      }
+    else => full == bare
+  }
+}
+
+// Whether each height that `bare` raises has the whole margin in `full`, or else another centimeter
+// would break a rule.
+spec fn has_all_that_fits(plan: Plan, bare: Change, full: Change, margin: Int) -> Bool {
+  Settings { screen_limit, escape_sill, .. } = plan.settings
+  match (bare, full) {
+    (:raise_sill(id, low), :raise_sill(_, high)) if plan.shape(id) is some(:window(window)) =>
+      high == low + margin or high >= window.head - 30 or (window.is_escape and high >= escape_sill)
+    (:obscure(id, low), :obscure(_, high)) if plan.shape(id) is some(:window(window)) =>
+      high == low + margin or high >= window.head
+    (:screen_balcony(id, low), :screen_balcony(_, high))
+      if plan.shape(id) is some(:balcony(was)) => every side: Side {
+        low.on(side) <= was.screens.on(side)
+          or high.on(side) == low.on(side) + margin
+          or high.on(side) >= screen_limit
+          or spoiled_by(plan, :screen_balcony(id, Screens.only(side, high.on(side) + 1)))
+            is not none
+      }
+    (:build_screens(low), :build_screens(high)) => every i in 0..low.size {
+      high[i].height == low[i].height + margin
+        or high[i].height >= screen_limit
+        or spoiled_by(plan, :build_screens([Fence { ..low[i], height: high[i].height + 1 }]))
+          is not none
+    }
+    else => true
+  }
+}
 
 // The same change, only higher, and its size at that height.
 pub fn with_margin(plan: Plan, bare: Proposal, margin: SafetyMargin) -> Proposal {
+  claim is_only_higher(bare.change, result.change, margin)
+  claim has_all_that_fits(plan, bare.change, result.change, margin)
+
   match bare.change {
     :shift(..) => bare
     :raise_sill(id, low) => {
@@ -39,6 +87,9 @@ pub fn with_margin(plan: Plan, bare: Proposal, margin: SafetyMargin) -> Proposal
 type Piece = sill(Id) | glass(Id) | side(Id, Side) | panel(Fence)
 
 fn topped_up(plan: Plan, piece: Piece, bare: Length, margin: SafetyMargin) -> Length {
+  claim bare <= result <= bare + margin
+  claim result == bare + margin or not can_reach(plan, piece, result + 1)
+
   var height = bare
   while height < bare + margin and can_reach(plan, piece, height + 1) { height += 1 }
 

@@ -5,8 +5,18 @@ part of advice
 pub spec fn is_advised(plan: Plan, listed: [Pair], finding: Finding) -> Bool {
   advise(plan, listed, finding) returns _
     and every kind in options_for(plan.in_winter(), exposure_of(finding)).kinds {
-      every it in kind.proposals { is_checked(plan, listed, finding.pair, it.change) }
+      every it in kind.proposals {
+        is_checked(plan, listed, finding.pair, it.change)
+          and is_checked_higher(plan, listed, finding.pair, it)
+      }
     }
+}
+
+spec fn is_checked_higher(plan: Plan, listed: [Pair], pair: Pair, bare: Proposal) -> Bool {
+  every margin in 1..=plan.settings.safety_margin {
+    with_margin(plan.in_winter(), bare, margin) returns _
+      and is_checked(plan, listed, pair, with_margin(plan.in_winter(), bare, margin).change)
+  }
 }
 
 spec fn is_same_offer(a: Offer, b: Offer) -> Bool {
@@ -47,7 +57,66 @@ pub proof fn same_advice(
       offer_for(b, in_b, one.pair, kind) is some(same) and is_same_offer(same, offer)
     }
   } by {
-    same_smallest(a, b, in_a, in_b, one.pair, kind.proposals)
+    same_offer(a, b, in_a, in_b, one.pair, kind)
+  }
+}
+
+proof fn same_offer(a: Plan, b: Plan, in_a: [Pair], in_b: [Pair], pair: Pair, kind: Kind) {
+  require identical(a.in_winter(), b.in_winter()), stand_alike(a, b)
+  require has_sound_trees(a), has_sound_trees(b), has_same_pairs(in_a, in_b)
+  require offer_for(a, in_a, pair, kind) returns _, offer_for(b, in_b, pair, kind) returns _
+  require every it in kind.proposals {
+    is_checked(a, in_a, pair, it.change)
+      and is_checked_higher(a, in_a, pair, it)
+      and is_checked(b, in_b, pair, it.change)
+      and is_checked_higher(b, in_b, pair, it)
+  }
+
+  claim if offer_for(a, in_a, pair, kind) is some(offer) {
+    offer_for(b, in_b, pair, kind) is some(same) and is_same_offer(same, offer)
+  }
+
+  same_smallest(a, b, in_a, in_b, pair, kind.proposals)
+  if smallest(a, in_a, pair, kind.proposals) is some((in_one, size))
+      and smallest(b, in_b, pair, kind.proposals) is some((in_other, _)) {
+    one = Offer {
+      remedy: kind.remedy,
+      fix: in_one,
+      size,
+      bare: Proposal { change: in_one.change, size },
+    }
+
+    same_heightened(a, b, in_a, in_b, one, Offer { ..one, fix: in_other }, a.settings.safety_margin)
+  }
+}
+
+proof fn same_heightened(
+  a: Plan,
+  b: Plan,
+  in_a: [Pair],
+  in_b: [Pair],
+  one: Offer,
+  other: Offer,
+  margin: SafetyMargin,
+) {
+  require identical(a.in_winter(), b.in_winter()), stand_alike(a, b)
+  require has_sound_trees(a), has_sound_trees(b), has_same_pairs(in_a, in_b)
+  require is_same_offer(one, other), identical(one.bare, other.bare), one.fix.pair == other.fix.pair
+  require margin <= a.settings.safety_margin
+  require is_checked_higher(a, in_a, one.fix.pair, one.bare),
+    is_checked_higher(b, in_b, one.fix.pair, one.bare)
+  require heightened(a, in_a, one, margin) returns _, heightened(b, in_b, other, margin) returns _
+  decreases margin
+
+  claim is_same_offer(heightened(a, in_a, one, margin), heightened(b, in_b, other, margin))
+
+  if margin > 0 {
+    change = with_margin(a.in_winter(), one.bare, margin).change
+    passes_on_both(a, b, in_a, in_b, one.fix.pair, change)
+    passes_on_both(b, a, in_b, in_a, one.fix.pair, change)
+    if change != one.fix.change and check(a, in_a, one.fix.pair, change) is none {
+      same_heightened(a, b, in_a, in_b, one, other, margin - 1)
+    }
   }
 }
 

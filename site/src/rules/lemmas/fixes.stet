@@ -34,7 +34,14 @@ pub spec fn has_same_pairs(a: [Pair], b: [Pair]) -> Bool {
   every pair: Pair { a.has(pair) == b.has(pair) }
 }
 
-proof fn passes_on_both(a: Plan, b: Plan, in_a: [Pair], in_b: [Pair], pair: Pair, change: Change) {
+pub proof fn passes_on_both(
+  a: Plan,
+  b: Plan,
+  in_a: [Pair],
+  in_b: [Pair],
+  pair: Pair,
+  change: Change,
+) {
   require stand_alike(a, b), has_sound_trees(b), has_same_pairs(in_a, in_b)
   require is_checked(a, in_a, pair, change), is_checked(b, in_b, pair, change)
 
