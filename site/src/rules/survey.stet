@@ -5,7 +5,8 @@ import ./obstacles { Season }
 import ./parts { Id, Peg }
 import ./places { Place, is_marked_private, is_of_new_home, looks_from_new_home, place_of }
 import ./sight {
-  Outlook, Scene, length_of, look_alike, same_open_among, same_scenes, stand_alike, winter_alike,
+  Outlook, Scene, differ_only_in_margin, length_of, look_alike, same_open_among, same_scenes,
+  stand_alike, winter_alike,
 }
 import ./site_plan { Plan, Settings }
 

@@ -1,6 +1,10 @@
 // For winter.stet: two plans with the same things standing in winter have the same lines open.
 part of sight
 
+pub spec fn differ_only_in_margin(a: Settings, b: Settings) -> Bool {
+  identical(Settings { ..a, safety_margin: b.safety_margin }, b)
+}
+
 // Whether each solid that's in the one list is in the other too, whichever part it belongs to.
 pub spec fn has_solids_of(obstacles: [Obstacle], others: [Obstacle]) -> Bool {
   every other in others {
@@ -8,11 +12,11 @@ pub spec fn has_solids_of(obstacles: [Obstacle], others: [Obstacle]) -> Bool {
   }
 }
 
-// Whether two outlooks differ only in the ids and the order of their obstacles.
+// Whether two outlooks differ only in the ids and the order of their obstacles, or in the margin.
 pub spec fn look_alike(a: Outlook, b: Outlook) -> Bool {
   identical(a.viewer, b.viewer)
     and identical(a.target, b.target)
-    and identical(a.settings, b.settings)
+    and differ_only_in_margin(a.settings, b.settings)
     and a.reach == b.reach
     and has_solids_of(a.obstacles, b.obstacles)
     and has_solids_of(b.obstacles, a.obstacles)
@@ -35,7 +39,7 @@ pub proof fn same_open_among(a: Outlook, b: Outlook, lines: [Line]) {
 
 // Whether two scenes have the same places, and the same solids between each two in winter.
 pub spec fn winter_alike(a: Scene, b: Scene) -> Bool {
-  identical(a.settings, b.settings)
+  differ_only_in_margin(a.settings, b.settings)
     and (every id: Id { identical(a.places.get(id), b.places.get(id)) })
     and every _, viewer in a.places {
       every _, target in a.places {
@@ -60,7 +64,9 @@ pub spec fn has_all_in_winter(a: Plan, b: Plan) -> Bool {
 }
 
 pub spec fn stand_alike(a: Plan, b: Plan) -> Bool {
-  identical(a.settings, b.settings) and has_all_in_winter(a, b) and has_all_in_winter(b, a)
+  differ_only_in_margin(a.settings, b.settings)
+    and has_all_in_winter(a, b)
+    and has_all_in_winter(b, a)
 }
 
 pub proof fn same_houses(a: Plan, b: Plan) {

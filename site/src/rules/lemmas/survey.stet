@@ -25,7 +25,7 @@ proof fn same_open_lines(a: Outlook, b: Outlook) {
 }
 
 proof fn same_sights(a: Scene, b: Scene, viewer: Place, target: Place) {
-  require identical(a.settings, b.settings)
+  require differ_only_in_margin(a.settings, b.settings)
   require look_alike(a.outlook(viewer, target, :winter), b.outlook(viewer, target, :winter))
   require sights_of(a, viewer, target) returns _, sights_of(b, viewer, target) returns _
 
@@ -92,7 +92,7 @@ pub proof fn same_survey(a: Plan, b: Plan) {
 
 // For last_resort.stet, where only some of the places are the same in both scenes.
 pub proof fn same_overlooking(a: Scene, b: Scene, pair: Pair, first: Place, second: Place) {
-  require identical(a.settings, b.settings),
+  require differ_only_in_margin(a.settings, b.settings),
     finding_for(a, pair) returns _,
     finding_for(b, pair) returns _
   require identical(a.places.get(pair.first), some(first)),
