@@ -116,6 +116,9 @@ height of each fix. It starts at 0, also for a plan that was saved without one.
   window's way out. An escape window's sill stops at the escape sill height. The fix is still
   offered, with as much margin as fits, which may be none. Each panel or side stops by itself, so
   the others keep their whole margin.
+- **The view is checked again at the full height.** Very rarely the search finds a hairline view
+  there that it didn't find lower down, as it did for one of about 80,000 offers on drawn lots. The
+  margin then comes down a centimeter at a time until the check passes.
 - **An offer says how much of its height is margin,** if any, and so do the report and "Fixes made".
   If its panels or sides differ in that, it names each one that has some. The report states the
   margin when it's above 0.
@@ -140,6 +143,8 @@ height of each fix. It starts at 0, also for a plan that was saved without one.
 - **Large sites are slow,** since every change traces the whole site again. With 12 houses and 116
   views, a step of a drag took about a quarter of a second, Fix them all took 25 seconds, and the
   report took 50 to 60 to fill in. The largest balcony over the largest patio takes about 4 seconds.
+  With a safety margin each fix is checked twice, so Fix them all and the report take about half as
+  long again.
 - A notice keeps its words while it shows, even if the plan changes meanwhile.
 - The ground is level, and lengths are in meters. This is an aid to design, and doesn't check any
   building code.
@@ -159,6 +164,10 @@ tracing tries and finds open, either from spot to spot or in the search between 
 | Nobody is seen through obscured glass | A line that's open, in either season, passes the wall of a window at either end higher up than that window's obscured glass (sight.stet). |
 | A view with a new window always has a fix | On any plan that the page accepts, glass is among the offers for a listed pair with a new home's window at either end (last_resort.stet). |
 | A fix is offered only after the view has been checked again | The check runs on every call, and nothing else can make a `Fix`. In the plan that a fix gives, the pair has no open line, and no pair overlooks that wasn't listed before. The check passes any change that does that, and is allowed, within the limit, spoils no escape window and gives a plan that the page accepts (fixes.stet, advice.stet). |
+| An offer's height is the one that's put on the plan | The plan that a fix gives is the plan with just that fix's change made. A balcony's side keeps its old height if that's greater (fixes.stet, advice.stet). That the page shows the change's height is only tested. |
+| The safety margin only makes a fix higher | The search for each kind of fix gives an offer just when one of its proposals passes the check with no margin. The offer is the smallest of those, in the same place and at the same lengths, with no height lower and none higher by more than the margin. With a margin of 0 it's that proposal itself (advice.stet, margin.stet). That the margin changes no proposal is only tested, and so is the area. |
+| A fix gets all of the margin that fits | Each height that it raises gets the whole margin, unless one more centimeter would pass the window's top, leave under 0.30 m of glass over a sill, pass the height limit or spoil an escape window. The offer has those heights whenever they pass the check (margin.stet, advice.stet). That they nearly always do is only tested. |
+| The safety margin changes no listed view | Two plans that differ only in their margins list the same pairs, with the same worst views (same_views.stet). |
 | A fix leaves the rest of the site alone | It can raise a new window's sill or obscured glass, move that window along its wall, raise a balcony's screens or add screens. Every part is otherwise as it was, so an existing house's windows are never changed, and no window loses its escape mark (fixes.stet, sweep.stet). |
 | No shift makes another listed view worse without naming it | A shift that's offered carries each view that it makes worse, with the figures that the list has for it before and after, and no other view (worsening.stet, fixes.stet, advice.stet). |
 | Fix them all spares the neighbors where it can | Of a view's offers, it picks one that needs someone's agreement only if they all do. It picks one that makes another view worse only if each that doesn't needs someone's agreement (sweep.stet). |
@@ -182,6 +191,9 @@ The rest is only tested:
   lots, before and after each fix.
 - That plans with no obscured glass and no escape window get the list and the offers that they got
   before, with glass added, on 200 drawn lots.
+- That a margin of 0 gives the list, the offers and the reasons that there were before, on 200
+  cramped lots. So is that a margin changes no percentage and no reason, and that the ways out
+  which stop it are the slow model's.
 - That glass comes last and loses ties, and the reasons that are given for what's ruled out.
 - That the spots reach a room's whole depth. So is that a room with no depth past its front row gets
   the answers that one row always gave, on 200 drawn lots.
@@ -207,9 +219,9 @@ The rest is only tested:
 ## The code
 
 site/src/rules has the model and the geometry, with no page in them. The search between the spots
-is in glimpses.stet, ways out are in escape.stet, and the steps of the longer proofs are in lemmas/.
-site/src/state has what the page remembers, and site/src/views draws it. The page tests are at the
-top of site/src.
+is in glimpses.stet, ways out are in escape.stet, the safety margin is in margin.stet, and the steps
+of the longer proofs are in lemmas/. site/src/state has what the page remembers, and site/src/views
+draws it. The page tests are at the top of site/src.
 
 It uses Stet's look, data_table, panes, tree_view, gestures, undo, uploads, icons, dialog, toasts,
 tabs, menus, tooltips and shortcuts. From extra/zoomable it takes only the buttons, since that frame

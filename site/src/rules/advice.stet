@@ -33,6 +33,15 @@ pub data Advice {
   height_needed: Int?,
 }
 
+// Whether an offer has all of the margin that fits, unless the check refuses it at that height.
+spec fn has_whole_margin(plan: Plan, listed: [Pair], offer: Offer, margin: SafetyMargin) -> Bool {
+  if margin > 0
+      and with_margin(plan.in_winter(), offer.bare, margin) returns full
+      and check(plan, listed, offer.fix.pair, full.change) returns some(_) {
+    offer.fix.change == full.change
+  }
+}
+
 // The offers come in this order: a shift, a sill, the screens from the smallest up, and glass.
 pub fn advise(plan: Plan, listed: [Pair], finding: Finding) -> Advice {
   claim every offer in result.offers {
@@ -41,6 +50,7 @@ pub fn advise(plan: Plan, listed: [Pair], finding: Finding) -> Advice {
 
   claim every offer in result.offers {
     is_only_higher(offer.bare.change, offer.fix.change, plan.settings.safety_margin)
+      and has_whole_margin(plan, listed, offer, plan.settings.safety_margin)
   }
 
   Options { kinds, height_needed } = options_for(plan.in_winter(), exposure_of(finding))
@@ -108,6 +118,7 @@ fn offer_for(plan: Plan, listed: [Pair], pair: Pair, kind: Kind) -> Offer? {
       and offer.fix.pair == pair
       and is_sound(offer.fix, plan, listed)
       and is_only_higher(offer.bare.change, offer.fix.change, plan.settings.safety_margin)
+      and has_whole_margin(plan, listed, offer, plan.settings.safety_margin)
   }
 
   (fix, size) = try smallest(plan, listed, pair, kind.proposals)
@@ -122,13 +133,7 @@ fn heightened(plan: Plan, listed: [Pair], take offer: Offer, margin: SafetyMargi
   claim identical(result, offer)
     or (is_sound(result.fix, plan, listed)
       and is_only_higher(offer.bare.change, result.fix.change, margin))
-
-  // It has all of the margin that fits, unless the check refuses it at that height.
-  claim if margin > 0
-      and with_margin(plan.in_winter(), offer.bare, margin) returns full
-      and check(plan, listed, offer.fix.pair, full.change) returns some(_) {
-    result.fix.change == full.change
-  }
+  claim has_whole_margin(plan, listed, result, margin)
 
   if margin == 0 { return offer }
   full = with_margin(plan.in_winter(), offer.bare, margin)
