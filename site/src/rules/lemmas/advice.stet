@@ -59,6 +59,12 @@ pub proof fn same_advice(
   } by {
     same_offer(a, b, in_a, in_b, one.pair, kind)
   }
+
+  prove every kind in options_for(a.in_winter(), exposure_of(one)).kinds {
+    if offer_for(b, in_b, one.pair, kind) is some(made) {
+      any offer in advise(b, in_b, other).offers { is_same_offer(offer, made) }
+    }
+  }
 }
 
 proof fn same_offer(a: Plan, b: Plan, in_a: [Pair], in_b: [Pair], pair: Pair, kind: Kind) {
