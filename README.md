@@ -151,38 +151,82 @@ height of each fix. It starts at 0, also for a plan that was saved without one.
 
 ## The rules that it keeps
 
-These are proved, in site/src/rules, for calls that return. An *open line* here is one that the
-tracing tries and finds open, either from spot to spot or in the search between the spots.
+The rules below are proved, in site/src/rules. They all share these gaps:
 
-| Rule | What's proved |
-|-|-|
-| Trees that lose their leaves never count as winter screening | No line that's traced in winter is stopped by such a tree (sight.stet). Two plans that differ only in such trees list the same pairs, with the same worst views. If both could be built, they also get the same offers, and the same height for a screen that's over the limit. Deleting a tree from such a plan is a difference of that kind (winter.stet). |
-| A proposed screen never exceeds the height limit | A fix leaves the settings alone. In the plan that it gives, every fence and balcony screen is within the limit or was already there at that height. That holds for Fix them all too (fixes.stet, sweep.stet). |
-| A screen that's over the limit is never passed over | The warning that's worked out for a plan has each screen and balcony that's over the limit exactly once, and no other part. There's no warning just when there's no such screen (warnings.stet). |
-| No fix spoils an escape window | In the plan that a fix gives, no escape window's sill has been raised above the escape sill height. One that has moved is blocked by nothing, and one that hasn't has no new screen, or newly raised part of one, in its way out. That holds for each step of Fix them all too (spoiling.stet, fixes.stet, sweep.stet). What's in a way out is only tested. |
-| An escape window that's too high or blocked is never passed over | The warning that's worked out for a plan has each such window exactly once, and no other part. There's no warning just when there's no such window (warnings.stet). |
-| Nobody is seen through obscured glass | A line that's open, in either season, passes the wall of a window at either end higher up than that window's obscured glass (sight.stet). |
-| A view with a new window always has a fix | On any plan that the page accepts, glass is among the offers for a listed pair with a new home's window at either end (last_resort.stet). |
-| A fix is offered only after the view has been checked again | The check runs on every call, and nothing else can make a `Fix`. In the plan that a fix gives, the pair has no open line, and no pair overlooks that wasn't listed before. The check passes any change that does that, and is allowed, within the limit, spoils no escape window and gives a plan that the page accepts (fixes.stet, advice.stet). |
-| An offer's height is the one that's put on the plan | The plan that a fix gives is the plan with just that fix's change made. A balcony's side keeps its old height if that's greater (fixes.stet, advice.stet). That the page shows the change's height is only tested. |
-| The safety margin only makes a fix higher | The search for each kind of fix gives an offer just when one of its proposals passes the check with no margin. The offer is the smallest of those, in the same place and at the same lengths, with no height lower and none higher by more than the margin. With a margin of 0 it's that proposal itself (advice.stet, margin.stet). That the margin changes no proposal is only tested, and so is the area. |
-| A fix gets all of the margin that fits | Each height that it raises gets the whole margin, unless one more centimeter would pass the window's top, leave under 0.30 m of glass over a sill, pass the height limit or spoil an escape window. The offer has those heights whenever they pass the check (margin.stet, advice.stet). That they nearly always do is only tested. |
-| The safety margin changes no listed view | Two plans that differ only in their margins list the same pairs, with the same worst views (same_views.stet). |
-| A fix leaves the rest of the site alone | It can raise a new window's sill or obscured glass, move that window along its wall, raise a balcony's screens or add screens. Every part is otherwise as it was, so an existing house's windows are never changed, and no window loses its escape mark (fixes.stet, sweep.stet). |
-| No shift makes another listed view worse without naming it | A shift that's offered carries each view that it makes worse, with the figures that the list has for it before and after, and no other view (worsening.stet, fixes.stet, advice.stet). |
-| Fix them all spares the neighbors where it can | Of a view's offers, it picks one that needs someone's agreement only if they all do. It picks one that makes another view worse only if each that doesn't needs someone's agreement (sweep.stet). |
-| Fix them all leaves sills low enough to climb out over | Of a view's offers, it picks no sill above the escape sill height if one of them obscures the glass (sweep.stet). |
-| Fix them all undoes none of its own work | After each step, no pair is listed that wasn't at the start, and none that it fixed is listed again. The plan that it ends with is that of its last fix, which is the one that the page saves (sweep.stet). |
-| Fix them all doesn't give up early | When it has finished, no view that's left has a fix on offer (sweep.stet). |
-| Each overlooking pair is listed once, with its worst view | A pair with an open line is listed exactly once, whichever way it looks, and the closest comes first. Its worst view is an open line, and no line from spot to spot is open and shorter, to the centimeter (survey.stet). |
-| Nothing on the plan is left out | Every window, balcony and patio is a place with spots to try, and every house, deck, balcony screen, fence and crown is an obstacle. The tracing is handed each obstacle whose box touches the box around both places. The exceptions are bare trees, the house of a window at either end, and a house or deck that's behind that window's wall or flush with it (places.stet, obstacles.stet, sight.stet). |
-| Just the views that matter are listed | Those are from a new home's window or balcony, to a private place that isn't that home's. A new home's places count only if the Rules say so. Two places whose boxes are further apart than the privacy distance aren't traced (survey.stet). |
+- **They're about the lines that the page tries,** from spot to spot and in the search between the
+  spots. An *open line* is one of those that the page finds open. That it tries the right lines, and
+  judges each one rightly, is only tested. So it isn't proved that every real view is found.
+- **They're about what's worked out.** That the page shows it and saves it is only tested.
+- **They hold for work that finishes.** They don't rule out a crash or a long wait.
 
-It's also proved that the search for each kind of fix returns the smallest of its proposals that
-passes the check, and that the Patio tool gives a patio to no new home. The proof about deleting a
-tree relies on Stet's model of Maps.
+### What's listed
 
-The rest is only tested:
+- **Each overlooking pair is listed once, with its worst view.** Any pair with an open line is
+  listed, and the closest comes first. The worst view is an open line, and no open line from spot to
+  spot is shorter, to the centimeter (survey.stet).
+- **Just the views that matter are listed.** They're from a new home's window or balcony, to a
+  private place that isn't that house's own. Other new homes are protected only if the Rules say so
+  (survey.stet). The Patio tool never gives a patio to a new home (placing.stet).
+- **No part is forgotten.** People are tried at every window, balcony and patio. Every house, deck,
+  screen, fence and tree crown that's near a view counts as an obstacle to it. The exceptions are
+  bare trees, a window's own house, and a house or deck that's behind the window's wall or flush
+  with it. A patio is never an obstacle, however high (places.stet, obstacles.stet, sight.stet).
+- **Trees that lose their leaves never count as winter screening.** They stop no line in winter
+  (sight.stet). Two plans that differ only in such trees get the same pairs, worst views and offers,
+  and the same height for a screen that's over the limit (winter.stet). That deleting a tree changes
+  nothing else relies on Stet's model of Maps.
+- **Nobody sees or is seen through obscured glass,** in either season (sight.stet).
+- **The warnings miss nothing.** They name each screen that's over the limit, and each escape window
+  that's too high or blocked. Each is named once, and nothing else is (warnings.stet).
+
+### Each fix
+
+- **A fix is offered only after the view has been checked again.** The check runs for every offer.
+  With the fix made, the pair has no open line, and no new pair overlooks. The check refuses a fix
+  that works only if it breaks a rule here, or gives a plan that couldn't be entered by hand
+  (fixes.stet, advice.stet).
+- **A proposed screen never exceeds the height limit,** and nor does one that Fix them all builds
+  (fixes.stet, sweep.stet).
+- **A fix changes nothing else.** It raises a new window's sill or obscured glass, moves a new
+  window along its wall, raises a balcony's screens or adds screens. The plan gets just that change,
+  at the offer's height, and nothing is lowered. The Rules, the escape marks and an existing house's
+  windows stay as they are (fixes.stet, sweep.stet).
+- **No fix spoils an escape window.** None raises its sill above the escape sill height, adds any
+  screen to its way out, or moves it to where it's blocked. That holds for each step of Fix them all
+  too (spoiling.stet, fixes.stet, sweep.stet). Finding what's in a way out is only tested. An
+  unmarked window has no such rule, and can be shifted into another house (see REVIEWS.md).
+- **A shift names each listed view that it makes worse,** with the list's figures before and after,
+  and names no other (worsening.stet, fixes.stet, advice.stet).
+- **A view with a new window always has a fix,** since obscured glass is always on offer for it
+  (last_resort.stet).
+- **Each kind of fix is the smallest that works, of those that are tried** (fixes.stet,
+  advice.stet). Which ones are tried, and their sizes, are only tested.
+
+### The safety margin
+
+- **It changes no listed pair or worst view** (same_views.stet).
+- **It only makes a fix higher.** The fix is chosen first, and then raised by no more than the
+  margin, in the same place and at the same lengths. A margin of 0 leaves it as it is (advice.stet,
+  margin.stet). That the same fix is chosen whatever the margin is only tested.
+- **A fix gets all of the margin that fits,** if it passes the check at that height. It stops short
+  only at the window's top, 0.30 m under that for a sill, at the height limit, or where it would
+  spoil an escape window (margin.stet, advice.stet). That it nearly always passes is only tested.
+  Other views that the fix closes may have less to spare.
+
+### Fix them all
+
+These are in sweep.stet. The last three are proved of how it picks among one view's offers.
+
+- **It undoes none of its own work.** It opens no new pair, and reopens none that it fixed.
+- **It doesn't give up early.** When it has finished, no view that's left has a fix on offer.
+- **It picks an offer that says "would have to agree" only if they all do.** Which offers say so is
+  only tested, and some that are on a neighbor's land don't. So it may still build there, or raise a
+  screen that's already at their patio or window (see REVIEWS.md).
+- **It makes another view worse only as a last resort,** when each offer that doesn't would need
+  someone's agreement.
+- **It picks no sill above the escape sill height** when it can obscure the glass.
+
+### What's only tested
 
 - The geometry: where the spots and solids are, which eyes can look through a window, which houses
   are flush, and whether a line is open. Tests compare it with answers worked out by hand, and with
@@ -197,14 +241,14 @@ The rest is only tested:
 - That glass comes last and loses ties, and the reasons that are given for what's ruled out.
 - That the spots reach a room's whole depth. So is that a room with no depth past its front row gets
   the answers that one row always gave, on 200 drawn lots.
-- That the two shortcuts by boxes lose nothing: a far obstacle stops no line, and a far pair has no
-  view.
+- That nothing is lost by skipping the obstacles that are far from a view, and the pairs that are
+  further apart than the privacy distance.
 - That the search between the spots finds what's there, and so that a worst view is within 50 cm of
   the shortest. Tests try people 12 cm apart on drawn lots, indoors and out, in both seasons and
-  after each fix, and try lines inside the bundles that it takes to be closed.
-- That the proposals include the smallest sill, shift, screen and glass, or any at all of the first
-  three, and that no screen goes through a house. So is the height that's given for a screen that
-  would be over the limit.
+  after each fix, and try lines in the areas that it takes to be closed.
+- That the fixes which are tried include the smallest sill, shift, screen and glass, or any at all
+  of the first three, and that no screen goes through a house. So is the height that's given for a
+  screen that would be over the limit.
 - That Fix them all comes to an end.
 - How many other views a fix closes. So is that deciduous trees don't change that number, a shift's
   warnings, or the order of the list and the offers.
