@@ -77,3 +77,91 @@ reaches only someone who's off to one side of the window.
   with the limit raised to that. Those that I looked at had a deck right beside another house.
 - With the largest balcony over the largest patio, a 30 m privacy distance and a margin, changing a
   rule held the page for about 6 seconds.
+
+## 2027-01-09, a second look, at 175fffe
+
+**What I tried.** I looked where the review above didn't, on the built page in Chromium: long
+buildings, hedges, Preview, Repeat, doors onto balconies, roof terraces, and the report after Fix
+them all and in dark mode. I also tried oddly typed numbers, odd site names, broken files, the same
+file twice, and storage that's full or cut short. None of those lost a plan, and about 3,000 random
+clicks, drags and keys, in a wide window and a narrow one, caused no panic. On 9,000 drawn lots I
+compared each preview with its fix, and tried each screen with a panel or a side left out.
+
+The sizes and positions are given as above, and a patio belongs to no house unless it says so. The
+code hasn't changed since that review, so its two bugs are still open.
+
+### Bugs
+
+**1. With one long building, choosing a view freezes the page, and the report takes minutes.**
+
+- *Input:* A row of five homes is drawn as one new house at (0, 0), 40 m wide and 8 m deep. At each
+  of -16, -8, 0, 8 and 16 m east, it has an upstairs Bedroom on its north wall, and an upstairs
+  balcony on its south wall, 3 m wide and 1.50 m deep. Each of those faces a patio that's 8 m wide
+  and 10 m deep, at 12 m north or south. That makes 32 views. Choose the one from the westernmost
+  Bedroom into the patio in front of it.
+- *Right answer:* Seconds at most. Drawn as five 8 m houses side by side, which aren't protected
+  from each other, the same row also has 32 views, and takes the times in the last column. The 12
+  houses and 116 views that README.md calls slow took 23 seconds to report on the same machine.
+- *What it did:* The page doesn't answer during the first two of these. Choosing one of the other
+  Bedrooms' views took up to 20 seconds, while the machine had other work.
+
+  | | One house | Five houses |
+  |-|-|-|
+  | Choosing the view | 10.5 s | 0.2 s |
+  | Then changing the safety margin | 11 s | 0.6 s |
+  | Fix them all | 53 s | 4 s |
+  | The report, until it offers Print | 104 s | 6 s |
+
+**2. Preview says "This line sets the height" of a line that doesn't.**
+
+- *Input:* A new Home at (-3, 0) has an upstairs Bedroom on its east wall. A 3 m square Patio is at
+  (11, -5), and an evergreen as the tool makes it is at (8, -3). Preview "Screen beside Patio",
+  which is 1.80 m.
+- *Right answer:* A line that meets the screen within 5 cm of its top, since README.md says that
+  Preview shows "the line that sets its height". There is one: at 1.75 m the view is open again.
+- *What it did:* The section shows a line to someone seated, which meets the screen at 1.23 m, under
+  "This line sets the height." So it tells a designer or a neighbor that 1.25 m would do, and that
+  leaves the view open. On 43 of the 9,000 lots a preview's line was over 20 cm too low, and at
+  worst 67 cm.
+
+**3. Repeat puts the copy on the house's own balcony, or across a fence.**
+
+- *Input:* A new Home at (-3, 0) has an upstairs balcony on its east wall, 3 m wide and 4 m deep.
+  Press Repeat. Or, in place of the balcony, a fence runs from (5, -6) to (5, 6).
+- *Right answer:* The copy stands clear of them, since README.md says that Repeat copies a house "to
+  the first clear place to its east".
+- *What it did:* Each time, Home 2 is at (6, 0), with no warning. The balcony's last meter is inside
+  it, or the fence runs right through it. It's plain to see, and the copy can be dragged away.
+
+### For the owner to decide
+
+These may be deliberate, but could hurt a user. In each, a new Home is at (-3, 0).
+
+1. **Should a shift take a door away from its balcony?** The Home is 10 m deep. An upstairs escape
+   window on its east wall has a sill of 0, and opens onto a balcony that's 2 m wide and 1.50 m
+   deep. A 3 m square patio is at (8, -7). The window's first offer is a shift of 3.20 m north, with
+   no caution. That leaves it over a 2.80 m drop, and no way onto the balcony. The page has no
+   doors, so this is how one gets drawn. Fix them all took such a shift on another lot.
+2. **Should Fix them all keep a screen that its next fix makes needless?** The Home has a Bedroom on
+   its east wall. A neighbor 4 m away has a kitchen that faces it, and a bedroom above that. Fix
+   them all builds a 1.65 m screen outside the window, and then obscures the window to 2.00 m.
+   Delete the screen, and still nobody is overlooked. It left 78 such screens on the 9,000 lots.
+3. **Should the report give the fixes that have been made?** On the example, Fix them all screens
+   three sides of Birch's balcony to 1.60 m. The report then says "Nobody is overlooked", and gives
+   none of those heights, no screen's length, and not where Alder's Study now is. "Fixes made" has
+   them, but it isn't in the report, and goes at the next edit or reload.
+4. **Should a wing be the same home as its house?** The Home is 10 m deep, and its Wing is a new
+   house at (2, 3), 4 m square, with a window on its south wall. A 3 m square patio at (3, -3)
+   belongs to the Home. The page lists the Wing as overlooking that patio, and Fix them all builds
+   a 1.65 m screen between them. The only switch for this also stops protecting the other new homes.
+5. **Should people look out while seated?** The Home's east window has its top at 1.50 m, and faces
+   a neighbor's kitchen from 4 m. The page says "Nobody is overlooked", since a standing person's
+   eyes are above the glass. With the eye height at 1.20 m, that kitchen is 100% seen.
+
+### Also noticed
+
+- The report gives a view between two new homes as "From" one "Into" the other, and never says that
+  it goes both ways, as the list does with "faces".
+- A balcony that's drawn into a wing is offered a screen along its whole front, through the wing.
+  README.md says that a screen stops at any house that's in its way.
+- A length with three decimals, even "2.400", is turned down with just "This isn't valid."
