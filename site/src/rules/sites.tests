@@ -193,3 +193,14 @@ pub fn fence_by_wall(x: Int, height: Int, from: Int = -300, to: Int = 300) -> Sh
 pub fn obscured(plan: Plan, id: Id, height: Int) -> Plan {
   altering(plan, id, it => it.obscured = height)
 }
+
+pub fn house_at(x: Int, y: Int, width: Int = 600, depth: Int = 600, is_new: Bool = true) -> House {
+  footprint = Footprint { center: Peg { x, y }, width, depth }
+  House { footprint, eaves: 540, roof: 180, is_new }
+}
+
+// The home's east wall runs from y = -500 to 500, with one window in its middle.
+pub fn deep_home(floor: Int, name: Str = "Bedroom") -> Plan {
+  plan = plus(Plan.empty(), :house(house_at(-300, 0, depth: 1000)), "Home")
+  plus(plan, window(new_home, :east, floor, along: 440), name)
+}
