@@ -2,6 +2,7 @@
 import ./measures { flaw_in, is_buildable, is_well_sized }
 import ./parts { Balcony, Fence, Id, Length, Mount, Part, Screens, Shape, Side, Window }
 import ./places { is_of_new_home }
+import ./shifting { keeps_windows_usable }
 import ./sight { Scene, has_all_in_winter, is_named, same_houses, same_scenes, stand_alike }
 import ./site_plan { Plan }
 import ./spoiling { escapes_are_kept, keeps_escapes, same_spoiling, spoiled_by }
@@ -173,14 +174,15 @@ pub type Fix {
 
 // Whether `fix` does just what its change says on this plan, and does its job by fair means. It
 // can't loosen the settings, alter the rest of the site, build above the limit, spoil an escape
-// window, or leave an overlooking pair that isn't another of those `listed`. A shift has to name
-// each view that it makes worse.
+// window, move a window to where it's no use, or leave an overlooking pair that isn't another of
+// those `listed`. A shift has to name each view that it makes worse.
 pub spec fn is_sound(fix: Fix, plan: Plan, listed: [Pair]) -> Bool {
   fix.after.settings == plan.settings
     and is_made(plan, fix.change, fix.after)
     and keeps_the_site(plan, fix.after)
     and adds_nothing_taller(plan, fix.after, plan.settings.screen_limit)
     and keeps_escapes(plan, fix.after)
+    and keeps_windows_usable(plan, fix.after)
     and (every finding in survey(fix.after) {
       finding.pair != fix.pair and listed.has(finding.pair)
     })

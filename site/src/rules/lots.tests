@@ -177,3 +177,28 @@ fn draw_beside(edit rng: Rng, plan: Plan, mount: Mount) -> Shape {
     })
   }
 }
+
+// A long wall has wings and balconies along it, and patios that a shift can put out of reach.
+pub fn winged_lot(seed: Int) -> Plan {
+  var rng = random.new(seed), plan = Plan.empty()
+  var house = sites.house_at(-300, 0, depth: 1400)
+  house.footprint.angle = draw_angle(edit rng)
+  home = plan.add(Part { name: "Home", shape: :house(house) })
+  (wall, along) = (house.wall_frame(:east), tens(edit rng, 450, 850))
+  floor = if rng.below(3) == 0 { 0 } else { 280 }
+  mount = Mount { house: home, wall: :east, along, width: 120, floor }
+  (sill, is_escape) = (rng.below(2) * 90, rng.below(4) == 0)
+  offer(edit plan, :window(Window { mount, sill, head: 210, is_escape }))
+  for side in [-1, 1] {
+    center = Peg.near(wall.at(F64(along + side * tens(edit rng, 250, 600)), F64(tens(edit rng, -100, 220))))
+    footprint = Footprint { ..house.footprint, center, width: 200, depth: 200 }
+    wing = House { footprint, eaves: tens(edit rng, 200, 540), roof: 100, is_new: rng.below(2) == 0 }
+    if rng.below(2) == 0 { offer(edit plan, :house(wing)) }
+  }
+
+  deck = Mount { ..mount, along: along - tens(edit rng, -30, 400), width: tens(edit rng, 120, 900), floor: 280 }
+  if rng.below(2) == 0 { offer(edit plan, :balcony(Balcony { mount: deck, depth: 60 })) }
+  aside = F64(along + (rng.below(2) * 2 - 1) * tens(edit rng, 650, 900))
+  patio = Peg.near(wall.at(aside, F64(tens(edit rng, 700, 900))))
+  plus(plan, sites.square_patio(patio.x, patio.y, 200), "Patio")
+}

@@ -1,6 +1,7 @@
 // Fixes every finding of a plan. It goes a step at a time, so that the page can keep responding.
 import ./advice { Offer, advise }
 import ./fixes { adds_nothing_taller, is_sound, keeps_the_site, site_stays_kept }
+import ./shifting { keeps_windows_usable }
 import ./sight { Scene }
 import ./site_plan { Plan }
 import ./spoiling { keeps_escapes }
@@ -25,6 +26,11 @@ pub type Sweep {
   // None of them spoils an escape window, on the plan that it's made on.
   claim every i in 0..@chosen.size {
     keeps_escapes(if i == 0 { @start } else { @chosen[i - 1].fix.after }, @chosen[i].fix.after)
+  }
+
+  // Nor does any move a window against another house, or off its balcony.
+  claim every i in 0..@chosen.size {
+    keeps_windows_usable(if i == 0 { @start } else { @chosen[i - 1].fix.after }, @chosen[i].fix.after)
   }
 
   // No pair overlooks that didn't at the start, and none that was fixed has been opened again.
