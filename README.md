@@ -49,6 +49,11 @@ Wherever the page or the report says that nobody is overlooked, it warns of thes
   any house that's in its way. It isn't kept clear of trees or decks. A balcony's left and right are
   as they're seen from outside. Heights go in steps of 5 cm, and shifts in steps of 10 cm. An
   existing house's windows are never changed.
+- **A window is shifted only to a usable place,** and the offer is the smallest such shift. It keeps
+  20 cm from the corners of its wall and from other windows. No other house is in the space that
+  would be its way out (see below), whether it's marked or not. Fences and screens there matter only
+  to an escape window. A window that's on a balcony's wall and floor, and wholly within its width,
+  stays within that width.
 - **A shift may make another listed view worse, and says so.** Worse means that its worst view comes
   at least 50 cm closer, or that its winter percentage rises by at least 10 points. The offer, the
   report and "Fixes made" name each such view, with both figures before and after. Fix them all
@@ -193,8 +198,10 @@ The rules below are proved, in site/src/rules. They all share these gaps:
   windows stay as they are (fixes.stet, sweep.stet).
 - **No fix spoils an escape window.** None raises its sill above the escape sill height, adds any
   screen to its way out, or moves it to where it's blocked. That holds for each step of Fix them all
-  too (spoiling.stet, fixes.stet, sweep.stet). Finding what's in a way out is only tested. An
-  unmarked window has no such rule, and can be shifted into another house (see REVIEWS.md).
+  too (spoiling.stet, fixes.stet, sweep.stet). Finding what's in a way out is only tested.
+- **No fix moves a window against another house, or off its balcony,** and nor does any step of Fix
+  them all (shifting.stet, fixes.stet, sweep.stet). Finding what's in front of a window, and which
+  balcony it's on, is only tested. So is the 20 cm from corners and other windows.
 - **A shift names each listed view that it makes worse,** with the list's figures before and after,
   and names no other (worsening.stet, fixes.stet, advice.stet).
 - **A view with a new window always has a fix,** since obscured glass is always on offer for it

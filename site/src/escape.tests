@@ -117,7 +117,7 @@ fn reasons(tab: BrowserTab) -> List<Text> {
   listed
 }
 
-const no_shift = "No shift along the wall closes it without opening another view."
+const no_shift = "No shift to a usable place closes it without opening another view."
 
 fn sill_reason(name: Str, sill: Str) -> Text {
   "The sill of {name} would have to be {sill}, which is over the 1.10 m escape sill height."

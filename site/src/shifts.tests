@@ -1,5 +1,5 @@
 // Where a window may be shifted to.
-import test_tabs { BrowserTab, css, wait }
+import test_tabs { BrowserTab, css, open_tab, wait }
 import ./pages { open_with, saved_plan }
 import ./rules/parts { Balcony, House, Mount }
 import ./rules/site_plan { Plan }
@@ -60,4 +60,12 @@ test "a door isn't shifted off its balcony, whether it's an escape window or not
 
 test "a door is shifted as far as the very end of its balcony" {
   expect_shift_north(open_at_door(760, each(false, true)), "Home · Door", "3.20 m")
+}
+
+test "the help says what's usable" {
+  tab = open_tab("/")
+  tab.click("How it works")
+  expect ["20 cm from the corners", "no other house", "stays within that width"].all(
+    words => tab.has_text(css(".help"), words)
+  )
 }

@@ -265,6 +265,7 @@ test "with no safety margin, lots with glass and escape windows get the list and
     }
   }
 
-  // This came from the last version that had no margin.
-  expect sum == 561_836_344
+  // This is what the last version that had no margin gave, less two shifts against a house that it
+  // counted as ruled out only by an escape mark.
+  expect sum == 360_626_002
 }

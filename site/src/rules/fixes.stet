@@ -2,12 +2,12 @@
 import ./measures { flaw_in, is_buildable, is_well_sized }
 import ./parts { Balcony, Fence, Id, Length, Mount, Part, Screens, Shape, Side, Window }
 import ./places { is_of_new_home }
-import ./shifting { keeps_windows_usable }
+import ./shifting { is_usable_at, keeps_windows_usable, usable_on_both, windows_stay_usable }
 import ./sight { Scene, has_all_in_winter, is_named, same_houses, same_scenes, stand_alike }
 import ./site_plan { Plan }
 import ./spoiling { escapes_are_kept, keeps_escapes, same_spoiling, spoiled_by }
 import ./survey { Pair, finding_for, is_plainly_open, is_traced, same_survey, survey }
-import ./window_proposals { is_new_window, new_window }
+import ./window_proposals { new_window }
 import ./worsening { Worsened, names_worse_views, worse_views }
 
 part lemmas/fixes
@@ -83,12 +83,13 @@ pub proof fn site_stays_kept(first: Plan, second: Plan, third: Plan) {
   claim keeps_the_site(first, third)
 }
 
-// Only a new window may be changed, a sill or obscured glass only goes up, and what's built is held
-// to the limit.
+// Only a new window may be changed, a sill or obscured glass only goes up, a shift is to a usable
+// place, and what's built is held to the limit.
 fn Change.is_allowed(self, plan: Plan) -> Bool {
   match self {
     :raise_sill(id, sill) => new_window(plan, id) is some((window, _)) and sill >= window.sill
-    :shift(id, _) => is_new_window(plan, id)
+    :shift(id, along) =>
+      new_window(plan, id) is some((window, _)) and is_usable_at(plan, window, along)
     :obscure(id, height) => new_window(plan, id) is some((window, _)) and height >= window.obscured
     :screen_balcony(..) => true
     :build_screens(panels) => panels.all(panel => panel.is_screen)
@@ -218,6 +219,7 @@ pub fn check(plan: Plan, listed: [Pair], pair: Pair, change: Change) -> Fix? {
   if not change.is_allowed(plan) or spoiled_by(plan, change) is not none { return none }
   after = changed(plan, change)
   proof escapes_are_kept(plan, change, after)
+  proof windows_stay_usable(plan, change, after)
   scene = Scene.of(after)
   if is_plainly_open(scene, pair) or flaw_in(after) is not none { return none }
 

@@ -1,7 +1,11 @@
 // Where a window is still of use once it's been shifted, whether it's an escape window or not.
-import ./escape { blocks }
-import ./parts { Balcony, Mount }
+import ./escape { blocks, has_same_houses, same_blocking }
+import ./fixes { Change, is_made }
+import ./parts { Balcony, Length, Mount, Window }
+import ./sight { same_houses, stand_alike }
 import ./site_plan { Plan }
+
+part lemmas/shifting
 
 // Whether each window that has moved has no house in front of it, and is still on any balcony that
 // it was on.
@@ -19,6 +23,16 @@ pub spec fn keeps_windows_usable(before: Plan, after: Plan) -> Bool {
       }
     }
   }
+}
+
+// Fences and screens don't come into it, since they matter only to an escape window.
+pub fn is_usable_at(plan: Plan, window: Window, along: Length) -> Bool {
+  moved = Window { ..window, mount: Mount { ..window.mount, along } }
+  plan.parts.all((_, part) => match part.shape {
+    :house(_) => not blocks(plan, part.shape, moved)
+    :balcony(balcony) => not is_on(balcony, window.mount) or is_on(balcony, moved.mount)
+    else => true
+  })
 }
 
 // Whether a window is on a balcony's wall and floor, and wholly within its width.

@@ -2,7 +2,7 @@ import ./advice { Advice, Remedy, advise }
 import ./fixes { changed }
 import ./lots { cramped_lot }
 import ./model { is_in_way_out }
-import ./parts { Balcony, Screens, Shape }
+import ./parts { Balcony, Mount, Screens, Shape }
 import ./sites {
   altering, bedroom, both_new, escape_sill_at, face_to_face, fence_by_wall, kitchen, limited,
   marked, plus, swept, window_of,
@@ -97,9 +97,11 @@ test "a balcony's screen may be raised only under the sill, over the top or to t
 }
 
 test "a view that has a fix only after a later one is made is fixed too" {
-  // The balcony can't be screened until the bedroom has been shifted out from behind it.
+  // The balcony can't be screened until the bedroom has been shifted out from behind it. It's a
+  // little narrower than the bedroom, which therefore needn't stay on it.
   plan = marked(limited(sites.north_patio(), 180), bedroom)
-  sweep = swept(plus(plan, narrow_balcony(plan)))
+  mount = Mount { ..window_of(plan, bedroom).mount, width: 119 }
+  sweep = swept(plus(plan, :balcony(Balcony { mount, depth: 60 })))
   expect sweep.chosen.map(it => it.remedy) == [:shift, :screen(:on_balcony(4))]
   expect survey(sweep.current).is_empty()
 }

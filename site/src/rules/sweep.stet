@@ -30,7 +30,10 @@ pub type Sweep {
 
   // Nor does any move a window against another house, or off its balcony.
   claim every i in 0..@chosen.size {
-    keeps_windows_usable(if i == 0 { @start } else { @chosen[i - 1].fix.after }, @chosen[i].fix.after)
+    keeps_windows_usable(
+      if i == 0 { @start } else { @chosen[i - 1].fix.after },
+      @chosen[i].fix.after,
+    )
   }
 
   // No pair overlooks that didn't at the start, and none that was fixed has been opened again.

@@ -38,6 +38,9 @@ view Help(on.close) {
     <p>
       "In a private room, people are tried across the window's width, from the distance from the glass back to the room depth. Both are under Rules. Someone who's deeper than that, or off to one side, may still be seen."
     </p>
+    <p>
+      "A window is shifted only to a usable place. That's at least 20 cm from the corners of its wall and from other windows, with no other house in the 0.90 m straight in front of it, from sill to top. A window that's on a balcony's wall and floor, and wholly within its width, stays within that width. Fences and screens matter only to an escape window."
+    </p>
     <h3>"Obscured glass"</h3>
     <p>
       "Any window can be obscured up to a height from its floor. That glass stops views both ways, as a sill does. It's striped on the plan, and solid in the section. Obscure the glass is the last fix on offer for a new home's window, and gives the lowest height that closes the view. It needs nobody's agreement, and the screen height limit doesn't apply."

@@ -143,7 +143,7 @@ pub fn setbacks(plan: Plan, finding: Finding, advice: Advice) -> List<Text> {
   remedies = advice.offers.map(offer => offer.remedy) + advice.ruled_out.map(it => it.remedy)
   if is_new_window(plan, finding.pair.first) or is_new_window(plan, finding.pair.second) {
     if not remedies.has(:shift) {
-      reasons.push("No shift along the wall closes it without opening another view.")
+      reasons.push("No shift to a usable place closes it without opening another view.")
     }
 
     if not remedies.has(:sill) { reasons.push("No sill that leaves enough glass closes it.") }

@@ -53,6 +53,10 @@ pub proof fn passes_on_both(
     still_has_all(a, b, change, new_a, new_b)
     still_has_all(b, a, change, new_b, new_a)
     same_houses(a, b)
+    if change is :shift(id, along) and a.shape(id) is some(:window(window)) {
+      usable_on_both(a, b, window, along)
+    }
+
     prove change.is_allowed(b)
     same_spoiling(a, b, change)
     same_buildable(new_a, new_b)
