@@ -1,5 +1,7 @@
 // Lots that are drawn at random, with a new home to the west and its neighbor to the east.
 import random { Rng }
+import ./advice { advise }
+import ./fixes { changed }
 import ./measures { flaw_in }
 import ./parts {
   Balcony, Fence, Foliage, Footprint, House, Id, Mount, Part, Patio, Peg, Screens, Shape, Tree,
@@ -7,6 +9,7 @@ import ./parts {
 }
 import ./site_plan { Plan, Settings }
 import ./sites { plus }
+import ./survey { survey }
 
 // Every such lot is a plan that the page would accept.
 pub fn drawn_lot(seed: Int) -> Plan {
@@ -201,4 +204,27 @@ pub fn winged_lot(seed: Int) -> Plan {
   aside = F64(along + (rng.below(2) * 2 - 1) * tens(edit rng, 650, 900))
   patio = Peg.near(wall.at(aside, F64(tens(edit rng, 700, 900))))
   plus(plan, sites.square_patio(patio.x, patio.y, 200), "Patio")
+}
+
+// One more patio is close to the new home, and some screens are built at patios and windows. People
+// are then made taller, so that they see over those.
+pub fn screened_lot(seed: Int) -> Plan {
+  var rng = random.new(seed + 3), plan = drawn_lot(seed)
+  (plan.settings.screen_limit, plan.settings.eye_height) = (600, 145)
+  center = Peg { x: tens(edit rng, 450, 650), y: tens(edit rng, -500, 500) }
+  footprint = Footprint { center, width: 300, depth: 300, angle: draw_angle(edit rng) }
+  owners = [none] + plan.parts.keys().filter(id => plan.house(id) is not none).map(id => some(id))
+  offer(edit plan, :patio(Patio { footprint, home: owners[rng.below(owners.size)] }))
+
+  findings = survey(plan)
+  for finding in findings {
+    for it in advise(copy plan, findings.map(found => found.pair), finding).offers {
+      if it.remedy is :screen(:beside_patio(_) | :outside_window(_)) and rng.below(2) == 0 {
+        plan = changed(plan, it.fix.change)
+      }
+    }
+  }
+
+  plan.settings.eye_height = 190
+  plan
 }
