@@ -58,8 +58,12 @@ Wherever the page or the report says that nobody is overlooked, it warns of thes
   at least 50 cm closer, or that its winter percentage rises by at least 10 points. The offer, the
   report and "Fixes made" name each such view, with both figures before and after. Fix them all
   doesn't take such a shift, since it can obscure the glass instead.
-- **A screen says whose consent it needs,** if it's at a neighbor's patio, window or balcony. One
-  along a fence or outside a new home's window says "Check whose land this is on."
+- **A screen says whose consent it needs, whatever its title.** That's a neighbor's if it's on their
+  balcony, or if any of its panels stands in their patio, along its edge, or where a screen outside
+  their window goes: 1 m from the wall, and up to 4 m to each side. Along means to within 3 cm, and
+  a panel that only touches with its end doesn't count. Each neighbor is named once, and a patio of
+  no house has "The owner". Any other screen along a fence or outside a new home's window says
+  "Check whose land this is on."
 - **A screen has no slit at a corner.** Where it has panels on two patio edges or two fences that
   meet, and the panels' nearer ends are less than 50 cm apart, both run to the meeting point. Its
   lengths, its area and its check are those of the joined screen. Fences meet where they cross, or
@@ -138,8 +142,9 @@ height of each fix. It starts at 0, also for a plan that was saved without one.
 
 - **People off to one side of a window aren't tried,** and nor is anyone beyond the room depth.
   Rooms aren't drawn, so all have the same depth, and no inside wall hides anyone.
-- **There are no lot lines,** and a fence has no owner. Fix them all takes a screen along a fence,
-  or outside a new home's window, to need nobody's agreement.
+- **There are no lot lines,** and a fence has no owner. Fix them all takes a screen that names no
+  neighbor to need nobody's agreement. That includes one that's nearer to their window than 1 m, or
+  that only crosses the line where a screen outside it would go.
 - **A hairline view can remain.** The search can miss a gap that's under half a centimeter, or a
   short one where two obstacles barely overlap, since it follows only a sample of the lines there.
   On 8,000 drawn lots, with people tried 12 cm apart in rooms from 1.5 to 6 m deep, one of 14,079
@@ -226,9 +231,9 @@ These are in sweep.stet. The last three are proved of how it picks among one vie
 
 - **It undoes none of its own work.** It opens no new pair, and reopens none that it fixed.
 - **It doesn't give up early.** When it has finished, no view that's left has a fix on offer.
-- **It picks an offer that says "would have to agree" only if they all do.** Which offers say so is
-  only tested, and some that are on a neighbor's land don't. So it may still build there, or raise a
-  screen that's already at their patio or window (see REVIEWS.md).
+- **It picks an offer that needs a neighbor's agreement only if they all do.** So it puts no screen
+  at their patio or window when it can obscure the glass. An offer counts each neighbor at whose
+  place it stands, once (consent.stet). Finding where a panel stands is only tested.
 - **It makes another view worse only as a last resort,** when each offer that doesn't would need
   someone's agreement.
 - **It picks no sill above the escape sill height** when it can obscure the glass.
@@ -259,7 +264,8 @@ These are in sweep.stet. The last three are proved of how it picks among one vie
 - That Fix them all comes to an end.
 - How many other views a fix closes. So is that deciduous trees don't change that number, a shift's
   warnings, or the order of the list and the offers.
-- Which screens need someone's agreement, and the words and places of each caution and warning.
+- Whether a panel stands at a patio or a window. Tests try each edge by hand, and walk along the
+  panels on drawn lots. So are the words and places of each caution and warning.
 - That the page answers while the report fills in, and offers Print only once it's whole.
 - That a screen's panels are joined at a corner. Tests look for slits on drawn patios and fences.
 - The names, heights and reasons in the warnings, and that the page and the report show them.

@@ -1,4 +1,5 @@
 // Gathers the fixes for one finding: the smallest of each kind that passes the check.
+import ./consent { neighbors_at }
 import ./fixes {
   Change, Fix, Proposal, check, has_same_pairs, has_sound_trees, is_checked, is_sound,
   passes_on_both, same_smallest, smallest,
@@ -21,6 +22,13 @@ pub type Remedy = sill | shift | screen(Siting) | glass
 pub data Offer { remedy: Remedy, fix: Fix, size: Int, bare: Proposal }
 
 pub fn Offer.is_glass(self) -> Bool { @remedy == :glass and @fix.change is :obscure(..) }
+
+// The houses of the neighbors who would have to agree, with none for a patio of no house.
+pub fn Offer.neighbors(self, plan: Plan) -> List<Id?> {
+  if @remedy is :screen(siting) { neighbors_at(plan, siting, @fix.change) } else { [] }
+}
+
+pub fn Offer.needs_consent(self, plan: Plan) -> Bool { not @neighbors(plan).is_empty() }
 
 // A change that would have been offered, if it didn't spoil this escape window.
 pub data RuledOut { remedy: Remedy, change: Change, size: Int, window: Id }
@@ -166,11 +174,4 @@ fn ruled_out_for(
     (fix, size) = try smallest(plan.unmarked(), listed, pair, spoiling[window])
     RuledOut { remedy: kind.remedy, change: fix.change, size, window }
   })
-}
-
-// Whether it would be built on property that isn't one of the new homes'.
-pub fn Remedy.needs_consent(self, plan: Plan) -> Bool {
-  :screen(siting) = self else return false
-  id = siting.place() else return false
-  not (plan.home_of(id) is some(home) and plan.house(home)?.is_new == true)
 }

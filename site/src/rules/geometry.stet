@@ -72,9 +72,9 @@ pub fn Run.fraction_of(self, place: Point) -> F64 {
   (place - @from).dot(@to - @from) / (@to - @from).length_squared()
 }
 
-pub fn Run.distance_to(self, place: Point) -> F64 {
-  (place - @at(@fraction_of(place).clamp(0.0, 1.0))).length()
-}
+pub fn Run.nearest_to(self, place: Point) -> Point { @at(@fraction_of(place).clamp(0.0, 1.0)) }
+
+pub fn Run.distance_to(self, place: Point) -> F64 { (place - @nearest_to(place)).length() }
 
 // Where a line passes over a run, as a fraction of each, and how high the line is there.
 pub data Crossing { on_line: F64, on_run: F64, height: F64 }

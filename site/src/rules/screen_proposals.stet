@@ -99,9 +99,13 @@ fn is_clear_of_escapes(plan: Plan, run: Run) -> Bool {
 }
 
 fn outside(plan: Plan, window: Window, lines: [Line]) -> Proposal? {
+  on_ground(plan, [Base { run: try run_outside(plan, window) }], lines)
+}
+
+// Where a screen outside this window goes.
+pub fn run_outside(plan: Plan, window: Window) -> Run? {
   Rectangle { frame, width, .. } = (try plan.house(window.mount.house)).apron(window.mount, walkway)
-  run = Run { from: frame.at(-widest_wing, walkway), to: frame.at(width + widest_wing, walkway) }
-  on_ground(plan, [Base { run }], lines)
+  Run { from: frame.at(-widest_wing, walkway), to: frame.at(width + widest_wing, walkway) }
 }
 
 fn on_balcony(plan: Plan, id: Id, balcony: Balcony, lines: [Line]) -> Proposal? {

@@ -1,6 +1,8 @@
 // Fixes every finding of a plan. It goes a step at a time, so that the page can keep responding.
 import ./advice { Offer, advise }
+import ./consent { stands_at }
 import ./fixes { adds_nothing_taller, is_sound, keeps_the_site, site_stays_kept }
+import ./places { is_of_new_home }
 import ./shifting { keeps_windows_usable }
 import ./sight { Scene }
 import ./site_plan { Plan }
@@ -100,14 +102,24 @@ fn best_of(plan: Plan, offers: [Offer]) -> Offer? {
   }
 
   // It needs someone's agreement only if they all do.
-  claim if result is some(best) and best.remedy.needs_consent(plan) {
-    every offer in offers { offer.remedy.needs_consent(plan) }
+  claim if result is some(best) and best.needs_consent(plan) {
+    every offer in offers { offer.needs_consent(plan) }
+  }
+
+  // It puts no panel at a neighbor's patio or window, if it can obscure the glass.
+  claim if result is some(best)
+      and best.remedy is :screen(_)
+      and best.fix.change is :build_screens(panels)
+      and any offer in offers { offer.is_glass() } {
+    every id, part in plan.parts {
+      is_of_new_home(plan, id) or every panel in panels { not stands_at(plan, panel, part.shape) }
+    }
   }
 
   // It makes another view worse only if each that doesn't would need someone's agreement.
   claim if result is some(best) and not best.fix.worsens.is_empty() {
     every offer in offers {
-      not offer.fix.worsens.is_empty() or offer.remedy.needs_consent(plan)
+      not offer.fix.worsens.is_empty() or offer.needs_consent(plan)
     }
   }
 
@@ -121,7 +133,7 @@ fn best_of(plan: Plan, offers: [Offer]) -> Offer? {
   offers.min_by(offer => {
     is_too_high = offer.fix.change is :raise_sill(_, sill) and sill > plan.settings.escape_sill
     (
-      offer.remedy.needs_consent(plan),
+      offer.needs_consent(plan),
       not offer.fix.worsens.is_empty(),
       has_glass and is_too_high,
       -offer.fix.also_closes,

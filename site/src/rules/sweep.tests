@@ -62,7 +62,7 @@ test "glass is chosen over such a shift, and over a screen that needs someone's 
   var plan = sites.limited(patio_and_study(), limit)
   if edit plan.parts[bedroom].shape is :window(window) { window.head = 170 }
   offers = offers_for_north(plan)
-  expect offers.size == 2 + others and offers.count(it => it.remedy.needs_consent(plan)) == others
+  expect offers.size == 2 + others and offers.count(it => it.needs_consent(plan)) == others
 
   expect offers[0].remedy == :shift and offers[0].fix.worsens.size == 1
   expect swept(plan).chosen[0].fix.change == :obscure(bedroom, 150)

@@ -88,14 +88,15 @@ fn in_words(figures: Figures) -> Text { "{meters(figures.length)} and {figures.p
 fn screen_wording(plan: Plan, offer: Offer, extent: Str) -> Wording {
   siting = if offer.remedy is :screen(found) { found } else { panic("a screen has a siting") }
   area = (F64(offer.size) / 10_000.0).to_fixed(1)
+  owners = offer.neighbors(plan).map(home => home.map(id => plan.name_of(id)) else "The owner")
   Wording {
     title: "Screen {whereabouts(plan, siting)}",
     figure: meters(offer.fix.change.screen_height()),
     detail: "{extent}. It adds {area} m².",
 
     // The plan has no lot lines, so a fence or the ground outside a window could be anyone's.
-    cautions: if offer.remedy.needs_consent(plan) {
-      ["{owner_at(plan, siting)} would have to agree."]
+    cautions: if not owners.is_empty() {
+      owners.map(owner => "{owner} would have to agree.")
     } else if siting is :on_fence | :outside_window(_) {
       ["Check whose land this is on."]
     } else {
@@ -110,14 +111,6 @@ fn whereabouts(plan: Plan, siting: Siting) -> Text {
     :on_balcony(id) => "on {plan.full_name(id)}"
     :beside_patio(id) => "beside {plan.full_name(id)}"
     :outside_window(id) => "outside {plan.full_name(id)}"
-  }
-}
-
-fn owner_at(plan: Plan, siting: Siting) -> Text {
-  if siting.place() is some(id) and plan.home_of(id) is some(home) {
-    plan.name_of(home)
-  } else {
-    "The owner"
   }
 }
 
