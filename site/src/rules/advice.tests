@@ -1,6 +1,7 @@
 import random
+import sim
 import ./fixes { Change }
-import ./lots { cramped_lot, drawn_lot }
+import ./lots { cramped_lot, drawn_lot, drawn_row }
 import ./parts { Fence, Footprint, House, Id, Patio, Peg, Screens }
 import ./sites { bedroom, limited, neighbor, new_home, patio, plus, swept, two_houses }
 import ./survey { survey }
@@ -268,4 +269,17 @@ test "with no safety margin, lots with glass and escape windows get the list and
   // This is what the last version that had no margin gave, less two shifts against a house that it
   // counted as ruled out only by an escape mark.
   expect sum == 360_626_002
+}
+
+// Each line that's traced takes memory, so this measures work, and is the same on every machine.
+fn work_to_advise(plan: Plan) -> Int {
+  findings = survey(plan)
+  listed = findings.map(it => it.pair)
+  sim.bytes_allocated(() => for finding in findings { _ = advise(plan, listed, finding) })
+}
+
+test "advice for one long house takes at most three times the work of five short ones" {
+  set_time_limit(120s)
+  seed = each(0..12)
+  expect work_to_advise(drawn_row(seed, true)) <= 3 * work_to_advise(drawn_row(seed, false))
 }

@@ -228,3 +228,33 @@ pub fn screened_lot(seed: Int) -> Plan {
   plan.settings.eye_height = 190
   plan
 }
+
+// A row of five homes, as one long house or as five. Each looks north at a patio or a neighbor.
+pub fn drawn_row(seed: Int, is_one_house: Bool) -> Plan {
+  var rng = random.new(seed), plan = Plan.empty(), home = 0
+  plan.settings.protects_new_homes = false
+  bay = tens(edit rng, 300, 400) * 2
+  for i in 0..5 {
+    x = (i - 2) * bay
+    if i == 0 or not is_one_house {
+      house = if is_one_house { sites.house_at(0, 0, width: 5 * bay) } else { sites.house_at(x, 0, width: bay) }
+      home = plan.add(Part { name: "Home", shape: :house(house) })
+    }
+
+    along = bay / 2 - 60 + if is_one_house { (4 - i) * bay } else { 0 }
+    mount = Mount { house: home, wall: :north, along, width: 120, floor: rng.below(2) * 280 }
+    offer(edit plan, :window(Window { mount, sill: 90, head: 210, is_escape: rng.below(2) == 0 }))
+    y = tens(edit rng, -1200, -1000)
+    if rng.below(4) > 0 {
+      offer(edit plan, sites.square_patio(x, y, tens(edit rng, 400, bay)))
+    } else {
+      opposite = sites.house_at(x, y, width: bay, is_new: false)
+      neighbor = plan.add(Part { name: "Neighbor", shape: :house(opposite) })
+      offer(edit plan, draw_window(edit rng, neighbor, :south))
+    }
+  }
+
+  fence = Fence { from: Peg { x: -2000, y: -380 }, to: Peg { x: 2000, y: -380 }, height: 120 }
+  if rng.below(2) == 0 { offer(edit plan, :fence(fence)) }
+  plan
+}
