@@ -5,7 +5,7 @@ the smallest change that closes each view. It's a web page with no server, writt
 pages are experimental, and this one has been tried only in Chromium.
 
     stet run --watch    # serves it at http://127.0.0.1:8080
-    stet test           # --scripts also times a large report, in Chromium
+    stet test           # --scripts also times a large report and a long building, in Chromium
     stet prove
     stet release        # writes the site to site/dist
 
@@ -154,7 +154,8 @@ height of each fix. It starts at 0, also for a plan that was saved without one.
   views, a step of a drag took about a quarter of a second, Fix them all took 25 seconds, and the
   report took 50 to 60 to fill in. The largest balcony over the largest patio takes about 4 seconds.
   With a safety margin each fix is checked twice, so Fix them all and the report take about half as
-  long again.
+  long again. A row of five homes that's drawn as one 40 m house takes up to about twice as long as
+  it does as five houses.
 - A notice keeps its words while it shows, even if the plan changes meanwhile.
 - The ground is level, and lengths are in meters. This is an aid to design, and doesn't check any
   building code.
@@ -262,6 +263,7 @@ These are in sweep.stet. The last three are proved of how it picks among one vie
   of the first three, and that no screen goes through a house. So is the height that's given for a
   screen that would be over the limit.
 - That Fix them all comes to an end.
+- That one long house takes at most three times as long as the same row drawn as five.
 - How many other views a fix closes. So is that deciduous trees don't change that number, a shift's
   warnings, or the order of the list and the offers.
 - Whether a panel stands at a patio or a window. Tests try each edge by hand, and walk along the

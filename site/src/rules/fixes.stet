@@ -221,15 +221,26 @@ pub fn check(plan: Plan, listed: [Pair], pair: Pair, change: Change) -> Fix? {
   proof escapes_are_kept(plan, change, after)
   proof windows_stay_usable(plan, change, after)
   scene = Scene.of(after)
-  if is_plainly_open(scene, pair) or flaw_in(after) is not none { return none }
 
-  // Many changes leave the pair open just between the spots, and those needn't cost a whole survey.
-  if finding_for(scene, pair) is not none { return none }
+  // Nearly every change that fails does so at one of these, and needn't cost a whole survey.
+  suspects = pairs_at_risk(scene, listed, pair, change)
+  if suspects.any(it => is_plainly_open(scene, it)) or flaw_in(after) is not none { return none }
+  if suspects.any(it => finding_for(scene, it) is not none) { return none }
 
   remaining = survey(after)
   if not remaining.all(finding => finding.pair != pair and listed.has(finding.pair)) { return none }
   worsens = if change is :shift(..) { worse_views(survey(plan), remaining) } else { [] }
   Fix { pair, change, after, also_closes: listed.size - remaining.size - 1, worsens }
+}
+
+// The pair that a change has to close, and those that a shifted window could open.
+fn pairs_at_risk(scene: Scene, listed: [Pair], pair: Pair, change: Change) -> List<Pair> {
+  claim result.has(pair) and every it in result { it == pair or not listed.has(it) }
+
+  :shift(id, _) = change else return [pair]
+  others = scene.places.keys().filter(other => other != id)
+  pairs = others.map(other => Pair { first: min(id, other), second: max(id, other) })
+  [pair] + pairs.filter(it => not listed.has(it))
 }
 
 // A change that's worth trying. `size` is how far it moves or raises something, or the area that it

@@ -193,14 +193,31 @@ pub fn winged_lot(seed: Int) -> Plan {
   (sill, is_escape) = (rng.below(2) * 90, rng.below(4) == 0)
   offer(edit plan, :window(Window { mount, sill, head: 210, is_escape }))
   for side in [-1, 1] {
-    center = Peg.near(wall.at(F64(along + side * tens(edit rng, 250, 600)), F64(tens(edit rng, -100, 220))))
+    center = Peg.near(
+      wall.at(F64(along + side * tens(edit rng, 250, 600)), F64(tens(edit rng, -100, 220)))
+    )
     footprint = Footprint { ..house.footprint, center, width: 200, depth: 200 }
-    wing = House { footprint, eaves: tens(edit rng, 200, 540), roof: 100, is_new: rng.below(2) == 0 }
+    wing = House {
+      footprint,
+      eaves: tens(edit rng, 200, 540),
+      roof: 100,
+      is_new: rng.below(2) == 0,
+    }
+
     if rng.below(2) == 0 { offer(edit plan, :house(wing)) }
   }
 
-  deck = Mount { ..mount, along: along - tens(edit rng, -30, 400), width: tens(edit rng, 120, 900), floor: 280 }
-  if rng.below(2) == 0 { offer(edit plan, :balcony(Balcony { mount: deck, depth: 60 })) }
+  deck = Mount {
+    ..mount,
+    along: along - tens(edit rng, -30, 400),
+    width: tens(edit rng, 120, 900),
+    floor: 280,
+  }
+
+  if rng.below(2) == 0 {
+    offer(edit plan, :balcony(Balcony { mount: deck, depth: 60 }))
+  }
+
   aside = F64(along + (rng.below(2) * 2 - 1) * tens(edit rng, 650, 900))
   patio = Peg.near(wall.at(aside, F64(tens(edit rng, 700, 900))))
   plus(plan, sites.square_patio(patio.x, patio.y, 200), "Patio")
@@ -237,7 +254,12 @@ pub fn drawn_row(seed: Int, is_one_house: Bool) -> Plan {
   for i in 0..5 {
     x = (i - 2) * bay
     if i == 0 or not is_one_house {
-      house = if is_one_house { sites.house_at(0, 0, width: 5 * bay) } else { sites.house_at(x, 0, width: bay) }
+      house = if is_one_house {
+        sites.house_at(0, 0, width: 5 * bay)
+      } else {
+        sites.house_at(x, 0, width: bay)
+      }
+
       home = plan.add(Part { name: "Home", shape: :house(house) })
     }
 
