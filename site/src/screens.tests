@@ -1,6 +1,10 @@
 // The report's table of the screens on the plan.
 import test_tabs { BrowserTab, css, open_tab, wait }
-import ./pages { open_whole_report }
+import ./pages { open_whole_report, open_with }
+import ./rules/lots { screened_lot }
+import ./rules/measures { meters }
+import ./rules/obstacles { obstacles_of }
+import ./rules/site_plan { Plan }
 
 with test_tabs
 
@@ -29,4 +33,30 @@ test "after Fix them all on the example, the report gives each screen's height a
     "Birch · Balcony, right |  | 1.60 m | 1.50 m",
   ]
   expect tab.texts(css(mark)) == ["S1", "S2"]
+}
+
+// The height and the length of each panel that stops views, if it isn't an ordinary fence.
+fn screens_in_the_way(plan: Plan) -> List<Text> {
+  obstacles_of(plan).filter_map(obstacle => {
+    :panel(panel) = obstacle.solid else return none
+    if plan.shape(obstacle.id) is some(:fence(fence)) and not fence.is_screen { return none }
+    [panel.top - panel.bottom, panel.run.length()]
+      .map(it => meters(it.round().to_int_clamped()))
+      .join(" | ")
+  })
+}
+
+test "on drawn lots, the report has just the screens that stop views, and marks each panel legibly" {
+  set_time_limit(120s)
+  plan = screened_lot(each(0..8))
+  tab = open_with(plan)
+  tab.click("Report")
+  cells = tab.texts(css(".screens tbody td")).chunks(4)
+  expect cells.map(row => row[2..].join(" | ")).sorted() == screens_in_the_way(plan).sorted()
+
+  marks = cells.map(row => row[1]).filter(it => not it.is_empty())
+  panels = plan.parts.count((_, part) => part.shape is :fence(fence) and fence.is_screen)
+  expect Set.of(marks).size == panels and tab.texts(css(mark)) == marks
+  boxes = tab.bounding_boxes(css("{mark}, .plan-figure .sight-badge"))
+  for box in tab.bounding_boxes(css(mark)) { expect boxes.count(it => it.overlaps(box)) == 1 }
 }
