@@ -21,7 +21,10 @@ margin, the privacy distance and the room depth are under **Rules**, below any w
 is for printing. The browser keeps one plan, which can be downloaded and opened again.
 
 The report opens at once, and each view's fixes are added as they're worked out. Until it's whole,
-it says that it's unfinished and doesn't offer Print.
+it says that it's unfinished and doesn't offer Print. If the plan has screens, the report has a table
+of their heights and lengths, even when nobody is overlooked. Each panel on the ground and each
+screened side of a balcony has a row, and an ordinary fence has none. A panel's mark, such as S1, is
+on the report's plan too. The marks are numbered afresh for each report.
 
 A house is free to look at its own patio. So a new patio goes to the nearest house only if that's an
 existing one, and otherwise starts as "No house on this plan". **Belongs to** changes that.
@@ -271,7 +274,7 @@ These are in sweep.stet. The last three are proved of how it picks among one vie
 - That the page answers while the report fills in, and offers Print only once it's whole.
 - That a screen's panels are joined at a corner. Tests look for slits on drawn patios and fences.
 - The names, heights and reasons in the warnings, and that the page and the report show them.
-- The report's table of windows.
+- The report's tables of windows and screens, and the panels' marks.
 - The percentages, the summer results, the drawings, and all of the editing and saving. That
   includes the page's handing the right plan and list to the rules.
 

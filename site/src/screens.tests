@@ -57,6 +57,7 @@ test "on drawn lots, the report has just the screens that stop views, and marks 
   marks = cells.map(row => row[1]).filter(it => not it.is_empty())
   panels = plan.parts.count((_, part) => part.shape is :fence(fence) and fence.is_screen)
   expect Set.of(marks).size == panels and tab.texts(css(mark)) == marks
+  if panels == 0 { return }
   boxes = tab.bounding_boxes(css("{mark}, .plan-figure .sight-badge"))
   for box in tab.bounding_boxes(css(mark)) { expect boxes.count(it => it.overlaps(box)) == 1 }
 }

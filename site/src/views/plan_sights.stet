@@ -1,5 +1,6 @@
 // The open views, as they're drawn on the plan.
 import ../rules/camera { Camera }
+import ../rules/geometry { Point }
 import ../rules/obstacles { Season }
 import ../rules/parts { Peg }
 import ../rules/replay { Replay }
@@ -60,9 +61,11 @@ fn dots(spots: Set<Peg>) -> Text {
   path
 }
 
+pub fn badge_point(finding: Finding) -> Point { finding.worst.line.at(0.5).xy() }
+
 // The finding's number in the list, halfway along its worst view.
 pub view SightBadge(camera: Camera, number: Int, finding: Finding, is_current: Bool, on.press) {
-  <Pin camera={camera} at={finding.worst.line.at(0.5).xy()}>
+  <Pin camera={camera} at={badge_point(finding)}>
     <g
       class="sight-badge"
       class.current={is_current}

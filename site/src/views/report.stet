@@ -14,7 +14,8 @@ import ../rules/warnings { Warning, limit_warning, warnings }
 import ./offer_words { setbacks, wording }
 import ./plan_labels { PartLabel }
 import ./plan_parts { PartDrawing, in_layers }
-import ./plan_sights { SightBadge, SightDrawing }
+import ./plan_sights { SightBadge, SightDrawing, badge_point }
+import ./screen_schedule { ScreenMarks, ScreenSchedule }
 import ./section_drawing { SectionDrawing }
 import ./stage { Stage }
 import ./window_schedule { WindowSchedule }
@@ -74,6 +75,7 @@ pub view Report(plan: Plan, findings: List<Finding>, on.close) {
       <Summary plan={plan} findings={findings}/>
     }
     <WindowSchedule plan={plan}/>
+    <ScreenSchedule plan={plan}/>
     for i, finding in findings key finding.pair {
       advice = @ready.get(i) else continue
       <Entry plan={plan} number={i + 1} finding={finding} advice={advice}/>
@@ -109,6 +111,7 @@ view PlanFigure(plan: Plan, findings: [Finding]) {
       }
       view labels() {
         for id, part in plan.parts key id { <PartLabel camera={@camera} part={part}/> }
+        <ScreenMarks plan={plan} camera={@camera} badges={findings.map(badge_point)}/>
         for i, finding in findings key finding.pair {
           <SightBadge camera={@camera} number={i + 1} finding={finding} is_current={true}/>
         }
