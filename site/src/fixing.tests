@@ -144,6 +144,16 @@ test "a preview draws the fix and the line that sets its height, and changes not
   expect tab.is_visible("sill 0.90 m") and tab.is_disabled("Undo")
 }
 
+test "the line that sets a screen's height meets it within 5 cm of its top, less the margin" {
+  (margin, height) = each((0, "1.80 m"), (10, "1.90 m"))
+  tab = open_with(sites.margin_at(sites.past_an_evergreen(), margin))
+  tab.click("Preview: Screen beside Patio")
+  expect tab.texts(css(".section-drawing .height")) == [height]
+  expect tab.is_visible("This line sets the height. In winter, it's stopped by Privacy screen.")
+  expect tab.attribute(css(".sight-line circle"), "cy")?.to_float() is some(y)
+    and 175.0 < -y <= 180.0
+}
+
 test "a balcony's screen is measured from its deck in the section" {
   tab = open_with(plus(two_houses(), sites.balcony(), "Balcony"))
   tab.click("Preview: Screen on New · Balcony")

@@ -204,3 +204,11 @@ pub fn deep_home(floor: Int, name: Str = "Bedroom") -> Plan {
   plan = plus(Plan.empty(), :house(house_at(-300, 0, depth: 1000)), "Home")
   plus(plan, window(new_home, :east, floor, along: 440), name)
 }
+
+// The highest lines to the patio slip past the evergreen, and only between the spots.
+pub fn past_an_evergreen() -> Plan {
+  trunk = Peg { x: 800, y: 300 }
+  evergreen = Tree { trunk, spread: 300, height: 700, clearance: 40, foliage: :evergreen }
+  plan = plus(limited(lone_home(), 240), square_patio(1100, 500, 300), "Patio")
+  plus(plan, :tree(evergreen), "Evergreen")
+}
