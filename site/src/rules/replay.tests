@@ -1,6 +1,9 @@
+import ./advice { advise }
 import ./fixes { Change, check }
-import ./parts { Fence, Peg }
-import ./sites { bedroom, plus, two_houses }
+import ./geometry { Run }
+import ./lots { cramped_lot, screened_lot }
+import ./parts { Balcony, Fence, Peg, Side }
+import ./sites { bedroom, margin_at, plus, two_houses, window_of }
 import ./survey { survey }
 
 fn replay_of(plan: Plan, change: Change) -> Replay {
@@ -21,4 +24,49 @@ test "a shifted window's lines start from its new place" {
   found = replay_of(plus(two_houses(), :fence(wall)), :shift(bedroom, 180))
   expect found.deciding.end.x.is_near(240.0, 1e-6)
   expect found.lines.all(it => 100.0 <= it.sight.line.from.y <= 220.0 and it.end.x < 241.0)
+}
+
+// How far a line passes under the top of each of the tallest things that a change puts in its way.
+fn gaps_under(plan: Plan, change: Change, line: Line) -> List<F64> {
+  tallest = change.screen_height()
+  tops: List<(Run, Int)> = match change {
+    :shift(..) => []
+    :raise_sill(id, height) | :obscure(id, height) => {
+      mount = window_of(plan, id).mount
+      wall = (plan.house(mount.house) else panic("it has no house")).apron(mount, 0.0).frame
+      [
+        (
+          Run { from: wall.at(-1.0, 0.0), to: wall.at(F64(mount.width + 1), 0.0) },
+          mount.floor + height,
+        ),
+      ]
+    }
+    :screen_balcony(id, screens) => {
+      some(:balcony(Balcony { mount, depth, .. })) = plan.shape(id) else panic("it isn't a balcony")
+      deck = (plan.house(mount.house) else panic("it has no house")).apron(mount, F64(depth))
+      Side.all
+        .filter(it => screens.on(it) == tallest)
+        .map(it => (it.run(deck), mount.floor + tallest))
+    }
+    :build_screens(panels) =>
+      panels.filter(it => it.height == tallest).map(it => (it.run(), tallest))
+  }
+
+  tops.filter_map(((run, top)) => F64(top) - (try run.crossing(line)).height)
+}
+
+test "on drawn lots, a preview's line is open now, and passes within 5 cm of the height less the margin" {
+  set_time_limit(120s)
+  seed = each(0..150)
+  for plan in [margin_at(cramped_lot(seed), seed % 4 * 10), screened_lot(seed)] {
+    (findings, scene) = (survey(plan), Scene.of(plan))
+    for finding in findings {
+      for offer in advise(plan, findings.map(it => it.pair), finding).offers {
+        if offer.remedy == :shift { continue }
+        Sight { viewer, target, line, .. } = replay(plan, finding, offer.fix).deciding.sight
+        expect scene.outlook(scene.places[viewer], scene.places[target], :winter).sees(line)
+        expect gaps_under(plan, offer.bare.change, line).any(gap => -0.01 < gap < 5.0)
+      }
+    }
+  }
 }
