@@ -14,6 +14,9 @@ pages are experimental, and this one has been tried only in Chromium.
 It opens on an example. Choose a view from the list to see it in plan and in cross section, and
 switch between summer and winter. **Preview** shows a fix with the line that sets its height,
 **Apply** makes it, and **Fix them all** works down the list until no view that's left has a fix.
+Preview's line passes within 5 cm of the offered height, less any margin. For a screen, that's the
+height of its tallest panel or side. If no such line is found, as for one offer on 5,000 drawn lots,
+Preview shows the highest that the fix closes, and doesn't say that it sets the height.
 
 Add parts with the toolbar and drag them about, or click one to enter its heights. **Repeat** copies
 a house to the first clear place to its east. The height limit, the escape sill height, the safety
@@ -265,6 +268,7 @@ These are in sweep.stet. The last three are proved of how it picks among one vie
 - That the fixes which are tried include the smallest sill, shift, screen and glass, or any at all
   of the first three, and that no screen goes through a house. So is the height that's given for a
   screen that would be over the limit.
+- That Preview's line passes within 5 cm of the height, on drawn lots.
 - That Fix them all comes to an end.
 - That one long house takes at most three times as long as the same row drawn as five.
 - How many other views a fix closes. So is that deciduous trees don't change that number, a shift's

@@ -2,6 +2,7 @@
 import json
 import test_tabs { css, open_tab, wait }
 import ./pages { drawn, open_with, saved_plan }
+import ./rules/lots { screened_lot }
 import ./rules/parts { Fence, Peg }
 import ./rules/sites { limited, plus, two_houses }
 
@@ -152,6 +153,15 @@ test "the line that sets a screen's height meets it within 5 cm of its top, less
   expect tab.is_visible("This line sets the height. In winter, it's stopped by Privacy screen.")
   expect tab.attribute(css(".sight-line circle"), "cy")?.to_float() is some(y)
     and 175.0 < -y <= 180.0
+}
+
+test "where no line is found that close to the top, the preview doesn't say that one sets the height" {
+  tab = open_with(screened_lot(1566))
+  tab.click(css(".findings li:nth-child(2) .finding"))
+  tab.click("Preview: Screen along the fence")
+  expect tab.texts(css(".previewed .figure")) == ["3.10 m"]
+  expect tab.texts(css("figcaption p"))
+    == ["This is one of the lines that the fix closes. In winter, it's stopped by Privacy screen."]
 }
 
 test "a balcony's screen is measured from its deck in the section" {

@@ -1,22 +1,50 @@
 // Follows a finding's open lines again once a fix is in place, to show where each now ends.
-import ./fixes { Fix }
-import ./geometry { Line, Point3, point, raised }
-import ./parts { Id, extent }
+import ./advice { Offer }
+import ./fixes { Change, Fix, changed }
+import ./geometry { Line, Point3, point, raised, tolerance }
+import ./parts { Fence, Id, Length, Screens, Side, extent }
 import ./sight { Scene }
 import ./site_plan { Plan }
-import ./survey { Finding, Sight }
+import ./survey { Finding, Sight, finding_for }
+
+// A line sets a height if it passes within this many centimeters of it. Heights go in such steps.
+const step = 5
 
 // `end` is where the line is stopped, or its own end if it's now too long to count.
 pub data Closed { sight: Sight, end: Point3, is_walled: Bool }
 
-// `deciding` is the line that set the fix's height, or for a shift, the closest that's left.
-pub data Replay { lines: List<Closed>, deciding: Closed }
+// `deciding` is a line that sets the fix's height, if one was found. Otherwise it's the highest, or
+// for a shift, the closest that's left.
+pub data Replay { lines: List<Closed>, deciding: Closed, sets_height: Bool }
 
-pub fn replay(plan: Plan, finding: Finding, fix: Fix) -> Replay {
+pub fn replay(plan: Plan, finding: Finding, offer: Offer) -> Replay {
+  lines = followed(plan, offer.fix, finding.sights)
+  setting = setting_height(plan, offer, lines)
+
+  // The highest line is the last that a rising sill or screen would stop. After a shift, some lines
+  // miss the glass only because they're now at a slant, and those show nothing about the fix.
+  deciding = (if setting.is_empty() { lines } else { setting }).min_by(it => {
+    rank = if offer.fix.change is :shift(_, _) {
+      if it.is_walled { 1 } else { 0 }
+    } else {
+      -it.end.z.round().to_int_clamped(0, extent)
+    }
+
+    (rank, it.sight.line.length().ordered_bits())
+  })
+
+  Replay {
+    deciding: deciding else panic("a finding has a line"),
+    lines,
+    sets_height: not setting.is_empty(),
+  }
+}
+
+fn followed(plan: Plan, fix: Fix, sights: [Sight]) -> List<Closed> {
   scene = Scene.of(fix.after)
   (first, second) = (scene.places[fix.pair.first], scene.places[fix.pair.second])
   (outward, back) = (scene.outlook(first, second, :winter), scene.outlook(second, first, :winter))
-  lines = finding.sights.map(sight => {
+  sights.map(sight => {
     line = Line {
       from: sight.line.from + movement(plan, fix, sight.viewer),
       to: sight.line.to + movement(plan, fix, sight.target),
@@ -29,21 +57,53 @@ pub fn replay(plan: Plan, finding: Finding, fix: Fix) -> Replay {
       is_walled: verdict is :walled(..),
     }
   })
-
-  // The highest line is the last that a rising sill or screen would stop. After a shift, some lines
-  // miss the glass only because they're now at a slant, and those show nothing about the fix.
-  deciding = lines.min_by(it => {
-    rank = if fix.change is :shift(_, _) {
-      if it.is_walled { 1 } else { 0 }
-    } else {
-      -it.end.z.round().to_int_clamped(0, extent)
-    }
-
-    (rank, it.sight.line.length().ordered_bits())
-  })
-
-  Replay { deciding: deciding else panic("a finding has a line"), lines }
 }
+
+// The lines that set an offer's height. If none of the finding's `lines` does, the height was set
+// between the spots, by a line that gets past a fix that's a step lower.
+fn setting_height(plan: Plan, offer: Offer, lines: [Closed]) -> List<Closed> {
+  top = top_of(plan, offer.bare.change) else return []
+  listed = lines.filter(it => it.ends_just_under(top))
+  if not listed.is_empty() { return listed }
+
+  lower = changed(plan, a_step_lower(offer.bare.change))
+  left = finding_for(Scene.of(lower), offer.fix.pair) else return []
+  followed(plan, offer.fix, left.sights).filter(it => it.ends_just_under(top))
+}
+
+// A line that runs to its own end isn't stopped at all.
+fn Closed.ends_just_under(self, top: Int) -> Bool {
+  @end != @sight.line.at(1.0) and F64(top - step) < @end.z - tolerance <= F64(top)
+}
+
+// How far above the ground a change reaches. A shift has no height.
+fn top_of(plan: Plan, change: Change) -> Int? {
+  match change {
+    :shift(..) => none
+    :raise_sill(id, height) | :obscure(id, height) => (try plan.shape(id)?.mount()).floor + height
+    :screen_balcony(id, screens) => (try plan.shape(id)?.mount()).floor + screens.tallest()
+    :build_screens(_) => change.screen_height()
+  }
+}
+
+// Of a screen, only the tallest panels or sides come down.
+fn a_step_lower(change: Change) -> Change {
+  match change {
+    :shift(..) => change
+    :raise_sill(id, sill) => :raise_sill(id, step_under(sill))
+    :obscure(id, height) => :obscure(id, step_under(height))
+    :screen_balcony(id, screens) => {
+      heights = Side.all.map(side => min(screens.on(side), step_under(screens.tallest())))
+      :screen_balcony(id, Screens { left: heights[0], front: heights[1], right: heights[2] })
+    }
+    :build_screens(panels) => :build_screens(panels.map(it => Fence {
+      ..it,
+      height: min(it.height, step_under(change.screen_height())),
+    }))
+  }
+}
+
+fn step_under(height: Length) -> Length { (height - 1) / step * step }
 
 // A shifted window takes the person behind it along.
 fn movement(plan: Plan, fix: Fix, place: Id) -> Point3 {

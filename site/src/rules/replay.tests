@@ -1,27 +1,33 @@
-import ./advice { advise }
-import ./fixes { Change, check }
+import ./advice { Remedy, advise }
+import ./fixes { Proposal, check }
 import ./geometry { Run }
 import ./lots { cramped_lot, screened_lot }
 import ./parts { Balcony, Fence, Peg, Side }
 import ./sites { bedroom, margin_at, plus, two_houses, window_of }
 import ./survey { survey }
 
-fn replay_of(plan: Plan, change: Change) -> Replay {
+fn replay_of(plan: Plan, remedy: Remedy, change: Change) -> Replay {
   finding = survey(plan)[0]
   fix = check(plan, [finding.pair], finding.pair, change) else panic("the change doesn't work")
-  replay(plan, finding, fix)
+  replay(plan, finding, Offer { remedy, fix, size: 0, bare: Proposal { change, size: 0 } })
 }
 
 test "a raised sill stops every line at the wall, and the one to the patio's far side is highest" {
-  found = replay_of(two_houses(), :raise_sill(bedroom, 150))
+  found = replay_of(two_houses(), :sill, :raise_sill(bedroom, 150))
   expect found.lines.all(it => it.end.x.abs() < 1e-6)
   expect found.deciding.sight.line.to.x == 840.0
   expect found.deciding.end.z.is_near(426.33, 0.01)
 }
 
+test "no line is said to set a height that's more than 5 cm over them all" {
+  (sill, sets_height) = each((151, true), (152, false))
+  found = replay_of(two_houses(), :sill, :raise_sill(bedroom, sill))
+  expect found.sets_height == sets_height and found.deciding.end.z.is_near(426.33, 0.01)
+}
+
 test "a shifted window's lines start from its new place" {
   wall = Fence { from: Peg { x: 240, y: 10 }, to: Peg { x: 240, y: 300 }, height: 600 }
-  found = replay_of(plus(two_houses(), :fence(wall)), :shift(bedroom, 180))
+  found = replay_of(plus(two_houses(), :fence(wall)), :shift, :shift(bedroom, 180))
   expect found.deciding.end.x.is_near(240.0, 1e-6)
   expect found.lines.all(it => 100.0 <= it.sight.line.from.y <= 220.0 and it.end.x < 241.0)
 }
@@ -63,7 +69,9 @@ test "on drawn lots, a preview's line is open now, and passes within 5 cm of the
     for finding in findings {
       for offer in advise(plan, findings.map(it => it.pair), finding).offers {
         if offer.remedy == :shift { continue }
-        Sight { viewer, target, line, .. } = replay(plan, finding, offer.fix).deciding.sight
+        found = replay(plan, finding, offer)
+        Sight { viewer, target, line, .. } = found.deciding.sight
+        expect found.sets_height
         expect scene.outlook(scene.places[viewer], scene.places[target], :winter).sees(line)
         expect gaps_under(plan, offer.bare.change, line).any(gap => -0.01 < gap < 5.0)
       }

@@ -37,7 +37,7 @@ pub live shown_findings = if @preview is some(offer) {
 }
 
 pub live closed_lines: Replay? = if @preview is some(offer) and focus.finding is some(finding) {
-  replay(document.plan, finding, offer.fix)
+  replay(document.plan, finding, offer)
 } else {
   none
 }

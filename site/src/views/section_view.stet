@@ -48,6 +48,7 @@ fn introduction(sight: Sight) -> Text {
     none if focus.finding is none => "No view is open. Here's one that's closed."
     none => "The worst view is {meters(sight.length)} long."
     some(:shift) => "This line is from the window's new place."
-    else => "This line sets the height."
+    some(_) if fixing.closed_lines?.sets_height == true => "This line sets the height."
+    else => "This is one of the lines that the fix closes."
   }
 }
