@@ -19,15 +19,16 @@ height of its tallest panel or side. If no such line is found, as for one offer 
 Preview shows the highest that the fix closes, and doesn't say that it sets the height.
 
 Add parts with the toolbar and drag them about, or click one to enter its heights. **Repeat** copies
-a house to the first clear place to its east. The height limit, the escape sill height, the safety
-margin, the privacy distance and the room depth are under **Rules**, below any warnings. **Report**
-is for printing. The browser keeps one plan, which can be downloaded and opened again.
+a house to its east, at the first place that's clear of houses and patios. The height limit, the
+escape sill height, the safety margin, the privacy distance and the room depth are under **Rules**,
+below any warnings. **Report** is for printing. The browser keeps one plan, which can be downloaded
+and opened again.
 
 The report opens at once, and each view's fixes are added as they're worked out. Until it's whole,
-it says that it's unfinished and doesn't offer Print. If the plan has screens, the report has a table
-of their heights and lengths, even when nobody is overlooked. Each panel on the ground and each
-screened side of a balcony has a row, and an ordinary fence has none. A panel's mark, such as S1, is
-on the report's plan too. The marks are numbered afresh for each report.
+it says that it's unfinished and doesn't offer Print. If the plan has screens, the report has a
+table of their heights and lengths, even when nobody is overlooked. Each panel on the ground and
+each screened side of a balcony has a row, and an ordinary fence has none. A panel's mark, such as
+S1, is on the report's plan too. The marks are numbered afresh for each report.
 
 A house is free to look at its own patio. So a new patio goes to the nearest house only if that's an
 existing one, and otherwise starts as "No house on this plan". **Belongs to** changes that.
@@ -51,10 +52,10 @@ Wherever the page or the report says that nobody is overlooked, it warns of thes
   seen" is the share of the overlooked place where a person can be seen. Where two new homes see
   each other, it's that of the more exposed place.
 - A screen's height is from what it stands on, which is the ground or a balcony's deck. It's tried
-  on the balcony, along the fences, at the patio's edge and 1 m outside each window, and stops at
-  any house that's in its way. It isn't kept clear of trees or decks. A balcony's left and right are
-  as they're seen from outside. Heights go in steps of 5 cm, and shifts in steps of 10 cm. An
-  existing house's windows are never changed.
+  on the balcony, along the fences, at the patio's edge and 1 m outside each window. On the ground
+  it stops at any house that's in its way. It isn't kept clear of trees or decks. A balcony's left
+  and right are as they're seen from outside. Heights go in steps of 5 cm, and shifts in steps of 10
+  cm. An existing house's windows are never changed.
 - **A window is shifted only to a usable place,** and the offer is the smallest such shift. It keeps
   20 cm from the corners of its wall and from other windows. No other house is in the space that
   would be its way out (see below), whether it's marked or not. Fences and screens there matter only
@@ -148,6 +149,13 @@ height of each fix. It starts at 0, also for a plan that was saved without one.
 
 - **People off to one side of a window aren't tried,** and nor is anyone beyond the room depth.
   Rooms aren't drawn, so all have the same depth, and no inside wall hides anyone.
+- **People look out only while standing, and from the front row.** So a window whose top is under
+  their eyes can be called harmless, though someone seated would see out. So can one with a high
+  sill, which someone further back in the room would see upward through.
+- **A raised patio stops no view,** though the section draws it solid. What its floor would hide
+  counts as seen.
+- **A wing counts as another home,** so it overlooks its own house's patio. The only switch for that
+  also stops protecting the other new homes.
 - **There are no lot lines,** and a fence has no owner. Fix them all takes a screen that names no
   neighbor to need nobody's agreement. That includes one that's nearer to their window than 1 m, or
   that only crosses the line where a screen outside it would go.
@@ -156,12 +164,25 @@ height of each fix. It starts at 0, also for a plan that was saved without one.
   On 8,000 drawn lots, with people tried 12 cm apart in rooms from 1.5 to 6 m deep, one of 14,079
   offers left such a view, and no pair was missed. It's more common on crowded lots.
 - **A screen isn't cut short to miss a way out.** If any of it would be in one, it's ruled out.
+- **A balcony's screen isn't cut short at a house.** One that's drawn into a wing is offered a
+  screen along its whole side, through the wing.
+- **The height that's given for a screen over the limit isn't checked.** On 4 of 8,000 crowded lots,
+  no screen was offered once the limit had been raised to it.
+- **Fix them all can keep a screen that a later fix makes needless.**
+- **The margin is only for the view that a fix is for.** Another view that it closes may have less
+  to spare, and the page doesn't say so.
+- **Repeat keeps only the house itself clear, and only of houses and patios.** The copy can land on
+  a balcony, a fence, a screen or a tree, and its own balconies can land on anything.
+- **The report doesn't say where a window was shifted to,** except by drawing it. "Fixes made" does,
+  until the next edit or reload. The report also gives a view that goes both ways as "From" one home
+  "Into" the other.
 - **Large sites are slow,** since every change traces the whole site again. With 12 houses and 116
   views, a step of a drag took about a quarter of a second, Fix them all took 25 seconds, and the
-  report took 50 to 60 to fill in. The largest balcony over the largest patio takes about 4 seconds.
-  With a safety margin each fix is checked twice, so Fix them all and the report take about half as
-  long again. A row of five homes that's drawn as one 40 m house takes up to about twice as long as
-  it does as five houses.
+  report took 50 to 60 to fill in. The largest balcony over the largest patio takes about 4 seconds,
+  or 6 with a 30 m privacy distance and a margin. With a safety margin each fix is checked twice, so
+  Fix them all and the report take about half as long again. A row of five homes that's drawn as one
+  40 m house takes up to about twice as long as it does as five houses.
+- A length with three decimals, even "2.400", is turned down with just "This isn't valid."
 - A notice keeps its words while it shows, even if the plan changes meanwhile.
 - The ground is level, and lengths are in meters. This is an aid to design, and doesn't check any
   building code.
@@ -252,11 +273,12 @@ These are in sweep.stet. The last three are proved of how it picks among one vie
   a slow model that walks along each line, on the example and on drawn lots with balcony screens.
 - What's in a way out. Tests try each edge by hand, and compare it with the slow model on cramped
   lots, before and after each fix.
+- That the shift on offer is the smallest to a usable place, on drawn lots with wings and balconies.
 - That plans with no obscured glass and no escape window get the list and the offers that they got
   before, with glass added, on 200 drawn lots.
 - That a margin of 0 gives the list, the offers and the reasons that there were before, on 200
-  cramped lots. So is that a margin changes no percentage and no reason, and that the ways out
-  which stop it are the slow model's.
+  cramped lots, but for two reasons about shifts against a house. So is that a margin changes no
+  percentage and no reason, and that the ways out which stop it are the slow model's.
 - That glass comes last and loses ties, and the reasons that are given for what's ruled out.
 - That the spots reach a room's whole depth. So is that a room with no depth past its front row gets
   the answers that one row always gave, on 200 drawn lots.
@@ -266,7 +288,7 @@ These are in sweep.stet. The last three are proved of how it picks among one vie
   the shortest. Tests try people 12 cm apart on drawn lots, indoors and out, in both seasons and
   after each fix, and try lines in the areas that it takes to be closed.
 - That the fixes which are tried include the smallest sill, shift, screen and glass, or any at all
-  of the first three, and that no screen goes through a house. So is the height that's given for a
+  of the first three, and that no panel goes through a house. So is the height that's given for a
   screen that would be over the limit.
 - That Preview's line passes within 5 cm of the height, on drawn lots.
 - That Fix them all comes to an end.
@@ -274,7 +296,8 @@ These are in sweep.stet. The last three are proved of how it picks among one vie
 - How many other views a fix closes. So is that deciduous trees don't change that number, a shift's
   warnings, or the order of the list and the offers.
 - Whether a panel stands at a patio or a window. Tests try each edge by hand, and walk along the
-  panels on drawn lots. So are the words and places of each caution and warning.
+  panels on drawn lots.
+- The words and places of each caution and warning.
 - That the page answers while the report fills in, and offers Print only once it's whole.
 - That a screen's panels are joined at a corner. Tests look for slits on drawn patios and fences.
 - The names, heights and reasons in the warnings, and that the page and the report show them.
@@ -284,10 +307,11 @@ These are in sweep.stet. The last three are proved of how it picks among one vie
 
 ## The code
 
-site/src/rules has the model and the geometry, with no page in them. The search between the spots
-is in glimpses.stet, ways out are in escape.stet, the safety margin is in margin.stet, and the steps
-of the longer proofs are in lemmas/. site/src/state has what the page remembers, and site/src/views
-draws it. The page tests are at the top of site/src.
+site/src/rules has the model and the geometry, with no page in them. The search between the spots is
+in glimpses.stet, ways out are in escape.stet, usable places are in shifting.stet, whose consent a
+screen needs is in consent.stet, the safety margin is in margin.stet, and the steps of the longer
+proofs are in lemmas/. site/src/state has what the page remembers, and site/src/views draws it. The
+page tests are at the top of site/src.
 
 It uses Stet's look, data_table, panes, tree_view, gestures, undo, uploads, icons, dialog, toasts,
 tabs, menus, tooltips and shortcuts. From extra/zoomable it takes only the buttons, since that frame
