@@ -1,11 +1,12 @@
 // Gathers the fixes for one finding: the smallest of each kind that passes the check.
-import ./consent { neighbors_at }
+import ./consent { neighbors_at, stands_at }
 import ./fixes {
   Change, Fix, Proposal, check, has_same_pairs, has_sound_trees, is_checked, is_sound,
   passes_on_both, same_smallest, smallest,
 }
 import ./margin { is_only_higher, with_margin }
 import ./parts { Id, Window }
+import ./places { is_of_new_home }
 import ./screen_proposals { Exposure, Siting, screen_proposals }
 import ./sight { stand_alike }
 import ./site_plan { Plan, SafetyMargin }
@@ -25,10 +26,20 @@ pub fn Offer.is_glass(self) -> Bool { @remedy == :glass and @fix.change is :obsc
 
 // The houses of the neighbors who would have to agree, with none for a patio of no house.
 pub fn Offer.neighbors(self, plan: Plan) -> List<Id?> {
-  if @remedy is :screen(siting) { neighbors_at(plan, siting, @fix.change) } else { [] }
+  site = if @remedy is :screen(siting) { siting.place() } else { none }
+  neighbors_at(plan, site, @fix.change)
 }
 
-pub fn Offer.needs_consent(self, plan: Plan) -> Bool { not @neighbors(plan).is_empty() }
+pub fn Offer.needs_consent(self, plan: Plan) -> Bool {
+  claim if @is_glass() { not result }
+  claim if @fix.change is :build_screens(panels) and not result {
+    every id, part in plan.parts {
+      is_of_new_home(plan, id) or every panel in panels { not stands_at(plan, panel, part.shape) }
+    }
+  }
+
+  not @neighbors(plan).is_empty()
+}
 
 // A change that would have been offered, if it didn't spoil this escape window.
 pub data RuledOut { remedy: Remedy, change: Change, size: Int, window: Id }

@@ -4,7 +4,7 @@ import ./fixes { Change }
 import ./geometry { Rectangle, Run }
 import ./parts { Fence, Id, Shape }
 import ./places { is_of_new_home }
-import ./screen_proposals { Siting, run_outside }
+import ./screen_proposals { run_outside }
 import ./site_plan { Plan }
 import ./solids { Block }
 
@@ -14,35 +14,30 @@ const rounding = 1.0
 // They're rounded a few times over, so one that's put along an edge may be this far to one side.
 const drift = 3.0
 
-// Their houses, each once. A patio of no house has none.
-pub fn neighbors_at(plan: Plan, siting: Siting, change: Change) -> List<Id?> {
+// The houses of those neighbors, each once, with none for a patio of no house. `site` is the place
+// that the offer's title names, if there is one.
+pub fn neighbors_at(plan: Plan, site: Id?, change: Change) -> List<Id?> {
+  claim every home: Id? { result.count(it => it == home) <= 1 }
   claim every home: Id? {
-    result.count(it => it == home)
-      == if any id, part in plan.parts {
-        plan.home_of(id) == home
-          and not is_of_new_home(plan, id)
-          and (siting.place() == id
-            or (change is :build_screens(panels)
-              and any panel in panels { stands_at(plan, panel, part.shape) }))
-      } {
-        1
-      } else {
-        0
-      }
+    result.has(home) == any id, part in plan.parts {
+      plan.home_of(id) == home
+        and not is_of_new_home(plan, id)
+        and (site == id or builds_at(plan, change, part.shape))
+    }
   }
 
   var homes = List<Id?>()
   for id, part in plan.parts {
     home = plan.home_of(id)
     if homes.has(home) or (home is some(house) and plan.house(house)?.is_new == true) { continue }
-    if siting.place() == id
-        or (change is :build_screens(panels)
-          and panels.any(it => stands_at(plan, it, part.shape))) {
-      homes.push(home)
-    }
+    if site == id or builds_at(plan, change, part.shape) { homes.push(home) }
   }
 
   homes
+}
+
+fn builds_at(plan: Plan, change: Change, shape: Shape) -> Bool {
+  change is :build_screens(panels) and panels.any(panel => stands_at(plan, panel, shape))
 }
 
 // Whether a panel is in a patio, along its edge, or where a screen outside a window goes.

@@ -108,7 +108,6 @@ fn best_of(plan: Plan, offers: [Offer]) -> Offer? {
 
   // It puts no panel at a neighbor's patio or window, if it can obscure the glass.
   claim if result is some(best)
-      and best.remedy is :screen(_)
       and best.fix.change is :build_screens(panels)
       and any offer in offers { offer.is_glass() } {
     every id, part in plan.parts {

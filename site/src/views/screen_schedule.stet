@@ -104,7 +104,9 @@ fn marks_for(plan: Plan, camera: Camera, badges: [Point]) -> List<Mark> {
 
     // The panel's height is written just under it.
     var at = middle + step * if step.y > 0.0 { 1.7 } else { 0.7 }
-    while taken.any(it => (it.x - at.x).abs() < room.x - 1.0 and (it.y - at.y).abs() < room.y - 1.0) {
+    while taken.any(
+      it => (it.x - at.x).abs() < room.x - 1.0 and (it.y - at.y).abs() < room.y - 1.0
+    ) {
       at = at + step
     }
 
