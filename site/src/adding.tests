@@ -91,7 +91,7 @@ test "a home is added by the keyboard, and repeated" {
 }
 
 test "a house at the site's east edge isn't repeated" {
-  plan = sites.plus(Plan.empty(), sites.house(19_500, is_new: true), "Last")
+  plan = sites.plus(Plan.empty(), :house(sites.house(19_500)), "Last")
   tab = open_with(plan)
   tab.click(drawn("Last", ".slope"))
   tab.click("Repeat")

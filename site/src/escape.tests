@@ -5,7 +5,7 @@ import ./pages { drawn, enter, inspect, open_whole_report, open_with, saved_plan
 import ./rules/example { example }
 import ./rules/parts { Balcony }
 import ./rules/sites {
-  bedroom, both_new, escape_sill_at, face_to_face, fence_by_wall, kitchen, marked, obscured, plus,
+  bedroom, both_new, escape_sill_at, face_to_face, fence, kitchen, marked, obscured, plus,
   window_of,
 }
 
@@ -80,18 +80,18 @@ test "a sill stays when the escape sill height is lowered past it, and is warned
 test "a fence in an escape window's way out is warned of, if it's higher than the sill" {
   set_time_limit(120s)
   plan = marked(face_to_face(), bedroom)
-  expect warnings(open_with(plus(plan, fence_by_wall(80, 90), "Fence"))).is_empty()
-  expect warnings(open_with(plus(plan, fence_by_wall(80, 120), "Fence")))
+  expect warnings(open_with(plus(plan, fence(80, 90), "Fence"))).is_empty()
+  expect warnings(open_with(plus(plan, fence(80, 120), "Fence")))
     == [one_window, "Home · Bedroom: its way out is blocked by Fence"]
-  expect warnings(open_with(plus(face_to_face(), fence_by_wall(80, 120)))).is_empty()
+  expect warnings(open_with(plus(face_to_face(), fence(80, 120)))).is_empty()
 }
 
 test "each escape window is named once with every reason, beside the screens over the limit" {
   set_time_limit(120s)
   var plan = escape_sill_at(marked(marked(face_to_face(), bedroom), kitchen), 80)
-  plan = plus(plus(plan, fence_by_wall(80, 120), "Fence"), fence_by_wall(40, 100), "Gate")
-  plan = plus(plan, fence_by_wall(-900, 250), "Trellis")
-  if edit plan.parts[7].shape is :fence(fence) { fence.is_screen = true }
+  plan = plus(plus(plan, fence(80, 120), "Fence"), fence(40, 100), "Gate")
+  plan = plus(plan, fence(-900, 250), "Trellis")
+  if edit plan.parts[7].shape is :fence(trellis) { trellis.is_screen = true }
   tab = open_with(plan)
   tab.click("Apply: Obscure the glass")
   too_high = "its 0.90 m sill is over the 0.80 m escape sill height"
@@ -141,7 +141,7 @@ test "an escape window is offered glass with a caution, and is told how high its
 }
 
 test "a screen in a way out is explained, and those that are further off are still offered" {
-  tab = open_with(plus(marked(face_to_face(), bedroom), fence_by_wall(80, 90)))
+  tab = open_with(plus(marked(face_to_face(), bedroom), fence(80, 90)))
   expect tab.texts(css(".offer h3")).sorted()
     == ["Obscure the glass", "Screen outside Home · Bedroom", "Screen outside No. 9 · Kitchen"]
   expect reasons(tab) == [
@@ -152,7 +152,7 @@ test "a screen in a way out is explained, and those that are further off are sti
 }
 
 test "a shift to where the way out is blocked is explained" {
-  plan = plus(face_to_face(), fence_by_wall(60, 180, to: -70))
+  plan = plus(face_to_face(), fence(60, 180, from: -300, to: -70))
   unmarked = open_with(plan)
   expect offers(unmarked)[..2] == ["Shift the window", "1.50 m"]
   expect unmarked.is_visible("Home · Bedroom moves north along its wall, at the same height.")

@@ -1,7 +1,7 @@
 // The list of overlooking pairs, and their lines on the plan.
 import test_tabs { css }
 import ./pages { open_with }
-import ./rules/sites { behind_a_gap, neighbor, plus, replacing, two_houses }
+import ./rules/sites { behind_a_gap, neighbor, plus, two_houses }
 
 with test_tabs
 
@@ -26,7 +26,7 @@ test "a view behind a deciduous tree stays in the list in summer, and its fan go
 }
 
 test "two new windows that face each other take one row" {
-  var plan = replacing(two_houses(), neighbor, sites.house(1200, is_new: true))
+  var plan = sites.both_new(two_houses())
   plan.remove(sites.patio)
   tab = open_with(plus(plan, sites.window(neighbor, :west, 280), "Study"))
   expect tab.texts(css(".places span")) == ["faces No. 9 · Study"]

@@ -3,7 +3,7 @@ import json
 import test_tabs { css, open_tab, wait }
 import ./pages { drawn, open_with, saved_plan }
 import ./rules/lots { screened_lot }
-import ./rules/parts { Fence, Peg }
+import ./rules/parts { Peg }
 import ./rules/sites { limited, plus, two_houses }
 
 with test_tabs
@@ -37,8 +37,8 @@ test "a screen that's over the limit is explained, and can't be applied" {
 }
 
 test "a shift says how far and which way" {
-  wall = Fence { from: Peg { x: 240, y: 10 }, to: Peg { x: 240, y: 300 }, height: 600 }
-  tab = open_with(plus(two_houses(), :fence(wall)))
+  wall = sites.fence(240, 600, from: 10, to: 300)
+  tab = open_with(plus(two_houses(), wall))
   expect tab.texts(css(".figure"))[0] == "1.60 m"
   expect tab.is_visible("New · Bedroom moves south along its wall, at the same height.")
   tab.click("Preview: Shift the window")

@@ -4,8 +4,7 @@ import test_tabs { BrowserTab, css, open_tab, wait }
 import ./pages { enter, open_whole_report, open_with, saved_plan }
 import ./rules/parts { Balcony, Mount, Screens }
 import ./rules/sites {
-  altering, bedroom, face_to_face, fence_by_wall, limited, margin_at, new_home, obscured, plus,
-  replacing,
+  altering, bedroom, face_to_face, fence, limited, margin_at, new_home, obscured, plus, replacing,
 }
 
 with test_tabs
@@ -93,7 +92,7 @@ test "glass stops at the window's top, and says nothing of a margin if none fits
 
 test "a screen is built with its margin, and gets nothing added once it's lowered by that" {
   set_time_limit(120s)
-  tab = open_with(margin_at(plus(face_to_face(), fence_by_wall(80, 90)), 7))
+  tab = open_with(margin_at(plus(face_to_face(), fence(80, 90)), 7))
   detail = "1.72 m high and 1.70 m long. It adds 1.4 m². That includes a 0.07 m margin."
   expect offers(tab).has("Screen along the fence | 1.72 m | {detail}")
   tab.click("Fix them all")
@@ -123,7 +122,7 @@ test "a balcony gets the margin on just the side that's screened" {
 }
 
 test "a shift gets no margin" {
-  tab = open_with(margin_at(plus(face_to_face(), fence_by_wall(60, 180, to: -70)), 20))
+  tab = open_with(margin_at(plus(face_to_face(), fence(60, 180, from: -300, to: -70)), 20))
   expect offers(tab)[0]
     == "Shift the window | 1.50 m | Home · Bedroom moves north along its wall, at the same height."
 }

@@ -3,7 +3,7 @@ import test_tabs { BrowserTab, css, wait }
 import ./pages { open_whole_report, open_with, saved_plan }
 import ./rules/parts { Footprint, Id, Patio, Peg, Shape }
 import ./rules/site_plan { Plan }
-import ./rules/sites { bedroom, house_at, limited, lone_home, neighbor, new_home, obscured, plus }
+import ./rules/sites { bedroom, house, limited, lone_home, neighbor, new_home, obscured, plus }
 
 with test_tabs
 
@@ -13,9 +13,7 @@ fn patio_of(home: Id?, x: Int, side: Int, y: Int = 0) -> Shape {
   :patio(Patio { footprint: Footprint { center: Peg { x, y }, width: side, depth: side }, home })
 }
 
-fn with_no_9(plan: Plan, x: Int) -> Plan {
-  plus(plan, :house(house_at(x, 0, is_new: false)), "No. 9")
-}
+fn with_no_9(plan: Plan, x: Int) -> Plan { plus(plan, :house(house(x, is_new: false)), "No. 9") }
 
 // Each screen that's on offer, with its height and its cautions.
 fn screens(tab: BrowserTab) -> List<Text> {
@@ -103,7 +101,7 @@ test "one that's clear of the patio names nobody, and is what Fix them all build
 }
 
 test "a screen through several patios names each of their owners once" {
-  var plan = plus(beside_large_patio(340), :house(house_at(1000, 900, is_new: false)), "No. 11")
+  var plan = plus(beside_large_patio(340), :house(house(1000, y: 900, is_new: false)), "No. 11")
   for (home, y) in [(some(5), -100), (some(5), 0), (none, 100), (none, 200), (some(new_home), 50)] {
     plan = plus(plan, patio_of(home, 100, 100, y: y))
   }

@@ -5,7 +5,7 @@ import ./pages { open_whole_report, open_with }
 import ./rules/lots { drawn_lot }
 import ./rules/parts { Part }
 import ./rules/site_plan { Plan }
-import ./rules/sites { bedroom, face_to_face, marked, neighbor, obscured, plus, two_houses }
+import ./rules/sites { bedroom, face_to_face, marked, obscured, plus, two_houses }
 
 with test_tabs
 
@@ -24,7 +24,7 @@ test "the report has a row, a section and the fixes for each view" {
 }
 
 test "a report with nothing in it says so, and says what wasn't checked" {
-  var plan = sites.replacing(two_houses(), neighbor, sites.house(1200, is_new: true))
+  var plan = sites.both_new(two_houses())
   plan.settings.protects_new_homes = false
   tab = open_with(plan)
   tab.click("Report")
@@ -61,7 +61,8 @@ test "the table has each new home's windows together, and those obscured just to
 test "the table has every window, even those that are out of sight" {
   var plan = Plan.empty()
   for i in 0..20 {
-    home = plan.add(Part { name: "Home {i}", shape: sites.house(i * 1900 - 19_000, is_new: true) })
+    home =
+      plan.add(Part { name: "Home {i}", shape: :house(sites.house(i * 1900 - 19_000, depth: 800)) })
     for along in [0, 150, 300, 450, 600] {
       plan = plus(plan, sites.window(home, :east, 0, along: along))
     }

@@ -3,7 +3,7 @@ import test_tabs { BrowserTab, css, wait }
 import ./pages { enter, open_with, saved_plan }
 import ./rules/example { example }
 import ./rules/site_plan { Plan }
-import ./rules/sites { neighbor, replacing, two_houses }
+import ./rules/sites { two_houses }
 
 with test_tabs
 
@@ -57,7 +57,7 @@ test "a taller person, or one who's nearer the glass, needs a higher sill" {
 }
 
 test "the new homes can be left out" {
-  tab = open_rules(replacing(two_houses(), neighbor, sites.house(1200, is_new: true)))
+  tab = open_rules(sites.both_new(two_houses()))
   expect tab.is_visible("Ways to close this view")
   tab.click("Protect the new homes from each other")
   expect not tab.is_visible("Ways to close this view")

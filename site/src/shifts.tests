@@ -2,9 +2,8 @@
 import test_tabs { BrowserTab, css, open_tab, wait }
 import ./pages { open_with, saved_plan }
 import ./rules/parts { Balcony, House, Mount }
-import ./rules/site_plan { Plan }
 import ./rules/sites {
-  altering, bedroom, deep_home, house_at, new_home, plus, square_patio, window_of,
+  altering, bedroom, deep_home, house, new_home, plus, square_patio, window_of,
 }
 
 with test_tabs
@@ -23,7 +22,7 @@ fn expect_shift_north(tab: BrowserTab, name: Str, distance: Str) {
 
 // It stands against the home's east wall, from 1 to 5 m north.
 fn wing(is_new: Bool = true) -> House {
-  house_at(200, -300, width: 400, depth: 400, is_new: is_new)
+  house(200, y: -300, width: 400, depth: 400, is_new: is_new)
 }
 
 test "a window isn't shifted against a wing or a neighbor's wall, so Fix them all screens it" {

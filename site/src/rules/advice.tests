@@ -68,8 +68,8 @@ test "leaves don't make a screen any smaller" {
 
 test "no screen is put through a house" {
   // The annex takes in the south end of the patio's west edge.
-  var annex = plus(limited(two_houses(), 300), sites.house(500, is_new: false))
-  if edit annex.parts[5].shape is :house(house) { house.footprint.center.y = 500 }
+  annex =
+    plus(limited(two_houses(), 300), :house(sites.house(500, y: 500, depth: 800, is_new: false)))
   expect change_for(advice_for(annex), :screen(:beside_patio(patio))) == panel(515, 100, -123, 270)
 }
 
@@ -120,14 +120,7 @@ test "a balcony's low screen is raised, and only what's added counts" {
 
 test "a screen can run on from one fence to the next" {
   var plan = limited(two_houses(), 300)
-  for end in [-1000, 1000] {
-    plan = plus(plan, :fence(Fence {
-      from: Peg { x: 450, y: 0 },
-      to: Peg { x: 450, y: end },
-      height: 180,
-    }))
-  }
-
+  for end in [-1000, 1000] { plan = plus(plan, sites.fence(450, 180, from: 0, to: end)) }
   expect change_for(advice_for(plan), :screen(:on_fence)) is some(:build_screens(panels))
     and panels.map(panel => (panel.from.y, panel.to.y, panel.height))
       == [(0, -118, 290), (0, 118, 290)]
@@ -135,18 +128,16 @@ test "a screen can run on from one fence to the next" {
 
 // The neighbor's north wall is at y = 50. The patio and the fence run on `overlap` past it.
 fn against_a_wall(overlap: Int) -> Plan {
-  house = Footprint { center: Peg { x: 700, y: 350 }, width: 900, depth: 600 }
+  house = sites.house(700, y: 350, width: 900, roof: 0, is_new: false)
   paving = Footprint {
     center: Peg { x: 700, y: overlap / 2 - 100 },
     width: 300,
     depth: 300 + overlap,
   }
 
-  fence = Fence { from: Peg { x: 450, y: -600 }, to: Peg { x: 450, y: 50 + overlap }, height: 180 }
-  var plan =
-    plus(sites.lone_home(), :house(House { footprint: house, eaves: 540, roof: 0, is_new: false }))
+  var plan = plus(sites.lone_home(), :house(house))
   plan = plus(plan, :patio(Patio { footprint: paving, home: neighbor }))
-  plus(plan, :fence(fence))
+  plus(plan, sites.fence(450, 180, from: -600, to: 50 + overlap))
 }
 
 test "a screen stops at the wall, though its fence or its patio is drawn into the house" {
@@ -161,17 +152,12 @@ test "a screen stops at the wall, though its fence or its patio is drawn into th
 // The fence and the patio both run into the neighbor's house, and the fence may run right through.
 fn hemmed_in(seed: Int) -> Plan {
   var rng = random.new(seed)
-  house = Footprint {
-    center: Peg { x: 700, y: 330 + rng.below(60) },
-    width: 900,
-    depth: 600,
-    angle: (350 + rng.below(21)) % 360,
-  }
-
+  (y, angle) = (330 + rng.below(60), (350 + rng.below(21)) % 360)
+  house = sites.house(700, y: y, width: 900, angle: angle, roof: 0, is_new: false)
   from = Peg { x: 380 + rng.below(60), y: -900 }
   to = Peg { x: 380 + rng.below(60), y: 200 + rng.below(700) }
   var plan = limited(sites.lone_home(), 600)
-  plan = plus(plan, :house(House { footprint: house, eaves: 540, roof: 0, is_new: false }))
+  plan = plus(plan, :house(house))
   plan = plus(plan, sites.square_patio(700, rng.below(100) - 100, 300, angle: rng.below(90)))
   plus(plan, :fence(Fence { from, to, height: 180 }))
 }

@@ -1,5 +1,5 @@
 import ./parts { Balcony, Fence, Footprint, House, Mount, Peg, Screens }
-import ./sites { bedroom, face_to_face, fence_by_wall, new_home, plus, window_of }
+import ./sites { bedroom, face_to_face, fence, new_home, plus, window_of }
 
 // The bedroom's way out is from x = 0 to 90, and from y = -60 to 60.
 fn is_blocked_by(shape: Shape, floor: Int = 0) -> Bool {
@@ -10,17 +10,17 @@ fn is_blocked_by(shape: Shape, floor: Int = 0) -> Bool {
 }
 
 test "a fence blocks a way out once it's a centimeter inside, and not by touching it" {
-  expect not is_blocked_by(fence_by_wall(80, 90)) and is_blocked_by(fence_by_wall(80, 91))
-  expect not is_blocked_by(fence_by_wall(90, 180)) and is_blocked_by(fence_by_wall(89, 180))
-  expect not is_blocked_by(fence_by_wall(0, 180)) and is_blocked_by(fence_by_wall(1, 180))
-  expect not is_blocked_by(fence_by_wall(50, 180, to: -60))
-  expect is_blocked_by(fence_by_wall(50, 180, to: -59))
-  expect not is_blocked_by(fence_by_wall(50, 370), floor: 280)
-  expect is_blocked_by(fence_by_wall(50, 371), floor: 280)
+  expect not is_blocked_by(fence(80, 90)) and is_blocked_by(fence(80, 91))
+  expect not is_blocked_by(fence(90, 180)) and is_blocked_by(fence(89, 180))
+  expect not is_blocked_by(fence(0, 180)) and is_blocked_by(fence(1, 180))
+  expect not is_blocked_by(fence(50, 180, from: -300, to: -60))
+  expect is_blocked_by(fence(50, 180, from: -300, to: -59))
+  expect not is_blocked_by(fence(50, 370), floor: 280)
+  expect is_blocked_by(fence(50, 371), floor: 280)
 }
 
 test "a fence that's wholly inside blocks it, and one that cuts past a corner doesn't" {
-  expect is_blocked_by(fence_by_wall(50, 600, from: -10, to: 10))
+  expect is_blocked_by(fence(50, 600, from: -10, to: 10))
   for (x, cuts_in) in [(150, false), (149, true)] {
     slant = Fence { from: Peg { x, y: 0 }, to: Peg { x: 0, y: 150 }, height: 180 }
     expect is_blocked_by(:fence(slant)) == cuts_in
@@ -29,8 +29,17 @@ test "a fence that's wholly inside blocks it, and one that cuts past a corner do
 
 // It's 2 m square, and its ridge runs from west to east.
 fn shed(east_wall: Int, y: Int = 0, eaves: Int = 300, roof: Int = 0) -> Shape {
-  footprint = Footprint { center: Peg { x: east_wall - 100, y }, width: 200, depth: 200 }
-  :house(House { footprint, eaves, roof, is_new: false })
+  :house(
+    sites.house(
+      east_wall - 100,
+      y: y,
+      width: 200,
+      depth: 200,
+      eaves: eaves,
+      roof: roof,
+      is_new: false,
+    )
+  )
 }
 
 test "another house blocks it, unless it's flush, only touches it or is too low" {

@@ -37,8 +37,8 @@ test "a screen that's too low is refused" {
 
 // A tall wall at x = 240 runs south from `start`, and hides a window that's far enough south.
 fn beside_a_wall(start: Int) -> Plan {
-  wall = Fence { from: Peg { x: 240, y: start }, to: Peg { x: 240, y: 300 }, height: 600 }
-  plus(two_houses(), :fence(wall))
+  wall = sites.fence(240, 600, from: start, to: 300)
+  plus(two_houses(), wall)
 }
 
 test "a window is shifted just far enough" {

@@ -4,10 +4,10 @@ import ./crowds { crowded_view }
 import ./fixes { Change, changed, check }
 import ./geometry { point, raised }
 import ./lots { drawn_lot, hedged_lot }
-import ./parts { Balcony, Fence, Footprint, House, Mount, Peg, Screens, Shape, Window }
+import ./parts { Balcony, Fence, Mount, Peg, Screens, Window }
 import ./sight { Scene }
 import ./site_plan { Plan, Reach }
-import ./sites { bedroom, behind_a_gap, limited, patio, plus }
+import ./sites { bedroom, behind_a_gap, house, limited, patio, plus }
 import ./survey { Finding, Pair, survey }
 
 fn offers_on(plan: Plan) -> List<Offer> {
@@ -23,20 +23,15 @@ fn all_hold(plan: Plan, spacing: F64) -> Bool {
   offers_on(plan).all(it => crowded_view(it.fix.after, it.fix.pair, spacing: spacing) is none)
 }
 
-fn house(x: Int, y: Int, size: (Int, Int), angle: Int, eaves: Int, is_new: Bool) -> Shape {
-  footprint = Footprint { center: Peg { x, y }, width: size.0, depth: size.1, angle }
-  :house(House { footprint, eaves, roof: 180, is_new })
-}
-
 // In both of these, part 2 looks along the neighbor's north wall into part 4.
 const glancing = Pair { first: 2, second: 4 }
 
 fn glancing_balcony() -> Plan {
   deck = Mount { house: 1, wall: :east, along: 200, width: 200, floor: 280 }
   glass = Mount { house: 3, wall: :north, along: 410, width: 90 }
-  var plan = plus(Plan.empty(), house(-60, -550, (610, 560), 347, 540, is_new: true))
+  var plan = plus(Plan.empty(), :house(house(-60, y: -550, width: 610, depth: 560, angle: 347)))
   plan = plus(plan, :balcony(Balcony { mount: deck, depth: 150 }))
-  plan = plus(plan, house(1210, 310, (560, 730), 5, 540, is_new: false))
+  plan = plus(plan, :house(house(1210, y: 310, width: 560, depth: 730, angle: 5, is_new: false)))
   plus(plan, :window(Window { mount: glass, sill: 90, head: 210 }))
 }
 
@@ -44,10 +39,11 @@ fn glancing_window() -> Plan {
   lookout = Mount { house: 1, wall: :east, along: 120, width: 100 }
   glass = Mount { house: 3, wall: :north, along: 290, width: 120, floor: 280 }
   fence = Fence { from: Peg { x: 680, y: -1200 }, to: Peg { x: 680, y: 1200 }, height: 120 }
-  var plan = plus(limited(Plan.empty(), 300), house(80, -550, (610, 600), 349, 300, is_new: true))
+  var plan =
+    plus(limited(Plan.empty(), 300), :house(house(80, y: -550, width: 610, angle: 349, eaves: 300)))
   plan.settings.reach = 1500
   plan = plus(plan, :window(Window { mount: lookout, sill: 60, head: 210 }))
-  plan = plus(plan, house(1400, 450, (600, 720), 0, 540, is_new: false))
+  plan = plus(plan, :house(house(1400, y: 450, depth: 720, is_new: false)))
   plus(plus(plan, :window(Window { mount: glass, sill: 90, head: 210 })), :fence(fence))
 }
 
@@ -147,20 +143,11 @@ test "on hedged lots, a view that's behind leaves has no line open with people 1
   }
 }
 
-// It's 1 m from the patio's nearest spots.
-fn fence_with_a_gap(height: Int, from: Int, to: Int) -> Plan {
-  var plan = sites.two_houses()
-  for (start, end) in [(-1000, from), (to, 1000)] {
-    ends = (Peg { x: 440, y: start }, Peg { x: 440, y: end })
-    plan = plus(plan, :fence(Fence { from: ends.0, to: ends.1, height }))
-  }
-
-  plan
-}
-
 test "the worst view is the one through a gap, where that's much closer than those over the top" {
-  // Over the fence, only the far side of the patio is seen. The gap shows its near side, at 6.62 m.
-  [finding] = survey(fence_with_a_gap(275, 14, 16)) else panic("there should be one finding")
+  // The fence is 1 m from the patio's nearest spots, and only the far side is seen over it. The gap
+  // shows the near side, at 6.62 m.
+  [finding] =
+    survey(behind_a_gap(14, 16, x: 440, height: 275)) else panic("there should be one finding")
   expect 662 <= finding.worst.length <= 662 + 50
 }
 
@@ -174,11 +161,8 @@ test "with people 12 cm apart, no view is half a meter closer than the worst tha
   set_time_limit(120s)
   seed = each(0..100)
   var rng = random.new(seed)
-  gap = rng.below(160) - 80
-  for plan in [
-    drawn_lot(seed),
-    fence_with_a_gap(230 + rng.below(80), gap, gap + 1 + rng.below(5)),
-  ] {
+  (gap, height) = (rng.below(160) - 80, 230 + rng.below(80))
+  for plan in [drawn_lot(seed), behind_a_gap(gap, gap + 1 + rng.below(5), x: 440, height: height)] {
     expect not survey(plan).any(finding => has_view_far_closer(plan, finding))
   }
 }

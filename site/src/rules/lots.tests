@@ -17,26 +17,34 @@ pub fn drawn_lot(seed: Int) -> Plan {
   var plan = Plan { ..Plan.empty(), settings: draw_settings(edit rng) }
 
   // A tree comes first as well as last, so that taking one away frees a low id.
-  offer(edit plan, draw_tree(edit rng))
+  add_if_buildable(edit plan, draw_tree(edit rng))
   home = plan.add(Part { name: "Home", shape: draw_house(edit rng, 0, is_new: true) })
   next_door = draw_house(edit rng, 1300, is_new: rng.below(5) == 0)
   neighbor = plan.add(Part { name: "Neighbor", shape: next_door })
 
-  offer(edit plan, draw_window(edit rng, home, [Wall.east, :east, :north, :south][rng.below(4)]))
-  offer(
+  add_if_buildable(
+    edit plan,
+    draw_window(edit rng, home, [Wall.east, :east, :north, :south][rng.below(4)]),
+  )
+  add_if_buildable(
     edit plan,
     draw_window(edit rng, neighbor, [Wall.west, :west, :north, :south][rng.below(4)]),
   )
-  if rng.below(2) == 0 { offer(edit plan, draw_balcony(edit rng, home, :east)) }
-  if rng.below(5) == 0 { offer(edit plan, draw_balcony(edit rng, neighbor, :west)) }
-  if rng.below(2) == 0 { offer(edit plan, draw_patio(edit rng, neighbor)) }
-  for _ in 0..rng.below(3) { offer(edit plan, draw_fence(edit rng)) }
-  if rng.below(2) == 0 { offer(edit plan, draw_tree(edit rng)) }
+  if rng.below(2) == 0 {
+    add_if_buildable(edit plan, draw_balcony(edit rng, home, :east))
+  }
+
+  if rng.below(5) == 0 {
+    add_if_buildable(edit plan, draw_balcony(edit rng, neighbor, :west))
+  }
+
+  if rng.below(2) == 0 { add_if_buildable(edit plan, draw_patio(edit rng, neighbor)) }
+  for _ in 0..rng.below(3) { add_if_buildable(edit plan, draw_fence(edit rng)) }
+  if rng.below(2) == 0 { add_if_buildable(edit plan, draw_tree(edit rng)) }
   plan
 }
 
-// Adds a part, unless it couldn't be built there.
-fn offer(edit plan: Plan, shape: Shape) {
+fn add_if_buildable(edit plan: Plan, shape: Shape) {
   larger = plus(plan, shape, "Part {plan.parts.size + 1}")
   if flaw_in(larger) is none { plan = larger }
 }
@@ -125,7 +133,13 @@ pub fn hedged_lot(seed: Int) -> Plan {
   spacing = tens(edit rng, 150, 250)
   for i in -5..=5 {
     (trunk, spread) = (Peg { x: 520, y: i * spacing }, spacing + tens(edit rng, 0, 60))
-    offer(edit plan, :tree(Tree { trunk, spread, height: 600, clearance: 0, foliage: :deciduous }))
+    add_if_buildable(edit plan, :tree(Tree {
+      trunk,
+      spread,
+      height: 600,
+      clearance: 0,
+      foliage: :deciduous,
+    }))
   }
 
   plan
@@ -150,7 +164,7 @@ pub fn cramped_lot(seed: Int) -> Plan {
   for id, part in copy plan.parts {
     :window(window) = part.shape else continue
     plan.reshape(id, :window(Window { ..window, is_escape: rng.below(4) > 0 }))
-    offer(edit plan, draw_beside(edit rng, plan, window.mount))
+    add_if_buildable(edit plan, draw_beside(edit rng, plan, window.mount))
   }
 
   plan
@@ -184,14 +198,14 @@ fn draw_beside(edit rng: Rng, plan: Plan, mount: Mount) -> Shape {
 // A long wall has wings and balconies along it, and patios that a shift can put out of reach.
 pub fn winged_lot(seed: Int) -> Plan {
   var rng = random.new(seed), plan = Plan.empty()
-  var house = sites.house_at(-300, 0, depth: 1400)
+  var house = sites.house(-300, depth: 1400)
   house.footprint.angle = draw_angle(edit rng)
   home = plan.add(Part { name: "Home", shape: :house(house) })
   (wall, along) = (house.wall_frame(:east), tens(edit rng, 450, 850))
   floor = if rng.below(3) == 0 { 0 } else { 280 }
   mount = Mount { house: home, wall: :east, along, width: 120, floor }
   (sill, is_escape) = (rng.below(2) * 90, rng.below(4) == 0)
-  offer(edit plan, :window(Window { mount, sill, head: 210, is_escape }))
+  add_if_buildable(edit plan, :window(Window { mount, sill, head: 210, is_escape }))
   for side in [-1, 1] {
     center = Peg.near(
       wall.at(F64(along + side * tens(edit rng, 250, 600)), F64(tens(edit rng, -100, 220)))
@@ -204,7 +218,7 @@ pub fn winged_lot(seed: Int) -> Plan {
       is_new: rng.below(2) == 0,
     }
 
-    if rng.below(2) == 0 { offer(edit plan, :house(wing)) }
+    if rng.below(2) == 0 { add_if_buildable(edit plan, :house(wing)) }
   }
 
   deck = Mount {
@@ -215,7 +229,7 @@ pub fn winged_lot(seed: Int) -> Plan {
   }
 
   if rng.below(2) == 0 {
-    offer(edit plan, :balcony(Balcony { mount: deck, depth: 60 }))
+    add_if_buildable(edit plan, :balcony(Balcony { mount: deck, depth: 60 }))
   }
 
   aside = F64(along + (rng.below(2) * 2 - 1) * tens(edit rng, 650, 900))
@@ -231,7 +245,7 @@ pub fn screened_lot(seed: Int) -> Plan {
   center = Peg { x: tens(edit rng, 450, 650), y: tens(edit rng, -500, 500) }
   footprint = Footprint { center, width: 300, depth: 300, angle: draw_angle(edit rng) }
   owners = [none] + plan.parts.keys().filter(id => plan.house(id) is not none).map(id => some(id))
-  offer(edit plan, :patio(Patio { footprint, home: owners[rng.below(owners.size)] }))
+  add_if_buildable(edit plan, :patio(Patio { footprint, home: owners[rng.below(owners.size)] }))
 
   findings = survey(plan)
   for finding in findings {
@@ -254,29 +268,31 @@ pub fn drawn_row(seed: Int, is_one_house: Bool) -> Plan {
   for i in 0..5 {
     x = (i - 2) * bay
     if i == 0 or not is_one_house {
-      house = if is_one_house {
-        sites.house_at(0, 0, width: 5 * bay)
-      } else {
-        sites.house_at(x, 0, width: bay)
-      }
+      house = if is_one_house { sites.house(0, width: 5 * bay) } else { sites.house(x, width: bay) }
 
       home = plan.add(Part { name: "Home", shape: :house(house) })
     }
 
     along = bay / 2 - 60 + if is_one_house { (4 - i) * bay } else { 0 }
     mount = Mount { house: home, wall: :north, along, width: 120, floor: rng.below(2) * 280 }
-    offer(edit plan, :window(Window { mount, sill: 90, head: 210, is_escape: rng.below(2) == 0 }))
+    add_if_buildable(edit plan, :window(Window {
+      mount,
+      sill: 90,
+      head: 210,
+      is_escape: rng.below(2) == 0,
+    }))
+
     y = tens(edit rng, -1200, -1000)
     if rng.below(4) > 0 {
-      offer(edit plan, sites.square_patio(x, y, tens(edit rng, 400, bay)))
+      add_if_buildable(edit plan, sites.square_patio(x, y, tens(edit rng, 400, bay)))
     } else {
-      opposite = sites.house_at(x, y, width: bay, is_new: false)
+      opposite = sites.house(x, y: y, width: bay, is_new: false)
       neighbor = plan.add(Part { name: "Neighbor", shape: :house(opposite) })
-      offer(edit plan, draw_window(edit rng, neighbor, :south))
+      add_if_buildable(edit plan, draw_window(edit rng, neighbor, :south))
     }
   }
 
   fence = Fence { from: Peg { x: -2000, y: -380 }, to: Peg { x: 2000, y: -380 }, height: 120 }
-  if rng.below(2) == 0 { offer(edit plan, :fence(fence)) }
+  if rng.below(2) == 0 { add_if_buildable(edit plan, :fence(fence)) }
   plan
 }

@@ -4,8 +4,8 @@ import ./lots { cramped_lot }
 import ./model { is_in_way_out }
 import ./parts { Balcony, Shape }
 import ./sites {
-  altering, bedroom, escape_sill_at, face_to_face, fence_by_wall, limited, margin_at, marked, plus,
-  swept, window_of,
+  altering, bedroom, escape_sill_at, face_to_face, fence, limited, margin_at, marked, plus, swept,
+  window_of,
 }
 import ./survey { survey }
 
@@ -58,7 +58,7 @@ test "Fix them all passes over a sill that the margin takes above the escape sil
 
 // A high window beside the bedroom has the fence in front of it, and looks at nothing private.
 fn under_a_way_out() -> Plan {
-  plan = plus(face_to_face(), fence_by_wall(80, 90))
+  plan = plus(face_to_face(), fence(80, 90))
   transom = sites.window(sites.new_home, :east, 0, along: 360)
   altering(plus(plan, transom), 6, it => (it.sill, it.is_escape) = (171, true))
 }

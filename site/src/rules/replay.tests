@@ -2,7 +2,7 @@ import ./advice { Remedy, advise }
 import ./fixes { Proposal, check }
 import ./geometry { Run }
 import ./lots { cramped_lot, screened_lot }
-import ./parts { Balcony, Fence, Peg, Side }
+import ./parts { Balcony, Side }
 import ./sites { bedroom, margin_at, plus, two_houses, window_of }
 import ./survey { survey }
 
@@ -26,8 +26,8 @@ test "no line is said to set a height that's more than 5 cm over them all" {
 }
 
 test "a shifted window's lines start from its new place" {
-  wall = Fence { from: Peg { x: 240, y: 10 }, to: Peg { x: 240, y: 300 }, height: 600 }
-  found = replay_of(plus(two_houses(), :fence(wall)), :shift, :shift(bedroom, 180))
+  wall = sites.fence(240, 600, from: 10, to: 300)
+  found = replay_of(plus(two_houses(), wall), :shift, :shift(bedroom, 180))
   expect found.deciding.end.x.is_near(240.0, 1e-6)
   expect found.lines.all(it => 100.0 <= it.sight.line.from.y <= 220.0 and it.end.x < 241.0)
 }

@@ -67,7 +67,7 @@ test "a window is seen into only from the side that it faces" {
 
 test "a balcony can't see through its own house" {
   var plan = plus(two_houses(), sites.balcony())
-  plan = plus(plan, sites.house(-1200, is_new: false))
+  plan = plus(plan, :house(sites.house(-1200, depth: 800, is_new: false)))
   plan = plus(plan, sites.window(6, :east, 280))
   expect outlook_of(plan, 5, 7).verdict(line(25.0, 445.0, -960.0, 445.0)) is :screened(id, _)
     and id == new_home

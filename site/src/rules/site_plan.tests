@@ -10,7 +10,7 @@ test "removing a house removes its windows, and nothing of another house's" {
 test "a patio doesn't pass to the next house that takes its home's id" {
   var plan = two_houses()
   plan.remove(neighbor)
-  expect plan.add(Part { name: "Another", shape: sites.house(2000, is_new: true) }) == neighbor
+  expect plan.add(Part { name: "Another", shape: :house(sites.house(2000)) }) == neighbor
   expect plan.home_of(patio) is none
   expect plan.full_name(patio) == "Patio"
 }

@@ -13,13 +13,16 @@ pub const patio = 4
 // On a site from `facing_kitchen`, it takes the patio's place.
 pub const kitchen = 4
 
+const large_home = house(-300, depth: 800, eaves: 560, roof: 200)
+
 // The new home's east wall is at x = 0, and its window runs from y = -60 to 60. So the eyes are at
 // x = -60. People on the patio are from x = 540 to 840, and from y = -100 to 100.
 pub fn two_houses(floor: Int = 280) -> Plan {
   var plan = Plan.empty()
-  plan.add(Part { name: "New", shape: house(-300, is_new: true) })
+  plan.add(Part { name: "New", shape: :house(large_home) })
   plan.add(Part { name: "Bedroom", shape: window(new_home, :east, floor) })
-  plan.add(Part { name: "No. 9", shape: house(1200, is_new: false) })
+  next_door = house(1200, depth: 800, eaves: 560, roof: 200, is_new: false)
+  plan.add(Part { name: "No. 9", shape: :house(next_door) })
   footprint = Footprint { center: Peg { x: 690, y: 0 }, width: 350, depth: 250 }
   plan.add(Part { name: "Patio", shape: :patio(Patio { footprint, home: neighbor }) })
   plan
@@ -27,20 +30,14 @@ pub fn two_houses(floor: Int = 280) -> Plan {
 
 // A new home that's 6 m square, with the same bedroom as in `two_houses`, and a limit of 3 m.
 pub fn lone_home() -> Plan {
-  var plan = limited(Plan.empty(), 300)
-  footprint = Footprint { center: Peg { x: -300, y: 0 }, width: 600, depth: 600 }
-  plan.add(Part {
-    name: "Home",
-    shape: :house(House { footprint, eaves: 540, roof: 180, is_new: true }),
-  })
-
+  plan = plus(limited(Plan.empty(), 300), :house(house(-300)), "Home")
   plus(plan, window(new_home, :east, 280, along: 240), "Bedroom")
 }
 
 // The bedroom looks over a fence into a patio.
 pub fn fence_site() -> Plan {
-  boundary = Fence { from: Peg { x: 450, y: -600 }, to: Peg { x: 450, y: 600 }, height: 180 }
-  plus(plus(lone_home(), :fence(boundary), "Fence"), square_patio(700, 0, 300), "Patio")
+  plan = plus(lone_home(), fence(450, 180, from: -600, to: 600), "Fence")
+  plus(plan, square_patio(700, 0, 300), "Patio")
 }
 
 // The bedroom sees into a patio over both its north edge and its west.
@@ -48,19 +45,14 @@ pub fn corner_site() -> Plan { plus(lone_home(), square_patio(600, 190, 300), "P
 
 // A screen takes a panel on each of two fences, and the nearer has to be the taller.
 pub fn staggered_fences() -> Plan {
-  plan = plus(two_houses(), fence_by_wall(450, 180, from: -1000, to: 30))
-  plus(plan, fence_by_wall(500, 180, from: -30, to: 1000))
+  plan = plus(two_houses(), fence(450, 180, to: 30))
+  plus(plan, fence(500, 180, from: -30))
 }
 
-// A wall with a gap in it stands halfway between the bedroom and the patio.
-pub fn behind_a_gap(from: Int, to: Int) -> Plan {
-  var plan = two_houses()
-  for (start, end) in [(-1000, from), (to, 1000)] {
-    ends = (Peg { x: 240, y: start }, Peg { x: 240, y: end })
-    plan = plus(plan, :fence(Fence { from: ends.0, to: ends.1, height: 600 }))
-  }
-
-  plan
+// A fence with a gap in it stands between the bedroom and the patio, halfway unless it's told not
+// to.
+pub fn behind_a_gap(from: Int, to: Int, x: Int = 240, height: Int = 600) -> Plan {
+  plus(plus(two_houses(), fence(x, height, to: from)), fence(x, height, from: to))
 }
 
 // It belongs to no house.
@@ -68,10 +60,17 @@ pub fn square_patio(x: Int, y: Int, side: Int, angle: Int = 0) -> Shape {
   :patio(Patio { footprint: Footprint { center: Peg { x, y }, width: side, depth: side, angle } })
 }
 
-// It's 6 m from west to east, and 8 m from north to south.
-pub fn house(x: Int, is_new: Bool) -> Shape {
-  footprint = Footprint { center: Peg { x, y: 0 }, width: 600, depth: 800 }
-  :house(House { footprint, eaves: 560, roof: 200, is_new })
+pub fn house(
+  x: Int,
+  y: Int = 0,
+  width: Int = 600,
+  depth: Int = 600,
+  angle: Int = 0,
+  eaves: Int = 540,
+  roof: Int = 180,
+  is_new: Bool = true,
+) -> House {
+  House { footprint: Footprint { center: Peg { x, y }, width, depth, angle }, eaves, roof, is_new }
 }
 
 pub fn window(house: Id, wall: Wall, floor: Int, along: Int = 340) -> Shape {
@@ -84,8 +83,9 @@ pub fn balcony() -> Shape {
   :balcony(Balcony { mount, depth: 150 })
 }
 
-pub fn fence(x: Int, height: Int) -> Shape {
-  :fence(Fence { from: Peg { x, y: -1000 }, to: Peg { x, y: 1000 }, height })
+// It runs from north to south, `x` east of the bedroom's wall.
+pub fn fence(x: Int, height: Int, from: Int = -1000, to: Int = 1000) -> Shape {
+  :fence(Fence { from: Peg { x, y: from }, to: Peg { x, y: to }, height })
 }
 
 // It's large enough to hide all of the patio from the bedroom.
@@ -143,16 +143,15 @@ pub fn behind_two_maples() -> Plan {
 
 // The neighbor's west wall is `gap` from the bedroom, and has a ground-floor kitchen in its middle.
 pub fn facing_kitchen(sill: Int, head: Int, gap: Int = 400, width: Int = 600) -> Plan {
-  footprint = Footprint { center: Peg { x: gap + width / 2, y: 0 }, width, depth: 600 }
   mount = Mount { house: neighbor, wall: :west, along: 240, width: 120 }
   var plan = limited(lone_home(), 240)
-  plan = plus(plan, :house(House { footprint, eaves: 540, roof: 180, is_new: false }), "No. 9")
+  plan = plus(plan, :house(house(gap + width / 2, width: width, is_new: false)), "No. 9")
   plus(plan, :window(Window { mount, sill, head }), "Kitchen")
 }
 
 // The bedroom sees a patio to the northeast, and can be shifted south until that's out of reach.
 pub fn north_patio() -> Plan {
-  var plan = plus(Plan.empty(), house(-300, is_new: true), "Home")
+  var plan = plus(Plan.empty(), :house(large_home), "Home")
   plan = plus(plan, window(new_home, :east, 280), "Bedroom")
   plus(plan, square_patio(900, -750, 300), "North")
 }
@@ -177,7 +176,7 @@ pub fn altering(plan: Plan, id: Id, alter: fn(edit Window)) -> Plan {
   replacing(plan, id, :window(altered))
 }
 
-// The kitchen's house becomes a new home too.
+// The neighbor's house becomes a new home too.
 pub fn both_new(take plan: Plan) -> Plan {
   if edit plan.parts[neighbor].shape is :house(it) { it.is_new = true }
   plan
@@ -185,23 +184,13 @@ pub fn both_new(take plan: Plan) -> Plan {
 
 pub fn marked(plan: Plan, id: Id) -> Plan { altering(plan, id, it => it.is_escape = true) }
 
-// It's `x` from the bedroom's wall, and runs the whole length of that unless it's told not to.
-pub fn fence_by_wall(x: Int, height: Int, from: Int = -300, to: Int = 300) -> Shape {
-  :fence(Fence { from: Peg { x, y: from }, to: Peg { x, y: to }, height })
-}
-
 pub fn obscured(plan: Plan, id: Id, height: Int) -> Plan {
   altering(plan, id, it => it.obscured = height)
 }
 
-pub fn house_at(x: Int, y: Int, width: Int = 600, depth: Int = 600, is_new: Bool = true) -> House {
-  footprint = Footprint { center: Peg { x, y }, width, depth }
-  House { footprint, eaves: 540, roof: 180, is_new }
-}
-
 // The home's east wall runs from y = -500 to 500, with one window in its middle.
 pub fn deep_home(floor: Int, name: Str = "Bedroom") -> Plan {
-  plan = plus(Plan.empty(), :house(house_at(-300, 0, depth: 1000)), "Home")
+  plan = plus(Plan.empty(), :house(house(-300, depth: 1000)), "Home")
   plus(plan, window(new_home, :east, floor, along: 440), name)
 }
 

@@ -4,8 +4,8 @@ import ./lots { cramped_lot }
 import ./model { is_in_way_out }
 import ./parts { Balcony, Mount, Screens, Shape }
 import ./sites {
-  altering, bedroom, both_new, escape_sill_at, face_to_face, fence_by_wall, kitchen, limited,
-  marked, plus, swept, window_of,
+  altering, bedroom, both_new, escape_sill_at, face_to_face, fence, kitchen, limited, marked, plus,
+  swept, window_of,
 }
 import ./survey { Pair, survey }
 
@@ -33,23 +33,21 @@ test "of two new windows, the sill that's raised is the one that isn't marked" {
 
 test "no screen is built in a way out, whoever's it is" {
   (id, near, far) = each((bedroom, 80, 90), (kitchen, 320, 310))
-  plan = plus(face_to_face(), fence_by_wall(near, 90))
+  plan = plus(face_to_face(), fence(near, 90))
   expect change_for(plan, :screen(:on_fence))?.screen_height() == 165
   expect advice_on(marked(plan, id)).offers
       .map(it => it.remedy)
       .count(it => it is :screen(:outside_window(_)))
     == 2
   expect change_for(marked(plan, id), :screen(:on_fence)) is none
-  further = marked(plus(face_to_face(), fence_by_wall(far, 90)), id)
+  further = marked(plus(face_to_face(), fence(far, 90)), id)
   expect change_for(further, :screen(:on_fence))?.screen_height() == 165
 }
 
 test "a screen that's ruled out along one fence goes along the next, even where that's in two parts" {
-  var plan = plus(marked(face_to_face(), bedroom), fence_by_wall(80, 90))
+  var plan = plus(marked(face_to_face(), bedroom), fence(80, 90))
   ends: List<(Int, Int)> = each([(-300, 300)], [(-300, 0), (0, 300)])
-  for (from, to) in ends {
-    plan = plus(plan, fence_by_wall(200, 60, from: from, to: to))
-  }
+  for (from, to) in ends { plan = plus(plan, fence(200, 60, from: from, to: to)) }
 
   expect change_for(plan, :screen(:on_fence)) is some(:build_screens(panels))
     and panels.map(it => it.from.x) == ends.map(_ => 200)
@@ -57,13 +55,13 @@ test "a screen that's ruled out along one fence goes along the next, even where 
 
 test "the height that's given for screens over the limit is that of one which could be built" {
   // The fence is 50 cm from the kitchen, so a screen there is lower than one that's 1 m from it.
-  plan = plus(limited(face_to_face(280), 200), fence_by_wall(350, 90))
+  plan = plus(limited(face_to_face(280), 200), fence(350, 90))
   expect advice_on(plan).height_needed == 240
   expect advice_on(marked(plan, kitchen)).height_needed == 265
 }
 
 test "an escape window isn't shifted to where it's blocked" {
-  plan = plus(face_to_face(), fence_by_wall(60, 180, to: -70))
+  plan = plus(face_to_face(), fence(60, 180, from: -300, to: -70))
   expect change_for(plan, :shift) == :shift(bedroom, 390)
   expect change_for(marked(plan, bedroom), :shift) is none
 }

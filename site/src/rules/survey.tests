@@ -1,6 +1,5 @@
-import ./lots { glazed_lot }
-import ./lots { drawn_lot }
-import ./parts { Fence, Footprint, Foliage, House, Mount, Shape, Tree, Window }
+import ./lots { drawn_lot, glazed_lot }
+import ./parts { Footprint, House, Tree }
 import ./sites { bedroom, neighbor, new_home, patio, plus, replacing, two_houses }
 
 fn pairs(plan: Plan) -> List<(Id, Id)> { survey(plan).map(it => (it.pair.first, it.pair.second)) }
@@ -28,7 +27,7 @@ test "a view that leaves hide in summer is still listed, once" {
 }
 
 fn facing_new_homes() -> Plan {
-  var plan = replacing(two_houses(), neighbor, sites.house(1200, is_new: true))
+  var plan = sites.both_new(two_houses())
   plan.remove(patio)
   plus(plan, sites.window(neighbor, :west, 280))
 }
@@ -45,7 +44,9 @@ test "the new homes can be left to overlook each other" {
 }
 
 test "an existing window, a home's own patio and a room that isn't private make no findings" {
-  expect pairs(replacing(two_houses(), new_home, sites.house(-300, is_new: false))) == []
+  var existing = two_houses()
+  if edit existing.parts[new_home].shape is :house(house) { house.is_new = false }
+  expect pairs(existing) == []
 
   var own = two_houses()
   if edit own.parts[patio].shape is :patio(area) { area.home = new_home }
@@ -119,8 +120,10 @@ test "a pair is listed when its nearest spots are at the privacy distance, and n
 
 // It runs west from the new home's east wall, and stands `proud` in front of that wall.
 fn with_a_wing(proud: Int) -> Plan {
-  footprint = Footprint { center: Peg { x: proud - 500, y: 0 }, width: 1000, depth: 300 }
-  plus(two_houses(), :house(House { footprint, eaves: 560, roof: 100, is_new: true }))
+  plus(
+    two_houses(),
+    :house(sites.house(proud - 500, width: 1000, depth: 300, eaves: 560, roof: 100)),
+  )
 }
 
 test "a wing that's flush with a window's wall doesn't blind it" {

@@ -2,7 +2,6 @@ import ./crowds { crowded_view }
 import ./fixes { Change }
 import ./lots { drawn_lot }
 import ./measures { flaw_in }
-import ./parts { Footprint, House, Peg }
 import ./sites { bedroom, escape_sill_at, face_to_face, north_patio, plus, swept }
 
 test "what Fix them all counts as closed is closed at the end, between the spots too" {
@@ -30,13 +29,8 @@ test "glass closes a view between two new windows that no one sill closes both w
 
 // The shift that hides North brings the bedroom closer to the neighbor's study.
 fn patio_and_study() -> Plan {
-  footprint = Footprint { center: Peg { x: 1100, y: 600 }, width: 600, depth: 600 }
-  house = House { footprint, eaves: 540, roof: 180, is_new: false }
-  plus(
-    plus(north_patio(), :house(house), "No. 9"),
-    sites.window(4, :west, 280, along: 240),
-    "Study",
-  )
+  plan = plus(north_patio(), :house(sites.house(1100, y: 600, is_new: false)), "No. 9")
+  plus(plan, sites.window(4, :west, 280, along: 240), "Study")
 }
 
 fn offers_for_north(plan: Plan) -> List<Offer> {
