@@ -1,20 +1,11 @@
 import random
 import sim
+import ./advised { advice_for, change_in }
 import ./fixes { Change }
 import ./lots { cramped_lot, drawn_lot, drawn_row }
-import ./parts { Fence, Footprint, House, Id, Patio, Peg, Screens }
+import ./parts { Fence, Footprint, House, Patio, Peg, Screens }
 import ./sites { bedroom, limited, neighbor, new_home, patio, plus, swept, two_houses }
 import ./survey { survey }
-
-fn advice_for(plan: Plan, first: Id = bedroom, second: Id = patio) -> Advice {
-  findings = survey(plan)
-  finding = findings.first_where(it => it.pair == Pair { first, second }) else panic("not listed")
-  advise(plan, findings.map(it => it.pair), finding)
-}
-
-fn change_for(advice: Advice, remedy: Remedy) -> Change? {
-  advice.offers.first_where(offer => offer.remedy == remedy)?.fix.change
-}
 
 fn panel(x: Int, from: Int, to: Int, height: Int) -> Change {
   :build_screens([
@@ -25,7 +16,7 @@ fn panel(x: Int, from: Int, to: Int, height: Int) -> Change {
 test "a screen beside a patio is as tall as the line to its far side" {
   // At x = 515, that line is 445 - 280 * 575 / 900 = 266 high.
   advice = advice_for(limited(two_houses(), 270))
-  expect change_for(advice, :screen(:beside_patio(patio))) == panel(515, 123, -123, 270)
+  expect change_in(advice, :screen(:beside_patio(patio))) == panel(515, 123, -123, 270)
   expect advice.height_needed is none
 }
 
@@ -38,7 +29,7 @@ test "a screen that would be over the limit isn't offered, and its height is giv
 test "a screen on a fence is only as long as it has to be, and is sized by what it adds" {
   // At x = 450, the highest line is 286, and the widest are at y = 60 + 40 * 450 / 540 = 93.
   advice = advice_for(limited(plus(two_houses(), sites.fence(450, 180)), 300))
-  expect change_for(advice, :screen(:on_fence)) == panel(450, -118, 118, 290)
+  expect change_in(advice, :screen(:on_fence)) == panel(450, -118, 118, 290)
   expect advice.offers.map(offer => offer.remedy)
     == [:sill, :screen(:on_fence), :screen(:beside_patio(patio)), :glass]
   expect advice.offers[1].size == 236 * 110
@@ -46,14 +37,14 @@ test "a screen on a fence is only as long as it has to be, and is sized by what 
 
 test "a view between ground floors is closed at eye height" {
   advice = advice_for(two_houses(floor: 0))
-  expect change_for(advice, :sill) == :raise_sill(bedroom, 165)
-  expect change_for(advice, :screen(:outside_window(bedroom)))?.screen_height() == 165
+  expect change_in(advice, :sill) == :raise_sill(bedroom, 165)
+  expect change_in(advice, :screen(:outside_window(bedroom)))?.screen_height() == 165
 }
 
 test "a balcony is screened on just the sides that look at the patio" {
   // From x = 125 to x = 840, a line drops 280 * 25 / 715 = 10 cm before the railing.
-  advice = advice_for(plus(two_houses(), sites.balcony()), patio, 5)
-  expect change_for(advice, :screen(:on_balcony(5))) == :screen_balcony(5, Screens { front: 160 })
+  advice = advice_for(plus(two_houses(), sites.balcony()), Pair { first: patio, second: 5 })
+  expect change_in(advice, :screen(:on_balcony(5))) == :screen_balcony(5, Screens { front: 160 })
 
   // That screen is in front of the bedroom too.
   expect advice.offers[0].fix.also_closes == 1
@@ -70,7 +61,7 @@ test "no screen is put through a house" {
   // The annex takes in the south end of the patio's west edge.
   annex =
     plus(limited(two_houses(), 300), :house(sites.house(500, y: 500, depth: 800, is_new: false)))
-  expect change_for(advice_for(annex), :screen(:beside_patio(patio))) == panel(515, 100, -123, 270)
+  expect change_in(advice_for(annex), :screen(:beside_patio(patio))) == panel(515, 100, -123, 270)
 }
 
 test "fixing everything leaves only what can't be fixed" {
@@ -97,7 +88,7 @@ test "a patio can be screened however it's turned, if the limit allows" (angle: 
     area.footprint.center = Peg { x: 600, y: Int(shift) * 3 }
   }
 
-  expect change_for(advice_for(plan), :screen(:beside_patio(patio))) is not none
+  expect change_in(advice_for(plan), :screen(:beside_patio(patio))) is not none
 }
 
 test "a fix on the trust's own land is chosen over a smaller one on a neighbor's" {
@@ -105,14 +96,15 @@ test "a fix on the trust's own land is chosen over a smaller one on a neighbor's
   var plan = plus(limited(two_houses(), 300), sites.balcony())
   plan = plus(plan, sites.window(neighbor, :west, 0))
   for id in [bedroom, patio] { plan.remove(id) }
-  expect advice_for(plan, 5, 6).offers[0].remedy == :screen(:outside_window(6))
+  expect advice_for(plan, Pair { first: 5, second: 6 }).offers[0].remedy
+    == :screen(:outside_window(6))
   expect swept(plan).chosen.map(offer => offer.remedy) == [:screen(:on_balcony(5))]
 }
 
 test "a balcony's low screen is raised, and only what's added counts" {
   var plan = plus(two_houses(), sites.balcony())
   if edit plan.parts[5].shape is :balcony(it) { it.screens = Screens { left: 50, front: 100 } }
-  offer = advice_for(plan, patio, 5).offers[0]
+  offer = advice_for(plan, Pair { first: patio, second: 5 }).offers[0]
   expect offer.size == 60 * 300
   expect offer.fix.after.shape(5) is some(:balcony(it))
     and it.screens == Screens { left: 50, front: 160 }
@@ -121,7 +113,7 @@ test "a balcony's low screen is raised, and only what's added counts" {
 test "a screen can run on from one fence to the next" {
   var plan = limited(two_houses(), 300)
   for end in [-1000, 1000] { plan = plus(plan, sites.fence(450, 180, from: 0, to: end)) }
-  expect change_for(advice_for(plan), :screen(:on_fence)) is some(:build_screens(panels))
+  expect change_in(advice_for(plan), :screen(:on_fence)) is some(:build_screens(panels))
     and panels.map(panel => (panel.from.y, panel.to.y, panel.height))
       == [(0, -118, 290), (0, 118, 290)]
 }
@@ -143,9 +135,9 @@ fn against_a_wall(overlap: Int) -> Plan {
 test "a screen stops at the wall, though its fence or its patio is drawn into the house" {
   advice = advice_for(against_a_wall(each(0, 10, 200)))
   expect advice.height_needed is none
-  expect change_for(advice, :screen(:on_fence)) is some(:build_screens([along]))
+  expect change_in(advice, :screen(:on_fence)) is some(:build_screens([along]))
     and (along.to, along.height) == (Peg { x: 450, y: 50 }, 285)
-  expect change_for(advice, :screen(:beside_patio(patio))) is some(:build_screens([beside]))
+  expect change_in(advice, :screen(:beside_patio(patio))) is some(:build_screens([beside]))
     and (beside.from, beside.height) == (Peg { x: 550, y: 50 }, 255)
 }
 
@@ -178,7 +170,7 @@ fn depth_inside(house: House, panel: Fence) -> F64 {
 fn is_screened_outdoors(plan: Plan) -> Bool {
   (advice, house) = (advice_for(plan), plan.house(neighbor) else panic("it's a house"))
   [Siting.on_fence, :beside_patio(patio)].all(siting => {
-    change_for(advice, :screen(siting)) is some(:build_screens(panels))
+    change_in(advice, :screen(siting)) is some(:build_screens(panels))
       and panels.all(panel => depth_inside(house, panel) < 3.0 or panel.run().length() < 13.0)
   })
 }

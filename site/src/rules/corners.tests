@@ -1,15 +1,14 @@
 import random
-import ./advice { Remedy, advise }
+import ./advice { Remedy }
+import ./advised { all_offers }
 import ./parts { Fence }
 import ./site_plan { Plan }
 import ./sites { limited, lone_home, plus, square_patio }
-import ./survey { survey }
 
 // Each two panels that are in the same offer of this kind.
 fn offered_pairs(plan: Plan, remedy: Remedy) -> List<(Fence, Fence)> {
-  findings = survey(plan)
   var pairs = List<(Fence, Fence)>()
-  for offer in findings.flat_map(it => advise(plan, findings.map(f => f.pair), it).offers) {
+  for offer in all_offers(plan) {
     if offer.remedy != remedy { continue }
     :build_screens(panels) = offer.fix.change else continue
     for i, panel in panels { pairs.extend(panels[..i].map(other => (other, panel))) }

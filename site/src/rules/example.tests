@@ -1,4 +1,4 @@
-import ./advice { advise }
+import ./advised { all_advice, all_offers }
 import ./measures { flaw_in }
 import ./places { Place }
 import ./sight { Scene }
@@ -25,10 +25,8 @@ fn crowded(take place: Place) -> Place {
 }
 
 test "each fix in the example also holds between the spots that were tried" {
-  plan = example()
-  findings = survey(plan)
-  for finding in findings {
-    for offer in advise(plan, findings.map(it => it.pair), finding).offers {
+  for (finding, advice) in all_advice(example()) {
+    for offer in advice.offers {
       scene = Scene.of(offer.fix.after)
       (viewer, target) = (scene.places[finding.worst.viewer], scene.places[finding.worst.target])
       outlook = scene.outlook(crowded(viewer), crowded(target), :winter)
@@ -38,11 +36,7 @@ test "each fix in the example also holds between the spots that were tried" {
 }
 
 test "the example shows off each kind of fix" {
-  findings = survey(example())
-  remedies = findings.flat_map(
-    finding => advise(example(), findings.map(it => it.pair), finding).offers
-      .map(offer => offer.remedy)
-  )
+  remedies = all_offers(example()).map(offer => offer.remedy)
   expect remedies.has(:shift) and remedies.has(:sill) and remedies.has(:screen(:on_fence))
   expect remedies.has(:glass)
 }

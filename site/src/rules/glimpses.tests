@@ -1,5 +1,5 @@
 import random
-import ./advice { Offer, Remedy, advise }
+import ./advised { advice_for, all_advice, all_offers, change_in, only_advice, only_finding }
 import ./crowds { crowded_view }
 import ./fixes { Change, changed, check }
 import ./geometry { point, raised }
@@ -10,17 +10,8 @@ import ./site_plan { Plan, Reach }
 import ./sites { bedroom, behind_a_gap, house, limited, patio, plus }
 import ./survey { Finding, Pair, survey }
 
-fn offers_on(plan: Plan) -> List<Offer> {
-  findings = survey(plan)
-  findings.flat_map(finding => advise(plan, findings.map(it => it.pair), finding).offers)
-}
-
-fn change_for(plan: Plan, remedy: Remedy) -> Change? {
-  offers_on(plan).first_where(offer => offer.remedy == remedy)?.fix.change
-}
-
 fn all_hold(plan: Plan, spacing: F64) -> Bool {
-  offers_on(plan).all(it => crowded_view(it.fix.after, it.fix.pair, spacing: spacing) is none)
+  all_offers(plan).all(it => crowded_view(it.fix.after, it.fix.pair, spacing: spacing) is none)
 }
 
 // In both of these, part 2 looks along the neighbor's north wall into part 4.
@@ -55,7 +46,7 @@ test "a balcony that glances into a window is screened for the lines between the
   too_little = Change.screen_balcony(2, Screens { front: 155 })
   expect crowded_view(changed(plan, too_little), glancing) is not none
   expect check(plan, [glancing], glancing, too_little) is none
-  expect change_for(plan, :screen(:on_balcony(2)))
+  expect change_in(only_advice(plan), :screen(:on_balcony(2)))
     == :screen_balcony(2, Screens { left: 155, front: 155 })
   expect all_hold(plan, 3.0)
 }
@@ -63,7 +54,8 @@ test "a balcony that glances into a window is screened for the lines between the
 test "a screen along a fence is tall enough for a glance between the spots" {
   plan = glancing_window()
   expect survey(plan).map(it => it.worst.length) == [1255]
-  some(:build_screens([panel])) = change_for(plan, :screen(:on_fence)) else panic("not offered")
+  some(:build_screens([panel])) =
+    change_in(only_advice(plan), :screen(:on_fence)) else panic("not offered")
   expect panel.height == 260 and all_hold(plan, 1.0)
 
   too_low = Change.build_screens([Fence { ..panel, height: 255 }])
@@ -73,12 +65,11 @@ test "a screen along a fence is tall enough for a glance between the spots" {
 
 test "the height that's given for a screen over the limit is just enough for one to be offered" {
   plan = limited(drawn_lot(each(0..100)), 50)
-  listed = survey(plan).map(it => it.pair)
-  for finding in survey(plan) {
-    height = advise(plan, listed, finding).height_needed else continue
+  for (finding, advice) in all_advice(plan) {
+    height = advice.height_needed else continue
     if height > 600 { continue }
     for limit in [height - 1, height] {
-      offers = advise(limited(plan, limit), listed, finding).offers
+      offers = advice_for(limited(plan, limit), finding.pair).offers
       expect offers.any(offer => offer.remedy is :screen(_)) == (limit == height)
     }
   }
@@ -89,7 +80,7 @@ test "a screen that turns a corner can't be seen over beside that corner" {
   line = Line { from: raised(point(-60.0, -6.5), 445.0), to: raised(point(725.0, 65.0), 165.0) }
   plan = sites.corner_site()
   some(:build_screens([north, west])) =
-    change_for(plan, :screen(:beside_patio(3))) else panic("not offered")
+    change_in(only_advice(plan), :screen(:beside_patio(3))) else panic("not offered")
   for height in [240, 260, north.height] {
     scene = Scene.of(changed(plan, :build_screens([Fence { ..north, height }, west])))
     expect scene.outlook(scene.places[bedroom], scene.places[3], :winter).sees(line)
@@ -102,7 +93,7 @@ test "a pair that's only seen between the spots is listed, and can be fixed" {
   scene = Scene.of(plan)
   expect not scene.outlook(scene.places[bedroom], scene.places[patio], :winter).has_open_line()
   expect survey(plan).map(it => it.pair) == [Pair { first: bedroom, second: patio }]
-  expect not offers_on(plan).is_empty() and all_hold(plan, 3.0)
+  expect not all_offers(plan).is_empty() and all_hold(plan, 3.0)
   expect survey(behind_a_gap(10, 10)).is_empty()
 }
 
@@ -146,8 +137,7 @@ test "on hedged lots, a view that's behind leaves has no line open with people 1
 test "the worst view is the one through a gap, where that's much closer than those over the top" {
   // The fence is 1 m from the patio's nearest spots, and only the far side is seen over it. The gap
   // shows the near side, at 6.62 m.
-  [finding] =
-    survey(behind_a_gap(14, 16, x: 440, height: 275)) else panic("there should be one finding")
+  finding = only_finding(behind_a_gap(14, 16, x: 440, height: 275))
   expect 662 <= finding.worst.length <= 662 + 50
 }
 

@@ -1,4 +1,5 @@
-import ./advice { Advice, Offer, Remedy, advise }
+import ./advice { Offer, Remedy }
+import ./advised { advice_for, all_advice, change_in, offer_in }
 import ./fixes { changed }
 import ./lots { cramped_lot }
 import ./model { is_in_way_out }
@@ -9,13 +10,8 @@ import ./sites {
 }
 import ./survey { survey }
 
-fn advice_on(plan: Plan, view: Int = 0) -> Advice {
-  findings = survey(plan)
-  advise(plan, findings.map(it => it.pair), findings[view])
-}
-
 fn offered(plan: Plan, remedy: Remedy) -> Offer {
-  advice_on(plan).offers.first_where(it => it.remedy == remedy) else panic("it isn't offered")
+  offer_in(advice_for(plan), remedy) else panic("it isn't offered")
 }
 
 // Each height that a change sets.
@@ -32,7 +28,7 @@ fn heights(plan: Plan, remedy: Remedy) -> List<Int> { heights_of(offered(plan, r
 
 test "the margin isn't rounded, and a sill stops 30 cm under the window's top" {
   (margin, sill, others) = each((0, 165, 165), (1, 166, 166), (15, 180, 180), (16, 180, 181))
-  offers = advice_on(margin_at(face_to_face(), margin)).offers
+  offers = advice_for(margin_at(face_to_face(), margin)).offers
   expect offers.flat_map(it => heights_of(it.fix.change)) == [sill, others, others, others]
   expect offers.map(it => it.size) == [sill - 90, others * 170, others * 170, others - 90]
 }
@@ -41,7 +37,7 @@ test "a screen stops at the height limit, and is still offered" {
   (limit, height) = each((165, 165), (169, 169), (175, 175), (176, 175))
   plan = limited(margin_at(face_to_face(), 10), limit)
   expect heights(plan, :screen(:outside_window(bedroom))) == [height]
-  expect heights(plan, :glass) == [175] and advice_on(plan).height_needed is none
+  expect heights(plan, :glass) == [175] and advice_for(plan).height_needed is none
 }
 
 test "an escape window's sill stops at the escape sill height, and is still offered" {
@@ -67,7 +63,7 @@ test "a screen stops under a way out, and is still offered" {
   plan = margin_at(under_a_way_out(), 10)
   expect heights(plan, :screen(:on_fence)) == [171]
   expect heights(plan.unmarked(), :screen(:on_fence)) == [175]
-  expect advice_on(plan).ruled_out.is_empty()
+  expect advice_for(plan).ruled_out.is_empty()
 }
 
 // The balcony is seen from the patio across its front and its left.
@@ -93,8 +89,10 @@ test "a panel that stops at the limit doesn't hold the others down" {
 
 test "where the check finds a hairline at just the full height, the margin is a centimeter less" {
   plan = cramped_lot(24317)
+  closest = survey(plan)[0].pair
   for (margin, added) in [(8, 8), (9, 8), (10, 10)] {
-    expect heights(margin_at(plan, margin), :screen(:beside_patio(7))) == [225 + added, 235 + added]
+    change = change_in(advice_for(margin_at(plan, margin), closest), :screen(:beside_patio(7)))
+    expect change.map(heights_of) == [225 + added, 235 + added]
   }
 }
 
@@ -171,12 +169,12 @@ test "on cramped lots, a margin gives the same list, the same reasons and the sa
   seed = each(0..200)
   (bare, plan) = (cramped_lot(seed), margin_at(cramped_lot(seed), 30 - seed % 30))
   expect survey(plan) == survey(bare)
-  for view in 0..survey(plan).size {
-    (without, advice) = (advice_on(bare, view: view), advice_on(plan, view: view))
+  for (finding, without) in all_advice(bare) {
+    advice = advice_for(plan, finding.pair)
     expect (advice.ruled_out, advice.height_needed) == (without.ruled_out, without.height_needed)
     expect advice.offers.size == without.offers.size
     for low in without.offers {
-      high = advice.offers.first_where(it => it.remedy == low.remedy) else panic("it's gone")
+      high = offer_in(advice, low.remedy) else panic("it's gone")
       expect_only_higher(plan, low, high)
     }
 

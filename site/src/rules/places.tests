@@ -1,19 +1,9 @@
 // How much of a room is protected.
 import ./advice { Remedy, advise }
-import ./fixes { Change }
+import ./advised { change_in, only_advice, only_finding }
 import ./lots { drawn_lot }
 import ./sites { bedroom, facing_kitchen, kitchen, limited, rooms_to }
-import ./survey { Finding, survey }
-
-fn only_finding(plan: Plan) -> Finding {
-  [finding] = survey(plan) else panic("there should be one finding")
-  finding
-}
-
-fn change_for(plan: Plan, remedy: Remedy) -> Change? {
-  finding = only_finding(plan)
-  advise(plan, [finding.pair], finding).offers.first_where(it => it.remedy == remedy)?.fix.change
-}
+import ./survey { survey }
 
 // How far each row is from the kitchen's glass, which is at x = 400.
 fn rows_in(plan: Plan) -> List<Int> {
@@ -35,8 +25,8 @@ test "a high sill hides the front of a kitchen, and not the rest" {
   expect 595 <= only_finding(plan).worst.length <= 646
 
   // The flattest line just clears the kitchen's top, and drops 2.05 m in 4.6 m.
-  expect change_for(plan, :sill) == :raise_sill(bedroom, 140)
-  expect change_for(rooms_to(plan, 90), :sill) == :raise_sill(bedroom, 135)
+  expect change_in(only_advice(plan), :sill) == :raise_sill(bedroom, 140)
+  expect change_in(only_advice(rooms_to(plan, 90)), :sill) == :raise_sill(bedroom, 135)
   expect survey(rooms_to(plan, 60)).is_empty()
 }
 
@@ -49,9 +39,9 @@ test "nobody is seen where they'd have to stand beyond the far wall" {
 
 test "a screen outside a room is tall enough for the back of it" {
   (plan, outside) = (limited(facing_kitchen(90, 210), 300), Remedy.screen(:outside_window(kitchen)))
-  expect change_for(rooms_to(plan, 60), outside)?.screen_height() == 255
-  expect change_for(plan, outside)?.screen_height() == 265
-  expect change_for(limited(plan, 260), outside) is none
+  expect change_in(only_advice(rooms_to(plan, 60)), outside)?.screen_height() == 255
+  expect change_in(only_advice(plan), outside)?.screen_height() == 265
+  expect change_in(only_advice(limited(plan, 260)), outside) is none
 }
 
 test "the percentage is the share of the room's floor" {

@@ -1,4 +1,5 @@
-import ./advice { Remedy, advise }
+import ./advice { Remedy }
+import ./advised { all_advice }
 import ./fixes { Proposal, check }
 import ./geometry { Run }
 import ./lots { cramped_lot, screened_lot }
@@ -65,9 +66,9 @@ test "on drawn lots, a preview's line is open now, and passes within 5 cm of the
   set_time_limit(120s)
   seed = each(0..150)
   for plan in [margin_at(cramped_lot(seed), seed % 4 * 10), screened_lot(seed)] {
-    (findings, scene) = (survey(plan), Scene.of(plan))
-    for finding in findings {
-      for offer in advise(plan, findings.map(it => it.pair), finding).offers {
+    scene = Scene.of(plan)
+    for (finding, advice) in all_advice(plan) {
+      for offer in advice.offers {
         if offer.remedy == :shift { continue }
         found = replay(plan, finding, offer)
         Sight { viewer, target, line, .. } = found.deciding.sight

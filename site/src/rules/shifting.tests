@@ -1,4 +1,4 @@
-import ./advice { advise }
+import ./advised { advice_for, all_offers, offer_in }
 import ./fixes { changed }
 import ./lots { cramped_lot, winged_lot }
 import ./model { is_in_way_out }
@@ -36,13 +36,7 @@ test "on drawn lots, no fix moves a window against another house or off its balc
   set_time_limit(120s)
   seed = each(0..100)
   for plan in [winged_lot(seed), cramped_lot(seed)] {
-    findings = survey(plan)
-    for finding in findings {
-      for offer in advise(plan, findings.map(it => it.pair), finding).offers {
-        expect_windows_of_use(plan, offer.fix.after)
-      }
-    }
-
+    for offer in all_offers(plan) { expect_windows_of_use(plan, offer.fix.after) }
     expect_windows_of_use(plan, swept(plan).current)
   }
 }
@@ -53,7 +47,7 @@ test "on drawn lots, no shift to a usable place is smaller than the one that's o
   findings = survey(plan)
   listed = findings.map(it => it.pair)
   finding = findings.first_where(it => it.pair.has(bedroom)) else return
-  offered = advise(plan, listed, finding).offers.first_where(it => it.remedy == :shift)
+  offered = offer_in(advice_for(plan, finding.pair), :shift)
   for proposal in shifts(plan, bedroom) {
     if offered is some(offer) and proposal.size >= offer.size { continue }
     after = changed(plan, proposal.change)

@@ -1,4 +1,4 @@
-import ./advice { Advice, Remedy, advise }
+import ./advised { advice_for, all_advice, all_offers, change_in }
 import ./fixes { changed }
 import ./lots { cramped_lot }
 import ./model { is_in_way_out }
@@ -7,41 +7,31 @@ import ./sites {
   altering, bedroom, both_new, escape_sill_at, face_to_face, fence, kitchen, limited, marked, plus,
   swept, window_of,
 }
-import ./survey { Pair, survey }
-
-fn advice_on(plan: Plan, pair: Pair = Pair { first: bedroom, second: kitchen }) -> Advice {
-  findings = survey(plan)
-  finding = findings.first_where(it => it.pair == pair) else panic("it isn't listed")
-  advise(plan, findings.map(it => it.pair), finding)
-}
-
-fn change_for(plan: Plan, remedy: Remedy) -> Change? {
-  advice_on(plan).offers.first_where(offer => offer.remedy == remedy)?.fix.change
-}
+import ./survey { survey }
 
 test "an escape window's sill is raised as far as the escape sill height, and no further" {
   plan = marked(face_to_face(280), bedroom)
-  expect change_for(escape_sill_at(plan, 135), :sill) == :raise_sill(bedroom, 135)
-  expect change_for(escape_sill_at(plan, 134), :sill) is none
+  expect change_in(advice_for(escape_sill_at(plan, 135)), :sill) == :raise_sill(bedroom, 135)
+  expect change_in(advice_for(escape_sill_at(plan, 134)), :sill) is none
 }
 
 test "of two new windows, the sill that's raised is the one that isn't marked" {
   plan = marked(both_new(face_to_face()), bedroom)
-  expect change_for(plan, :sill) == :raise_sill(kitchen, 165)
-  expect change_for(marked(plan, kitchen), :sill) is none
+  expect change_in(advice_for(plan), :sill) == :raise_sill(kitchen, 165)
+  expect change_in(advice_for(marked(plan, kitchen)), :sill) is none
 }
 
 test "no screen is built in a way out, whoever's it is" {
   (id, near, far) = each((bedroom, 80, 90), (kitchen, 320, 310))
   plan = plus(face_to_face(), fence(near, 90))
-  expect change_for(plan, :screen(:on_fence))?.screen_height() == 165
-  expect advice_on(marked(plan, id)).offers
+  expect change_in(advice_for(plan), :screen(:on_fence))?.screen_height() == 165
+  expect advice_for(marked(plan, id)).offers
       .map(it => it.remedy)
       .count(it => it is :screen(:outside_window(_)))
     == 2
-  expect change_for(marked(plan, id), :screen(:on_fence)) is none
+  expect change_in(advice_for(marked(plan, id)), :screen(:on_fence)) is none
   further = marked(plus(face_to_face(), fence(far, 90)), id)
-  expect change_for(further, :screen(:on_fence))?.screen_height() == 165
+  expect change_in(advice_for(further), :screen(:on_fence))?.screen_height() == 165
 }
 
 test "a screen that's ruled out along one fence goes along the next, even where that's in two parts" {
@@ -49,21 +39,21 @@ test "a screen that's ruled out along one fence goes along the next, even where 
   ends: List<(Int, Int)> = each([(-300, 300)], [(-300, 0), (0, 300)])
   for (from, to) in ends { plan = plus(plan, fence(200, 60, from: from, to: to)) }
 
-  expect change_for(plan, :screen(:on_fence)) is some(:build_screens(panels))
+  expect change_in(advice_for(plan), :screen(:on_fence)) is some(:build_screens(panels))
     and panels.map(it => it.from.x) == ends.map(_ => 200)
 }
 
 test "the height that's given for screens over the limit is that of one which could be built" {
   // The fence is 50 cm from the kitchen, so a screen there is lower than one that's 1 m from it.
   plan = plus(limited(face_to_face(280), 200), fence(350, 90))
-  expect advice_on(plan).height_needed == 240
-  expect advice_on(marked(plan, kitchen)).height_needed == 265
+  expect advice_for(plan).height_needed == 240
+  expect advice_for(marked(plan, kitchen)).height_needed == 265
 }
 
 test "an escape window isn't shifted to where it's blocked" {
   plan = plus(face_to_face(), fence(60, 180, from: -300, to: -70))
-  expect change_for(plan, :shift) == :shift(bedroom, 390)
-  expect change_for(marked(plan, bedroom), :shift) is none
+  expect change_in(advice_for(plan), :shift) == :shift(bedroom, 390)
+  expect change_in(advice_for(marked(plan, bedroom)), :shift) is none
 }
 
 test "a shift keeps a window's mark and its obscured glass" {
@@ -123,22 +113,15 @@ fn expect_escapes_kept(before: Plan, after: Plan) {
 test "on cramped lots, neither an offer nor Fix them all spoils an escape window" {
   set_time_limit(120s)
   plan = sites.margin_at(cramped_lot(each(0..150)), each(0, 30))
-  for finding in survey(plan) {
-    for offer in advice_on(plan, pair: finding.pair).offers {
-      expect_escapes_kept(plan, offer.fix.after)
-    }
-  }
-
+  for offer in all_offers(plan) { expect_escapes_kept(plan, offer.fix.after) }
   expect_escapes_kept(plan, swept(plan).current)
 }
 
 test "a fix that's gone because of a mark is explained, and one that's explained would have worked" {
   set_time_limit(120s)
   plan = cramped_lot(each(0..100))
-  for finding in survey(plan) {
-    (advice, free) =
-      (advice_on(plan, pair: finding.pair), advice_on(plan.unmarked(), pair: finding.pair))
-    for offer in free.offers {
+  for (finding, advice) in all_advice(plan) {
+    for offer in advice_for(plan.unmarked(), finding.pair).offers {
       changes = advice.offers.map(it => it.fix.change) + advice.ruled_out.map(it => it.change)
       expect changes.has(offer.fix.change)
     }

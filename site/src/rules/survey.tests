@@ -1,3 +1,4 @@
+import ./advised { only_finding }
 import ./lots { drawn_lot, glazed_lot }
 import ./parts { Footprint, House, Tree }
 import ./sites { bedroom, neighbor, new_home, patio, plus, replacing, two_houses }
@@ -5,7 +6,7 @@ import ./sites { bedroom, neighbor, new_home, patio, plus, replacing, two_houses
 fn pairs(plan: Plan) -> List<(Id, Id)> { survey(plan).map(it => (it.pair.first, it.pair.second)) }
 
 test "an upstairs window overlooks a patio, and the worst view is of its nearest spot" {
-  [finding] = survey(two_houses()) else panic("there should be one finding")
+  finding = only_finding(two_houses())
   expect (finding.worst.viewer, finding.worst.target) == (bedroom, patio)
 
   // That's 6 m across and 2.8 m down.
@@ -16,12 +17,12 @@ test "an upstairs window overlooks a patio, and the worst view is of its nearest
 test "a tall fence hides the nearer part of the patio, which moves the worst view back" {
   // A line to a head at x is 445 - 280 * 500 / (x + 60) high at the fence. That's 245 for x = 640,
   // and 258 for x = 690, so four rows out of seven are seen.
-  [finding] = survey(plus(two_houses(), sites.fence(440, 250))) else panic("there should be one")
+  finding = only_finding(plus(two_houses(), sites.fence(440, 250)))
   expect finding.worst.length == 801 and finding.percent_seen(:winter) == 57
 }
 
 test "a view that leaves hide in summer is still listed, once" {
-  [finding] = survey(plus(two_houses(), sites.tree(:deciduous))) else panic("there should be one")
+  finding = only_finding(plus(two_houses(), sites.tree(:deciduous)))
   expect finding.percent_seen(:summer) == 0 and finding.percent_seen(:winter) == 100
   expect pairs(plus(two_houses(), sites.tree(:evergreen))) == []
 }
@@ -33,7 +34,7 @@ fn facing_new_homes() -> Plan {
 }
 
 test "two new windows that face each other are one pair" {
-  [finding] = survey(facing_new_homes()) else panic("there should be one finding")
+  finding = only_finding(facing_new_homes())
   expect finding.is_mutual() and finding.worst.length == 1020
 }
 
@@ -93,7 +94,7 @@ test "a pair isn't hidden in summer while either window still sees the other" {
     foliage: :deciduous,
   }
 
-  [finding] = survey(plus(plan, :tree(bough))) else panic("there should be one finding")
+  finding = only_finding(plus(plan, :tree(bough)))
   expect finding.worst.viewer == bedroom
   expect not finding.sights.any(sight => sight.viewer == bedroom and sight.is_open_in_summer)
 

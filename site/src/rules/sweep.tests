@@ -1,3 +1,4 @@
+import ./advised { advice_for, all_offers }
 import ./crowds { crowded_view }
 import ./fixes { Change }
 import ./lots { drawn_lot }
@@ -14,8 +15,7 @@ test "what Fix them all counts as closed is closed at the end, between the spots
   expect flaw_in(sweep.current) is none
 
   // It gave up only on views that have no fix.
-  listed = left.map(it => it.pair)
-  expect left.all(finding => advise(sweep.current, listed, finding).offers.is_empty())
+  expect all_offers(sweep.current).is_empty()
 }
 
 test "glass closes a view between two new windows that no one sill closes both ways" {
@@ -33,15 +33,11 @@ fn patio_and_study() -> Plan {
   plus(plan, sites.window(4, :west, 280, along: 240), "Study")
 }
 
-fn offers_for_north(plan: Plan) -> List<Offer> {
-  findings = survey(plan)
-  north = findings.first_where(it => it.pair.has(3)) else panic("it isn't listed")
-  advise(plan, findings.map(it => it.pair), north).offers
-}
+const north_view = Pair { first: bedroom, second: 3 }
 
 test "a sill is chosen over a shift that would make another view worse" {
   plan = escape_sill_at(patio_and_study(), 150)
-  shift = offers_for_north(plan)[0]
+  shift = advice_for(plan, north_view).offers[0]
   expect (shift.remedy, shift.size) == (:shift, 200)
   expect shift.fix.worsens.map(it => (it.before.length, it.after.length)) == [(1086, 978)]
   expect swept(plan).chosen[0].fix.change == :raise_sill(bedroom, 150)
@@ -55,7 +51,7 @@ test "glass is chosen over such a shift, and over a screen that needs someone's 
   (limit, others) = each((300, 1), (50, 0))
   var plan = sites.limited(patio_and_study(), limit)
   if edit plan.parts[bedroom].shape is :window(window) { window.head = 170 }
-  offers = offers_for_north(plan)
+  offers = advice_for(plan, north_view).offers
   expect offers.size == 2 + others and offers.count(it => it.needs_consent(plan)) == others
 
   expect offers[0].remedy == :shift and offers[0].fix.worsens.size == 1

@@ -1,21 +1,16 @@
 // The offer of obscured glass.
-import ./advice { Offer, advise }
+import ./advised { all_advice, only_advice }
 import ./crowds { crowded_view }
 import ./fixes { Change, check }
 import ./lots { drawn_lot, glazed_lot }
 import ./sites { altering, bedroom, both_new, face_to_face, kitchen, limited, obscured, window_of }
 import ./survey { survey }
 
-fn offers_on(plan: Plan) -> List<Offer> {
-  [finding] = survey(plan) else panic("there should be one finding")
-  advise(plan, [finding.pair], finding).offers
-}
-
-fn changes_on(plan: Plan) -> List<Change> { offers_on(plan).map(it => it.fix.change) }
+fn changes_on(plan: Plan) -> List<Change> { only_advice(plan).offers.map(it => it.fix.change) }
 
 test "glass comes last, at the height that a sill would need" {
   expect changes_on(face_to_face(280)) == [:raise_sill(bedroom, 135), :obscure(bedroom, 135)]
-  expect offers_on(limited(face_to_face(280), 600)).map(it => it.remedy is :screen(_))
+  expect only_advice(limited(face_to_face(280), 600)).offers.map(it => it.remedy is :screen(_))
     == [false, true, true, false]
 }
 
@@ -47,9 +42,8 @@ test "on drawn lots, each view with a new window is offered the lowest glass tha
   set_time_limit(120s)
   seed = each(0..100)
   for plan in [drawn_lot(seed), glazed_lot(seed)] {
-    listed = survey(plan).map(it => it.pair)
-    for finding in survey(plan) {
-      (pair, last) = (finding.pair, advise(plan, listed, finding).offers.last())
+    for (finding, advice) in all_advice(plan) {
+      (pair, last) = (finding.pair, advice.offers.last())
       has_window = is_new_window(plan, pair.first) or is_new_window(plan, pair.second)
       expect (last?.remedy == :glass) == has_window
       some(:obscure(id, height)) = last?.fix.change else continue

@@ -1,4 +1,4 @@
-import ./advice { advise }
+import ./advised { advice_for, all_advice }
 import ./example
 import ./geometry { Line }
 import ./lots { drawn_lot }
@@ -12,9 +12,8 @@ test "felling a deciduous tree changes neither the list nor the offers" {
     bare = without(plan, id)
     expect bare.parts.size == plan.parts.size - 1 and bare.in_winter() == plan.in_winter()
     expect worst_views(bare) == worst_views(plan)
-    listed = survey(plan).map(it => it.pair)
-    for i, finding in survey(plan) {
-      (before, after) = (advise(plan, listed, finding), advise(bare, listed, survey(bare)[i]))
+    for (finding, before) in all_advice(plan) {
+      after = advice_for(bare, finding.pair)
       expect after.height_needed == before.height_needed
       expect after.offers.map(it => (it.remedy, it.fix.change, it.size, it.fix.also_closes))
         == before.offers.map(it => (it.remedy, it.fix.change, it.size, it.fix.also_closes))

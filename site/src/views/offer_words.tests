@@ -1,10 +1,9 @@
 // Compares the neighbors that an offer names with a slow model, which walks along each panel.
-import ../rules/advice { advise }
+import ../rules/advised { all_offers }
 import ../rules/geometry { Point, spread }
 import ../rules/lots { screened_lot }
 import ../rules/parts { Shape }
 import ../rules/sites { swept }
-import ../rules/survey { survey }
 
 // How far a point is outside a patio, or from the line that's 1 m in front of a window and runs on
 // 4 m to each side. It's negative inside a patio.
@@ -54,16 +53,13 @@ fn possibly_met(plan: Plan, offer: Offer) -> List<Text> {
 test "on drawn lots, a screen on the ground names just the neighbors at whose place it stands" {
   set_time_limit(120s)
   plan = screened_lot(each(0..100))
-  findings = survey(plan)
-  for finding in findings {
-    for offer in advise(plan, findings.map(it => it.pair), finding).offers {
-      if offer.fix.change is not :build_screens(_) { continue }
-      named = wording(plan, offer).cautions
-        .filter_map(it => { Text(try it.strip_suffix(" would have to agree.")) })
+  for offer in all_offers(plan) {
+    if offer.fix.change is not :build_screens(_) { continue }
+    named = wording(plan, offer).cautions
+      .filter_map(it => { Text(try it.strip_suffix(" would have to agree.")) })
 
-      expect surely_met(plan, offer).all(name => named.count(it => it == name) == 1)
-      expect named.all(name => possibly_met(plan, offer).has(name))
-    }
+    expect surely_met(plan, offer).all(name => named.count(it => it == name) == 1)
+    expect named.all(name => possibly_met(plan, offer).has(name))
   }
 }
 
