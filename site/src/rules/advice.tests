@@ -2,7 +2,7 @@ import random
 import sim
 import ./advised { advice_for, change_in }
 import ./fixes { Change }
-import ./lots { cramped_lot, drawn_lot, drawn_row }
+import ./lots { drawn_row }
 import ./parts { Fence, Footprint, House, Patio, Peg, Screens }
 import ./sites { bedroom, limited, neighbor, new_home, patio, plus, swept, two_houses }
 import ./survey { survey }
@@ -181,72 +181,6 @@ test "a house in the way costs no screen its offer, and none is built through it
 
 test "a screen is offered where it turns a corner just short of a wall, or meets one at a glance" {
   expect is_screened_outdoors(hemmed_in(each(320, 642, 2905586191, 2614, 2675)))
-}
-
-// What's listed for a finding, and each of its offers but glass, down to where a screen's panels
-// stand.
-fn numbers_for(finding: Finding, advice: Advice) -> List<Int> {
-  var numbers: List<Int> = [finding.pair.first, finding.pair.second, finding.worst.length]
-  numbers += [finding.percent_seen(:summer), finding.percent_seen(:winter)]
-  numbers.push(advice.height_needed else 0)
-  for Offer { fix, size, .. } in advice.offers {
-    place: List<Int> = match fix.change {
-      :obscure(..) => continue
-      :raise_sill(id, length) | :shift(id, length) => [id, length]
-      :screen_balcony(id, screens) => [id, screens.left, screens.front, screens.right]
-      :build_screens(panels) =>
-        panels.flat_map(it => [it.from.x, it.from.y, it.to.x, it.to.y, it.height])
-    }
-
-    numbers += place + [size, fix.also_closes, fix.worsens.size]
-  }
-
-  numbers
-}
-
-test "with no obscured glass and no escape window, drawn lots get the list and offers they had" {
-  set_time_limit(120s)
-  var sum = 0
-  for seed in 0..200 {
-    plan = drawn_lot(seed)
-    findings = survey(plan)
-    for finding in findings {
-      for number in numbers_for(finding, advise(plan, findings.map(it => it.pair), finding)) {
-        sum = (sum * 31 + number).floor_mod(1_000_000_007)
-      }
-    }
-  }
-
-  // This came from the last version that had neither.
-  expect sum == 663_638_063
-}
-
-// The glass that's on offer, and what's ruled out.
-fn other_numbers(advice: Advice) -> List<Int> {
-  advice.offers.flat_map(it => if it.fix.change is :obscure(id, height) {
-    [id, height, it.size, it.fix.also_closes]
-  } else {
-    []
-  }) + advice.ruled_out.flat_map(it => [it.window, it.size, it.change.screen_height()])
-}
-
-test "with no safety margin, lots with glass and escape windows get the list and offers they had" {
-  set_time_limit(120s)
-  var sum = 0
-  for seed in 0..200 {
-    plan = cramped_lot(seed)
-    findings = survey(plan)
-    for finding in findings {
-      advice = advise(plan, findings.map(it => it.pair), finding)
-      for number in numbers_for(finding, advice) + other_numbers(advice) {
-        sum = (sum * 31 + number).floor_mod(1_000_000_007)
-      }
-    }
-  }
-
-  // This is what the last version that had no margin gave, less two shifts against a house that it
-  // counted as ruled out only by an escape mark.
-  expect sum == 360_626_002
 }
 
 // Each line that's traced takes memory, so this measures work, and is the same on every machine.

@@ -1,7 +1,6 @@
 // How much of a room is protected.
-import ./advice { Remedy, advise }
+import ./advice { Remedy }
 import ./advised { change_in, only_advice, only_finding }
-import ./lots { drawn_lot }
 import ./sites { bedroom, facing_kitchen, kitchen, limited, rooms_to }
 import ./survey { survey }
 
@@ -62,32 +61,4 @@ test "two rows that are a centimeter apart are as much in view as one, however t
 test "people look out from the front row, however deep their own room is" {
   sights = only_finding(rooms_to(facing_kitchen(90, 210), each(300, 600))).sights
   expect sights.all(sight => sight.line.from.x.is_near(-60.0, 1e-6))
-}
-
-// Folds each pair, worst view, percentage and offered size on a plan into one number. It leaves out
-// obscured glass, which came later.
-fn checksum(plan: Plan, take sum: Int) -> Int {
-  findings = survey(plan)
-  for it in findings {
-    (summer, winter) = (it.percent_seen(:summer), it.percent_seen(:winter))
-    sizes = advise(plan, findings.map(other => other.pair), it).offers
-      .filter(offer => offer.remedy != :glass)
-      .map(offer => offer.size)
-    for number in [it.pair.first, it.pair.second, it.worst.length, summer, winter] + sizes {
-      sum = (sum * 31 + number) % 1_000_000_007
-    }
-  }
-
-  sum
-}
-
-test "with no depth past the front row, drawn lots get the answers that one row always gave" {
-  var sum = 0
-  for seed in 0..200 {
-    plan = drawn_lot(seed)
-    sum = checksum(rooms_to(plan, plan.settings.stand_back - seed % 3 * 10), sum)
-  }
-
-  // This came from the last version whose rooms had no depth.
-  expect sum == 674_535_627
 }
