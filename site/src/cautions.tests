@@ -1,12 +1,10 @@
 // What an offer says that it would cost others.
 import test_tabs { BrowserTab, css, open_tab }
-import ./pages { open_whole_report, open_with }
+import ./pages { check_land, offers, open_whole_report, open_with }
 import ./rules/site_plan { Plan }
 import ./rules/sites { facing_kitchen, fence_site, limited, north_patio, plus, two_patios }
 
 with test_tabs
-
-const check_land = "Check whose land this is on."
 
 test "a screen outside a new window says to check whose land it's on, and a neighbor's who agrees" {
   tab = open_with(limited(facing_kitchen(90, 210), 450))
@@ -25,30 +23,27 @@ test "a screen along a fence still says so once it's made" {
   expect tab.has_text(css(".fixes-made"), check_land)
 }
 
-// Each offer's whole text is among `offers`.
-fn expect_cautions_of_example(offers: [Text]) {
+// Each offer's whole text is among `texts`.
+fn expect_cautions_of_example(texts: [Text]) {
   for (title, ending) in [
     ("Screen along the fence", check_land),
     ("Screen on Birch · Balcony", "m²."),
     ("Screen beside No. 12 · Patio", "m². No. 12 would have to agree."),
   ] {
-    found = offers.filter(offer => offer.starts_with(title))
+    found = texts.filter(offer => offer.starts_with(title))
     expect not found.is_empty() and found.all(offer => offer.ends_with(ending))
   }
 }
 
 test "on the example, each offer along a fence says to check, and those on a balcony don't" {
   tab = open_tab("/")
-  var offers = List<Text>()
+  var all = List<Text>()
   for _ in 0..7 {
-    for i in 1..=tab.count(css(".offer")) {
-      offers.push(tab.texts(css(".offer:nth-child({i}) :is(h3, .detail, .caution)")).join(" "))
-    }
-
+    all.extend(offers(tab, also: ".detail, .caution").map(it => it.replace(" | ", " ")))
     tab.press("n")
   }
 
-  expect_cautions_of_example(offers)
+  expect_cautions_of_example(all)
 }
 
 test "the example's report says the same" {
@@ -64,7 +59,7 @@ const south_warning = "The view from Home · Bedroom into South gets worse. "
 fn open_at_north(plan: Plan) -> BrowserTab {
   tab = open_with(plan)
   tab.click(css(".finding", showing: "overlooks North"))
-  expect tab.texts(css(".offer:first-child :is(h3, .figure)")) == ["Shift the window", "2.00 m"]
+  expect offers(tab)[0] == "Shift the window | 2.00 m"
   tab
 }
 

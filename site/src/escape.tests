@@ -1,7 +1,10 @@
 // Escape windows.
 import json
-import test_tabs { BrowserTab, css, open_blank_tab, open_tab, wait }
-import ./pages { drawn, enter, inspect, open_whole_report, open_with, saved_plan }
+import test_tabs { BrowserTab, css, open_tab }
+import ./pages {
+  agreed_warnings, drawn, fix_them_all, inspect, no_shift, offers, open_saved, open_whole_report,
+  open_with, saved_plan, set_rule,
+}
 import ./rules/example { example }
 import ./rules/parts { Balcony }
 import ./rules/sites {
@@ -36,26 +39,11 @@ test "an earlier plan opens clear and unmarked, with an escape sill height of 1.
     .replace(`"escape_sill":110,`, "")
   expect not earlier.contains("escape") and not earlier.contains("obscured")
 
-  tab = open_blank_tab()
-  tab.store(:local, "plan", earlier)
-  tab.visit("/")
+  tab = open_saved(earlier)
   expect tab.is_visible("1 overlooking view")
     and tab.count(css(".plan :is(.escape, .obscured)")) == 0
   tab.click("Rules")
   expect tab.value("Escape sill height") == "1.10"
-}
-
-// The warnings' headings and parts, on which the list, Rules and the report have to agree.
-fn warnings(tab: BrowserTab) -> List<Text> {
-  in_panel = css(".list-panel .plan-warning :is(h2, li)")
-  tab.click("Rules")
-  listed = tab.texts(in_panel)
-  tab.click("Views")
-  expect tab.texts(in_panel) == listed
-  tab.click("Report")
-  expect tab.texts(css(".report .plan-warning :is(h3, li)")) == listed
-  tab.click("Close")
-  listed
 }
 
 const one_window = "1 escape window is too high or blocked."
@@ -64,11 +52,10 @@ test "a sill stays when the escape sill height is lowered past it, and is warned
   set_time_limit(120s)
   tab = open_with(escape_sill_at(marked(face_to_face(280), bedroom), 135))
   tab.click("Apply: Raise the sill")
-  expect warnings(tab).is_empty()
-  tab.click("Rules")
-  enter(tab, "Escape sill height", "1.30")
+  expect agreed_warnings(tab).is_empty()
+  set_rule(tab, "Escape sill height", "1.30")
   fault = "its 1.35 m sill is over the 1.30 m escape sill height"
-  expect warnings(tab) == [one_window, "Home · Bedroom: {fault}"]
+  expect agreed_warnings(tab) == [one_window, "Home · Bedroom: {fault}"]
   expect tab.is_visible("Nobody is overlooked") and window_of(saved_plan(tab), bedroom).sill == 135
   expect tab.has_text(css(".section-view figcaption"), one_window)
 
@@ -80,10 +67,10 @@ test "a sill stays when the escape sill height is lowered past it, and is warned
 test "a fence in an escape window's way out is warned of, if it's higher than the sill" {
   set_time_limit(120s)
   plan = marked(face_to_face(), bedroom)
-  expect warnings(open_with(plus(plan, fence(80, 90), "Fence"))).is_empty()
-  expect warnings(open_with(plus(plan, fence(80, 120), "Fence")))
+  expect agreed_warnings(open_with(plus(plan, fence(80, 90), "Fence"))).is_empty()
+  expect agreed_warnings(open_with(plus(plan, fence(80, 120), "Fence")))
     == [one_window, "Home · Bedroom: its way out is blocked by Fence"]
-  expect warnings(open_with(plus(face_to_face(), fence(80, 120)))).is_empty()
+  expect agreed_warnings(open_with(plus(face_to_face(), fence(80, 120)))).is_empty()
 }
 
 test "each escape window is named once with every reason, beside the screens over the limit" {
@@ -103,10 +90,8 @@ test "each escape window is named once with every reason, beside the screens ove
     "No. 9 · Kitchen: {too_high}",
   ]
   expect expected.all(words => tab.has_text(css(".toast"), words))
-  expect warnings(tab) == expected
+  expect agreed_warnings(tab) == expected
 }
-
-fn offers(tab: BrowserTab) -> List<Text> { tab.texts(css(".offer :is(h3, .figure)")) }
 
 // Why some fixes are missing, which the report has to say too.
 fn reasons(tab: BrowserTab) -> List<Text> {
@@ -117,15 +102,13 @@ fn reasons(tab: BrowserTab) -> List<Text> {
   listed
 }
 
-const no_shift = "No shift to a usable place closes it without opening another view."
-
 fn sill_reason(name: Str, sill: Str) -> Text {
   "The sill of {name} would have to be {sill}, which is over the 1.10 m escape sill height."
 }
 
 test "an escape window is offered glass with a caution, and is told how high its sill would be" {
   tab = open_with(marked(face_to_face(280), bedroom))
-  expect offers(tab) == ["Obscure the glass", "1.35 m"]
+  expect offers(tab) == ["Obscure the glass | 1.35 m"]
   expect tab.texts(css(".caution")) == ["It screens only while it's shut."]
   expect reasons(tab) == [
     sill_reason("Home · Bedroom", "1.35 m"),
@@ -133,9 +116,8 @@ test "an escape window is offered glass with a caution, and is told how high its
     "A screen would have to be 2.65 m high, which is over the 2.40 m limit.",
   ]
 
-  tab.click("Rules")
-  enter(tab, "Escape sill height", "1.35")
-  expect offers(tab) == ["Raise the sill", "1.35 m", "Obscure the glass", "1.35 m"]
+  set_rule(tab, "Escape sill height", "1.35")
+  expect offers(tab) == ["Raise the sill | 1.35 m", "Obscure the glass | 1.35 m"]
   expect tab.texts(css(".caution")) == ["It screens only while it's shut."]
   expect tab.count(css(".setbacks li")) == 2
 }
@@ -154,11 +136,11 @@ test "a screen in a way out is explained, and those that are further off are sti
 test "a shift to where the way out is blocked is explained" {
   plan = plus(face_to_face(), fence(60, 180, from: -300, to: -70))
   unmarked = open_with(plan)
-  expect offers(unmarked)[..2] == ["Shift the window", "1.50 m"]
+  expect offers(unmarked)[0] == "Shift the window | 1.50 m"
   expect unmarked.is_visible("Home · Bedroom moves north along its wall, at the same height.")
 
   tab = open_with(marked(plan, bedroom))
-  expect not offers(tab).has("Shift the window")
+  expect not offers(tab).any(it => it.starts_with("Shift the window"))
   expect reasons(tab) == [
     "If Home · Bedroom moved 1.50 m north, its way out would be blocked.",
     sill_reason("Home · Bedroom", "1.65 m"),
@@ -169,12 +151,12 @@ test "between two new windows, each sill that's ruled out is explained" {
   set_time_limit(120s)
   plan = marked(both_new(face_to_face()), bedroom)
   one = open_with(plan)
-  expect offers(one)[..2] == ["Raise the sill", "1.65 m"]
+  expect offers(one)[0] == "Raise the sill | 1.65 m"
   expect one.is_visible("That's 0.75 m higher than now, from the floor of No. 9 · Kitchen.")
   expect reasons(one) == [sill_reason("Home · Bedroom", "1.65 m"), no_shift]
 
   both = open_with(marked(plan, kitchen))
-  expect not offers(both).has("Raise the sill")
+  expect not offers(both).any(it => it.starts_with("Raise the sill"))
   expect reasons(both)
     == [sill_reason("Home · Bedroom", "1.65 m"), sill_reason("No. 9 · Kitchen", "1.65 m"), no_shift]
 }
@@ -190,8 +172,7 @@ test "a view whose only fix would block a way out says so, and Fix them all leav
     "Any other screen would have to be 2.80 m high, which is over the 2.40 m limit.",
   ]
 
-  tab.click("Fix them all")
-  wait(1s)
+  fix_them_all(tab)
   expect tab.has_text(css(".toast"), "closes these views and leaves the escape windows usable.")
   expect saved_plan(tab) == plan
 }
@@ -209,8 +190,7 @@ test "Fix them all closes the example's views without raising a sill, and is one
   expect tab.is_visible("7 overlooking views") and tab.count(css(".plan-warning")) == 0
   expect tab.count(css(".plan .escape")) == 2
   expect ["Alder", "Hazel"].all(home => tab.count(drawn("{home} · Bedroom", ".escape")) == 1)
-  tab.click("Fix them all")
-  wait(1s)
+  fix_them_all(tab)
   expect tab.is_visible("Nobody is overlooked") and tab.count(css(".plan-warning")) == 0
   expect saved_plan(tab).parts
     .all((_, part) => if part.shape is :window(window) { window.sill == 90 } else { true })

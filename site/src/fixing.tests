@@ -1,7 +1,7 @@
 // Offering and applying fixes.
 import json
 import test_tabs { css, open_tab, wait }
-import ./pages { drawn, open_with, saved_plan }
+import ./pages { check_land, drawn, fix_them_all, open_with, saved_plan }
 import ./rules/lots { screened_lot }
 import ./rules/parts { Peg }
 import ./rules/sites { limited, plus, two_houses }
@@ -23,11 +23,8 @@ test "each fix gives its height, and the smallest screen comes first" {
     "2.70 m high and 2.46 m long. It adds 6.6 m².",
     "That's from the floor of New · Bedroom. 0.60 m of clear glass is left.",
   ]
-  expect tab.texts(css(".caution")) == [
-    "It may be too high for a fire escape.",
-    "Check whose land this is on.",
-    "No. 9 would have to agree.",
-  ]
+  expect tab.texts(css(".caution"))
+    == ["It may be too high for a fire escape.", check_land, "No. 9 would have to agree."]
 }
 
 test "a screen that's over the limit is explained, and can't be applied" {
@@ -101,8 +98,7 @@ test "a double click applies one fix" {
 
 test "fixing them all is one step to undo" {
   tab = open_tab("/")
-  tab.click("Fix them all")
-  wait(1s)
+  fix_them_all(tab)
   expect tab.is_visible("Closed 7 views. Nobody is overlooked now.")
   tab.click("Undo")
   expect tab.is_visible("7 overlooking views") and tab.is_disabled("Undo")
@@ -114,8 +110,7 @@ test "a view that nothing can close says so" {
   tab = open_with(plan)
   expect tab.count(css(".offer")) == 0
   expect tab.is_visible("A screen would have to be 1.60 m high, which is over the 0.50 m limit.")
-  tab.click("Fix them all")
-  wait(1s)
+  fix_them_all(tab)
   expect tab.is_visible("No sill, shift or screen within the limit closes these views.")
   expect tab.is_disabled("Undo")
 }
@@ -124,8 +119,7 @@ test "a fix in one tab shows in another, whose Undo can't erase it" {
   first = open_tab("/")
   first.click("Apply: Obscure the glass")
   second = open_tab("/")
-  second.click("Fix them all")
-  wait(1s)
+  fix_them_all(second)
   expect first.is_visible("Nobody is overlooked") and first.is_disabled("Undo")
 }
 
@@ -174,8 +168,7 @@ test "a balcony's screen is measured from its deck in the section" {
 test "the fixes that were made are listed, as far as they're still in the plan" {
   tab = open_with(plus(two_houses(), sites.window(sites.new_home, :east, 0), "Kitchen"))
   tab.click("Apply: Raise the sill")
-  tab.click("Fix them all")
-  wait(1s)
+  fix_them_all(tab)
   expect tab.texts(css(".fixes-made .size")) == ["1.65 m", "1.50 m"]
   tab.click("Undo")
   expect tab.texts(css(".fixes-made .size")) == ["1.65 m"]

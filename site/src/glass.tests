@@ -1,6 +1,6 @@
 // Obscured glass.
-import test_tabs { css, wait }
-import ./pages { drawn, enter, inspect, open_with, saved_plan }
+import test_tabs { css }
+import ./pages { drawn, enter, fix_them_all, inspect, offers, open_with, saved_plan }
 import ./rules/sites { bedroom, face_to_face, kitchen, obscured, plus, window_of }
 
 with test_tabs
@@ -60,8 +60,7 @@ test "the plan and the section show obscured glass, once it's above the sill" {
 
 test "glass is offered after the sill, and says how much is left clear" {
   tab = open_with(face_to_face(280))
-  expect tab.texts(css(".offer :is(h3, .figure)"))
-    == ["Raise the sill", "1.35 m", "Obscure the glass", "1.35 m"]
+  expect offers(tab) == ["Raise the sill | 1.35 m", "Obscure the glass | 1.35 m"]
   expect tab.texts(css(".offer:last-child p"))
     == ["That's from the floor of Home · Bedroom. 0.75 m of clear glass is left."]
   tab.click("Preview: Obscure the glass")
@@ -78,15 +77,14 @@ test "glass that reaches the window's top says that none is left clear" {
   (head, figure, left) =
     each((210, "2.00 m", "0.10 m of clear glass"), (198, "1.98 m", "No clear glass"))
   tab = open_with(sites.altering(face_to_face(0, 280), bedroom, it => it.head = head))
-  expect tab.texts(css(".offer :is(h3, .figure, p)"))
-    == ["Obscure the glass", figure, "That's from the floor of Home · Bedroom. {left} is left."]
+  expect offers(tab, also: "p")
+    == ["Obscure the glass | {figure} | That's from the floor of Home · Bedroom. {left} is left."]
 }
 
 test "Fix them all obscures the glass and leaves the sill, unless the sill would be low enough" {
   (escape_sill, sill, height) = each((110, 90, 135), (135, 135, 0))
   tab = open_with(sites.escape_sill_at(face_to_face(280), escape_sill))
-  tab.click("Fix them all")
-  wait(1s)
+  fix_them_all(tab)
   tab.reload()
   window = window_of(saved_plan(tab), bedroom)
   expect tab.is_visible("Nobody is overlooked") and (window.sill, window.obscured) == (sill, height)

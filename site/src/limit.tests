@@ -1,6 +1,8 @@
 // The warning about screens on the plan that are taller than the limit.
-import test_tabs { BrowserTab, css, open_tab, wait }
-import ./pages { enter, open_with, saved_plan }
+import test_tabs { BrowserTab, css, open_tab }
+import ./pages {
+  agreed_warnings, enter, fix_them_all, listed_warnings, open_with, saved_plan, set_rule,
+}
 import ./rules/measures { meters }
 import ./rules/parts { Balcony, Fence, Mount, Peg, Screens }
 import ./rules/site_plan { Plan }
@@ -8,40 +10,19 @@ import ./rules/sites { fence_site, limited, new_home, plus, two_houses }
 
 with test_tabs
 
-fn set_limit(tab: BrowserTab, limit: Str) {
-  tab.click("Rules")
-  enter(tab, "Screen height limit", limit)
-  tab.click("Views")
-}
-
 fn screened_fence() -> BrowserTab {
   tab = open_with(fence_site())
   tab.click("Apply: Screen along the fence")
   tab
 }
 
-// The warning's heading and then its screens.
-fn listed_warning(tab: BrowserTab) -> List<Text> {
-  tab.texts(css(".list-panel .plan-warning :is(h2, li)"))
-}
-
-// The report has to agree with the list, and may vouch for the screens only if there's no warning.
-fn warning(tab: BrowserTab) -> List<Text> {
-  listed = listed_warning(tab)
-  tab.click("Report")
-  expect tab.has_text(css(".report"), "No proposed screen is taller") == listed.is_empty()
-  expect tab.texts(css(".report .plan-warning :is(h3, li)")) == listed
-  tab.click("Close")
-  listed
-}
-
 test "a screen is named once the limit is lowered past it, and still after a reload" {
   tab = screened_fence()
   parts = saved_plan(tab).parts
-  set_limit(tab, "1.80")
+  set_rule(tab, "Screen height limit", "1.80")
   for _ in 0..2 {
     expect tab.is_visible("Nobody is overlooked") and tab.count(css(".finding")) == 0
-    expect warning(tab) == ["1 screen is over the 1.80 m limit.", "Privacy screen: 2.85 m"]
+    expect agreed_warnings(tab) == ["1 screen is over the 1.80 m limit.", "Privacy screen: 2.85 m"]
     expect saved_plan(tab).parts == parts and saved_plan(tab).settings.screen_limit == 180
     tab.reload()
   }
@@ -49,16 +30,16 @@ test "a screen is named once the limit is lowered past it, and still after a rel
 
 test "a screen that's exactly at the limit is within it" {
   tab = screened_fence()
-  set_limit(tab, "1.80")
-  set_limit(tab, "2.85")
-  expect warning(tab).is_empty()
+  set_rule(tab, "Screen height limit", "1.80")
+  set_rule(tab, "Screen height limit", "2.85")
+  expect agreed_warnings(tab).is_empty()
   tab.click("Report")
   expect tab.has_text(css(".report"), "No proposed screen is taller than 2.85 m.")
   tab.click("Close")
-  set_limit(tab, "2.84")
-  expect warning(tab) == ["1 screen is over the 2.84 m limit.", "Privacy screen: 2.85 m"]
+  set_rule(tab, "Screen height limit", "2.84")
+  expect agreed_warnings(tab) == ["1 screen is over the 2.84 m limit.", "Privacy screen: 2.85 m"]
   tab.click("Undo")
-  expect warning(tab).is_empty()
+  expect agreed_warnings(tab).is_empty()
 }
 
 test "a screen that's raised by hand is named" {
@@ -67,15 +48,14 @@ test "a screen that's raised by hand is named" {
   tab.click(css("[role=tree] *", text: "Privacy screen"))
   enter(tab, "Height", "3.20")
   tab.click("Views")
-  expect warning(tab) == ["1 screen is over the 3.00 m limit.", "Privacy screen: 3.20 m"]
+  expect agreed_warnings(tab) == ["1 screen is over the 3.00 m limit.", "Privacy screen: 3.20 m"]
 }
 
 test "the example's balcony is named once, and its fences aren't" {
   tab = open_tab("/")
-  tab.click("Fix them all")
-  wait(1s)
-  set_limit(tab, "1.50")
-  expect warning(tab) == [
+  fix_them_all(tab)
+  set_rule(tab, "Screen height limit", "1.50")
+  expect agreed_warnings(tab) == [
     "3 screens are over the 1.50 m limit.",
     "Birch · Balcony: 1.60 m",
     "Privacy screen: 1.65 m",
@@ -85,7 +65,7 @@ test "the example's balcony is named once, and its fences aren't" {
 
 test "choosing a screen in the warning selects it" {
   tab = screened_fence()
-  set_limit(tab, "1.80")
+  set_rule(tab, "Screen height limit", "1.80")
   tab.click("Privacy screen: 2.85 m")
   expect tab.attribute(css(".part.selected"), "data-part") == "Privacy screen"
   expect tab.value("Height") == "2.85"
@@ -134,9 +114,9 @@ test "every screen over the limit is named, wherever all seems well" (
   expected: List<Text> = if too_tall.is_empty() { [] } else { [heading] + too_tall }
 
   tab = open_with(plan)
-  expect tab.is_visible("1 overlooking view") and listed_warning(tab) == expected
+  expect tab.is_visible("1 overlooking view") and listed_warnings(tab) == expected
   tab.click("Apply: Raise the sill")
-  expect tab.is_visible("Nobody is overlooked") and listed_warning(tab) == expected
+  expect tab.is_visible("Nobody is overlooked") and listed_warnings(tab) == expected
 
   // The notice and the section both say that every view is closed, and Rules speaks of the limit.
   tab.click("Rules")
@@ -153,8 +133,8 @@ test "every screen over the limit is named, wherever all seems well" (
 test "the report names each kind of screen, whether or not a view is open" {
   (plan, _) = with_extras(200, [:fence(2), :screen(each(0, 1)), :balcony(1, none, 2)])
   tab = open_with(plan)
-  named = warning(tab)
+  named = agreed_warnings(tab)
   expect named.last() == "New · Part 2: 2.02 m"
   tab.click("Apply: Raise the sill")
-  expect tab.is_visible("Nobody is overlooked") and warning(tab) == named
+  expect tab.is_visible("Nobody is overlooked") and agreed_warnings(tab) == named
 }

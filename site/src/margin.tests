@@ -1,7 +1,9 @@
 // The safety margin.
 import json
-import test_tabs { BrowserTab, css, open_tab, wait }
-import ./pages { enter, open_whole_report, open_with, saved_plan }
+import test_tabs { css, open_tab }
+import ./pages {
+  check_land, enter, fix_them_all, offers, open_whole_report, open_with, saved_plan, set_rule,
+}
 import ./rules/parts { Balcony, Mount, Screens }
 import ./rules/sites {
   altering, bedroom, face_to_face, fence, limited, margin_at, new_home, obscured, plus, replacing,
@@ -47,22 +49,11 @@ test "a margin that's out of range, or isn't in whole centimeters, is turned dow
   expect tab.has_text(css("body"), notice)
 }
 
-// Each offer's title, figure and detail, in a line.
-fn offers(tab: BrowserTab) -> List<Text> {
-  tab.texts(css(".offer :is(h3, .figure, .detail)")).chunks(3).map(it => it.join(" | "))
-}
-
-fn set_margin(tab: BrowserTab, margin: Str) {
-  tab.click("Rules")
-  enter(tab, "Safety margin", margin)
-  tab.click("Views")
-}
-
 test "the view stays as it is, and each offer is higher and says by how much" {
   tab = open_with(face_to_face())
   expect tab.texts(css(".figure")) == ["1.65 m", "1.65 m", "1.65 m", "1.65 m"]
   expect not tab.has_text(css(".fix-panel"), "margin")
-  set_margin(tab, "0.10")
+  set_rule(tab, "Safety margin", "0.10")
   expect tab.texts(css(".distance")) == ["5.20 m"]
   expect tab.texts(css(".share")) == ["In summer: 100% seen", "In winter: 100% seen"]
   screen = "1.75 m | 1.75 m high and 1.70 m long. It adds 3.0 m²."
@@ -72,14 +63,14 @@ test "the view stays as it is, and each offer is higher and says by how much" {
     "Screen outside No. 9 · Kitchen | {screen}",
     "Obscure the glass | 1.75 m | That's from the floor of Home · Bedroom. 0.35 m of clear glass is left.",
   ]
-  expect offers(tab) == expected.map(it => "{it} That includes a 0.10 m margin.")
+  expect offers(tab, also: ".detail") == expected.map(it => "{it} That includes a 0.10 m margin.")
 }
 
 test "a sill that stops under the window's top says how much margin it has" {
   tab = open_with(margin_at(face_to_face(), 30))
   expect tab.texts(css(".figure")) == ["1.80 m", "1.95 m", "1.95 m", "1.95 m"]
-  expect offers(tab)[0].ends_with("That includes a 0.15 m margin.")
-  expect offers(tab)[1..].all(it => it.ends_with("That includes a 0.30 m margin."))
+  expect offers(tab, also: ".detail")[0].ends_with("That includes a 0.15 m margin.")
+  expect offers(tab, also: ".detail")[1..].all(it => it.ends_with("That includes a 0.30 m margin."))
 }
 
 test "glass stops at the window's top, and says nothing of a margin if none fits" {
@@ -87,17 +78,16 @@ test "glass stops at the window's top, and says nothing of a margin if none fits
     each((210, "2.10 m", " That includes a 0.10 m margin."), (198, "1.98 m", ""))
   tab = open_with(margin_at(altering(face_to_face(0, 280), bedroom, it => it.head = head), 15))
   detail = "That's from the floor of Home · Bedroom. No clear glass is left.{margin}"
-  expect offers(tab) == ["Obscure the glass | {figure} | {detail}"]
+  expect offers(tab, also: ".detail") == ["Obscure the glass | {figure} | {detail}"]
 }
 
 test "a screen is built with its margin, and gets nothing added once it's lowered by that" {
   set_time_limit(120s)
   tab = open_with(margin_at(plus(face_to_face(), fence(80, 90)), 7))
   detail = "1.72 m high and 1.70 m long. It adds 1.4 m². That includes a 0.07 m margin."
-  expect offers(tab).has("Screen along the fence | 1.72 m | {detail}")
-  tab.click("Fix them all")
-  wait(1s)
-  expect tab.texts(css(".fixes-made p")) == ["{detail} Check whose land this is on."]
+  expect offers(tab, also: ".detail").has("Screen along the fence | 1.72 m | {detail}")
+  fix_them_all(tab)
+  expect tab.texts(css(".fixes-made p")) == ["{detail} {check_land}"]
 
   expect saved_plan(tab).parts[6].shape.screen_height() == 172
   for (height, views) in [("1.65", 0), ("1.64", 1)] {
@@ -113,9 +103,9 @@ test "a balcony gets the margin on just the side that's screened" {
   mount = Mount { house: new_home, wall: :east, along: 150, width: 300, floor: 280 }
   tab = open_with(replacing(face_to_face(), bedroom, :balcony(Balcony { mount, depth: 150 })))
   expect tab.has_text(css(".offers"), "Above the deck: 1.45 m on the front.")
-  set_margin(tab, "0.15")
+  set_rule(tab, "Safety margin", "0.15")
   detail = "Above the deck: 1.60 m on the front. It adds 4.8 m². That includes a 0.15 m margin."
-  expect offers(tab).has("Screen on Home · Bedroom | 1.60 m | {detail}")
+  expect offers(tab, also: ".detail").has("Screen on Home · Bedroom | 1.60 m | {detail}")
   tab.click("Apply: Screen on Home · Bedroom")
   expect saved_plan(tab).shape(bedroom)
     == :balcony(Balcony { mount, depth: 150, screens: Screens { front: 160 } })
@@ -123,7 +113,7 @@ test "a balcony gets the margin on just the side that's screened" {
 
 test "a shift gets no margin" {
   tab = open_with(margin_at(plus(face_to_face(), fence(60, 180, from: -300, to: -70)), 20))
-  expect offers(tab)[0]
+  expect offers(tab, also: ".detail")[0]
     == "Shift the window | 1.50 m | Home · Bedroom moves north along its wall, at the same height."
 }
 
@@ -135,7 +125,7 @@ test "panels that differ in their margins are told apart" {
   )
 
   tab = open_with(limited(margin_at(sites.staggered_fences(), 10), limit))
-  expect offers(tab)[1].ends_with(" That includes {margins}.")
+  expect offers(tab, also: ".detail")[1].ends_with(" That includes {margins}.")
 }
 
 test "a balcony's sides that differ in their margins are told apart" {
@@ -167,7 +157,7 @@ test "the report states the margin if there is one, and so does each of its fixe
   open_whole_report(tab)
   expect not tab.has_text(css(".report"), "margin")
   tab.click("Close")
-  set_margin(tab, "0.10")
+  set_rule(tab, "Safety margin", "0.10")
   open_whole_report(tab)
   expect tab.has_text(css(".report > p"), "The safety margin is 0.10 m.")
   expect tab.texts(css(".entry strong"))
@@ -183,11 +173,10 @@ test "the report states the margin if there is one, and so does each of its fixe
 test "a fix that's been made stays as it is when the margin changes" {
   set_time_limit(120s)
   tab = open_with(margin_at(face_to_face(280), 10))
-  tab.click("Fix them all")
-  wait(1s)
+  fix_them_all(tab)
   expect tab.texts(css(".fixes-made :is(strong, .size)")) == ["Obscure the glass", "1.45 m"]
   expect tab.has_text(css(".fixes-made"), "That includes a 0.10 m margin.")
-  set_margin(tab, "0.20")
+  set_rule(tab, "Safety margin", "0.20")
   tab.reload()
   tab.click("Rules")
   expect tab.value("Safety margin") == "0.20"

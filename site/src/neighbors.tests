@@ -1,6 +1,6 @@
 // Which neighbors a screen names, and that Fix them all keeps off their ground.
-import test_tabs { BrowserTab, css, wait }
-import ./pages { open_whole_report, open_with, saved_plan }
+import test_tabs { BrowserTab, css }
+import ./pages { check_land, fix_them_all, offers, open_whole_report, open_with, saved_plan }
 import ./rules/parts { Footprint, Id, Patio, Peg, Shape }
 import ./rules/site_plan { Plan }
 import ./rules/sites { bedroom, house, limited, lone_home, neighbor, new_home, obscured, plus }
@@ -17,17 +17,7 @@ fn with_no_9(plan: Plan, x: Int) -> Plan { plus(plan, :house(house(x, is_new: fa
 
 // Each screen that's on offer, with its height and its cautions.
 fn screens(tab: BrowserTab) -> List<Text> {
-  cards = List.filled_by(tab.count(css(".offer")), i => {
-    tab.texts(css(".offer:nth-child({i + 1}) :is(h3, .figure, .caution)")).join(" | ")
-  })
-
-  cards.filter(card => card.starts_with("Screen"))
-}
-
-fn fix_them_all(tab: BrowserTab) -> Plan {
-  tab.click("Fix them all")
-  wait(1s)
-  saved_plan(tab)
+  offers(tab, also: ".caution").filter(offer => offer.starts_with("Screen"))
 }
 
 // Gives the home a kitchen under its bedroom, and closes the kitchen's view with this screen.
@@ -52,7 +42,8 @@ test "raising the screen at a neighbor's patio names them, and Fix them all leav
     "Screen beside No. 9 · Patio | 2.45 m | {no_9_agrees}",
   ]
   before = saved_plan(tab)
-  expect fix_them_all(tab) == obscured(before, bedroom, 150)
+  fix_them_all(tab)
+  expect saved_plan(tab) == obscured(before, bedroom, 150)
 }
 
 test "so does raising the screen outside their window" {
@@ -63,7 +54,8 @@ test "so does raising the screen outside their window" {
     "Screen outside No. 9 · Kitchen | 2.65 m | {no_9_agrees}",
   ]
   before = saved_plan(tab)
-  expect fix_them_all(tab) == obscured(before, bedroom, 135)
+  fix_them_all(tab)
+  expect saved_plan(tab) == obscured(before, bedroom, 135)
 }
 
 test "the report and Fixes made name them too" {
@@ -90,13 +82,14 @@ test "a screen outside a new window names whoever's patio it's in, and Fix them 
   tab = open_with(plan)
   expect screens(tab).has("{outside_bedroom} | {caution}")
   expect tab.count(css(".detail"), showing: "1.65 m high and 4.56 m long.") == 1
-  expect fix_them_all(tab) == obscured(plan, bedroom, 165)
+  fix_them_all(tab)
+  expect saved_plan(tab) == obscured(plan, bedroom, 165)
 }
 
 test "one that's clear of the patio names nobody, and is what Fix them all builds" {
   tab = open_with(beside_large_patio(360))
-  expect screens(tab).has("{outside_bedroom} | Check whose land this is on.")
-  _ = fix_them_all(tab)
+  expect screens(tab).has("{outside_bedroom} | {check_land}")
+  fix_them_all(tab)
   expect tab.texts(css(".fixes-made li strong")) == ["Screen outside Home · Bedroom"]
 }
 

@@ -1,12 +1,17 @@
 // Helpers for the tests that open the page.
 import json
-import test_tabs { BrowserTab, becomes_true, css, open_blank_tab }
+import test_tabs { BrowserTab, becomes_true, css, open_blank_tab, wait }
 import ./rules/camera { Camera }
 import ./rules/site_plan { Plan }
 
-pub fn open_with(plan: Plan) -> BrowserTab {
+pub const no_shift = "No shift to a usable place closes it without opening another view."
+pub const check_land = "Check whose land this is on."
+
+pub fn open_with(plan: Plan) -> BrowserTab { open_saved(json.encode(plan)) }
+
+pub fn open_saved(text: Str) -> BrowserTab {
   tab = open_blank_tab()
-  tab.store(:local, "plan", json.encode(plan))
+  tab.store(:local, "plan", text)
   tab.visit("/")
   tab
 }
@@ -34,6 +39,46 @@ pub fn open_whole_report(tab: BrowserTab) {
 pub fn enter(tab: BrowserTab, label: Str, text: Str) {
   tab.type(label, text)
   tab.press("enter")
+}
+
+// It ends on the list of views.
+pub fn set_rule(tab: BrowserTab, label: Str, text: Str) {
+  tab.click("Rules")
+  enter(tab, label, text)
+  tab.click("Views")
+}
+
+pub fn fix_them_all(tab: BrowserTab) {
+  tab.click("Fix them all")
+  wait(1s)
+}
+
+// A line for each offer, with its title, its figure and any parts of it that `also` selects.
+pub fn offers(tab: BrowserTab, also: Str? = none) -> List<Text> {
+  parts = "h3, .figure" + (also.map(more => ", {more}") else "")
+  List.filled_by(tab.count(css(".offer")), i => {
+    tab.texts(css(".offer:nth-child({i + 1}) :is({parts})")).join(" | ")
+  })
+}
+
+// Each warning's heading and then its parts, as the side panel has them.
+pub fn listed_warnings(tab: BrowserTab) -> List<Text> {
+  tab.texts(css(".list-panel .plan-warning :is(h2, li)"))
+}
+
+// The same, on which Rules, the list of views and the report have to agree. The report may vouch
+// for the screens only if none is warned of.
+pub fn agreed_warnings(tab: BrowserTab) -> List<Text> {
+  tab.click("Rules")
+  listed = listed_warnings(tab)
+  tab.click("Views")
+  expect listed_warnings(tab) == listed
+  tab.click("Report")
+  expect tab.texts(css(".report .plan-warning :is(h3, li)")) == listed
+  is_over_limit = listed.any(it => it.ends_with(" limit."))
+  expect tab.has_text(css(".report"), "No proposed screen is taller") != is_over_limit
+  tab.click("Close")
+  listed
 }
 
 // The pixel of the plan's box at which a point is drawn, while all of `fitted` is in sight.

@@ -1,7 +1,7 @@
 // The report for the neighbors.
 import json
 import test_tabs { BrowserTab, becomes_true, css, open_tab, wait }
-import ./pages { open_whole_report, open_with }
+import ./pages { fix_them_all, open_whole_report, open_with }
 import ./rules/lots { drawn_lot }
 import ./rules/parts { Part }
 import ./rules/site_plan { Plan }
@@ -36,8 +36,7 @@ fn schedule(tab: BrowserTab) -> List<Text> { tab.texts(css(".schedule tbody td")
 
 test "once nobody is overlooked, the report has the table of windows and none of views" {
   tab = open_with(face_to_face(280))
-  tab.click("Fix them all")
-  wait(1s)
+  fix_them_all(tab)
   tab.reload()
   open_whole_report(tab)
   expect tab.is_visible("Nobody is overlooked.") and tab.count(css(".report table")) == 1

@@ -1,7 +1,7 @@
 // People who are further inside a room.
 import json
-import test_tabs { css, open_blank_tab }
-import ./pages { enter, open_with }
+import test_tabs { css }
+import ./pages { open_saved, open_with, set_rule }
 import ./rules/sites { facing_kitchen }
 
 with test_tabs
@@ -26,9 +26,7 @@ test "a plan that was saved before rooms had a depth opens with one of 3 m" {
   earlier = json.encode(plan).replace(`"room_depth":300,`, "")
   expect not earlier.contains("room_depth")
 
-  tab = open_blank_tab()
-  tab.store(:local, "plan", earlier)
-  tab.visit("/")
+  tab = open_saved(earlier)
   expect tab.texts(css(".places span")) == ["overlooks No. 9 · Kitchen"]
   tab.click("Rules")
   expect tab.value("Room depth") == "3.00"
@@ -36,11 +34,9 @@ test "a plan that was saved before rooms had a depth opens with one of 3 m" {
 
 test "the room depth decides the sill, and whether anyone is seen" {
   tab = open_with(facing_kitchen(200, 240))
-  tab.click("Rules")
-  enter(tab, "Room depth", "0.9")
+  set_rule(tab, "Room depth", "0.9")
   expect tab.texts(css(".figure"))[0] == "1.35 m"
-  enter(tab, "Room depth", "0.6")
-  tab.click("Views")
+  set_rule(tab, "Room depth", "0.6")
   expect tab.is_visible("Nobody is overlooked")
 }
 

@@ -1,6 +1,6 @@
 // The report's table of the screens on the plan.
-import test_tabs { BrowserTab, css, open_tab, wait }
-import ./pages { open_whole_report, open_with }
+import test_tabs { BrowserTab, css, open_tab }
+import ./pages { fix_them_all, open_whole_report, open_with }
 import ./rules/lots { screened_lot }
 import ./rules/measures { meters }
 import ./rules/obstacles { obstacles_of }
@@ -20,8 +20,7 @@ test "after Fix them all on the example, the report gives each screen's height a
   tab.click("Report")
   expect tab.count(css(".screens")) == 0 and tab.count(css(mark)) == 0
   tab.click("Close")
-  tab.click("Fix them all")
-  wait(1s)
+  fix_them_all(tab)
   tab.reload()
   open_whole_report(tab)
   expect tab.is_visible("Nobody is overlooked.")

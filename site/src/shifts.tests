@@ -1,6 +1,6 @@
 // Where a window may be shifted to.
-import test_tabs { BrowserTab, css, open_tab, wait }
-import ./pages { open_with, saved_plan }
+import test_tabs { BrowserTab, css, open_tab }
+import ./pages { fix_them_all, no_shift, offers, open_with, saved_plan }
 import ./rules/parts { Balcony, House, Mount }
 import ./rules/sites {
   altering, bedroom, deep_home, house, new_home, plus, square_patio, window_of,
@@ -8,16 +8,14 @@ import ./rules/sites {
 
 with test_tabs
 
-const no_shift = "No shift to a usable place closes it without opening another view."
-
 fn expect_no_shift(tab: BrowserTab) {
   expect not tab.texts(css(".offer h3")).has("Shift the window")
   expect tab.texts(css(".setbacks li")).has(no_shift)
 }
 
 fn expect_shift_north(tab: BrowserTab, name: Str, distance: Str) {
-  expect tab.texts(css(".offer:first-child :is(h3, .figure, .detail)"))
-    == ["Shift the window", distance, "{name} moves north along its wall, at the same height."]
+  expect offers(tab, also: ".detail")[0]
+    == "Shift the window | {distance} | {name} moves north along its wall, at the same height."
 }
 
 // It stands against the home's east wall, from 1 to 5 m north.
@@ -29,8 +27,7 @@ test "a window isn't shifted against a wing or a neighbor's wall, so Fix them al
   plan = plus(deep_home(0), :house(wing(is_new: each(true, false))), "Wing")
   tab = open_with(plus(plan, square_patio(800, 0, 300), "Patio"))
   expect_no_shift(tab)
-  tab.click("Fix them all")
-  wait(1s)
+  fix_them_all(tab)
   expect tab.texts(css(".fixes-made li strong")) == ["Screen outside Home · Bedroom"]
   expect tab.has_text(css(".fixes-made"), "1.65 m high and 1.90 m long.")
   expect window_of(saved_plan(tab), bedroom) == window_of(plan, bedroom)
