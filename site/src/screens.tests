@@ -34,6 +34,24 @@ test "after Fix them all on the example, the report gives each screen's height a
   expect tab.texts(css(mark)) == ["S1", "S2"]
 }
 
+test "once a panel is deleted, its view is listed again and the marks are numbered afresh" {
+  set_time_limit(120s)
+  tab = open_tab("/")
+  fix_them_all(tab)
+
+  // Both panels have the same name. The 1.84 m one comes right after the example's last part.
+  tab.click("Parts")
+  tab.click(css("[role=tree] *", text: "Apple"))
+  tab.press("down")
+  tab.press("enter")
+  tab.click("Delete")
+  open_whole_report(tab)
+  expect tab.texts(css("[aria-label='Overlooking views'] tbody td"))
+    == ["1", "Hazel · Living room", "No. 16 · Bedroom", "7.70 m", "100% seen", "100% seen"]
+  expect rows(tab).size == 4 and rows(tab)[0] == "Privacy screen | S1 | 1.65 m | 1.21 m"
+  expect tab.texts(css(mark)) == ["S1"]
+}
+
 // The height and the length of each panel that stops views, if it isn't an ordinary fence.
 fn screens_in_the_way(plan: Plan) -> List<Text> {
   obstacles_of(plan).filter_map(obstacle => {
