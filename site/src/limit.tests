@@ -3,7 +3,7 @@ import test_tabs { BrowserTab, css, open_tab }
 import ./pages {
   agreed_warnings, enter, fix_them_all, listed_warnings, open_with, saved_plan, set_rule,
 }
-import ./rules/measures { meters }
+import ./rules/meters { meters }
 import ./rules/parts { Balcony, Fence, Mount, Peg, Screens }
 import ./rules/site_plan { Plan }
 import ./rules/sites { fence_site, limited, new_home, plus, two_houses }

@@ -2,7 +2,7 @@
 import test_tabs { BrowserTab, css, open_tab }
 import ./pages { fix_them_all, open_whole_report, open_with }
 import ./rules/lots { screened_lot }
-import ./rules/measures { meters }
+import ./rules/meters { meters }
 import ./rules/obstacles { obstacles_of }
 import ./rules/site_plan { Plan }
 

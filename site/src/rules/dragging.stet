@@ -1,6 +1,7 @@
 // What dragging a part, or one of its handles, does to the plan.
+import ./buildable { flaw_in }
 import ./geometry { Frame, Point, point }
-import ./measures { Anchor, Measure, flaw_in, footprint, mount_of, peg }
+import ./measures { Anchor, Measure, footprint, mount_of, peg }
 import ./parts { Degrees, House, Id, Length, Mount, Peg, Shape, Wall, snapped }
 import ./site_plan { Plan }
 

@@ -1,5 +1,5 @@
 import ./advised { all_advice, all_offers }
-import ./measures { flaw_in }
+import ./buildable { flaw_in }
 import ./places { Place }
 import ./sight { Scene }
 import ./sites { swept }

@@ -1,9 +1,9 @@
 // The changes that can close a view, and the check that each has to pass before it's offered.
-import ./measures { flaw_in, is_buildable, is_well_sized }
+import ./buildable { flaw_in, is_buildable, is_well_sized }
 import ./parts { Balcony, Fence, Id, Length, Mount, Part, Screens, Shape, Side, Window }
 import ./places { is_of_new_home }
 import ./shifting { is_usable_at, keeps_windows_usable, usable_on_both, windows_stay_usable }
-import ./sight { Scene, has_all_in_winter, is_named, same_houses, same_scenes, stand_alike }
+import ./sight { Scene, has_all_in_winter, same_houses, stand_alike }
 import ./site_plan { Plan }
 import ./spoiling { escapes_are_kept, keeps_escapes, same_spoiling, spoiled_by }
 import ./survey { Pair, finding_for, is_plainly_open, is_traced, same_survey, survey }

@@ -1,6 +1,6 @@
 // Where a screen can stand along a fence or an edge that runs into a house.
+import ./buildable { shortest_fence }
 import ./geometry { Line, Point, Run, raised, tolerance }
-import ./measures { shortest_fence }
 import ./obstacles { house_solid }
 import ./parts { House, Peg }
 import ./site_plan { Plan }

@@ -1,8 +1,8 @@
 // Proves that a view with a new window at either end always has a fix on offer, since that window
 // can be obscured right up to its top. Nothing here runs.
 import ./advice { advise, is_advised, tries_the_top }
+import ./buildable { is_buildable }
 import ./fixes { changed, passes }
-import ./measures { is_buildable }
 import ./obstacles { has_obstacle, obstacle_for, solids_of }
 import ./parts { Id, Window }
 import ./places { Place, above_the_obscured, place_of }

@@ -1,8 +1,8 @@
 // Lots that are drawn at random, with a new home to the west and its neighbor to the east.
 import random { Rng }
 import ./advice { advise }
+import ./buildable { flaw_in }
 import ./fixes { changed }
-import ./measures { flaw_in }
 import ./parts {
   Balcony, Fence, Foliage, Footprint, House, Id, Mount, Part, Patio, Peg, Screens, Shape, Tree,
   Wall, Window,

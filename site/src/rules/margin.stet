@@ -1,6 +1,6 @@
 // Adds the safety margin to each height that a change sets, as far as the other rules allow.
+import ./buildable { least_glass }
 import ./fixes { Change, Proposal }
-import ./measures { least_glass }
 import ./parts { Fence, Id, Length, Screens, Side }
 import ./site_plan { Plan, SafetyMargin, Settings }
 import ./spoiling { spoiled_by }

@@ -1,7 +1,8 @@
 // Makes a new part from a click or a drag on the plan.
+import ./buildable { flaw_in }
 import ./dragging { fence_peg, mounted_near, step }
 import ./geometry { Point, point }
-import ./measures { Measure, flaw_in, footprint, mount_of }
+import ./measures { Measure, footprint, mount_of }
 import ./parts {
   Balcony, Coordinate, Fence, Footprint, House, Id, Length, Mount, Part, Patio, Peg, Shape, Tree,
   Window, extent,

@@ -1,8 +1,8 @@
 import ./advised { advice_for, all_offers }
+import ./buildable { flaw_in }
 import ./crowds { crowded_view }
 import ./fixes { Change }
 import ./lots { drawn_lot }
-import ./measures { flaw_in }
 import ./sites { bedroom, escape_sill_at, face_to_face, north_patio, plus, swept }
 
 test "what Fix them all counts as closed is closed at the end, between the spots too" {

@@ -1,7 +1,7 @@
 // Finds the screens on a plan that are taller than its limit, and the escape windows that are too
 // high or blocked. No fix makes either, but they can be drawn by hand, or the Rules can be changed.
 import ./escape { blockers, blocks }
-import ./measures { meters }
+import ./meters { meters }
 import ./parts { Id, Shape, Side }
 import ./site_plan { Plan }
 

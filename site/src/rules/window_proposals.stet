@@ -1,6 +1,6 @@
 // The ways in which a new window could be changed. An existing house's windows are left alone.
+import ./buildable { flaw_in_part, least_glass }
 import ./fixes { Proposal }
-import ./measures { flaw_in_part, least_glass }
 import ./parts { House, Id, Length, Window }
 import ./site_plan { Plan }
 

@@ -1,8 +1,8 @@
 // Proves that trees which lose their leaves make no difference to what's listed or offered. Nothing
 // here runs, and the steps are in lemmas/.
 import ./advice { advise, has_offers_of, is_advised, same_advice }
-import ./fixes { has_same_pairs, has_sound_trees }
-import ./measures { flaw_in }
+import ./buildable { flaw_in }
+import ./fixes { has_same_pairs }
 import ./obstacles { is_deciduous }
 import ./parts { Id, Part }
 import ./sight { stand_alike }

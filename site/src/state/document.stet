@@ -3,8 +3,8 @@ import json
 import storage
 import extra/undo
 import widgets/toasts
+import ../rules/buildable { flaw_in }
 import ../rules/example { example }
-import ../rules/measures { flaw_in }
 import ../rules/site_plan { Plan }
 import ../rules/survey { survey }
 

@@ -1,7 +1,7 @@
 // Fields that report a value when it's been entered. One that's turned down goes back to what it
 // was.
 import widgets/toasts
-import ../rules/measures { range_message }
+import ../rules/meters { range_message }
 
 type Meters = Decimal(2)
 

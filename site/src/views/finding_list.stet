@@ -1,6 +1,6 @@
 // The overlooking pairs, the closest first.
 import icons { Icon }
-import ../rules/measures { meters }
+import ../rules/meters { meters }
 import ../rules/obstacles { Season }
 import ../rules/survey { Finding }
 import ../state/document

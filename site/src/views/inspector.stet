@@ -1,6 +1,7 @@
 // The fields of the selected part.
 import icons { Icon }
-import ../rules/measures { Anchor, Measure, footprint, length, meters, peg, set_length }
+import ../rules/measures { Anchor, Measure, footprint, length, peg, set_length }
+import ../rules/meters { meters }
 import ../rules/parts { Id, Part, Peg, Shape, extent }
 import ../rules/warnings { escape_faults }
 import ../state/document

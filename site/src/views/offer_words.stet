@@ -1,7 +1,7 @@
 // Puts an offer into words, as a builder would need it.
 import ../rules/advice { Advice, Offer, RuledOut }
 import ../rules/geometry { compass }
-import ../rules/measures { meters }
+import ../rules/meters { meters }
 import ../rules/parts { Fence, Id, Screens, Side }
 import ../rules/screen_proposals { Siting }
 import ../rules/site_plan { Plan }

@@ -1,7 +1,7 @@
 // The names and heights that are written on the plan.
 import ../rules/camera { Camera }
 import ../rules/geometry { Bounds, Point, point }
-import ../rules/measures { meters }
+import ../rules/meters { meters }
 import ../rules/parts { Part }
 import ./stage { Pin }
 

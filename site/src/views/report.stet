@@ -6,7 +6,7 @@ import extra/data_table
 import widgets/dialog
 import ../rules/advice { Advice, advise }
 import ../rules/camera { Camera }
-import ../rules/measures { meters }
+import ../rules/meters { meters }
 import ../rules/section { Section }
 import ../rules/site_plan { Plan, Settings }
 import ../rules/survey { Finding, Pair }

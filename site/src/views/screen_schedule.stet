@@ -3,7 +3,7 @@ import fields
 import extra/data_table
 import ../rules/camera { Camera }
 import ../rules/geometry { Point, point }
-import ../rules/measures { meters }
+import ../rules/meters { meters }
 import ../rules/parts { Fence, Id, Side }
 import ../rules/site_plan { Plan }
 import ./stage { Pin }

@@ -1,7 +1,7 @@
 // A cross section, with its line of sight and the heights that matter to it.
 import ../rules/camera { Camera }
 import ../rules/geometry { Point, point, tolerance }
-import ../rules/measures { meters }
+import ../rules/meters { meters }
 import ../rules/obstacles { Season }
 import ../rules/parts { Id }
 import ../rules/section { End, Section }

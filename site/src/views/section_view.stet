@@ -1,7 +1,7 @@
 // The pane under the plan, with a cross section along the chosen finding's worst view. While a fix
 // is previewed, it's along the line that decides that fix. If nothing is overlooked, it shows why
 // not.
-import ../rules/measures { meters }
+import ../rules/meters { meters }
 import ../rules/misses { closest_miss }
 import ../rules/section { Section }
 import ../rules/survey { Sight }

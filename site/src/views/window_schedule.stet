@@ -1,7 +1,7 @@
 // The report's table of the new homes' windows, for a builder.
 import fields
 import extra/data_table
-import ../rules/measures { meters }
+import ../rules/meters { meters }
 import ../rules/parts { Id }
 import ../rules/site_plan { Plan }
 import ../rules/window_proposals { new_window }
