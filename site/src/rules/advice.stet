@@ -7,9 +7,10 @@ import ./fixes {
 import ./margin { is_only_higher, with_margin }
 import ./parts { Id, Window }
 import ./places { is_of_new_home }
-import ./screen_proposals { Exposure, Siting, screen_proposals }
+import ./screen_proposals { Exposure, screen_proposals }
 import ./sight { stand_alike }
 import ./site_plan { Plan, SafetyMargin }
+import ./sitings { Siting }
 import ./spoiling { spoiled_by }
 import ./survey { Finding, Pair, is_same_finding }
 import ./window_proposals { is_new_window, obscured_heights, raised_sills, shifts }

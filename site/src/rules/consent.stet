@@ -1,12 +1,10 @@
 // Finds the neighbors who would have to agree to a screen, by where its panels stand.
-import ./escape { meets }
 import ./fixes { Change }
 import ./geometry { Rectangle, Run }
 import ./parts { Fence, Id, Shape }
 import ./places { is_of_new_home }
-import ./screen_proposals { run_outside }
 import ./site_plan { Plan }
-import ./solids { Block }
+import ./sitings { run_outside }
 
 // A panel's ends are rounded to pegs, so one that ends on an edge may be almost this far over it.
 const rounding = 1.0
@@ -59,7 +57,7 @@ fn enters(panel: Run, area: Rectangle) -> Bool {
     area.width - 2.0 * rounding,
     area.depth - 2.0 * rounding,
   )
-  meets(Block(inside, 0.0, 0.0, 0.0), panel, 0.0)
+  inside.meets(panel)
 }
 
 // Whether some of the edge is level with the panel, and all of that is right beside it.

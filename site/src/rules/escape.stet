@@ -45,7 +45,7 @@ fn WayOut.has_house(self, house: Block) -> Bool {
 }
 
 // Whether a run touches the block, when it's held level at this height.
-pub fn meets(block: Block, run: Run, height: F64) -> Bool {
+fn meets(block: Block, run: Run, height: F64) -> Bool {
   Solid.block(block).entry(Line { from: raised(run.from, height), to: raised(run.to, height) })
     is not none
 }

@@ -61,6 +61,17 @@ pub fn Rectangle.distance_to(self, place: Point) -> F64 {
   (local - point(local.x.clamp(0.0, @width), local.y.clamp(0.0, @depth))).length()
 }
 
+// Whether any of a run is in the rectangle, or touches it. If not, the run is wholly beyond one of
+// its edges, or all of its corners are to one side of the run.
+pub fn Rectangle.meets(self, run: Run) -> Bool {
+  (from, to) = (@frame.locate(run.from), @frame.locate(run.to))
+  (low, high) = (point(0.0, 0.0) - tolerance, point(@width, @depth) + tolerance)
+  corners = [low, point(high.x, low.y), high, point(low.x, high.y)]
+  Bounds.around([from, to]).gap_to(Bounds { low, high }) == 0.0
+    and corners.any(corner => (to - from).cross(corner - from) <= 0.0)
+    and corners.any(corner => (to - from).cross(corner - from) >= 0.0)
+}
+
 // The straight run on the plan that a fence, a screen or a wall stands on.
 pub data Run { from: Point, to: Point }
 

@@ -12,6 +12,25 @@ test "a line crosses a run at the height that it has there" {
   expect run.crossing(Line { ..line, to: raised(point(0.0, 400.0), 100.0) }) is none
 }
 
+test "a run meets a rectangle if it's in it, crosses it or touches it, however that's turned" {
+  frame = Frame.turned(point(30.0, -70.0), each(0.0, 35.0, 180.0))
+  (from, to, meets) = each(
+    ((10.0, 10.0), (20.0, 20.0), true),
+    ((-50.0, 50.0), (400.0, 50.0), true),
+    ((-50.0, 50.0), (0.0, 50.0), true),
+    ((-50.0, 50.0), (-0.1, 50.0), false),
+    ((-50.0, 100.0), (400.0, 100.0), true),
+    ((-50.0, 100.1), (400.0, 100.1), false),
+    ((-50.0, 50.0), (50.0, -50.0), true),
+    ((-50.0, 49.9), (49.9, -50.0), false),
+  )
+
+  area = Rectangle { frame, width: 200.0, depth: 100.0 }
+  (start, end) = (frame.at(from.0, from.1), frame.at(to.0, to.1))
+  expect area.meets(Run { from: start, to: end }) == meets
+  expect area.meets(Run { from: end, to: start }) == meets
+}
+
 test "the gap between bounds is measured from their nearest corners" {
   near = Bounds.around([point(0.0, 10.0), point(10.0, 0.0)])
   far = Bounds.around([point(13.0, 14.0), point(20.0, 20.0)])

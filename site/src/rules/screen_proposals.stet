@@ -1,12 +1,13 @@
 // Works out how tall and how long a screen has to be, in each position where one could stand.
 import ./corners { Stretch, close_corners }
-import ./fixes { Change, Proposal, changed }
+import ./fixes { Proposal, changed }
 import ./footings { outdoor_pieces }
-import ./geometry { Crossing, Line, Rectangle, Run, tolerance }
+import ./geometry { Crossing, Line, Run, tolerance }
 import ./parts { Balcony, Fence, Id, Length, Peg, Screens, Side, Window, extent }
 import ./places { spot_spacing }
 import ./sight { Scene }
 import ./site_plan { Plan }
+import ./sitings { Siting, run_outside }
 import ./spoiling { spoiled_by }
 import ./survey { Pair, glimpses_for }
 
@@ -17,17 +18,6 @@ const most_redraws = 20
 
 // A screen runs on past the last line that it stops, for the lines between those that were tried.
 const overrun = spot_spacing / 2.0
-
-// A screen outside a window leaves this much room to walk by, and may run this far to each side.
-const walkway = 100.0
-const widest_wing = 400.0
-
-pub type Siting = on_balcony(Id) | on_fence | beside_patio(Id) | outside_window(Id)
-
-// The balcony, patio or window that a screen would be built at.
-pub fn Siting.place(self) -> Id? {
-  if self is :on_balcony(id) | :beside_patio(id) | :outside_window(id) { id } else { none }
-}
 
 // The screens that would stop every open line of a pair, by where they'd stand. They aren't yet
 // checked, and may be over the limit. Each one's size is its area in square centimeters.
@@ -100,12 +90,6 @@ fn is_clear_of_escapes(plan: Plan, run: Run) -> Bool {
 
 fn outside(plan: Plan, window: Window, lines: [Line]) -> Proposal? {
   on_ground(plan, [Base { run: try run_outside(plan, window) }], lines)
-}
-
-// Where a screen outside this window goes.
-pub fn run_outside(plan: Plan, window: Window) -> Run? {
-  Rectangle { frame, width, .. } = (try plan.house(window.mount.house)).apron(window.mount, walkway)
-  Run { from: frame.at(-widest_wing, walkway), to: frame.at(width + widest_wing, walkway) }
 }
 
 fn on_balcony(plan: Plan, id: Id, balcony: Balcony, lines: [Line]) -> Proposal? {

@@ -3,8 +3,8 @@ import ../rules/advice { Advice, Offer, RuledOut }
 import ../rules/geometry { compass }
 import ../rules/meters { meters }
 import ../rules/parts { Fence, Id, Screens, Side }
-import ../rules/screen_proposals { Siting }
 import ../rules/site_plan { Plan }
+import ../rules/sitings { Siting }
 import ../rules/survey { Finding }
 import ../rules/window_proposals { is_new_window }
 import ../rules/worsening { Figures, Worsened }
