@@ -2,13 +2,24 @@
 import json { Json }
 import ./parts { House, Id, Part, Shape }
 
-pub type ScreenLimit = Int where 50 <= it <= 600
-pub type Reach = Int where 300 <= it <= 3000
-pub type EyeHeight = Int where 120 <= it <= 200
-pub type StandBack = Int where 10 <= it <= 150
-pub type RoomDepth = Int where 10 <= it <= 600
-pub type EscapeSill = Int where 50 <= it <= 150
-pub type SafetyMargin = Int where 0 <= it <= 30
+// The range of each length under Rules, for its field and for a plan that's opened.
+pub table Rule  | least: Int | most: Int {
+  screen_limit  | 50         | 600
+  escape_sill   | 50         | 150
+  safety_margin | 0          | 30
+  reach         | 300        | 3000
+  eye_height    | 120        | 200
+  stand_back    | 10         | 150
+  room_depth    | 10         | 600
+}
+
+pub type ScreenLimit = Int where Rule.screen_limit.least <= it <= Rule.screen_limit.most
+pub type EscapeSill = Int where Rule.escape_sill.least <= it <= Rule.escape_sill.most
+pub type SafetyMargin = Int where Rule.safety_margin.least <= it <= Rule.safety_margin.most
+pub type Reach = Int where Rule.reach.least <= it <= Rule.reach.most
+pub type EyeHeight = Int where Rule.eye_height.least <= it <= Rule.eye_height.most
+pub type StandBack = Int where Rule.stand_back.least <= it <= Rule.stand_back.most
+pub type RoomDepth = Int where Rule.room_depth.least <= it <= Rule.room_depth.most
 
 // What counts as overlooking, and what may be done about it.
 pub data Settings {

@@ -20,3 +20,9 @@ expect two_houses().full_name(bedroom) == "New · Bedroom"
 test "a plan reads back as it was written" (plan: Plan) {
   expect json.try_decode<Plan>(json.encode(plan)) == plan
 }
+
+test "a saved plan opens with a rule at the end of its range, and not past it" {
+  (reach, opens) = each((299, false), (300, true), (3000, true), (3001, false))
+  text = json.encode(two_houses()).replace(`"reach":1200`, "\"reach\":{reach}")
+  expect (json.try_decode<Plan>(text) is not none) == opens
+}
