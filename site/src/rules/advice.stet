@@ -1,7 +1,7 @@
 // Gathers the fixes for one finding: the smallest of each kind that passes the check.
 import ./consent { neighbors_at, stands_at }
 import ./fixes {
-  Change, Fix, Proposal, check, has_same_pairs, has_sound_trees, is_checked, is_sound,
+  Change, Fix, Proposal, Remedy, check, has_same_pairs, has_sound_trees, is_checked, is_sound,
   passes_on_both, same_smallest, smallest,
 }
 import ./margin { is_only_higher, with_margin }
@@ -10,30 +10,26 @@ import ./places { is_of_new_home }
 import ./screen_proposals { Exposure, screen_proposals }
 import ./sight { stand_alike }
 import ./site_plan { Plan, SafetyMargin }
-import ./sitings { Siting }
 import ./spoiling { spoiled_by }
 import ./survey { Finding, Pair, is_same_finding }
 import ./window_proposals { is_new_window, obscured_heights, raised_sills, shifts }
 
 part lemmas/advice
 
-pub type Remedy = sill | shift | screen(Siting) | glass
-
 // `size` is in centimeters for a sill, a shift or glass, and in square centimeters for a screen.
 // `bare` is what would be offered with no safety margin.
-pub data Offer { remedy: Remedy, fix: Fix, size: Int, bare: Proposal }
+pub data Offer { fix: Fix, size: Int, bare: Proposal }
 
-pub fn Offer.is_glass(self) -> Bool { @remedy == :glass and @fix.change is :obscure(..) }
+pub fn Offer.remedy(self) -> Remedy { @fix.change.remedy() }
+
+pub fn Offer.is_glass(self) -> Bool { @remedy() == :glass }
 
 // The houses of the neighbors who would have to agree, with none for a patio of no house.
-pub fn Offer.neighbors(self, plan: Plan) -> List<Id?> {
-  site = if @remedy is :screen(siting) { siting.place() } else { none }
-  neighbors_at(plan, site, @fix.change)
-}
+pub fn Offer.neighbors(self, plan: Plan) -> List<Id?> { neighbors_at(plan, @fix.change) }
 
 pub fn Offer.needs_consent(self, plan: Plan) -> Bool {
   claim if @is_glass() { not result }
-  claim if @fix.change is :build_screens(panels) and not result {
+  claim if @fix.change is :build_screens(_, panels) and not result {
     every id, part in plan.parts {
       is_of_new_home(plan, id) or every panel in panels { not stands_at(plan, panel, part.shape) }
     }
@@ -43,7 +39,7 @@ pub fn Offer.needs_consent(self, plan: Plan) -> Bool {
 }
 
 // A change that would have been offered, if it didn't spoil this escape window.
-pub data RuledOut { remedy: Remedy, change: Change, size: Int, window: Id }
+pub data RuledOut { change: Change, size: Int, window: Id }
 
 pub data Advice {
   offers: List<Offer>,
@@ -73,46 +69,43 @@ pub fn advise(plan: Plan, listed: [Pair], finding: Finding) -> Advice {
       and has_whole_margin(plan, listed, offer, plan.settings.safety_margin)
   }
 
-  Options { kinds, height_needed } = options_for(plan.in_winter(), exposure_of(finding))
-  var offers = kinds.filter_map(kind => offer_for(plan, listed, finding.pair, kind))
+  options = options_for(plan.in_winter(), exposure_of(finding))
+  kinds = options.kinds()
+  var offers = kinds.filter_map(proposals => offer_for(plan, listed, finding.pair, proposals))
   offers.sort_by(offer => {
-    (offer.remedy == :glass, if offer.remedy is :screen(_) { offer.size } else { 0 })
+    (offer.is_glass(), if offer.remedy() is :screen(_) { offer.size } else { 0 })
   })
 
-  ruled_out = kinds.flat_map(kind => {
-    offered =
-      offers.find_where(offer => offer.remedy == kind.remedy).map(at => offers[at].bare.size)
-    ruled_out_for(plan, listed, finding.pair, kind, offered)
-  })
-
-  Advice { offers, ruled_out, height_needed }
+  ruled_out =
+    kinds.flat_map(proposals => ruled_out_for(plan, listed, finding.pair, proposals, offers))
+  Advice { offers, ruled_out, height_needed: options.height_needed }
 }
 
 fn exposure_of(finding: Finding) -> Exposure {
   Exposure { pair: finding.pair, lines: finding.sights.map(sight => sight.line) }
 }
 
-data Kind { remedy: Remedy, proposals: List<Proposal> }
-
 // All that's worth trying. It's worked out on the winter plan, so no leaves can come into it.
-data Options { kinds: List<Kind>, height_needed: Int? }
+data Options {
+  shifts: List<Proposal>,
+  sills: List<Proposal>,
+  glass: List<Proposal>,
+  screens: List<List<Proposal>>,
+  height_needed: Int?,
+}
+
+// There's a list for each remedy.
+fn Options.kinds(self) -> List<List<Proposal>> { [@shifts, @sills, @glass] + @screens }
 
 fn options_for(plan: Plan, exposure: Exposure) -> Options {
   Pair { first, second } = exposure.pair
   screens = screen_proposals(plan, exposure)
-  var kinds: List<Kind> = [
-    Kind { remedy: :shift, proposals: shifts(plan, first) + shifts(plan, second) },
-    Kind { remedy: :sill, proposals: raised_sills(plan, first) + raised_sills(plan, second) },
-    Kind {
-      remedy: :glass,
-      proposals: obscured_heights(plan, first) + obscured_heights(plan, second),
-    },
-  ]
-  for siting, proposals in screens { kinds.push(Kind { remedy: :screen(siting), proposals }) }
-
-  lowest = lowest_screen(plan, screens.values().flat_map(all => all.map(it => it.change)))
+  lowest = lowest_screen(plan, screens.flat_map(all => all.map(it => it.change)))
   Options {
-    kinds,
+    shifts: shifts(plan, first) + shifts(plan, second),
+    sills: raised_sills(plan, first) + raised_sills(plan, second),
+    glass: obscured_heights(plan, first) + obscured_heights(plan, second),
+    screens,
     height_needed: if lowest is some(height) and height > plan.settings.screen_limit {
       height
     } else {
@@ -128,27 +121,27 @@ fn lowest_screen(plan: Plan, screens: [Change]) -> Int? {
 }
 
 // The fix is chosen without the margin, so that the margin can't move it or cost it its offer.
-fn offer_for(plan: Plan, listed: [Pair], pair: Pair, kind: Kind) -> Offer? {
-  claim if smallest(plan, listed, pair, kind.proposals) returns found {
+fn offer_for(plan: Plan, listed: [Pair], pair: Pair, proposals: [Proposal]) -> Offer? {
+  claim if smallest(plan, listed, pair, proposals) returns found {
     result?.bare == found.map(((fix, size)) => Proposal { change: fix.change, size })
   }
 
   claim if result is some(offer) {
-    offer.remedy == kind.remedy
+    proposals.has(offer.bare)
       and offer.fix.pair == pair
       and is_sound(offer.fix, plan, listed)
       and is_only_higher(offer.bare.change, offer.fix.change, plan.settings.safety_margin)
       and has_whole_margin(plan, listed, offer, plan.settings.safety_margin)
   }
 
-  (fix, size) = try smallest(plan, listed, pair, kind.proposals)
-  offer = Offer { remedy: kind.remedy, fix, size, bare: Proposal { change: fix.change, size } }
+  (fix, size) = try smallest(plan, listed, pair, proposals)
+  offer = Offer { fix, size, bare: Proposal { change: fix.change, size } }
   heightened(plan, listed, offer, plan.settings.safety_margin)
 }
 
 // Adds the margin to an offer that has none, and checks it again at its full height.
 fn heightened(plan: Plan, listed: [Pair], take offer: Offer, margin: SafetyMargin) -> Offer {
-  claim (result.remedy, result.bare, result.fix.pair) == (offer.remedy, offer.bare, offer.fix.pair)
+  claim (result.bare, result.fix.pair) == (offer.bare, offer.fix.pair)
   claim if margin == 0 { identical(result, offer) }
   claim identical(result, offer)
     or (is_sound(result.fix, plan, listed)
@@ -167,23 +160,24 @@ fn heightened(plan: Plan, listed: [Pair], take offer: Offer, margin: SafetyMargi
 }
 
 // For each escape window, the smallest change of this kind that only its mark stands in the way of.
-// One that's larger than what's `offered` wouldn't have been offered anyway.
+// One that's larger than the offer of its kind wouldn't have been offered anyway.
 fn ruled_out_for(
   plan: Plan,
   listed: [Pair],
   pair: Pair,
-  kind: Kind,
-  offered: Int?,
+  proposals: [Proposal],
+  offers: [Offer],
 ) -> List<RuledOut> {
   var spoiling = Map<Id, List<Proposal>>()
-  for proposal in kind.proposals {
-    if offered is some(size) and proposal.size > size { continue }
+  for proposal in proposals {
+    remedy = proposal.change.remedy()
+    if offers.any(it => it.remedy() == remedy and it.bare.size < proposal.size) { continue }
     window = spoiled_by(plan, proposal.change) else continue
     spoiling.get_or_insert(window, []).push(proposal)
   }
 
   spoiling.keys().filter_map(window => {
     (fix, size) = try smallest(plan.unmarked(), listed, pair, spoiling[window])
-    RuledOut { remedy: kind.remedy, change: fix.change, size, window }
+    RuledOut { change: fix.change, size, window }
   })
 }

@@ -5,10 +5,11 @@ import ./fixes { Change }
 import ./lots { drawn_row }
 import ./parts { Fence, Footprint, House, Patio, Peg, Screens }
 import ./sites { bedroom, limited, neighbor, new_home, patio, plus, swept, two_houses }
+import ./sitings { GroundSiting, Siting }
 import ./survey { survey }
 
-fn panel(x: Int, from: Int, to: Int, height: Int) -> Change {
-  :build_screens([
+fn panel(siting: GroundSiting, x: Int, from: Int, to: Int, height: Int) -> Change {
+  :build_screens(siting, [
     Fence { from: Peg { x, y: from }, to: Peg { x, y: to }, height, is_screen: true },
   ])
 }
@@ -16,21 +17,22 @@ fn panel(x: Int, from: Int, to: Int, height: Int) -> Change {
 test "a screen beside a patio is as tall as the line to its far side" {
   // At x = 515, that line is 445 - 280 * 575 / 900 = 266 high.
   advice = advice_for(limited(two_houses(), 270))
-  expect change_in(advice, :screen(:beside_patio(patio))) == panel(515, 123, -123, 270)
+  expect change_in(advice, :screen(:beside_patio(patio)))
+    == panel(:beside_patio(patio), 515, 123, -123, 270)
   expect advice.height_needed is none
 }
 
 test "a screen that would be over the limit isn't offered, and its height is given" {
   advice = advice_for(limited(two_houses(), 269))
-  expect advice.offers.map(offer => offer.remedy) == [:sill, :glass]
+  expect advice.offers.map(offer => offer.remedy()) == [:sill, :glass]
   expect advice.height_needed == 270
 }
 
 test "a screen on a fence is only as long as it has to be, and is sized by what it adds" {
   // At x = 450, the highest line is 286, and the widest are at y = 60 + 40 * 450 / 540 = 93.
   advice = advice_for(limited(plus(two_houses(), sites.fence(450, 180)), 300))
-  expect change_in(advice, :screen(:on_fence)) == panel(450, -118, 118, 290)
-  expect advice.offers.map(offer => offer.remedy)
+  expect change_in(advice, :screen(:on_fence)) == panel(:on_fence, 450, -118, 118, 290)
+  expect advice.offers.map(offer => offer.remedy())
     == [:sill, :screen(:on_fence), :screen(:beside_patio(patio)), :glass]
   expect advice.offers[1].size == 236 * 110
 }
@@ -61,7 +63,8 @@ test "no screen is put through a house" {
   // The annex takes in the south end of the patio's west edge.
   annex =
     plus(limited(two_houses(), 300), :house(sites.house(500, y: 500, depth: 800, is_new: false)))
-  expect change_in(advice_for(annex), :screen(:beside_patio(patio))) == panel(515, 100, -123, 270)
+  expect change_in(advice_for(annex), :screen(:beside_patio(patio)))
+    == panel(:beside_patio(patio), 515, 100, -123, 270)
 }
 
 test "fixing everything leaves only what can't be fixed" {
@@ -96,9 +99,9 @@ test "a fix on the trust's own land is chosen over a smaller one on a neighbor's
   var plan = plus(limited(two_houses(), 300), sites.balcony())
   plan = plus(plan, sites.window(neighbor, :west, 0))
   for id in [bedroom, patio] { plan.remove(id) }
-  expect advice_for(plan, Pair { first: 5, second: 6 }).offers[0].remedy
+  expect advice_for(plan, Pair { first: 5, second: 6 }).offers[0].remedy()
     == :screen(:outside_window(6))
-  expect swept(plan).chosen.map(offer => offer.remedy) == [:screen(:on_balcony(5))]
+  expect swept(plan).chosen.map(offer => offer.remedy()) == [:screen(:on_balcony(5))]
 }
 
 test "a balcony's low screen is raised, and only what's added counts" {
@@ -113,7 +116,7 @@ test "a balcony's low screen is raised, and only what's added counts" {
 test "a screen can run on from one fence to the next" {
   var plan = limited(two_houses(), 300)
   for end in [-1000, 1000] { plan = plus(plan, sites.fence(450, 180, from: 0, to: end)) }
-  expect change_in(advice_for(plan), :screen(:on_fence)) is some(:build_screens(panels))
+  expect change_in(advice_for(plan), :screen(:on_fence)) is some(:build_screens(_, panels))
     and panels.map(panel => (panel.from.y, panel.to.y, panel.height))
       == [(0, -118, 290), (0, 118, 290)]
 }
@@ -135,9 +138,9 @@ fn against_a_wall(overlap: Int) -> Plan {
 test "a screen stops at the wall, though its fence or its patio is drawn into the house" {
   advice = advice_for(against_a_wall(each(0, 10, 200)))
   expect advice.height_needed is none
-  expect change_in(advice, :screen(:on_fence)) is some(:build_screens([along]))
+  expect change_in(advice, :screen(:on_fence)) is some(:build_screens(_, [along]))
     and (along.to, along.height) == (Peg { x: 450, y: 50 }, 285)
-  expect change_in(advice, :screen(:beside_patio(patio))) is some(:build_screens([beside]))
+  expect change_in(advice, :screen(:beside_patio(patio))) is some(:build_screens(_, [beside]))
     and (beside.from, beside.height) == (Peg { x: 550, y: 50 }, 255)
 }
 
@@ -170,7 +173,7 @@ fn depth_inside(house: House, panel: Fence) -> F64 {
 fn is_screened_outdoors(plan: Plan) -> Bool {
   (advice, house) = (advice_for(plan), plan.house(neighbor) else panic("it's a house"))
   [Siting.on_fence, :beside_patio(patio)].all(siting => {
-    change_in(advice, :screen(siting)) is some(:build_screens(panels))
+    change_in(advice, :screen(siting)) is some(:build_screens(_, panels))
       and panels.all(panel => depth_inside(house, panel) < 3.0 or panel.run().length() < 13.0)
   })
 }

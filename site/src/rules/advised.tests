@@ -1,6 +1,6 @@
 // How a test gets a view's advice, and picks an offer out of it.
-import ./advice { Advice, Offer, Remedy, advise }
-import ./fixes { Change }
+import ./advice { Advice, Offer, advise }
+import ./fixes { Change, Remedy }
 import ./site_plan { Plan }
 import ./sites { bedroom, patio }
 import ./survey { Finding, Pair, survey }
@@ -33,7 +33,7 @@ pub fn all_offers(plan: Plan) -> List<Offer> {
 }
 
 pub fn offer_in(advice: Advice, remedy: Remedy) -> Offer? {
-  advice.offers.first_where(offer => offer.remedy == remedy)
+  advice.offers.first_where(offer => offer.remedy() == remedy)
 }
 
 pub fn change_in(advice: Advice, remedy: Remedy) -> Change? { offer_in(advice, remedy)?.fix.change }

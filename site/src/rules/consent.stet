@@ -12,15 +12,14 @@ const rounding = 1.0
 // They're rounded a few times over, so one that's put along an edge may be this far to one side.
 const drift = 3.0
 
-// The houses of those neighbors, each once, with none for a patio of no house. `site` is the place
-// that the offer's title names, if there is one.
-pub fn neighbors_at(plan: Plan, site: Id?, change: Change) -> List<Id?> {
+// The houses of those neighbors, each once, with none for a patio of no house.
+pub fn neighbors_at(plan: Plan, change: Change) -> List<Id?> {
   claim every home: Id? { result.count(it => it == home) <= 1 }
   claim every home: Id? {
     result.has(home) == any id, part in plan.parts {
       plan.home_of(id) == home
         and not is_of_new_home(plan, id)
-        and (site == id or builds_at(plan, change, part.shape))
+        and (site_of(change) == id or builds_at(plan, change, part.shape))
     }
   }
 
@@ -28,14 +27,19 @@ pub fn neighbors_at(plan: Plan, site: Id?, change: Change) -> List<Id?> {
   for id, part in plan.parts {
     home = plan.home_of(id)
     if homes.has(home) or (home is some(house) and plan.house(house)?.is_new == true) { continue }
-    if site == id or builds_at(plan, change, part.shape) { homes.push(home) }
+    if site_of(change) == id or builds_at(plan, change, part.shape) { homes.push(home) }
   }
 
   homes
 }
 
+// The place that an offer's title names, if there is one.
+fn site_of(change: Change) -> Id? {
+  if change.remedy() is :screen(siting) { siting.place() } else { none }
+}
+
 fn builds_at(plan: Plan, change: Change, shape: Shape) -> Bool {
-  change is :build_screens(panels) and panels.any(panel => stands_at(plan, panel, shape))
+  change is :build_screens(_, panels) and panels.any(panel => stands_at(plan, panel, shape))
 }
 
 // Whether a panel is in a patio, along its edge, or where a screen outside a window goes.

@@ -1,6 +1,6 @@
 import random
-import ./advice { Remedy }
 import ./advised { all_offers }
+import ./fixes { Remedy }
 import ./parts { Fence }
 import ./site_plan { Plan }
 import ./sites { limited, lone_home, plus, square_patio }
@@ -9,8 +9,8 @@ import ./sites { limited, lone_home, plus, square_patio }
 fn offered_pairs(plan: Plan, remedy: Remedy) -> List<(Fence, Fence)> {
   var pairs = List<(Fence, Fence)>()
   for offer in all_offers(plan) {
-    if offer.remedy != remedy { continue }
-    :build_screens(panels) = offer.fix.change else continue
+    if offer.remedy() != remedy { continue }
+    :build_screens(_, panels) = offer.fix.change else continue
     for i, panel in panels { pairs.extend(panels[..i].map(other => (other, panel))) }
   }
 

@@ -36,7 +36,7 @@ test "each fix in the example also holds between the spots that were tried" {
 }
 
 test "the example shows off each kind of fix" {
-  remedies = all_offers(example()).map(offer => offer.remedy)
+  remedies = all_offers(example()).map(offer => offer.remedy())
   expect remedies.has(:shift) and remedies.has(:sill) and remedies.has(:screen(:on_fence))
   expect remedies.has(:glass)
 }
@@ -45,6 +45,6 @@ test "Fix them all obscures Alder's bedroom, and screens the fence for Hazel's l
   plan = example()
   fixes = Map.of(swept(plan).chosen, it => (plan.full_name(it.fix.pair.first), it))
   expect fixes["Alder · Bedroom"].fix.change is :obscure(_, 150)
-  expect fixes["Hazel · Living room"].remedy == :screen(:on_fence)
+  expect fixes["Hazel · Living room"].remedy() == :screen(:on_fence)
   expect fixes["Hazel · Living room"].fix.change.screen_height() == 165
 }

@@ -5,6 +5,7 @@ import ./places { is_of_new_home }
 import ./shifting { is_usable_at, keeps_windows_usable, usable_on_both, windows_stay_usable }
 import ./sight { Scene, has_all_in_winter, same_houses, stand_alike }
 import ./site_plan { Plan }
+import ./sitings { GroundSiting, Siting }
 import ./spoiling { escapes_are_kept, keeps_escapes, same_spoiling, spoiled_by }
 import ./survey { Pair, finding_for, is_plainly_open, is_traced, same_survey, survey }
 import ./window_proposals { new_window }
@@ -18,14 +19,27 @@ pub type Change =
   | shift(window: Id, along: Length)
   | obscure(window: Id, height: Length)
   | screen_balcony(balcony: Id, screens: Screens)
-  | build_screens(panels: List<Fence>)
+  | build_screens(siting: GroundSiting, panels: List<Fence>)
+
+// The kinds of change. A view gets at most one offer of each.
+pub type Remedy = sill | shift | screen(Siting) | glass
+
+pub fn Change.remedy(self) -> Remedy {
+  match self {
+    :raise_sill(..) => :sill
+    :shift(..) => :shift
+    :obscure(..) => :glass
+    :screen_balcony(id, _) => :screen(:on_balcony(id))
+    :build_screens(siting, _) => :screen(siting)
+  }
+}
 
 // The height of the tallest screen that it asks for, above the ground or the balcony that it stands
 // on.
 pub fn Change.screen_height(self) -> Int {
   match self {
     :screen_balcony(_, screens) => screens.tallest()
-    :build_screens(panels) => panels.map(panel => panel.height).max() else 0
+    :build_screens(_, panels) => panels.map(panel => panel.height).max() else 0
     else => 0
   }
 }
@@ -92,7 +106,7 @@ fn Change.is_allowed(self, plan: Plan) -> Bool {
       new_window(plan, id) is some((window, _)) and is_usable_at(plan, window, along)
     :obscure(id, height) => new_window(plan, id) is some((window, _)) and height >= window.obscured
     :screen_balcony(..) => true
-    :build_screens(panels) => panels.all(panel => panel.is_screen)
+    :build_screens(_, panels) => panels.all(panel => panel.is_screen)
   }
 }
 
@@ -116,9 +130,11 @@ pub spec fn is_made(plan: Plan, change: Change, after: Plan) -> Bool {
   (every id, part in plan.parts { after.shape(id) == altered(id, part.shape, change) })
     and (every id, part in after.parts {
       plan.parts.has(id)
-        or (change is :build_screens(panels) and part.shape is :fence(fence) and panels.has(fence))
+        or (change is :build_screens(_, panels)
+          and part.shape is :fence(fence)
+          and panels.has(fence))
     })
-    and if change is :build_screens(panels) {
+    and if change is :build_screens(_, panels) {
       every panel in panels {
         any _, part in after.parts { part.shape == :fence(panel) }
       }
@@ -151,7 +167,7 @@ pub fn changed(plan: Plan, change: Change) -> Plan {
         is some(Part { shape: :balcony(balcony), .. }) {
       balcony.screens = balcony.screens.at_least(screens)
     }
-    :build_screens(panels) => for panel in panels {
+    :build_screens(_, panels) => for panel in panels {
       after.add(Part { name: "Privacy screen", shape: :fence(panel) })
     }
   }

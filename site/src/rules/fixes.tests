@@ -10,7 +10,7 @@ fn best(plan: Plan, proposals: [Proposal]) -> Change? {
 }
 
 fn screen(x: Int, height: Int) -> Change {
-  :build_screens([
+  :build_screens(:beside_patio(patio), [
     Fence { from: Peg { x, y: -300 }, to: Peg { x, y: 300 }, height, is_screen: true },
   ])
 }
@@ -88,7 +88,7 @@ test "a panel that isn't marked as a screen is refused, since the limit wouldn't
   wall = Fence { from: Peg { x: 515, y: -300 }, to: Peg { x: 515, y: 300 }, height: 270 }
   plan = sites.limited(two_houses(), 300)
   expect check(plan, [overlooked], overlooked, screen(515, 270)) is not none
-  expect check(plan, [overlooked], overlooked, :build_screens([wall])) is none
+  expect check(plan, [overlooked], overlooked, :build_screens(:beside_patio(patio), [wall])) is none
 }
 
 test "a shifted window keeps clear of the corners and the next window" {

@@ -54,11 +54,11 @@ test "a balcony that glances into a window is screened for the lines between the
 test "a screen along a fence is tall enough for a glance between the spots" {
   plan = glancing_window()
   expect survey(plan).map(it => it.worst.length) == [1255]
-  some(:build_screens([panel])) =
+  some(:build_screens(_, [panel])) =
     change_in(only_advice(plan), :screen(:on_fence)) else panic("not offered")
   expect panel.height == 260 and all_hold(plan, 1.0)
 
-  too_low = Change.build_screens([Fence { ..panel, height: 255 }])
+  too_low = Change.build_screens(:on_fence, [Fence { ..panel, height: 255 }])
   expect crowded_view(changed(plan, too_low), glancing) is not none
   expect check(plan, [glancing], glancing, too_low) is none
 }
@@ -70,7 +70,7 @@ test "the height that's given for a screen over the limit is just enough for one
     if height > 600 { continue }
     for limit in [height - 1, height] {
       offers = advice_for(limited(plan, limit), finding.pair).offers
-      expect offers.any(offer => offer.remedy is :screen(_)) == (limit == height)
+      expect offers.any(offer => offer.remedy() is :screen(_)) == (limit == height)
     }
   }
 }
@@ -79,10 +79,11 @@ test "a screen that turns a corner can't be seen over beside that corner" {
   // At x = 451, this line comes over the north panel at 445 - 280 * 511 / 785 = 263 cm.
   line = Line { from: raised(point(-60.0, -6.5), 445.0), to: raised(point(725.0, 65.0), 165.0) }
   plan = sites.corner_site()
-  some(:build_screens([north, west])) =
+  some(:build_screens(_, [north, west])) =
     change_in(only_advice(plan), :screen(:beside_patio(3))) else panic("not offered")
   for height in [240, 260, north.height] {
-    scene = Scene.of(changed(plan, :build_screens([Fence { ..north, height }, west])))
+    scene =
+      Scene.of(changed(plan, :build_screens(:beside_patio(3), [Fence { ..north, height }, west])))
     expect scene.outlook(scene.places[bedroom], scene.places[3], :winter).sees(line)
       == (height < 265)
   }

@@ -110,7 +110,7 @@ pub proof fn glass_is_on_offer(plan: Plan, listed: [Pair], finding: Finding, id:
   require finding.pair.has(id), is_new_window(plan, id)
   require is_traced(plan), is_advised(plan, listed, finding)
 
-  claim any offer in advise(plan, listed, finding).offers { offer.remedy == :glass }
+  claim any offer in advise(plan, listed, finding).offers { offer.is_glass() }
 
   if plan.shape(id) is some(:window(window)) {
     tries_the_top(plan, listed, finding, id, window)

@@ -250,7 +250,7 @@ pub fn screened_lot(seed: Int) -> Plan {
   findings = survey(plan)
   for finding in findings {
     for it in advise(copy plan, findings.map(found => found.pair), finding).offers {
-      if it.remedy is :screen(:beside_patio(_) | :outside_window(_)) and rng.below(2) == 0 {
+      if it.remedy() is :screen(:beside_patio(_) | :outside_window(_)) and rng.below(2) == 0 {
         plan = changed(plan, it.fix.change)
       }
     }

@@ -3,6 +3,7 @@ import ./buildable { least_glass }
 import ./fixes { Change, Proposal }
 import ./parts { Fence, Id, Length, Screens, Side }
 import ./site_plan { Plan, SafetyMargin, Settings }
+import ./sitings { GroundSiting }
 import ./spoiling { spoiled_by }
 
 // Whether `full` is the same change in the same place, with no height lower, and none higher by
@@ -14,7 +15,8 @@ pub spec fn is_only_higher(bare: Change, full: Change, margin: Int) -> Bool {
     (:screen_balcony(id, low), :screen_balcony(same, high)) => same == id and every side: Side {
       low.on(side) <= high.on(side) <= if low.on(side) == 0 { 0 } else { low.on(side) + margin }
     }
-    (:build_screens(low), :build_screens(high)) => high.size == low.size
+    (:build_screens(siting, low), :build_screens(same, high)) => same == siting
+      and high.size == low.size
       and every i in 0..low.size {
         high[i] == Fence { ..low[i], height: high[i].height }
           and low[i].height <= high[i].height <= low[i].height + margin
@@ -40,11 +42,12 @@ spec fn has_all_that_fits(plan: Plan, bare: Change, full: Change, margin: Int) -
           or spoiled_by(plan, :screen_balcony(id, Screens.only(side, high.on(side) + 1)))
             is not none
       }
-    (:build_screens(low), :build_screens(high)) => every i in 0..low.size {
+    (:build_screens(siting, low), :build_screens(_, high)) => every i in 0..low.size {
       high[i].height == low[i].height + margin
         or high[i].height >= screen_limit
-        or spoiled_by(plan, :build_screens([Fence { ..low[i], height: high[i].height + 1 }]))
-          is not none
+        or spoiled_by(plan, :build_screens(siting, [
+          Fence { ..low[i], height: high[i].height + 1 },
+        ])) is not none
     }
     else => true
   }
@@ -76,15 +79,22 @@ pub fn with_margin(plan: Plan, bare: Proposal, margin: SafetyMargin) -> Proposal
       added = Side.all.sum(side => (screens.on(side) - low.on(side)) * balcony.length_of(side))
       Proposal { change: :screen_balcony(id, screens), size: bare.size + added }
     }
-    :build_screens(low) => {
-      panels = low.map(it => Fence { ..it, height: topped_up(plan, :panel(it), it.height, margin) })
-      Proposal { change: :build_screens(panels), size: bare.size + area_of(panels) - area_of(low) }
+    :build_screens(siting, low) => {
+      panels = low.map(it => Fence {
+        ..it,
+        height: topped_up(plan, :panel(siting, it), it.height, margin),
+      })
+
+      Proposal {
+        change: :build_screens(siting, panels),
+        size: bare.size + area_of(panels) - area_of(low),
+      }
     }
   }
 }
 
 // Something that has a height of its own, and so stops rising by itself.
-type Piece = sill(Id) | glass(Id) | side(Id, Side) | panel(Fence)
+type Piece = sill(Id) | glass(Id) | side(Id, Side) | panel(GroundSiting, Fence)
 
 fn topped_up(plan: Plan, piece: Piece, bare: Length, margin: SafetyMargin) -> Length {
   claim bare <= result <= bare + margin
@@ -104,8 +114,8 @@ fn can_reach(plan: Plan, piece: Piece, height: Int) -> Bool {
     :glass(id) => plan.shape(id) is some(:window(window)) and height <= window.head
     :side(id, side) => height <= plan.settings.screen_limit
       and spoiled_by(plan, :screen_balcony(id, Screens.only(side, height))) is none
-    :panel(panel) => height <= plan.settings.screen_limit
-      and spoiled_by(plan, :build_screens([Fence { ..panel, height }])) is none
+    :panel(siting, panel) => height <= plan.settings.screen_limit
+      and spoiled_by(plan, :build_screens(siting, [Fence { ..panel, height }])) is none
   }
 }
 

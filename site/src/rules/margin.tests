@@ -1,6 +1,6 @@
-import ./advice { Offer, Remedy }
+import ./advice { Offer }
 import ./advised { advice_for, all_advice, change_in, offer_in }
-import ./fixes { changed }
+import ./fixes { Remedy, changed }
 import ./lots { cramped_lot }
 import ./model { is_in_way_out }
 import ./parts { Balcony, Shape }
@@ -20,7 +20,7 @@ fn heights_of(change: Change) -> List<Int> {
     :shift(..) => []
     :raise_sill(_, height) | :obscure(_, height) => [height]
     :screen_balcony(_, screens) => [screens.left, screens.front, screens.right]
-    :build_screens(panels) => panels.map(it => it.height)
+    :build_screens(_, panels) => panels.map(it => it.height)
   }
 }
 
@@ -104,8 +104,10 @@ fn at_heights(change: Change, new: [Int]) -> Change {
     :obscure(id, _) => :obscure(id, new[0])
     :screen_balcony(id, _) =>
       :screen_balcony(id, Screens { left: new[0], front: new[1], right: new[2] })
-    :build_screens(panels) =>
-      :build_screens(List.filled_by(panels.size, i => Fence { ..panels[i], height: new[i] }))
+    :build_screens(siting, panels) => :build_screens(
+      siting,
+      List.filled_by(panels.size, i => Fence { ..panels[i], height: new[i] }),
+    )
   }
 }
 
@@ -121,7 +123,7 @@ fn is_at_its_most(plan: Plan, change: Change, piece: Int) -> Bool {
       some(:balcony(balcony)) = plan.shape(id) else panic("it isn't a balcony")
       :balcony(Balcony { ..balcony, screens: Screens.only(Side.all[piece], height + 1) })
     }
-    :build_screens(panels) => :fence(Fence { ..panels[piece], height: height + 1 })
+    :build_screens(_, panels) => :fence(Fence { ..panels[piece], height: height + 1 })
   }
 
   height == plan.settings.screen_limit or plan.parts.any((_, part) => {
@@ -137,7 +139,7 @@ fn widths_of(plan: Plan, change: Change) -> List<F64> {
       F64(it.mount.width),
       F64(it.depth),
     ]
-    :build_screens(panels) => panels.map(it => it.run().length().round())
+    :build_screens(_, panels) => panels.map(it => it.run().length().round())
     else => [1.0]
   }
 }
@@ -174,11 +176,11 @@ test "on cramped lots, a margin gives the same list, the same reasons and the sa
     expect (advice.ruled_out, advice.height_needed) == (without.ruled_out, without.height_needed)
     expect advice.offers.size == without.offers.size
     for low in without.offers {
-      high = offer_in(advice, low.remedy) else panic("it's gone")
+      high = offer_in(advice, low.remedy()) else panic("it's gone")
       expect_only_higher(plan, low, high)
     }
 
-    areas = advice.offers.filter(it => it.remedy is :screen(_)).map(it => it.size)
+    areas = advice.offers.filter(it => it.remedy() is :screen(_)).map(it => it.size)
     expect areas == areas.sorted()
   }
 }

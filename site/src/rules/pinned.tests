@@ -35,7 +35,7 @@ fn fixes_but_glass(advice: Advice) -> List<Int> {
       :obscure(..) => continue
       :raise_sill(id, length) | :shift(id, length) => [id, length]
       :screen_balcony(id, screens) => [id, screens.left, screens.front, screens.right]
-      :build_screens(panels) =>
+      :build_screens(_, panels) =>
         panels.flat_map(it => [it.from.x, it.from.y, it.to.x, it.to.y, it.height])
     }
 
@@ -62,7 +62,7 @@ fn shallow_lot(seed: Int) -> Plan {
 // It guards against the rules for a room's depth affecting a room that has none.
 test "rooms of one row keep their pinned list, and the sizes of their sills, shifts and screens" {
   sum = sum_over(shallow_lot, (finding, advice) => {
-    list_row(finding) + advice.offers.filter(it => it.remedy != :glass).map(it => it.size)
+    list_row(finding) + advice.offers.filter(it => it.remedy() != :glass).map(it => it.size)
   })
 
   expect sum == 674_535_627

@@ -1,5 +1,5 @@
 // How much of a room is protected.
-import ./advice { Remedy }
+import ./fixes { Remedy }
 import ./advised { change_in, only_advice, only_finding }
 import ./sites { bedroom, facing_kitchen, kitchen, limited, rooms_to }
 import ./survey { survey }

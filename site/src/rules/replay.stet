@@ -82,7 +82,7 @@ fn top_of(plan: Plan, change: Change) -> Int? {
     :shift(..) => none
     :raise_sill(id, height) | :obscure(id, height) => (try plan.shape(id)?.mount()).floor + height
     :screen_balcony(id, screens) => (try plan.shape(id)?.mount()).floor + screens.tallest()
-    :build_screens(_) => change.screen_height()
+    :build_screens(..) => change.screen_height()
   }
 }
 
@@ -96,7 +96,7 @@ fn a_step_lower(change: Change) -> Change {
       heights = Side.all.map(side => min(screens.on(side), step_under(screens.tallest())))
       :screen_balcony(id, Screens { left: heights[0], front: heights[1], right: heights[2] })
     }
-    :build_screens(panels) => :build_screens(panels.map(it => Fence {
+    :build_screens(siting, panels) => :build_screens(siting, panels.map(it => Fence {
       ..it,
       height: min(it.height, step_under(change.screen_height())),
     }))

@@ -1,4 +1,4 @@
-import ./advice { Remedy }
+import ./advice
 import ./advised { all_advice }
 import ./fixes { Proposal, check }
 import ./geometry { Run }
@@ -7,14 +7,14 @@ import ./parts { Balcony, Side }
 import ./sites { bedroom, margin_at, plus, two_houses, window_of }
 import ./survey { survey }
 
-fn replay_of(plan: Plan, remedy: Remedy, change: Change) -> Replay {
+fn replay_of(plan: Plan, change: Change) -> Replay {
   finding = survey(plan)[0]
   fix = check(plan, [finding.pair], finding.pair, change) else panic("the change doesn't work")
-  replay(plan, finding, Offer { remedy, fix, size: 0, bare: Proposal { change, size: 0 } })
+  replay(plan, finding, Offer { fix, size: 0, bare: Proposal { change, size: 0 } })
 }
 
 test "a raised sill stops every line at the wall, and the one to the patio's far side is highest" {
-  found = replay_of(two_houses(), :sill, :raise_sill(bedroom, 150))
+  found = replay_of(two_houses(), :raise_sill(bedroom, 150))
   expect found.lines.all(it => it.end.x.abs() < 1e-6)
   expect found.deciding.sight.line.to.x == 840.0
   expect found.deciding.end.z.is_near(426.33, 0.01)
@@ -22,13 +22,13 @@ test "a raised sill stops every line at the wall, and the one to the patio's far
 
 test "no line is said to set a height that's more than 5 cm over them all" {
   (sill, sets_height) = each((151, true), (152, false))
-  found = replay_of(two_houses(), :sill, :raise_sill(bedroom, sill))
+  found = replay_of(two_houses(), :raise_sill(bedroom, sill))
   expect found.sets_height == sets_height and found.deciding.end.z.is_near(426.33, 0.01)
 }
 
 test "a shifted window's lines start from its new place" {
   wall = sites.fence(240, 600, from: 10, to: 300)
-  found = replay_of(plus(two_houses(), wall), :shift, :shift(bedroom, 180))
+  found = replay_of(plus(two_houses(), wall), :shift(bedroom, 180))
   expect found.deciding.end.x.is_near(240.0, 1e-6)
   expect found.lines.all(it => 100.0 <= it.sight.line.from.y <= 220.0 and it.end.x < 241.0)
 }
@@ -55,7 +55,7 @@ fn gaps_under(plan: Plan, change: Change, line: Line) -> List<F64> {
         .filter(it => screens.on(it) == tallest)
         .map(it => (it.run(deck), mount.floor + tallest))
     }
-    :build_screens(panels) =>
+    :build_screens(_, panels) =>
       panels.filter(it => it.height == tallest).map(it => (it.run(), tallest))
   }
 
@@ -69,7 +69,7 @@ test "on drawn lots, a preview's line is open now, and passes within 5 cm of the
     scene = Scene.of(plan)
     for (finding, advice) in all_advice(plan) {
       for offer in advice.offers {
-        if offer.remedy == :shift { continue }
+        if offer.remedy() == :shift { continue }
         found = replay(plan, finding, offer)
         Sight { viewer, target, line, .. } = found.deciding.sight
         expect found.sets_height

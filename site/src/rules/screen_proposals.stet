@@ -3,11 +3,11 @@ import ./corners { Stretch, close_corners }
 import ./fixes { Proposal, changed }
 import ./footings { outdoor_pieces }
 import ./geometry { Crossing, Line, Run, tolerance }
-import ./parts { Balcony, Fence, Id, Length, Peg, Screens, Side, Window, extent }
+import ./parts { Balcony, Fence, Id, Length, Peg, Screens, Side, extent }
 import ./places { spot_spacing }
 import ./sight { Scene }
 import ./site_plan { Plan }
-import ./sitings { Siting, run_outside }
+import ./sitings { GroundSiting, run_outside }
 import ./spoiling { spoiled_by }
 import ./survey { Pair, glimpses_for }
 
@@ -19,27 +19,24 @@ const most_redraws = 20
 // A screen runs on past the last line that it stops, for the lines between those that were tried.
 const overrun = spot_spacing / 2.0
 
-// The screens that would stop every open line of a pair, by where they'd stand. They aren't yet
+// The screens that would stop every open line of a pair, in a list for each siting. They aren't yet
 // checked, and may be over the limit. Each one's size is its area in square centimeters.
-pub fn screen_proposals(plan: Plan, exposure: Exposure) -> Map<Siting, List<Proposal>> {
-  var proposals = Map<Siting, List<Proposal>>()
-  proposals[:on_fence] = on_fences(plan, exposure)
-  for id in [exposure.pair.first, exposure.pair.second] {
-    match plan.shape(id) else continue {
-      :balcony(balcony) => proposals[:on_balcony(id)] =
-        fitted(plan, exposure, lines => on_balcony(plan, id, balcony, lines))
-      :window(window) => proposals[:outside_window(id)] =
-        fitted(plan, exposure, lines => outside(plan, window, lines))
-      :patio(patio) => {
-        edges = patio.footprint.rectangle().edges().map(edge => Base { run: edge })
-        proposals[:beside_patio(id)] =
-          fitted(plan, exposure, lines => on_ground(plan, edges, lines))
-      }
-      else => {}
-    }
-  }
+pub fn screen_proposals(plan: Plan, exposure: Exposure) -> List<List<Proposal>> {
+  Pair { first, second } = exposure.pair
+  [on_fences(plan, exposure), at_place(plan, exposure, first), at_place(plan, exposure, second)]
+}
 
-  proposals
+fn at_place(plan: Plan, exposure: Exposure, id: Id) -> List<Proposal> {
+  match plan.shape(id) {
+    some(:balcony(balcony)) => fitted(plan, exposure, lines => on_balcony(plan, id, balcony, lines))
+    some(:window(window)) if run_outside(plan, window) is some(run) =>
+      fitted_on_ground(plan, exposure, :outside_window(id), [Base { run }])
+    some(:patio(patio)) => {
+      edges = patio.footprint.rectangle().edges().map(edge => Base { run: edge })
+      fitted_on_ground(plan, exposure, :beside_patio(id), edges)
+    }
+    else => []
+  }
 }
 
 // The lines that are known to be open between two places.
@@ -65,6 +62,15 @@ fn fitted(plan: Plan, exposure: Exposure, draw: fn([Line]) -> Proposal?) -> List
 // Somewhere for a screen to stand, and the height of any fence that's already there.
 data Base { run: Run, height: Int = 0 }
 
+fn fitted_on_ground(
+  plan: Plan,
+  exposure: Exposure,
+  siting: GroundSiting,
+  bases: [Base],
+) -> List<Proposal> {
+  fitted(plan, exposure, lines => on_ground(plan, siting, bases, lines))
+}
+
 // One fence may do the job alone, or it may take several, as at a corner of the lot. Those may
 // have to leave out the fences that pass an escape window.
 fn on_fences(plan: Plan, exposure: Exposure) -> List<Proposal> {
@@ -73,23 +79,15 @@ fn on_fences(plan: Plan, exposure: Exposure) -> List<Proposal> {
   })
 
   clear = fences.filter(fence => is_clear_of_escapes(plan, fence.run))
-  fences.flat_map(fence => fitted(plan, exposure, lines => on_ground(plan, [fence], lines)))
-    + fitted(plan, exposure, lines => on_ground(plan, fences, lines))
-    + if clear == fences {
-      []
-    } else {
-      fitted(plan, exposure, lines => on_ground(plan, clear, lines))
-    }
+  fences.flat_map(fence => fitted_on_ground(plan, exposure, :on_fence, [fence]))
+    + fitted_on_ground(plan, exposure, :on_fence, fences)
+    + if clear == fences { [] } else { fitted_on_ground(plan, exposure, :on_fence, clear) }
 }
 
 // Whether a screen of any height could stand all along the run.
 fn is_clear_of_escapes(plan: Plan, run: Run) -> Bool {
   tallest = Fence { from: Peg.near(run.from), to: Peg.near(run.to), height: extent }
-  spoiled_by(plan, :build_screens([tallest])) is none
-}
-
-fn outside(plan: Plan, window: Window, lines: [Line]) -> Proposal? {
-  on_ground(plan, [Base { run: try run_outside(plan, window) }], lines)
+  spoiled_by(plan, :build_screens(:on_fence, [tallest])) is none
 }
 
 fn on_balcony(plan: Plan, id: Id, balcony: Balcony, lines: [Line]) -> Proposal? {
@@ -107,7 +105,7 @@ fn on_balcony(plan: Plan, id: Id, balcony: Balcony, lines: [Line]) -> Proposal? 
 
 // The ends of a screen are rounded to pegs, which moves it a little. So it's cut to length and
 // joined at its corners first, and its height is then found where it really stands.
-fn on_ground(plan: Plan, bases: [Base], lines: [Line]) -> Proposal? {
+fn on_ground(plan: Plan, siting: GroundSiting, bases: [Base], lines: [Line]) -> Proposal? {
   pegged =
     bases.flat_map(base => outdoor_pieces(plan, on_pegs(base.run)).map(run => Base { ..base, run }))
   var stretches = List<Stretch>(), standing_heights = List<Int>()
@@ -128,7 +126,7 @@ fn on_ground(plan: Plan, bases: [Base], lines: [Line]) -> Proposal? {
     size += run.length().round().to_int_clamped(0, 3 * extent) * (height - standing_heights[i])
   }
 
-  Proposal { change: :build_screens(panels), size }
+  Proposal { change: :build_screens(siting, panels), size }
 }
 
 // Shares out the lines among the runs, each to the one that it crosses lowest. Returns none if

@@ -8,6 +8,7 @@ const walkway = 100.0
 const widest_wing = 400.0
 
 pub type Siting = on_balcony(Id) | on_fence | beside_patio(Id) | outside_window(Id)
+pub type GroundSiting = Siting where it is not :on_balcony(_)
 
 // The balcony, patio or window that a screen would be built at.
 pub fn Siting.place(self) -> Id? {

@@ -57,6 +57,6 @@ fn spoils(plan: Plan, change: Change, id: Id, window: Window) -> Bool {
     :obscure(..) => false
     :screen_balcony(chosen, screens) => plan.shape(chosen) is some(:balcony(balcony))
       and Side.all.any(side => raises_into(plan, balcony, side, screens.on(side), window))
-    :build_screens(panels) => panels.any(panel => blocks(plan, :fence(panel), window))
+    :build_screens(_, panels) => panels.any(panel => blocks(plan, :fence(panel), window))
   }
 }

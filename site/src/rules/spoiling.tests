@@ -26,7 +26,7 @@ test "no screen is built in a way out, whoever's it is" {
   plan = plus(face_to_face(), fence(near, 90))
   expect change_in(advice_for(plan), :screen(:on_fence))?.screen_height() == 165
   expect advice_for(marked(plan, id)).offers
-      .map(it => it.remedy)
+      .map(it => it.remedy())
       .count(it => it is :screen(:outside_window(_)))
     == 2
   expect change_in(advice_for(marked(plan, id)), :screen(:on_fence)) is none
@@ -39,7 +39,7 @@ test "a screen that's ruled out along one fence goes along the next, even where 
   ends: List<(Int, Int)> = each([(-300, 300)], [(-300, 0), (0, 300)])
   for (from, to) in ends { plan = plus(plan, fence(200, 60, from: from, to: to)) }
 
-  expect change_in(advice_for(plan), :screen(:on_fence)) is some(:build_screens(panels))
+  expect change_in(advice_for(plan), :screen(:on_fence)) is some(:build_screens(_, panels))
     and panels.map(it => it.from.x) == ends.map(_ => 200)
 }
 
@@ -60,7 +60,7 @@ test "a shift keeps a window's mark and its obscured glass" {
   plan = altering(sites.north_patio(), bedroom, it => (it.obscured, it.is_escape) = (100, true))
   [shift] = swept(plan).chosen else panic("there should be one fix")
   moved = window_of(shift.fix.after, bedroom)
-  expect shift.remedy == :shift and (moved.obscured, moved.is_escape) == (100, true)
+  expect shift.remedy() == :shift and (moved.obscured, moved.is_escape) == (100, true)
 }
 
 // It's right in front of the bedroom, and just as wide.
@@ -90,7 +90,7 @@ test "a view that has a fix only after a later one is made is fixed too" {
   plan = marked(limited(sites.north_patio(), 180), bedroom)
   mount = Mount { ..window_of(plan, bedroom).mount, width: 119 }
   sweep = swept(plus(plan, :balcony(Balcony { mount, depth: 60 })))
-  expect sweep.chosen.map(it => it.remedy) == [:shift, :screen(:on_balcony(4))]
+  expect sweep.chosen.map(it => it.remedy()) == [:shift, :screen(:on_balcony(4))]
   expect survey(sweep.current).is_empty()
 }
 

@@ -108,7 +108,7 @@ fn best_of(plan: Plan, offers: [Offer]) -> Offer? {
 
   // It puts no panel at a neighbor's patio or window, if it can obscure the glass.
   claim if result is some(best)
-      and best.fix.change is :build_screens(panels)
+      and best.fix.change is :build_screens(_, panels)
       and any offer in offers { offer.is_glass() } {
     every id, part in plan.parts {
       is_of_new_home(plan, id) or every panel in panels { not stands_at(plan, panel, part.shape) }

@@ -23,7 +23,7 @@ test "glass closes a view between two new windows that no one sill closes both w
   plan.settings.eye_height = 190
   sweep = swept(plan)
   expect sweep.chosen[0].fix.change == :obscure(5, 185)
-  expect sweep.chosen.map(it => it.remedy) == [:glass, :screen(:on_fence)]
+  expect sweep.chosen.map(it => it.remedy()) == [:glass, :screen(:on_fence)]
   expect survey(sweep.current).is_empty()
 }
 
@@ -38,12 +38,12 @@ const north_view = Pair { first: bedroom, second: 3 }
 test "a sill is chosen over a shift that would make another view worse" {
   plan = escape_sill_at(patio_and_study(), 150)
   shift = advice_for(plan, north_view).offers[0]
-  expect (shift.remedy, shift.size) == (:shift, 200)
+  expect (shift.remedy(), shift.size) == (:shift, 200)
   expect shift.fix.worsens.map(it => (it.before.length, it.after.length)) == [(1086, 978)]
   expect swept(plan).chosen[0].fix.change == :raise_sill(bedroom, 150)
 
   // With nobody to harm, the shift comes first.
-  expect swept(north_patio()).chosen[0].remedy == :shift
+  expect swept(north_patio()).chosen[0].remedy() == :shift
 }
 
 test "glass is chosen over such a shift, and over a screen that needs someone's agreement" {
@@ -54,7 +54,7 @@ test "glass is chosen over such a shift, and over a screen that needs someone's 
   offers = advice_for(plan, north_view).offers
   expect offers.size == 2 + others and offers.count(it => it.needs_consent(plan)) == others
 
-  expect offers[0].remedy == :shift and offers[0].fix.worsens.size == 1
+  expect offers[0].remedy() == :shift and offers[0].fix.worsens.size == 1
   expect swept(plan).chosen[0].fix.change == :obscure(bedroom, 150)
 }
 
@@ -64,7 +64,7 @@ test "glass takes the place of a sill over the escape sill height, and loses a t
       == [change]
   }
 
-  expect swept(face_to_face()).chosen.map(it => it.remedy) == [:screen(:outside_window(bedroom))]
+  expect swept(face_to_face()).chosen.map(it => it.remedy()) == [:screen(:outside_window(bedroom))]
 }
 
 test "on drawn lots, Fix them all raises no sill above the escape sill height" {

@@ -10,7 +10,7 @@ fn changes_on(plan: Plan) -> List<Change> { only_advice(plan).offers.map(it => i
 
 test "glass comes last, at the height that a sill would need" {
   expect changes_on(face_to_face(280)) == [:raise_sill(bedroom, 135), :obscure(bedroom, 135)]
-  expect only_advice(limited(face_to_face(280), 600)).offers.map(it => it.remedy is :screen(_))
+  expect only_advice(limited(face_to_face(280), 600)).offers.map(it => it.remedy() is :screen(_))
     == [false, true, true, false]
 }
 
@@ -45,7 +45,7 @@ test "on drawn lots, each view with a new window is offered the lowest glass tha
     for (finding, advice) in all_advice(plan) {
       (pair, last) = (finding.pair, advice.offers.last())
       has_window = is_new_window(plan, pair.first) or is_new_window(plan, pair.second)
-      expect (last?.remedy == :glass) == has_window
+      expect (last?.remedy() == :glass) == has_window
       some(:obscure(id, height)) = last?.fix.change else continue
       expect height % 5 == 0 or height == window_of(plan, id).head
       expect crowded_view(obscured(plan, id, height), pair) is none

@@ -15,8 +15,8 @@ test "felling a deciduous tree changes neither the list nor the offers" {
     for (finding, before) in all_advice(plan) {
       after = advice_for(bare, finding.pair)
       expect after.height_needed == before.height_needed
-      expect after.offers.map(it => (it.remedy, it.fix.change, it.size, it.fix.also_closes))
-        == before.offers.map(it => (it.remedy, it.fix.change, it.size, it.fix.also_closes))
+      expect after.offers.map(it => (it.remedy(), it.fix.change, it.size, it.fix.also_closes))
+        == before.offers.map(it => (it.remedy(), it.fix.change, it.size, it.fix.also_closes))
       expect after.offers.map(it => it.fix.worsens) == before.offers.map(it => it.fix.worsens)
     }
   }

@@ -1,7 +1,7 @@
 // The fixes for the chosen finding, and making them.
 import widgets/toasts
-import ../rules/advice { Advice, Offer, Remedy, advise }
-import ../rules/fixes { check }
+import ../rules/advice { Advice, Offer, advise }
+import ../rules/fixes { Remedy, check }
 import ../rules/replay { Replay, replay }
 import ../rules/site_plan { Plan }
 import ../rules/survey { Pair, survey }
@@ -23,7 +23,7 @@ var previewed: (Pair, Remedy)? = none
 
 // The offer that's being tried on. The drawings show it, though the plan hasn't changed.
 pub live preview: Offer? = if @previewed is not none and @advice is some(advice) {
-  advice.offers.first_where(offer => @previewed == some((offer.fix.pair, offer.remedy)))
+  advice.offers.first_where(offer => @previewed == some((offer.fix.pair, offer.remedy())))
 } else {
   none
 }
@@ -43,7 +43,7 @@ pub live closed_lines: Replay? = if @preview is some(offer) and focus.finding is
 }
 
 pub fn toggle_preview(offer: Offer) {
-  chosen = some((offer.fix.pair, offer.remedy))
+  chosen = some((offer.fix.pair, offer.remedy()))
   @previewed = if @previewed == chosen { none } else { chosen }
 }
 

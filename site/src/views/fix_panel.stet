@@ -20,7 +20,7 @@ pub view FixPanel(finding: Finding, advice: Advice) {
       </p>
     }
     <ul class="offers">
-      for offer in advice.offers key offer.remedy { <OfferCard offer={offer}/> }
+      for offer in advice.offers key offer.remedy() { <OfferCard offer={offer}/> }
     </ul>
     <ul class="setbacks">
       for setback in setbacks(document.plan, finding, advice) { <li>{setback}</li> }
@@ -36,7 +36,7 @@ pub view FixPanel(finding: Finding, advice: Advice) {
 
 view OfferCard(offer: Offer) {
   live words = wording(document.plan, offer)
-  live is_previewed = fixing.preview?.remedy == offer.remedy
+  live is_previewed = fixing.preview?.remedy() == offer.remedy()
 
   <li class="offer" class.previewed={@is_previewed}>
     <h3>{@words.title}</h3>

@@ -31,8 +31,8 @@ pub fn wording(plan: Plan, offer: Offer) -> Wording {
       cautions: offer.fix.worsens.map(view => warning_of(plan, view)),
     }
     :obscure(id, height) => glass_wording(plan, id, height)
-    :screen_balcony(_, screens) => screen_wording(plan, offer, sides(screens))
-    :build_screens(panels) => screen_wording(plan, offer, lengths(panels))
+    :screen_balcony(id, screens) => screen_wording(plan, offer, :on_balcony(id), sides(screens))
+    :build_screens(siting, panels) => screen_wording(plan, offer, siting, lengths(panels))
   }
 
   if margin_words(offer) is some(margin) { words.detail += " That includes {margin}." }
@@ -56,7 +56,7 @@ fn margins_in(offer: Offer) -> List<(Text, Int)> {
     (:screen_balcony(_, bare), :screen_balcony(_, full)) => Side.all
       .filter(side => full.on(side) > 0)
       .map(side => ("the {side.name}", full.on(side) - bare.on(side)))
-    (:build_screens(bare), :build_screens(full)) =>
+    (:build_screens(_, bare), :build_screens(_, full)) =>
       List.filled_by(full.size, i => ("panel {i + 1}", full[i].height - bare[i].height))
     else => []
   }
@@ -85,8 +85,7 @@ fn warning_of(plan: Plan, view: Worsened) -> Text {
 
 fn in_words(figures: Figures) -> Text { "{meters(figures.length)} and {figures.percent}% seen" }
 
-fn screen_wording(plan: Plan, offer: Offer, extent: Str) -> Wording {
-  siting = if offer.remedy is :screen(found) { found } else { panic("a screen has a siting") }
+fn screen_wording(plan: Plan, offer: Offer, siting: Siting, extent: Str) -> Wording {
   area = (F64(offer.size) / 10_000.0).to_fixed(1)
   owners = offer.neighbors(plan).map(home => home.map(id => plan.name_of(id)) else "The owner")
   Wording {
@@ -133,7 +132,8 @@ fn direction(plan: Plan, id: Id, along: Int) -> Str {
 // Says why a kind of fix that someone would expect is missing.
 pub fn setbacks(plan: Plan, finding: Finding, advice: Advice) -> List<Text> {
   var reasons = advice.ruled_out.map(it => escape_reason(plan, advice, it))
-  remedies = advice.offers.map(offer => offer.remedy) + advice.ruled_out.map(it => it.remedy)
+  remedies =
+    advice.offers.map(offer => offer.remedy()) + advice.ruled_out.map(it => it.change.remedy())
   if is_new_window(plan, finding.pair.first) or is_new_window(plan, finding.pair.second) {
     if not remedies.has(:shift) {
       reasons.push("No shift to a usable place closes it without opening another view.")
@@ -154,14 +154,16 @@ pub fn setbacks(plan: Plan, finding: Finding, advice: Advice) -> List<Text> {
 }
 
 fn escape_reason(plan: Plan, advice: Advice, ruled_out: RuledOut) -> Text {
-  RuledOut { remedy, change, size, window } = ruled_out
+  RuledOut { change, size, window } = ruled_out
   (name, limit) = (plan.full_name(window), meters(plan.settings.escape_sill))
-  article = if advice.offers.any(offer => offer.remedy == remedy) { "Another" } else { "A" }
-  match (remedy, change) {
-    (_, :raise_sill(_, sill)) => "The sill of {name} would have to be {meters(sill)}, which is over the {limit} escape sill height."
-    (_, :shift(_, along)) => "If {name} moved {meters(size)} {direction(plan, window, along)}, its way out would be blocked."
-    (:screen(siting), _) =>
-      "{article} screen {whereabouts(plan, siting)} would block the way out of {name}."
-    else => panic("glass spoils no escape window")
+  siting: Siting = match change {
+    :raise_sill(_, sill) => return "The sill of {name} would have to be {meters(sill)}, which is over the {limit} escape sill height."
+    :shift(_, along) => return "If {name} moved {meters(size)} {direction(plan, window, along)}, its way out would be blocked."
+    :obscure(..) => panic("glass spoils no escape window")
+    :screen_balcony(id, _) => :on_balcony(id)
+    :build_screens(on_ground, _) => on_ground
   }
+
+  article = if advice.offers.any(it => it.remedy() == change.remedy()) { "Another" } else { "A" }
+  "{article} screen {whereabouts(plan, siting)} would block the way out of {name}."
 }

@@ -24,7 +24,7 @@ fn distance_from(plan: Plan, shape: Shape, at: Point) -> F64? {
 
 // The neighbors at whose place a panel stands. `is_there` is given the distance of each centimeter.
 fn met_by(plan: Plan, offer: Offer, is_there: fn([F64]) -> Bool) -> List<Text> {
-  :build_screens(panels) = offer.fix.change else return []
+  :build_screens(_, panels) = offer.fix.change else return []
   var names = List<Text>()
   for id, part in plan.parts {
     home = plan.home_of(id)
@@ -54,7 +54,7 @@ test "on drawn lots, a screen on the ground names just the neighbors at whose pl
   set_time_limit(120s)
   plan = screened_lot(each(0..100))
   for offer in all_offers(plan) {
-    if offer.fix.change is not :build_screens(_) { continue }
+    if offer.fix.change is not :build_screens(..) { continue }
     named = wording(plan, offer).cautions
       .filter_map(it => { Text(try it.strip_suffix(" would have to agree.")) })
 

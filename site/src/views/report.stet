@@ -179,7 +179,7 @@ view Entry(plan: Plan, number: Int, finding: Finding, advice: Advice) {
       </div>
     }
     <ul>
-      for offer in advice.offers key offer.remedy {
+      for offer in advice.offers key offer.remedy() {
         words = wording(plan, offer)
         <li>
           <strong>"{words.title}: {words.figure}."</strong>" {words.detail}"

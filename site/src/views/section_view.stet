@@ -44,7 +44,7 @@ pub view SectionView() {
 }
 
 fn introduction(sight: Sight) -> Text {
-  match fixing.preview?.remedy {
+  match fixing.preview?.remedy() {
     none if focus.finding is none => "No view is open. Here's one that's closed."
     none => "The worst view is {meters(sight.length)} long."
     some(:shift) => "This line is from the window's new place."

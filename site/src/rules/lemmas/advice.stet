@@ -4,8 +4,8 @@ part of advice
 // Whether giving advice returns, and so would checking each proposal that it could try.
 pub spec fn is_advised(plan: Plan, listed: [Pair], finding: Finding) -> Bool {
   advise(plan, listed, finding) returns _
-    and every kind in options_for(plan.in_winter(), exposure_of(finding)).kinds {
-      every it in kind.proposals {
+    and every kind in options_for(plan.in_winter(), exposure_of(finding)).kinds() {
+      every it in kind {
         is_checked(plan, listed, finding.pair, it.change)
           and is_checked_higher(plan, listed, finding.pair, it)
       }
@@ -20,7 +20,7 @@ spec fn is_checked_higher(plan: Plan, listed: [Pair], pair: Pair, bare: Proposal
 }
 
 spec fn is_same_offer(a: Offer, b: Offer) -> Bool {
-  a.remedy == b.remedy and a.fix.change == b.fix.change and a.size == b.size
+  a.fix.change == b.fix.change and a.size == b.size
 }
 
 // Whether each of the other's offers is made here too.
@@ -52,7 +52,7 @@ pub proof fn same_advice(
   claim has_offers_of(advise(b, in_b, other), advise(a, in_a, one))
 
   same_exposure(one, other)
-  prove every kind in options_for(a.in_winter(), exposure_of(one)).kinds {
+  prove every kind in options_for(a.in_winter(), exposure_of(one)).kinds() {
     if offer_for(a, in_a, one.pair, kind) is some(offer) {
       offer_for(b, in_b, one.pair, kind) is some(same) and is_same_offer(same, offer)
     }
@@ -60,18 +60,18 @@ pub proof fn same_advice(
     same_offer(a, b, in_a, in_b, one.pair, kind)
   }
 
-  prove every kind in options_for(a.in_winter(), exposure_of(one)).kinds {
+  prove every kind in options_for(a.in_winter(), exposure_of(one)).kinds() {
     if offer_for(b, in_b, one.pair, kind) is some(made) {
       any offer in advise(b, in_b, other).offers { is_same_offer(offer, made) }
     }
   }
 }
 
-proof fn same_offer(a: Plan, b: Plan, in_a: [Pair], in_b: [Pair], pair: Pair, kind: Kind) {
+proof fn same_offer(a: Plan, b: Plan, in_a: [Pair], in_b: [Pair], pair: Pair, kind: [Proposal]) {
   require identical(a.in_winter(), b.in_winter()), stand_alike(a, b)
   require has_sound_trees(a), has_sound_trees(b), has_same_pairs(in_a, in_b)
   require offer_for(a, in_a, pair, kind) returns _, offer_for(b, in_b, pair, kind) returns _
-  require every it in kind.proposals {
+  require every it in kind {
     is_checked(a, in_a, pair, it.change)
       and is_checked_higher(a, in_a, pair, it)
       and is_checked(b, in_b, pair, it.change)
@@ -82,16 +82,10 @@ proof fn same_offer(a: Plan, b: Plan, in_a: [Pair], in_b: [Pair], pair: Pair, ki
     offer_for(b, in_b, pair, kind) is some(same) and is_same_offer(same, offer)
   }
 
-  same_smallest(a, b, in_a, in_b, pair, kind.proposals)
-  if smallest(a, in_a, pair, kind.proposals) is some((in_one, size))
-      and smallest(b, in_b, pair, kind.proposals) is some((in_other, _)) {
-    one = Offer {
-      remedy: kind.remedy,
-      fix: in_one,
-      size,
-      bare: Proposal { change: in_one.change, size },
-    }
-
+  same_smallest(a, b, in_a, in_b, pair, kind)
+  if smallest(a, in_a, pair, kind) is some((in_one, size))
+      and smallest(b, in_b, pair, kind) is some((in_other, _)) {
+    one = Offer { fix: in_one, size, bare: Proposal { change: in_one.change, size } }
     same_heightened(a, b, in_a, in_b, one, Offer { ..one, fix: in_other }, a.settings.safety_margin)
   }
 }
@@ -134,12 +128,13 @@ pub proof fn tries_the_top(plan: Plan, listed: [Pair], finding: Finding, id: Id,
 
   claim is_checked(plan, listed, finding.pair, :obscure(id, window.head))
   claim if check(plan, listed, finding.pair, :obscure(id, window.head)) is not none {
-    any offer in advise(plan, listed, finding).offers { offer.remedy == :glass }
+    any offer in advise(plan, listed, finding).offers { offer.is_glass() }
   }
 
   winter = plan.in_winter()
   prove any it in obscured_heights(winter, id) { it.change == :obscure(id, window.head) }
-  kind = options_for(winter, exposure_of(finding)).kinds[2]
-  prove kind.remedy == :glass
-    and any it in kind.proposals { it.change == :obscure(id, window.head) }
+  options = options_for(winter, exposure_of(finding))
+  prove any kind in options.kinds() { identical(kind, options.glass) }
+  prove any it in options.glass { it.change == :obscure(id, window.head) }
+  prove every it in options.glass { it.change is :obscure(..) }
 }

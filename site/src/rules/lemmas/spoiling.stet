@@ -81,7 +81,7 @@ proof fn spoils_on_both(a: Plan, b: Plan, change: Change, id: Id, window: Window
         same_raising(a, b, balcony, side, screens.on(side), window)
       }
     }
-    :build_screens(panels) => prove every panel in panels {
+    :build_screens(_, panels) => prove every panel in panels {
       blocks(a, :fence(panel), window) == blocks(b, :fence(panel), window)
     } by {
       same_blocking(a, b, :fence(panel), window)
