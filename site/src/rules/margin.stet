@@ -1,9 +1,9 @@
 // Adds the safety margin to each height that a change sets, as far as the other rules allow.
 import ./buildable { least_glass }
 import ./fixes { Change, Proposal }
-import ./parts { Fence, Id, Length, Screens, Side }
+import ./heights { Piece, rises, with_heights }
+import ./parts { Fence, Length, Screens, Side }
 import ./site_plan { Plan, SafetyMargin, Settings }
-import ./sitings { GroundSiting }
 import ./spoiling { spoiled_by }
 
 // Whether `full` is the same change in the same place, with no height lower, and none higher by
@@ -58,44 +58,21 @@ pub fn with_margin(plan: Plan, bare: Proposal, margin: SafetyMargin) -> Proposal
   claim is_only_higher(bare.change, result.change, margin)
   claim has_all_that_fits(plan, bare.change, result.change, margin)
 
-  match bare.change {
-    :shift(..) => bare
-    :raise_sill(id, low) => {
-      sill = topped_up(plan, :sill(id), low, margin)
-      Proposal { change: :raise_sill(id, sill), size: bare.size + sill - low }
-    }
-    :obscure(id, low) => {
-      height = topped_up(plan, :glass(id), low, margin)
-      Proposal { change: :obscure(id, height), size: bare.size + height - low }
-    }
-    :screen_balcony(id, low) => {
-      some(:balcony(balcony)) = plan.shape(id) else panic("only a balcony has sides")
-      screens = Screens {
-        left: side_height(plan, id, :left, low.left, margin),
-        front: side_height(plan, id, :front, low.front, margin),
-        right: side_height(plan, id, :right, low.right, margin),
-      }
+  change = with_heights(bare.change, (piece, height) => {
+    if is_left_alone(plan, piece, height) { height } else { topped_up(plan, piece, height, margin) }
+  })
 
-      added = Side.all.sum(side => (screens.on(side) - low.on(side)) * balcony.length_of(side))
-      Proposal { change: :screen_balcony(id, screens), size: bare.size + added }
-    }
-    :build_screens(siting, low) => {
-      panels = low.map(it => Fence {
-        ..it,
-        height: topped_up(plan, :panel(siting, it), it.height, margin),
-      })
-
-      Proposal {
-        change: :build_screens(siting, panels),
-        size: bare.size + area_of(panels) - area_of(low),
-      }
-    }
-  }
+  added = rises(bare.change, change).sum(((piece, rise)) => piece.size_added(plan, rise))
+  Proposal { change, size: bare.size + added }
 }
 
-// Something that has a height of its own, and so stops rising by itself.
-type Piece = sill(Id) | glass(Id) | side(Id, Side) | panel(GroundSiting, Fence)
+// A balcony's screens are never lowered, so a side that's already this high isn't changed.
+fn is_left_alone(plan: Plan, piece: Piece, height: Length) -> Bool {
+  piece is :side(id, side)
+    and not (plan.shape(id) is some(:balcony(balcony)) and height > balcony.screens.on(side))
+}
 
+// Each piece stops rising by itself.
 fn topped_up(plan: Plan, piece: Piece, bare: Length, margin: SafetyMargin) -> Length {
   claim bare <= result <= bare + margin
   claim result == bare + margin or not can_reach(plan, piece, result + 1)
@@ -118,11 +95,3 @@ fn can_reach(plan: Plan, piece: Piece, height: Int) -> Bool {
       and spoiled_by(plan, :build_screens(siting, [Fence { ..panel, height }])) is none
   }
 }
-
-// A side that the change leaves alone gets no margin.
-fn side_height(plan: Plan, id: Id, side: Side, bare: Length, margin: SafetyMargin) -> Length {
-  is_raised = plan.shape(id) is some(:balcony(balcony)) and bare > balcony.screens.on(side)
-  if is_raised { topped_up(plan, :side(id, side), bare, margin) } else { bare }
-}
-
-fn area_of(panels: [Fence]) -> Int { panels.sum(panel => panel.length() * panel.height) }

@@ -14,8 +14,9 @@ fn offered(plan: Plan, remedy: Remedy) -> Offer {
   offer_in(advice_for(plan), remedy) else panic("it isn't offered")
 }
 
-// Each height that a change sets.
-fn heights_of(change: Change) -> List<Int> {
+// Each height that a change sets. This and the helpers below check heights.stet, so they don't use
+// it.
+fn heights_in(change: Change) -> List<Int> {
   match change {
     :shift(..) => []
     :raise_sill(_, height) | :obscure(_, height) => [height]
@@ -24,12 +25,12 @@ fn heights_of(change: Change) -> List<Int> {
   }
 }
 
-fn heights(plan: Plan, remedy: Remedy) -> List<Int> { heights_of(offered(plan, remedy).fix.change) }
+fn heights(plan: Plan, remedy: Remedy) -> List<Int> { heights_in(offered(plan, remedy).fix.change) }
 
 test "the margin isn't rounded, and a sill stops 30 cm under the window's top" {
   (margin, sill, others) = each((0, 165, 165), (1, 166, 166), (15, 180, 180), (16, 180, 181))
   offers = advice_for(margin_at(face_to_face(), margin)).offers
-  expect offers.flat_map(it => heights_of(it.fix.change)) == [sill, others, others, others]
+  expect offers.flat_map(it => heights_in(it.fix.change)) == [sill, others, others, others]
   expect offers.map(it => it.size) == [sill - 90, others * 170, others * 170, others - 90]
 }
 
@@ -75,7 +76,7 @@ fn corner_balcony(screens: Screens) -> Plan {
 
 test "a balcony's side gets the margin only if the fix raises it" {
   offer = offered(margin_at(corner_balcony(Screens { left: 170 }), 12), :screen(:on_balcony(2)))
-  expect heights_of(offer.bare.change) == [0, 150, 0] and offer.size == 162 * 300
+  expect heights_in(offer.bare.change) == [0, 150, 0] and offer.size == 162 * 300
   expect offer.fix.after.shape(2) is some(:balcony(it))
     and it.screens == Screens { left: 170, front: 162 }
 }
@@ -92,7 +93,7 @@ test "where the check finds a hairline at just the full height, the margin is a 
   closest = survey(plan)[0].pair
   for (margin, added) in [(8, 8), (9, 8), (10, 10)] {
     change = change_in(advice_for(margin_at(plan, margin), closest), :screen(:beside_patio(7)))
-    expect change.map(heights_of) == [225 + added, 235 + added]
+    expect change.map(heights_in) == [225 + added, 235 + added]
   }
 }
 
@@ -113,7 +114,7 @@ fn at_heights(change: Change, new: [Int]) -> Change {
 
 // Whether one of a change's heights is as high as it may go. A way out is the slow model's.
 fn is_at_its_most(plan: Plan, change: Change, piece: Int) -> Bool {
-  height = heights_of(change)[piece]
+  height = heights_in(change)[piece]
   higher: Shape = match change {
     :shift(..) => panic("a shift has no height")
     :obscure(id, _) => return height == window_of(plan, id).head
@@ -145,7 +146,7 @@ fn widths_of(plan: Plan, change: Change) -> List<F64> {
 }
 
 fn expect_only_higher(plan: Plan, low: Offer, high: Offer) {
-  (bare, full) = (heights_of(low.fix.change), heights_of(high.fix.change))
+  (bare, full) = (heights_in(low.fix.change), heights_in(high.fix.change))
   expect high.fix.change == at_heights(low.fix.change, full)
   expect high.fix.after == changed(plan, high.fix.change)
 

@@ -2,13 +2,11 @@
 import ./advice { Offer }
 import ./fixes { Change, Fix, changed }
 import ./geometry { Line, Point3, point, raised, tolerance }
-import ./parts { Fence, Id, Length, Screens, Side, extent }
+import ./heights { height_step, heights_of, with_heights }
+import ./parts { Id, extent }
 import ./sight { Scene }
 import ./site_plan { Plan }
 import ./survey { Finding, Sight, finding_for }
-
-// A line sets a height if it passes within this many centimeters of it. Heights go in such steps.
-const step = 5
 
 // `end` is where the line is stopped, or its own end if it's now too long to count.
 pub data Closed { sight: Sight, end: Point3, is_walled: Bool }
@@ -71,39 +69,22 @@ fn setting_height(plan: Plan, offer: Offer, lines: [Closed]) -> List<Closed> {
   followed(plan, offer.fix, left.sights).filter(it => it.ends_just_under(top))
 }
 
-// A line that runs to its own end isn't stopped at all.
+// A line sets a height if it's stopped within a step of it. One that runs to its own end isn't
+// stopped at all.
 fn Closed.ends_just_under(self, top: Int) -> Bool {
-  @end != @sight.line.at(1.0) and F64(top - step) < @end.z - tolerance <= F64(top)
+  @end != @sight.line.at(1.0) and F64(top - height_step) < @end.z - tolerance <= F64(top)
 }
 
 // How far above the ground a change reaches. A shift has no height.
 fn top_of(plan: Plan, change: Change) -> Int? {
-  match change {
-    :shift(..) => none
-    :raise_sill(id, height) | :obscure(id, height) => (try plan.shape(id)?.mount()).floor + height
-    :screen_balcony(id, screens) => (try plan.shape(id)?.mount()).floor + screens.tallest()
-    :build_screens(..) => change.screen_height()
-  }
+  heights_of(change).map(((piece, height)) => piece.floor(plan) + height).max()
 }
 
 // Of a screen, only the tallest panels or sides come down.
 fn a_step_lower(change: Change) -> Change {
-  match change {
-    :shift(..) => change
-    :raise_sill(id, sill) => :raise_sill(id, step_under(sill))
-    :obscure(id, height) => :obscure(id, step_under(height))
-    :screen_balcony(id, screens) => {
-      heights = Side.all.map(side => min(screens.on(side), step_under(screens.tallest())))
-      :screen_balcony(id, Screens { left: heights[0], front: heights[1], right: heights[2] })
-    }
-    :build_screens(siting, panels) => :build_screens(siting, panels.map(it => Fence {
-      ..it,
-      height: min(it.height, step_under(change.screen_height())),
-    }))
-  }
+  tallest = heights_of(change).map(((_, height)) => height).max() else return change
+  with_heights(change, (_, height) => min(height, (tallest - 1) / height_step * height_step))
 }
-
-fn step_under(height: Length) -> Length { (height - 1) / step * step }
 
 // A shifted window takes the person behind it along.
 fn movement(plan: Plan, fix: Fix, place: Id) -> Point3 {

@@ -3,6 +3,7 @@ import ./corners { Stretch, close_corners }
 import ./fixes { Proposal, changed }
 import ./footings { outdoor_pieces }
 import ./geometry { Crossing, Line, Run, tolerance }
+import ./heights { Piece, height_step }
 import ./parts { Balcony, Fence, Id, Length, Peg, Screens, Side, extent }
 import ./places { spot_spacing }
 import ./sight { Scene }
@@ -10,8 +11,6 @@ import ./site_plan { Plan }
 import ./sitings { GroundSiting, run_outside }
 import ./spoiling { spoiled_by }
 import ./survey { Pair, glimpses_for }
-
-const height_step = 5
 
 // How many times a screen is drawn again, to take in the glimpses that it left.
 const most_redraws = 20
@@ -96,8 +95,7 @@ fn on_balcony(plan: Plan, id: Id, balcony: Balcony, lines: [Line]) -> Proposal? 
   heights = crossings.map(crossed => height_over(crossed, F64(balcony.mount.floor)))
   screens = Screens { left: heights[0], front: heights[1], right: heights[2] }
   size = Side.all.sum(side => {
-    max(0, screens.on(side) - balcony.screens.on(side))
-      * side.run(deck).length().round().to_int_clamped(0, extent)
+    Piece.side(id, side).size_added(plan, max(0, screens.on(side) - balcony.screens.on(side)))
   })
 
   Proposal { change: :screen_balcony(id, screens), size }
@@ -122,8 +120,9 @@ fn on_ground(plan: Plan, siting: GroundSiting, bases: [Base], lines: [Line]) -> 
   for i, crossed in try crossings_of(stretches.map(it => it.run), lines) {
     (run, height) = (stretches[i].run, height_over(crossed, 0.0))
     if crossed.is_empty() { continue }
-    panels.push(Fence { from: Peg.near(run.from), to: Peg.near(run.to), height, is_screen: true })
-    size += run.length().round().to_int_clamped(0, 3 * extent) * (height - standing_heights[i])
+    panel = Fence { from: Peg.near(run.from), to: Peg.near(run.to), height, is_screen: true }
+    size += Piece.panel(siting, panel).size_added(plan, height - standing_heights[i])
+    panels.push(panel)
   }
 
   Proposal { change: :build_screens(siting, panels), size }

@@ -1,10 +1,10 @@
 // The ways in which a new window could be changed. An existing house's windows are left alone.
 import ./buildable { flaw_in_part, least_glass }
 import ./fixes { Proposal }
+import ./heights { height_step }
 import ./parts { House, Id, Length, Window }
 import ./site_plan { Plan }
 
-const height_step = 5
 const shift_step = 10
 
 // A shifted window keeps this much wall between it and a corner or another window.

@@ -1,6 +1,7 @@
 // Puts an offer into words, as a builder would need it.
 import ../rules/advice { Advice, Offer, RuledOut }
 import ../rules/geometry { compass }
+import ../rules/heights { Piece, rises }
 import ../rules/meters { meters }
 import ../rules/parts { Fence, Id, Screens, Side }
 import ../rules/site_plan { Plan }
@@ -50,15 +51,16 @@ fn margin_words(offer: Offer) -> Text? {
 
 // Each thing that an offer raises, and how much of its height is margin.
 fn margins_in(offer: Offer) -> List<(Text, Int)> {
-  match (offer.bare.change, offer.fix.change) {
-    (:raise_sill(_, bare), :raise_sill(_, full)) => [("the sill", full - bare)]
-    (:obscure(_, bare), :obscure(_, full)) => [("the glass", full - bare)]
-    (:screen_balcony(_, bare), :screen_balcony(_, full)) => Side.all
-      .filter(side => full.on(side) > 0)
-      .map(side => ("the {side.name}", full.on(side) - bare.on(side)))
-    (:build_screens(_, bare), :build_screens(_, full)) =>
-      List.filled_by(full.size, i => ("panel {i + 1}", full[i].height - bare[i].height))
-    else => []
+  margins = rises(offer.bare.change, offer.fix.change)
+  List.filled_by(margins.size, i => (name_of(margins[i].0, i + 1), margins[i].1))
+}
+
+fn name_of(piece: Piece, number: Int) -> Text {
+  match piece {
+    :sill(_) => "the sill"
+    :glass(_) => "the glass"
+    :side(_, side) => "the {side.name}"
+    :panel(..) => "panel {number}"
   }
 }
 
