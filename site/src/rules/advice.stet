@@ -1,14 +1,15 @@
 // Gathers the fixes for one finding: the smallest of each kind that passes the check.
 import ./consent { neighbors_at, stands_at }
 import ./fixes {
-  Change, Fix, Proposal, Remedy, check, has_same_pairs, has_sound_trees, is_checked, is_sound,
-  passes_on_both, same_smallest, smallest,
+  Change, Fix, Proposal, Remedy, check, check_alike, is_checked, is_sound, passes_on_both,
+  same_smallest, smallest,
 }
+import ./listing { Listing }
 import ./margin { is_only_higher, with_margin }
 import ./parts { Id, Window }
 import ./places { is_of_new_home }
 import ./screen_proposals { Exposure, screen_proposals }
-import ./sight { stand_alike }
+import ./sight
 import ./site_plan { Plan, SafetyMargin }
 import ./spoiling { spoiled_by }
 import ./survey { Finding, Pair, is_same_finding }
@@ -50,34 +51,33 @@ pub data Advice {
 }
 
 // Whether an offer has all of the margin that fits, unless the check refuses it at that height.
-spec fn has_whole_margin(plan: Plan, listed: [Pair], offer: Offer, margin: SafetyMargin) -> Bool {
+spec fn has_whole_margin(listing: Listing, offer: Offer, margin: SafetyMargin) -> Bool {
   if margin > 0
-      and with_margin(plan.in_winter(), offer.bare, margin) returns full
-      and check(plan, listed, offer.fix.pair, full.change) returns some(_) {
+      and with_margin(listing.plan.in_winter(), offer.bare, margin) returns full
+      and check(listing, offer.fix.pair, full.change) returns some(_) {
     offer.fix.change == full.change
   }
 }
 
 // The offers come in this order: a shift, a sill, the screens from the smallest up, and glass.
-pub fn advise(plan: Plan, listed: [Pair], finding: Finding) -> Advice {
+pub fn advise(listing: Listing, finding: Finding) -> Advice {
   claim every offer in result.offers {
-    offer.fix.pair == finding.pair and is_sound(offer.fix, plan, listed)
+    offer.fix.pair == finding.pair and is_sound(offer.fix, listing)
   }
 
   claim every offer in result.offers {
-    is_only_higher(offer.bare.change, offer.fix.change, plan.settings.safety_margin)
-      and has_whole_margin(plan, listed, offer, plan.settings.safety_margin)
+    is_only_higher(offer.bare.change, offer.fix.change, listing.plan.settings.safety_margin)
+      and has_whole_margin(listing, offer, listing.plan.settings.safety_margin)
   }
 
-  options = options_for(plan.in_winter(), exposure_of(finding))
+  options = options_for(listing.plan.in_winter(), exposure_of(finding))
   kinds = options.kinds()
-  var offers = kinds.filter_map(proposals => offer_for(plan, listed, finding.pair, proposals))
+  var offers = kinds.filter_map(proposals => offer_for(listing, finding.pair, proposals))
   offers.sort_by(offer => {
     (offer.is_glass(), if offer.remedy() is :screen(_) { offer.size } else { 0 })
   })
 
-  ruled_out =
-    kinds.flat_map(proposals => ruled_out_for(plan, listed, finding.pair, proposals, offers))
+  ruled_out = kinds.flat_map(proposals => ruled_out_for(listing, finding.pair, proposals, offers))
   Advice { offers, ruled_out, height_needed: options.height_needed }
 }
 
@@ -121,49 +121,48 @@ fn lowest_screen(plan: Plan, screens: [Change]) -> Int? {
 }
 
 // The fix is chosen without the margin, so that the margin can't move it or cost it its offer.
-fn offer_for(plan: Plan, listed: [Pair], pair: Pair, proposals: [Proposal]) -> Offer? {
-  claim if smallest(plan, listed, pair, proposals) returns found {
+fn offer_for(listing: Listing, pair: Pair, proposals: [Proposal]) -> Offer? {
+  claim if smallest(listing, pair, proposals) returns found {
     result?.bare == found.map(((fix, size)) => Proposal { change: fix.change, size })
   }
 
   claim if result is some(offer) {
     proposals.has(offer.bare)
       and offer.fix.pair == pair
-      and is_sound(offer.fix, plan, listed)
-      and is_only_higher(offer.bare.change, offer.fix.change, plan.settings.safety_margin)
-      and has_whole_margin(plan, listed, offer, plan.settings.safety_margin)
+      and is_sound(offer.fix, listing)
+      and is_only_higher(offer.bare.change, offer.fix.change, listing.plan.settings.safety_margin)
+      and has_whole_margin(listing, offer, listing.plan.settings.safety_margin)
   }
 
-  (fix, size) = try smallest(plan, listed, pair, proposals)
+  (fix, size) = try smallest(listing, pair, proposals)
   offer = Offer { fix, size, bare: Proposal { change: fix.change, size } }
-  heightened(plan, listed, offer, plan.settings.safety_margin)
+  heightened(listing, offer, listing.plan.settings.safety_margin)
 }
 
 // Adds the margin to an offer that has none, and checks it again at its full height.
-fn heightened(plan: Plan, listed: [Pair], take offer: Offer, margin: SafetyMargin) -> Offer {
+fn heightened(listing: Listing, take offer: Offer, margin: SafetyMargin) -> Offer {
   claim (result.bare, result.fix.pair) == (offer.bare, offer.fix.pair)
   claim if margin == 0 { identical(result, offer) }
   claim identical(result, offer)
-    or (is_sound(result.fix, plan, listed)
+    or (is_sound(result.fix, listing)
       and is_only_higher(offer.bare.change, result.fix.change, margin))
-  claim has_whole_margin(plan, listed, result, margin)
+  claim has_whole_margin(listing, result, margin)
 
   if margin == 0 { return offer }
-  full = with_margin(plan.in_winter(), offer.bare, margin)
+  full = with_margin(listing.plan.in_winter(), offer.bare, margin)
   if full.change == offer.fix.change { return offer }
 
   // The search between the spots goes differently at each height, and very rarely finds a hairline
   // at just one of them.
-  fix = check(plan, listed, offer.fix.pair, full.change)
-    else return heightened(plan, listed, offer, margin - 1)
+  fix = check(listing, offer.fix.pair, full.change)
+    else return heightened(listing, offer, margin - 1)
   Offer { ..offer, fix, size: full.size }
 }
 
 // For each escape window, the smallest change of this kind that only its mark stands in the way of.
 // One that's larger than the offer of its kind wouldn't have been offered anyway.
 fn ruled_out_for(
-  plan: Plan,
-  listed: [Pair],
+  listing: Listing,
   pair: Pair,
   proposals: [Proposal],
   offers: [Offer],
@@ -172,12 +171,12 @@ fn ruled_out_for(
   for proposal in proposals {
     remedy = proposal.change.remedy()
     if offers.any(it => it.remedy() == remedy and it.bare.size < proposal.size) { continue }
-    window = spoiled_by(plan, proposal.change) else continue
+    window = spoiled_by(listing.plan, proposal.change) else continue
     spoiling.get_or_insert(window, []).push(proposal)
   }
 
   spoiling.keys().filter_map(window => {
-    (fix, size) = try smallest(plan.unmarked(), listed, pair, spoiling[window])
+    (fix, size) = try smallest(listing.unmarked(), pair, spoiling[window])
     RuledOut { change: fix.change, size, window }
   })
 }

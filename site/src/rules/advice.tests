@@ -2,6 +2,7 @@ import random
 import sim
 import ./advised { advice_for, change_in }
 import ./fixes { Change }
+import ./listing { listing_and_findings }
 import ./lots { drawn_row }
 import ./parts { Fence, Footprint, House, Patio, Peg, Screens }
 import ./sites { bedroom, limited, neighbor, new_home, patio, plus, swept, two_houses }
@@ -188,9 +189,8 @@ test "a screen is offered where it turns a corner just short of a wall, or meets
 
 // Each line that's traced takes memory, so this measures work, and is the same on every machine.
 fn work_to_advise(plan: Plan) -> Int {
-  findings = survey(plan)
-  listed = findings.map(it => it.pair)
-  sim.bytes_allocated(() => for finding in findings { _ = advise(plan, listed, finding) })
+  (listing, findings) = listing_and_findings(plan)
+  sim.bytes_allocated(() => for finding in findings { _ = advise(listing, finding) })
 }
 
 test "advice for one long house takes at most three times the work of five short ones" {

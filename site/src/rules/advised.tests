@@ -1,6 +1,7 @@
 // How a test gets a view's advice, and picks an offer out of it.
 import ./advice { Advice, Offer, advise }
 import ./fixes { Change, Remedy }
+import ./listing { listing_and_findings }
 import ./site_plan { Plan }
 import ./sites { bedroom, patio }
 import ./survey { Finding, Pair, survey }
@@ -9,9 +10,9 @@ import ./survey { Finding, Pair, survey }
 pub const bedroom_view = Pair { first: bedroom, second: patio }
 
 pub fn advice_for(plan: Plan, pair: Pair = bedroom_view) -> Advice {
-  findings = survey(plan)
+  (listing, findings) = listing_and_findings(plan)
   finding = findings.first_where(it => it.pair == pair) else panic("that view isn't listed")
-  advise(plan, findings.map(it => it.pair), finding)
+  advise(listing, finding)
 }
 
 pub fn only_finding(plan: Plan) -> Finding {
@@ -23,9 +24,8 @@ pub fn only_advice(plan: Plan) -> Advice { advice_for(plan, only_finding(plan).p
 
 // Each listed view with its advice, the closest first.
 pub fn all_advice(plan: Plan) -> List<(Finding, Advice)> {
-  findings = survey(plan)
-  listed = findings.map(it => it.pair)
-  findings.map(finding => (finding, advise(plan, listed, finding)))
+  (listing, findings) = listing_and_findings(plan)
+  findings.map(finding => (finding, advise(listing, finding)))
 }
 
 pub fn all_offers(plan: Plan) -> List<Offer> {

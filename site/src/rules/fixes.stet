@@ -1,5 +1,6 @@
 // The changes that can close a view, and the check that each has to pass before it's offered.
 import ./buildable { flaw_in, is_buildable, is_well_sized }
+import ./listing { Listing }
 import ./parts { Balcony, Fence, Id, Length, Mount, Part, Screens, Shape, Side, Window }
 import ./places { is_of_new_home }
 import ./shifting { is_usable_at, keeps_windows_usable, usable_on_both, windows_stay_usable }
@@ -189,11 +190,12 @@ pub type Fix {
   claim @change.screen_height() <= @after.settings.screen_limit
   claim @change is :shift(..) or @worsens.is_empty()
 
-// Whether `fix` does just what its change says on this plan, and does its job by fair means. It
+// Whether `fix` does just what its change says on the plan, and does its job by fair means. It
 // can't loosen the settings, alter the rest of the site, build above the limit, spoil an escape
 // window, move a window to where it's no use, or leave an overlooking pair that isn't another of
-// those `listed`. A shift has to name each view that it makes worse.
-pub spec fn is_sound(fix: Fix, plan: Plan, listed: [Pair]) -> Bool {
+// those listed. A shift has to name each view that it makes worse.
+pub spec fn is_sound(fix: Fix, listing: Listing) -> Bool {
+  plan = listing.plan
   fix.after.settings == plan.settings
     and is_made(plan, fix.change, fix.after)
     and keeps_the_site(plan, fix.after)
@@ -201,7 +203,7 @@ pub spec fn is_sound(fix: Fix, plan: Plan, listed: [Pair]) -> Bool {
     and keeps_escapes(plan, fix.after)
     and keeps_windows_usable(plan, fix.after)
     and (every finding in survey(fix.after) {
-      finding.pair != fix.pair and listed.has(finding.pair)
+      finding.pair != fix.pair and listing.pairs.has(finding.pair)
     })
     and if fix.change is :shift(..) {
       names_worse_views(fix.worsens, survey(plan), survey(fix.after))
@@ -210,27 +212,28 @@ pub spec fn is_sound(fix: Fix, plan: Plan, listed: [Pair]) -> Bool {
 
 // Whether a change is fair, spoils no escape window, can be built, closes the pair's view and opens
 // no other.
-pub spec fn passes(plan: Plan, listed: [Pair], pair: Pair, change: Change) -> Bool {
+pub spec fn passes(listing: Listing, pair: Pair, change: Change) -> Bool {
+  plan = listing.plan
   after = changed(plan, change)
   change.screen_height() <= plan.settings.screen_limit
     and change.is_allowed(plan)
     and spoiled_by(plan, change) is none
     and (every id, _ in after.parts { is_buildable(after, id, 0) })
-    and every finding in survey(after) { finding.pair != pair and listed.has(finding.pair) }
+    and every finding in survey(after) { finding.pair != pair and listing.pairs.has(finding.pair) }
 }
 
-// Makes the change on a copy of the plan, and traces every view again. `listed` has the pairs that
-// overlook now.
-pub fn check(plan: Plan, listed: [Pair], pair: Pair, change: Change) -> Fix? {
+// Makes the change on a copy of the plan, and traces every view again.
+pub fn check(listing: Listing, pair: Pair, change: Change) -> Fix? {
   claim if result is some(fix) {
-    fix.pair == pair and fix.change == change and is_sound(fix, plan, listed)
+    fix.pair == pair and fix.change == change and is_sound(fix, listing)
   }
 
   // It refuses nothing that's fair and works.
-  claim if is_traced(changed(plan, change)) {
-    (result is not none) == passes(plan, listed, pair, change)
+  claim if is_traced(changed(listing.plan, change)) {
+    (result is not none) == passes(listing, pair, change)
   }
 
+  (plan, listed) = (listing.plan, listing.pairs)
   if change.screen_height() > plan.settings.screen_limit { return none }
   if not change.is_allowed(plan) or spoiled_by(plan, change) is not none { return none }
   after = changed(plan, change)
@@ -264,11 +267,11 @@ fn pairs_at_risk(scene: Scene, listed: [Pair], pair: Pair, change: Change) -> Li
 pub data Proposal { change: Change, size: Int }
 
 // Returns the smallest of the proposals that passes the check, and its size.
-pub fn smallest(plan: Plan, listed: [Pair], pair: Pair, proposals: [Proposal]) -> (Fix, Int)? {
-  claim if result is some((fix, _)) { fix.pair == pair and is_sound(fix, plan, listed) }
+pub fn smallest(listing: Listing, pair: Pair, proposals: [Proposal]) -> (Fix, Int)? {
+  claim if result is some((fix, _)) { fix.pair == pair and is_sound(fix, listing) }
   claim if result is some((fix, size)) { proposals.has(Proposal { change: fix.change, size }) }
   claim every proposal in proposals {
-    if check(plan, listed, pair, proposal.change) returns some(_) {
+    if check(listing, pair, proposal.change) returns some(_) {
       result is some((_, size)) and size <= proposal.size
     }
   }
@@ -278,16 +281,16 @@ pub fn smallest(plan: Plan, listed: [Pair], pair: Pair, proposals: [Proposal]) -
   claim if result is some((fix, size)) {
     any i in 0..in_order.size {
       in_order[i] == Proposal { change: fix.change, size }
-        and check(plan, listed, pair, in_order[i].change) is not none
-        and every j in 0..i { check(plan, listed, pair, in_order[j].change) is none }
+        and check(listing, pair, in_order[i].change) is not none
+        and every j in 0..i { check(listing, pair, in_order[j].change) is none }
     }
   }
 
   sorted = by_size(proposals)
   for at, proposal in sorted {
-    invariant every j in 0..at { check(plan, listed, pair, sorted[j].change) is none }
+    invariant every j in 0..at { check(listing, pair, sorted[j].change) is none }
 
-    if check(plan, listed, pair, proposal.change) is some(fix) { return (fix, proposal.size) }
+    if check(listing, pair, proposal.change) is some(fix) { return (fix, proposal.size) }
   }
 
   none

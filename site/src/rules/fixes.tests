@@ -5,8 +5,7 @@ import ./window_proposals { raised_sills, shifts }
 const overlooked = Pair { first: bedroom, second: patio }
 
 fn best(plan: Plan, proposals: [Proposal]) -> Change? {
-  smallest(plan, survey(plan).map(it => it.pair), overlooked, proposals)
-    .map(((fix, _)) => fix.change)
+  smallest(Listing.of(plan), overlooked, proposals).map(((fix, _)) => fix.change)
 }
 
 fn screen(x: Int, height: Int) -> Change {
@@ -19,20 +18,20 @@ test "a sill is raised just enough for the flattest line" {
   // That line drops 2.8 m in 9 m, so it's 1.463 m above the floor at the glass.
   plan = two_houses()
   expect best(plan, raised_sills(plan, bedroom)) == :raise_sill(bedroom, 150)
-  expect check(plan, [overlooked], overlooked, :raise_sill(bedroom, 146)) is none
-  expect check(plan, [overlooked], overlooked, :raise_sill(bedroom, 147)) is not none
+  expect check(Listing.of(plan), overlooked, :raise_sill(bedroom, 146)) is none
+  expect check(Listing.of(plan), overlooked, :raise_sill(bedroom, 147)) is not none
 }
 
 test "a screen that would work is refused if it's over the limit" {
   var plan = two_houses()
   plan.settings.screen_limit = 270
-  expect check(plan, [overlooked], overlooked, screen(515, 270)) is not none
+  expect check(Listing.of(plan), overlooked, screen(515, 270)) is not none
   plan.settings.screen_limit = 269
-  expect check(plan, [overlooked], overlooked, screen(515, 270)) is none
+  expect check(Listing.of(plan), overlooked, screen(515, 270)) is none
 }
 
 test "a screen that's too low is refused" {
-  expect check(two_houses(), [overlooked], overlooked, screen(515, 240)) is none
+  expect check(Listing.of(two_houses()), overlooked, screen(515, 240)) is none
 }
 
 // A tall wall at x = 240 runs south from `start`, and hides a window that's far enough south.
@@ -55,8 +54,8 @@ test "a shift that would overlook someone else is refused" {
   footprint = Footprint { center: Peg { x: 600, y: 1100 }, width: 100, depth: 100 }
   watched = plus(plan, :patio(Patio { footprint, home: neighbor }))
   expect survey(watched).size == 1
-  expect check(plan, [overlooked], overlooked, :shift(bedroom, 180)) is not none
-  expect check(watched, [overlooked], overlooked, :shift(bedroom, 180)) is none
+  expect check(Listing.of(plan), overlooked, :shift(bedroom, 180)) is not none
+  expect check(Listing.of(watched), overlooked, :shift(bedroom, 180)) is none
 }
 
 test "a window isn't shifted behind a tree that's bare in winter" {
@@ -79,16 +78,16 @@ test "a neighbor's window is never changed" {
   expect raised_sills(plan, 5).is_empty() and shifts(plan, 5).is_empty()
 
   // Both windows are at eye level, so either sill would close the view.
-  (facing, listed) = (Pair { first: bedroom, second: 5 }, survey(plan).map(it => it.pair))
-  expect check(plan, listed, facing, :raise_sill(bedroom, 165)) is not none
-  expect check(plan, listed, facing, :raise_sill(5, 165)) is none
+  facing = Pair { first: bedroom, second: 5 }
+  expect check(Listing.of(plan), facing, :raise_sill(bedroom, 165)) is not none
+  expect check(Listing.of(plan), facing, :raise_sill(5, 165)) is none
 }
 
 test "a panel that isn't marked as a screen is refused, since the limit wouldn't follow it" {
   wall = Fence { from: Peg { x: 515, y: -300 }, to: Peg { x: 515, y: 300 }, height: 270 }
   plan = sites.limited(two_houses(), 300)
-  expect check(plan, [overlooked], overlooked, screen(515, 270)) is not none
-  expect check(plan, [overlooked], overlooked, :build_screens(:beside_patio(patio), [wall])) is none
+  expect check(Listing.of(plan), overlooked, screen(515, 270)) is not none
+  expect check(Listing.of(plan), overlooked, :build_screens(:beside_patio(patio), [wall])) is none
 }
 
 test "a shifted window keeps clear of the corners and the next window" {

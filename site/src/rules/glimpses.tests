@@ -3,6 +3,7 @@ import ./advised { advice_for, all_advice, all_offers, change_in, only_advice, o
 import ./crowds { crowded_view }
 import ./fixes { Change, changed, check }
 import ./geometry { point, raised }
+import ./listing { Listing }
 import ./lots { drawn_lot, hedged_lot }
 import ./parts { Balcony, Fence, Mount, Peg, Screens, Window }
 import ./sight { Scene }
@@ -45,7 +46,7 @@ test "a balcony that glances into a window is screened for the lines between the
   // That stops every line from one spot to another, but some others leave by the left side.
   too_little = Change.screen_balcony(2, Screens { front: 155 })
   expect crowded_view(changed(plan, too_little), glancing) is not none
-  expect check(plan, [glancing], glancing, too_little) is none
+  expect check(Listing.of(plan), glancing, too_little) is none
   expect change_in(only_advice(plan), :screen(:on_balcony(2)))
     == :screen_balcony(2, Screens { left: 155, front: 155 })
   expect all_hold(plan, 3.0)
@@ -60,7 +61,7 @@ test "a screen along a fence is tall enough for a glance between the spots" {
 
   too_low = Change.build_screens(:on_fence, [Fence { ..panel, height: 255 }])
   expect crowded_view(changed(plan, too_low), glancing) is not none
-  expect check(plan, [glancing], glancing, too_low) is none
+  expect check(Listing.of(plan), glancing, too_low) is none
 }
 
 test "the height that's given for a screen over the limit is just enough for one to be offered" {

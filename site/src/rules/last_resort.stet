@@ -3,6 +3,7 @@
 import ./advice { advise, is_advised, tries_the_top }
 import ./buildable { is_buildable }
 import ./fixes { changed, passes }
+import ./listing { Listing }
 import ./obstacles { has_obstacle, obstacle_for, solids_of }
 import ./parts { Id, Window }
 import ./places { Place, above_the_obscured, place_of }
@@ -80,40 +81,42 @@ proof fn closes_its_views(plan: Plan, id: Id, after: Plan, pair: Pair) {
   }
 }
 
-proof fn blinding_passes(plan: Plan, listed: [Pair], pair: Pair, id: Id, window: Window) {
-  require every part, _ in plan.parts { is_buildable(plan, part, 0) }
-  require every finding in survey(plan) { listed.has(finding.pair) }
-  require pair.has(id), is_new_window(plan, id), plan.shape(id) == :window(window)
-  require changed(plan, :obscure(id, window.head)) returns _
-  require is_traced(plan), is_traced(changed(plan, :obscure(id, window.head)))
+proof fn blinding_passes(listing: Listing, pair: Pair, id: Id, window: Window) {
+  require every part, _ in listing.plan.parts { is_buildable(listing.plan, part, 0) }
+  require every finding in survey(listing.plan) { listing.pairs.has(finding.pair) }
+  require pair.has(id), is_new_window(listing.plan, id), listing.plan.shape(id) == :window(window)
+  require changed(listing.plan, :obscure(id, window.head)) returns _
+  require is_traced(listing.plan), is_traced(changed(listing.plan, :obscure(id, window.head)))
 
-  claim passes(plan, listed, pair, :obscure(id, window.head))
+  claim passes(listing, pair, :obscure(id, window.head))
 
-  after = changed(plan, :obscure(id, window.head))
-  prove is_blinded(plan, id, after)
-  prove every house: Id { identical(after.house(house), plan.house(house)) }
+  after = changed(listing.plan, :obscure(id, window.head))
+  prove is_blinded(listing.plan, id, after)
+  prove every house: Id { identical(after.house(house), listing.plan.house(house)) }
   prove every part, _ in after.parts { is_buildable(after, part, 0) }
-  prove every finding in survey(after) { finding.pair != pair and listed.has(finding.pair) } by {
+  prove every finding in survey(after) {
+    finding.pair != pair and listing.pairs.has(finding.pair)
+  } by {
     if finding.pair.has(id) {
-      closes_its_views(plan, id, after, finding.pair)
+      closes_its_views(listing.plan, id, after, finding.pair)
     } else {
-      opens_no_view(plan, id, after, finding.pair)
-      prove survey(plan).count(it => it.pair == finding.pair) == 1
+      opens_no_view(listing.plan, id, after, finding.pair)
+      prove survey(listing.plan).count(it => it.pair == finding.pair) == 1
     }
   }
 }
 
-// The plan is any that the page accepts, and `listed` has its overlooking pairs.
-pub proof fn glass_is_on_offer(plan: Plan, listed: [Pair], finding: Finding, id: Id) {
-  require every part, _ in plan.parts { is_buildable(plan, part, 0) }
-  require every it in survey(plan) { listed.has(it.pair) }
-  require finding.pair.has(id), is_new_window(plan, id)
-  require is_traced(plan), is_advised(plan, listed, finding)
+// The plan is any that the page accepts.
+pub proof fn glass_is_on_offer(listing: Listing, finding: Finding, id: Id) {
+  require every part, _ in listing.plan.parts { is_buildable(listing.plan, part, 0) }
+  require every it in survey(listing.plan) { listing.pairs.has(it.pair) }
+  require finding.pair.has(id), is_new_window(listing.plan, id)
+  require is_traced(listing.plan), is_advised(listing, finding)
 
-  claim any offer in advise(plan, listed, finding).offers { offer.is_glass() }
+  claim any offer in advise(listing, finding).offers { offer.is_glass() }
 
-  if plan.shape(id) is some(:window(window)) {
-    tries_the_top(plan, listed, finding, id, window)
-    blinding_passes(plan, listed, finding.pair, id, window)
+  if listing.plan.shape(id) is some(:window(window)) {
+    tries_the_top(listing, finding, id, window)
+    blinding_passes(listing, finding.pair, id, window)
   }
 }

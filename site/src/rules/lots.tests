@@ -3,6 +3,7 @@ import random { Rng }
 import ./advice { advise }
 import ./buildable { flaw_in }
 import ./fixes { changed }
+import ./listing { Listing }
 import ./parts {
   Balcony, Fence, Foliage, Footprint, House, Id, Mount, Part, Patio, Peg, Screens, Shape, Tree,
   Wall, Window,
@@ -247,9 +248,9 @@ pub fn screened_lot(seed: Int) -> Plan {
   owners = [none] + plan.parts.keys().filter(id => plan.house(id) is not none).map(id => some(id))
   add_if_buildable(edit plan, :patio(Patio { footprint, home: owners[rng.below(owners.size)] }))
 
-  findings = survey(plan)
-  for finding in findings {
-    for it in advise(copy plan, findings.map(found => found.pair), finding).offers {
+  // Each view's screens are offered on the plan with those that have been built so far.
+  for finding in survey(copy plan) {
+    for it in advise(Listing.of(plan), finding).offers {
       if it.remedy() is :screen(:beside_patio(_) | :outside_window(_)) and rng.below(2) == 0 {
         plan = changed(plan, it.fix.change)
       }

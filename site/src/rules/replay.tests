@@ -2,6 +2,7 @@ import ./advice
 import ./advised { all_advice }
 import ./fixes { Proposal, check }
 import ./geometry { Run }
+import ./listing { Listing }
 import ./lots { cramped_lot, screened_lot }
 import ./parts { Balcony, Side }
 import ./sites { bedroom, margin_at, plus, two_houses, window_of }
@@ -9,7 +10,7 @@ import ./survey { survey }
 
 fn replay_of(plan: Plan, change: Change) -> Replay {
   finding = survey(plan)[0]
-  fix = check(plan, [finding.pair], finding.pair, change) else panic("the change doesn't work")
+  fix = check(Listing.of(plan), finding.pair, change) else panic("the change doesn't work")
   replay(plan, finding, Offer { fix, size: 0, bare: Proposal { change, size: 0 } })
 }
 

@@ -1,5 +1,6 @@
 import ./advised { advice_for, all_offers, offer_in }
 import ./fixes { changed }
+import ./listing { listing_and_findings }
 import ./lots { cramped_lot, winged_lot }
 import ./model { is_in_way_out }
 import ./parts { Window }
@@ -44,14 +45,13 @@ test "on drawn lots, no fix moves a window against another house or off its balc
 test "on drawn lots, no shift to a usable place is smaller than the one that's offered" {
   set_time_limit(120s)
   plan = winged_lot(each(0..100)).unmarked()
-  findings = survey(plan)
-  listed = findings.map(it => it.pair)
+  (listing, findings) = listing_and_findings(plan)
   finding = findings.first_where(it => it.pair.has(bedroom)) else return
   offered = offer_in(advice_for(plan, finding.pair), :shift)
   for proposal in shifts(plan, bedroom) {
     if offered is some(offer) and proposal.size >= offer.size { continue }
     after = changed(plan, proposal.change)
-    expect survey(after).any(it => it.pair == finding.pair or not listed.has(it.pair))
+    expect survey(after).any(it => it.pair == finding.pair or not listing.pairs.has(it.pair))
       or is_of_no_use(plan, window_of(plan, bedroom), window_of(after, bedroom), 8.0)
   }
 }

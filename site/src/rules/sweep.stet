@@ -2,6 +2,7 @@
 import ./advice { Offer, advise }
 import ./consent { stands_at }
 import ./fixes { adds_nothing_taller, is_sound, keeps_the_site, site_stays_kept }
+import ./listing { Listing, listing_and_findings }
 import ./places { is_of_new_home }
 import ./shifting { keeps_windows_usable }
 import ./sight { Scene }
@@ -53,19 +54,14 @@ pub type Sweep {
   }
 
 spec fn has_no_fix(plan: Plan, finding: Finding) -> Bool {
-  advise(plan, survey(plan).map(it => it.pair), finding).offers.is_empty()
+  advise(Listing.of(plan), finding).offers.is_empty()
 }
 
 pub fn Sweep.new(plan: Plan) -> Sweep {
   claim identical(result.start, plan) and result.chosen.is_empty()
   claim every finding in survey(plan) { result.waiting.has(finding.pair) }
 
-  Sweep {
-    start: plan,
-    current: plan,
-    chosen: [],
-    waiting: survey(plan).map(it => it.pair).reversed(),
-  }
+  Sweep { start: plan, current: plan, chosen: [], waiting: Listing.of(plan).pairs.reversed() }
 }
 
 // Gives the closest pair that's waiting the best of its fixes.
@@ -79,11 +75,11 @@ pub fn Sweep.step(edit self) {
   // An earlier fix has often closed it, and that's much quicker to find out than by a survey.
   if finding_for(Scene.of(@current), pair) is none { return }
 
-  findings = survey(@current)
+  (listing, findings) = listing_and_findings(@current)
   finding = findings.first_where(it => it.pair == pair) else return
-  offers = advise(@current, findings.map(it => it.pair), finding).offers
+  offers = advise(listing, finding).offers
   best = best_of(@current, offers) else return @passed_over.push(pair)
-  prove is_sound(best.fix, @current, findings.map(it => it.pair)) and best.fix.pair == pair
+  prove is_sound(best.fix, listing) and best.fix.pair == pair
   prove every it in survey(best.fix.after) { @waiting.has(it.pair) or @passed_over.has(it.pair) }
   proof site_stays_kept(@start, @current, best.fix.after)
   @current = best.fix.after

@@ -2,6 +2,7 @@
 import ./advised { all_advice, only_advice }
 import ./crowds { crowded_view }
 import ./fixes { Change, check }
+import ./listing { Listing }
 import ./lots { drawn_lot, glazed_lot }
 import ./sites { altering, bedroom, both_new, face_to_face, kitchen, limited, obscured, window_of }
 import ./survey { survey }
@@ -34,7 +35,7 @@ test "a neighbor's glass is never obscured" {
   plan = obscured(face_to_face(), kitchen, 160)
   pair = survey(plan)[0].pair
   expect survey(obscured(plan, kitchen, 210)).is_empty()
-  expect check(plan, [pair], pair, :obscure(kitchen, 210)) is none
+  expect check(Listing.of(plan), pair, :obscure(kitchen, 210)) is none
   expect changes_on(plan).last() == :obscure(bedroom, 165)
 }
 

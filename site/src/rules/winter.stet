@@ -3,6 +3,7 @@
 import ./advice { advise, has_offers_of, is_advised, same_advice }
 import ./buildable { flaw_in }
 import ./fixes { has_same_pairs }
+import ./listing { Listing }
 import ./obstacles { is_deciduous }
 import ./parts { Id, Part }
 import ./sight { stand_alike }
@@ -53,20 +54,19 @@ pub proof fn leaves_change_no_finding(a: Plan, b: Plan) {
 pub proof fn leaves_change_no_offer(a: Plan, b: Plan, one: Finding, other: Finding) {
   require differ_only_in_leaves(a, b), flaw_in(a) is none, flaw_in(b) is none
   require is_traced(a), is_traced(b), is_same_finding(one, other)
-  require is_advised(a, listed_on(a), one), is_advised(b, listed_on(b), other)
+  require is_advised(Listing.of(a), one), is_advised(Listing.of(b), other)
 
-  claim advise(a, listed_on(a), one).height_needed == advise(b, listed_on(b), other).height_needed
-  claim has_offers_of(advise(a, listed_on(a), one), advise(b, listed_on(b), other))
-  claim has_offers_of(advise(b, listed_on(b), other), advise(a, listed_on(a), one))
+  claim advise(Listing.of(a), one).height_needed == advise(Listing.of(b), other).height_needed
+  claim has_offers_of(advise(Listing.of(a), one), advise(Listing.of(b), other))
+  claim has_offers_of(advise(Listing.of(b), other), advise(Listing.of(a), one))
 
   rest_stands_alike(a, b)
   leaves_change_no_finding(a, b)
   lists_same_pairs(survey(a), survey(b))
-  same_advice(a, b, listed_on(a), listed_on(b), one, other)
-  same_advice(b, a, listed_on(b), listed_on(a), other, one)
+  same_advice(Listing.of(a), Listing.of(b), one, other)
+  same_advice(Listing.of(b), Listing.of(a), other, one)
 }
 
-fn listed_on(plan: Plan) -> List<Pair> { pairs_in(survey(plan)) }
 fn pairs_in(findings: [Finding]) -> List<Pair> { findings.map(finding => finding.pair) }
 
 proof fn lists_same_pairs(a: [Finding], b: [Finding]) {

@@ -5,8 +5,8 @@ import extra/undo
 import widgets/toasts
 import ../rules/buildable { flaw_in }
 import ../rules/example { example }
+import ../rules/listing { listing_and_findings }
 import ../rules/site_plan { Plan }
-import ../rules/survey { survey }
 
 // An undo or a drop would erase what another tab has done, so a change from there forgets both.
 live saved = storage.slot("plan", example(), from_text: read_plan, on.outside_change: forget())
@@ -18,8 +18,10 @@ var draft: Plan? = none
 
 pub live committed = @saved.value
 pub live plan = @draft else @committed
-pub live findings = survey(@plan)
-pub live listed = @findings.map(finding => finding.pair)
+live surveyed = listing_and_findings(@plan)
+pub live listing = @surveyed.0
+pub live findings = @surveyed.1
+pub live listed = @listing.pairs
 pub live can_undo = @history.can_undo()
 pub live can_redo = @history.can_redo()
 

@@ -14,7 +14,7 @@ import ./focus
 pub live advice: Advice? = if focus.selected is none
     and focus.tool is none
     and focus.finding is some(finding) {
-  advise(document.plan, document.listed, finding)
+  advise(document.listing, finding)
 } else {
   none
 }
@@ -67,7 +67,7 @@ pub live made: List<Made> = if @history.find_last_where(
 // it's checked once more, against the plan as it is now.
 pub fn apply(offer: Offer) {
   end_preview()
-  fix = check(document.plan, document.listed, offer.fix.pair, offer.fix.change)
+  fix = check(document.listing, offer.fix.pair, offer.fix.change)
     else return toasts.show("The plan has changed, and that fix no longer works.")
 
   make([Offer { ..offer, fix }])

@@ -6,10 +6,11 @@ import extra/data_table
 import widgets/dialog
 import ../rules/advice { Advice, advise }
 import ../rules/camera { Camera }
+import ../rules/listing { Listing }
 import ../rules/meters { meters }
 import ../rules/section { Section }
 import ../rules/site_plan { Plan, Settings }
-import ../rules/survey { Finding, Pair }
+import ../rules/survey { Finding }
 import ../rules/warnings { Warning, limit_warning, warnings }
 import ./offer_words { setbacks, wording }
 import ./plan_labels { PartLabel }
@@ -20,26 +21,28 @@ import ./section_drawing { SectionDrawing }
 import ./stage { Stage }
 import ./window_schedule { WindowSchedule }
 
-pub view Report(plan: Plan, findings: List<Finding>, on.close) {
+pub view Report(listing: Listing, findings: List<Finding>, on.close) {
+  live plan = listing.plan
+
   // The fixes for the first few views, and the plan that they're for. Another tab can change it.
-  var advised = plan
+  var advised = @plan
   var gathered: List<Advice> = []
 
-  live ready: List<Advice> = if @advised == plan { @gathered } else { [] }
+  live ready: List<Advice> = if @advised == @plan { @gathered } else { [] }
 
   task gather_advice {
-    restart on plan
+    restart on @plan
 
-    (@advised, @gathered) = (plan, [])
+    (@advised, @gathered) = (@plan, [])
     for finding in findings {
-      advice = await advise_aside(plan, findings.map(it => it.pair), finding)
+      advice = await advise_aside(listing, finding)
       @gathered.push(advice)
     }
   }
 
   <dialog.Dialog class="report winter light" aria-label="Report" on.close={on.close()}>
     <header>
-      <h2 tabindex="-1" autofocus>"{plan.title}: who can see what"</h2>
+      <h2 tabindex="-1" autofocus>"{@plan.title}: who can see what"</h2>
       if @ready.size == findings.size {
         <button class="primary" on.click={Window.print()}>
           <Icon name={icons.printer}/>"Print"
@@ -53,40 +56,40 @@ pub view Report(plan: Plan, findings: List<Finding>, on.close) {
       </p>
     }
     <p>
-      "A view counts if it's no longer than {meters(plan.settings.reach)}, from an eye {meters(plan.settings.eye_height)} above the floor. "
-      "{depth_words(plan.settings)} "
-      if limit_warning(plan) is some(warning) {
+      "A view counts if it's no longer than {meters(@plan.settings.reach)}, from an eye {meters(@plan.settings.eye_height)} above the floor. "
+      "{depth_words(@plan.settings)} "
+      if limit_warning(@plan) is some(warning) {
         <strong>{warning.heading}</strong>
       } else {
-        "No proposed screen is taller than {meters(plan.settings.screen_limit)}."
+        "No proposed screen is taller than {meters(@plan.settings.screen_limit)}."
       }
-      " The escape sill height is {meters(plan.settings.escape_sill)}."
-      if plan.settings.safety_margin > 0 {
-        " The safety margin is {meters(plan.settings.safety_margin)}."
+      " The escape sill height is {meters(@plan.settings.escape_sill)}."
+      if @plan.settings.safety_margin > 0 {
+        " The safety margin is {meters(@plan.settings.safety_margin)}."
       }
       " The drawings show winter, when the trees that lose their leaves hide nothing."
-      if not plan.settings.protects_new_homes { " Views between the new homes weren't checked." }
+      if not @plan.settings.protects_new_homes { " Views between the new homes weren't checked." }
     </p>
-    <PlanFigure plan={plan} findings={findings}/>
-    for i, warning in warnings(plan) key i { <WarningBox warning={warning}/> }
+    <PlanFigure plan={@plan} findings={findings}/>
+    for i, warning in warnings(@plan) key i { <WarningBox warning={warning}/> }
     if findings.is_empty() {
       <p><strong>"Nobody is overlooked."</strong></p>
     } else {
-      <Summary plan={plan} findings={findings}/>
+      <Summary plan={@plan} findings={findings}/>
     }
-    <WindowSchedule plan={plan}/>
-    <ScreenSchedule plan={plan}/>
+    <WindowSchedule plan={@plan}/>
+    <ScreenSchedule plan={@plan}/>
     for i, finding in findings key finding.pair {
       advice = @ready.get(i) else continue
-      <Entry plan={plan} number={i + 1} finding={finding} advice={advice}/>
+      <Entry plan={@plan} number={i + 1} finding={finding} advice={advice}/>
     }
   </dialog.Dialog>
 }
 
 // A large site's fixes take many seconds, so they're worked out off the page's thread. If no worker
 // can be loaded, as when the network has gone, the page at least gets a turn between two views.
-fn advise_aside(plan: Plan, listed: List<Pair>, finding: Finding) -> Advice {
-  (await worker.run(() => advise(plan, listed, finding))) else advise(plan, listed, finding)
+fn advise_aside(listing: Listing, finding: Finding) -> Advice {
+  (await worker.run(() => advise(listing, finding))) else advise(listing, finding)
 }
 
 fn depth_words(settings: Settings) -> Text {

@@ -48,7 +48,11 @@ pub view TopBar() {
       <Icon name={icons.file_text}/>"Report"
     </button>
     if @shows_report {
-      <Report plan={document.plan} findings={document.findings} on.close={@shows_report = false}/>
+      <Report
+        listing={document.listing}
+        findings={document.findings}
+        on.close={@shows_report = false}
+      />
     }
   </header>
 }

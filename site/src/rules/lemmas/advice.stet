@@ -2,20 +2,20 @@
 part of advice
 
 // Whether giving advice returns, and so would checking each proposal that it could try.
-pub spec fn is_advised(plan: Plan, listed: [Pair], finding: Finding) -> Bool {
-  advise(plan, listed, finding) returns _
-    and every kind in options_for(plan.in_winter(), exposure_of(finding)).kinds() {
+pub spec fn is_advised(listing: Listing, finding: Finding) -> Bool {
+  advise(listing, finding) returns _
+    and every kind in options_for(listing.plan.in_winter(), exposure_of(finding)).kinds() {
       every it in kind {
-        is_checked(plan, listed, finding.pair, it.change)
-          and is_checked_higher(plan, listed, finding.pair, it)
+        is_checked(listing, finding.pair, it.change)
+          and is_checked_higher(listing, finding.pair, it)
       }
     }
 }
 
-spec fn is_checked_higher(plan: Plan, listed: [Pair], pair: Pair, bare: Proposal) -> Bool {
-  every margin in 1..=plan.settings.safety_margin {
-    with_margin(plan.in_winter(), bare, margin) returns _
-      and is_checked(plan, listed, pair, with_margin(plan.in_winter(), bare, margin).change)
+spec fn is_checked_higher(listing: Listing, pair: Pair, bare: Proposal) -> Bool {
+  every margin in 1..=listing.plan.settings.safety_margin {
+    with_margin(listing.plan.in_winter(), bare, margin) returns _
+      and is_checked(listing, pair, with_margin(listing.plan.in_winter(), bare, margin).change)
   }
 }
 
@@ -36,102 +36,83 @@ proof fn same_exposure(one: Finding, other: Finding) {
   claim identical(exposure_of(one), exposure_of(other))
 }
 
-pub proof fn same_advice(
-  a: Plan,
-  b: Plan,
-  in_a: [Pair],
-  in_b: [Pair],
-  one: Finding,
-  other: Finding,
-) {
-  require identical(a.in_winter(), b.in_winter()), stand_alike(a, b)
-  require has_sound_trees(a), has_sound_trees(b), has_same_pairs(in_a, in_b)
-  require is_same_finding(one, other), is_advised(a, in_a, one), is_advised(b, in_b, other)
+pub proof fn same_advice(a: Listing, b: Listing, one: Finding, other: Finding) {
+  require identical(a.plan.in_winter(), b.plan.in_winter()), check_alike(a, b)
+  require is_same_finding(one, other), is_advised(a, one), is_advised(b, other)
 
-  claim advise(a, in_a, one).height_needed == advise(b, in_b, other).height_needed
-  claim has_offers_of(advise(b, in_b, other), advise(a, in_a, one))
+  claim advise(a, one).height_needed == advise(b, other).height_needed
+  claim has_offers_of(advise(b, other), advise(a, one))
 
   same_exposure(one, other)
-  prove every kind in options_for(a.in_winter(), exposure_of(one)).kinds() {
-    if offer_for(a, in_a, one.pair, kind) is some(offer) {
-      offer_for(b, in_b, one.pair, kind) is some(same) and is_same_offer(same, offer)
+  prove every kind in options_for(a.plan.in_winter(), exposure_of(one)).kinds() {
+    if offer_for(a, one.pair, kind) is some(offer) {
+      offer_for(b, one.pair, kind) is some(same) and is_same_offer(same, offer)
     }
   } by {
-    same_offer(a, b, in_a, in_b, one.pair, kind)
+    same_offer(a, b, one.pair, kind)
   }
 
-  prove every kind in options_for(a.in_winter(), exposure_of(one)).kinds() {
-    if offer_for(b, in_b, one.pair, kind) is some(made) {
-      any offer in advise(b, in_b, other).offers { is_same_offer(offer, made) }
+  prove every kind in options_for(a.plan.in_winter(), exposure_of(one)).kinds() {
+    if offer_for(b, one.pair, kind) is some(made) {
+      any offer in advise(b, other).offers { is_same_offer(offer, made) }
     }
   }
 }
 
-proof fn same_offer(a: Plan, b: Plan, in_a: [Pair], in_b: [Pair], pair: Pair, kind: [Proposal]) {
-  require identical(a.in_winter(), b.in_winter()), stand_alike(a, b)
-  require has_sound_trees(a), has_sound_trees(b), has_same_pairs(in_a, in_b)
-  require offer_for(a, in_a, pair, kind) returns _, offer_for(b, in_b, pair, kind) returns _
+proof fn same_offer(a: Listing, b: Listing, pair: Pair, kind: [Proposal]) {
+  require identical(a.plan.in_winter(), b.plan.in_winter()), check_alike(a, b)
+  require offer_for(a, pair, kind) returns _, offer_for(b, pair, kind) returns _
   require every it in kind {
-    is_checked(a, in_a, pair, it.change)
-      and is_checked_higher(a, in_a, pair, it)
-      and is_checked(b, in_b, pair, it.change)
-      and is_checked_higher(b, in_b, pair, it)
+    is_checked(a, pair, it.change)
+      and is_checked_higher(a, pair, it)
+      and is_checked(b, pair, it.change)
+      and is_checked_higher(b, pair, it)
   }
 
-  claim if offer_for(a, in_a, pair, kind) is some(offer) {
-    offer_for(b, in_b, pair, kind) is some(same) and is_same_offer(same, offer)
+  claim if offer_for(a, pair, kind) is some(offer) {
+    offer_for(b, pair, kind) is some(same) and is_same_offer(same, offer)
   }
 
-  same_smallest(a, b, in_a, in_b, pair, kind)
-  if smallest(a, in_a, pair, kind) is some((in_one, size))
-      and smallest(b, in_b, pair, kind) is some((in_other, _)) {
+  same_smallest(a, b, pair, kind)
+  if smallest(a, pair, kind) is some((in_one, size))
+      and smallest(b, pair, kind) is some((in_other, _)) {
     one = Offer { fix: in_one, size, bare: Proposal { change: in_one.change, size } }
-    same_heightened(a, b, in_a, in_b, one, Offer { ..one, fix: in_other }, a.settings.safety_margin)
+    same_heightened(a, b, one, Offer { ..one, fix: in_other }, a.plan.settings.safety_margin)
   }
 }
 
-proof fn same_heightened(
-  a: Plan,
-  b: Plan,
-  in_a: [Pair],
-  in_b: [Pair],
-  one: Offer,
-  other: Offer,
-  margin: SafetyMargin,
-) {
-  require identical(a.in_winter(), b.in_winter()), stand_alike(a, b)
-  require has_sound_trees(a), has_sound_trees(b), has_same_pairs(in_a, in_b)
+proof fn same_heightened(a: Listing, b: Listing, one: Offer, other: Offer, margin: SafetyMargin) {
+  require identical(a.plan.in_winter(), b.plan.in_winter()), check_alike(a, b)
   require is_same_offer(one, other), identical(one.bare, other.bare), one.fix.pair == other.fix.pair
-  require margin <= a.settings.safety_margin
-  require is_checked_higher(a, in_a, one.fix.pair, one.bare),
-    is_checked_higher(b, in_b, one.fix.pair, one.bare)
-  require heightened(a, in_a, one, margin) returns _, heightened(b, in_b, other, margin) returns _
+  require margin <= a.plan.settings.safety_margin
+  require is_checked_higher(a, one.fix.pair, one.bare), is_checked_higher(b, one.fix.pair, one.bare)
+  require heightened(a, one, margin) returns _, heightened(b, other, margin) returns _
   decreases margin
 
-  claim is_same_offer(heightened(a, in_a, one, margin), heightened(b, in_b, other, margin))
+  claim is_same_offer(heightened(a, one, margin), heightened(b, other, margin))
 
   if margin > 0 {
-    change = with_margin(a.in_winter(), one.bare, margin).change
-    passes_on_both(a, b, in_a, in_b, one.fix.pair, change)
-    passes_on_both(b, a, in_b, in_a, one.fix.pair, change)
-    if change != one.fix.change and check(a, in_a, one.fix.pair, change) is none {
-      same_heightened(a, b, in_a, in_b, one, other, margin - 1)
+    change = with_margin(a.plan.in_winter(), one.bare, margin).change
+    passes_on_both(a, b, one.fix.pair, change)
+    passes_on_both(b, a, one.fix.pair, change)
+    if change != one.fix.change and check(a, one.fix.pair, change) is none {
+      same_heightened(a, b, one, other, margin - 1)
     }
   }
 }
 
 // For last_resort.stet: obscuring a new window to its top is tried, and glass is offered if it
 // passes.
-pub proof fn tries_the_top(plan: Plan, listed: [Pair], finding: Finding, id: Id, window: Window) {
-  require is_advised(plan, listed, finding), finding.pair.has(id)
-  require is_new_window(plan, id), plan.shape(id) == :window(window)
+pub proof fn tries_the_top(listing: Listing, finding: Finding, id: Id, window: Window) {
+  require is_advised(listing, finding), finding.pair.has(id)
+  require is_new_window(listing.plan, id), listing.plan.shape(id) == :window(window)
 
-  claim is_checked(plan, listed, finding.pair, :obscure(id, window.head))
-  claim if check(plan, listed, finding.pair, :obscure(id, window.head)) is not none {
-    any offer in advise(plan, listed, finding).offers { offer.is_glass() }
+  claim is_checked(listing, finding.pair, :obscure(id, window.head))
+  claim if check(listing, finding.pair, :obscure(id, window.head)) is not none {
+    any offer in advise(listing, finding).offers { offer.is_glass() }
   }
 
-  winter = plan.in_winter()
+  winter = listing.plan.in_winter()
   prove any it in obscured_heights(winter, id) { it.change == :obscure(id, window.head) }
   options = options_for(winter, exposure_of(finding))
   prove any kind in options.kinds() { identical(kind, options.glass) }

@@ -24,72 +24,66 @@ proof fn same_buildable(a: Plan, b: Plan) {
 }
 
 // Whether every call that checking this change makes returns.
-pub spec fn is_checked(plan: Plan, listed: [Pair], pair: Pair, change: Change) -> Bool {
-  check(plan, listed, pair, change) returns _
-    and changed(plan, change) returns _
-    and is_traced(changed(plan, change))
+pub spec fn is_checked(listing: Listing, pair: Pair, change: Change) -> Bool {
+  check(listing, pair, change) returns _
+    and changed(listing.plan, change) returns _
+    and is_traced(changed(listing.plan, change))
 }
 
 pub spec fn has_same_pairs(a: [Pair], b: [Pair]) -> Bool {
   every pair: Pair { a.has(pair) == b.has(pair) }
 }
 
-pub proof fn passes_on_both(
-  a: Plan,
-  b: Plan,
-  in_a: [Pair],
-  in_b: [Pair],
-  pair: Pair,
-  change: Change,
-) {
-  require stand_alike(a, b), has_sound_trees(b), has_same_pairs(in_a, in_b)
-  require is_checked(a, in_a, pair, change), is_checked(b, in_b, pair, change)
+// Whether two listings are the same in all that the check looks at.
+pub spec fn check_alike(a: Listing, b: Listing) -> Bool {
+  stand_alike(a.plan, b.plan)
+    and has_sound_trees(a.plan)
+    and has_sound_trees(b.plan)
+    and has_same_pairs(a.pairs, b.pairs)
+}
 
-  claim if check(a, in_a, pair, change) is not none { check(b, in_b, pair, change) is not none }
+pub proof fn passes_on_both(a: Listing, b: Listing, pair: Pair, change: Change) {
+  require stand_alike(a.plan, b.plan), has_sound_trees(b.plan), has_same_pairs(a.pairs, b.pairs)
+  require is_checked(a, pair, change), is_checked(b, pair, change)
 
-  (new_a, new_b) = (changed(a, change), changed(b, change))
-  if check(a, in_a, pair, change) is not none {
-    prove passes(a, in_a, pair, change)
-    still_has_all(a, b, change, new_a, new_b)
-    still_has_all(b, a, change, new_b, new_a)
-    same_houses(a, b)
-    if change is :shift(id, along) and a.shape(id) is some(:window(window)) {
-      usable_on_both(a, b, window, along)
+  claim if check(a, pair, change) is not none { check(b, pair, change) is not none }
+
+  (new_a, new_b) = (changed(a.plan, change), changed(b.plan, change))
+  if check(a, pair, change) is not none {
+    prove passes(a, pair, change)
+    still_has_all(a.plan, b.plan, change, new_a, new_b)
+    still_has_all(b.plan, a.plan, change, new_b, new_a)
+    same_houses(a.plan, b.plan)
+    if change is :shift(id, along) and a.plan.shape(id) is some(:window(window)) {
+      usable_on_both(a.plan, b.plan, window, along)
     }
 
-    prove change.is_allowed(b)
-    same_spoiling(a, b, change)
+    prove change.is_allowed(b.plan)
+    same_spoiling(a.plan, b.plan, change)
     same_buildable(new_a, new_b)
     same_survey(new_a, new_b)
-    prove passes(b, in_b, pair, change)
+    prove passes(b, pair, change)
   }
 }
 
-pub proof fn same_smallest(
-  a: Plan,
-  b: Plan,
-  in_a: [Pair],
-  in_b: [Pair],
-  pair: Pair,
-  proposals: [Proposal],
-) {
-  require stand_alike(a, b), has_sound_trees(a), has_sound_trees(b), has_same_pairs(in_a, in_b)
+pub proof fn same_smallest(a: Listing, b: Listing, pair: Pair, proposals: [Proposal]) {
+  require check_alike(a, b)
   require every it in proposals {
-    is_checked(a, in_a, pair, it.change) and is_checked(b, in_b, pair, it.change)
+    is_checked(a, pair, it.change) and is_checked(b, pair, it.change)
   }
 
-  require smallest(a, in_a, pair, proposals) returns _, smallest(b, in_b, pair, proposals) returns _
+  require smallest(a, pair, proposals) returns _, smallest(b, pair, proposals) returns _
 
-  claim if smallest(a, in_a, pair, proposals) is some((fix, size)) {
-    smallest(b, in_b, pair, proposals) is some((other, other_size))
+  claim if smallest(a, pair, proposals) is some((fix, size)) {
+    smallest(b, pair, proposals) is some((other, other_size))
       and other.change == fix.change
       and other_size == size
   }
 
   prove every it in proposals {
-    (check(a, in_a, pair, it.change) is none) == (check(b, in_b, pair, it.change) is none)
+    (check(a, pair, it.change) is none) == (check(b, pair, it.change) is none)
   } by {
-    passes_on_both(a, b, in_a, in_b, pair, it.change)
-    passes_on_both(b, a, in_b, in_a, pair, it.change)
+    passes_on_both(a, b, pair, it.change)
+    passes_on_both(b, a, pair, it.change)
   }
 }
