@@ -82,6 +82,16 @@ test "dragging the ground pans, and the scale bar is true at any zoom" {
   expect tab.bounding_box(css(".bar")).width.is_near(six_meters * 5.0 / 6.0, 0.5)
 }
 
+test "Show all and the 0 key each bring back the whole plan" {
+  tab = open_with(two_houses())
+  drawing = css(".plan .stage > svg:first-child")
+  whole = tab.attribute(drawing, "viewBox")
+  tab.click("Zoom in")
+  expect tab.attribute(drawing, "viewBox") != whole
+  if each(true, false) { tab.click("Show all") } else { tab.press("0") }
+  expect tab.attribute(drawing, "viewBox") == whole
+}
+
 test "a number on the plan chooses its view" {
   tab = open_tab("/")
   tab.click(css(".sight-badge", text: "2"))

@@ -116,8 +116,8 @@ fn options_for(plan: Plan, exposure: Exposure) -> Options {
 
 // A higher limit wouldn't allow a screen that's in a way out, so those count only if they all are.
 fn lowest_screen(plan: Plan, screens: [Change]) -> Int? {
-  usable = screens.filter(it => spoiled_by(plan, it) is none)
-  usable.map(it => it.screen_height()).min() else screens.map(it => it.screen_height()).min()
+  allowed = screens.filter(it => spoiled_by(plan, it) is none)
+  allowed.map(it => it.screen_height()).min() else screens.map(it => it.screen_height()).min()
 }
 
 // The fix is chosen without the margin, so that the margin can't move it or cost it its offer.

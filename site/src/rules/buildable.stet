@@ -26,20 +26,20 @@ pub spec fn is_well_sized(shape: Shape) -> Bool {
 }
 
 // Whether a window or a balcony is on its house's wall, and clear of the others there.
-spec fn fits_its_wall(plan: Plan, id: Id, patch: Patch, margin: Length) -> Bool {
-  plan.house(patch.mount.house) is some(house)
-    and margin <= patch.mount.along
-    and patch.right() + margin <= house.wall_length(patch.mount.wall)
-    and patch.top <= house.eaves
+spec fn fits_its_wall(plan: Plan, id: Id, space: WallSpace, gap: Length) -> Bool {
+  plan.house(space.mount.house) is some(house)
+    and gap <= space.mount.along
+    and space.right() + gap <= house.wall_length(space.mount.wall)
+    and space.top <= house.eaves
     and every other, part in plan.parts {
-      if other != id and patch_of(part.shape) is some(beside) { not patch.clashes(beside, margin) }
+      if other != id and space_of(part.shape) is some(beside) { not space.clashes(beside, gap) }
     }
 }
 
-pub spec fn is_buildable(plan: Plan, id: Id, margin: Length) -> Bool {
+pub spec fn is_buildable(plan: Plan, id: Id, gap: Length) -> Bool {
   shape = plan.shape(id) else return true
   is_well_sized(shape)
-    and (if patch_of(shape) is some(patch) { fits_its_wall(plan, id, patch, margin) })
+    and (if space_of(shape) is some(space) { fits_its_wall(plan, id, space, gap) })
     and if shape is :patio(patio) and patio.home is some(home) { plan.house(home) is not none }
 }
 
@@ -54,9 +54,9 @@ pub fn flaw_in(plan: Plan) -> Text? {
   none
 }
 
-// A window or a balcony also has to keep `margin` from its wall's corners, and from its own kind.
-pub fn flaw_in_part(plan: Plan, id: Id, margin: Length = 0) -> Text? {
-  claim (result is none) == is_buildable(plan, id, margin)
+// A window or a balcony also has to keep this `gap` from its wall's corners and its own kind.
+pub fn flaw_in_part(plan: Plan, id: Id, gap: Length = 0) -> Text? {
+  claim (result is none) == is_buildable(plan, id, gap)
 
   shape = try plan.shape(id)
   if out_of_range(shape) is some(measure) {
@@ -69,7 +69,7 @@ pub fn flaw_in_part(plan: Plan, id: Id, margin: Length = 0) -> Text? {
       "{name} needs at least {meters(least_glass)} of glass above its sill."
     }
     :window(window) if window.obscured > window.head => "{name} can't be obscured above its top."
-    :window(_) | :balcony(_) => flaw_in_mount(plan, id, shape, margin)
+    :window(_) | :balcony(_) => flaw_in_mount(plan, id, shape, gap)
     :tree(tree) if tree.height <= tree.clearance => "{name} has to be taller than its clear trunk."
     :fence(fence) if fence.run().length() < shortest_fence => "{name} is too short."
     :patio(patio) if patio.home is some(home) and plan.house(home) is none => {
@@ -90,20 +90,20 @@ fn out_of_range(shape: Shape) -> Measure? {
   none
 }
 
-fn flaw_in_mount(plan: Plan, id: Id, shape: Shape, margin: Length) -> Text? {
-  claim if patch_of(shape) is some(patch) {
-    (result is none) == fits_its_wall(plan, id, patch, margin)
+fn flaw_in_mount(plan: Plan, id: Id, shape: Shape, gap: Length) -> Text? {
+  claim if space_of(shape) is some(space) {
+    (result is none) == fits_its_wall(plan, id, space, gap)
   }
 
-  (name, patch) = (plan.name_of(id), try patch_of(shape))
-  house = plan.house(patch.mount.house) else return "{name} is on a house that isn't there."
-  if patch.mount.along < margin or patch.right() + margin > house.wall_length(patch.mount.wall) {
+  (name, space) = (plan.name_of(id), try space_of(shape))
+  house = plan.house(space.mount.house) else return "{name} is on a house that isn't there."
+  if space.mount.along < gap or space.right() + gap > house.wall_length(space.mount.wall) {
     return "{name} would run past the end of its wall."
   }
 
-  if patch.top > house.eaves { return "{name} would be above the eaves." }
+  if space.top > house.eaves { return "{name} would be above the eaves." }
   for other, part in plan.parts {
-    if other != id and patch_of(part.shape) is some(beside) and patch.clashes(beside, margin) {
+    if other != id and space_of(part.shape) is some(beside) and space.clashes(beside, gap) {
       return "{name} would overlap {part.name}."
     }
   }
@@ -112,29 +112,29 @@ fn flaw_in_mount(plan: Plan, id: Id, shape: Shape, margin: Length) -> Text? {
 }
 
 // The piece of a wall that a window or a balcony takes up.
-data Patch { mount: Mount, bottom: Int, top: Int, is_window: Bool }
+data WallSpace { mount: Mount, bottom: Int, top: Int, is_window: Bool }
 
-fn patch_of(shape: Shape) -> Patch? {
+fn space_of(shape: Shape) -> WallSpace? {
   mount = try shape.mount()
   if shape is :window(window) {
-    Patch {
+    WallSpace {
       mount,
       bottom: mount.floor + window.sill,
       top: mount.floor + window.head,
       is_window: true,
     }
   } else {
-    Patch { mount, bottom: mount.floor - headroom, top: mount.floor, is_window: false }
+    WallSpace { mount, bottom: mount.floor - headroom, top: mount.floor, is_window: false }
   }
 }
 
-fn Patch.right(self) -> Int { @mount.along + @mount.width }
+fn WallSpace.right(self) -> Int { @mount.along + @mount.width }
 
 // A window may open onto a balcony, so only two of the same kind can clash.
-fn Patch.clashes(self, other: Patch, margin: Length) -> Bool {
+fn WallSpace.clashes(self, other: WallSpace, gap: Length) -> Bool {
   (@is_window, @mount.house, @mount.wall) == (other.is_window, other.mount.house, other.mount.wall)
-    and @mount.along < other.right() + margin
-    and other.mount.along < @right() + margin
+    and @mount.along < other.right() + gap
+    and other.mount.along < @right() + gap
     and @bottom < other.top
     and other.bottom < @top
 }

@@ -21,7 +21,7 @@ pub fn Camera.percent(self, place: Point) -> Point {
   (place - @corner()) / point(@width, @height()) * 100.0
 }
 
-// Shows the whole plan, with a margin for its labels.
+// Shows the whole plan, with room around it for its labels.
 pub fn Camera.fitting(plan: Plan) -> Camera {
   all = obstacles_of(plan).map(it => it.bounds)
     + plan.parts.keys().filter_map(id => place_of(plan, id)?.bounds)

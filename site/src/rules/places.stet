@@ -170,8 +170,8 @@ fn floor_behind(opening: Opening, front: Int, back: Int) -> Rectangle {
 }
 
 fn within_edges(area: Rectangle) -> Rectangle {
-  margin = F64(elbow_room)
-  area.frame.rectangle_at(margin, margin, area.width - 2.0 * margin, area.depth - 2.0 * margin)
+  inset = F64(elbow_room)
+  area.frame.rectangle_at(inset, inset, area.width - 2.0 * inset, area.depth - 2.0 * inset)
 }
 
 fn spots_on(area: Rectangle, across: F64) -> List<Point> {

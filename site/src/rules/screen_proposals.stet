@@ -149,10 +149,10 @@ fn crossings_of(runs: [Run], lines: [Line]) -> List<List<Crossing>>? {
 
 // The piece of a run that takes in all of the crossings.
 fn stretch(run: Run, crossings: [Crossing]) -> Run {
-  margin = overrun / run.length()
+  beyond = overrun / run.length()
   var first = 1.0, last = 0.0
   for crossing in crossings {
-    (first, last) = (min(first, crossing.on_run - margin), max(last, crossing.on_run + margin))
+    (first, last) = (min(first, crossing.on_run - beyond), max(last, crossing.on_run + beyond))
   }
 
   on_pegs(Run { from: run.at(max(first, 0.0)), to: run.at(min(last, 1.0)) })

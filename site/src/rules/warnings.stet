@@ -55,7 +55,7 @@ pub fn limit_warning(plan: Plan) -> Warning? {
   Warning { heading: "{subject} over the {meters(limit)} limit.", parts: screens }
 }
 
-spec fn is_unusable(plan: Plan, shape: Shape) -> Bool {
+spec fn is_too_high_or_blocked(plan: Plan, shape: Shape) -> Bool {
   shape is :window(window)
     and window.is_escape
     and (window.sill > plan.settings.escape_sill
@@ -63,11 +63,12 @@ spec fn is_unusable(plan: Plan, shape: Shape) -> Bool {
 }
 
 fn escape_warning(plan: Plan) -> Warning? {
-  claim (result is none) == every _, part in plan.parts { not is_unusable(plan, part.shape) }
+  claim (result is none)
+    == every _, part in plan.parts { not is_too_high_or_blocked(plan, part.shape) }
   claim if result is some(warning) {
     every id: Id {
       warning.parts.count(window => window.id == id)
-        == if plan.shape(id) is some(shape) and is_unusable(plan, shape) { 1 } else { 0 }
+        == if plan.shape(id) is some(shape) and is_too_high_or_blocked(plan, shape) { 1 } else { 0 }
     }
   }
 
@@ -84,7 +85,7 @@ fn escape_warning(plan: Plan) -> Warning? {
 
 // Gives each reason that a part is no good as an escape window, if it's marked as one.
 pub fn escape_faults(plan: Plan, shape: Shape) -> Text? {
-  claim (result is not none) == is_unusable(plan, shape)
+  claim (result is not none) == is_too_high_or_blocked(plan, shape)
 
   :window(window) = shape else return none
   if not window.is_escape { return none }

@@ -52,7 +52,7 @@ pub fn shifts(plan: Plan, id: Id) -> List<Proposal> {
     for along in [window.mount.along - size, window.mount.along + size] {
       moved.mount.along = Length.of(along) else continue
       trial.reshape(id, :window(moved))
-      if flaw_in_part(trial, id, margin: pier) is none {
+      if flaw_in_part(trial, id, gap: pier) is none {
         proposals.push(Proposal { change: :shift(id, moved.mount.along), size })
       }
     }

@@ -45,7 +45,7 @@ pub fn run(action: Action) {
         and document.listed.find(finding.pair) is some(at) {
       focus.choose(document.listed[(at + 1) % document.listed.size])
     }
-    :fit => pointer.zoom(0.0)
+    :fit => pointer.show_whole_plan()
   }
 }
 

@@ -112,10 +112,9 @@ fn place(tool: Tool, from: Point, to: Point) {
 
 pub fn wheel(event: PointerEvent) { follow(gestures.wheel(event, always_zooms: true), event) }
 
-// A factor of 0 shows the whole plan.
-pub fn zoom(factor: F64) {
-  if factor == 0.0 { @camera = Camera.fitting(document.plan) } else { @camera.zoom(factor) }
-}
+pub fn zoom(factor: F64) { @camera.zoom(factor) }
+
+pub fn show_whole_plan() { @camera = Camera.fitting(document.plan) }
 
 pub fn pan(heading: Point) { @camera.pan(heading * @camera.width / 10.0) }
 

@@ -42,10 +42,11 @@ pub view PlanView() {
       </Stage>
       <ScaleBar/>
     </div>
+    // Its "Show all" button sends 0 in place of a factor.
     <buttons.Buttons
       can_zoom_in={pointer.camera.can_zoom_in()}
       can_zoom_out={true}
-      on.zoom={pointer.zoom(value)}
+      on.zoom={if value == 0.0 { pointer.show_whole_plan() } else { pointer.zoom(value) }}
     />
   </div>
 }

@@ -11,12 +11,12 @@ import ./section_parts { Person, Room, SliceDrawing, drawn }
 import ./stage { Pin, Stage, polyline }
 
 // How much is shown beside, above and below the two people.
-const margin = 330.0
+const surroundings = 330.0
 const earth = 90.0
 
 fn camera_for(section: Section) -> Camera {
-  top = max(section.viewer.at.y, section.target.at.y) + margin
-  width = section.target.at.x + 2.0 * margin
+  top = max(section.viewer.at.y, section.target.at.y) + surroundings
+  width = section.target.at.x + 2.0 * surroundings
   Camera {
     center: point(section.target.at.x / 2.0, (earth - top) / 2.0),
     width,

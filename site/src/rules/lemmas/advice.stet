@@ -1,4 +1,5 @@
-// For winter.stet: two plans that differ only in deciduous trees get the same offers.
+// Two plans that differ only in deciduous trees get the same offers, and glass is always tried at a
+// new window's top.
 part of advice
 
 // Whether giving advice returns, and so would checking each proposal that it could try.
@@ -101,8 +102,7 @@ proof fn same_heightened(a: Listing, b: Listing, one: Offer, other: Offer, margi
   }
 }
 
-// For last_resort.stet: obscuring a new window to its top is tried, and glass is offered if it
-// passes.
+// Obscuring a new window to its top is tried, and glass is offered if it passes.
 pub proof fn tries_the_top(listing: Listing, finding: Finding, id: Id, window: Window) {
   require is_advised(listing, finding), finding.pair.has(id)
   require is_new_window(listing.plan, id), listing.plan.shape(id) == :window(window)

@@ -1,5 +1,4 @@
-// For winter.stet: a change passes the check on both of two plans that stand alike in winter, or on
-// neither.
+// A change passes the check on both of two plans that `stand_alike`, or on neither.
 part of fixes
 
 // Whether each tree that loses its leaves could be planted, as it can on any plan that's accepted.

@@ -1,4 +1,4 @@
-// For winter.stet: the search between the spots goes the same way on two outlooks that look alike.
+// The search between the spots goes the same way on two outlooks that `look_alike`.
 part of glimpses
 
 spec fn has_joints_of(joints: [Joint], others: [Joint]) -> Bool {

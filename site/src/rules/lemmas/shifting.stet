@@ -20,7 +20,6 @@ pub proof fn windows_stay_usable(plan: Plan, change: Change, after: Plan) {
   }
 }
 
-// For winter.stet.
 pub proof fn usable_on_both(a: Plan, b: Plan, window: Window, along: Length) {
   require stand_alike(a, b), is_usable_at(a, window, along)
 

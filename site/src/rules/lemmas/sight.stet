@@ -1,4 +1,5 @@
-// For winter.stet: two plans with the same things standing in winter have the same lines open.
+// Two plans with the same things standing in winter have the same lines open, whatever their safety
+// margins. A line that's open passes above any obscured glass.
 part of sight
 
 pub spec fn differ_only_in_margin(a: Settings, b: Settings) -> Bool {
@@ -12,7 +13,7 @@ pub spec fn has_solids_of(obstacles: [Obstacle], others: [Obstacle]) -> Bool {
   }
 }
 
-// Whether two outlooks differ only in the ids and the order of their obstacles, or in the margin.
+// Whether two outlooks differ only in their safety margins, and their obstacles' ids and order.
 pub spec fn look_alike(a: Outlook, b: Outlook) -> Bool {
   identical(a.viewer, b.viewer)
     and identical(a.target, b.target)
@@ -37,7 +38,8 @@ pub proof fn same_open_among(a: Outlook, b: Outlook, lines: [Line]) {
   filter_same(lines, line => a.sees(line), line => b.sees(line))
 }
 
-// Whether two scenes have the same places, and the same solids between each two in winter.
+// Whether two scenes have the same places, the same solids between each two in winter, and the same
+// Rules but for the safety margin.
 pub spec fn winter_alike(a: Scene, b: Scene) -> Bool {
   differ_only_in_margin(a.settings, b.settings)
     and (every id: Id { identical(a.places.get(id), b.places.get(id)) })
@@ -63,6 +65,8 @@ pub spec fn has_all_in_winter(a: Plan, b: Plan) -> Bool {
   }
 }
 
+// Whether two plans have the same things standing in winter, and the same Rules but for the safety
+// margin. It leaves that out so that the same lemmas serve for leaves and for the margin.
 pub spec fn stand_alike(a: Plan, b: Plan) -> Bool {
   differ_only_in_margin(a.settings, b.settings)
     and has_all_in_winter(a, b)

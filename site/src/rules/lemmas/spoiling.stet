@@ -90,7 +90,6 @@ proof fn spoils_on_both(a: Plan, b: Plan, change: Change, id: Id, window: Window
   }
 }
 
-// For winter.stet.
 pub proof fn same_spoiling(a: Plan, b: Plan, change: Change) {
   require stand_alike(a, b), spoiled_by(a, change) is none, spoiled_by(b, change) returns _
 

@@ -1,4 +1,5 @@
-// For winter.stet: two plans with the same things standing in winter have the same findings.
+// Two plans with the same things standing in winter have the same findings, whatever their safety
+// margins.
 part of survey
 
 // Whether two sights are the same, but for whether they're open in summer.
@@ -90,7 +91,7 @@ pub proof fn same_survey(a: Plan, b: Plan) {
   }
 }
 
-// For last_resort.stet, where only some of the places are the same in both scenes.
+// Unlike `same_finding`, it needs only the pair's own places to be the same in both scenes.
 pub proof fn same_overlooking(a: Scene, b: Scene, pair: Pair, first: Place, second: Place) {
   require differ_only_in_margin(a.settings, b.settings),
     finding_for(a, pair) returns _,

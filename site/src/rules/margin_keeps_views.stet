@@ -1,5 +1,5 @@
 // Proves that the safety margin makes no difference to what's listed. Nothing here runs, and the
-// steps are those for winter.stet.
+// steps are in lemmas/.
 import ./site_plan { Plan, Settings }
 import ./survey { has_findings_of, is_traced, same_survey, survey }
 
