@@ -32,6 +32,8 @@ pub fn raised_sills(plan: Plan, id: Id) -> List<Proposal> {
 
 // The last is the window's top, which leaves nothing to see through.
 pub fn obscured_heights(plan: Plan, id: Id) -> List<Proposal> {
+  claim every proposal in result { proposal.change is :obscure(..) }
+
   (window, _) = new_window(plan, id) else return []
   var proposals = List<Proposal>()
   for height in 0..window.head by height_step {

@@ -2,15 +2,17 @@
 // new window's top.
 part of advice
 
+spec fn kinds_for(listing: Listing, finding: Finding) -> List<List<Proposal>> {
+  options_for(listing.plan.in_winter(), exposure_of(finding)).kinds()
+}
+
 // Whether giving advice returns, and so would checking each proposal that it could try.
 pub spec fn is_advised(listing: Listing, finding: Finding) -> Bool {
-  advise(listing, finding) returns _
-    and every kind in options_for(listing.plan.in_winter(), exposure_of(finding)).kinds() {
-      every it in kind {
-        is_checked(listing, finding.pair, it.change)
-          and is_checked_higher(listing, finding.pair, it)
-      }
+  advise(listing, finding) returns _ and every kind in kinds_for(listing, finding) {
+    every it in kind {
+      is_checked(listing, finding.pair, it.change) and is_checked_higher(listing, finding.pair, it)
     }
+  }
 }
 
 spec fn is_checked_higher(listing: Listing, pair: Pair, bare: Proposal) -> Bool {
@@ -37,6 +39,23 @@ proof fn same_exposure(one: Finding, other: Finding) {
   claim identical(exposure_of(one), exposure_of(other))
 }
 
+proof fn offers_are_by_kind(listing: Listing, finding: Finding) {
+  require advise(listing, finding) returns _
+
+  claim every offer in advise(listing, finding).offers {
+    any kind in kinds_for(listing, finding) {
+      identical(offer_for(listing, finding.pair, kind), some(offer))
+    }
+  }
+
+  claim every kind in kinds_for(listing, finding) {
+    offer_for(listing, finding.pair, kind) returns _
+      and if offer_for(listing, finding.pair, kind) is some(made) {
+        any offer in advise(listing, finding).offers { identical(offer, made) }
+      }
+  }
+}
+
 pub proof fn same_advice(a: Listing, b: Listing, one: Finding, other: Finding) {
   require identical(a.plan.in_winter(), b.plan.in_winter()), check_alike(a, b)
   require is_same_finding(one, other), is_advised(a, one), is_advised(b, other)
@@ -45,7 +64,10 @@ pub proof fn same_advice(a: Listing, b: Listing, one: Finding, other: Finding) {
   claim has_offers_of(advise(b, other), advise(a, one))
 
   same_exposure(one, other)
-  prove every kind in options_for(a.plan.in_winter(), exposure_of(one)).kinds() {
+  prove identical(kinds_for(a, one), kinds_for(b, other))
+  offers_are_by_kind(a, one)
+  offers_are_by_kind(b, other)
+  prove every kind in kinds_for(a, one) {
     if offer_for(a, one.pair, kind) is some(offer) {
       offer_for(b, one.pair, kind) is some(same) and is_same_offer(same, offer)
     }
@@ -53,7 +75,7 @@ pub proof fn same_advice(a: Listing, b: Listing, one: Finding, other: Finding) {
     same_offer(a, b, one.pair, kind)
   }
 
-  prove every kind in options_for(a.plan.in_winter(), exposure_of(one)).kinds() {
+  prove every kind in kinds_for(a, one) {
     if offer_for(b, one.pair, kind) is some(made) {
       any offer in advise(b, other).offers { is_same_offer(offer, made) }
     }
@@ -112,10 +134,16 @@ pub proof fn tries_the_top(listing: Listing, finding: Finding, id: Id, window: W
     any offer in advise(listing, finding).offers { offer.is_glass() }
   }
 
+  offers_are_by_kind(listing, finding)
   winter = listing.plan.in_winter()
   prove any it in obscured_heights(winter, id) { it.change == :obscure(id, window.head) }
   options = options_for(winter, exposure_of(finding))
   prove any kind in options.kinds() { identical(kind, options.glass) }
   prove any it in options.glass { it.change == :obscure(id, window.head) }
   prove every it in options.glass { it.change is :obscure(..) }
+  if check(listing, finding.pair, :obscure(id, window.head)) is not none {
+    prove offer_for(listing, finding.pair, options.glass) returns _
+    prove smallest(listing, finding.pair, options.glass) returns _
+    prove offer_for(listing, finding.pair, options.glass) is some(offer) and offer.is_glass()
+  }
 }

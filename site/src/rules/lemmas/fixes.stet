@@ -8,6 +8,16 @@ pub spec fn has_sound_trees(plan: Plan) -> Bool {
   }
 }
 
+proof fn trees_stay_sound(plan: Plan, change: Change, after: Plan) {
+  require has_sound_trees(plan), is_made(plan, change, after)
+
+  claim has_sound_trees(after)
+
+  prove every id, part in after.parts {
+    if part.shape.loses_leaves() { plan.shape(id) == part.shape }
+  }
+}
+
 proof fn still_has_all(a: Plan, b: Plan, change: Change, new_a: Plan, new_b: Plan) {
   require has_all_in_winter(a, b), is_made(a, change, new_a), is_made(b, change, new_b)
 
@@ -59,6 +69,7 @@ pub proof fn passes_on_both(a: Listing, b: Listing, pair: Pair, change: Change) 
 
     prove change.is_allowed(b.plan)
     same_spoiling(a.plan, b.plan, change)
+    trees_stay_sound(b.plan, change, new_b)
     same_buildable(new_a, new_b)
     same_survey(new_a, new_b)
     prove passes(b, pair, change)
