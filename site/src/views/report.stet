@@ -16,7 +16,9 @@ import ./offer_words { setbacks, wording }
 import ./plan_labels { PartLabel }
 import ./plan_parts { PartDrawing, in_layers }
 import ./plan_sights { SightBadge, SightDrawing, badge_point }
-import ./screen_schedule { ScreenMarks, ScreenSchedule }
+import ./report_table { ReportTable }
+import ./screen_marks { ScreenMarks }
+import ./screen_schedule { ScreenSchedule }
 import ./section_drawing { SectionDrawing }
 import ./stage { Stage }
 import ./window_schedule { WindowSchedule }
@@ -136,6 +138,8 @@ view WarningBox(warning: Warning) {
 data Row { number: Int, from: Text, into: Text, length: Int, summer: Int, winter: Int }
 Row is fields.Fields
 
+fn id_of(row: Row) -> Text { "{row.number}" }
+
 const columns = [
   data_table.column("number", "No.", width: 64),
   data_table.column("from", "From", width: 220, cell_class: "wrap"),
@@ -158,17 +162,28 @@ fn row_for(plan: Plan, number: Int, finding: Finding) -> Row {
 
 view Summary(plan: Plan, findings: [Finding]) {
   live rows = List.filled_by(findings.size, i => row_for(plan, i + 1, findings[i]))
-  live table = data_table.table(@rows, row => "{row.number}", columns, is_paged: false)
 
-  <data_table.Table table={@table} label="Overlooking views">
-    view cell(row, field) {
-      match field {
-        "length" => "{meters(row.length)}"
-        "summer" | "winter" => "{@table.cell_text(row, field)}% seen"
-        else => "{@table.cell_text(row, field)}"
-      }
-    }
-  </data_table.Table>
+  // The report has to open at once, and drawing the rows of 116 views made that a fifth slower. A
+  // search of the page still finds each view, by its entry further down.
+  <ReportTable
+    label="Overlooking views"
+    rows={@rows}
+    id_of={id_of}
+    columns={columns}
+    cell={Cell}
+    draws_all_rows={false}
+  />
+}
+
+view Cell(row: Row, field: Text) {
+  match field {
+    "number" => "{row.number}"
+    "from" => "{row.from}"
+    "into" => "{row.into}"
+    "length" => "{meters(row.length)}"
+    "summer" => "{row.summer}% seen"
+    else => "{row.winter}% seen"
+  }
 }
 
 view Entry(plan: Plan, number: Int, finding: Finding, advice: Advice) {

@@ -5,10 +5,15 @@ import ../rules/meters { meters }
 import ../rules/parts { Id }
 import ../rules/site_plan { Plan }
 import ../rules/window_proposals { new_window }
+import ./report_table { ReportTable, Schedule }
 
 // `obscured` is 0 for a window that's clear.
 data Row { id: Id, name: Text, sill: Int, top: Int, obscured: Int, is_escape: Bool }
 Row is fields.Fields
+
+fn id_of(row: Row) -> Text { "{row.id}" }
+
+const title = "The new homes' windows"
 
 // Together they fit across a printed page.
 const columns = [
@@ -34,23 +39,11 @@ fn row_for(plan: Plan, id: Id) -> Row? {
 pub view WindowSchedule(plan: Plan) {
   live rows =
     plan.parts.keys().sorted_by(id => plan.home_of(id) else id).filter_map(id => row_for(plan, id))
-  live table = data_table.table(@rows, row => "{row.id}", columns, is_paged: false)
 
   if @rows.is_empty() { return }
-  <section class="schedule">
-    <h3>"The new homes' windows"</h3>
-    <p>"Each height is from the window's own floor."</p>
-    <data_table.Table table={@table} label="The new homes' windows">
-      // The table would draw only the rows that are in sight, and a search of the page would miss
-      // the rest.
-      view body() {
-        for index, position in @table.positions key position {
-          row = @table.row_at(position) else continue
-          <data_table.TableRow table={@table} index={index} row={row} cell={Cell}/>
-        }
-      }
-    </data_table.Table>
-  </section>
+  <Schedule class="schedule" title={title} note="Each height is from the window's own floor.">
+    <ReportTable label={title} rows={@rows} id_of={id_of} columns={columns} cell={Cell}/>
+  </Schedule>
 }
 
 view Cell(row: Row, field: Text) {

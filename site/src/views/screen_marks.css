@@ -1,6 +1,3 @@
-.screens { margin-top: 1.75rem }
-h3, p { margin: 0 0 0.5rem; break-after: avoid }
-
 .leader { stroke: var(--remedy) }
 .screen-mark rect { fill: var(--background); stroke: var(--remedy) }
 .screen-mark text { fill: var(--remedy); font-size: 11px; font-weight: 700; text-anchor: middle }
