@@ -9,7 +9,6 @@ import ./margin { is_only_higher, with_margin }
 import ./parts { Id, Window }
 import ./places { is_of_new_home }
 import ./screen_proposals { Exposure, screen_proposals }
-import ./sight
 import ./site_plan { Plan, SafetyMargin }
 import ./spoiling { spoiled_by }
 import ./survey { Finding, Pair, is_same_finding }

@@ -14,7 +14,8 @@ import ./worsening { Worsened, names_worse_views, worse_views }
 
 part lemmas/fixes
 
-// A balcony's screens are only ever raised, so a side that's 0 in `screen_balcony` is left alone.
+// A balcony's screens are only ever raised, so a side that's 0 in `screen_balcony` is left alone. A
+// `siting` says which place the panels were drawn for, and so which offer they are.
 pub type Change =
   | raise_sill(window: Id, sill: Length)
   | shift(window: Id, along: Length)

@@ -1,4 +1,3 @@
-import ./advice
 import ./advised { all_advice }
 import ./fixes { Proposal, check }
 import ./geometry { Run }
