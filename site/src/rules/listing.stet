@@ -12,7 +12,11 @@ pub fn listing_and_findings(plan: Plan) -> (Listing, List<Finding>) {
   (Listing { plan, pairs: findings.map(finding => finding.pair) }, findings)
 }
 
-pub fn Listing.of(plan: Plan) -> Listing { listing_and_findings(plan).0 }
+pub fn Listing.of(plan: Plan) -> Listing {
+  claim identical(result.plan, plan) and result.pairs == survey(plan).map(finding => finding.pair)
+
+  listing_and_findings(plan).0
+}
 
 // Marking an escape window changes no view, so the pairs stay.
 pub fn Listing.unmarked(self) -> Listing { Listing { plan: @plan.unmarked(), pairs: @pairs } }
