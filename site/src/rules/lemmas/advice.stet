@@ -74,12 +74,6 @@ pub proof fn same_advice(a: Listing, b: Listing, one: Finding, other: Finding) {
   } by {
     same_offer(a, b, one.pair, kind)
   }
-
-  prove every kind in kinds_for(a, one) {
-    if offer_for(b, one.pair, kind) is some(made) {
-      any offer in advise(b, other).offers { is_same_offer(offer, made) }
-    }
-  }
 }
 
 proof fn same_offer(a: Listing, b: Listing, pair: Pair, kind: [Proposal]) {
@@ -116,8 +110,8 @@ proof fn same_heightened(a: Listing, b: Listing, one: Offer, other: Offer, margi
 
   if margin > 0 {
     change = with_margin(a.plan.in_winter(), one.bare, margin).change
-    passes_on_both(a, b, one.fix.pair, change)
     passes_on_both(b, a, one.fix.pair, change)
+    passes_on_both(a, b, one.fix.pair, change)  // It goes the same way with the two swapped.
     if change != one.fix.change and check(a, one.fix.pair, change) is none {
       same_heightened(a, b, one, other, margin - 1)
     }

@@ -12,10 +12,6 @@ proof fn trees_stay_sound(plan: Plan, change: Change, after: Plan) {
   require has_sound_trees(plan), is_made(plan, change, after)
 
   claim has_sound_trees(after)
-
-  prove every id, part in after.parts {
-    if part.shape.loses_leaves() { plan.shape(id) == part.shape }
-  }
 }
 
 proof fn still_has_all(a: Plan, b: Plan, change: Change, new_a: Plan, new_b: Plan) {
@@ -94,6 +90,6 @@ pub proof fn same_smallest(a: Listing, b: Listing, pair: Pair, proposals: [Propo
     (check(a, pair, it.change) is none) == (check(b, pair, it.change) is none)
   } by {
     passes_on_both(a, b, pair, it.change)
-    passes_on_both(b, a, pair, it.change)
+    passes_on_both(b, a, pair, it.change)  // It goes the same way with the two swapped.
   }
 }
